@@ -1,0 +1,39 @@
+# Notes
+
+## Open questions about the spec
+- **Should a tangled arrival count against a gap?** The spec only says that a matted one does. So a tangled one neither proves a gap nor rules it out, and the owner is told if one fell within the safe gap.
+- **Does a mat ever expire?** The spec says "never", so one from years ago still limits that length.
+- **Are gaps whole weeks?** They're compared in days and shown as weeks and days, since rounding would call a gap safe that was never tried.
+- **What is the yearly cost?** We take the visits that it takes to cover 52 weeks, rounded up, times today's price for that dog at that length.
+- **When is a dog "nearing" its limit?** From 7 days before it. The groomer can change that.
+- **Is there one business on a server?** We assume so. Every groomer sees every dog.
+
+## Rules that must always hold
+Who may see and do what:
+- A visitor can only sign in, join or reset a password. Whoever joins is an owner.
+- An owner sees only their own dogs, and can't tell what other dogs there are.
+- An owner can add their own dog and edit its name, breed, address and phone.
+- Only a dog's owner chooses its next length.
+- Only a groomer records, corrects or deletes a visit. An owner can't edit her findings.
+- Only a groomer sets prices, books a visit, archives or removes a dog, or changes the settings.
+- A groomer sees every dog, invites owners and adds dogs for them. An admin is a groomer who also gives out roles.
+
+What the app says about a coat:
+- A gap runs from one visit to the next, and belongs to the length that was left at the first of them.
+- A gap is called safe only if the dog once arrived tangle-free after it, and never matted after one as short, at that length. The longest such gap is the one shown.
+- An untried length shows no gap and no yearly cost. Nothing is borrowed from another length or another dog.
+- A dog's limit is its last visit plus the safe gap for the length that was left then.
+- A dog is never shown as fine once it has gone as long as it ever took to mat at its present length.
+
+What's saved:
+- A dog has at most one visit a day, and no visit is recorded for a day that hasn't come.
+- A dog never changes owner, and all that's saved about it belongs to that owner.
+- A dog that has visits can't be removed.
+
+## Other rules that a user would notice
+- There are five fixed lengths, from 3 mm to 25 mm, so that a length always means the same in a dog's history.
+- If the groomer notes that a coat was cut elsewhere between two visits, that gap can't prove anything safe. A mat at the end of it still counts.
+- Correcting, deleting or back-filling a visit changes the estimates at once.
+- A visit's price is the dog's own price plus the business's extra for that length. Until the dog has a price, no cost is shown.
+- An owner may choose any length, even an untried one. The choice stands until they change it, and each new report asks them to look at it again.
+- "Today" is the date in the business's time zone, which is UTC until a groomer sets it.
