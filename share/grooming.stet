@@ -1,0 +1,18 @@
+// The groomer's vocabulary, which the server and the page both use.
+
+// How long a coat is left. A dog's history is kept by length, so these mustn't change their
+// meaning.
+pub table Length | label: Str | millimeters: Int {
+  shaved         | "Shaved"   | 3
+  short          | "Short"    | 6
+  puppy          | "Puppy"    | 13
+  teddy          | "Teddy"    | 19
+  fluffy         | "Fluffy"   | 25
+}
+
+// The state that a coat was in when the dog arrived.
+pub table Arrival | label: Str {
+  tangle_free     | "Tangle-free"
+  tangled         | "Tangled"
+  matted          | "Matted"
+}
