@@ -10,6 +10,8 @@ pub table Length | label: Str | millimeters: Int {
   fluffy         | "Fluffy"   | 25
 }
 
+pub fn Length.title(self) -> Text { "{@label}, {@millimeters} mm" }
+
 // The state that a coat was in when the dog arrived.
 pub table Arrival | label: Str {
   tangle_free     | "Tangle-free"

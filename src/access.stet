@@ -9,6 +9,11 @@ import ./state { State }
 
 pub fn is_groomer(user: User) -> Bool { user.role >= Role.groomer.rank() }
 
+// `deed` finishes the sentence that anyone else is refused with.
+pub fn check_groomer(user: User, deed: Str) {
+  if not is_groomer(user) { fail calls.forbidden("Only a groomer can {deed}.") }
+}
+
 // This is the only way to look inside a private row, as main.stet claims.
 pub fn open<T>(user: User, stored: Private<T>) -> read T? {
   from stored

@@ -2,11 +2,11 @@
 import server/backend { Tx, User }
 import server/private_rows { Private }
 import ./access
-import ./rows { DogName, Line, Profile }
+import ./rows { Line, Name, Profile }
 import ./state { State }
 
 // A dog's profile, as its form has it.
-pub data Details { name: DogName, breed: Line = "", address: Line = "", phone: Line = "" }
+pub data Details { name: Name, breed: Line = "", address: Line = "", phone: Line = "" }
 
 fn Details.profile(self) -> Profile {
   Profile { name: @name, breed: @breed, address: @address, phone: @phone }

@@ -1,9 +1,9 @@
 // The rows that the server saves. A form shows the message that follows each `where`.
 
-pub type DogName = Text
+pub type Name = Text
   where not it.is_blank() and it.char_count() <= 40, "Enter a name of up to 40 characters."
 
 pub type Line = Text where it.char_count() <= 120, "Keep this to 120 characters."
 
 // What a dog's owner and its groomer may both edit.
-pub data Profile { name: DogName, breed: Line = "", address: Line = "", phone: Line = "" }
+pub data Profile { name: Name, breed: Line = "", address: Line = "", phone: Line = "" }

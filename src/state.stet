@@ -4,6 +4,7 @@ import server/members
 import server/private_rows { Private }
 import server/saved_state
 import server/store
+import ./business { Business }
 import ./roles { Role }
 import ./rows { Profile }
 
@@ -19,6 +20,8 @@ pub DogIndexes is store.Indexes<Text, Private<Profile>> {
 
 // Every row about a dog is private to that dog's owner.
 pub type State {
+  pub business: Business = Business {},
+
   // By user id. Show these to others, and not email addresses.
   pub names: store.Table<Text, UserName> = store.Table(),
 
@@ -49,11 +52,17 @@ pub State is saved_state.Stored {
   // This runs after every change, whichever mutation, job or sign-up made it. If a rule is broken,
   // nothing is saved. Each `proved require` says that no mutation can break that rule.
   fn rules(before: State, after: State, edit tx: saved_state.Tx) {
-    State { names, dogs } = after
+    State { business, names, dogs } = after
     is_groomer = tx.role >= Role.groomer.rank()
 
     only_own_name = names.all_changes(before.names, (member_id, _, _) => member_id == tx.user_id)
     tx.guard_rule("only a groomer can set someone else's name", only_own_name or is_groomer)
+
+    kept_settings = tx.keeps_rule(
+      "only a groomer can change the settings",
+      is_groomer or business == before.business,
+    )
+    proved require kept_settings
 
     only_own_dogs = dogs.all_changes(before.dogs, (_, _, dog) => dog?.owner == tx.user_id)
     kept_dogs = tx.keeps_rule(

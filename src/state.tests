@@ -35,3 +35,8 @@ test "an owner can add and edit only their own dogs, and remove none" {
 test "a dog never changes owner" {
   expect not is_allowed(each("ann", "bo", "gail"), db => db.dogs.put("rex", dog_of("bo", "Rex")))
 }
+
+test "only a groomer can change the settings" {
+  expect is_allowed("gail", db => { db.business.extras.teddy = 5 })
+  expect not is_allowed("ann", db => { db.business.extras.teddy = 5 })
+}

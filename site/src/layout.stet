@@ -2,7 +2,10 @@
 import avatar { Avatar }
 import icons { Icon }
 import router
+import widgets/dialog
+import widgets/toasts
 import ../../src/account
+import ../../src/business
 import ./sign_in { SignInAgain }
 
 // Goes around every screen, including those that a visitor sees.
@@ -24,12 +27,13 @@ pub view VisitorLayout(children: view()) in Layout { <main class="flow narrow">c
 pub view Shell(children: view()) in Layout {
   live name = await Server.account.my_name()
   live is_groomer = await Server.account.is_groomer()
+  live settings = await Server.business.settings()
 
   task live { await Server.follow_changes() }
 
   <div class="shell">
     <header>
-      <a class="brand" href="/"><Icon name={icons.paw_print}/>"Before the Coat Mats"</a>
+      <a class="brand" href="/"><Icon name={icons.paw_print}/>{@settings.name}</a>
       <Sections is_groomer={@is_groomer}/>
       <div class="row">
         <Avatar name={@name} class="wide-only"/>
@@ -38,24 +42,25 @@ pub view Shell(children: view()) in Layout {
     </header>
     <main class="flow">children()</main>
   </div>
+  <dialog.ConfirmDialog/>
+  <toasts.ToastList/>
 }
 
 view Sections(is_groomer: Bool) {
-  live section: Text = router.segments().first() else "dogs"
-
   <nav>
-    <a href="/" aria-current={if @section == "dogs" { "page" }}>
-      <Icon name={icons.dog}/>"Dogs"
-    </a>
+    <a href="/" aria-current={current("dogs")}><Icon name={icons.dog}/>"Dogs"</a>
     if is_groomer {
-      <a href="/people" aria-current={if @section == "people" { "page" }}>
-        <Icon name={icons.users}/>"People"
+      <a href="/people" aria-current={current("people")}><Icon name={icons.users}/>"People"</a>
+      <a href="/settings" aria-current={current("settings")}>
+        <Icon name={icons.settings}/>"Settings"
       </a>
     }
-    <a href="/account" aria-current={if @section == "account" { "page" }}>
-      <Icon name={icons.circle_user}/>"Account"
-    </a>
+    <a href="/account" aria-current={current("account")}><Icon name={icons.user}/>"Account"</a>
   </nav>
+}
+
+fn current(section: Str) -> Literal? {
+  if (router.segments().first() else "dogs") == section { "page" } else { none }
 }
 
 // An input and its label. If what's typed is refused, Stet puts the reason after the label, inside

@@ -1,0 +1,48 @@
+import test_tabs { css }
+import server/scenarios { TestClient }
+import ./account { joined, signed_in }
+import ./main { play }
+
+with scenarios
+
+pub fn set_business(groomer: TestClient, business: Business) {
+  saved = groomer.send(Server.business.settings())
+  _ = groomer.send(Server.business.update(Edit.of(saved, business)))
+}
+
+test "today is the date in the business's time zone" {
+  evening = time.parse("2027-03-01T20:00:00Z") else never
+  expect "{Business {}.today(evening)}" == "2027-03-01"
+  expect "{Business { time_zone: "Australia/Sydney" }.today(evening)}" == "2027-03-02"
+}
+
+test "a groomer sets up her business, and owners see its name" with test_tabs {
+  play(() => {
+    gail = signed_in("admin")
+    tab = gail.open_tab("/settings")
+    tab.type("Business name", "Suds on Wheels")
+    tab.type("Time zone", "Europe/London")
+    tab.type("Teddy, 19 mm", "-1")
+    tab.click("Save settings")
+    expect tab.is_visible("Enter an amount from 0 to 9,999.")
+    tab.type("Teddy, 19 mm", "12.50")
+    tab.click("Save settings")
+
+    expect gail.send(Server.business.settings()) == Business {
+      name: "Suds on Wheels",
+      time_zone: "Europe/London",
+      extras: Extras { teddy: 12.50 },
+    }
+
+    expect joined("ann").open_tab("/").texts(css(".brand")) == ["Suds on Wheels"]
+  })
+}
+
+test "an owner can't change the settings, and nobody can save a time zone that doesn't exist" {
+  play(() => {
+    expect set_business(joined("ann"), Business { name: "Mine" }) fails e
+      and e.message == "Only a groomer can change the settings."
+    expect set_business(signed_in("admin"), Business { time_zone: "Mars/Olympus" }) fails e
+      and e.message == "Choose a time zone from the list."
+  })
+}
