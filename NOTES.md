@@ -37,3 +37,4 @@ What's saved:
 - A visit's price is the dog's own price plus the business's extra for that length. Until the dog has a price, no cost is shown.
 - An owner may choose any length, even an untried one. The choice stands until they change it, and each new report asks them to look at it again.
 - "Today" is the date in the business's time zone, which is UTC until a groomer sets it.
+- An owner can have up to 20 dogs, and an invited owner can't be deleted while they have any.

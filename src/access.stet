@@ -34,6 +34,18 @@ fn find_dog(db: State, user: User, id: Str) -> Dog? {
   Dog { id, owner_id: stored.owner, profile }
 }
 
+// Someone else's dog gets the same answer as one that doesn't exist.
+pub fn dog(db: State, user: User, id: Str) -> Dog {
+  find_dog(db, user, id) else fail calls.not_found("We couldn't find that dog.")
+}
+
+// Returns whose a new dog will be, if the user may add one for them.
+pub fn new_dogs_owner(user: User, asked_for: Text?) -> Text {
+  owner_id: Text = asked_for else user.id
+  if owner_id != user.id { check_groomer(user, "add a dog for someone else") }
+  owner_id
+}
+
 // A groomer gets every dog, and an owner gets their own.
 pub fn dogs(db: State, user: User) -> List<Dog> {
   ids = if is_groomer(user) {

@@ -1,4 +1,5 @@
-// Adding dogs and listing them.
+// Adding dogs, and editing their profiles.
+import calls { Edit }
 import server/backend { Tx, User }
 import server/private_rows { Private }
 import ./access
@@ -7,6 +8,11 @@ import ./state { State }
 
 // A dog's profile, as its form has it.
 pub data Details { name: Name, breed: Line = "", address: Line = "", phone: Line = "" }
+
+pub fn Details.new(profile: Profile) -> Details {
+  Profile { name, breed, address, phone } = profile
+  Details { name, breed, address, phone }
+}
 
 fn Details.profile(self) -> Profile {
   Profile { name: @name, breed: @breed, address: @address, phone: @phone }
@@ -19,9 +25,34 @@ export query list(user: User, db: State) -> List<ListedDog> {
     .map(dog => ListedDog { id: dog.id, name: dog.profile.name, breed: dog.profile.breed })
 }
 
-// Returns the new dog's id.
-export mutation add(user: User, edit db: State, edit tx: Tx, details: Details) -> Text {
+// Anyone can join, so this keeps one account from flooding the groomer's list.
+const max_dogs_per_owner = 20
+
+// Returns the new dog's id. It's the user's own, unless a groomer names its owner.
+export mutation add(
+  user: User,
+  edit db: State,
+  edit tx: Tx,
+  details: Details,
+  owner_id: Text? = none,
+) -> Text {
+  owner = access.new_dogs_owner(user, owner_id)
+  if not db.names.has(owner) {
+    fail calls.invalid("That owner no longer has an account.", field: "owner_id")
+  }
+
+  if db.dog_count(owner) >= max_dogs_per_owner {
+    fail calls.invalid("An owner can have up to {max_dogs_per_owner} dogs.")
+  }
+
   id = tx.new_id()
-  db.dogs.insert(id, Private(user.id, details.profile()))
+  db.dogs.insert(id, Private(owner, details.profile()))
   id
+}
+
+export mutation update(user: User, edit db: State, id: Text, change: Edit<Details>) -> Details {
+  dog = access.dog(db, user, id)
+  details = change.over(Details(dog.profile))
+  db.dogs.put(id, Private(dog.owner_id, details.profile()))
+  details
 }

@@ -1,9 +1,15 @@
 import test_tabs { css, open_tab }
-import server/scenarios
+import server/scenarios { TestClient, anonymous }
 import ./account { join_by_form, joined, signed_in }
 import ./main { play }
+import ./people { id_of }
+import ./dog_page
 
 with scenarios
+
+pub fn add_dog(owner: TestClient, name: Str) -> Text {
+  owner.send(Server.dogs.add(Details { name }))
+}
 
 test "an owner joins and adds a dog, which another owner doesn't see" with test_tabs {
   play(() => {
@@ -21,5 +27,60 @@ test "an owner joins and adds a dog, which another owner doesn't see" with test_
 
     expect joined("bo").send(Server.dogs.list()).is_empty()
     expect signed_in("admin").send(Server.dogs.list()).size == 1
+  })
+}
+
+test "a groomer adds a dog for an owner, who can then edit it" with test_tabs {
+  play(() => {
+    (ann, van) = (joined("ann"), signed_in("admin").open_tab("/"))
+    van.click("Add a dog")
+    van.type("Owner", "ann (ann@example.com)")
+    van.type("Dog's name", "Biscuit")
+    van.type("Breed", "Cockapoo")
+    van.click("Add dog")
+
+    home = ann.open_tab(van.address())
+    home.click("Edit details")
+    home.type("Address for visits", "4 Elm Road")
+    home.click("Save")
+    expect home.is_visible("Cockapoo · ann · 4 Elm Road")
+  })
+}
+
+test "a stranger can't open or edit someone's dog, or give them one" {
+  play(() => {
+    (id, mal) = (add_dog(joined("ann"), "Biscuit"), joined("mal"))
+    (was, renamed) = (Details { name: "Biscuit" }, Details { name: "Mine" })
+    expect anonymous().send(Server.dog_page.get(id)) fails e and e.kind is :signed_out
+    expect mal.send(Server.dog_page.get(id)) fails e and e.message == "We couldn't find that dog."
+    expect mal.send(Server.dogs.update(id, Edit.of(was, renamed))) fails e and e.kind is :not_found
+    expect mal.send(Server.dogs.add(renamed, owner_id: id_of(signed_in("admin"), "ann"))) fails e
+      and e.message == "Only a groomer can add a dog for someone else."
+  })
+}
+
+test "an owner can have 20 dogs, and no more" {
+  play(() => {
+    ann = joined("ann")
+    for number in 1..=20 { _ = add_dog(ann, "Dog {number}") }
+    expect add_dog(ann, "Dog 21") fails e and e.message == "An owner can have up to 20 dogs."
+  })
+}
+
+test "no dog is left with an owner whose invitation was deleted" {
+  play(() => {
+    gail = signed_in("admin")
+    for name in ["ann", "bo"] {
+      gail.send(Server.people.invite(name, "{name}@example.com", :owner))
+    }
+
+    (ann_id, bo_id, rex) = (id_of(gail, "ann"), id_of(gail, "bo"), Details { name: "Rex" })
+    _ = gail.send(Server.dogs.add(rex, owner_id: ann_id))
+    expect gail.send(Server.people.withdraw(ann_id)) fails e
+      and e.message == "Remove their dogs before you delete them."
+
+    gail.send(Server.people.withdraw(bo_id))
+    expect gail.send(Server.dogs.add(rex, owner_id: bo_id)) fails e
+      and e.message == "That owner no longer has an account."
   })
 }

@@ -31,6 +31,8 @@ pub type State {
 
 pub State is store.Tables
 
+pub fn State.dog_count(self, owner_id: Str) -> Int { @dogs.count_by(it => it.owner, owner_id) }
+
 pub const database = saved_state.Database<State>.new()
 
 // Users sign in with an email address that they've shown is theirs. Their session is in a cookie.

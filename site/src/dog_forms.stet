@@ -1,10 +1,15 @@
 // The forms for a dog's profile.
 import editing { Draft }
+import router
+import text_search
+import widgets/combobox { Option, SearchableSelect }
 import widgets/dialog { Dialog }
+import ../../src/dog_page { DogPage }
 import ../../src/dogs { Details }
+import ../../src/people
 import ./layout { Field, FormButtons }
 
-pub view NewDogDialog(on.close) {
+pub view NewDogDialog(asks_for_owner: Bool, on.close) {
   var draft = Draft<Details>.blank()
 
   <Dialog aria-label="New dog" on.close={on.close()}>
@@ -12,13 +17,52 @@ pub view NewDogDialog(on.close) {
       edits={edit @draft}
       key={1}
       on.submit={
-        _ = await Server.dogs.add(form)
-        on.close()
+        id = await Server.dogs.add(form)
+        router.push("/dogs/{id}")
       }
     >
       <h2>"New dog"</h2>
+      if asks_for_owner { <OwnerField/> }
       <ProfileFields profile={edit @draft}/>
       <FormButtons submit="Add dog" on.cancel={on.close()}/>
+    </form>
+  </Dialog>
+}
+
+view OwnerField() {
+  var search = ""
+  live everyone = Server.people.list()
+  live options = @everyone.map(found => {
+    found
+      .filter(person => not person.is_disabled)
+      .map(person => Option { value: person.id, label: "{person.name} ({person.email})" })
+      .filter(option => text_search.contains(option.label, @search))
+  })
+
+  <div>
+    <label>
+      "Owner"
+      <SearchableSelect name="owner_id" options={@options} on.search={@search = value} required/>
+    </label>
+    <small class="muted">"A new client? " <a href="/people">"Invite them first"</a> "."</small>
+  </div>
+}
+
+pub view EditDogDialog(dog: DogPage, on.close) {
+  var draft = Draft.of(dog.details)
+
+  <Dialog aria-label="Details" on.close={on.close()}>
+    <form
+      edits={edit @draft}
+      key={dog.id}
+      on.submit={
+        await Server.dogs.update(dog.id, form)
+        on.close()
+      }
+    >
+      <h2>"{dog.details.name}'s details"</h2>
+      <ProfileFields profile={edit @draft}/>
+      <FormButtons submit="Save" on.cancel={on.close()}/>
     </form>
   </Dialog>
 }

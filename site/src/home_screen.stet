@@ -1,11 +1,13 @@
 // The first screen, which lists the dogs that this person may see.
 import icons { Icon }
+import ../../src/account
 import ../../src/dogs
 import ./dog_forms { NewDogDialog }
 import ./layout { Shell }
 
 view Home() at "/" in Shell {
   live listed = await Server.dogs.list()
+  live is_groomer = await Server.account.is_groomer()
   var is_adding = false
 
   <header>
@@ -16,7 +18,11 @@ view Home() at "/" in Shell {
     <div class="empty"><h2>"No dogs yet"</h2></div>
   }
   for dog in @listed {
-    <article class="card dog-card"><h2>{dog.name}</h2><p class="muted">{dog.breed}</p></article>
+    <article class="card dog-card">
+      <h2><a href="/dogs/{dog.id}">{dog.name}</a></h2><p class="muted">{dog.breed}</p>
+    </article>
   }
-  if @is_adding { <NewDogDialog on.close={@is_adding = false}/> }
+  if @is_adding {
+    <NewDogDialog asks_for_owner={@is_groomer} on.close={@is_adding = false}/>
+  }
 }
