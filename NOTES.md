@@ -38,3 +38,4 @@ What's saved:
 - An owner may choose any length, even an untried one. The choice stands until they change it, and each new report asks them to look at it again.
 - "Today" is the date in the business's time zone, which is UTC until a groomer sets it.
 - An owner can have up to 20 dogs, and an invited owner can't be deleted while they have any.
+- A visit dated over 20 years back is refused as a mistyped year.

@@ -3,8 +3,9 @@
 import calls
 import server/backend { User }
 import server/private_rows { Private }
+import ./coat { Visit }
 import ./roles { Role }
-import ./rows { Profile }
+import ./rows { Findings, Profile }
 import ./state { State }
 
 pub fn is_groomer(user: User) -> Bool { user.role >= Role.groomer.rank() }
@@ -26,17 +27,35 @@ pub fn open<T>(user: User, stored: Private<T>) -> read T? {
 }
 
 // All that's saved about one dog.
-pub data Dog { id: Text, owner_id: Text, profile: Profile }
+pub data Dog { id: Text, owner_id: Text, profile: Profile, visits: List<Visit> }
 
 fn find_dog(db: State, user: User, id: Str) -> Dog? {
   stored = try db.dogs.get(id)
   profile = try open(user, stored)
-  Dog { id, owner_id: stored.owner, profile }
+  Dog { id, owner_id: stored.owner, profile, visits: read_visits(db, user, id) }
+}
+
+// The table's order puts the oldest first.
+fn read_visits(db: State, user: User, id: Str) -> List<Visit> {
+  var visits = List<Visit>()
+  for row in db.visits.all().under(id) {
+    stored = row.value()
+    Findings { arrival, length, was_cut_elsewhere, note } =
+      open(user, stored) else panic("a visit has the same owner as its dog")
+    visits.push(Visit { date: row.key().1, arrival, length, was_cut_elsewhere, note })
+  }
+
+  visits
 }
 
 // Someone else's dog gets the same answer as one that doesn't exist.
 pub fn dog(db: State, user: User, id: Str) -> Dog {
   find_dog(db, user, id) else fail calls.not_found("We couldn't find that dog.")
+}
+
+pub fn dog_for_groomer(db: State, user: User, id: Str, deed: Str) -> Dog {
+  check_groomer(user, deed)
+  dog(db, user, id)
 }
 
 // Returns whose a new dog will be, if the user may add one for them.

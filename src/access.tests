@@ -1,9 +1,12 @@
+import calls { Edit, Seen }
 import server/access_test { Customer }
-import server/scenarios { anonymous }
+import server/scenarios { TestClient, anonymous }
 import server/two_worlds
 import ./account { joined, signed_in }
+import ./dogs { Details }
 import ./main { play }
-import ./people { invited }
+import ./people { id_of, invited }
+import ./visits { visit }
 
 // This fails if a user can see or change what's another's, or use what's only for staff. It finds
 // each export by itself.
@@ -45,11 +48,26 @@ fn set_up_users(name: Str) -> Customer {
   expect signed_out.post("/_calls/sign_out", "").status() == 204
   ((clerk, _), (leaver, leaver_id)) =
     (invited("clerk-{name}", :groomer), invited("left-{name}", :groomer))
+  set_up_dog(name, user, admin)
   Customer {
     people: [user],
     staff: [copy admin, copy clerk],  // They may see every user's data.
-    staff_only: ["/_calls/people/*", "/_calls/business/* except /_calls/business/settings"],
+    staff_only: [
+      "/_calls/people/*",
+      "/_calls/visits/*",
+      "/_calls/business/* except /_calls/business/settings",
+    ],
     refused: [(signed_out, "/_calls/account/my_name"), (clerk, only_for_admins)],
     leavers: [(leaver, admin.new_call(Server.people.set_disabled(leaver_id, true)))],
   }
+}
+
+// Makes the calls whose arguments have to agree, which the test can't guess.
+fn set_up_dog(name: Str, owner: TestClient, groomer: TestClient) {
+  id = owner.send(Server.dogs.add(Details { name: "{name}'s dog" }, owner_id: id_of(groomer, name)))
+  (mistaken, was, now) =
+    (visit(9, :matted, :short), visit(7, :tangled, :teddy), visit(7, :matted, :teddy))
+  for found in [mistaken, was] { groomer.send(Server.visits.record(id, found)) }
+  groomer.send(Server.visits.delete(id, Seen.of(mistaken)))
+  _ = groomer.send(Server.visits.correct(id, was.date, Edit.of(was, now)))
 }

@@ -1,4 +1,6 @@
 // The rows that the server saves. A form shows the message that follows each `where`.
+import ../share/grooming { Arrival, Length }
+import ./coat { Note }
 
 pub type Name = Text
   where not it.is_blank() and it.char_count() <= 40, "Enter a name of up to 40 characters."
@@ -7,3 +9,11 @@ pub type Line = Text where it.char_count() <= 120, "Keep this to 120 characters.
 
 // What a dog's owner and its groomer may both edit.
 pub data Profile { name: Name, breed: Line = "", address: Line = "", phone: Line = "" }
+
+// What the groomer recorded at one visit.
+pub data Findings {
+  arrival: Arrival,
+  length: Length,
+  was_cut_elsewhere: Bool = false,
+  note: Note = "",
+}

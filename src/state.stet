@@ -1,12 +1,13 @@
 // What the server saves, and the rules that it follows. Rows are held in memory, and each change is
 // synced to a log on disk before the reply is sent.
+import time
 import server/members
 import server/private_rows { Private }
 import server/saved_state
 import server/store
 import ./business { Business }
 import ./roles { Role }
-import ./rows { Profile }
+import ./rows { Findings, Profile }
 
 // A form shows the message that follows each `where`.
 pub type UserName = Text
@@ -27,6 +28,9 @@ pub type State {
 
   // By dog id.
   pub dogs: store.Table<Text, Private<Profile>, store.InMemory, DogIndexes> = store.Table(),
+
+  // By dog id and date, so a dog has at most one visit a day.
+  pub visits: store.Table<(Text, time.Date), Private<Findings>> = store.Table(),
 }
 
 pub State is store.Tables
@@ -54,7 +58,7 @@ pub State is saved_state.Stored {
   // This runs after every change, whichever mutation, job or sign-up made it. If a rule is broken,
   // nothing is saved. Each `proved require` says that no mutation can break that rule.
   fn rules(before: State, after: State, edit tx: saved_state.Tx) {
-    State { business, names, dogs } = after
+    State { business, names, dogs, visits } = after
     is_groomer = tx.role >= Role.groomer.rank()
 
     only_own_name = names.all_changes(before.names, (member_id, _, _) => member_id == tx.user_id)
@@ -79,5 +83,34 @@ pub State is saved_state.Stored {
 
     kept_owners = tx.keeps_rule("a dog never changes owner", same_owner)
     proved require kept_owners
+
+    same_visits = visits.all_changes(before.visits, (_, _, _) => false)
+    kept_findings =
+      tx.keeps_rule("only a groomer can change her findings", is_groomer or same_visits)
+    proved require kept_findings
+
+    none_ahead = visits.all_changes(before.visits, (key, old_visit, _) => {
+      old_visit is not none or key.1 <= before.business.today(tx.now)
+    })
+
+    kept_dates = tx.keeps_rule("no visit is recorded for a day that hasn't come", none_ahead)
+    proved require kept_dates
   }
+
+  fn invariants(before: State, after: State, edit checks: saved_state.Checks) {
+    State { dogs, visits, .. } = after
+
+    owned = visits.all_changes(before.visits, (key, _, row) => after.matches_dog(key.0, row))
+    kept_owned = checks.keeps_rule("all that's saved about a dog is its owner's", owned)
+    proved require kept_owned
+
+    none_left =
+      dogs.all_changes(before.dogs, (id, _, _) => dogs.has(id) or visits.count_under(id) == 0)
+    kept_history = checks.keeps_rule("a dog that has visits isn't removed", none_left)
+    proved require kept_history
+  }
+}
+
+fn State.matches_dog<T>(self, id: Str, row: Private<T>?) -> Bool {
+  row is none or row?.owner == @dogs.get(id)?.owner
 }

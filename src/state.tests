@@ -1,10 +1,19 @@
 // These tests break each rule on purpose. The mutations never do, so nothing else would notice if a
 // rule were weakened or removed.
 
-// Ann has one dog, Rex.
+// Each change here is made on the first day of 1970.
+const yesterday = time.Date { year: 1969, month: 12, day: 31 }
+const today = time.Date { year: 1970, month: 1, day: 1 }
+const tomorrow = time.Date { year: 1970, month: 1, day: 2 }
+
+const matted = Findings { arrival: :matted, length: :shaved }
+
+// Ann has two dogs. Rex arrived matted yesterday, and Pup hasn't been groomed.
 fn sample_state() -> State {
   var sample = State {}
   sample.dogs.insert("rex", dog_of("ann", "Rex"))
+  sample.dogs.insert("pup", dog_of("ann", "Pup"))
+  sample.visits.insert(("rex", yesterday), Private("ann", matted))
   sample
 }
 
@@ -29,7 +38,7 @@ test "an owner can add and edit only their own dogs, and remove none" {
   id = each("rex", "new")
   expect is_allowed(each("ann", "gail"), db => db.dogs.put(id, dog_of("ann", "Max")))
   expect not is_allowed("bo", db => db.dogs.put(id, dog_of("ann", "Max")))
-  expect not is_allowed(each("ann", "bo"), db => db.dogs.remove("rex"))
+  expect not is_allowed(each("ann", "bo"), db => db.dogs.remove("pup"))
 }
 
 test "a dog never changes owner" {
@@ -39,4 +48,25 @@ test "a dog never changes owner" {
 test "only a groomer can change the settings" {
   expect is_allowed("gail", db => { db.business.extras.teddy = 5 })
   expect not is_allowed("ann", db => { db.business.extras.teddy = 5 })
+}
+
+test "only a groomer can change her findings" {
+  kinder = Private("ann", Findings { ..matted, arrival: :tangle_free })
+  (user_id, date) = (each("gail", "ann", "bo"), each(yesterday, today))
+  expect is_allowed(user_id, db => db.visits.put(("rex", date), kinder)) == (user_id == "gail")
+  expect is_allowed(user_id, db => db.visits.remove(("rex", yesterday))) == (user_id == "gail")
+}
+
+test "no visit is recorded for a day that hasn't come" {
+  expect not is_allowed("gail", db => db.visits.put(("rex", tomorrow), Private("ann", matted)))
+}
+
+test "all that's saved about a dog is its owner's" {
+  expect not is_allowed("gail", db => db.visits.put(("rex", today), Private("bo", matted)))
+  expect not is_allowed("gail", db => db.visits.put(("nobody", today), Private("ann", matted)))
+}
+
+test "a dog that has visits isn't removed" {
+  expect is_allowed("gail", db => db.dogs.remove("pup"))
+  expect not is_allowed("gail", db => db.dogs.remove("rex"))
 }

@@ -1,0 +1,71 @@
+// The groomer's record of each visit. A visit is known by its dog and its date.
+import calls { Edit, Seen }
+import time
+import server/backend { Tx, User }
+import server/private_rows { Private }
+import ./access { Dog }
+import ./coat { Visit }
+import ./rows { Findings }
+import ./state { State }
+
+// No dog's history is longer, so an older date has a mistyped year.
+const max_years_back = 20
+
+export mutation record(user: User, edit db: State, edit tx: Tx, id: Text, visit: Visit) {
+  dog = access.dog_for_groomer(db, user, id, "record a visit")
+  check_day_is_free(dog, visit.date)
+  save(edit db, tx.now, dog, visit)
+}
+
+export mutation correct(
+  user: User,
+  edit db: State,
+  edit tx: Tx,
+  id: Text,
+  date: time.Date,
+  change: Edit<Visit>,
+) -> Visit {
+  dog = access.dog_for_groomer(db, user, id, "correct a visit")
+  visit = change.over(visit_on(dog, date))
+  if visit.date != date {
+    check_day_is_free(dog, visit.date)
+    db.visits.remove((id, date))
+  }
+
+  save(edit db, tx.now, dog, visit)
+  visit
+}
+
+export mutation delete(user: User, edit db: State, id: Text, seen: Seen<Visit>) {
+  dog = access.dog_for_groomer(db, user, id, "delete a visit")
+  seen.check_unchanged(visit_on(dog, seen.value.date))
+  db.visits.remove((id, seen.value.date))
+}
+
+fn visit_on(dog: Dog, date: time.Date) -> Visit {
+  dog.visits.first_where(visit => visit.date == date)
+    else fail calls.not_found("That visit has been deleted, or moved to another day.")
+}
+
+fn check_day_is_possible(date: time.Date, today: time.Date) {
+  if date > today {
+    fail calls.invalid("That day hasn't come yet.", field: "date")
+  }
+
+  if date.year < today.year - max_years_back {
+    fail calls.invalid("That's over {max_years_back} years ago. Check the year.", field: "date")
+  }
+}
+
+fn check_day_is_free(dog: Dog, date: time.Date) {
+  if dog.visits.any(visit => visit.date == date) {
+    fail calls.invalid("{dog.profile.name} already has a visit on that day.", field: "date")
+  }
+}
+
+fn save(edit db: State, now: Moment, dog: Dog, visit: Visit) {
+  Visit { date, arrival, length, was_cut_elsewhere, note } = visit
+  if not db.visits.has((dog.id, date)) { check_day_is_possible(date, db.business.today(now)) }
+  findings = Findings { arrival, length, was_cut_elsewhere, note }
+  db.visits.put((dog.id, date), Private(dog.owner_id, findings))
+}
