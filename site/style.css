@@ -12,3 +12,17 @@
 fieldset[name=code] { display: contents }
 
 .field-grid { display: grid; grid-template-columns: 1fr 1fr; gap: 1rem; align-items: start }
+
+/* Radio buttons that are big enough for a wet thumb. */
+.tiles { display: flex; flex-flow: row wrap; gap: 0.5rem }
+.tiles label { flex: 1 1 auto; padding: 0.65rem 0.75rem; border: 1px solid var(--border); border-radius: var(--radius); cursor: pointer }
+.tiles label:has(:checked) { border-color: var(--primary); background: var(--selected) }
+.tiles .field-error { flex-basis: 100% }
+
+/* The parts of a card. */
+.eyebrow { font: 600 0.8125rem var(--font-sans); color: var(--muted-foreground) }
+.headline { font: 600 1.5rem/1.2 var(--font-heading) }
+.facts { display: flex; flex-wrap: wrap; gap: 0.75rem 2rem; margin: 0 }
+.facts dt { font-size: 0.8125rem; font-weight: 400; color: var(--muted-foreground) }
+.facts dd { margin: 0; font-weight: 600 }
+.note { margin: 0; padding: 0.75rem 1rem; border: 0; border-radius: var(--radius); background: var(--muted); color: inherit; white-space: pre-line; overflow-wrap: anywhere }

@@ -1,8 +1,9 @@
 // All that's shown on one dog's page.
-import server/backend { User }
+import time
+import server/backend { Now, User }
 import ./access
 import ./account
-import ./coat { Visit }
+import ./coat { Gap, Visit }
 import ./dogs { Details }
 import ./state { State }
 
@@ -11,16 +12,20 @@ pub data DogPage {
   details: Details,
   owner: Text,
   is_for_groomer: Bool,
+  today: time.Date,
   visits: List<Visit>,
+  gaps: List<Gap>,
 }
 
-export query get(user: User, db: State, id: Text) -> DogPage {
+export query get(user: User, now: Now, db: State, id: Text) -> DogPage {
   dog = access.dog(db, user, id)
   DogPage {
     id,
     details: Details(dog.profile),
     owner: account.name_of(db, dog.owner_id),
     is_for_groomer: access.is_groomer(user),
+    today: db.business.today(now),
     visits: dog.visits,
+    gaps: coat.gaps(dog.visits),
   }
 }

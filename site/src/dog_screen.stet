@@ -3,16 +3,21 @@ import icons { Icon }
 import ../../src/dog_page { DogPage }
 import ./dog_forms { EditDogDialog }
 import ./layout { Shell }
+import ./reports { History, LatestReport }
+import ./visit_forms { NewVisitDialog }
 
 view DogScreen(id: Text) at "/dogs/{id}" in Shell {
   live dog = await Server.dog_page.get(id)
 
   <title>{@dog.details.name}</title>
   <DogHeader dog={@dog}/>
+  <LatestReport dog={@dog}/>
+  <History dog={@dog}/>
 }
 
 view DogHeader(dog: DogPage) {
   var is_editing = false
+  var is_recording = false
   live facts =
     [dog.details.breed, dog.owner, dog.details.address].filter(fact => not fact.is_blank())
 
@@ -30,8 +35,16 @@ view DogHeader(dog: DogPage) {
       <button class="ghost" on.click={@is_editing = true}>
         <Icon name={icons.pencil}/>"Edit details"
       </button>
+      if dog.is_for_groomer {
+        <button class="primary" on.click={@is_recording = true}>
+          <Icon name={icons.scissors}/>"Record a visit"
+        </button>
+      }
     </div>
   </header>
+  if @is_recording {
+    <NewVisitDialog dog={dog} on.close={@is_recording = false}/>
+  }
   if @is_editing {
     <EditDogDialog dog={dog} on.close={@is_editing = false}/>
   }

@@ -1,0 +1,114 @@
+// The groomer's reports: the latest in full, and then all of them in a table.
+import calls
+import fields
+import icons { Icon }
+import locale
+import time
+import extra/data_table
+import widgets/dialog
+import ../../share/grooming { Arrival }
+import ../../src/coat { Gap, Visit }
+import ../../src/dog_page { DogPage }
+import ../../src/visits
+import ./visit_forms { CorrectVisitDialog }
+import ./wording { weeks }
+
+pub view LatestReport(dog: DogPage) {
+  visit = dog.visits.last() else return
+
+  <article class="card stack report">
+    <h2 class="eyebrow">"Latest report · {locale.date(visit.date)}"</h2>
+    <p class="headline {tone(visit.arrival)}">"Arrived {visit.arrival.label.lower_ascii()}"</p>
+    <dl class="facts">
+      <div><dt>"Gap"</dt><dd>{gap_before(dog, visit)}</dd></div>
+      <div><dt>"Left at"</dt><dd>{visit.length.title()}</dd></div>
+    </dl>
+    if not visit.note.is_blank() { <blockquote class="note">{visit.note}</blockquote> }
+  </article>
+}
+
+table tone(arrival: Arrival) -> Literal {
+  :tangle_free => "success"
+  :tangled     => "warning"
+  :matted      => "danger"
+}
+
+fn gap_before(dog: DogPage, visit: Visit) -> Text {
+  gap = dog.gaps.first_where(it => it.end == visit.date) else return "First visit"
+  span: Text = "{weeks(gap.days)} at {gap.length.label}"
+  if gap.was_cut_elsewhere { "{span}, with a cut elsewhere" } else { span }
+}
+
+data HistoryRow { date: time.Date, gap: Text, visit: Visit }
+
+HistoryRow is fields.Fields
+
+pub view History(dog: DogPage) {
+  live rows =
+    dog.visits.map(visit => HistoryRow { date: visit.date, gap: gap_before(dog, visit), visit })
+  live columns = history_columns(dog.is_for_groomer)
+  live table = data_table.table(@rows, row => "{row.date}", @columns, default_sort: "-date")
+
+  <section class="history">
+    <h2>"Every visit"</h2>
+    <data_table.Table table={@table} label="Visits" empty="No visits have been recorded yet.">
+      view cell(row, field) {
+        match field {
+          "date" => "{locale.date(row.date)}"
+          "arrival" => <span class="badge {tone(row.visit.arrival)}">
+            {row.visit.arrival.label}
+          </span>
+          "length" => "{row.visit.length.title()}"
+          "note" => "{row.visit.note}"
+          "actions" => <VisitButtons dog_id={dog.id} visit={row.visit} key={row.date}/>
+          else => "{@table.cell_text(row, field)}"
+        }
+      }
+    </data_table.Table>
+    if @table.page_count > 1 { <data_table.Footer table={@table}/> }
+  </section>
+}
+
+fn history_columns(has_buttons: Bool) -> List<data_table.Column> {
+  var columns: List<data_table.Column> = [
+    data_table.column("date", "Date"),
+    data_table.column("gap", "Gap", sortable: false),
+    data_table.column("arrival", "Arrived", has_data: false),
+    data_table.column("length", "Left at", has_data: false),
+    data_table.column("note", "Note", cell_class: "wrap", has_data: false),
+  ]
+
+  if has_buttons { columns.push(data_table.actions_column("Change", width: 96)) }
+  columns
+}
+
+view VisitButtons(dog_id: Text, visit: Visit) {
+  live decision = calls.deciding_on(visit)
+  live name = "the visit on {locale.date(visit.date)}"
+  var is_correcting = false
+
+  <button class="ghost icon" aria-label="Correct {@name}" on.click={@is_correcting = true}>
+    <Icon name={icons.pencil}/>
+  </button>
+  <button
+    class="ghost icon"
+    aria-label="Delete {@name}"
+    on.click={
+      detail =
+        "Only delete a visit that never happened. The gaps on each side of it will count as one."
+      if await dialog.confirm(
+        "Delete {@name}?",
+        detail: detail,
+        accept: "Delete",
+        is_destructive: true,
+      ) {
+        await Server.visits.delete(dog_id, @decision.seen)
+      }
+    }
+  >
+    <Icon name={icons.trash_2}/>
+  </button>
+  if @is_correcting {
+    <CorrectVisitDialog dog_id={dog_id} visit={visit} on.close={@is_correcting = false}/>
+  }
+}

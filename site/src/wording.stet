@@ -1,0 +1,10 @@
+// How figures are put into words.
+
+// A gap is never rounded, since a rounded one may never have been tried.
+pub fn weeks(days: Int) -> Text {
+  (whole, rest) = ((days / 7).with_noun("week", "weeks"), (days % 7).with_noun("day", "days"))
+  if days < 7 { rest } else if days % 7 == 0 { whole } else { "{whole} {rest}" }
+}
+
+expect [1, 6, 7, 8, 42, 44].map(weeks)
+  == ["1 day", "6 days", "1 week", "1 week 1 day", "6 weeks", "6 weeks 2 days"]
