@@ -5,7 +5,7 @@ import server/backend { User }
 import server/private_rows { Private }
 import ./coat { Visit }
 import ./roles { Role }
-import ./rows { Findings, Profile }
+import ./rows { Findings, Profile, Terms }
 import ./state { State }
 
 pub fn is_groomer(user: User) -> Bool { user.role >= Role.groomer.rank() }
@@ -27,21 +27,30 @@ pub fn open<T>(user: User, stored: Private<T>) -> read T? {
 }
 
 // All that's saved about one dog.
-pub data Dog { id: Text, owner_id: Text, profile: Profile, visits: List<Visit> }
+pub data Dog { id: Text, owner_id: Text, profile: Profile, terms: Terms, visits: List<Visit> }
 
 fn find_dog(db: State, user: User, id: Str) -> Dog? {
   stored = try db.dogs.get(id)
   profile = try open(user, stored)
-  Dog { id, owner_id: stored.owner, profile, visits: read_visits(db, user, id) }
+  Dog {
+    id,
+    owner_id: stored.owner,
+    profile,
+    terms: db.terms.get(id).map(row => open_part(user, row)) else Terms {},
+    visits: read_visits(db, user, id),
+  }
+}
+
+// Opens a row about a dog that the user may see.
+fn open_part<T: Copy + Owned>(user: User, stored: Private<T>) -> T {
+  open(user, stored) else panic("all that's saved about a dog is its owner's")
 }
 
 // The table's order puts the oldest first.
 fn read_visits(db: State, user: User, id: Str) -> List<Visit> {
   var visits = List<Visit>()
   for row in db.visits.all().under(id) {
-    stored = row.value()
-    Findings { arrival, length, was_cut_elsewhere, note } =
-      open(user, stored) else panic("a visit has the same owner as its dog")
+    Findings { arrival, length, was_cut_elsewhere, note } = open_part(user, row.value())
     visits.push(Visit { date: row.key().1, arrival, length, was_cut_elsewhere, note })
   }
 

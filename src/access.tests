@@ -7,6 +7,7 @@ import ./dogs { Details }
 import ./main { play }
 import ./people { id_of, invited }
 import ./visits { visit }
+import ./terms
 
 // This fails if a user can see or change what's another's, or use what's only for staff. It finds
 // each export by itself.
@@ -54,6 +55,7 @@ fn set_up_users(name: Str) -> Customer {
     staff: [copy admin, copy clerk],  // They may see every user's data.
     staff_only: [
       "/_calls/people/*",
+      "/_calls/terms/*",
       "/_calls/visits/*",
       "/_calls/business/* except /_calls/business/settings",
     ],
@@ -67,6 +69,7 @@ fn set_up_dog(name: Str, owner: TestClient, groomer: TestClient) {
   id = owner.send(Server.dogs.add(Details { name: "{name}'s dog" }, owner_id: id_of(groomer, name)))
   (mistaken, was, now) =
     (visit(9, :matted, :short), visit(7, :tangled, :teddy), visit(7, :matted, :teddy))
+  _ = groomer.send(Server.terms.set_price(id, Edit.of(none, 60)))
   for found in [mistaken, was] { groomer.send(Server.visits.record(id, found)) }
   groomer.send(Server.visits.delete(id, Seen.of(mistaken)))
   _ = groomer.send(Server.visits.correct(id, was.date, Edit.of(was, now)))

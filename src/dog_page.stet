@@ -1,10 +1,13 @@
 // All that's shown on one dog's page.
 import time
 import server/backend { Now, User }
+import ../share/grooming { Length }
+import ../share/money { Currency }
 import ./access
 import ./account
 import ./coat { Gap, Visit }
 import ./dogs { Details }
+import ./offers { Offer }
 import ./state { State }
 
 pub data DogPage {
@@ -15,6 +18,8 @@ pub data DogPage {
   today: time.Date,
   visits: List<Visit>,
   gaps: List<Gap>,
+  currency: Currency,
+  offers: List<Offer>,
 }
 
 export query get(user: User, now: Now, db: State, id: Text) -> DogPage {
@@ -27,5 +32,9 @@ export query get(user: User, now: Now, db: State, id: Text) -> DogPage {
     today: db.business.today(now),
     visits: dog.visits,
     gaps: coat.gaps(dog.visits),
+    currency: db.business.currency,
+    offers: Length.all.map(
+      length => offers.offer(dog.visits, length, dog.terms.price, db.business.extras)
+    ),
   }
 }

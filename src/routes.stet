@@ -9,6 +9,7 @@ import ./dogs
 import ./people
 import ./reset
 import ./state { database }
+import ./terms
 import ./visits
 
 // To keep one user from filling the server, add `calls_per_tenant` (`stet doc OVERLOAD`).
@@ -26,6 +27,7 @@ pub fn add(edit router: backend.Router) {
   dogs.add_routes(edit router)
   people.add_routes(edit router)
   reset.add_routes(edit router)
+  terms.add_routes(edit router)
   visits.add_routes(edit router)
   backend.add_sign_out(edit router, database)
   router.background(() => account_mail.send_codes(database))

@@ -1,5 +1,6 @@
 // The rows that the server saves. A form shows the message that follows each `where`.
 import ../share/grooming { Arrival, Length }
+import ../share/money { Price }
 import ./coat { Note }
 
 pub type Name = Text
@@ -17,3 +18,6 @@ pub data Findings {
   was_cut_elsewhere: Bool = false,
   note: Note = "",
 }
+
+// What the groomer has settled about a dog. `price` is for one visit, before the length's extra.
+pub data Terms { price: Price? = none }

@@ -7,7 +7,7 @@ import server/saved_state
 import server/store
 import ./business { Business }
 import ./roles { Role }
-import ./rows { Findings, Profile }
+import ./rows { Findings, Profile, Terms }
 
 // A form shows the message that follows each `where`.
 pub type UserName = Text
@@ -28,6 +28,7 @@ pub type State {
 
   // By dog id.
   pub dogs: store.Table<Text, Private<Profile>, store.InMemory, DogIndexes> = store.Table(),
+  pub terms: store.Table<Text, Private<Terms>> = store.Table(),
 
   // By dog id and date, so a dog has at most one visit a day.
   pub visits: store.Table<(Text, time.Date), Private<Findings>> = store.Table(),
@@ -58,7 +59,7 @@ pub State is saved_state.Stored {
   // This runs after every change, whichever mutation, job or sign-up made it. If a rule is broken,
   // nothing is saved. Each `proved require` says that no mutation can break that rule.
   fn rules(before: State, after: State, edit tx: saved_state.Tx) {
-    State { business, names, dogs, visits } = after
+    State { business, names, dogs, terms, visits } = after
     is_groomer = tx.role >= Role.groomer.rank()
 
     only_own_name = names.all_changes(before.names, (member_id, _, _) => member_id == tx.user_id)
@@ -84,6 +85,10 @@ pub State is saved_state.Stored {
     kept_owners = tx.keeps_rule("a dog never changes owner", same_owner)
     proved require kept_owners
 
+    same_terms = terms.all_changes(before.terms, (_, _, _) => false)
+    kept_terms = tx.keeps_rule("only a groomer can change a dog's terms", is_groomer or same_terms)
+    proved require kept_terms
+
     same_visits = visits.all_changes(before.visits, (_, _, _) => false)
     kept_findings =
       tx.keeps_rule("only a groomer can change her findings", is_groomer or same_visits)
@@ -98,9 +103,10 @@ pub State is saved_state.Stored {
   }
 
   fn invariants(before: State, after: State, edit checks: saved_state.Checks) {
-    State { dogs, visits, .. } = after
+    State { dogs, terms, visits, .. } = after
 
     owned = visits.all_changes(before.visits, (key, _, row) => after.matches_dog(key.0, row))
+      and terms.all_changes(before.terms, (id, _, row) => after.matches_dog(id, row))
     kept_owned = checks.keeps_rule("all that's saved about a dog is its owner's", owned)
     proved require kept_owned
 

@@ -63,10 +63,17 @@ test "no visit is recorded for a day that hasn't come" {
 
 test "all that's saved about a dog is its owner's" {
   expect not is_allowed("gail", db => db.visits.put(("rex", today), Private("bo", matted)))
+  expect not is_allowed("gail", db => db.terms.put("rex", Private("bo", Terms {})))
   expect not is_allowed("gail", db => db.visits.put(("nobody", today), Private("ann", matted)))
 }
 
 test "a dog that has visits isn't removed" {
   expect is_allowed("gail", db => db.dogs.remove("pup"))
   expect not is_allowed("gail", db => db.dogs.remove("rex"))
+}
+
+test "only a groomer can change a dog's terms" {
+  cheap = Private("ann", Terms { price: 1 })
+  expect is_allowed("gail", db => db.terms.put("rex", cheap))
+  expect not is_allowed("ann", db => db.terms.put("rex", cheap))
 }

@@ -1,0 +1,55 @@
+// What each length would mean for one dog: how often it has to be groomed, and what that costs.
+import ../share/grooming { Length }
+import ../share/money { Money, Price }
+import ./business { Extras }
+import ./coat { Gap, Visit }
+
+// The safe gap, and what it takes to keep to it. There's no cost until the dog has a price.
+pub data Estimate { days: Int, visits_a_year: Int, yearly_cost: Money? }
+
+// `tangled_after` and `matted_after` are the shortest gaps that ended in those ways, in days.
+pub data Offer {
+  key length: Length,
+  price: Money?,
+  is_tried: Bool,
+  estimate: Estimate?,
+  tangled_after: Int?,
+  matted_after: Int?,
+}
+
+pub fn offer(visits: [Visit], length: Length, own_price: Price?, extras: Extras) -> Offer {
+  claim result.length == length
+  claim result.estimate?.days == coat.longest_safe(coat.gaps(visits), length)
+
+  // There's no estimate unless the dog was left at this length, and has been back since.
+  claim if result.estimate is not none {
+    any i in 1..visits.size { visits[i - 1].length == length }
+  }
+
+  // The visits that are paid for cover 52 weeks, and one fewer wouldn't.
+  claim if result.estimate is some(found) {
+    (found.visits_a_year - 1) * found.days < 364 <= found.visits_a_year * found.days
+  }
+
+  claim if result.estimate is some(found) and own_price is some(own) {
+    found.yearly_cost?.units == (own.units + extras.at(length).units) * found.visits_a_year
+  }
+
+  history = coat.gaps(visits)
+  price: Money? = own_price.map(own => own + extras.at(length))
+  Offer {
+    length,
+    price,
+    is_tried: history.any(gap => gap.length == length and gap.counts()),
+    estimate: coat.longest_safe(history, length).map(days => estimate(days, price)),
+    tangled_after: coat.shortest(history, length, :tangled),
+    matted_after: coat.shortest(history, length, :matted),
+  }
+}
+
+const days_a_year = 52 * 7
+
+fn estimate(days: Int, price: Money?) -> Estimate {
+  visits_a_year = days_a_year.ceil_div(days)
+  Estimate { days, visits_a_year, yearly_cost: price.map(amount => amount * visits_a_year) }
+}
