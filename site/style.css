@@ -1,7 +1,19 @@
 @import "stet/look";
 
-/* The build works out the page's colors from this one. `stet doc PAGE-PARTS.look` has the other settings, and the classes. */
-@palette { color: #0f766e }
+@palette { color: #1d6a8a; gray: warm }
+
+:root {
+  --radius: 0.75rem;
+  --font-size: 15px;
+  --font-heading: "Iowan Old Style", Charter, "Bitstream Charter", Georgia, serif;
+}
+
+h1 { font-size: 2.125rem }
+h2 { font: 600 1.375rem/1.25 var(--font-heading) }
+hgroup p { max-width: none }
+.flow > section { border-top: 0 }
+.card :is(p, header) { margin: 0 }
+.portrait { width: 7rem; height: auto; flex: none }
 
 .sign-in { width: 100%; max-width: 24rem; margin-inline: auto }
 .signed-out { visibility: hidden }

@@ -2,7 +2,7 @@
 import time
 import server/backend { Now, User }
 import ../share/grooming { Length }
-import ../share/money { Currency }
+import ../share/money { Currency, Price }
 import ./access
 import ./account
 import ./coat { Gap, Visit }
@@ -18,6 +18,7 @@ pub data DogPage {
   today: time.Date,
   visits: List<Visit>,
   gaps: List<Gap>,
+  price: Price?,
   currency: Currency,
   offers: List<Offer>,
 }
@@ -32,6 +33,7 @@ export query get(user: User, now: Now, db: State, id: Text) -> DogPage {
     today: db.business.today(now),
     visits: dog.visits,
     gaps: coat.gaps(dog.visits),
+    price: dog.terms.price,
     currency: db.business.currency,
     offers: Length.all.map(
       length => offers.offer(dog.visits, length, dog.terms.price, db.business.extras)

@@ -1,7 +1,8 @@
 // These read back what a dog's page shows. Each answer was worked out by hand.
-import test_tabs { css }
+import test_tabs { BrowserTab, css }
 import server/scenarios { becomes_true, wait }
 import ./main { play }
+import ./sample_round { biscuits_year }
 import ./visits { visit, visits_of, with_biscuit }
 
 with scenarios, test_tabs
@@ -66,5 +67,53 @@ test "a wrong date is explained, and a visit is saved once over a bad connection
     van.click("Save visit")
     wait(45s)
     expect visits_of(gail, id) == [visit(0, :tangled, :teddy)] and not van.is_visible("Save visit")
+  })
+}
+
+// ## The lengths
+
+fn card(tab: BrowserTab, length: Length) -> List<Text> {
+  tab.texts(css(".offer-{length.name} :is(strong, small, .difference, .caution)"))
+}
+
+test "each length shows its safe gap and yearly cost, or why it has none" {
+  play(() => {
+    (_, ann, id) = biscuits_year()
+    home = ann.open_tab("/dogs/{id}")
+    expect card(home, :shaved) == [
+      "12 weeks",
+      "between visits",
+      "$300 a year",
+      "5 visits at $60",
+      "$497.50 less than the last cut",
+    ]
+    expect card(home, :short) == ["No estimate", "Not tried yet", "$60 a visit"]
+    expect card(home, :puppy) == [
+      "7 weeks 2 days",
+      "between visits",
+      "$520 a year",
+      "8 visits at $65",
+      "$277.50 less than the last cut",
+      "Has also tangled after 7 weeks",
+    ]
+    expect card(home, :teddy)
+      == ["5 weeks", "between visits", "$797.50 a year", "11 visits at $72.50"]
+    expect card(home, :fluffy) == ["No safe gap yet", "Matted after 6 weeks", "$80 a visit"]
+    expect home.texts(css(".offer-teddy .badge")) == ["Last cut"]
+      and not home.is_visible("Set price")
+  })
+}
+
+test "a dog has no yearly cost until the groomer gives it a price" {
+  play(() => {
+    (gail, _, id) = with_biscuit([visit(56, :tangled, :short), visit(0, :tangle_free, :teddy)])
+    van = gail.open_tab("/dogs/{id}")
+    expect card(van, :short) == ["8 weeks", "between visits", "7 visits a year", "No price set yet"]
+    expect card(van, :teddy) == ["No estimate", "The next visit will tell"]
+
+    van.click("Set price")
+    van.type("Price of a visit, in USD", "55")
+    van.click("Save price")
+    expect card(van, :short) == ["8 weeks", "between visits", "$385 a year", "7 visits at $55"]
   })
 }

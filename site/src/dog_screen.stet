@@ -3,7 +3,9 @@ import icons { Icon }
 import ../../src/dog_page { DogPage }
 import ./dog_forms { EditDogDialog }
 import ./layout { Shell }
+import ./length_cards { LengthCards }
 import ./reports { History, LatestReport }
+import ./terms_forms { PriceDialog }
 import ./visit_forms { NewVisitDialog }
 
 view DogScreen(id: Text) at "/dogs/{id}" in Shell {
@@ -12,12 +14,14 @@ view DogScreen(id: Text) at "/dogs/{id}" in Shell {
   <title>{@dog.details.name}</title>
   <DogHeader dog={@dog}/>
   <LatestReport dog={@dog}/>
+  <LengthCards dog={@dog}/>
   <History dog={@dog}/>
 }
 
+type HeaderForm = details | price | visit
+
 view DogHeader(dog: DogPage) {
-  var is_editing = false
-  var is_recording = false
+  var open_form: HeaderForm? = none
   live facts =
     [dog.details.breed, dog.owner, dog.details.address].filter(fact => not fact.is_blank())
 
@@ -32,20 +36,23 @@ view DogHeader(dog: DogPage) {
       </p>
     </hgroup>
     <div class="row">
-      <button class="ghost" on.click={@is_editing = true}>
+      <button class="ghost" on.click={@open_form = :details}>
         <Icon name={icons.pencil}/>"Edit details"
       </button>
       if dog.is_for_groomer {
-        <button class="primary" on.click={@is_recording = true}>
+        <button class="ghost" on.click={@open_form = :price}>
+          <Icon name={icons.tag}/>"Set price"
+        </button>
+        <button class="primary" on.click={@open_form = :visit}>
           <Icon name={icons.scissors}/>"Record a visit"
         </button>
       }
     </div>
   </header>
-  if @is_recording {
-    <NewVisitDialog dog={dog} on.close={@is_recording = false}/>
-  }
-  if @is_editing {
-    <EditDogDialog dog={dog} on.close={@is_editing = false}/>
+  match @open_form {
+    some(:details) => <EditDogDialog dog={dog} on.close={@open_form = none}/>
+    some(:price) => <PriceDialog dog={dog} on.close={@open_form = none}/>
+    some(:visit) => <NewVisitDialog dog={dog} on.close={@open_form = none}/>
+    none => {}
   }
 }

@@ -1,4 +1,6 @@
 // How figures are put into words.
+import locale
+import ../../share/money { Currency, Money }
 
 // A gap is never rounded, since a rounded one may never have been tried.
 pub fn weeks(days: Int) -> Text {
@@ -8,3 +10,7 @@ pub fn weeks(days: Int) -> Text {
 
 expect [1, 6, 7, 8, 42, 44].map(weeks)
   == ["1 day", "6 days", "1 week", "1 week 1 day", "6 weeks", "6 weeks 2 days"]
+
+pub fn amount(value: Money, currency: Currency) -> Text {
+  locale.money(value, currency.code, decimals: if value.units % 100 == 0 { 0 } else { 2 })
+}
