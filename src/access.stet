@@ -5,7 +5,7 @@ import server/backend { User }
 import server/private_rows { Private }
 import ./coat { Visit }
 import ./roles { Role }
-import ./rows { Findings, Profile, Terms }
+import ./rows { Choice, Findings, Profile, Terms }
 import ./state { State }
 
 pub fn is_groomer(user: User) -> Bool { user.role >= Role.groomer.rank() }
@@ -27,7 +27,14 @@ pub fn open<T>(user: User, stored: Private<T>) -> read T? {
 }
 
 // All that's saved about one dog.
-pub data Dog { id: Text, owner_id: Text, profile: Profile, terms: Terms, visits: List<Visit> }
+pub data Dog {
+  id: Text,
+  owner_id: Text,
+  profile: Profile,
+  terms: Terms,
+  choice: Choice?,
+  visits: List<Visit>,
+}
 
 fn find_dog(db: State, user: User, id: Str) -> Dog? {
   stored = try db.dogs.get(id)
@@ -37,6 +44,7 @@ fn find_dog(db: State, user: User, id: Str) -> Dog? {
     owner_id: stored.owner,
     profile,
     terms: db.terms.get(id).map(row => open_part(user, row)) else Terms {},
+    choice: db.choices.get(id).map(row => open_part(user, row)),
     visits: read_visits(db, user, id),
   }
 }
@@ -65,6 +73,17 @@ pub fn dog(db: State, user: User, id: Str) -> Dog {
 pub fn dog_for_groomer(db: State, user: User, id: Str, deed: Str) -> Dog {
   check_groomer(user, deed)
   dog(db, user, id)
+}
+
+pub fn is_owner(user: User, found: Dog) -> Bool { found.owner_id == user.id }
+
+pub fn own_dog(db: State, user: User, id: Str) -> Dog {
+  found = dog(db, user, id)
+  if not is_owner(user, found) {
+    fail calls.forbidden("Only {found.profile.name}'s owner can do that.")
+  }
+
+  found
 }
 
 // Returns whose a new dog will be, if the user may add one for them.

@@ -3,6 +3,7 @@ import server/access_test { Customer }
 import server/scenarios { TestClient, anonymous }
 import server/two_worlds
 import ./account { joined, signed_in }
+import ./choices { seen_offer }
 import ./dogs { Details }
 import ./main { play }
 import ./people { id_of, invited }
@@ -73,4 +74,5 @@ fn set_up_dog(name: Str, owner: TestClient, groomer: TestClient) {
   for found in [mistaken, was] { groomer.send(Server.visits.record(id, found)) }
   groomer.send(Server.visits.delete(id, Seen.of(mistaken)))
   _ = groomer.send(Server.visits.correct(id, was.date, Edit.of(was, now)))
+  owner.send(Server.choices.choose(id, seen_offer(owner, id, :teddy)))
 }

@@ -5,6 +5,7 @@ import ../share/grooming { Length }
 import ../share/money { Currency, Price }
 import ./access
 import ./account
+import ./choices { Wanted }
 import ./coat { Gap, Visit }
 import ./dogs { Details }
 import ./offers { Offer }
@@ -14,6 +15,7 @@ pub data DogPage {
   id: Text,
   details: Details,
   owner: Text,
+  is_for_owner: Bool,
   is_for_groomer: Bool,
   today: time.Date,
   visits: List<Visit>,
@@ -21,6 +23,7 @@ pub data DogPage {
   price: Price?,
   currency: Currency,
   offers: List<Offer>,
+  wanted: Wanted?,
 }
 
 export query get(user: User, now: Now, db: State, id: Text) -> DogPage {
@@ -29,12 +32,14 @@ export query get(user: User, now: Now, db: State, id: Text) -> DogPage {
     id,
     details: Details(dog.profile),
     owner: account.name_of(db, dog.owner_id),
+    is_for_owner: access.is_owner(user, dog),
     is_for_groomer: access.is_groomer(user),
     today: db.business.today(now),
     visits: dog.visits,
     gaps: coat.gaps(dog.visits),
     price: dog.terms.price,
     currency: db.business.currency,
+    wanted: choices.wanted(dog),
     offers: Length.all.map(
       length => offers.offer(dog.visits, length, dog.terms.price, db.business.extras)
     ),

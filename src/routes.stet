@@ -4,6 +4,7 @@ import server/http
 import ./account
 import ./account_mail
 import ./business
+import ./choices
 import ./dog_page
 import ./dogs
 import ./people
@@ -23,6 +24,7 @@ pub fn config() -> http.Config {
 pub fn add(edit router: backend.Router) {
   account.add_routes(edit router)
   business.add_routes(edit router)
+  choices.add_routes(edit router)
   dog_page.add_routes(edit router)
   dogs.add_routes(edit router)
   people.add_routes(edit router)

@@ -1,4 +1,5 @@
 // The rows that the server saves. A form shows the message that follows each `where`.
+import time
 import ../share/grooming { Arrival, Length }
 import ../share/money { Price }
 import ./coat { Note }
@@ -21,3 +22,6 @@ pub data Findings {
 
 // What the groomer has settled about a dog. `price` is for one visit, before the length's extra.
 pub data Terms { price: Price? = none }
+
+// The length that the owner wants next, and the date of the dog's latest visit when they chose it.
+pub data Choice { length: Length, after_visit: time.Date? }

@@ -7,7 +7,7 @@ import server/saved_state
 import server/store
 import ./business { Business }
 import ./roles { Role }
-import ./rows { Findings, Profile, Terms }
+import ./rows { Choice, Findings, Profile, Terms }
 
 // A form shows the message that follows each `where`.
 pub type UserName = Text
@@ -29,6 +29,7 @@ pub type State {
   // By dog id.
   pub dogs: store.Table<Text, Private<Profile>, store.InMemory, DogIndexes> = store.Table(),
   pub terms: store.Table<Text, Private<Terms>> = store.Table(),
+  pub choices: store.Table<Text, Private<Choice>> = store.Table(),
 
   // By dog id and date, so a dog has at most one visit a day.
   pub visits: store.Table<(Text, time.Date), Private<Findings>> = store.Table(),
@@ -59,7 +60,7 @@ pub State is saved_state.Stored {
   // This runs after every change, whichever mutation, job or sign-up made it. If a rule is broken,
   // nothing is saved. Each `proved require` says that no mutation can break that rule.
   fn rules(before: State, after: State, edit tx: saved_state.Tx) {
-    State { business, names, dogs, terms, visits } = after
+    State { business, names, dogs, terms, choices, visits } = after
     is_groomer = tx.role >= Role.groomer.rank()
 
     only_own_name = names.all_changes(before.names, (member_id, _, _) => member_id == tx.user_id)
@@ -89,6 +90,14 @@ pub State is saved_state.Stored {
     kept_terms = tx.keeps_rule("only a groomer can change a dog's terms", is_groomer or same_terms)
     proved require kept_terms
 
+    // A choice is also dropped when a groomer removes its dog.
+    only_own_choices = choices.all_changes(before.choices, (id, _, _) => {
+      dogs.get(id) is not some(dog) or dog.owner == tx.user_id
+    })
+
+    kept_choices = tx.keeps_rule("only a dog's owner chooses its next length", only_own_choices)
+    proved require kept_choices
+
     same_visits = visits.all_changes(before.visits, (_, _, _) => false)
     kept_findings =
       tx.keeps_rule("only a groomer can change her findings", is_groomer or same_visits)
@@ -103,10 +112,11 @@ pub State is saved_state.Stored {
   }
 
   fn invariants(before: State, after: State, edit checks: saved_state.Checks) {
-    State { dogs, terms, visits, .. } = after
+    State { dogs, terms, choices, visits, .. } = after
 
     owned = visits.all_changes(before.visits, (key, _, row) => after.matches_dog(key.0, row))
       and terms.all_changes(before.terms, (id, _, row) => after.matches_dog(id, row))
+      and choices.all_changes(before.choices, (id, _, row) => after.matches_dog(id, row))
     kept_owned = checks.keeps_rule("all that's saved about a dog is its owner's", owned)
     proved require kept_owned
 

@@ -7,6 +7,7 @@ const today = time.Date { year: 1970, month: 1, day: 1 }
 const tomorrow = time.Date { year: 1970, month: 1, day: 2 }
 
 const matted = Findings { arrival: :matted, length: :shaved }
+const teddy = Choice { length: :teddy, after_visit: none }
 
 // Ann has two dogs. Rex arrived matted yesterday, and Pup hasn't been groomed.
 fn sample_state() -> State {
@@ -64,6 +65,7 @@ test "no visit is recorded for a day that hasn't come" {
 test "all that's saved about a dog is its owner's" {
   expect not is_allowed("gail", db => db.visits.put(("rex", today), Private("bo", matted)))
   expect not is_allowed("gail", db => db.terms.put("rex", Private("bo", Terms {})))
+  expect not is_allowed("ann", db => db.choices.put("rex", Private("bo", teddy)))
   expect not is_allowed("gail", db => db.visits.put(("nobody", today), Private("ann", matted)))
 }
 
@@ -76,4 +78,9 @@ test "only a groomer can change a dog's terms" {
   cheap = Private("ann", Terms { price: 1 })
   expect is_allowed("gail", db => db.terms.put("rex", cheap))
   expect not is_allowed("ann", db => db.terms.put("rex", cheap))
+}
+
+test "only a dog's owner chooses its next length" {
+  expect is_allowed("ann", db => db.choices.put("rex", Private("ann", teddy)))
+  expect not is_allowed(each("gail", "bo"), db => db.choices.put("rex", Private("ann", teddy)))
 }

@@ -1,5 +1,8 @@
 // The choice between shorter cuts and earlier visits, with a card for each length.
+import calls
+import icons { Icon }
 import ../../share/money { Currency, Money }
+import ../../src/choices
 import ../../src/dog_page { DogPage }
 import ../../src/offers { Estimate, Offer }
 import ./portrait { Portrait }
@@ -23,7 +26,11 @@ view LengthCard(dog: DogPage, offer: Offer) {
   live worn = dog.offers.first_where(it => it.length == dog.visits.last()?.length)
   live is_worn = @worn?.length == offer.length
 
-  <article class="card offer offer-{offer.length.name}">
+  <article
+    class="card offer offer-{offer.length.name}"
+    class.chosen={dog.wanted?.length == offer.length}
+    tabindex="-1"
+  >
     <header>
       <Portrait length={offer.length}/>
       <h3>{offer.length.title()}</h3>
@@ -31,31 +38,63 @@ view LengthCard(dog: DogPage, offer: Offer) {
     </header>
     <div class="figures">
       if offer.estimate is some(estimate) {
-        <p class="gap"><strong>{weeks(estimate.days)}</strong> <small>"between visits"</small></p>
-        <Cost offer={offer} estimate={estimate} currency={dog.currency}/>
-        if not @is_worn
-            and estimate.yearly_cost is some(cost)
-            and @worn?.estimate?.yearly_cost is some(present) {
-          <p class="difference" class.success={cost < present}>
-            {difference(cost - present, dog.currency)}
-          </p>
-        }
-        if offer.tangled_after is some(days) and days <= estimate.days {
-          <p class="caution warning">"Has also tangled after {weeks(days)}"</p>
-        }
+        present_cost = if @is_worn { none } else { @worn?.estimate?.yearly_cost }
+        <Figures
+          offer={offer}
+          estimate={estimate}
+          present_cost={present_cost}
+          currency={dog.currency}
+        />
       } else {
-        <p class="gap unknown">
-          <strong>
-            if offer.is_tried { "No safe gap yet" } else { "No estimate" }
-          </strong>
-          <small>{why_no_estimate(offer, @is_worn)}</small>
-        </p>
-        if offer.price is some(price) {
-          <p class="cost"><small>"{amount(price, dog.currency)} a visit"</small></p>
-        }
+        <NoEstimate offer={offer} is_worn={@is_worn} currency={dog.currency}/>
       }
     </div>
+    <ChoiceButton dog={dog} offer={offer}/>
   </article>
+}
+
+view ChoiceButton(dog: DogPage, offer: Offer) {
+  live decision = calls.deciding_on(offer)
+  live is_chosen = dog.wanted?.length == offer.length
+  live is_fresh = dog.wanted?.is_fresh == true
+
+  if @is_chosen and @is_fresh {
+    <p class="choice">
+      <Icon name={icons.check}/>if dog.is_for_owner { "Your choice" } else { "Owner's choice" }
+    </p>
+  } else if dog.is_for_owner {
+    <button
+      class.primary={@is_chosen}
+      on.click={await Server.choices.choose(dog.id, @decision.seen)}
+    >
+      "{if @is_chosen { "Keep" } else { "Choose" }} {offer.length.label}"
+    </button>
+  } else if @is_chosen {
+    <p class="choice">"Owner's earlier choice"</p>
+  }
+}
+
+view Figures(offer: Offer, estimate: Estimate, present_cost: Money?, currency: Currency) {
+  <p class="gap"><strong>{weeks(estimate.days)}</strong> <small>"between visits"</small></p>
+  <Cost offer={offer} estimate={estimate} currency={currency}/>
+  if estimate.yearly_cost is some(cost) and present_cost is some(present) {
+    <p class="difference" class.success={cost < present}>{difference(cost - present, currency)}</p>
+  }
+  if offer.tangled_after is some(days) and days <= estimate.days {
+    <p class="caution warning">"Has also tangled after {weeks(days)}"</p>
+  }
+}
+
+view NoEstimate(offer: Offer, is_worn: Bool, currency: Currency) {
+  <p class="gap unknown">
+    <strong>
+      if offer.is_tried { "No safe gap yet" } else { "No estimate" }
+    </strong>
+    <small>{why_no_estimate(offer, is_worn)}</small>
+  </p>
+  if offer.price is some(price) {
+    <p class="cost"><small>"{amount(price, currency)} a visit"</small></p>
+  }
 }
 
 view Cost(offer: Offer, estimate: Estimate, currency: Currency) {

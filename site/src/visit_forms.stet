@@ -21,6 +21,11 @@ pub view NewVisitDialog(dog: DogPage, on.close) {
       }
     >
       <h2>"{dog.details.name}'s visit"</h2>
+      if dog.wanted is some(wanted) {
+        <p class="note">
+          "{dog.owner} {if wanted.is_fresh { "asked" } else { "last asked" }} for {wanted.length.title()}."
+        </p>
+      }
       <VisitFields visit={edit @draft}/>
       <FormButtons submit="Save visit" on.cancel={on.close()}/>
     </form>

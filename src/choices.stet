@@ -1,0 +1,26 @@
+// The length that an owner wants next time.
+import calls { Seen }
+import server/backend { User }
+import server/private_rows { Private }
+import ../share/grooming { Length }
+import ./access { Dog }
+import ./offers { Offer }
+import ./rows { Choice }
+import ./state { State }
+
+// `is_fresh` is false once there has been a visit since they chose.
+pub data Wanted { length: Length, is_fresh: Bool }
+
+pub fn wanted(dog: Dog) -> Wanted? {
+  choice = try dog.choice
+  is_fresh = dog.visits.all(visit => choice.after_visit is some(date) and visit.date <= date)
+  Wanted { length: choice.length, is_fresh }
+}
+
+// `seen` has the gap and the cost that they were shown, so they can't agree to others unawares.
+export mutation choose(user: User, edit db: State, id: Text, seen: Seen<Offer>) {
+  dog = access.own_dog(db, user, id)
+  length = seen.value.length
+  seen.check_unchanged(offers.offer(dog.visits, length, dog.terms.price, db.business.extras))
+  db.choices.put(id, Private(dog.owner_id, Choice { length, after_visit: dog.visits.last()?.date }))
+}

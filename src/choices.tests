@@ -1,0 +1,66 @@
+import calls { Edit }
+import test_tabs { css }
+import server/scenarios { TestClient, becomes_true }
+import ./account { joined }
+import ./dog_page
+import ./main { play }
+import ./sample_round { biscuits_year }
+import ./terms
+import ./visits { visit, with_biscuit }
+
+with scenarios
+
+pub fn seen_offer(reader: TestClient, id: Str, length: Length) -> Seen<Offer> {
+  Seen.of(reader.send(Server.dog_page.get(id)).offers[Int(length)])
+}
+
+test "the groomer sees the owner's choice, and a new report asks for it again" with test_tabs {
+  play(() => {
+    (gail, ann, id) = biscuits_year()
+    home = ann.open_tab("/dogs/{id}")
+    home.click("Choose Short")
+    home.click("Choose Puppy")
+    expect home.texts(css(".chosen :is(h3, .choice)")) == ["Puppy, 13 mm", "Your choice"]
+    van = gail.open_tab("/dogs/{id}")
+    expect van.texts(css(".chosen :is(h3, .choice)")) == ["Puppy, 13 mm", "Owner's choice"]
+    expect van.count(css(".offer button")) == 0
+
+    // Filling in an old visit isn't a new report.
+    gail.send(Server.visits.record(id, visit(500, :tangled, :short)))
+    expect ann.send(Server.dog_page.get(id)).wanted == Wanted { length: :puppy, is_fresh: true }
+
+    van.click("Record a visit")
+    expect van.is_visible("ann asked for Puppy, 13 mm.")
+    van.click("Tangle-free")
+    van.click(test_tabs.role(:radio, "Puppy, 13 mm"))
+    van.click("Save visit")
+    expect van.texts(css(".choice")) == ["Owner's earlier choice"]
+    expect becomes_true(15s, () => home.is_visible("Keep Puppy"))
+    home.click("Keep Puppy")
+    expect home.texts(css(".choice")) == ["Your choice"]
+  })
+}
+
+test "only the owner chooses, and not the groomer or a stranger" {
+  play(() => {
+    (gail, ann, id) = with_biscuit([])
+    choosing = Server.choices.choose(id, seen_offer(ann, id, :shaved))
+    expect gail.send(choosing) fails e and e.message == "Only Biscuit's owner can do that."
+    expect joined("mal").send(choosing) fails e and e.kind is :not_found
+    expect ann.send(Server.dog_page.get(id)).wanted is none
+  })
+}
+
+test "a length isn't chosen on a gap or a price that has since changed" {
+  play(() => {
+    (gail, ann, id) = biscuits_year()
+    choosing = Server.choices.choose(id, seen_offer(ann, id, :teddy))
+    if each(true, false) {
+      gail.send(Server.visits.record(id, visit(0, :matted, :shaved)))
+    } else {
+      _ = gail.send(Server.terms.set_price(id, Edit.of(some(60), 90)))
+    }
+
+    expect ann.send(choosing) fails e and e.code == "changed_elsewhere"
+  })
+}
