@@ -39,3 +39,4 @@ What's saved:
 - "Today" is the date in the business's time zone, which is UTC until a groomer sets it.
 - An owner can have up to 20 dogs, and an invited owner can't be deleted while they have any.
 - A visit dated over 20 years back is refused as a mistyped year.
+- A dog with no safe gap at its length has no limit. If it has matted at that length, it's still flagged as it nears that gap.

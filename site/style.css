@@ -38,3 +38,11 @@ fieldset[name=code] { display: contents }
 .facts dt { font-size: 0.8125rem; font-weight: 400; color: var(--muted-foreground) }
 .facts dd { margin: 0; font-weight: 600 }
 .note { margin: 0; padding: 0.75rem 1rem; border: 0; border-radius: var(--radius); background: var(--muted); color: inherit; white-space: pre-line; overflow-wrap: anywhere }
+.card-grid { display: grid; grid-template-columns: repeat(auto-fit, minmax(min(24rem, 100%), 1fr)); gap: 0.75rem }
+
+.meter { display: block; width: 100%; height: 0.6rem }
+.meter::-webkit-progress-value { background: var(--mark) }
+.meter::-moz-progress-bar { background: var(--mark) }
+.meter.success { --mark: var(--success-mark) }
+.meter.warning { --mark: var(--warning-mark) }
+.meter.danger { --mark: var(--destructive) }

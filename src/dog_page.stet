@@ -9,6 +9,7 @@ import ./choices { Wanted }
 import ./coat { Gap, Visit }
 import ./dogs { Details }
 import ./offers { Offer }
+import ./outlook { Outlook }
 import ./state { State }
 
 pub data DogPage {
@@ -18,6 +19,7 @@ pub data DogPage {
   is_for_owner: Bool,
   is_for_groomer: Bool,
   today: time.Date,
+  outlook: Outlook?,
   visits: List<Visit>,
   gaps: List<Gap>,
   price: Price?,
@@ -28,13 +30,15 @@ pub data DogPage {
 
 export query get(user: User, now: Now, db: State, id: Text) -> DogPage {
   dog = access.dog(db, user, id)
+  today = db.business.today(now)
   DogPage {
     id,
     details: Details(dog.profile),
     owner: account.name_of(db, dog.owner_id),
     is_for_owner: access.is_owner(user, dog),
     is_for_groomer: access.is_groomer(user),
-    today: db.business.today(now),
+    today,
+    outlook: outlook.on_day(dog.visits, today, db.business.warning_days),
     visits: dog.visits,
     gaps: coat.gaps(dog.visits),
     price: dog.terms.price,

@@ -117,3 +117,24 @@ test "a dog has no yearly cost until the groomer gives it a price" {
     expect card(van, :short) == ["8 weeks", "between visits", "$385 a year", "7 visits at $55"]
   })
 }
+
+// ## The limit
+
+test "the page counts down to the dog's limit, and on past it" {
+  play(() => {
+    (_, ann, id) = biscuits_year()
+    home = ann.open_tab("/dogs/{id}")
+    expect home.texts(css(".today :is(.headline, dd)"))
+      == ["5 days left", "4 weeks 2 days ago", "Mar 6, 2027"]
+    expect home.attribute(css(".meter"), "value") == "30"
+      and home.attribute(css(".meter"), "max") == "35"
+    home.close()
+
+    for (time_away, headline) in [(120h, "At the limit today"), (24h, "1 day over")] {
+      wait(time_away)
+      later = ann.open_tab("/dogs/{id}")
+      expect later.texts(css(".today .headline")) == [headline]
+      later.close()
+    }
+  })
+}

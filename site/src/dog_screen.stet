@@ -1,6 +1,7 @@
 // One dog's page, which its owner and the groomer share.
 import icons { Icon }
 import ../../src/dog_page { DogPage }
+import ./coat_today { CoatToday }
 import ./dog_forms { EditDogDialog }
 import ./layout { Shell }
 import ./length_cards { LengthCards }
@@ -13,7 +14,10 @@ view DogScreen(id: Text) at "/dogs/{id}" in Shell {
 
   <title>{@dog.details.name}</title>
   <DogHeader dog={@dog}/>
-  <LatestReport dog={@dog}/>
+  <div class="card-grid">
+    <CoatToday dog={@dog}/>
+    <LatestReport dog={@dog}/>
+  </div>
   <LengthCards dog={@dog}/>
   <History dog={@dog}/>
 }

@@ -1,0 +1,62 @@
+// How near a dog is to its limit.
+import locale
+import ../../src/dog_page { DogPage }
+import ../../src/outlook { Outlook, Standing }
+import ./wording { weeks }
+
+pub view CoatToday(dog: DogPage) {
+  <article class="card stack today">
+    <h2 class="eyebrow">"The coat today"</h2>
+    <Countdown outlook={dog.outlook}/>
+  </article>
+}
+
+pub view Countdown(outlook: Outlook?) {
+  if outlook is some(coat) {
+    <p class="headline {tone(coat.standing)}">{headline(coat)}</p>
+    <Meter coat={coat}/>
+    <dl class="facts">
+      <div><dt>"Groomed"</dt><dd>{ago(coat.days_since)}</dd></div>
+      <div>
+        <dt>"Limit at {coat.length.label}"</dt>
+        <dd>{coat.limit.map(day => locale.date(day)) else "Not known yet"}</dd>
+      </div>
+    </dl>
+  } else {
+    <p class="headline">"No visits yet"</p>
+    <p class="muted">"It takes two visits to learn how long a cut lasts."</p>
+  }
+}
+
+// How much of the safe gap has gone.
+pub view Meter(coat: Outlook) {
+  left = coat.days_left else return
+
+  <progress
+    class="meter {tone(coat.standing)}"
+    aria-label="Safe gap used"
+    value="{coat.days_since}"
+    max="{coat.days_since + left}"
+  ></progress>
+}
+
+pub fn headline(coat: Outlook) -> Text {
+  match (coat.days_left, coat.matted_after) {
+    (some(0), _) => "At the limit today"
+    (some(left), _) if left < 0 => "{weeks(-left)} over"
+    (some(left), _) => "{weeks(left)} left"
+    (none, some(days)) => "Has matted after {weeks(days)}"
+    (none, none) => "No estimate"
+  }
+}
+
+pub fn ago(days: Int) -> Text {
+  if days <= 0 { "Today" } else { "{weeks(days)} ago" }
+}
+
+pub table tone(standing: Standing) -> Literal {
+  :past_limit or :may_mat => "danger"
+  :nearing_limit          => "warning"
+  :no_estimate            => "muted"
+  :within_limit           => "success"
+}
