@@ -46,3 +46,4 @@ fieldset[name=code] { display: contents }
 .meter.success { --mark: var(--success-mark) }
 .meter.warning { --mark: var(--warning-mark) }
 .meter.danger { --mark: var(--destructive) }
+.dog-card > .button { margin-top: auto }

@@ -18,13 +18,6 @@ fn Details.profile(self) -> Profile {
   Profile { name: @name, breed: @breed, address: @address, phone: @phone }
 }
 
-pub data ListedDog { key id: Text, name: Text, breed: Text }
-
-export query list(user: User, db: State) -> List<ListedDog> {
-  access.dogs(db, user)
-    .map(dog => ListedDog { id: dog.id, name: dog.profile.name, breed: dog.profile.breed })
-}
-
 // Anyone can join, so this keeps one account from flooding the groomer's list.
 const max_dogs_per_owner = 20
 

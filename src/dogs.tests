@@ -4,6 +4,7 @@ import ./account { join_by_form, joined, signed_in }
 import ./main { play }
 import ./people { id_of }
 import ./dog_page
+import ./round
 
 with scenarios
 
@@ -25,8 +26,8 @@ test "an owner joins and adds a dog, which another owner doesn't see" with test_
     tab.visit("/")
     expect tab.texts(css(".dog-card h2")) == ["Biscuit"]
 
-    expect joined("bo").send(Server.dogs.list()).is_empty()
-    expect signed_in("admin").send(Server.dogs.list()).size == 1
+    expect joined("bo").send(Server.round.list()).is_empty()
+    expect signed_in("admin").send(Server.round.list()).size == 1
   })
 }
 

@@ -9,6 +9,7 @@ import ./dog_page
 import ./dogs
 import ./people
 import ./reset
+import ./round
 import ./state { database }
 import ./terms
 import ./visits
@@ -29,6 +30,7 @@ pub fn add(edit router: backend.Router) {
   dogs.add_routes(edit router)
   people.add_routes(edit router)
   reset.add_routes(edit router)
+  round.add_routes(edit router)
   terms.add_routes(edit router)
   visits.add_routes(edit router)
   backend.add_sign_out(edit router, database)

@@ -1,8 +1,11 @@
 // A groomer's round with some history in it, for the tests that read screens back.
 import calls { Edit }
 import server/scenarios { TestClient }
+import ./account { joined }
 import ./business { Business, Extras, set_business }
+import ./choices { seen_offer }
 import ./coat { Visit }
+import ./dogs { Details }
 import ./terms
 import ./visits { visit, with_biscuit }
 
@@ -31,4 +34,37 @@ pub fn biscuits_year() -> (TestClient, TestClient, Text) {
 
   _ = gail.send(Server.terms.set_price(id, Edit.of(none, 60)))
   (gail, ann, id)
+}
+
+// Biscuit and six more dogs, who between them have every standing.
+pub fn full_round() -> (TestClient, TestClient, Text) {
+  (gail, ann, biscuit) = biscuits_year()
+  (priya, tom) = (joined("priya", "Priya Nair"), joined("tom", "Tom Okafor"))
+
+  waffle = add(
+    gail,
+    priya,
+    Details { name: "Waffle", breed: "Goldendoodle", address: "18 Mill Lane", phone: "555-0117" },
+    [visit(94, :tangled, :teddy), visit(52, :tangle_free, :teddy)],
+  )
+  priya.send(Server.choices.choose(waffle, seen_offer(priya, waffle, :puppy)))
+
+  _ = add(gail, priya, Details { name: "Pip", breed: "Maltipoo" }, [])
+  _ = add(gail, ann, Details { name: "Nell", breed: "Schnauzer" }, [
+    visit(70, :tangled, :short), visit(14, :tangle_free, :short),
+  ])
+  _ = add(gail, tom, Details { name: "Otis", breed: "Shih Tzu" }, [visit(20, :tangled, :puppy)])
+  _ = add(gail, tom, Details { name: "Moss", breed: "Poodle" }, [
+    visit(94, :tangled, :puppy), visit(45, :matted, :puppy),
+  ])
+  _ = add(gail, tom, Details { name: "Juno", breed: "Bichon Frise" }, [
+    visit(54, :tangled, :fluffy), visit(26, :tangle_free, :fluffy),
+  ])
+  (gail, ann, biscuit)
+}
+
+fn add(groomer: TestClient, owner: TestClient, details: Details, history: [Visit]) -> Text {
+  id = owner.send(Server.dogs.add(details))
+  for past in history { groomer.send(Server.visits.record(id, past)) }
+  id
 }

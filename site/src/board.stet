@@ -1,0 +1,105 @@
+// The groomer's board, which puts the dogs that are nearest their limit first.
+import fields
+import locale
+import time
+import extra/data_table { DataTable, column }
+import ../../src/outlook { Standing }
+import ../../src/round { ListedDog }
+import ./coat_today { Meter, ago, headline, tone }
+
+table label(standing: Standing) -> Str {
+  :past_limit    => "Past the limit"
+  :may_mat       => "May mat"
+  :nearing_limit => "Nearing the limit"
+  :no_estimate   => "No limit known"
+  :within_limit  => "Within the limit"
+}
+
+fn standing_of(dog: ListedDog) -> Standing { dog.outlook?.standing else :no_estimate }
+
+// The fields before `dog` are what the table sorts, filters and searches by.
+data BoardRow {
+  name: Text,
+  breed: Text,
+  owner: Text,
+  status: Text,
+  limit: time.Date?,
+  dog: ListedDog,
+}
+
+BoardRow is fields.Fields
+
+fn BoardRow.new(dog: ListedDog) -> BoardRow {
+  BoardRow {
+    name: dog.details.name,
+    breed: dog.details.breed,
+    owner: dog.owner,
+    status: label(standing_of(dog)),
+    limit: dog.outlook?.limit,
+    dog,
+  }
+}
+
+pub view Board(dogs: List<ListedDog>) {
+  live rows = dogs.map(dog => BoardRow(dog))
+  live columns = [
+    column("name", "Dog", also_shows: ["breed"]),
+    column("status", "Status", sortable: false, filter: true, cell_class: "card-top"),
+    column("limit", "Limit"),
+    column("last", "Last cut", has_data: false),
+    column("wanted", "Next cut", has_data: false),
+    column("owner", "Owner"),
+  ]
+  live table = data_table.table(@rows, row => row.dog.id, @columns)
+
+  <Counts dogs={dogs}/>
+  <DataTable table={@table} label="Dogs" class="board">
+    view cell(row, field) { <Cell dog={row.dog} field={field}/> }
+  </DataTable>
+}
+
+view Counts(dogs: List<ListedDog>) {
+  <dl class="counts">
+    for standing in Standing.all {
+      count = dogs.count(dog => standing_of(dog) == standing)
+      <div class="card">
+        <dt>{label(standing)}</dt>
+        <dd class={if count > 0 { tone(standing) } else { "muted" }}>
+          "{count}"
+        </dd>
+      </div>
+    }
+  </dl>
+}
+
+view Cell(dog: ListedDog, field: Str) {
+  <div class="cell">
+    match field {
+      "name" => {
+        <a class="row-link" href="/dogs/{dog.id}">{dog.details.name}</a>
+        <small>{dog.details.breed}</small>
+      }
+      "status" => <span class="badge {tone(standing_of(dog))}">{label(standing_of(dog))}</span>
+      "limit" => <LimitCell dog={dog}/>
+      "last" => {
+        <span>{dog.outlook?.length.label else "No visits yet"}</span>
+        if dog.outlook is some(coat) { <small>{ago(coat.days_since)}</small> }
+      }
+      "wanted" => {
+        <span class.muted={dog.wanted is none}>{dog.wanted?.length.label else "Not chosen"}</span>
+        if dog.wanted?.is_fresh == false { <small>"An earlier choice"</small> }
+      }
+      else => {
+        <span>{dog.owner}</span>
+        <small>{dog.details.phone}</small>
+      }
+    }
+  </div>
+}
+
+view LimitCell(dog: ListedDog) {
+  <span class="time-left">{dog.outlook.map(coat => headline(coat)) else "No estimate"}</span>
+  if dog.outlook is some(coat) and coat.limit is some(limit) {
+    <small class="limit"><Meter coat={coat}/>{locale.date(limit, :month_and_day)}</small>
+  }
+}

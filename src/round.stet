@@ -1,0 +1,36 @@
+// The list of dogs: the groomer's whole round, or an owner's own.
+import server/backend { Now, User }
+import ./access
+import ./account
+import ./choices { Wanted }
+import ./dogs { Details }
+import ./outlook { Outlook, Standing }
+import ./state { State }
+
+pub data ListedDog {
+  key id: Text,
+  details: Details,
+  owner: Text,
+  outlook: Outlook?,
+  wanted: Wanted?,
+}
+
+// The most pressing comes first.
+export query list(user: User, now: Now, db: State) -> List<ListedDog> {
+  today = db.business.today(now)
+  listed = access.dogs(db, user).map(dog => ListedDog {
+    id: dog.id,
+    details: Details(dog.profile),
+    owner: account.name_of(db, dog.owner_id),
+    outlook: outlook.on_day(dog.visits, today, db.business.warning_days),
+    wanted: choices.wanted(dog),
+  })
+
+  listed.sorted_by(dog => urgency(dog.outlook))
+}
+
+// Within a standing, dogs go by the time that's left, or else by how long they've waited.
+fn urgency(found: Outlook?) -> (Int, Int) {
+  coat = found else return (Int(Standing.no_estimate), 1)
+  (Int(coat.standing), coat.days_left else -coat.days_since)
+}

@@ -1,0 +1,70 @@
+// These read back the first screen. Each answer was worked out by hand from sample_round.tests.
+import test_tabs { css }
+import server/scenarios { becomes_true }
+import ./business { Business, set_business }
+import ./main { play }
+import ./sample_round { full_round }
+import ./visits { visit }
+
+with scenarios, test_tabs
+
+test "the board lists the most pressing dogs first, and counts each standing" {
+  play(() => {
+    van = full_round().0.open_tab("/")
+    expect van.texts(css(".board a"))
+      == ["Waffle", "Moss", "Juno", "Biscuit", "Otis", "Pip", "Nell"]
+    expect van.texts(css(".time-left")) == [
+      "1 week 3 days over",
+      "Has matted after 7 weeks",
+      "2 days left",
+      "5 days left",
+      "No estimate",
+      "No estimate",
+      "6 weeks left",
+    ]
+    expect van.texts(css(".board .badge")) == [
+      "Past the limit", "May mat", "Nearing the limit", "Nearing the limit", "No limit known",
+      "No limit known", "Within the limit",
+    ]
+    expect van.texts(css(".limit")) == ["Feb 19", "Mar 3", "Mar 6", "Apr 12"]
+    expect van.texts(css(".counts dd")) == ["1", "1", "2", "2", "1"]
+    expect van.texts(css(".board tr:first-child td:nth-child(n+4) :is(span, small)"))
+      == ["Teddy", "7 weeks 3 days ago", "Puppy", "Priya Nair", "555-0117"]
+
+    van.type(css("input[type=search]"), "priya")
+    expect becomes_true(2s, () => van.texts(css(".board a")) == ["Waffle", "Pip"])
+  })
+}
+
+test "a dog leaves the top of the board when it's groomed, or when the warning is shortened" {
+  play(() => {
+    (gail, _, biscuit) = full_round()
+    van = gail.open_tab("/")
+    if each(true, false) {
+      gail.send(Server.visits.record(biscuit, visit(0, :tangle_free, :teddy)))
+    } else {
+      set_business(gail, Business { warning_days: 4 })
+    }
+
+    expect becomes_true(15s, () => van.texts(css(".counts dd")) == ["1", "1", "1", "2", "2"])
+  })
+}
+
+test "a board that's left open moves on with the date" {
+  play(() => {
+    van = full_round().0.open_tab("/")
+    van.hide()
+    scenarios.wait(24h)
+    van.show()
+    expect becomes_true(15s, () => van.is_visible("1 week 4 days over"))
+  })
+}
+
+test "an owner's first screen has only their own dogs" {
+  play(() => {
+    home = full_round().1.open_tab("/")
+    expect home.texts(css(".dog-card :is(h2, .headline)"))
+      == ["Biscuit", "5 days left", "Nell", "6 weeks left"]
+    expect not home.is_visible("Settings") and not home.is_visible("People")
+  })
+}
