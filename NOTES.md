@@ -40,3 +40,4 @@ What's saved:
 - An owner can have up to 20 dogs, and an invited owner can't be deleted while they have any.
 - A visit dated over 20 years back is refused as a mistyped year.
 - A dog with no safe gap at its length has no limit. If it has matted at that length, it's still flagged as it nears that gap.
+- A dog can have one booking, for today or later. It may be after the limit, and is then marked as late. It lapses when a visit is recorded on that day, or the day passes.

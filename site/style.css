@@ -47,3 +47,4 @@ fieldset[name=code] { display: contents }
 .meter.warning { --mark: var(--warning-mark) }
 .meter.danger { --mark: var(--destructive) }
 .dog-card > .button { margin-top: auto }
+.booking { margin-top: auto; padding-top: 0.9rem; border-top: 1px solid var(--border) }

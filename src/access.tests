@@ -3,6 +3,7 @@ import server/access_test { Customer }
 import server/scenarios { TestClient, anonymous }
 import server/two_worlds
 import ./account { joined, signed_in }
+import ./bookings { book_in }
 import ./choices { seen_offer }
 import ./dogs { Details }
 import ./main { play }
@@ -56,6 +57,7 @@ fn set_up_users(name: Str) -> Customer {
     staff: [copy admin, copy clerk],  // They may see every user's data.
     staff_only: [
       "/_calls/people/*",
+      "/_calls/bookings/*",
       "/_calls/terms/*",
       "/_calls/visits/*",
       "/_calls/business/* except /_calls/business/settings",
@@ -71,6 +73,7 @@ fn set_up_dog(name: Str, owner: TestClient, groomer: TestClient) {
   (mistaken, was, now) =
     (visit(9, :matted, :short), visit(7, :tangled, :teddy), visit(7, :matted, :teddy))
   _ = groomer.send(Server.terms.set_price(id, Edit.of(none, 60)))
+  book_in(groomer, id, 7)
   for found in [mistaken, was] { groomer.send(Server.visits.record(id, found)) }
   groomer.send(Server.visits.delete(id, Seen.of(mistaken)))
   _ = groomer.send(Server.visits.correct(id, was.date, Edit.of(was, now)))

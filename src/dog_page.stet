@@ -5,6 +5,7 @@ import ../share/grooming { Length }
 import ../share/money { Currency, Price }
 import ./access
 import ./account
+import ./bookings { Booking }
 import ./choices { Wanted }
 import ./coat { Gap, Visit }
 import ./dogs { Details }
@@ -20,6 +21,7 @@ pub data DogPage {
   is_for_groomer: Bool,
   today: time.Date,
   outlook: Outlook?,
+  booking: Booking?,
   visits: List<Visit>,
   gaps: List<Gap>,
   price: Price?,
@@ -39,6 +41,7 @@ export query get(user: User, now: Now, db: State, id: Text) -> DogPage {
     is_for_groomer: access.is_groomer(user),
     today,
     outlook: outlook.on_day(dog.visits, today, db.business.warning_days),
+    booking: bookings.upcoming(dog, db.business, today),
     visits: dog.visits,
     gaps: coat.gaps(dog.visits),
     price: dog.terms.price,

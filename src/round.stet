@@ -2,6 +2,7 @@
 import server/backend { Now, User }
 import ./access
 import ./account
+import ./bookings { Booking }
 import ./choices { Wanted }
 import ./dogs { Details }
 import ./outlook { Outlook, Standing }
@@ -12,6 +13,7 @@ pub data ListedDog {
   details: Details,
   owner: Text,
   outlook: Outlook?,
+  booking: Booking?,
   wanted: Wanted?,
 }
 
@@ -23,6 +25,7 @@ export query list(user: User, now: Now, db: State) -> List<ListedDog> {
     details: Details(dog.profile),
     owner: account.name_of(db, dog.owner_id),
     outlook: outlook.on_day(dog.visits, today, db.business.warning_days),
+    booking: bookings.upcoming(dog, db.business, today),
     wanted: choices.wanted(dog),
   })
 

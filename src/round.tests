@@ -29,7 +29,7 @@ test "the board lists the most pressing dogs first, and counts each standing" {
     expect van.texts(css(".limit")) == ["Feb 19", "Mar 3", "Mar 6", "Apr 12"]
     expect van.texts(css(".counts dd")) == ["1", "1", "2", "2", "1"]
     expect van.texts(css(".board tr:first-child td:nth-child(n+4) :is(span, small)"))
-      == ["Teddy", "7 weeks 3 days ago", "Puppy", "Priya Nair", "555-0117"]
+      == ["Teddy", "7 weeks 3 days ago", "Not booked", "Puppy", "Priya Nair", "555-0117"]
 
     van.type(css("input[type=search]"), "priya")
     expect becomes_true(2s, () => van.texts(css(".board a")) == ["Waffle", "Pip"])

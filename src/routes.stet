@@ -3,6 +3,7 @@ import server/backend
 import server/http
 import ./account
 import ./account_mail
+import ./bookings
 import ./business
 import ./choices
 import ./dog_page
@@ -24,6 +25,7 @@ pub fn config() -> http.Config {
 // A file's add_routes serves its queries and mutations.
 pub fn add(edit router: backend.Router) {
   account.add_routes(edit router)
+  bookings.add_routes(edit router)
   business.add_routes(edit router)
   choices.add_routes(edit router)
   dog_page.add_routes(edit router)

@@ -14,6 +14,6 @@ export mutation set_price(user: User, edit db: State, id: Text, change: Edit<Pri
   price
 }
 
-fn save(edit db: State, dog: Dog, terms: Terms) {
+pub fn save(edit db: State, dog: Dog, terms: Terms) {
   db.terms.put(dog.id, Private(dog.owner_id, terms))
 }

@@ -4,7 +4,7 @@
 .counts dd { margin: 0; font: 600 2rem/1.2 var(--font-heading) }
 
 .cell { display: grid; justify-items: start; gap: 0.1rem; padding-block: 0.4rem }
-.cell small { color: var(--muted-foreground) }
+.cell small:not(.danger) { color: var(--muted-foreground) }
 .row-link { font-weight: 600 }
 .limit { display: grid; grid-template-columns: 6rem auto; align-items: center; gap: 0.5rem }
 

@@ -5,7 +5,7 @@ import time
 import extra/data_table { DataTable, column }
 import ../../src/outlook { Standing }
 import ../../src/round { ListedDog }
-import ./coat_today { Meter, ago, headline, tone }
+import ./coat_today { Meter, ago, headline, tone, warning }
 
 table label(standing: Standing) -> Str {
   :past_limit    => "Past the limit"
@@ -47,6 +47,7 @@ pub view Board(dogs: List<ListedDog>) {
     column("status", "Status", sortable: false, filter: true, cell_class: "card-top"),
     column("limit", "Limit"),
     column("last", "Last cut", has_data: false),
+    column("booked", "Booked", has_data: false),
     column("wanted", "Next cut", has_data: false),
     column("owner", "Owner"),
   ]
@@ -85,6 +86,7 @@ view Cell(dog: ListedDog, field: Str) {
         <span>{dog.outlook?.length.label else "No visits yet"}</span>
         if dog.outlook is some(coat) { <small>{ago(coat.days_since)}</small> }
       }
+      "booked" => <BookedCell dog={dog}/>
       "wanted" => {
         <span class.muted={dog.wanted is none}>{dog.wanted?.length.label else "Not chosen"}</span>
         if dog.wanted?.is_fresh == false { <small>"An earlier choice"</small> }
@@ -101,5 +103,16 @@ view LimitCell(dog: ListedDog) {
   <span class="time-left">{dog.outlook.map(coat => headline(coat)) else "No estimate"}</span>
   if dog.outlook is some(coat) and coat.limit is some(limit) {
     <small class="limit"><Meter coat={coat}/>{locale.date(limit, :month_and_day)}</small>
+  }
+}
+
+view BookedCell(dog: ListedDog) {
+  if dog.booking is some(booking) {
+    <span class="booked">{locale.date(booking.date, :month_and_day)}</span>
+    if booking.lateness is some(lateness) {
+      <small class="booked danger">{warning(lateness)}</small>
+    }
+  } else {
+    <span class="muted">"Not booked"</span>
   }
 }

@@ -1,14 +1,49 @@
 // How near a dog is to its limit.
 import locale
+import ../../src/bookings { Lateness }
+import ../../src/business
 import ../../src/dog_page { DogPage }
 import ../../src/outlook { Outlook, Standing }
+import ./terms_forms { BookingDialog }
 import ./wording { weeks }
 
 pub view CoatToday(dog: DogPage) {
   <article class="card stack today">
     <h2 class="eyebrow">"The coat today"</h2>
     <Countdown outlook={dog.outlook}/>
+    <NextVisit dog={dog}/>
   </article>
+}
+
+view NextVisit(dog: DogPage) {
+  live settings = Server.business.settings()
+  var is_booking = false
+
+  <div class="row booking">
+    if dog.booking is some(booking) {
+      <span>"Next visit: " <strong>{locale.date(booking.date, :full)}</strong></span>
+      if booking.lateness is some(lateness) {
+        <span class="badge danger">{warning(lateness)}</span>
+      }
+    } else {
+      <span class="muted">"No visit is booked."</span>
+    }
+    if dog.is_for_groomer {
+      <button class="small end" on.click={@is_booking = true}>
+        if dog.booking is none { "Book a visit" } else { "Change" }
+      </button>
+    } else if dog.booking is none and @settings?.phone is some(phone) and not phone.is_blank() {
+      <a class="end" href="tel:{phone}">"Call {phone} to book"</a>
+    }
+  </div>
+  if @is_booking {
+    <BookingDialog dog={dog} on.close={@is_booking = false}/>
+  }
+}
+
+pub table warning(lateness: Lateness) -> Str {
+  :after_limit        => "After the limit"
+  :has_matted_by_then => "Has matted by then"
 }
 
 pub view Countdown(outlook: Outlook?) {

@@ -1,0 +1,51 @@
+// The date that the groomer has agreed for a dog's next visit, and whether that's soon enough.
+import calls { Edit }
+import time
+import server/backend { Now, User }
+import ./access { Dog }
+import ./business { Business }
+import ./outlook
+import ./rows { Terms }
+import ./state { State }
+import ./terms
+
+pub type Lateness = after_limit | has_matted_by_then
+pub data Booking { date: time.Date, lateness: Lateness? }
+
+// A booking lapses once its day has passed, so that a missed one can't hide a dog that's waiting.
+pub fn upcoming(dog: Dog, business: Business, today: time.Date) -> Booking? {
+  date = try dog.terms.booked
+  if date < today or dog.visits.any(visit => visit.date >= date) { return none }
+  Booking { date, lateness: lateness(dog, business, date) }
+}
+
+fn lateness(dog: Dog, business: Business, date: time.Date) -> Lateness? {
+  by_then = try outlook.on_day(dog.visits, date, business.warning_days)
+  if by_then.matted_after is some(days) and by_then.days_since >= days {
+    return :has_matted_by_then
+  }
+
+  if by_then.standing is :past_limit { :after_limit } else { none }
+}
+
+// Clearing the date cancels the booking.
+export mutation book(
+  user: User,
+  now: Now,
+  edit db: State,
+  id: Text,
+  change: Edit<time.Date?>,
+) -> time.Date? {
+  dog = access.dog_for_groomer(db, user, id, "book a visit")
+  today = db.business.today(now)
+  booked = change.over(upcoming(dog, db.business, today)?.date)
+  if booked is some(date) {
+    if date < today { fail calls.invalid("That day has already passed.") }
+    if dog.visits.any(visit => visit.date >= date) {
+      fail calls.invalid("{dog.profile.name} has already had a visit today.")
+    }
+  }
+
+  terms.save(edit db, dog, Terms { ..dog.terms, booked })
+  booked
+}
