@@ -118,6 +118,22 @@ test "a dog has no yearly cost until the groomer gives it a price" {
   })
 }
 
+test "the chart puts each gap on its length's line, to scale" {
+  play(() => {
+    (_, ann, id) = biscuits_year()
+    home = ann.open_tab("/dogs/{id}")
+    expect home.texts(css(".tick")) == ["0", "2", "4", "6", "8", "10", "12", "14"]
+    expect Length.all.map(it => home.count(css(".lane-{it.name} .spot"))) == [2, 0, 2, 3, 1]
+    expect Length.all.map(it => home.count(css(".lane-{it.name} .safe"))) == [1, 0, 1, 1, 0]
+
+    // These are 35 and 45 days of the axis's 98.
+    mat = css(".lane-teddy .matted")
+    expect home.attribute(css(".lane-teddy .safe"), "style")?.contains("35.7%") == true
+    expect home.attribute(mat, "style")?.contains("45.9%") == true
+    expect home.name_of(mat) == "Matted after 6 weeks 3 days, on Nov 10, 2026"
+  })
+}
+
 // ## The limit
 
 test "the page counts down to the dog's limit, and on past it" {

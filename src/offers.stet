@@ -11,7 +11,7 @@ pub data Estimate { days: Int, visits_a_year: Int, yearly_cost: Money? }
 pub data Offer {
   key length: Length,
   price: Money?,
-  is_tried: Bool,
+  gaps: List<Gap>,  // Those that count. It's empty if the length is untried.
   estimate: Estimate?,
   tangled_after: Int?,
   matted_after: Int?,
@@ -40,7 +40,7 @@ pub fn offer(visits: [Visit], length: Length, own_price: Price?, extras: Extras)
   Offer {
     length,
     price,
-    is_tried: history.any(gap => gap.length == length and gap.counts()),
+    gaps: history.filter(gap => gap.length == length and gap.counts()),
     estimate: coat.longest_safe(history, length).map(days => estimate(days, price)),
     tangled_after: coat.shortest(history, length, :tangled),
     matted_after: coat.shortest(history, length, :matted),

@@ -22,6 +22,6 @@ test "each length has its own extra" {
 test "a length is untried until the dog comes back from it, even if a longer one is safe" {
   visits = visits_from(:fluffy, [(42, :tangle_free, :teddy), (42, :tangled, :short)])
   found = Length.all.map(length => offer(visits, length, 60, Extras {}))
-  expect found.map(it => it.is_tried) == [false, false, false, true, true]
+  expect found.map(it => it.gaps.size) == [0, 0, 0, 1, 1]
   expect found.map(it => it.estimate?.days) == [none, none, none, none, some(42)]
 }

@@ -3,6 +3,7 @@ import icons { Icon }
 import ../../src/dog_page { DogPage }
 import ./coat_today { CoatToday }
 import ./dog_forms { EditDogDialog }
+import ./gap_chart { GapChart }
 import ./layout { Shell }
 import ./length_cards { LengthCards }
 import ./reports { History, LatestReport }
@@ -19,6 +20,7 @@ view DogScreen(id: Text) at "/dogs/{id}" in Shell {
     <LatestReport dog={@dog}/>
   </div>
   <LengthCards dog={@dog}/>
+  <GapChart dog={@dog}/>
   <History dog={@dog}/>
 }
 

@@ -88,7 +88,7 @@ view Figures(offer: Offer, estimate: Estimate, present_cost: Money?, currency: C
 view NoEstimate(offer: Offer, is_worn: Bool, currency: Currency) {
   <p class="gap unknown">
     <strong>
-      if offer.is_tried { "No safe gap yet" } else { "No estimate" }
+      if offer.gaps.is_empty() { "No estimate" } else { "No safe gap yet" }
     </strong>
     <small>{why_no_estimate(offer, is_worn)}</small>
   </p>

@@ -27,7 +27,7 @@ pub view LatestReport(dog: DogPage) {
   </article>
 }
 
-table tone(arrival: Arrival) -> Literal {
+pub table tone(arrival: Arrival) -> Literal {
   :tangle_free => "success"
   :tangled     => "warning"
   :matted      => "danger"
