@@ -58,6 +58,7 @@ fn set_up_users(name: Str) -> Customer {
     staff_only: [
       "/_calls/people/*",
       "/_calls/bookings/*",
+      "/_calls/dogs/remove",
       "/_calls/terms/*",
       "/_calls/visits/*",
       "/_calls/business/* except /_calls/business/settings",

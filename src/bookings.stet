@@ -37,6 +37,7 @@ export mutation book(
   change: Edit<time.Date?>,
 ) -> time.Date? {
   dog = access.dog_for_groomer(db, user, id, "book a visit")
+  terms.check_not_archived(dog)
   today = db.business.today(now)
   booked = change.over(upcoming(dog, db.business, today)?.date)
   if booked is some(date) {

@@ -7,6 +7,7 @@ import ./access { Dog }
 import ./offers { Offer }
 import ./rows { Choice }
 import ./state { State }
+import ./terms
 
 // `is_fresh` is false once there has been a visit since they chose.
 pub data Wanted { length: Length, is_fresh: Bool }
@@ -20,6 +21,7 @@ pub fn wanted(dog: Dog) -> Wanted? {
 // `seen` has the gap and the cost that they were shown, so they can't agree to others unawares.
 export mutation choose(user: User, edit db: State, id: Text, seen: Seen<Offer>) {
   dog = access.own_dog(db, user, id)
+  terms.check_not_archived(dog)
   length = seen.value.length
   seen.check_unchanged(offers.offer(dog.visits, length, dog.terms.price, db.business.extras))
   db.choices.put(id, Private(dog.owner_id, Choice { length, after_visit: dog.visits.last()?.date }))

@@ -17,6 +17,7 @@ pub data DogPage {
   id: Text,
   details: Details,
   owner: Text,
+  is_archived: Bool,
   is_for_owner: Bool,
   is_for_groomer: Bool,
   today: time.Date,
@@ -37,6 +38,7 @@ export query get(user: User, now: Now, db: State, id: Text) -> DogPage {
     id,
     details: Details(dog.profile),
     owner: account.name_of(db, dog.owner_id),
+    is_archived: dog.terms.is_archived,
     is_for_owner: access.is_owner(user, dog),
     is_for_groomer: access.is_groomer(user),
     today,

@@ -49,3 +49,15 @@ export mutation update(user: User, edit db: State, id: Text, change: Edit<Detail
   db.dogs.put(id, Private(dog.owner_id, details.profile()))
   details
 }
+
+// For a dog that was added by mistake.
+export mutation remove(user: User, edit db: State, id: Text) {
+  dog = access.dog_for_groomer(db, user, id, "remove a dog")
+  if db.visits.count_under(id) > 0 {
+    fail calls.invalid("{dog.profile.name} has had visits, so can only be archived.")
+  }
+
+  db.dogs.remove(id)
+  db.terms.remove(id)
+  db.choices.remove(id)
+}

@@ -5,6 +5,7 @@ import ./main { play }
 import ./people { id_of }
 import ./dog_page
 import ./round
+import ./visits { visit, with_biscuit }
 
 with scenarios
 
@@ -83,5 +84,21 @@ test "no dog is left with an owner whose invitation was deleted" {
     gail.send(Server.people.withdraw(bo_id))
     expect gail.send(Server.dogs.add(rex, owner_id: bo_id)) fails e
       and e.message == "That owner no longer has an account."
+  })
+}
+
+test "a groomer can remove a dog that was added by mistake, but not one that has visits"
+    with test_tabs {
+  play(() => {
+    (gail, ann, biscuit) = with_biscuit([visit(0, :tangled, :teddy)])
+    twin = add_dog(ann, "Biscit")
+    expect ann.send(Server.dogs.remove(twin)) fails e
+      and e.message == "Only a groomer can remove a dog."
+    expect gail.send(Server.dogs.remove(biscuit)) fails e
+      and e.message == "Biscuit has had visits, so can only be archived."
+
+    van = gail.open_tab("/dogs/{twin}")
+    for step in ["More", "Remove dog", "Remove"] { van.click(step) }
+    expect van.address() == "/" and van.texts(css(".board a")) == ["Biscuit"]
   })
 }

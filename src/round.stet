@@ -12,6 +12,7 @@ pub data ListedDog {
   key id: Text,
   details: Details,
   owner: Text,
+  is_archived: Bool,
   outlook: Outlook?,
   booking: Booking?,
   wanted: Wanted?,
@@ -24,6 +25,7 @@ export query list(user: User, now: Now, db: State) -> List<ListedDog> {
     id: dog.id,
     details: Details(dog.profile),
     owner: account.name_of(db, dog.owner_id),
+    is_archived: dog.terms.is_archived,
     outlook: outlook.on_day(dog.visits, today, db.business.warning_days),
     booking: bookings.upcoming(dog, db.business, today),
     wanted: choices.wanted(dog),

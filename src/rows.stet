@@ -21,7 +21,7 @@ pub data Findings {
 }
 
 // What the groomer has settled about a dog. `price` is for one visit, before the length's extra.
-pub data Terms { price: Price? = none, booked: time.Date? = none }
+pub data Terms { price: Price? = none, booked: time.Date? = none, is_archived: Bool = false }
 
 // The length that the owner wants next, and the date of the dog's latest visit when they chose it.
 pub data Choice { length: Length, after_visit: time.Date? }

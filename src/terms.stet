@@ -14,6 +14,18 @@ export mutation set_price(user: User, edit db: State, id: Text, change: Edit<Pri
   price
 }
 
+// For a dog that's no longer groomed. It leaves the board, and its history stays.
+export mutation set_archived(user: User, edit db: State, id: Text, is_archived: Bool) {
+  dog = access.dog_for_groomer(db, user, id, "archive or restore a dog")
+  save(edit db, dog, Terms { ..dog.terms, is_archived })
+}
+
+pub fn check_not_archived(dog: Dog) {
+  if dog.terms.is_archived {
+    fail calls.invalid("{dog.profile.name} is archived, and has to be restored first.")
+  }
+}
+
 pub fn save(edit db: State, dog: Dog, terms: Terms) {
   db.terms.put(dog.id, Private(dog.owner_id, terms))
 }

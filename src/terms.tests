@@ -1,8 +1,12 @@
+import test_tabs { css }
 import server/scenarios
+import ./bookings { book_in }
 import ./business { Business, Extras, set_business }
+import ./choices { seen_offer }
 import ./dog_page
 import ./main { play }
-import ./visits { with_biscuit }
+import ./sample_round { full_round }
+import ./visits { visit, with_biscuit }
 
 with scenarios
 
@@ -16,5 +20,31 @@ test "only the groomer sets a dog's price, and its owner is quoted that with eac
     _ = gail.send(Server.terms.set_price(id, Edit.of(none, 60)))
     expect ann.send(Server.dog_page.get(id)).offers.filter_map(it => it.price)
       == [60, 60, 60, 60, 80]
+  })
+}
+
+test "an archived dog leaves the board until it's restored" with test_tabs {
+  play(() => {
+    van = full_round().0.open_tab("/")
+    for step in ["Waffle", "More", "Archive", "Dogs"] { van.click(step) }
+    expect van.texts(css(".counts dd")) == ["0", "1", "2", "2", "1"]
+      and not van.is_visible("Waffle")
+    for step in ["1 archived dog", "Waffle", "Restore", "Dogs"] { van.click(step) }
+    expect van.texts(css(".counts dd")) == ["1", "1", "2", "2", "1"]
+  })
+}
+
+test "only a groomer archives a dog, and nothing new is then planned or recorded for it" {
+  play(() => {
+    (gail, ann, id) = with_biscuit([])
+    expect ann.send(Server.terms.set_archived(id, true)) fails e and e.kind is :forbidden
+    gail.send(Server.terms.set_archived(id, true))
+
+    refusal = "Biscuit is archived, and has to be restored first."
+    expect book_in(gail, id, 7) fails e and e.message == refusal
+    expect gail.send(Server.visits.record(id, visit(0, :tangled, :teddy))) fails e
+      and e.message == refusal
+    expect ann.send(Server.choices.choose(id, seen_offer(ann, id, :teddy))) fails e
+      and e.message == refusal
   })
 }

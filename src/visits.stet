@@ -7,12 +7,14 @@ import ./access { Dog }
 import ./coat { Visit }
 import ./rows { Findings }
 import ./state { State }
+import ./terms
 
 // No dog's history is longer, so an older date has a mistyped year.
 const max_years_back = 20
 
 export mutation record(user: User, edit db: State, edit tx: Tx, id: Text, visit: Visit) {
   dog = access.dog_for_groomer(db, user, id, "record a visit")
+  terms.check_not_archived(dog)
   check_day_is_free(dog, visit.date)
   save(edit db, tx.now, dog, visit)
 }

@@ -10,9 +10,10 @@ import ./layout { Shell }
 import ./portrait { Portrait }
 
 view Home() at "/" in Shell {
-  live dogs = await Server.round.list()
+  live listed = await Server.round.list()
   live is_groomer = await Server.account.is_groomer()
   live settings = await Server.business.settings()
+  live dogs = @listed.filter(dog => not dog.is_archived)
   var is_adding = false
 
   <header>
@@ -39,6 +40,7 @@ view Home() at "/" in Shell {
       for dog in @dogs { <DogCard dog={dog}/> }
     </div>
   }
+  <Archived dogs={@listed.filter(dog => dog.is_archived)}/>
   if @is_adding {
     <NewDogDialog asks_for_owner={@is_groomer} on.close={@is_adding = false}/>
   }
@@ -80,4 +82,17 @@ view DogCard(dog: ListedDog) {
       </a>
     }
   </article>
+}
+
+view Archived(dogs: List<ListedDog>) {
+  if dogs.is_empty() { return }
+
+  <details>
+    <summary>{dogs.size.with_noun("archived dog", "archived dogs")}</summary>
+    <ul class="list">
+      for dog in dogs {
+        <li><a href="/dogs/{dog.id}">{dog.details.name}</a><small>{dog.owner}</small></li>
+      }
+    </ul>
+  </details>
 }

@@ -51,7 +51,7 @@ pub view History(dog: DogPage) {
 
   <section class="history">
     <h2>"Every visit"</h2>
-    <data_table.Table table={@table} label="Visits" empty="No visits have been recorded yet.">
+    <data_table.Table table={@table} label="Visits">
       view cell(row, field) {
         match field {
           "date" => "{locale.date(row.date)}"

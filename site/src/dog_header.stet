@@ -1,0 +1,86 @@
+// The top of a dog's page: who it is, and what this person can do about it.
+import icons { Icon }
+import router
+import widgets/dialog
+import widgets/menus { Menu, MenuItem }
+import ../../src/dog_page { DogPage }
+import ../../src/dogs
+import ../../src/terms
+import ./dog_forms { EditDogDialog }
+import ./terms_forms { PriceDialog }
+import ./visit_forms { NewVisitDialog }
+
+type HeaderForm = details | price | visit
+
+pub view DogHeader(dog: DogPage) {
+  var open_form: HeaderForm? = none
+
+  <header>
+    <Introduction dog={dog}/>
+    <div class="row">
+      if dog.is_for_groomer {
+        <GroomerButtons dog={dog} on.open={@open_form = value}/>
+      } else {
+        <button class="ghost" on.click={@open_form = :details}>
+          <Icon name={icons.pencil}/>"Edit details"
+        </button>
+      }
+    </div>
+  </header>
+  match @open_form {
+    some(:details) => <EditDogDialog dog={dog} on.close={@open_form = none}/>
+    some(:price) => <PriceDialog dog={dog} on.close={@open_form = none}/>
+    some(:visit) => <NewVisitDialog dog={dog} on.close={@open_form = none}/>
+    none => {}
+  }
+}
+
+view Introduction(dog: DogPage) {
+  facts = [dog.details.breed, dog.owner, dog.details.address].filter(fact => not fact.is_blank())
+
+  <hgroup>
+    <h1>{dog.details.name}</h1>
+    <p>
+      {facts.join(" · ")}
+      if not dog.details.phone.is_blank() {
+        " · " <a href="tel:{dog.details.phone}">{dog.details.phone}</a>
+      }
+    </p>
+  </hgroup>
+}
+
+view GroomerButtons(dog: DogPage, on.open: HeaderForm) {
+  action remove() {
+    skip if running
+
+    if await dialog.confirm(
+      "Remove {dog.details.name}?",
+      detail: "This can't be undone.",
+      accept: "Remove",
+      is_destructive: true,
+    ) {
+      await Server.dogs.remove(dog.id)
+      router.replace("/")
+    }
+  }
+
+  if dog.is_archived {
+    <button class="primary" on.click={await Server.terms.set_archived(dog.id, false)}>
+      "Restore"
+    </button>
+  } else {
+    <button class="primary" on.click={on.open(:visit)}>
+      <Icon name={icons.scissors}/>"Record a visit"
+    </button>
+    if dog.price is none { <button on.click={on.open(:price)}>"Set price"</button> }
+  }
+  <Menu aria-label="More" class="icon">
+    view label() { <Icon name={icons.ellipsis}/> }
+    <MenuItem on.click={on.open(:details)}>"Edit details"</MenuItem>
+    <MenuItem on.click={on.open(:price)}>"Change price"</MenuItem>
+    if not dog.is_archived {
+      <MenuItem on.click={Server.terms.set_archived(dog.id, true)}>"Archive"</MenuItem>
+    }
+    if dog.visits.is_empty() { <MenuItem on.click={remove()}>"Remove dog"</MenuItem> }
+  </Menu>
+}
