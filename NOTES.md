@@ -42,3 +42,4 @@ What's saved:
 - A dog with no safe gap at its length has no limit. If it has matted at that length, it's still flagged as it nears that gap.
 - A dog can have one booking, for today or later. It may be after the limit, and is then marked as late. It lapses when a visit is recorded on that day, or the day passes.
 - An archived dog leaves the board and keeps its reports. It gets no new visit, booking or choice until it's restored.
+- An owner is mailed a link when their dog's latest visit is recorded, unless it was over a week ago.

@@ -9,6 +9,7 @@ import ./choices
 import ./dog_page
 import ./dogs
 import ./people
+import ./report_mail
 import ./reset
 import ./round
 import ./state { database }
@@ -38,6 +39,7 @@ pub fn add(edit router: backend.Router) {
   backend.add_sign_out(edit router, database)
   router.background(() => account_mail.send_codes(database))
   router.background(() => account_mail.send_links(database))
+  router.background(() => report_mail.send_all())
 }
 
 // Says who sent each request.

@@ -5,6 +5,7 @@ import server/backend { Tx, User }
 import server/private_rows { Private }
 import ./access { Dog }
 import ./coat { Visit }
+import ./report_mail
 import ./rows { Findings }
 import ./state { State }
 import ./terms
@@ -17,6 +18,7 @@ export mutation record(user: User, edit db: State, edit tx: Tx, id: Text, visit:
   terms.check_not_archived(dog)
   check_day_is_free(dog, visit.date)
   save(edit db, tx.now, dog, visit)
+  report_mail.announce(edit tx, db.business, dog, visit.date)
 }
 
 export mutation correct(

@@ -1,0 +1,65 @@
+// The mail that tells an owner there's a report to read. It has a link, and none of the findings.
+import error
+import json { Json }
+import smtp
+import time
+import server/backend { Tx }
+import server/jobs
+import server/mail
+import ./access { Dog }
+import ./business { Business }
+import ./mail_settings
+import ./state { database }
+
+data Notice { owner_id: Text, dog_id: Text, dog_name: Text, business_name: Text }
+
+Notice is Json { is_saved = true }
+
+data Notices {}
+
+Notices is jobs.Queue {
+  name = "report_notices"
+  Value = Notice
+}
+
+const max_days_late = 7
+
+// `dog` is as it was before the visit. Filling in its past sends nothing.
+pub fn announce(edit tx: Tx, business: Business, dog: Dog, date: time.Date) {
+  is_latest = dog.visits.all(visit => visit.date < date)
+  if not is_latest or time.days_between(date, business.today(tx.now)) > max_days_late { return }
+
+  notice = Notice {
+    owner_id: dog.owner_id,
+    dog_id: dog.id,
+    dog_name: dog.profile.name,
+    business_name: business.name,
+  }
+
+  Notices {}.add(edit tx, dog.owner_id, notice)
+}
+
+// Runs until the server stops.
+pub fn send_all() {
+  Notices {}.run_calls(database, :one_peer, job => send(job.value, job.idempotency_key))
+}
+
+fn send(notice: Notice, key: Str) {
+  // A server that can't send mail says so when it starts. Its notices are dropped, since they'd be
+  // stale by the time that it could.
+  (mailer, site_url) = (mail_settings.mailer(), mail_settings.site_url()) catch _ { return }
+  owner = database.members().get(notice.owner_id) else return
+  if owner.disabled { return }
+
+  address =
+    smtp.Address.parse_international(owner.name) else fail jobs.give_up(error.other("bad address"))
+  link: Href = "{site_url}/dogs/{notice.dog_id}"
+  message = smtp.Mail {
+    sender: smtp.Mailbox { name: notice.business_name, address: mailer.sender },
+    to: [smtp.Mailbox { name: "", address }],
+    subject: "{notice.dog_name}'s grooming report",
+    text: "See how {notice.dog_name}'s coat held up, and choose a length for next time:\n\n{link}\n",
+  }
+
+  with mail.Transport = mailer.relay { jobs.require_sent(mail.try_send(key, message)) }
+}

@@ -1,0 +1,20 @@
+import server/scenarios { checkpoint, last_as_reply, wait }
+import ./main { play }
+import ./visits { visit, with_biscuit }
+
+test "an owner is mailed a link to a new report, but not to visits from the past" with scenarios {
+  play(() => {
+    (gail, _, id) = with_biscuit([])
+    since = checkpoint()
+
+    // The first is too old to be news, and the last is behind the second.
+    for (age, total_sent) in [(8, 0), (0, 1), (3, 1)] {
+      gail.send(Server.visits.record(id, visit(age, :matted, :shaved)))
+      wait(20s)
+      expect since.outgoing_calls("MAIL ann@example.com").size == total_sent
+    }
+
+    sent = last_as_reply(since.outgoing_calls("MAIL ann@example.com"))
+    expect sent.contains("https://app.example/dogs/{id}")
+  })
+}
