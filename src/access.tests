@@ -4,12 +4,14 @@ import server/scenarios { TestClient, anonymous }
 import server/two_worlds
 import ./account { joined, signed_in }
 import ./bookings { book_in }
+import ./business { Business }
 import ./choices { seen_offer }
 import ./dogs { Details }
 import ./main { play }
 import ./people { id_of, invited }
 import ./visits { visit }
 import ./terms
+import ./reset
 
 // This fails if a user can see or change what's another's, or use what's only for staff. It finds
 // each export by itself.
@@ -23,8 +25,7 @@ test "each route keeps users apart" with scenarios {
 }
 
 // The test above lets a `:shared` route send anything. This one plays a scene twice, changing only
-// a secret, and fails if any route then sends an outsider something different. Copy it for each
-// thing that your app hides, such as a private title or a bid.
+// a secret, and fails if any route then sends an outsider something different.
 test "only staff can tell what a member's email address is" with scenarios {
   set_time_limit(5m)
   two_worlds.run(play, worlds => {
@@ -35,6 +36,24 @@ test "only staff can tell what a member's email address is" with scenarios {
       () => admin.post_call(Server.people.invite("Ann", "ann@example.com", :owner)),
       () => admin.post_call(Server.people.invite("Ann", "amy@example.com", :owner)),
     )
+  })
+}
+
+test "another owner can't tell that Ann has a dog, or anything about it" with scenarios {
+  set_time_limit(5m)
+  two_worlds.run(play, worlds => {
+    (gail, ann, bo) = (signed_in("admin"), joined("ann"), joined("bo"))
+    set_up_dog("bo", bo, gail)
+    _ = worlds.secretly(owner: ann, outsiders: [bo, anonymous()], () => {
+      set_up_dog("ann", ann, gail)
+      ann.post_call(Server.dogs.add(Details { name: "Biscuit", address: "4 Elm Road" }))
+    })
+
+    // The test makes up every other call by itself.
+    for outsider in [bo, anonymous()] {
+      expect outsider.send(Server.business.update(Edit.of(Business {}, Business {}))) fails _
+      expect outsider.send(Server.reset.set_password("a-guess", "a-password")) fails _
+    }
   })
 }
 
