@@ -24,17 +24,21 @@ test "an admin invites someone as a groomer, demotes them, and disables them"
   play(() => {
     (office, since) = (signed_in("admin").open_tab("/account"), checkpoint())
     office.click("People")
+    office.click("Invite someone")
     office.type("Their name", "ann")
     office.type("Their email", "ann@example.com")
-    office.type("Their role", "groomer")
+    office.type("Their role", "Groomer")
     office.click("Invite")
     anonymous().send(Server.reset.set_password(mailed_code("ann", since), "a-password"))
 
     ann = signed_in("ann")
     expect ann.send(Server.people.list()).size == 2
-    office.click("Make ann@example.com owner")
+    office.click("Change ann@example.com")
+    office.click("Make owner")
     expect ann.send(Server.people.list()) fails e and e.kind is :forbidden
-    office.click("Disable ann@example.com")
+    office.click("Change ann@example.com")
+    office.click("Disable")
+    expect office.is_visible("Owner, disabled")
     expect ann.send(Server.people.list()) fails e and e.kind is :signed_out
   })
 }
