@@ -10,12 +10,14 @@
 
 h1 { font-size: 2.125rem }
 h2 { font: 600 1.375rem/1.25 var(--font-heading) }
+hgroup { overflow-wrap: anywhere }
 hgroup p { max-width: none }
 .flow > section { border-top: 0 }
 .card :is(p, header) { margin: 0 }
 .portrait { width: 7rem; height: auto; flex: none }
 
 .sign-in { width: 100%; max-width: 24rem; margin-inline: auto }
+.sign-in button { width: 100% }
 .signed-out { visibility: hidden }
 .sign-in-again { width: 26rem; border: 0; background: none; box-shadow: none }
 .sign-in-again[open] { display: grid; gap: 1rem }
@@ -23,6 +25,9 @@ hgroup p { max-width: none }
 .sign-in-again::backdrop { background: var(--background) }
 fieldset[name=code] { display: contents }
 
+.wide-form { max-width: none }
+.short-form { max-width: 28rem }
+input[role=combobox] { width: 100% }
 .field-grid { display: grid; grid-template-columns: 1fr 1fr; gap: 1rem; align-items: start }
 
 /* Radio buttons that are big enough for a wet thumb. */
@@ -40,8 +45,9 @@ fieldset[name=code] { display: contents }
 .note { margin: 0; padding: 0.75rem 1rem; border: 0; border-radius: var(--radius); background: var(--muted); color: inherit; white-space: pre-line; overflow-wrap: anywhere }
 .card-grid { display: grid; grid-template-columns: repeat(auto-fit, minmax(min(24rem, 100%), 1fr)); gap: 0.75rem }
 
-.meter { display: block; width: 100%; height: 0.6rem }
-.meter::-webkit-progress-value { background: var(--mark) }
+.meter { display: block; width: 100%; height: 0.55rem; border-radius: 1rem; overflow: hidden }
+.meter::-webkit-progress-bar { height: 100% }
+.meter::-webkit-progress-value { height: 100%; background: var(--mark) }
 .meter::-moz-progress-bar { background: var(--mark) }
 .meter.success { --mark: var(--success-mark) }
 .meter.warning { --mark: var(--warning-mark) }

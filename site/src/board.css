@@ -1,9 +1,10 @@
-.counts { display: grid; grid-template-columns: repeat(5, 1fr); gap: 0.75rem }
+.counts { display: grid; grid-template-columns: repeat(5, 1fr); gap: 0.75rem; margin-bottom: 1rem }
 .counts .card { display: flex; flex-direction: column-reverse; justify-content: flex-end; padding: 0.85rem 1.1rem }
 .counts dt { font-size: 0.875rem; font-weight: 400; color: var(--muted-foreground) }
 .counts dd { margin: 0; font: 600 2rem/1.2 var(--font-heading) }
 
 .cell { display: grid; justify-items: start; gap: 0.1rem; padding-block: 0.4rem }
+.cell > * { max-width: 14rem; overflow: hidden; text-overflow: ellipsis }
 .cell small:not(.danger) { color: var(--muted-foreground) }
 .row-link { font-weight: 600 }
 .limit { display: grid; grid-template-columns: 6rem auto; align-items: center; gap: 0.5rem }

@@ -48,7 +48,7 @@ pub view Board(dogs: List<ListedDog>) {
     column("limit", "Limit"),
     column("last", "Last cut", has_data: false),
     column("booked", "Booked", has_data: false),
-    column("wanted", "Next cut", has_data: false),
+    column("wanted", "Next cut", cell_class: "wide-only", has_data: false),
     column("owner", "Owner"),
   ]
   live table = data_table.table(@rows, row => row.dog.id, @columns)

@@ -42,7 +42,13 @@ view OwnerField() {
   <div>
     <label>
       "Owner"
-      <SearchableSelect name="owner_id" options={@options} on.search={@search = value} required/>
+      <SearchableSelect
+        name="owner_id"
+        placeholder="Search by name or email"
+        options={@options}
+        on.search={@search = value}
+        required
+      />
     </label>
     <small class="muted">"A new client? " <a href="/people">"Invite them first"</a> "."</small>
   </div>

@@ -18,6 +18,7 @@ view SettingsScreen() at "/settings" in Shell {
   <title>"Settings"</title>
   <h1>"Settings"</h1>
   <form
+    class="wide-form"
     edits={edit @draft}
     key={1}
     on.submit={
@@ -25,7 +26,7 @@ view SettingsScreen() at "/settings" in Shell {
       toasts.show("Settings saved", kind: :success)
     }
   >
-    <div class="columns">
+    <div class="card-grid">
       <BusinessFields business={edit @draft} zones={@zones}/>
       <PriceFields business={edit @draft}/>
     </div>
