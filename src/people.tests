@@ -35,6 +35,7 @@ test "an admin invites someone as a groomer, demotes them, and disables them"
     expect ann.send(Server.people.list()).size == 2
     office.click("Change ann@example.com")
     office.click("Make owner")
+    office.click("Change role")
     expect ann.send(Server.people.list()) fails e and e.kind is :forbidden
     office.click("Change ann@example.com")
     office.click("Disable")

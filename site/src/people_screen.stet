@@ -77,10 +77,23 @@ fn describe_role(person: Person) -> Text {
 }
 
 view PersonMenu(person: Person, is_admin: Bool) {
+  action give_role(role: Role) {
+    skip if running
+
+    detail = "Groomers and admins see every dog, and can change any report."
+    if await dialog.confirm(
+      "Change {person.name}'s role to {role.name}?",
+      detail: detail,
+      accept: "Change role",
+    ) {
+      await Server.people.set_role(person.id, role)
+    }
+  }
+
   <Menu aria-label="Change {person.email}" class="ghost icon">
     view label() { <Icon name={icons.ellipsis}/> }
     for role in Role.all.filter(it => is_admin and it != person.role) key role {
-      <MenuItem on.click={Server.people.set_role(person.id, role)}>"Make {role.name}"</MenuItem>
+      <MenuItem on.click={give_role(role)}>"Make {role.name}"</MenuItem>
     }
     <MenuItem on.click={Server.people.set_disabled(person.id, not person.is_disabled)}>
       if person.is_disabled { "Enable" } else { "Disable" }
