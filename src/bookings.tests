@@ -28,6 +28,9 @@ test "a booking that's too late is pointed out to the owner and on the board" wi
     expect van.texts(css(".booked")) == ["Mar 8", "After the limit"]
     expect ann.open_tab("/dogs/{id}").texts(css(".booking > *"))
       == ["Next visit: Monday, March 8, 2027", "After the limit"]
+
+    for step in ["Biscuit", "Change", "Clear the date", "Save booking"] { van.click(step) }
+    expect van.is_visible("No visit is booked.")
   })
 }
 

@@ -1,6 +1,6 @@
-import test_tabs { css }
+import test_tabs { css, open_blank_tab }
 import server/scenarios { TestClient }
-import ./account { joined, signed_in }
+import ./account { joined, sign_in_by_form, signed_in }
 import ./main { play }
 
 with scenarios
@@ -44,5 +44,19 @@ test "an owner can't change the settings, and nobody can save a time zone that d
       and e.message == "Only a groomer can change the settings."
     expect set_business(signed_in("admin"), Business { time_zone: "Mars/Olympus" }) fails e
       and e.message == "Choose a time zone from the list."
+  })
+}
+
+test "the settings suggest the groomer's own time zone, and are closed to owners" with test_tabs {
+  play(() => {
+    gail = signed_in("admin")
+    tab = open_blank_tab()
+    tab.set_time_zone("America/New_York")
+    tab.visit("/")
+    sign_in_by_form(tab, "admin", "a-password")
+    tab.click("set your time zone")
+    tab.click("Save settings")
+    expect gail.send(Server.business.settings()).time_zone == "America/New_York"
+    expect joined("ann").open_tab("/settings").is_visible("Only a groomer can change the settings.")
   })
 }

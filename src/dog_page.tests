@@ -1,6 +1,7 @@
 // These read back what a dog's page shows. Each answer was worked out by hand.
 import test_tabs { BrowserTab, css }
 import server/scenarios { becomes_true, wait }
+import ./business { Business, set_business }
 import ./main { play }
 import ./sample_round { biscuits_year }
 import ./visits { visit, visits_of, with_biscuit }
@@ -101,6 +102,21 @@ test "each length shows its safe gap and yearly cost, or why it has none" {
     expect card(home, :fluffy) == ["No safe gap yet", "Matted after 6 weeks", "$80 a visit"]
     expect home.texts(css(".offer-teddy .badge")) == ["Last cut"]
       and not home.is_visible("Set price")
+  })
+}
+
+test "a dearer length says how much more it costs, in the business's currency" {
+  play(() => {
+    (gail, ann, id) = biscuits_year()
+    set_business(gail, Business { currency: :gbp })
+    gail.send(Server.visits.record(id, visit(0, :tangle_free, :shaved)))
+    expect card(ann.open_tab("/dogs/{id}"), :teddy) == [
+      "5 weeks",
+      "between visits",
+      "£660 a year",
+      "11 visits at £60",
+      "£360 more than the last cut",
+    ]
   })
 }
 

@@ -1,4 +1,5 @@
 import server/scenarios { checkpoint, last_as_reply, wait }
+import ./dogs { add_dog }
 import ./main { play }
 import ./visits { visit, with_biscuit }
 
@@ -16,5 +17,16 @@ test "an owner is mailed a link to a new report, but not to visits from the past
 
     sent = last_as_reply(since.outgoing_calls("MAIL ann@example.com"))
     expect sent.contains("https://app.example/dogs/{id}")
+  })
+}
+
+test "a dog's name can't add a recipient to its mail" with scenarios {
+  play(() => {
+    (gail, ann, _) = with_biscuit([])
+    (id, since) = (add_dog(ann, "Zoë\r\nBcc: mal@example.com"), checkpoint())
+    gail.send(Server.visits.record(id, visit(0, :matted, :shaved)))
+    wait(20s)
+    expect since.outgoing_calls("MAIL ann@example.com").size == 1
+    expect since.outgoing_calls("MAIL mal@example.com").is_empty()
   })
 }

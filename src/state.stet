@@ -117,6 +117,10 @@ pub State is saved_state.Stored {
     owned = visits.all_changes(before.visits, (key, _, row) => after.matches_dog(key.0, row))
       and terms.all_changes(before.terms, (id, _, row) => after.matches_dog(id, row))
       and choices.all_changes(before.choices, (id, _, row) => after.matches_dog(id, row))
+      and dogs.all_changes(
+        before.dogs,
+        (id, _, _) => dogs.has(id) or not (terms.has(id) or choices.has(id)),
+      )
     kept_owned = checks.keeps_rule("all that's saved about a dog is its owner's", owned)
     proved require kept_owned
 

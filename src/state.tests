@@ -14,11 +14,17 @@ fn sample_state() -> State {
   var sample = State {}
   sample.dogs.insert("rex", dog_of("ann", "Rex"))
   sample.dogs.insert("pup", dog_of("ann", "Pup"))
+  sample.terms.insert("pup", Private("ann", Terms {}))
   sample.visits.insert(("rex", yesterday), Private("ann", matted))
   sample
 }
 
 fn dog_of(owner_id: Str, name: Str) -> Private<Profile> { Private(owner_id, Profile { name }) }
+
+fn remove_pup(edit db: State) {
+  db.dogs.remove("pup")
+  db.terms.remove("pup")
+}
 
 // Gail is the groomer, and everyone else is an owner.
 fn is_allowed(user_id: Str, make_edit: fn(edit State)) -> Bool {
@@ -39,7 +45,7 @@ test "an owner can add and edit only their own dogs, and remove none" {
   id = each("rex", "new")
   expect is_allowed(each("ann", "gail"), db => db.dogs.put(id, dog_of("ann", "Max")))
   expect not is_allowed("bo", db => db.dogs.put(id, dog_of("ann", "Max")))
-  expect not is_allowed(each("ann", "bo"), db => db.dogs.remove("pup"))
+  expect not is_allowed(each("ann", "bo"), db => remove_pup(edit db))
 }
 
 test "a dog never changes owner" {
@@ -66,11 +72,12 @@ test "all that's saved about a dog is its owner's" {
   expect not is_allowed("gail", db => db.visits.put(("rex", today), Private("bo", matted)))
   expect not is_allowed("gail", db => db.terms.put("rex", Private("bo", Terms {})))
   expect not is_allowed("ann", db => db.choices.put("rex", Private("bo", teddy)))
+  expect not is_allowed("gail", db => db.dogs.remove("pup"))
   expect not is_allowed("gail", db => db.visits.put(("nobody", today), Private("ann", matted)))
 }
 
 test "a dog that has visits isn't removed" {
-  expect is_allowed("gail", db => db.dogs.remove("pup"))
+  expect is_allowed("gail", db => remove_pup(edit db))
   expect not is_allowed("gail", db => db.dogs.remove("rex"))
 }
 
