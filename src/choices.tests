@@ -41,6 +41,19 @@ test "the groomer sees the owner's choice, and a new report asks for it again" w
   })
 }
 
+test "an owner's first screen asks for a choice only while there's a report to answer"
+    with test_tabs {
+  play(() => {
+    (gail, ann, id) = with_biscuit([])
+    (home, link) = (ann.open_tab("/"), css(".dog-card a"))
+    expect home.texts(link) == ["Choose a first length"]
+    ann.send(Server.choices.choose(id, seen_offer(ann, id, :teddy)))
+    expect becomes_true(15s, () => home.texts(link) == ["Next time: Teddy, 19 mm"])
+    gail.send(Server.visits.record(id, visit(0, :tangled, :teddy)))
+    expect becomes_true(15s, () => home.texts(link) == ["Read the report and choose a length"])
+  })
+}
+
 test "only the owner chooses, and not the groomer or a stranger" {
   play(() => {
     (gail, ann, id) = with_biscuit([])

@@ -120,6 +120,15 @@ test "a dearer length says how much more it costs, in the business's currency" {
   })
 }
 
+test "a tangle at the safe gap itself is pointed out" {
+  play(() => {
+    (_, ann, id) = with_biscuit([
+      visit(84, :matted, :teddy), visit(42, :tangle_free, :teddy), visit(0, :tangled, :teddy),
+    ])
+    expect ann.open_tab("/dogs/{id}").texts(css(".caution")) == ["Has also tangled after 6 weeks"]
+  })
+}
+
 test "a dog has no yearly cost until the groomer gives it a price" {
   play(() => {
     (gail, _, id) = with_biscuit([visit(56, :tangled, :short), visit(0, :tangle_free, :teddy)])
