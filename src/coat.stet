@@ -46,7 +46,8 @@ fn gap_between(first: Visit, next: Visit) -> Gap {
   }
 }
 
-// The brief's rule, word for word. Only the claims use it.
+// The brief's rule, except that a gap with a cut elsewhere proves nothing. Only the claims use
+// this.
 pub spec fn is_safe(history: [Gap], length: Length, days: Int) -> Bool {
   once_tangle_free = any gap in history {
     gap.length == length
