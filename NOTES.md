@@ -32,7 +32,7 @@ What's saved:
 
 ## Other rules that a user would notice
 - There are five fixed lengths, from 3 mm to 25 mm, so that a length always means the same in a dog's history.
-- If the groomer notes that a coat was cut elsewhere between two visits, that gap can't prove anything safe. A mat at the end of it still counts.
+- If the groomer notes that a coat was cut elsewhere between two visits, that gap can't prove anything safe. A mat at the end of it still counts, and the owner is still told of a tangle.
 - Correcting, deleting or back-filling a visit changes the estimates at once.
 - A visit's price is the dog's own price plus the business's extra for that length. Until the dog has a price, no cost is shown.
 - An owner may choose any length, even an untried one. The choice stands until they change it, and each new report asks them to look at it again.

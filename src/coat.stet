@@ -86,9 +86,9 @@ pub fn shortest(history: [Gap], length: Length, arrival: Arrival) -> Int? {
     .min()
 }
 
-// A coat that was cut partway through a gap hasn't lasted that gap. But if it matted even so,
-// that's still a warning.
-pub fn Gap.counts(self) -> Bool { not @was_cut_elsewhere or @arrival == :matted }
+// A coat that was cut partway through a gap hasn't lasted that gap. But if it tangled or matted
+// even so, that's still a warning.
+pub fn Gap.counts(self) -> Bool { not @was_cut_elsewhere or @arrival != :tangle_free }
 
 // The harm that must never happen: an owner is told to wait as long as once left their dog matted.
 pub proof fn never_suggests_a_wait_that_matted(visits: [Visit], i: Int) {

@@ -129,6 +129,26 @@ test "a tangle at the safe gap itself is pointed out" {
   })
 }
 
+test "a tangle is pointed out even if the coat was cut elsewhere on the way to it" {
+  play(() => {
+    (_, ann, id) = with_biscuit([
+      visit(77, :matted, :teddy),
+      visit(35, :tangle_free, :teddy),
+      Visit { ..visit(0, :tangled, :teddy), was_cut_elsewhere: true },
+    ])
+    expect ann.open_tab("/dogs/{id}").texts(css(".caution")) == ["Has also tangled after 5 weeks"]
+  })
+}
+
+test "a tangle beyond the safe gap isn't held against it" {
+  play(() => {
+    (_, ann, id) = with_biscuit([
+      visit(85, :matted, :teddy), visit(43, :tangle_free, :teddy), visit(0, :tangled, :teddy),
+    ])
+    expect ann.open_tab("/dogs/{id}").count(css(".caution")) == 0
+  })
+}
+
 test "a dog has no yearly cost until the groomer gives it a price" {
   play(() => {
     (gail, _, id) = with_biscuit([visit(56, :tangled, :short), visit(0, :tangle_free, :teddy)])

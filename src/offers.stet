@@ -53,3 +53,18 @@ fn estimate(days: Int, price: Money?) -> Estimate {
   visits_a_year = days_a_year.ceil_div(days)
   Estimate { days, visits_a_year, yearly_cost: price.map(amount => amount * visits_a_year) }
 }
+
+// The harm that must never happen: a dog has tangled or matted after some wait at a length, and its
+// owner is told of only a longer one, or of none.
+pub proof fn hides_no_bad_arrival(visits: [Visit], i: Int, own_price: Price?, extras: Extras) {
+  require 0 <= i < visits.size - 1
+
+  spec wait = visits[i + 1].date.day_number() - visits[i].date.day_number()
+  claim if offer(visits, visits[i].length, own_price, extras) returns found {
+    match visits[i + 1].arrival {
+      :matted => found.matted_after is some(days) and days <= wait
+      :tangled => found.tangled_after is some(days) and days <= wait
+      :tangle_free => true
+    }
+  }
+}

@@ -26,7 +26,7 @@ test "a length is untried until the dog comes back from it, even if a longer one
   expect found.map(it => it.estimate?.days) == [none, none, none, none, some(42)]
 }
 
-test "a length whose only gap had a cut elsewhere is still untried" {
+test "a length whose only gap was tangle-free with a cut elsewhere is still untried" {
   var visits = visits_from(:teddy, [(300, :tangle_free, :short)])
   visits[1].was_cut_elsewhere = true
   expect offer(visits, :teddy, 60, Extras {}).gaps.is_empty()
