@@ -31,6 +31,7 @@ pub fn gaps(visits: [Visit]) -> List<Gap> {
       and gap.days == visits[i + 1].date.day_number() - visits[i].date.day_number()
       and gap.arrival == visits[i + 1].arrival
       and gap.was_cut_elsewhere == visits[i + 1].was_cut_elsewhere
+      and gap.end == visits[i + 1].date
   }
 
   List.filled_by(max(0, visits.size - 1), i => gap_between(visits[i], visits[i + 1]))
@@ -80,6 +81,18 @@ pub fn longest_safe(history: [Gap], length: Length) -> Int? {
 
 // Returns the shortest gap at this length that ended in this way, in days.
 pub fn shortest(history: [Gap], length: Length, arrival: Arrival) -> Int? {
+  claim if result is some(days) {
+    any gap in history {
+      gap.length == length and gap.arrival == arrival and gap.days == days
+    }
+  }
+
+  claim every gap in history {
+    if gap.length == length and gap.arrival == arrival and arrival is :tangled | :matted {
+      result is some(days) and days <= gap.days
+    }
+  }
+
   history
     .filter(gap => gap.length == length and gap.arrival == arrival and gap.counts())
     .map(gap => gap.days)

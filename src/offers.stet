@@ -31,9 +31,27 @@ pub fn offer(visits: [Visit], length: Length, own_price: Price?, extras: Extras)
     (found.visits_a_year - 1) * found.days < 364 <= found.visits_a_year * found.days
   }
 
-  claim if result.estimate is some(found) and own_price is some(own) {
-    found.yearly_cost?.units == (own.units + extras.at(length).units) * found.visits_a_year
+  // A visit costs the dog's own price plus this length's extra, and a year costs all of its visits.
+  // Neither is shown until the dog has a price.
+  claim match own_price {
+    some(own) => result.price?.units == own.units + extra_for(extras, length).units
+    none => result.price is none
   }
+
+  claim if result.estimate is some(found) {
+    match result.price {
+      some(price) => found.yearly_cost?.units == price.units * found.visits_a_year
+      none => found.yearly_cost is none
+    }
+  }
+
+  claim result.tangled_after == coat.shortest(coat.gaps(visits), length, :tangled)
+  claim result.matted_after == coat.shortest(coat.gaps(visits), length, :matted)
+
+  // The chart has every gap at this length, except a good one that a cut elsewhere helped.
+  claim result.gaps == coat.gaps(visits).filter(gap => {
+    gap.length == length and not (gap.was_cut_elsewhere and gap.arrival == :tangle_free)
+  })
 
   history = coat.gaps(visits)
   price: Money? = own_price.map(own => own + extras.at(length))
@@ -45,6 +63,12 @@ pub fn offer(visits: [Visit], length: Length, own_price: Price?, extras: Extras)
     tangled_after: coat.shortest(history, length, :tangled),
     matted_after: coat.shortest(history, length, :matted),
   }
+}
+
+// The claims don't use `Extras.at`, so that they'd notice if it gave the wrong length's.
+spec fn extra_for(extras: Extras, length: Length) -> Price {
+  Extras { shaved, short, puppy, teddy, fluffy } = extras
+  [shaved, short, puppy, teddy, fluffy][Int(length)]
 }
 
 const days_a_year = 52 * 7
