@@ -13,8 +13,6 @@ pub type Standing =
   | no_estimate
   | within_limit
 
-pub fn Standing.needs_visit(self) -> Bool { self is :past_limit | :may_mat | :nearing_limit }
-
 pub data Outlook {
   standing: Standing,
   length: Length,
@@ -24,15 +22,54 @@ pub data Outlook {
   matted_after: Int?,
 }
 
+// The day number of a dog's limit, if it has one.
+pub spec fn limit_day(visits: [Visit]) -> Int? {
+  last = try visits.last()
+  last.date.day_number() + try coat.longest_safe(coat.gaps(visits), last.length)
+}
+
+// Whether, by this day number, a dog will have waited as long as once left it matted at its present
+// length. This reads the visits themselves, so that it shares no mistake with coat.stet.
+pub spec fn has_matted_by(visits: [Visit], day: Int) -> Bool {
+  last = visits.last() else return false
+  any i in 1..visits.size {
+    visits[i - 1].length == last.length
+      and visits[i].arrival == :matted
+      and visits[i].date.day_number() - visits[i - 1].date.day_number()
+        <= day - last.date.day_number()
+  }
+}
+
 // Returns none for a dog that hasn't had a visit.
 pub fn on_day(visits: [Visit], today: time.Date, warning_days: WarningDays) -> Outlook? {
   claim (result is none) == visits.is_empty()
 
-  // A dog that has a limit is flagged from `warning_days` before it, and no sooner.
-  claim if visits.last() is some(visit)
-      and coat.longest_safe(coat.gaps(visits), visit.length) is some(days) {
-    spec left = visit.date.day_number() + days - today.day_number()
-    result?.days_left == left and result?.standing.needs_visit() == (left <= warning_days)
+  claim if visits.last() is some(visit) and result is some(found) {
+    found.length == visit.length
+      and found.days_since == today.day_number() - visit.date.day_number()
+      and found.matted_after == coat.shortest(coat.gaps(visits), visit.length, :matted)
+  }
+
+  // A dog is nearing its limit from `warning_days` before it, and is past it the day after.
+  claim if limit_day(visits) is some(limit) and result is some(found) {
+    spec day = today.day_number()
+    found.days_left == limit - day
+      and (found.standing is :within_limit) == (day < limit - warning_days)
+      and (found.standing is :nearing_limit) == (limit - warning_days <= day <= limit)
+      and (found.standing is :past_limit) == (limit < day)
+  }
+
+  // The date that's shown is the limit's, if the calendar has such a day.
+  claim every date: time.Date {
+    (result?.limit == date) == (limit_day(visits) == date.day_number())
+  }
+
+  // A dog with no limit may mat from `warning_days` before a wait that once left it matted.
+  claim if limit_day(visits) is none and result is some(found) {
+    spec is_near_a_mat = has_matted_by(visits, today.day_number() + warning_days)
+    found.days_left is none
+      and (found.standing is :may_mat) == is_near_a_mat
+      and (found.standing is :no_estimate) == (not is_near_a_mat)
   }
 
   last = try visits.last()
@@ -55,18 +92,13 @@ pub fn on_day(visits: [Visit], today: time.Date, warning_days: WarningDays) -> O
 }
 
 // The harm that must never happen: a dog waits as long as once left it matted at this length, and
-// isn't flagged.
+// isn't given one of the two standings that the screens show in red.
 pub proof fn flags_a_wait_that_matted(
   visits: [Visit],
-  i: Int,
   today: time.Date,
   warning_days: WarningDays,
 ) {
-  require 0 <= i < visits.size - 1 and visits[i + 1].arrival == :matted
-
-  spec last = visits[visits.size - 1]
-  spec wait = visits[i + 1].date.day_number() - visits[i].date.day_number()
-  claim if last.length == visits[i].length and today.day_number() - last.date.day_number() >= wait {
-    on_day(visits, today, warning_days)?.standing.needs_visit() == true
+  claim if has_matted_by(visits, today.day_number()) {
+    on_day(visits, today, warning_days)?.standing is some(:past_limit | :may_mat)
   }
 }
