@@ -14,6 +14,24 @@ pub data Booking { date: time.Date, lateness: Lateness? }
 
 // A booking lapses once its day has passed, so that a missed one can't hide a dog that's waiting.
 pub fn upcoming(dog: Dog, business: Business, today: time.Date) -> Booking? {
+  claim every date: time.Date {
+    spec is_ahead = today <= date and every visit in dog.visits { visit.date < date }
+    (result?.date == date) == (dog.terms.booked == date and is_ahead)
+  }
+
+  // The harm that must never happen: a booking that's on or after a wait which once left the dog
+  // matted at its present length is shown without that warning.
+  claim if result is some(booking) {
+    (booking.lateness is some(:has_matted_by_then))
+      == outlook.has_matted_by(dog.visits, booking.date.day_number())
+  }
+
+  // Any other booking is late just if it's after the day of the limit.
+  claim if result is some(booking) and booking.lateness is not some(:has_matted_by_then) {
+    (booking.lateness is some(:after_limit))
+      == (outlook.limit_day(dog.visits) is some(limit) and limit < booking.date.day_number())
+  }
+
   date = try dog.terms.booked
   if date < today or dog.visits.any(visit => visit.date >= date) { return none }
   Booking { date, lateness: lateness(dog, business, date) }

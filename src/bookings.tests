@@ -34,6 +34,21 @@ test "a booking that's too late is pointed out to the owner and on the board" wi
   })
 }
 
+test "a booking after a wait that once matted is pointed out, even if the dog has no limit"
+    with test_tabs {
+  play(() => {
+    (gail, ann, id) = with_biscuit([visit(42, :tangled, :teddy), visit(0, :matted, :teddy)])
+    book_in(gail, id, 41)
+    expect gail.open_tab("/").texts(css(".booked")) == ["Apr 11"]
+
+    book_in(gail, id, 42)
+    expect gail.open_tab("/").texts(css(".booked")) == ["Apr 12", "Has matted by then"]
+    for reader in [gail, ann] {
+      expect reader.open_tab("/dogs/{id}").texts(css(".booking .danger")) == ["Has matted by then"]
+    }
+  })
+}
+
 // Biscuit's limit is in 5 days, and in 15 he'll have gone as long as once left him matted.
 test "a booking on the day of the limit is in time" {
   play(() => {
