@@ -3,6 +3,7 @@
 import calls
 import server/backend { User }
 import server/private_rows { Private }
+import ./as_saved
 import ./coat { Visit }
 import ./roles { Role }
 import ./rows { Choice, Findings, Profile, Terms }
@@ -36,7 +37,15 @@ pub data Dog {
   visits: List<Visit>,
 }
 
+// Whether there's such a dog, and the user is its owner or a groomer.
+pub spec fn may_see(db: State, user: User, id: Str) -> Bool {
+  db.dogs.row(id) is some(stored) and (stored.owner == user.id or user.role > Role.owner.rank())
+}
+
 fn find_dog(db: State, user: User, id: Str) -> Dog? {
+  claim (result is not none) == may_see(db, user, id)
+  claim if result is some(found) { found.id == id and as_saved.is_dog(db, found) }
+
   stored = try db.dogs.get(id)
   profile = try open(user, stored)
   Dog {
@@ -56,17 +65,20 @@ fn open_part<T: Copy + Owned>(user: User, stored: Private<T>) -> T {
 
 // The table's order puts the oldest first.
 fn read_visits(db: State, user: User, id: Str) -> List<Visit> {
-  var visits = List<Visit>()
-  for row in db.visits.all().under(id) {
-    Findings { arrival, length, was_cut_elsewhere, note } = open_part(user, row.value())
-    visits.push(Visit { date: row.key().1, arrival, length, was_cut_elsewhere, note })
-  }
+  claim as_saved.is_history(db, id, result)
 
-  visits
+  rows = db.visits.all().under(id).to_list()
+  rows.map(((key, stored)) => {
+    Findings { arrival, length, was_cut_elsewhere, note } = open_part(user, stored)
+    Visit { date: key.1, arrival, length, was_cut_elsewhere, note }
+  })
 }
 
 // Someone else's dog gets the same answer as one that doesn't exist.
 pub fn dog(db: State, user: User, id: Str) -> Dog {
+  claim succeeds == may_see(db, user, id)
+  claim if succeeds { result.id == id and as_saved.is_dog(db, result) }
+
   find_dog(db, user, id) else fail calls.not_found("We couldn't find that dog.")
 }
 
@@ -95,6 +107,13 @@ pub fn new_dogs_owner(user: User, asked_for: Text?) -> Text {
 
 // A groomer gets every dog, and an owner gets their own.
 pub fn dogs(db: State, user: User) -> List<Dog> {
+  claim every found in result { may_see(db, user, found.id) and as_saved.is_dog(db, found) }
+  claim every id: Text {
+    if may_see(db, user, id) {
+      any found in result { found.id == id }
+    }
+  }
+
   ids = if is_groomer(user) {
     db.dogs.all().keys()
   } else {

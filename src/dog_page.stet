@@ -3,9 +3,11 @@ import time
 import server/backend { Now, User }
 import ../share/grooming { Length }
 import ../share/money { Currency, Price }
-import ./access
+import ./access { Dog }
 import ./account
+import ./as_saved
 import ./bookings { Booking }
+import ./business { Business }
 import ./choices { Wanted }
 import ./coat { Gap, Visit }
 import ./dogs { Details }
@@ -32,6 +34,17 @@ pub data DogPage {
 }
 
 export query get(user: User, now: Now, db: State, id: Text) -> DogPage {
+  claim succeeds == access.may_see(db, user, id)
+
+  // Every figure comes from all of this dog's saved visits, and from its own price and booking.
+  claim if succeeds {
+    any saved: Dog {
+      saved.id == id
+        and as_saved.is_dog(db, saved)
+        and shows(result, saved, db.business, db.business.today(now))
+    }
+  }
+
   dog = access.dog(db, user, id)
   today = db.business.today(now)
   DogPage {
@@ -53,4 +66,16 @@ export query get(user: User, now: Now, db: State, id: Text) -> DogPage {
       length => offers.offer(dog.visits, length, dog.terms.price, db.business.extras)
     ),
   }
+}
+
+spec fn shows(page: DogPage, dog: Dog, business: Business, today: time.Date) -> Bool {
+  has_each_offer = page.offers.size == Length.all.size and every i, shown in page.offers {
+    shown == offers.offer(dog.visits, Length.all[i], dog.terms.price, business.extras)
+  }
+
+  page.visits == dog.visits
+    and page.gaps == coat.gaps(dog.visits)
+    and page.outlook == outlook.on_day(dog.visits, today, business.warning_days)
+    and page.booking == bookings.upcoming(dog, business, today)
+    and has_each_offer
 }

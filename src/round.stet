@@ -1,8 +1,11 @@
 // The list of dogs: the groomer's whole round, or an owner's own.
+import time
 import server/backend { Now, User }
-import ./access
+import ./access { Dog }
 import ./account
+import ./as_saved
 import ./bookings { Booking }
+import ./business { Business }
 import ./choices { Wanted }
 import ./dogs { Details }
 import ./outlook { Outlook, Standing }
@@ -20,6 +23,19 @@ pub data ListedDog {
 
 // The most pressing comes first.
 export query list(user: User, now: Now, db: State) -> List<ListedDog> {
+  // It has just the dogs that the user may see, and each one's figures come from what's saved.
+  claim succeeds and every id: Text {
+    (any row in result { row.id == id }) == access.may_see(db, user, id)
+  }
+
+  claim succeeds and every row in result {
+    any saved: Dog {
+      as_saved.is_dog(db, saved) and shows(row, saved, db.business, db.business.today(now))
+    }
+  }
+
+  claim succeeds and every i in 1..result.size { rank(result[i - 1]) <= rank(result[i]) }
+
   today = db.business.today(now)
   listed = access.dogs(db, user).map(dog => ListedDog {
     id: dog.id,
@@ -32,6 +48,24 @@ export query list(user: User, now: Now, db: State) -> List<ListedDog> {
   })
 
   listed.sorted_by(dog => urgency(dog.outlook))
+}
+
+spec fn shows(row: ListedDog, dog: Dog, business: Business, today: time.Date) -> Bool {
+  row.id == dog.id
+    and row.is_archived == dog.terms.is_archived
+    and row.outlook == outlook.on_day(dog.visits, today, business.warning_days)
+    and row.booking == bookings.upcoming(dog, business, today)
+}
+
+// The claim has the order for itself, so that it would notice if Standing's cases were moved.
+spec fn rank(row: ListedDog) -> Int {
+  match row.outlook?.standing {
+    some(:past_limit) => 0
+    some(:may_mat) => 1
+    some(:nearing_limit) => 2
+    some(:no_estimate) | none => 3
+    some(:within_limit) => 4
+  }
 }
 
 // Within a standing, dogs go by the time that's left, or else by how long they've waited.
