@@ -17,8 +17,9 @@ import ./people
 import ./routes
 import ./state { database }
 
-// Only access.open can look inside what's saved about a dog.
-claim never uses private_rows.read_as except [access.open]
+// Only access.open can look inside what's saved about a dog, apart from the rules, which can do
+// nothing but refuse a change.
+claim never uses private_rows.read_as except [access.open, state.State.rules]
 
 fn main() {
   system.private_file_modes()  // so that this machine's other users can't read what it saves

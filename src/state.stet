@@ -109,6 +109,29 @@ pub State is saved_state.Stored {
 
     kept_dates = tx.keeps_rule("no visit is recorded for a day that hasn't come", none_ahead)
     proved require kept_dates
+
+    // Its reports can still be corrected, which may move a visit to another day.
+    no_new_visit = visits.all_changes(before.visits, (key, _, _) => {
+      not before.is_archived(key.0) or visits.count_under(key.0) <= before.visits.count_under(key.0)
+    })
+
+    kept_count = tx.keeps_rule("an archived dog gets no new visit", no_new_visit)
+    proved require kept_count
+
+    no_new_booking = terms.all_changes(before.terms, (id, old_terms, new_terms) => {
+      booked = terms_in(new_terms).booked
+      not before.is_archived(id) or booked is none or booked == terms_in(old_terms).booked
+    })
+
+    kept_booking = tx.keeps_rule("an archived dog gets no new booking", no_new_booking)
+    proved require kept_booking
+
+    no_new_choice = choices.all_changes(before.choices, (id, _, choice) => {
+      not before.is_archived(id) or choice is none
+    })
+
+    kept_choice = tx.keeps_rule("an archived dog gets no new choice", no_new_choice)
+    proved require kept_choice
   }
 
   fn invariants(before: State, after: State, edit checks: saved_state.Checks) {
@@ -133,4 +156,12 @@ pub State is saved_state.Stored {
 
 fn State.matches_dog<T>(self, id: Str, row: Private<T>?) -> Bool {
   row is none or row?.owner == @dogs.get(id)?.owner
+}
+
+fn State.is_archived(self, id: Str) -> Bool { terms_in(@terms.get(id)).is_archived }
+
+// The rules look inside a row whoever's it is. main.stet claims that nothing else calls this.
+fn terms_in(stored: Private<Terms>?) -> Terms {
+  row = stored else return Terms {}
+  row.read(private_rows.read_as(row.owner)) else never
 }

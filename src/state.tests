@@ -9,13 +9,20 @@ const tomorrow = time.Date { year: 1970, month: 1, day: 2 }
 const matted = Findings { arrival: :matted, length: :shaved }
 const teddy = Choice { length: :teddy, after_visit: none }
 
-// Ann has two dogs. Rex arrived matted yesterday, and Pup hasn't been groomed.
+const archived = Terms { booked: today, is_archived: true }
+
+// Ann has three dogs. Rex arrived matted yesterday, and Pup hasn't been groomed. Gran came
+// yesterday too, and was then archived.
 fn sample_state() -> State {
   var sample = State {}
   sample.dogs.insert("rex", dog_of("ann", "Rex"))
   sample.dogs.insert("pup", dog_of("ann", "Pup"))
   sample.terms.insert("pup", Private("ann", Terms {}))
   sample.visits.insert(("rex", yesterday), Private("ann", matted))
+  sample.dogs.insert("gran", dog_of("ann", "Gran"))
+  sample.terms.insert("gran", Private("ann", archived))
+  sample.choices.insert("gran", Private("ann", teddy))
+  sample.visits.insert(("gran", yesterday), Private("ann", matted))
   sample
 }
 
@@ -90,4 +97,28 @@ test "only a groomer can change a dog's terms" {
 test "only a dog's owner chooses its next length" {
   expect is_allowed("ann", db => db.choices.put("rex", Private("ann", teddy)))
   expect not is_allowed(each("gail", "bo"), db => db.choices.put("rex", Private("ann", teddy)))
+}
+
+test "an archived dog gets no new visit, though its old ones can be corrected" {
+  tangled = Private("ann", Findings { ..matted, arrival: :tangled })
+  expect not is_allowed("gail", db => db.visits.put(("gran", today), tangled))
+  expect is_allowed("gail", db => db.visits.put(("gran", yesterday), tangled))
+  expect is_allowed("gail", db => {
+    db.visits.remove(("gran", yesterday))
+    db.visits.put(("gran", today), tangled)
+  })
+}
+
+test "an archived dog gets no new booking, though it can be priced or restored" {
+  rebooked = Private("ann", Terms { ..archived, booked: tomorrow })
+  expect not is_allowed("gail", db => db.terms.put("gran", rebooked))
+  expect is_allowed("gail", db => db.terms.put("rex", rebooked))
+
+  fair = each(Terms { ..archived, price: 1 }, Terms { ..archived, is_archived: false })
+  expect is_allowed("gail", db => db.terms.put("gran", Private("ann", fair)))
+}
+
+test "an archived dog gets no new choice" {
+  short = Private("ann", Choice { ..teddy, length: :short })
+  expect not is_allowed("ann", db => db.choices.put("gran", short))
 }

@@ -6,7 +6,7 @@ import ./choices { seen_offer }
 import ./dog_page
 import ./main { play }
 import ./sample_round { full_round }
-import ./visits { visit, with_biscuit }
+import ./visits { visit, visits_of, with_biscuit }
 
 with scenarios
 
@@ -46,5 +46,15 @@ test "only a groomer archives a dog, and nothing new is then planned or recorded
       and e.message == refusal
     expect ann.send(Server.choices.choose(id, seen_offer(ann, id, :teddy))) fails e
       and e.message == refusal
+  })
+}
+
+test "an archived dog's report can still be corrected, even to another day" {
+  play(() => {
+    (was, now) = (visit(7, :tangled, :teddy), visit(8, :matted, :teddy))
+    (gail, ann, id) = with_biscuit([was])
+    gail.send(Server.terms.set_archived(id, true))
+    _ = gail.send(Server.visits.correct(id, was.date, Edit.of(was, now)))
+    expect visits_of(ann, id) == [now]
   })
 }

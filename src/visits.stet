@@ -33,6 +33,9 @@ export mutation correct(
   visit = change.over(visit_on(dog, date))
   if visit.date != date {
     check_day_is_free(dog, visit.date)
+
+    // A move takes away a row as it adds one, so an archived dog gains no visit.
+    prove db.visits.row((id, date)) is not none
     db.visits.remove((id, date))
   }
 
