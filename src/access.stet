@@ -42,6 +42,10 @@ pub spec fn may_see(db: State, user: User, id: Str) -> Bool {
   db.dogs.row(id) is some(stored) and (stored.owner == user.id or user.role > Role.owner.rank())
 }
 
+pub spec fn may_groom(db: State, user: User, id: Str) -> Bool {
+  db.dogs.row(id) is not none and user.role > Role.owner.rank()
+}
+
 fn find_dog(db: State, user: User, id: Str) -> Dog? {
   claim (result is not none) == may_see(db, user, id)
   claim if result is some(found) { found.id == id and as_saved.is_dog(db, found) }

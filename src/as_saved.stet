@@ -4,7 +4,7 @@ import time
 import server/private_rows { Private }
 import ./access { Dog }
 import ./coat { Visit }
-import ./rows { Findings, Terms }
+import ./rows { Choice, Findings, Terms }
 import ./state { State }
 
 spec fn inside<T: Copy + Owned>(stored: Private<T>?) -> T? {
@@ -13,6 +13,7 @@ spec fn inside<T: Copy + Owned>(stored: Private<T>?) -> T? {
 }
 
 pub spec fn terms(db: State, id: Str) -> Terms { inside(db.terms.row(id)) else Terms {} }
+pub spec fn choice(db: State, id: Str) -> Choice? { inside(db.choices.row(id)) }
 
 // The visit that's saved for this dog on this day.
 pub spec fn visit(db: State, id: Str, date: time.Date) -> Visit? {
@@ -45,6 +46,6 @@ pub spec fn is_dog(db: State, dog: Dog) -> Bool {
   db.dogs.row(dog.id)?.owner == dog.owner_id
     and inside(db.dogs.row(dog.id)) == dog.profile
     and dog.terms == terms(db, dog.id)
-    and dog.choice == inside(db.choices.row(dog.id))
+    and dog.choice == choice(db, dog.id)
     and is_history(db, dog.id, dog.visits)
 }

@@ -3,6 +3,7 @@ import calls { Edit }
 import time
 import server/backend { Now, User }
 import ./access { Dog }
+import ./as_saved
 import ./business { Business }
 import ./outlook
 import ./rows { Terms }
@@ -54,6 +55,12 @@ export mutation book(
   id: Text,
   change: Edit<time.Date?>,
 ) -> time.Date? {
+  claim if succeeds {
+    as_saved.terms(db, id) == Terms { ..as_saved.terms(old db, id), booked: result }
+  }
+
+  claim if succeeds and result is some(date) { db.business.today(now) <= date }
+
   dog = access.dog_for_groomer(db, user, id, "book a visit")
   terms.check_not_archived(dog)
   today = db.business.today(now)

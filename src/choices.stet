@@ -4,6 +4,8 @@ import server/backend { User }
 import server/private_rows { Private }
 import ../share/grooming { Length }
 import ./access { Dog }
+import ./as_saved
+import ./coat { Visit }
 import ./offers { Offer }
 import ./rows { Choice }
 import ./state { State }
@@ -20,6 +22,19 @@ pub fn wanted(dog: Dog) -> Wanted? {
 
 // `seen` has the gap and the cost that they were shown, so they can't agree to others unawares.
 export mutation choose(user: User, edit db: State, id: Text, seen: Seen<Offer>) {
+  claim if succeeds { as_saved.choice(db, id)?.length == seen.value.length }
+  claim if succeeds {
+    any visits: List<Visit> {
+      as_saved.is_history(old db, id, visits)
+        and seen.value == offers.offer(
+          visits,
+          seen.value.length,
+          as_saved.terms(old db, id).price,
+          db.business.extras,
+        )
+    }
+  }
+
   dog = access.own_dog(db, user, id)
   terms.check_not_archived(dog)
   length = seen.value.length

@@ -4,6 +4,7 @@ import time
 import server/backend { Tx, User }
 import server/private_rows { Private }
 import ./access { Dog }
+import ./as_saved
 import ./coat { Visit }
 import ./report_mail
 import ./rows { Findings }
@@ -14,6 +15,15 @@ import ./terms
 const max_years_back = 20
 
 export mutation record(user: User, edit db: State, edit tx: Tx, id: Text, visit: Visit) {
+  claim succeeds
+    == (access.may_groom(old db, user, id)
+      and not as_saved.terms(old db, id).is_archived
+      and is_open(old db, id, visit.date, old tx.now))
+  claim if succeeds {
+    as_saved.visit(db, id, visit.date) == visit
+      and db.visits.differs_only_at(old db.visits, (id, visit.date))
+  }
+
   dog = access.dog_for_groomer(db, user, id, "record a visit")
   terms.check_not_archived(dog)
   check_day_is_free(dog, visit.date)
@@ -29,6 +39,27 @@ export mutation correct(
   date: time.Date,
   change: Edit<Visit>,
 ) -> Visit {
+  claim if access.may_groom(old db, user, id)
+      and as_saved.visit(old db, id, date) is some(was)
+      and change.over(was) returns typed {
+    succeeds == (typed.date == date or is_open(old db, id, typed.date, old tx.now))
+  }
+
+  // What she typed takes the place of the old visit, and never of another.
+  claim if succeeds {
+    as_saved.visit(old db, id, date) is some(was)
+      and change.over(was) == result
+      and as_saved.visit(db, id, result.date) == result
+  }
+
+  claim if succeeds and result.date != date { db.visits.row((id, date)) is none }
+
+  claim every key: (Text, time.Date) {
+    if succeeds and key != (id, date) and key != (id, result.date) {
+      identical(db.visits.row(key), (old db).visits.row(key))
+    }
+  }
+
   dog = access.dog_for_groomer(db, user, id, "correct a visit")
   visit = change.over(visit_on(dog, date))
   if visit.date != date {
@@ -44,9 +75,22 @@ export mutation correct(
 }
 
 export mutation delete(user: User, edit db: State, id: Text, seen: Seen<Visit>) {
+  spec date = seen.value.date
+  claim succeeds
+    == (access.may_groom(old db, user, id) and as_saved.visit(old db, id, date) == seen.value)
+  claim if succeeds {
+    db.visits.row((id, date)) is none and db.visits.differs_only_at(old db.visits, (id, date))
+  }
+
   dog = access.dog_for_groomer(db, user, id, "delete a visit")
   seen.check_unchanged(visit_on(dog, seen.value.date))
   db.visits.remove((id, seen.value.date))
+}
+
+// Whether a visit may be put on this day.
+spec fn is_open(db: State, id: Str, date: time.Date, now: Moment) -> Bool {
+  today = db.business.today(now)
+  db.visits.row((id, date)) is none and date <= today and today.year - date.year <= 20
 }
 
 fn visit_on(dog: Dog, date: time.Date) -> Visit {
