@@ -111,12 +111,7 @@ pub fn new_dogs_owner(user: User, asked_for: Text?) -> Text {
 
 // A groomer gets every dog, and an owner gets their own.
 pub fn dogs(db: State, user: User) -> List<Dog> {
-  claim every found in result { may_see(db, user, found.id) and as_saved.is_dog(db, found) }
-  claim every id: Text {
-    if may_see(db, user, id) {
-      any found in result { found.id == id }
-    }
-  }
+  claim are_dogs_for(db, user, result)
 
   ids = if is_groomer(user) {
     db.dogs.all().keys()
@@ -124,5 +119,18 @@ pub fn dogs(db: State, user: User) -> List<Dog> {
     db.dogs.all_with_key(it => it.owner, user.id).keys()
   }
 
-  ids.filter_map(id => find_dog(db, user, id))
+  ids.map(id => find_dog(db, user, id) else panic("the user may see each of these"))
+}
+
+// Whether these are all of the dogs that the user may see and no others, in order of id.
+pub spec fn are_dogs_for(db: State, user: User, listed: [Dog]) -> Bool {
+  are_theirs = every found in listed { may_see(db, user, found.id) and as_saved.is_dog(db, found) }
+  has_them_all = every id: Text {
+    if may_see(db, user, id) {
+      any found in listed { found.id == id }
+    }
+  }
+
+  is_in_order = every i in 1..listed.size { listed[i - 1].id < listed[i].id }
+  are_theirs and has_them_all and is_in_order
 }

@@ -1,0 +1,116 @@
+// Proves that no reply tells an owner anything about other people's dogs. Each function here makes
+// the same call to two servers that differ in those, and claims that the outcomes are the same,
+// even if the call is refused. Nothing calls this code, so add a function for each new export that
+// takes the State.
+import time
+import server/backend { Now, User }
+import ./access { Dog }
+import ./account
+import ./as_saved
+import ./business
+import ./coat { Visit }
+import ./dog_page
+import ./roles { Role }
+import ./round
+import ./state { State }
+
+// The user is an owner, and the servers agree on the settings and on that owner's name and dogs.
+// They may differ in any other way, such as which other dogs and people there are.
+spec fn are_alike(a: State, b: State, user: User) -> Bool {
+  user.role == Role.owner.rank()
+    and a.business == b.business
+    and a.names.row(user.id) == b.names.row(user.id)
+    and every id: Text {
+      if a.dogs.row(id)?.owner == user.id or b.dogs.row(id)?.owner == user.id { agree_on(a, b, id) }
+    }
+}
+
+spec fn agree_on(a: State, b: State, id: Str) -> Bool {
+  identical(a.dogs.row(id), b.dogs.row(id))
+    and identical(a.terms.row(id), b.terms.row(id))
+    and identical(a.choices.row(id), b.choices.row(id))
+    and every date: time.Date {
+      identical(a.visits.row((id, date)), b.visits.row((id, date)))
+    }
+}
+
+type Outcome<T, E> = replied(T) | refused(E)
+
+fn outcome<T, E>(call: fn() -> T fails E) -> Outcome<T, E> {
+  :replied(call() catch refusal { return :refused(refusal) })
+}
+
+// ## Queries
+
+pub fn a_dogs_page(a: State, b: State, user: User, now: Now, id: Text) -> ProofOnly<Bool>
+    fails nothing {
+  proved require are_alike(a, b, user)
+  claim result
+
+  proof dogs_agree(a, b, user)
+  from_a = outcome(() => dog_page.get(user, now, a, id))
+  from_b = outcome(() => dog_page.get(user, now, b, id))
+  proof_only(identical(from_a, from_b))
+}
+
+pub fn the_list_of_dogs(a: State, b: State, user: User, now: Now) -> ProofOnly<Bool> fails nothing {
+  proved require are_alike(a, b, user)
+  claim result
+
+  (in_a, in_b) = (access.dogs(a, user), access.dogs(b, user))
+  proof lists_agree(a, b, user, in_a, in_b)
+
+  // The only name that's looked up is the user's own.
+  prove every dog in in_a {
+    account.name_of(a, dog.owner_id) == account.name_of(b, dog.owner_id)
+  }
+
+  from_a = outcome(() => round.list(user, now, a))
+  from_b = outcome(() => round.list(user, now, b))
+  proof_only(identical(from_a, from_b))
+}
+
+pub fn the_page_header(a: State, b: State, user: User) -> ProofOnly<Bool> fails nothing {
+  proved require are_alike(a, b, user)
+  claim result
+
+  from_a = (outcome(() => account.my_name(user, a)), outcome(() => business.settings(user, a)))
+  from_b = (outcome(() => account.my_name(user, b)), outcome(() => business.settings(user, b)))
+  proof_only(identical(from_a, from_b))
+}
+
+// ## Lemmas
+
+// A proof can't tell that two walks find the same rows. But both lists are in order and have the
+// same items, so they're the same list.
+proof fn histories_agree(a: State, b: State, id: Str, in_a: [Visit], in_b: [Visit]) {
+  require agree_on(a, b, id), as_saved.is_history(a, id, in_a), as_saved.is_history(b, id, in_b)
+  claim identical(in_a, in_b)
+
+  same_members_sorted(in_a, in_b, (x, y) => x.date < y.date)
+}
+
+proof fn dogs_agree(a: State, b: State, user: User) {
+  require are_alike(a, b, user)
+  claim every in_a: Dog {
+    every in_b: Dog {
+      if in_a.id == in_b.id
+          and in_a.owner_id == user.id
+          and as_saved.is_dog(a, in_a)
+          and as_saved.is_dog(b, in_b) {
+        identical(in_a, in_b)
+      }
+    }
+  } by {
+    histories_agree(a, b, in_a.id, in_a.visits, in_b.visits)
+  }
+}
+
+proof fn lists_agree(a: State, b: State, user: User, in_a: [Dog], in_b: [Dog]) {
+  require are_alike(a, b, user)
+  require access.are_dogs_for(a, user, in_a), access.are_dogs_for(b, user, in_b)
+  claim identical(in_a, in_b)
+
+  dogs_agree(a, b, user)
+  same_members_sorted(in_a, in_b, (x, y) => x.id < y.id)
+}
