@@ -4,7 +4,7 @@ import time
 import server/private_rows { Private }
 import ./access { Dog }
 import ./coat { Visit }
-import ./rows { Choice, Findings, Terms }
+import ./rows { Choice, Findings, Profile, Terms }
 import ./state { State }
 
 spec fn inside<T: Copy + Owned>(stored: Private<T>?) -> T? {
@@ -12,6 +12,7 @@ spec fn inside<T: Copy + Owned>(stored: Private<T>?) -> T? {
   row.read(private_rows.read_as(row.owner))
 }
 
+pub spec fn profile(db: State, id: Str) -> Profile? { inside(db.dogs.row(id)) }
 pub spec fn terms(db: State, id: Str) -> Terms { inside(db.terms.row(id)) else Terms {} }
 pub spec fn choice(db: State, id: Str) -> Choice? { inside(db.choices.row(id)) }
 
@@ -44,7 +45,7 @@ pub proof fn gaps_go_forward(db: State, id: Str, visits: [Visit]) {
 // Whether `dog` is just what's saved under its id.
 pub spec fn is_dog(db: State, dog: Dog) -> Bool {
   db.dogs.row(dog.id)?.owner == dog.owner_id
-    and inside(db.dogs.row(dog.id)) == dog.profile
+    and dog.profile == profile(db, dog.id)
     and dog.terms == terms(db, dog.id)
     and dog.choice == choice(db, dog.id)
     and is_history(db, dog.id, dog.visits)

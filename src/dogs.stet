@@ -3,6 +3,7 @@ import calls { Edit }
 import server/backend { Tx, User }
 import server/private_rows { Private }
 import ./access
+import ./as_saved
 import ./rows { Line, Name, Profile }
 import ./state { State }
 
@@ -29,6 +30,12 @@ export mutation add(
   details: Details,
   owner_id: Text? = none,
 ) -> Text {
+  claim if succeeds {
+    db.dogs.row(result)?.owner == (owner_id else user.id)
+      and as_saved.profile(db, result) == details.profile()
+      and db.dogs.differs_only_at(old db.dogs, result)
+  }
+
   owner = access.new_dogs_owner(user, owner_id)
   if not db.names.has(owner) {
     fail calls.invalid("That owner no longer has an account.", field: "owner_id")

@@ -2,17 +2,25 @@
 // the same call to two servers that differ in those, and claims that the outcomes are the same,
 // even if the call is refused. Nothing calls this code, so add a function for each new export that
 // takes the State.
+import calls { Edit, Seen }
 import time
-import server/backend { Now, User }
+import server/backend { Now, Tx, User }
+import ../share/money { Price }
 import ./access { Dog }
 import ./account
 import ./as_saved
-import ./business
+import ./bookings
+import ./business { Business }
+import ./choices
 import ./coat { Visit }
 import ./dog_page
+import ./dogs { Details }
+import ./offers { Offer }
 import ./roles { Role }
 import ./round
 import ./state { State }
+import ./terms
+import ./visits
 
 // The user is an owner, and the servers agree on the settings and on that owner's name and dogs.
 // They may differ in any other way, such as which other dogs and people there are.
@@ -77,6 +85,104 @@ pub fn the_page_header(a: State, b: State, user: User) -> ProofOnly<Bool> fails 
   from_a = (outcome(() => account.my_name(user, a)), outcome(() => business.settings(user, a)))
   from_b = (outcome(() => account.my_name(user, b)), outcome(() => business.settings(user, b)))
   proof_only(identical(from_a, from_b))
+}
+
+// ## Mutations
+
+// The servers are still alike afterward, so no later call can tell them apart either.
+pub fn editing_a_dog(
+  edit a: State,
+  edit b: State,
+  user: User,
+  id: Text,
+  change: Edit<Details>,
+) -> ProofOnly<Bool> fails nothing {
+  proved require are_alike(a, b, user)
+  claim result and are_alike(a, b, user)
+
+  proof dogs_agree(a, b, user)
+  from_a = outcome(() => dogs.update(user, edit a, id, change))
+  from_b = outcome(() => dogs.update(user, edit b, id, change))
+  proof_only(identical(from_a, from_b))
+}
+
+pub fn choosing_a_length(
+  edit a: State,
+  edit b: State,
+  user: User,
+  id: Text,
+  seen: Seen<Offer>,
+) -> ProofOnly<Bool> fails nothing {
+  proved require are_alike(a, b, user)
+  claim result and are_alike(a, b, user)
+
+  proof dogs_agree(a, b, user)
+  from_a = outcome(() => choices.choose(user, edit a, id, seen))
+  from_b = outcome(() => choices.choose(user, edit b, id, seen))
+  proof_only(identical(from_a, from_b))
+}
+
+// The new dog's id is random, so this leaves it out. `dogs.add` claims what's saved under it.
+pub fn adding_a_dog(
+  edit a: State,
+  edit b: State,
+  edit tx: Tx,
+  user: User,
+  details: Details,
+  owner_id: Text?,
+) -> ProofOnly<Bool> fails nothing {
+  proved require are_alike(a, b, user)
+  claim result
+
+  prove a.dogs.rows_with(it => it.owner, user.id) == b.dogs.rows_with(it => it.owner, user.id)
+  prove a.dogs.rows_with(it => it.owner, user.id).size()
+    == b.dogs.rows_with(it => it.owner, user.id).size()
+  prove a.dog_count(user.id) == b.dog_count(user.id)
+  from_a = outcome(() => { _ = dogs.add(user, edit a, edit tx, details, owner_id) })
+  from_b = outcome(() => { _ = dogs.add(user, edit b, edit tx, details, owner_id) })
+  proof_only(identical(from_a, from_b))
+}
+
+// The mutations that an owner can send, but that are only for a groomer.
+pub type GroomersCall =
+  | record(Visit)
+  | correct(time.Date, Edit<Visit>)
+  | delete(Seen<Visit>)
+  | book(Edit<time.Date?>)
+  | set_price(Edit<Price?>)
+  | set_archived(Bool)
+  | remove
+  | change_settings(Edit<Business>)
+
+// An owner is refused in the same words, whatever the two servers hold.
+pub fn acting_as_a_groomer(
+  edit a: State,
+  edit b: State,
+  edit tx: Tx,
+  user: User,
+  id: Text,
+  call: GroomersCall,
+) -> ProofOnly<Bool> fails nothing {
+  proved require user.role == Role.owner.rank()
+  claim result
+
+  now = tx.now
+  from_a = outcome(() => send(call, user, now, edit a, edit tx, id))
+  from_b = outcome(() => send(call, user, now, edit b, edit tx, id))
+  proof_only(from_a is :refused(_) and identical(from_a, from_b))
+}
+
+fn send(call: GroomersCall, user: User, now: Now, edit db: State, edit tx: Tx, id: Text) {
+  match call {
+    :record(visit) => visits.record(user, edit db, edit tx, id, visit)
+    :correct(date, change) => _ = visits.correct(user, edit db, edit tx, id, date, change)
+    :delete(seen) => visits.delete(user, edit db, id, seen)
+    :book(change) => _ = bookings.book(user, now, edit db, id, change)
+    :set_price(change) => _ = terms.set_price(user, edit db, id, change)
+    :set_archived(is_archived) => terms.set_archived(user, edit db, id, is_archived)
+    :remove => dogs.remove(user, edit db, id)
+    :change_settings(change) => _ = business.update(user, edit db, change)
+  }
 }
 
 // ## Lemmas

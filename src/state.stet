@@ -37,7 +37,11 @@ pub type State {
 
 pub State is store.Tables
 
-pub fn State.dog_count(self, owner_id: Str) -> Int { @dogs.count_by(it => it.owner, owner_id) }
+pub fn State.dog_count(self, owner_id: Str) -> Int {
+  claim result == min(@dogs.rows_with(it => it.owner, owner_id).size(), 1 << 50)
+
+  @dogs.count_by(it => it.owner, owner_id)
+}
 
 pub const database = saved_state.Database<State>.new()
 
