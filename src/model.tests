@@ -1,0 +1,207 @@
+// Takes generated steps on both the real server and a plain model, and compares what each owner and
+// the groomer are sent after every one. The model is written from NOTES.md, and calls none of the
+// server's code.
+import calls { Edit, Seen }
+import server/scenarios { TestClient, kill, start }
+import ../share/grooming { Arrival, Length }
+import ./account { joined, signed_in }
+import ./bookings { Lateness }
+import ./coat { Visit }
+import ./dog_page { DogPage }
+import ./dogs { add_dog }
+import ./main { play }
+import ./outlook { Standing }
+import ./round
+import ./terms
+import ./visits { days_ago }
+
+// Days are counted from today. There are few of them, and two lengths, so that gaps often tie and
+// days are often taken.
+type Week = Int where 0 <= it <= 11
+type Ahead = Int where 0 <= it <= 30
+data Report { weeks_ago: Week, arrival: Arrival, is_teddy: Bool, was_cut_elsewhere: Bool }
+
+type Step =
+  | record(Report)
+  | correct(which: u8, Report)
+  | delete(which: u8)
+  | book(Ahead)
+  | archive_or_restore
+  | restart
+
+// The Bool says whether a step is for Bo's dog, and not Ann's.
+type Steps = List<(Bool, Step)> where it.size <= 12
+
+fn Report.day(self) -> Int { -7 * @weeks_ago }
+
+fn Report.length(self) -> Length {
+  if @is_teddy { :teddy } else { :short }
+}
+
+fn Report.visit(self) -> Visit {
+  Visit {
+    date: days_ago(-@day()),
+    arrival: @arrival,
+    length: @length(),
+    was_cut_elsewhere: @was_cut_elsewhere,
+  }
+}
+
+// ## The model
+
+// The reports are in the order that they were entered.
+data Model { id: Text, reports: List<Report> = [], booked: Int? = none, is_archived: Bool = false }
+
+fn Model.latest_before(self, day: Int) -> Report? {
+  @reports.filter(report => report.day() < day).max_by(report => report.day())
+}
+
+// The reports of visits that came this many days after one that left this length.
+fn Model.after(self, length: Length, days: Int) -> List<Report> {
+  @reports.filter(report => {
+    @latest_before(report.day()) is some(earlier)
+      and earlier.length() == length
+      and report.day() - earlier.day() == days
+  })
+}
+
+fn Model.first_wait(self, length: Length, arrival: Arrival) -> Int? {
+  for days in 7..=77 by 7 {
+    if @after(length, days).any(report => report.arrival == arrival) { return days }
+  }
+
+  none
+}
+
+fn Model.safe_gap(self, length: Length) -> Int? {
+  var safe: Int? = none
+  for days in 7..=77 by 7 {
+    found = @after(length, days)
+    if found.any(it => it.arrival == :matted) { break }
+    if found.any(it => it.arrival == :tangle_free and not it.was_cut_elsewhere) { safe = days }
+  }
+
+  safe
+}
+
+fn Model.limit(self) -> Int? {
+  last = try @latest_before(1)
+  last.day() + try @safe_gap(last.length())
+}
+
+fn Model.has_matted_by(self, day: Int) -> Bool {
+  last = @latest_before(1) else return false
+  @first_wait(last.length(), :matted) is some(days) and last.day() + days <= day
+}
+
+fn Model.standing(self) -> Standing? {
+  if @reports.is_empty() { return none }
+  limit = @limit() else return if @has_matted_by(7) { :may_mat } else { :no_estimate }
+  if limit < 0 { :past_limit } else if limit <= 7 { :nearing_limit } else { :within_limit }
+}
+
+fn Model.booking(self) -> Int? {
+  day = try @booked
+  if @has_visit_on(day) { none } else { day }
+}
+
+fn Model.lateness(self) -> Lateness? {
+  day = try @booking()
+  if @has_matted_by(day) { return :has_matted_by_then }
+  if @limit() is some(limit) and limit < day { :after_limit } else { none }
+}
+
+fn Model.has_visit_on(self, day: Int) -> Bool { @reports.any(report => report.day() == day) }
+
+// ## The comparison
+
+fn status_for(is_valid: Bool) -> Int {
+  if is_valid { 200 } else { 400 }
+}
+
+fn Model.take_step(edit self, gail: TestClient, step: Step) {
+  match step {
+    :record(report) => {
+      is_valid = not @is_archived and not @has_visit_on(report.day())
+      reply = gail.post_call(Server.visits.record(@id, report.visit()))
+      expect reply.status() == status_for(is_valid)
+      if is_valid { @reports.push(report) }
+    }
+    :correct(which, report) => if not @reports.is_empty() {
+      at = Int(which) % @reports.size
+      was = @reports[at].visit()
+      is_valid = @reports[at].day() == report.day() or not @has_visit_on(report.day())
+      reply = gail.post_call(Server.visits.correct(@id, was.date, Edit.of(was, report.visit())))
+      expect reply.status() == status_for(is_valid)
+      if is_valid { @reports[at] = report }
+    }
+    :delete(which) => if not @reports.is_empty() {
+      removed = @reports.remove(Int(which) % @reports.size)
+      gail.send(Server.visits.delete(@id, Seen.of(removed.visit())))
+    }
+    :book(day) => {
+      is_valid = not @is_archived and not @has_visit_on(day)
+      change = Edit.of(@booking().map(was => days_ago(-was)), days_ago(-day))
+      expect gail.post_call(Server.bookings.book(@id, change)).status() == status_for(is_valid)
+      if is_valid { @booked = day }
+    }
+    :archive_or_restore => {
+      @is_archived = not @is_archived
+      gail.send(Server.terms.set_archived(@id, @is_archived))
+    }
+    :restart => {
+      kill()
+      start([])
+    }
+  }
+}
+
+fn Model.check_page(self, page: DogPage) {
+  expect page.visits == @reports.sorted_by(report => report.day()).map(report => report.visit())
+  expect page.outlook?.standing == @standing()
+  expect page.outlook?.limit == @limit().map(day => days_ago(-day))
+  expect page.booking?.date == @booking().map(day => days_ago(-day))
+  expect page.booking?.lateness == @lateness()
+  expect page.is_archived == @is_archived
+  for length in Length.all {
+    offer = page.offers[Int(length)]
+    expect offer.estimate?.days == @safe_gap(length)
+    expect offer.tangled_after == @first_wait(length, :tangled)
+    expect offer.matted_after == @first_wait(length, :matted)
+  }
+}
+
+// Each dog begins with a history, since a dozen steps would seldom build one.
+fn first_steps() -> List<(Bool, Step)> {
+  history: [(Bool, Week, Arrival)] = [
+    (false, 2, :tangle_free), (false, 11, :tangled), (false, 8, :tangle_free), (false, 4, :matted),
+    (true, 9, :matted), (true, 1, :tangled), (true, 4, :tangle_free),
+  ]
+
+  history.map(((is_bos, weeks_ago, arrival)) => {
+    (is_bos, Step.record(Report { weeks_ago, arrival, is_teddy: true, was_cut_elsewhere: false }))
+  })
+}
+
+test "the estimates follow as visits are back-filled, corrected, moved and deleted" (steps: Steps)
+    with scenarios {
+  set_time_limit(5m)
+  play(() => {
+    (gail, owners) = (signed_in("admin"), [joined("ann"), joined("bo")])
+    var models = owners.map(owner => Model { id: add_dog(owner, "Biscuit") })
+    for (is_bos, step) in first_steps() { models[Int(is_bos)].take_step(gail, step) }
+
+    for (is_bos, step) in steps {
+      models[Int(is_bos)].take_step(gail, step)
+      board = gail.send(Server.round.list())
+      expect board.size == 2
+      for i, model in models {
+        page = owners[i].send(Server.dog_page.get(model.id))
+        model.check_page(page)
+        row = board.first_where(it => it.id == model.id) else panic("it's not on the board")
+        expect row.outlook == page.outlook and row.booking == page.booking
+        expect owners[i].send(Server.round.list()) == [copy row]
+      }
+    }
+  })
+}
