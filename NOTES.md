@@ -38,8 +38,8 @@ What's saved:
 - An owner may choose any length, even an untried one. The choice stands until they change it, and each new report asks them to look at it again.
 - "Today" is the date in the business's time zone, which is UTC until a groomer sets it.
 - An owner can have up to 20 dogs, and an invited owner can't be deleted while they have any.
-- A visit dated over 20 years back is refused as a mistyped year.
+- A visit whose year is over 20 before this one is refused as mistyped.
 - A dog with no safe gap at its length has no limit. If it has matted at that length, it's still flagged as it nears that gap.
 - A dog can have one booking, for today or later. It may be after the limit, and is then marked as late. It lapses when a visit is recorded on that day, or the day passes.
-- An archived dog leaves the board and keeps its reports. It gets no new visit, booking or choice until it's restored.
-- An owner is mailed a link when their dog's latest visit is recorded, unless it was over a week ago.
+- An archived dog leaves the board and keeps its reports. It gets no new visit, booking or choice until it's restored. Its old visits can still be corrected, moved or deleted, and its price changed.
+- An owner is mailed a link when their dog's latest visit is recorded, unless it was over a week ago or their account is disabled.

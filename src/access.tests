@@ -49,6 +49,8 @@ test "another owner can't tell that Ann has a dog, or anything about it" with sc
       ann.post_call(Server.dogs.add(Details { name: "Biscuit", address: "4 Elm Road" }))
     })
 
+    _ = invited("cy")  // This gives the test a code that works, to set a password with.
+
     // The test makes up every other call by itself.
     for outsider in [bo, anonymous()] {
       expect outsider.send(Server.business.update(Edit.of(Business {}, Business {}))) fails _

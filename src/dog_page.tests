@@ -149,6 +149,22 @@ test "a tangle beyond the safe gap isn't held against it" {
   })
 }
 
+test "a length with no safe gap shows its shortest mat, or else its shortest tangle" {
+  play(() => {
+    (_, ann, id) = with_biscuit([
+      visit(224, :matted, :teddy),
+      visit(168, :matted, :teddy),   // 56 days at Teddy
+      visit(140, :tangled, :teddy),  // 28 at Teddy
+      visit(91, :matted, :puppy),    // 49 at Teddy
+      visit(42, :tangled, :puppy),   // 49 at Puppy
+      visit(0, :tangled, :puppy),    // 42 at Puppy
+    ])
+    home = ann.open_tab("/dogs/{id}")
+    expect card(home, :teddy) == ["No safe gap yet", "Matted after 7 weeks"]
+    expect card(home, :puppy) == ["No safe gap yet", "Tangled after 6 weeks"]
+  })
+}
+
 test "a dog has no yearly cost until the groomer gives it a price" {
   play(() => {
     (gail, _, id) = with_biscuit([visit(56, :tangled, :short), visit(0, :tangle_free, :teddy)])

@@ -1,6 +1,8 @@
 import server/scenarios { checkpoint, last_as_reply, wait }
+import ./account { joined }
 import ./dogs { add_dog }
 import ./main { play }
+import ./people { id_of }
 import ./visits { visit, with_biscuit }
 
 test "an owner is mailed a link to a new report, but not to visits from the past" with scenarios {
@@ -8,8 +10,8 @@ test "an owner is mailed a link to a new report, but not to visits from the past
     (gail, _, id) = with_biscuit([])
     since = checkpoint()
 
-    // The first is too old to be news, and the last is behind the second.
-    for (age, total_sent) in [(8, 0), (0, 1), (3, 1)] {
+    // The first is too old to be news, and the last is behind the one before it.
+    for (age, total_sent) in [(8, 0), (7, 1), (0, 2), (3, 2)] {
       gail.send(Server.visits.record(id, visit(age, :matted, :shaved)))
       wait(20s)
       expect since.outgoing_calls("MAIL ann@example.com").size == total_sent
@@ -17,6 +19,22 @@ test "an owner is mailed a link to a new report, but not to visits from the past
 
     sent = last_as_reply(since.outgoing_calls("MAIL ann@example.com"))
     expect sent.contains("https://app.example/dogs/{id}")
+  })
+}
+
+test "a report is mailed to its dog's owner alone, unless they're disabled" with scenarios {
+  play(() => {
+    ((gail, _, anns_dog), bo) = (with_biscuit([]), joined("bo"))
+    (bos_dog, since) = (add_dog(bo, "Waffle"), checkpoint())
+    gail.send(Server.people.set_disabled(id_of(gail, "ann"), true))
+    for id in [anns_dog, bos_dog] {
+      gail.send(Server.visits.record(id, visit(0, :matted, :shaved)))
+    }
+
+    wait(20s)
+    expect ["bo", "ann", "admin"].map(name => since.outgoing_calls("MAIL {name}@example.com").size)
+      == [1, 0, 0]
+    expect last_as_reply(since.outgoing_calls("MAIL bo@example.com")).contains(bos_dog)
   })
 }
 

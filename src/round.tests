@@ -1,6 +1,7 @@
 // These read back the first screen. Each answer was worked out by hand from sample_round.tests.
 import test_tabs { css }
 import server/scenarios { becomes_true }
+import ./account { signed_in }
 import ./business { Business, set_business }
 import ./main { play }
 import ./sample_round { full_round }
@@ -33,6 +34,19 @@ test "the board lists the most pressing dogs first, and counts each standing" {
 
     van.type(css("input[type=search]"), "priya")
     expect becomes_true(2s, () => van.texts(css(".board a")) == ["Waffle", "Pip"])
+  })
+}
+
+test "a dog that's past its limit or may mat is in red, for the groomer and for its owner" {
+  play(() => {
+    van = full_round().0.open_tab("/")
+    expect van.texts(css(".board .badge.danger")) == ["Past the limit", "May mat"]
+    expect van.texts(css(".board .badge.warning")) == ["Nearing the limit", "Nearing the limit"]
+    expect van.texts(css(".board .badge.success")) == ["Within the limit"]
+
+    (toms, priyas) = (signed_in("tom").open_tab("/"), signed_in("priya").open_tab("/"))
+    expect toms.texts(css(".headline.danger")) == ["Has matted after 7 weeks"]
+    expect priyas.texts(css(".headline.danger")) == ["1 week 3 days over"]
   })
 }
 

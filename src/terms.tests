@@ -58,3 +58,12 @@ test "an archived dog's report can still be corrected, even to another day" {
     expect visits_of(ann, id) == [now]
   })
 }
+
+test "an archived dog's owner can still read its reports, and is offered no choice" with test_tabs {
+  play(() => {
+    (gail, ann, id) = with_biscuit([visit(7, :matted, :shaved)])
+    gail.send(Server.terms.set_archived(id, true))
+    home = ann.open_tab("/dogs/{id}")
+    expect home.texts(css(".history .badge")) == ["Matted"] and home.count(css(".offer")) == 0
+  })
+}
