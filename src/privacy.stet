@@ -100,7 +100,6 @@ pub fn editing_a_dog(
   proved require are_alike(a, b, user)
   claim result and are_alike(a, b, user)
 
-  proof dogs_agree(a, b, user)
   from_a = outcome(() => dogs.update(user, edit a, id, change))
   from_b = outcome(() => dogs.update(user, edit b, id, change))
   proof_only(identical(from_a, from_b))

@@ -34,7 +34,8 @@ export query list(user: User, now: Now, db: State) -> List<ListedDog> {
     }
   }
 
-  claim succeeds and every i in 1..result.size { rank(result[i - 1]) <= rank(result[i]) }
+  claim succeeds
+    and every i in 1..result.size { rank(result[i - 1].outlook) <= rank(result[i].outlook) }
 
   today = db.business.today(now)
   listed = access.dogs(db, user).map(dog => ListedDog {
@@ -58,8 +59,10 @@ spec fn shows(row: ListedDog, dog: Dog, business: Business, today: time.Date) ->
 }
 
 // The claim has the order for itself, so that it would notice if Standing's cases were moved.
-spec fn rank(row: ListedDog) -> Int {
-  match row.outlook?.standing {
+spec fn rank(found: Outlook?) -> Int {
+  opaque
+
+  match found?.standing {
     some(:past_limit) => 0
     some(:may_mat) => 1
     some(:nearing_limit) => 2
@@ -70,6 +73,8 @@ spec fn rank(row: ListedDog) -> Int {
 
 // Within a standing, dogs go by the time that's left, or else by how long they've waited.
 fn urgency(found: Outlook?) -> (Int, Int) {
+  claim result.0 == rank(found)
+
   coat = found else return (Int(Standing.no_estimate), 1)
   (Int(coat.standing), coat.days_left else -coat.days_since)
 }
