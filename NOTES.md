@@ -1,7 +1,7 @@
 # Notes
 
 ## Open questions about the spec
-- **Should a tangled arrival count against a gap?** The spec only says that a matted one does. So a tangled one neither proves a gap nor rules it out, and the owner is told if one fell within the safe gap.
+- **Should a tangled arrival count against a gap?** The spec only says that a matted one does. So a tangled one neither proves a gap nor rules it out, and the owner is told if one fell within the safe gap, even after a cut elsewhere.
 - **Does a mat ever expire?** The spec says "never", so one from years ago still limits that length.
 - **Are gaps whole weeks?** They're compared in days and shown as weeks and days, since rounding would call a gap safe that was never tried.
 - **What is the yearly cost?** We take the visits that it takes to cover 52 weeks, rounded up, times today's price for that dog at that length.
@@ -24,6 +24,7 @@ What the app says about a coat:
 - An untried length shows no gap and no yearly cost. Nothing is borrowed from another length or another dog.
 - A dog's limit is its last visit plus the safe gap for the length that was left then.
 - A dog is never shown as fine once it has gone as long as it ever took to mat at its present length.
+- A booking on or after such a wait is never shown without its warning.
 
 What's saved:
 - A dog has at most one visit a day, and no visit is recorded for a day that hasn't come.
