@@ -54,6 +54,25 @@ test "an owner's first screen asks for a choice only while there's a report to a
   })
 }
 
+test "a report that takes the place of the one that was answered asks for the choice again"
+    with test_tabs {
+  play(() => {
+    (gail, ann, id) = biscuits_year()
+    (mistaken, real) = (visit(0, :tangle_free, :teddy), visit(each(0, 1), :matted, :shaved))
+    gail.send(Server.visits.record(id, mistaken))
+    ann.send(Server.choices.choose(id, seen_offer(ann, id, :teddy)))
+    if each(true, false) {
+      gail.send(Server.visits.delete(id, Seen.of(mistaken)))
+      gail.send(Server.visits.record(id, real))
+    } else {
+      _ = gail.send(Server.visits.correct(id, mistaken.date, Edit.of(mistaken, real)))
+    }
+
+    expect ann.open_tab("/").texts(css(".dog-card a")) == ["Read the report and choose a length"]
+    expect gail.open_tab("/").is_visible("An earlier choice")
+  })
+}
+
 test "only the owner chooses, and not the groomer or a stranger" {
   play(() => {
     (gail, ann, id) = with_biscuit([])
