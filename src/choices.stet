@@ -15,6 +15,8 @@ import ./terms
 pub data Wanted { length: Length, is_fresh: Bool }
 
 pub fn wanted(dog: Dog) -> Wanted? {
+  claim result?.length == dog.choice?.length
+
   choice = try dog.choice
   is_fresh = dog.visits.all(visit => choice.after_visit is some(date) and visit.date <= date)
   Wanted { length: choice.length, is_fresh }
@@ -35,9 +37,26 @@ export mutation choose(user: User, edit db: State, id: Text, seen: Seen<Offer>) 
     }
   }
 
+  // The harm that must never happen: a choice passes for the answer to a report that its owner
+  // didn't have. However the history changes, it's fresh just while the latest report is the same.
+  claim if succeeds {
+    any visits: List<Visit> {
+      as_saved.is_history(old db, id, visits) and every later: Dog {
+        if later.choice == as_saved.choice(db, id) {
+          wanted(later)?.is_fresh == say_the_same(later.visits.last(), visits.last())
+        }
+      }
+    }
+  }
+
   dog = access.own_dog(db, user, id)
   terms.check_not_archived(dog)
   length = seen.value.length
   seen.check_unchanged(offers.offer(dog.visits, length, dog.terms.price, db.business.extras))
   db.choices.put(id, Private(dog.owner_id, Choice { length, after_visit: dog.visits.last()?.date }))
+}
+
+// Whether two reports differ in nothing but their notes, or neither exists.
+spec fn say_the_same(a: Visit?, b: Visit?) -> Bool {
+  a.map(visit => Visit { ..visit, note: "" }) == b.map(visit => Visit { ..visit, note: "" })
 }

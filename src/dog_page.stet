@@ -36,7 +36,8 @@ pub data DogPage {
 export query get(user: User, now: Now, db: State, id: Text) -> DogPage {
   claim succeeds == access.may_see(db, user, id)
 
-  // Every figure comes from all of this dog's saved visits, and from its own price and booking.
+  // Every figure comes from all of this dog's saved visits, and from its own price, booking and
+  // choice.
   claim if succeeds {
     any saved: Dog {
       saved.id == id
@@ -77,5 +78,6 @@ spec fn shows(page: DogPage, dog: Dog, business: Business, today: time.Date) -> 
     and page.gaps == coat.gaps(dog.visits)
     and page.outlook == outlook.on_day(dog.visits, today, business.warning_days)
     and page.booking == bookings.upcoming(dog, business, today)
+    and page.wanted == choices.wanted(dog)
     and has_each_offer
 }

@@ -56,6 +56,7 @@ spec fn shows(row: ListedDog, dog: Dog, business: Business, today: time.Date) ->
     and row.is_archived == dog.terms.is_archived
     and row.outlook == outlook.on_day(dog.visits, today, business.warning_days)
     and row.booking == bookings.upcoming(dog, business, today)
+    and row.wanted == choices.wanted(dog)
 }
 
 // The claim has the order for itself, so that it would notice if Standing's cases were moved.
