@@ -36,7 +36,7 @@ What's saved:
 - If the groomer notes that a coat was cut elsewhere between two visits, that gap can't prove anything safe. A mat at the end of it still counts, and the owner is still told of a tangle.
 - Correcting, deleting or back-filling a visit changes the estimates at once.
 - A visit's price is the dog's own price plus the business's extra for that length. Until the dog has a price, no cost is shown.
-- An owner may choose any length, even an untried one. The choice stands until they change it, and each new report asks them to look at it again.
+- An owner may choose any length, even an untried one. The choice stands until they change it. They're asked to look at it again whenever the latest report isn't the one that they had: if there's a newer one, or it's deleted, or anything but its note is corrected.
 - "Today" is the date in the business's time zone, which is UTC until a groomer sets it.
 - An owner can have up to 20 dogs, and an invited owner can't be deleted while they have any.
 - A visit whose year is over 20 before this one is refused as mistyped.

@@ -7,19 +7,23 @@ import ./access { Dog }
 import ./as_saved
 import ./coat { Visit }
 import ./offers { Offer }
-import ./rows { Choice }
+import ./rows { Choice, Report }
 import ./state { State }
 import ./terms
 
-// `is_fresh` is false once there has been a visit since they chose.
+// `is_fresh` is false if the latest report isn't the one that they had when they chose.
 pub data Wanted { length: Length, is_fresh: Bool }
 
 pub fn wanted(dog: Dog) -> Wanted? {
   claim result?.length == dog.choice?.length
 
   choice = try dog.choice
-  is_fresh = dog.visits.all(visit => choice.after_visit is some(date) and visit.date <= date)
-  Wanted { length: choice.length, is_fresh }
+  Wanted { length: choice.length, is_fresh: choice.answers == latest_report(dog) }
+}
+
+fn latest_report(dog: Dog) -> Report? {
+  Visit { date, arrival, length, was_cut_elsewhere, .. } = try dog.visits.last()
+  Report { date, arrival, length, was_cut_elsewhere }
 }
 
 // `seen` has the gap and the cost that they were shown, so they can't agree to others unawares.
@@ -53,7 +57,7 @@ export mutation choose(user: User, edit db: State, id: Text, seen: Seen<Offer>) 
   terms.check_not_archived(dog)
   length = seen.value.length
   seen.check_unchanged(offers.offer(dog.visits, length, dog.terms.price, db.business.extras))
-  db.choices.put(id, Private(dog.owner_id, Choice { length, after_visit: dog.visits.last()?.date }))
+  db.choices.put(id, Private(dog.owner_id, Choice { length, answers: latest_report(dog) }))
 }
 
 // Whether two reports differ in nothing but their notes, or neither exists.

@@ -73,6 +73,16 @@ test "a report that takes the place of the one that was answered asks for the ch
   })
 }
 
+test "rewording a report's note doesn't ask for the choice again" {
+  play(() => {
+    was = visit(0, :tangled, :teddy)
+    (gail, ann, id) = with_biscuit([was])
+    ann.send(Server.choices.choose(id, seen_offer(ann, id, :puppy)))
+    _ = gail.send(Server.visits.correct(id, was.date, Edit.of(was, Visit { ..was, note: "Ears." })))
+    expect ann.send(Server.dog_page.get(id)).wanted == Wanted { length: :puppy, is_fresh: true }
+  })
+}
+
 test "only the owner chooses, and not the groomer or a stranger" {
   play(() => {
     (gail, ann, id) = with_biscuit([])

@@ -1,5 +1,6 @@
 // The rows that the server saves. A form shows the message that follows each `where`.
 import time
+import server/store
 import ../share/grooming { Arrival, Length }
 import ../share/money { Price }
 import ./coat { Note }
@@ -23,5 +24,10 @@ pub data Findings {
 // What the groomer has settled about a dog. `price` is for one visit, before the length's extra.
 pub data Terms { price: Price? = none, booked: time.Date? = none, is_archived: Bool = false }
 
-// The length that the owner wants next, and the date of the dog's latest visit when they chose it.
-pub data Choice { length: Length, after_visit: time.Date? }
+// What a visit's report says, apart from its note.
+pub data Report { date: time.Date, arrival: Arrival, length: Length, was_cut_elsewhere: Bool }
+
+// The length that the owner wants next, and the dog's latest report when they chose it.
+pub data Choice { length: Length, answers: Report? = none }
+
+pub Choice is store.Row { removed = ["after_visit"] }

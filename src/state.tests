@@ -7,7 +7,7 @@ const today = time.Date { year: 1970, month: 1, day: 1 }
 const tomorrow = time.Date { year: 1970, month: 1, day: 2 }
 
 const matted = Findings { arrival: :matted, length: :shaved }
-const teddy = Choice { length: :teddy, after_visit: none }
+const teddy = Choice { length: :teddy }
 
 const archived = Terms { booked: today, is_archived: true }
 
