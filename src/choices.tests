@@ -2,6 +2,7 @@ import calls { Edit }
 import test_tabs { css }
 import server/scenarios { TestClient, becomes_true }
 import ./account { joined }
+import ./business { Business, set_business }
 import ./dog_page
 import ./main { play }
 import ./sample_round { biscuits_year }
@@ -101,6 +102,21 @@ test "a length isn't chosen on a gap or a price that has since changed" {
       gail.send(Server.visits.record(id, visit(0, :matted, :shaved)))
     } else {
       _ = gail.send(Server.terms.set_price(id, Edit.of(some(60), 90)))
+    }
+
+    expect ann.send(choosing) fails e and e.code == "changed_elsewhere"
+  })
+}
+
+// Fluffy's own figures are the same after both changes.
+test "a length isn't chosen on a report or a currency that has since changed" {
+  play(() => {
+    (gail, ann, id) = biscuits_year()
+    choosing = Server.choices.choose(id, seen_offer(ann, id, :fluffy))
+    if each(true, false) {
+      gail.send(Server.visits.record(id, visit(0, :matted, :shaved)))
+    } else {
+      set_business(gail, Business { ..gail.send(Server.business.settings()), currency: :gbp })
     }
 
     expect ann.send(choosing) fails e and e.code == "changed_elsewhere"
