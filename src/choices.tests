@@ -1,9 +1,12 @@
 import calls { Edit }
 import test_tabs { css }
-import server/scenarios { TestClient, becomes_true }
+import server/scenarios { TestClient, becomes_true, wait }
+import ../share/grooming { Arrival }
+import ../share/money { Currency, Price }
 import ./account { joined }
-import ./business { Business, set_business }
-import ./dog_page
+import ./bookings { book_in }
+import ./business { Business, Extras, set_business }
+import ./dog_page { DogPage }
 import ./main { play }
 import ./sample_round { biscuits_year }
 import ./terms
@@ -120,5 +123,57 @@ test "a length isn't chosen on a report or a currency that has since changed" {
     }
 
     expect ann.send(choosing) fails e and e.code == "changed_elsewhere"
+  })
+}
+
+// What the groomer might do between an owner's screen being drawn and their choice arriving.
+type Meanwhile =
+  | record(days_ago: Age, Arrival, Length)
+  | correct_latest(Arrival, Length, was_cut_elsewhere: Bool)
+  | delete_latest
+  | set_price(Price?)
+  | set_extras(Extras)
+  | set_currency(Currency)
+  | book
+
+// Each of Biscuit's visits is on another day.
+type Age = Int where 0 <= it <= 29 or 31 <= it <= 64
+
+fn Meanwhile.happen(self, gail: TestClient, page: DogPage) {
+  (id, latest) = (page.id, page.visits.last() else never)
+  settings = gail.send(Server.business.settings())
+  match self {
+    :record(age, arrival, length) =>
+      gail.send(Server.visits.record(id, visit(age, arrival, length)))
+    :correct_latest(arrival, length, was_cut_elsewhere) => {
+      corrected = Visit { ..latest, arrival, length, was_cut_elsewhere }
+      _ = gail.send(Server.visits.correct(id, latest.date, Edit.of(latest, corrected)))
+    }
+    :delete_latest => gail.send(Server.visits.delete(id, Seen.of(latest)))
+    :set_price(price) => _ = gail.send(Server.terms.set_price(id, Edit.of(page.price, price)))
+    :set_extras(extras) => set_business(gail, Business { ..settings, extras })
+    :set_currency(currency) => set_business(gail, Business { ..settings, currency })
+    :book => book_in(gail, id, 3)
+  }
+}
+
+test "a late choice is saved just if the report and that length's figures are still the same" (
+  meanwhile: Meanwhile,
+  length: Length,
+) with test_tabs {
+  set_time_limit(5m)
+  play(() => {
+    (gail, ann, id) = biscuits_year()
+    (home, shown) = (ann.open_tab("/dogs/{id}"), ann.send(Server.dog_page.get(id)))
+    home.set_network(:late_request(5s))
+    home.click("Choose {length.label}")
+    meanwhile.happen(gail, shown)
+    wait(10s)
+
+    now = ann.send(Server.dog_page.get(id))
+    is_same = now.visits.last() == shown.visits.last()
+      and now.offers[Int(length)] == shown.offers[Int(length)]
+      and now.currency == shown.currency
+    expect now.wanted == if is_same { some(Wanted { length, is_fresh: true }) } else { none }
   })
 }
