@@ -3,6 +3,7 @@ import calls { Seen }
 import server/backend { User }
 import server/private_rows { Private }
 import ../share/grooming { Length }
+import ../share/money { Currency }
 import ./access { Dog }
 import ./as_saved
 import ./coat { Visit }
@@ -26,15 +27,20 @@ fn latest_report(dog: Dog) -> Report? {
   Report { date, arrival, length, was_cut_elsewhere }
 }
 
-// `seen` has the gap and the cost that they were shown, so they can't agree to others unawares.
-export mutation choose(user: User, edit db: State, id: Text, seen: Seen<Offer>) {
-  claim if succeeds { as_saved.choice(db, id)?.length == seen.value.length }
+// All that an owner chooses a length by.
+pub data Grounds { offer: Offer, currency: Currency, latest_visit: Visit? }
+
+// `seen` has what they were shown, so they can't agree to anything else unawares.
+export mutation choose(user: User, edit db: State, id: Text, seen: Seen<Grounds>) {
+  spec shown = seen.value
+  claim if succeeds { as_saved.choice(db, id)?.length == shown.offer.length }
   claim if succeeds {
-    any visits: List<Visit> {
+    shown.currency == db.business.currency and any visits: List<Visit> {
       as_saved.is_history(old db, id, visits)
-        and seen.value == offers.offer(
+        and shown.latest_visit == visits.last()
+        and shown.offer == offers.offer(
           visits,
-          seen.value.length,
+          shown.offer.length,
           as_saved.terms(old db, id).price,
           db.business.extras,
         )
@@ -42,21 +48,22 @@ export mutation choose(user: User, edit db: State, id: Text, seen: Seen<Offer>) 
   }
 
   // The harm that must never happen: a choice passes for the answer to a report that its owner
-  // didn't have. However the history changes, it's fresh just while the latest report is the same.
-  claim if succeeds {
-    any visits: List<Visit> {
-      as_saved.is_history(old db, id, visits) and every later: Dog {
-        if later.choice == as_saved.choice(db, id) {
-          wanted(later)?.is_fresh == say_the_same(later.visits.last(), visits.last())
-        }
-      }
+  // wasn't shown. However the history changes, it's fresh just while the latest report is the same.
+  claim every later: Dog {
+    if succeeds and later.choice == as_saved.choice(db, id) {
+      wanted(later)?.is_fresh == say_the_same(later.visits.last(), shown.latest_visit)
     }
   }
 
   dog = access.own_dog(db, user, id)
   terms.check_not_archived(dog)
-  length = seen.value.length
-  seen.check_unchanged(offers.offer(dog.visits, length, dog.terms.price, db.business.extras))
+  length = seen.value.offer.length
+  seen.check_unchanged(Grounds {
+    offer: offers.offer(dog.visits, length, dog.terms.price, db.business.extras),
+    currency: db.business.currency,
+    latest_visit: dog.visits.last(),
+  })
+
   db.choices.put(id, Private(dog.owner_id, Choice { length, answers: latest_report(dog) }))
 }
 

@@ -2,7 +2,7 @@ import calls { Edit }
 import test_tabs { css }
 import server/scenarios { TestClient, becomes_true, wait }
 import ../share/grooming { Arrival }
-import ../share/money { Currency, Price }
+import ../share/money { Price }
 import ./account { joined }
 import ./bookings { book_in }
 import ./business { Business, Extras, set_business }
@@ -14,8 +14,13 @@ import ./visits { visit, with_biscuit }
 
 with scenarios
 
-pub fn seen_offer(reader: TestClient, id: Str, length: Length) -> Seen<Offer> {
-  Seen.of(reader.send(Server.dog_page.get(id)).offers[Int(length)])
+pub fn seen_offer(reader: TestClient, id: Str, length: Length) -> Seen<Grounds> {
+  page = reader.send(Server.dog_page.get(id))
+  Seen.of(Grounds {
+    offer: page.offers[Int(length)],
+    currency: page.currency,
+    latest_visit: page.visits.last(),
+  })
 }
 
 test "the groomer sees the owner's choice, and a new report asks for it again" with test_tabs {

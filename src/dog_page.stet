@@ -79,5 +79,6 @@ spec fn shows(page: DogPage, dog: Dog, business: Business, today: time.Date) -> 
     and page.outlook == outlook.on_day(dog.visits, today, business.warning_days)
     and page.booking == bookings.upcoming(dog, business, today)
     and page.wanted == choices.wanted(dog)
+    and page.currency == business.currency
     and has_each_offer
 }

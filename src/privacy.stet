@@ -11,11 +11,10 @@ import ./account
 import ./as_saved
 import ./bookings
 import ./business { Business }
-import ./choices
+import ./choices { Grounds }
 import ./coat { Visit }
 import ./dog_page
 import ./dogs { Details }
-import ./offers { Offer }
 import ./roles { Role }
 import ./round
 import ./state { State }
@@ -110,7 +109,7 @@ pub fn choosing_a_length(
   edit b: State,
   user: User,
   id: Text,
-  seen: Seen<Offer>,
+  seen: Seen<Grounds>,
 ) -> ProofOnly<Bool> fails nothing {
   proved require are_alike(a, b, user)
   claim result and are_alike(a, b, user)

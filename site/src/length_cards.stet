@@ -2,7 +2,7 @@
 import calls
 import icons { Icon }
 import ../../share/money { Currency, Money }
-import ../../src/choices
+import ../../src/choices { Grounds }
 import ../../src/dog_page { DogPage }
 import ../../src/offers { Estimate, Offer }
 import ./portrait { Portrait }
@@ -54,7 +54,7 @@ view LengthCard(dog: DogPage, offer: Offer) {
 }
 
 view ChoiceButton(dog: DogPage, offer: Offer) {
-  live decision = calls.deciding_on(offer)
+  live decision = calls.deciding_on(Grounds { offer, currency: dog.currency, latest_visit: dog.visits.last() })
   live is_chosen = dog.wanted?.length == offer.length
   live is_fresh = dog.wanted?.is_fresh == true
 
