@@ -49,6 +49,14 @@ test "a booking after a wait that once matted is pointed out, even if the dog ha
   })
 }
 
+test "a booking in the wrong year doesn't look on the board like one for next week" with test_tabs {
+  play(() => {
+    (gail, _, id) = with_biscuit([visit(35, :tangled, :teddy)])
+    book_in(gail, id, 366 + 7)
+    expect gail.open_tab("/").texts(css(".booked")) == ["Mar 8, 2028"]
+  })
+}
+
 // Biscuit's limit is in 5 days, and in 15 he'll have gone as long as once left him matted.
 test "a booking on the day of the limit is in time" {
   play(() => {
