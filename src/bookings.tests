@@ -25,7 +25,7 @@ test "a booking that's too late is pointed out to the owner and on the board" wi
     van.type("Date of next visit", "2027-03-08")
     van.click("Save booking")
     van.click("Dogs")
-    expect van.texts(css(".booked")) == ["Mar 8", "After the limit"]
+    expect van.texts(css(".booked")) == ["Mar 8, 2027", "After the limit"]
     expect ann.open_tab("/dogs/{id}").texts(css(".booking > *"))
       == ["Next visit: Monday, March 8, 2027", "After the limit"]
 
@@ -39,10 +39,10 @@ test "a booking after a wait that once matted is pointed out, even if the dog ha
   play(() => {
     (gail, ann, id) = with_biscuit([visit(42, :tangled, :teddy), visit(0, :matted, :teddy)])
     book_in(gail, id, 41)
-    expect gail.open_tab("/").texts(css(".booked")) == ["Apr 11"]
+    expect gail.open_tab("/").texts(css(".booked")) == ["Apr 11, 2027"]
 
     book_in(gail, id, 42)
-    expect gail.open_tab("/").texts(css(".booked")) == ["Apr 12", "Has matted by then"]
+    expect gail.open_tab("/").texts(css(".booked")) == ["Apr 12, 2027", "Has matted by then"]
     for reader in [gail, ann] {
       expect reader.open_tab("/dogs/{id}").texts(css(".booking .danger")) == ["Has matted by then"]
     }

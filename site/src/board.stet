@@ -108,7 +108,7 @@ view LimitCell(dog: ListedDog) {
 
 view BookedCell(dog: ListedDog) {
   if dog.booking is some(booking) {
-    <span class="booked">{locale.date(booking.date, :month_and_day)}</span>
+    <span class="booked">{locale.date(booking.date)}</span>
     if booking.lateness is some(lateness) {
       <small class="booked danger">{warning(lateness)}</small>
     }
