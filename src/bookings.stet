@@ -57,6 +57,16 @@ export mutation book(
 ) -> time.Date? {
   claim if succeeds {
     as_saved.terms(db, id) == Terms { ..as_saved.terms(old db, id), booked: result }
+      and db.terms.differs_only_at(old db.terms, id)
+  }
+
+  // What she typed takes the place of the booking that stood.
+  claim if succeeds {
+    any saved: Dog {
+      saved.id == id
+        and as_saved.is_dog(old db, saved)
+        and change.over(upcoming(saved, db.business, db.business.today(now))?.date) == result
+    }
   }
 
   claim if succeeds and result is some(date) { db.business.today(now) <= date }

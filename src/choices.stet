@@ -33,7 +33,11 @@ pub data Grounds { offer: Offer, currency: Currency, latest_visit: Visit? }
 // `seen` has what they were shown, so they can't agree to anything else unawares.
 export mutation choose(user: User, edit db: State, id: Text, seen: Seen<Grounds>) {
   spec shown = seen.value
-  claim if succeeds { as_saved.choice(db, id)?.length == shown.offer.length }
+  claim if succeeds {
+    as_saved.choice(db, id)?.length == shown.offer.length
+      and db.choices.differs_only_at(old db.choices, id)
+  }
+
   claim if succeeds {
     shown.currency == db.business.currency and any visits: List<Visit> {
       as_saved.is_history(old db, id, visits)

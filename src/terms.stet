@@ -13,6 +13,7 @@ export mutation set_price(user: User, edit db: State, id: Text, change: Edit<Pri
   claim succeeds == (access.may_groom(old db, user, id) and change.over(was.price) succeeds)
   claim if succeeds {
     as_saved.terms(db, id) == Terms { ..was, price: change.over(was.price) }
+      and db.terms.differs_only_at(old db.terms, id)
   }
 
   dog = access.dog_for_groomer(db, user, id, "set a price")
@@ -26,6 +27,7 @@ export mutation set_archived(user: User, edit db: State, id: Text, is_archived: 
   claim succeeds == access.may_groom(old db, user, id)
   claim if succeeds {
     as_saved.terms(db, id) == Terms { ..as_saved.terms(old db, id), is_archived }
+      and db.terms.differs_only_at(old db.terms, id)
   }
 
   dog = access.dog_for_groomer(db, user, id, "archive or restore a dog")

@@ -54,7 +54,8 @@ view LengthCard(dog: DogPage, offer: Offer) {
 }
 
 view ChoiceButton(dog: DogPage, offer: Offer) {
-  live decision = calls.deciding_on(Grounds { offer, currency: dog.currency, latest_visit: dog.visits.last() })
+  live decision =
+    calls.deciding_on(Grounds { offer, currency: dog.currency, latest_visit: dog.visits.last() })
   live is_chosen = dog.wanted?.length == offer.length
   live is_fresh = dog.wanted?.is_fresh == true
 
