@@ -48,7 +48,12 @@ export query list(user: User, now: Now, db: State) -> List<ListedDog> {
     wanted: choices.wanted(dog),
   })
 
-  listed.sorted_by(dog => urgency(dog.outlook))
+  in_order = listed.sorted_by(dog => urgency(dog.outlook))
+  prove every i in 1..in_order.size {
+    urgency(in_order[i - 1].outlook).0 <= urgency(in_order[i].outlook).0
+  }
+
+  in_order
 }
 
 spec fn shows(row: ListedDog, dog: Dog, business: Business, today: time.Date) -> Bool {
