@@ -1,9 +1,10 @@
 // These read back what a dog's page shows. Each answer was worked out by hand.
 import test_tabs { BrowserTab, css }
 import server/scenarios { becomes_true, wait }
+import ../share/grooming { Arrival }
 import ./business { Business, set_business }
 import ./main { play }
-import ./sample_round { biscuits_year }
+import ./sample_round { biscuits_year, with_biscuit_at_80 }
 import ./visits { visit, visits_of, with_biscuit }
 
 with scenarios, test_tabs
@@ -213,5 +214,56 @@ test "the page counts down to the dog's limit, and on past it" {
       expect later.texts(css(".today .headline")) == [headline]
       later.close()
     }
+  })
+}
+
+// ## Long gaps
+
+test "a year away isn't called safe, and the history says why" {
+  play(() => {
+    (_, ann, id) = with_biscuit_at_80([407, 365, 0].map(age => visit(age, :tangle_free, :teddy)))
+    home = ann.open_tab("/dogs/{id}")
+    expect card(home, :teddy) == ["6 weeks", "between visits", "$720 a year", "9 visits at $80"]
+    expect home.texts(css(".today :is(.headline, dd)")) == ["6 weeks left", "Today", "Apr 12, 2027"]
+    expect home.texts(css(".history td:nth-child(2)"))
+      == ["52 weeks 1 day at Teddy, too long to count", "6 weeks at Teddy", "First visit"]
+  })
+}
+
+test "26 weeks can prove safe and a day more can't, though a mat or a tangle still counts" {
+  cases: [(Int, Arrival, List<Text>, Text)] = [
+    (
+      182,
+      :tangle_free,
+      ["26 weeks", "between visits", "$160 a year", "2 visits at $80"],
+      "26 weeks at Teddy",
+    ),
+    (
+      183,
+      :tangle_free,
+      ["No estimate", "The next visit will tell", "$80 a visit"],
+      "26 weeks 1 day at Teddy, too long to count",
+    ),
+    (
+      183,
+      :tangled,
+      ["No safe gap yet", "Tangled after 26 weeks 1 day", "$80 a visit"],
+      "26 weeks 1 day at Teddy",
+    ),
+    (
+      183,
+      :matted,
+      ["No safe gap yet", "Matted after 26 weeks 1 day", "$80 a visit"],
+      "26 weeks 1 day at Teddy",
+    ),
+  ]
+
+  (days, arrival, figures, gap) = cases[each(0..4)]
+  play(() => {
+    (_, ann, id) =
+      with_biscuit_at_80([visit(days, :tangle_free, :teddy), visit(0, arrival, :teddy)])
+    home = ann.open_tab("/dogs/{id}")
+    expect card(home, :teddy) == figures
+    expect home.texts(css(".history td:nth-child(2)")) == [gap, "First visit"]
   })
 }

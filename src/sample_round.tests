@@ -9,6 +9,13 @@ import ./dogs { Details }
 import ./terms
 import ./visits { visit, with_biscuit }
 
+// Biscuit costs $80 at every length, and has had these visits.
+pub fn with_biscuit_at_80(history: [Visit]) -> (TestClient, TestClient, Text) {
+  (gail, ann, id) = with_biscuit(history)
+  _ = gail.send(Server.terms.set_price(id, Edit.of(none, 80)))
+  (gail, ann, id)
+}
+
 // Biscuit costs $60, and has worn every length but Short. Each comment has the gap that ends there.
 pub fn biscuits_year() -> (TestClient, TestClient, Text) {
   note = "A lovely coat today. Keep combing behind the ears and under the harness."
