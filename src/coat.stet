@@ -47,8 +47,8 @@ fn gap_between(first: Visit, next: Visit) -> Gap {
   }
 }
 
-// The brief's rule, except that a gap with a cut elsewhere proves nothing. Only the claims use
-// this.
+// The brief's rule, except that a gap proves nothing if it had a cut elsewhere or was over 26
+// weeks. Only the claims use this.
 pub spec fn is_safe(history: [Gap], length: Length, days: Int) -> Bool {
   once_tangle_free = any gap in history {
     gap.length == length
@@ -61,7 +61,7 @@ pub spec fn is_safe(history: [Gap], length: Length, days: Int) -> Bool {
     gap.length == length and gap.days <= days and gap.arrival == :matted
   }
 
-  once_tangle_free and not ever_matted
+  once_tangle_free and days <= 182 and not ever_matted
 }
 
 // Returns the longest safe gap at this length, in days, or none if no gap is safe.

@@ -16,8 +16,8 @@ import ./terms
 import ./visits { days_ago }
 
 // Days are counted from today. There are few of them, and two lengths, so that gaps often tie and
-// days are often taken.
-type Week = Int where 0 <= it <= 11
+// days are often taken. The gaps from the older weeks to the newer fall on both sides of 26 weeks.
+type Week = Int where 0 <= it <= 11 or 35 <= it <= 36
 type Ahead = Int where 0 <= it <= 30
 data Report { weeks_ago: Week, arrival: Arrival, is_teddy: Bool, was_cut_elsewhere: Bool }
 
@@ -66,7 +66,7 @@ fn Model.after(self, length: Length, days: Int) -> List<Report> {
 }
 
 fn Model.first_wait(self, length: Length, arrival: Arrival) -> Int? {
-  for days in 7..=77 by 7 {
+  for days in 7..=252 by 7 {
     if @after(length, days).any(report => report.arrival == arrival) { return days }
   }
 
@@ -75,7 +75,7 @@ fn Model.first_wait(self, length: Length, arrival: Arrival) -> Int? {
 
 fn Model.safe_gap(self, length: Length) -> Int? {
   var safe: Int? = none
-  for days in 7..=77 by 7 {
+  for days in 7..=182 by 7 {
     found = @after(length, days)
     if found.any(it => it.arrival == :matted) { break }
     if found.any(it => it.arrival == :tangle_free and not it.was_cut_elsewhere) { safe = days }
@@ -175,7 +175,7 @@ fn Model.check_page(self, page: DogPage) {
 fn first_steps() -> List<(Bool, Step)> {
   history: [(Bool, Week, Arrival)] = [
     (false, 2, :tangle_free), (false, 11, :tangled), (false, 8, :tangle_free), (false, 4, :matted),
-    (true, 9, :matted), (true, 1, :tangled), (true, 4, :tangle_free),
+    (true, 36, :matted), (true, 9, :tangle_free), (true, 1, :tangled), (true, 4, :tangle_free),
   ]
 
   history.map(((is_bos, weeks_ago, arrival)) => {

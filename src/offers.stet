@@ -26,6 +26,9 @@ pub fn offer(visits: [Visit], length: Length, own_price: Price?, extras: Extras)
     any i in 1..visits.size { visits[i - 1].length == length }
   }
 
+  // The harm that must never happen: an owner is told that a wait of over 26 weeks is safe.
+  claim if result.estimate is some(found) { found.days <= 26 * 7 }
+
   // The visits that are paid for cover 52 weeks, and one fewer wouldn't.
   claim if result.estimate is some(found) {
     (found.visits_a_year - 1) * found.days < 364 <= found.visits_a_year * found.days
@@ -48,9 +51,11 @@ pub fn offer(visits: [Visit], length: Length, own_price: Price?, extras: Extras)
   claim result.tangled_after == coat.shortest(coat.gaps(visits), length, :tangled)
   claim result.matted_after == coat.shortest(coat.gaps(visits), length, :matted)
 
-  // The chart has every gap at this length, except a good one that a cut elsewhere helped.
+  // The chart has every gap at this length, except a good one that a cut elsewhere helped or that
+  // was over 26 weeks.
   claim result.gaps == coat.gaps(visits).filter(gap => {
-    gap.length == length and not (gap.was_cut_elsewhere and gap.arrival == :tangle_free)
+    gap.length == length
+      and not (gap.arrival == :tangle_free and (gap.was_cut_elsewhere or gap.days > 182))
   })
 
   history = coat.gaps(visits)
