@@ -18,3 +18,11 @@ pub table Arrival | label: Str {
   tangled         | "Tangled"
   matted          | "Matted"
 }
+
+// Visits are probably missing from a longer gap, and the app has no other way to tell.
+const max_trusted_days = 26 * 7
+
+// A tangle or a mat counts however long it took.
+pub fn is_too_long_to_count(days: Int, arrival: Arrival) -> Bool {
+  arrival == :tangle_free and days > max_trusted_days
+}

@@ -1,6 +1,6 @@
 // What one dog's visits prove about how long its coat lasts at each length.
 import time
-import ../share/grooming { Arrival, Length }
+import ../share/grooming { Arrival, Length, is_too_long_to_count }
 
 pub type Note = Text where it.char_count() <= 1_000, "Keep the note to 1,000 characters."
 
@@ -101,7 +101,10 @@ pub fn shortest(history: [Gap], length: Length, arrival: Arrival) -> Int? {
 
 // A coat that was cut partway through a gap hasn't lasted that gap. But if it tangled or matted
 // even so, that's still a warning.
-pub fn Gap.counts(self) -> Bool { not @was_cut_elsewhere or @arrival != :tangle_free }
+pub fn Gap.counts(self) -> Bool {
+  if is_too_long_to_count(@days, @arrival) { return false }
+  not @was_cut_elsewhere or @arrival != :tangle_free
+}
 
 // The harm that must never happen: an owner is told to wait as long as once left their dog matted.
 pub proof fn never_suggests_a_wait_that_matted(visits: [Visit], i: Int) {

@@ -48,10 +48,16 @@ test "a mat counts against the length that grew it, and not the shave that follo
 
 test "a gap with a cut elsewhere proves nothing safe, but its mat still counts" {
   var visits = visits_from(:teddy, [
-    (42, :tangle_free, :teddy), (300, :tangle_free, :teddy), (40, :matted, :teddy),
+    (42, :tangle_free, :teddy), (100, :tangle_free, :teddy), (40, :matted, :teddy),
   ])
   visits[2].was_cut_elsewhere = true
   visits[3].was_cut_elsewhere = true
   expect longest_safe(gaps(visits[..3]), :teddy) == 42
   expect longest_safe(gaps(visits), :teddy) is none
+}
+
+test "a long gap proves nothing safe, and takes nothing from the shorter ones" {
+  too_long = each(183, 365, 7_000)
+  expect safe_after([(too_long, :tangle_free)]) is none
+  expect safe_after([(too_long, :tangle_free), (182, :tangle_free), (too_long, :matted)]) == 182
 }

@@ -8,7 +8,8 @@ fn estimate_for(days: Int, own_price: Price?) -> Estimate? {
 test "the yearly cost is the dog's price and the length's extra, for enough visits to cover 52 weeks" {
   expect estimate_for(28, 60) == Estimate { days: 28, visits_a_year: 13, yearly_cost: 942.50 }
   expect estimate_for(42, 60) == Estimate { days: 42, visits_a_year: 9, yearly_cost: 652.50 }
-  expect estimate_for(400, 60) == Estimate { days: 400, visits_a_year: 1, yearly_cost: 72.50 }
+  expect estimate_for(182, 60) == Estimate { days: 182, visits_a_year: 2, yearly_cost: 145 }
+  expect estimate_for(400, 60) is none
   expect estimate_for(1, 9_999)?.yearly_cost == 3_644_186
   expect estimate_for(42, none) == Estimate { days: 42, visits_a_year: 9, yearly_cost: none }
 }
@@ -27,7 +28,7 @@ test "a length is untried until the dog comes back from it, even if a longer one
 }
 
 test "a length whose only gap was tangle-free with a cut elsewhere is still untried" {
-  var visits = visits_from(:teddy, [(300, :tangle_free, :short)])
+  var visits = visits_from(:teddy, [(100, :tangle_free, :short)])
   visits[1].was_cut_elsewhere = true
   expect offer(visits, :teddy, 60, Extras {}).gaps.is_empty()
 }

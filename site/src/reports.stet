@@ -6,7 +6,7 @@ import locale
 import time
 import extra/data_table
 import widgets/dialog
-import ../../share/grooming { Arrival }
+import ../../share/grooming { Arrival, is_too_long_to_count }
 import ../../src/coat { Gap, Visit }
 import ../../src/dog_page { DogPage }
 import ../../src/visits
@@ -35,8 +35,10 @@ pub table tone(arrival: Arrival) -> Literal {
 
 fn gap_before(dog: DogPage, visit: Visit) -> Text {
   gap = dog.gaps.first_where(it => it.end == visit.date) else return "First visit"
-  span: Text = "{weeks(gap.days)} at {gap.length.label}"
-  if gap.was_cut_elsewhere { "{span}, with a cut elsewhere" } else { span }
+  var span: Text = "{weeks(gap.days)} at {gap.length.label}"
+  if gap.was_cut_elsewhere { span.add(", with a cut elsewhere") }
+  if is_too_long_to_count(gap.days, gap.arrival) { span.add(", too long to count") }
+  span
 }
 
 data HistoryRow { date: time.Date, gap: Text, visit: Visit }
