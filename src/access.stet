@@ -63,7 +63,7 @@ fn find_dog(db: State, user: User, id: Str) -> Dog? {
 }
 
 // Opens a row about a dog that the user may see.
-fn open_part<T: Copy + Owned>(user: User, stored: Private<T>) -> T {
+pub fn open_part<T: Copy + Owned>(user: User, stored: Private<T>) -> T {
   open(user, stored) else panic("all that's saved about a dog is its owner's")
 }
 

@@ -8,6 +8,7 @@ import ./business { Business }
 import ./choices { seen_offer }
 import ./dogs { Details }
 import ./main { play }
+import ./moves { move_to }
 import ./people { id_of, invited }
 import ./visits { visit }
 import ./terms
@@ -80,6 +81,7 @@ fn set_up_users(name: Str) -> Customer {
       "/_calls/people/*",
       "/_calls/bookings/*",
       "/_calls/dogs/remove",
+      "/_calls/moves/*",
       "/_calls/terms/*",
       "/_calls/visits/*",
       "/_calls/business/* except /_calls/business/settings",
@@ -92,6 +94,7 @@ fn set_up_users(name: Str) -> Customer {
 // Makes the calls whose arguments have to agree, which the test can't guess.
 fn set_up_dog(name: Str, owner: TestClient, groomer: TestClient) {
   id = owner.send(Server.dogs.add(Details { name: "{name}'s dog" }, owner_id: id_of(groomer, name)))
+  for next_owner in ["admin", name] { move_to(groomer, id, next_owner) }
   (mistaken, was, now) =
     (visit(9, :matted, :short), visit(7, :tangled, :teddy), visit(7, :matted, :teddy))
   _ = groomer.send(Server.terms.set_price(id, Edit.of(none, 60)))

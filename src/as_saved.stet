@@ -7,7 +7,7 @@ import ./coat { Visit }
 import ./rows { Choice, Findings, Profile, Terms }
 import ./state { State }
 
-spec fn inside<T: Copy + Owned>(stored: Private<T>?) -> T? {
+pub spec fn inside<T: Copy + Owned>(stored: Private<T>?) -> T? {
   row = try stored
   row.read(private_rows.read_as(row.owner))
 }

@@ -22,6 +22,16 @@ fn Details.profile(self) -> Profile {
 // Anyone can join, so this keeps one account from flooding the groomer's list.
 const max_dogs_per_owner = 20
 
+pub fn check_can_have_another(db: State, owner_id: Str) {
+  if not db.names.has(owner_id) {
+    fail calls.invalid("That owner no longer has an account.", field: "owner_id")
+  }
+
+  if db.dog_count(owner_id) >= max_dogs_per_owner {
+    fail calls.invalid("An owner can have up to {max_dogs_per_owner} dogs.")
+  }
+}
+
 // Returns the new dog's id. It's the user's own, unless a groomer names its owner.
 export mutation add(
   user: User,
@@ -37,14 +47,7 @@ export mutation add(
   }
 
   owner = access.new_dogs_owner(user, owner_id)
-  if not db.names.has(owner) {
-    fail calls.invalid("That owner no longer has an account.", field: "owner_id")
-  }
-
-  if db.dog_count(owner) >= max_dogs_per_owner {
-    fail calls.invalid("An owner can have up to {max_dogs_per_owner} dogs.")
-  }
-
+  check_can_have_another(db, owner)
   id = tx.new_id()
   db.dogs.insert(id, Private(owner, details.profile()))
   id

@@ -13,6 +13,7 @@ import server/http
 import server/private_rows
 import server/saved_state
 import ./access
+import ./moves
 import ./people
 import ./privacy
 import ./routes
@@ -21,6 +22,9 @@ import ./state { database }
 // Only access.open can look inside what's saved about a dog, apart from the rules, which can do
 // nothing but refuse a change.
 claim never uses private_rows.read_as except [access.open, state.State.rules]
+
+// With the store's rules, this means that no other call can change a dog's owner.
+claim never uses state.State.give_dog except [moves.move_dog]
 
 fn main() {
   system.private_file_modes()  // so that this machine's other users can't read what it saves

@@ -15,6 +15,7 @@ import ./choices { Grounds }
 import ./coat { Visit }
 import ./dog_page
 import ./dogs { Details }
+import ./moves { Contact }
 import ./roles { Role }
 import ./round
 import ./state { State }
@@ -149,6 +150,7 @@ pub type GroomersCall =
   | book(Edit<time.Date?>)
   | set_price(Edit<Price?>)
   | set_archived(Bool)
+  | move_dog(owner_id: Text, Edit<Contact>)
   | remove
   | change_settings(Edit<Business>)
 
@@ -178,6 +180,7 @@ fn send(call: GroomersCall, user: User, now: Now, edit db: State, edit tx: Tx, i
     :book(change) => _ = bookings.book(user, now, edit db, id, change)
     :set_price(change) => _ = terms.set_price(user, edit db, id, change)
     :set_archived(is_archived) => terms.set_archived(user, edit db, id, is_archived)
+    :move_dog(owner_id, change) => _ = moves.move_dog(user, edit db, id, owner_id, change)
     :remove => dogs.remove(user, edit db, id)
     :change_settings(change) => _ = business.update(user, edit db, change)
   }

@@ -8,6 +8,7 @@ import ./business
 import ./choices
 import ./dog_page
 import ./dogs
+import ./moves
 import ./people
 import ./report_mail
 import ./reset
@@ -31,6 +32,7 @@ pub fn add(edit router: backend.Router) {
   choices.add_routes(edit router)
   dog_page.add_routes(edit router)
   dogs.add_routes(edit router)
+  moves.add_routes(edit router)
   people.add_routes(edit router)
   reset.add_routes(edit router)
   round.add_routes(edit router)

@@ -33,6 +33,9 @@ pub type State {
 
   // By dog id and date, so a dog has at most one visit a day.
   pub visits: store.Table<(Text, time.Date), Private<Findings>> = store.Table(),
+
+  // By dog id. Only `give_dog` adds to these, so the rules can tell a move from any other change.
+  move_counts: store.Table<Text, Int, store.Unsaved> = store.Table(),
 }
 
 pub State is store.Tables
@@ -41,6 +44,12 @@ pub fn State.dog_count(self, owner_id: Str) -> Int {
   claim result == min(@dogs.rows_with(it => it.owner, owner_id).size(), 1 << 50)
 
   @dogs.count_by(it => it.owner, owner_id)
+}
+
+// The only way to change a dog's owner. main.stet claims that nothing but a move calls it.
+pub fn State.give_dog(edit self, id: Str, dog: Private<Profile>) {
+  @dogs.put(id, dog)
+  @move_counts.put(id, (@move_counts.get(id) else 0) + 1)
 }
 
 pub const database = saved_state.Database<State>.new()
@@ -64,7 +73,7 @@ pub State is saved_state.Stored {
   // This runs after every change, whichever mutation, job or sign-up made it. If a rule is broken,
   // nothing is saved. Each `proved require` says that no mutation can break that rule.
   fn rules(before: State, after: State, edit tx: saved_state.Tx) {
-    State { business, names, dogs, terms, choices, visits } = after
+    State { business, names, dogs, terms, choices, visits, move_counts } = after
     is_groomer = tx.role >= Role.groomer.rank()
 
     only_own_name = names.all_changes(before.names, (member_id, _, _) => member_id == tx.user_id)
@@ -83,20 +92,23 @@ pub State is saved_state.Stored {
     )
     proved require kept_dogs
 
-    same_owner = dogs.all_changes(before.dogs, (_, old_dog, new_dog) => {
-      old_dog is none or new_dog is none or old_dog?.owner == new_dog?.owner
+    only_by_moves = dogs.all_changes(before.dogs, (id, _, _) => {
+      not has_new_owner(before, after, id)
+        or (is_groomer and move_counts.get(id) != before.move_counts.get(id))
     })
 
-    kept_owners = tx.keeps_rule("a dog never changes owner", same_owner)
+    kept_owners = tx.keeps_rule("only a groomer's move changes a dog's owner", only_by_moves)
     proved require kept_owners
 
     same_terms = terms.all_changes(before.terms, (_, _, _) => false)
     kept_terms = tx.keeps_rule("only a groomer can change a dog's terms", is_groomer or same_terms)
     proved require kept_terms
 
-    // A choice is also dropped when a groomer removes its dog.
-    only_own_choices = choices.all_changes(before.choices, (id, _, _) => {
-      dogs.get(id) is not some(dog) or dog.owner == tx.user_id
+    // A choice is also dropped when a groomer removes or moves its dog.
+    only_own_choices = choices.all_changes(before.choices, (id, _, choice) => {
+      (choice is none and has_new_owner(before, after, id))
+        or dogs.get(id) is not some(dog)
+        or dog.owner == tx.user_id
     })
 
     kept_choices = tx.keeps_rule("only a dog's owner chooses its next length", only_own_choices)
@@ -151,6 +163,16 @@ pub State is saved_state.Stored {
     kept_owned = checks.keeps_rule("all that's saved about a dog is its owner's", owned)
     proved require kept_owned
 
+    all_moved = dogs.all_changes(before.dogs, (id, _, _) => {
+      not has_new_owner(before, after, id)
+        or (after.matches_dog(id, terms.get(id))
+          and after.matches_dog(id, choices.get(id))
+          and after.visits_match_dog(id))
+    })
+
+    kept_together = checks.keeps_rule("a move leaves nothing with the former owner", all_moved)
+    proved require kept_together
+
     none_left =
       dogs.all_changes(before.dogs, (id, _, _) => dogs.has(id) or visits.count_under(id) == 0)
     kept_history = checks.keeps_rule("a dog that has visits isn't removed", none_left)
@@ -158,8 +180,20 @@ pub State is saved_state.Stored {
   }
 }
 
+fn has_new_owner(before: State, after: State, id: Str) -> Bool {
+  before.dogs.get(id) is some(was) and after.dogs.get(id) is some(now) and was.owner != now.owner
+}
+
 fn State.matches_dog<T>(self, id: Str, row: Private<T>?) -> Bool {
   row is none or row?.owner == @dogs.get(id)?.owner
+}
+
+fn State.visits_match_dog(self, id: Str) -> Bool {
+  claim result == every key: (Text, time.Date) {
+    if key.0 == id { @matches_dog(id, @visits.row(key)) }
+  }
+
+  @visits.all().under(id).to_list().all(((_, row)) => @matches_dog(id, some(row)))
 }
 
 fn State.is_archived(self, id: Str) -> Bool { terms_in(@terms.get(id)).is_archived }

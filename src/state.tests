@@ -11,8 +11,8 @@ const teddy = Choice { length: :teddy }
 
 const archived = Terms { booked: today, is_archived: true }
 
-// Ann has three dogs. Rex arrived matted yesterday, and Pup hasn't been groomed. Gran came
-// yesterday too, and was then archived.
+// Ann has four dogs. Rex arrived matted yesterday, and Pup hasn't been groomed. Gran came
+// yesterday too, and was then archived. Stray has nothing but a name.
 fn sample_state() -> State {
   var sample = State {}
   sample.dogs.insert("rex", dog_of("ann", "Rex"))
@@ -23,6 +23,7 @@ fn sample_state() -> State {
   sample.terms.insert("gran", Private("ann", archived))
   sample.choices.insert("gran", Private("ann", teddy))
   sample.visits.insert(("gran", yesterday), Private("ann", matted))
+  sample.dogs.insert("stray", dog_of("ann", "Stray"))
   sample
 }
 
@@ -55,8 +56,24 @@ test "an owner can add and edit only their own dogs, and remove none" {
   expect not is_allowed(each("ann", "bo"), db => remove_pup(edit db))
 }
 
-test "a dog never changes owner" {
-  expect not is_allowed(each("ann", "bo", "gail"), db => db.dogs.put("rex", dog_of("bo", "Rex")))
+test "only a groomer's move changes a dog's owner" {
+  user_id = each("ann", "bo", "gail")
+  expect not is_allowed(user_id, db => db.dogs.put("rex", dog_of("bo", "Rex")))
+  expect not is_allowed(user_id, db => db.dogs.put("stray", dog_of("bo", "Stray")))
+  expect is_allowed(user_id, db => db.give_dog("stray", dog_of("bo", "Stray")))
+    == (user_id == "gail")
+}
+
+test "a move leaves nothing with the former owner" {
+  forgotten = each("nothing", "terms", "choice", "visit")
+  is_saved = is_allowed("gail", db => {
+    db.give_dog("gran", dog_of("bo", "Gran"))
+    if forgotten != "terms" { db.terms.put("gran", Private("bo", archived)) }
+    if forgotten != "choice" { db.choices.remove("gran") }
+    if forgotten != "visit" { db.visits.put(("gran", yesterday), Private("bo", matted)) }
+  })
+
+  expect is_saved == (forgotten == "nothing")
 }
 
 test "only a groomer can change the settings" {
@@ -97,6 +114,7 @@ test "only a groomer can change a dog's terms" {
 test "only a dog's owner chooses its next length" {
   expect is_allowed("ann", db => db.choices.put("rex", Private("ann", teddy)))
   expect not is_allowed(each("gail", "bo"), db => db.choices.put("rex", Private("ann", teddy)))
+  expect not is_allowed(each("gail", "bo"), db => db.choices.remove("gran"))
 }
 
 test "an archived dog gets no new visit, though its old ones can be corrected" {
