@@ -48,6 +48,9 @@ fn send(notice: Notice, key: Str) {
   // A server that can't send mail says so when it starts. Its notices are dropped, since they'd be
   // stale by the time that it could.
   (mailer, site_url) = (mail_settings.mailer(), mail_settings.site_url()) catch _ { return }
+
+  // The dog may have been moved while this waited.
+  if database.state().dogs.get(notice.dog_id)?.owner != notice.owner_id { return }
   owner = database.members().get(notice.owner_id) else return
   if owner.disabled { return }
 

@@ -1,7 +1,8 @@
-import server/scenarios { checkpoint, last_as_reply, wait }
+import server/scenarios { checkpoint, last_as_reply, set_peer, wait }
 import ./account { joined }
 import ./dogs { add_dog }
 import ./main { play }
+import ./moves { move_to }
 import ./people { id_of }
 import ./visits { visit, with_biscuit }
 
@@ -46,5 +47,34 @@ test "a dog's name can't add a recipient to its mail" with scenarios {
     wait(20s)
     expect since.outgoing_calls("MAIL ann@example.com").size == 1
     expect since.outgoing_calls("MAIL mal@example.com").is_empty()
+  })
+}
+
+test "a move sends nothing, and later reports go to the new owner alone" with scenarios {
+  play(() => {
+    ((gail, _, id), _) = (with_biscuit([visit(1, :tangled, :teddy)]), joined("bo"))
+    wait(20s)
+    since = checkpoint()
+    move_to(gail, id, "bo")
+    wait(20s)
+    expect since.outgoing_calls("MAIL").is_empty()
+
+    gail.send(Server.visits.record(id, visit(0, :matted, :shaved)))
+    wait(20s)
+    expect ["ann", "bo"].map(name => since.outgoing_calls("MAIL {name}@example.com").size) == [0, 1]
+  })
+}
+
+test "mail that's held up isn't sent once its dog has been moved" with scenarios {
+  play(() => {
+    ((gail, _, id), _) = (with_biscuit([]), joined("bo"))
+    (since, is_moved) = (checkpoint(), each(false, true))
+    set_peer("smtp", :down)
+    gail.send(Server.visits.record(id, visit(0, :matted, :shaved)))
+    wait(20s)
+    if is_moved { move_to(gail, id, "bo") }
+    set_peer("smtp", :ok)
+    wait(30m)
+    expect since.outgoing_calls("MAIL").size == if is_moved { 0 } else { 1 }
   })
 }
