@@ -19,6 +19,7 @@ pub data DogPage {
   id: Text,
   details: Details,
   owner: Text,
+  owner_id: Text,
   is_archived: Bool,
   is_for_owner: Bool,
   is_for_groomer: Bool,
@@ -52,6 +53,7 @@ export query get(user: User, now: Now, db: State, id: Text) -> DogPage {
     id,
     details: Details(dog.profile),
     owner: account.name_of(db, dog.owner_id),
+    owner_id: dog.owner_id,
     is_archived: dog.terms.is_archived,
     is_for_owner: access.is_owner(user, dog),
     is_for_groomer: access.is_groomer(user),

@@ -1,5 +1,6 @@
 import tasks
-import server/scenarios { TestClient, kill, start }
+import test_tabs { css, role }
+import server/scenarios { TestClient, becomes_true, kill, start, wait }
 import ../share/grooming { Length }
 import ./account { joined }
 import ./bookings { book_in }
@@ -69,11 +70,61 @@ test "a moved dog takes all but its choice along, and is gone for its former own
   })
 }
 
-test "an archived dog can be moved, and stays archived" {
+test "the groomer moves a dog and changes its address in one form" with test_tabs {
+  play(() => {
+    ((gail, ann, id), bo) = (with_anns_biscuit(), joined("bo"))
+    (van, anns, bos) = (gail.open_tab("/dogs/{id}"), ann.open_tab("/dogs/{id}"), bo.open_tab("/"))
+    expect not anns.is_visible("More")
+    for step in ["More", "Move to another owner"] { van.click(step) }
+    expect van.value("Address for visits") == "1 Elm St" and van.value("Phone") == "555-01"
+    van.type("New owner", "example.com")
+    expect van.texts(role(:option)).sorted() == ["Admin (admin@example.com)", "bo (bo@example.com)"]
+    van.click("bo (bo@example.com)")
+    van.type("Address for visits", "9 Oak Rd")
+    van.click("Move dog")
+    expect van.texts(css("main > header p")) == ["Cockapoo · bo · 9 Oak Rd · 555-01"]
+
+    expect becomes_true(15s, () => anns.is_visible("We couldn't find that dog."))
+    expect becomes_true(15s, () => bos.is_visible("Read the report and choose a length"))
+    bos.click("Read the report and choose a length")
+    expect bos.texts(css(".history td:nth-child(1)")) == ["Feb 19, 2027", "Jan 8, 2027"]
+    expect bos.texts(css(".offer-teddy strong")) == ["6 weeks", "$720 a year"]
+    expect bos.texts(css(".booking strong")) == ["Sunday, March 21, 2027"]
+    expect bos.count(css(".chosen")) == 0 and not bos.received_text().contains("1 Elm St")
+    bos.click("Choose Short")
+    expect bos.texts(css(".chosen h3")) == ["Short, 6 mm"]
+  })
+}
+
+test "an edit or a choice from the former owner's open screen is refused" with test_tabs {
+  play(() => {
+    ((gail, ann, id), _) = (with_anns_biscuit(), joined("bo"))
+    home = ann.open_tab("/dogs/{id}")
+    home.set_network(:late_request(5s))
+    if each(true, false) {
+      home.click("Edit details")
+      home.type("Dog's name", "Mine")
+      home.click("Save")
+    } else {
+      home.click("Choose Teddy")
+    }
+
+    move_to(gail, id, "bo")
+    wait(20s)
+    page = gail.send(Server.dog_page.get(id))
+    expect home.screen().contains("We couldn't find that dog.")
+    expect page.details == at_anns and page.wanted is none
+  })
+}
+
+test "an archived dog can be moved, and stays archived" with test_tabs {
   play(() => {
     ((gail, _, id), bo) = (with_anns_biscuit(), joined("bo"))
     gail.send(Server.terms.set_archived(id, true))
-    move_to(gail, id, "bo")
+    van = gail.open_tab("/dogs/{id}")
+    for step in ["More", "Move to another owner"] { van.click(step) }
+    van.type("New owner", "bo (bo@example.com)")
+    van.click("Move dog")
     page = bo.send(Server.dog_page.get(id))
     expect page.is_archived and page.visits.size == 2 and page.details == at_anns
   })

@@ -1,4 +1,4 @@
-// The forms for a dog's profile.
+// The forms for a dog's profile and its owner.
 import editing { Draft }
 import router
 import text_search
@@ -6,6 +6,7 @@ import widgets/combobox { Option, SearchableSelect }
 import widgets/dialog { Dialog }
 import ../../src/dog_page { DogPage }
 import ../../src/dogs { Details }
+import ../../src/moves { Contact }
 import ../../src/people
 import ./layout { Field, FormButtons }
 
@@ -22,26 +23,26 @@ pub view NewDogDialog(asks_for_owner: Bool, on.close) {
       }
     >
       <h2>"New dog"</h2>
-      if asks_for_owner { <OwnerField/> }
+      if asks_for_owner { <OwnerField label="Owner"/> }
       <ProfileFields profile={edit @draft}/>
       <FormButtons submit="Add dog" on.cancel={on.close()}/>
     </form>
   </Dialog>
 }
 
-view OwnerField() {
+view OwnerField(label: Str, left_out: Text? = none) {
   var search = ""
   live everyone = Server.people.list()
   live options = @everyone.map(found => {
     found
-      .filter(person => not person.is_disabled)
+      .filter(person => not person.is_disabled and person.id != left_out)
       .map(person => Option { value: person.id, label: "{person.name} ({person.email})" })
       .filter(option => text_search.contains(option.label, @search))
   })
 
   <div>
     <label>
-      "Owner"
+      {label}
       <SearchableSelect
         name="owner_id"
         placeholder="Search by name or email"
@@ -69,6 +70,30 @@ pub view EditDogDialog(dog: DogPage, on.close) {
       <h2>"{dog.details.name}'s details"</h2>
       <ProfileFields profile={edit @draft}/>
       <FormButtons submit="Save" on.cancel={on.close()}/>
+    </form>
+  </Dialog>
+}
+
+pub view MoveDogDialog(dog: DogPage, on.close) {
+  var draft = Draft.of(Contact { address: dog.details.address, phone: dog.details.phone })
+
+  <Dialog aria-label="Move" on.close={on.close()}>
+    <form
+      edits={edit @draft}
+      key={dog.id}
+      on.submit={
+        await Server.moves.move_dog(dog.id, form)
+        on.close()
+      }
+    >
+      <h2>"Move {dog.details.name} to another owner"</h2>
+      <p class="note">
+        "{dog.owner} will no longer be {dog.details.name}'s owner, and their choice of length is dropped. The new owner will see every report, the price, any booking, and the address and phone below."
+      </p>
+      <OwnerField label="New owner" left_out={dog.owner_id}/>
+      <Field label="Address for visits" value={edit @draft.address}/>
+      <Field label="Phone" type="tel" value={edit @draft.phone}/>
+      <FormButtons submit="Move dog" on.cancel={on.close()}/>
     </form>
   </Dialog>
 }

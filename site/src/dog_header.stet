@@ -6,11 +6,11 @@ import widgets/menus { Menu, MenuItem }
 import ../../src/dog_page { DogPage }
 import ../../src/dogs
 import ../../src/terms
-import ./dog_forms { EditDogDialog }
+import ./dog_forms { EditDogDialog, MoveDogDialog }
 import ./terms_forms { PriceDialog }
 import ./visit_forms { NewVisitDialog }
 
-type HeaderForm = details | price | visit
+type HeaderForm = details | owner | price | visit
 
 pub view DogHeader(dog: DogPage) {
   var open_form: HeaderForm? = none
@@ -29,6 +29,7 @@ pub view DogHeader(dog: DogPage) {
   </header>
   match @open_form {
     some(:details) => <EditDogDialog dog={dog} on.close={@open_form = none}/>
+    some(:owner) => <MoveDogDialog dog={dog} on.close={@open_form = none}/>
     some(:price) => <PriceDialog dog={dog} on.close={@open_form = none}/>
     some(:visit) => <NewVisitDialog dog={dog} on.close={@open_form = none}/>
     none => {}
@@ -78,6 +79,7 @@ view GroomerButtons(dog: DogPage, on.open: HeaderForm) {
     view label() { <Icon name={icons.ellipsis}/> }
     <MenuItem on.click={on.open(:details)}>"Edit details"</MenuItem>
     <MenuItem on.click={on.open(:price)}>"Change price"</MenuItem>
+    <MenuItem on.click={on.open(:owner)}>"Move to another owner"</MenuItem>
     if not dog.is_archived {
       <MenuItem on.click={Server.terms.set_archived(dog.id, true)}>"Archive"</MenuItem>
     }
