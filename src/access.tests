@@ -101,6 +101,6 @@ fn set_up_dog(name: Str, owner: TestClient, groomer: TestClient) {
   book_in(groomer, id, 7)
   for found in [mistaken, was] { groomer.send(Server.visits.record(id, found)) }
   groomer.send(Server.visits.delete(id, Seen.of(mistaken)))
-  _ = groomer.send(Server.visits.correct(id, was.date, Edit.of(was, now)))
   owner.send(Server.choices.choose(id, seen_offer(owner, id, :teddy)))
+  _ = groomer.send(Server.visits.correct(id, was.date, Edit.of(was, now)))
 }

@@ -1,15 +1,20 @@
 // Scenes get their users from `joined`, `signed_in` and `join_by_form`, and from people.tests.
 import test_tabs { BrowserTab, open_tab }
 import server/scenarios {
-  Checkpoint, Reply, TestClient, anonymous, as_user, becomes_true, checkpoint, last_as_reply,
+  Checkpoint, Reply, TestClient, anonymous, as_user, becomes_true, checkpoint, last_as_reply, wait,
 }
+import server/members
+import server/rules
+import server/saved_state
 import ./main { play }
 import ./people { invited }
+import ./reset
+import ./round
 
 // `Server.FILE.NAME(…)` makes the call that the page would. A client's `send` sends it and returns
 // the result, or fails as it would on the page. `post_call` returns the whole reply.
 pub fn joined(name: Str, full_name: Str? = none) -> TestClient {
-  if not anyone_may_join { return invited(name).0 }
+  if not anyone_may_join { return invited(name, full_name: full_name).0 }
   since = checkpoint()
   _ = post_join(name, none)
   as_user(name).with_login(post_join(name, mailed_code(name, since), full_name))
@@ -79,5 +84,51 @@ test "nobody joins without the code that was mailed to their address" with scena
     refusal = if anyone_may_join { "That code is wrong" } else { "You need an invitation" }
     expect post_join("bo", code).contains(refusal)
     expect anonymous().send(Server.account.sign_in("bo@example.com", "a-password")) fails _
+  })
+}
+
+test "a visitor can't join, is mailed no code, and is told to ask the groomer"
+    with scenarios, test_tabs {
+  play(() => {
+    (since, code) = (checkpoint(), each(none, some(Text("123456"))))
+    expect anonymous()
+        .send(Server.account.join("Mal", "mal@example.com", "a-password", code)) fails e
+      and e.message == "You need an invitation to join."
+    anonymous().send(Server.reset.send_link("mal@example.com"))
+    wait(1m)
+    expect since.outgoing_calls("MAIL").is_empty()
+    expect signed_in("admin").send(Server.people.list()).size == 1
+
+    tab = open_tab("/")
+    expect tab.is_visible("New here? Ask your groomer for an invitation.")
+    expect not tab.is_visible("Create an account")
+  })
+}
+
+// Saves an account that nobody invited, as joining used to.
+fn save_anns_old_account() {
+  with saved_state.Store = database.open(state.store_options) {
+    password = members.hash_password("a-password", database)
+    database.change(rules.no_caller(), (_, tx) => {
+      ann = members.add_account(edit tx, "ann@example.com", password, database)
+      members.confirm_address(
+        edit tx,
+        ann.id,
+        "ann@example.com",
+        members.allowed_by_app(),
+        database,
+      )
+    })
+  }
+}
+
+fn main_after_ann_joined() -> u8 {
+  save_anns_old_account() catch e { panic("couldn't save her account: {e}") }
+  main.main()
+}
+
+test "someone who joined without an invitation still signs in" with scenarios {
+  scenarios.run(main_after_ann_joined, () => {
+    expect signed_in("ann").send(Server.round.list()).is_empty()
   })
 }

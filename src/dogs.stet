@@ -19,7 +19,7 @@ fn Details.profile(self) -> Profile {
   Profile { name: @name, breed: @breed, address: @address, phone: @phone }
 }
 
-// Anyone can join, so this keeps one account from flooding the groomer's list.
+// Owners add their own dogs, so this keeps one account from flooding the groomer's list.
 const max_dogs_per_owner = 20
 
 pub fn check_can_have_another(db: State, owner_id: Str) {

@@ -13,7 +13,8 @@ pub fn add_dog(owner: TestClient, name: Str) -> Text {
   owner.send(Server.dogs.add(Details { name }))
 }
 
-test "an owner joins and adds a dog, which another owner doesn't see" with test_tabs {
+test "an invited owner sets a password, signs in and adds a dog, which another owner doesn't see"
+    with test_tabs {
   play(() => {
     tab = open_tab("/")
     join_by_form(tab, "ann")

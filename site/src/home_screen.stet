@@ -53,7 +53,7 @@ view NoDogs(is_groomer: Bool) {
     if is_groomer {
       <p>
         <a href="/people">"Invite an owner"</a>
-        " and add their dog, or send them this address to add it themselves."
+        " and add their dog, or let them add it themselves."
       </p>
     } else {
       <p>"Add your dog, and the groomer's reports will appear here."</p>
