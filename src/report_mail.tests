@@ -1,10 +1,12 @@
-import server/scenarios { checkpoint, last_as_reply, set_peer, wait }
+import calls { Edit, Seen }
+import server/scenarios { TestClient, checkpoint, last_as_reply, set_peer, wait }
 import ./account { joined }
+import ./coat { Visit }
 import ./dogs { add_dog }
 import ./main { play }
 import ./moves { move_to }
 import ./people { id_of }
-import ./visits { visit, with_biscuit }
+import ./visits { days_ago, visit, with_biscuit }
 
 test "an owner is mailed a link to a new report, but not to visits from the past" with scenarios {
   play(() => {
@@ -76,5 +78,94 @@ test "mail that's held up isn't sent once its dog has been moved" with scenarios
     set_peer("smtp", :ok)
     wait(30m)
     expect since.outgoing_calls("MAIL").size == if is_moved { 0 } else { 1 }
+  })
+}
+
+// ## Corrections
+
+// Returns the text of each mail that the correction sends.
+fn mail_for_correction(groomer: TestClient, id: Str, was: Visit, now: Visit) -> List<Text> {
+  wait(20s)
+  since = checkpoint()
+  _ = groomer.send(Server.visits.correct(id, was.date, Edit.of(was, now)))
+  wait(20s)
+  expect since.outgoing_calls("MAIL").size == since.outgoing_calls("MAIL ann@example.com").size
+  since.outgoing_calls("MAIL").map(mail => "{mail.text}\n{mail.body}")
+}
+
+test "an owner is mailed a link when the latest report is corrected, but not its findings"
+    with scenarios {
+  play(() => {
+    was = visit(7, :tangle_free, :teddy)
+    (gail, _, id) = with_biscuit([visit(49, :tangle_free, :teddy), was])
+    sent = mail_for_correction(gail, id, was, Visit { ..was, arrival: :matted, note: "Ears." })
+    expect sent.size == 1
+    expect sent[0].contains("corrected") and sent[0].contains("https://app.example/dogs/{id}")
+    expect not sent[0].lower_ascii().contains(each("matted", "tangle", "teddy", "ears"))
+  })
+}
+
+test "a correction is mailed just if it's to more than the note of what's then a recent, latest visit"
+    with scenarios {
+  (earlier, latest) = (visit(7, :tangle_free, :teddy), visit(5, :tangle_free, :teddy))
+  cases: [(Visit, Visit, Int)] = [
+    (latest, Visit { ..latest, length: :short }, 1),
+    (latest, Visit { ..latest, was_cut_elsewhere: true }, 1),
+    (latest, Visit { ..latest, date: days_ago(6) }, 1),
+    (earlier, Visit { ..earlier, date: days_ago(4) }, 1),
+    (latest, latest, 0),
+    (latest, Visit { ..latest, note: "Ears." }, 0),
+    (latest, Visit { ..latest, date: days_ago(8) }, 0),
+    (earlier, Visit { ..earlier, arrival: :matted }, 0),
+  ]
+
+  (was, now, expected) = cases[each(0..8)]
+  play(() => {
+    (gail, _, id) = with_biscuit([earlier, latest])
+    expect mail_for_correction(gail, id, was, now).size == expected
+  })
+}
+
+test "a corrected visit's age goes by its corrected date" with scenarios {
+  (age, corrected_age, expected) = each((8, 8, 0), (7, 8, 0), (8, 7, 1))
+  play(() => {
+    was = visit(age, :tangle_free, :teddy)
+    (gail, _, id) = with_biscuit([was])
+    expect mail_for_correction(gail, id, was, visit(corrected_age, :matted, :teddy)).size
+      == expected
+  })
+}
+
+test "a correction is mailed once even if it's sent twice, and not to a disabled owner"
+    with scenarios {
+  play(() => {
+    (was, is_disabled) = (visit(0, :tangle_free, :teddy), each(false, true))
+    (gail, _, id) = with_biscuit([was])
+    if is_disabled {
+      gail.send(Server.people.set_disabled(id_of(gail, "ann"), true))
+    }
+
+    wait(20s)
+    (since, same_call) = (checkpoint(), gail.with_header("idempotency-key", "first"))
+    for _ in 0..2 {
+      _ = same_call.send(
+        Server.visits.correct(id, was.date, Edit.of(was, visit(0, :matted, :teddy)))
+      )
+    }
+
+    wait(20s)
+    expect since.outgoing_calls("MAIL").size == if is_disabled { 0 } else { 1 }
+  })
+}
+
+test "deleting a visit sends no mail" with scenarios {
+  play(() => {
+    latest = visit(0, :tangle_free, :teddy)
+    (gail, _, id) = with_biscuit([visit(3, :matted, :teddy), latest])
+    wait(20s)
+    since = checkpoint()
+    gail.send(Server.visits.delete(id, Seen.of(latest)))
+    wait(20s)
+    expect since.outgoing_calls("MAIL").is_empty()
   })
 }
