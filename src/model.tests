@@ -1,8 +1,8 @@
 // Takes generated steps on both the real server and a plain model, and compares what each owner and
-// the groomer are sent after every one. The model is written from NOTES.md, and calls none of the
-// server's code.
+// the groomer are sent, and how much mail there is, after every one. The model is written from
+// NOTES.md, and calls none of the server's code.
 import calls { Edit, Seen }
-import server/scenarios { TestClient, kill, start }
+import server/scenarios { TestClient, checkpoint, kill, start, wait }
 import ../share/grooming { Arrival, Length }
 import ./account { joined, signed_in }
 import ./bookings { Lateness }
@@ -19,11 +19,19 @@ import ./visits { days_ago }
 // days are often taken. The gaps from the older weeks to the newer fall on both sides of 26 weeks.
 type Week = Int where 0 <= it <= 11 or 35 <= it <= 36
 type Ahead = Int where 0 <= it <= 30
-data Report { weeks_ago: Week, arrival: Arrival, is_teddy: Bool, was_cut_elsewhere: Bool }
+
+data Report {
+  weeks_ago: Week,
+  arrival: Arrival,
+  is_teddy: Bool,
+  was_cut_elsewhere: Bool,
+  has_note: Bool = false,
+}
 
 type Step =
   | record(Report)
   | correct(which: u8, Report)
+  | reword(which: u8)
   | delete(which: u8)
   | book(Ahead)
   | archive_or_restore
@@ -44,13 +52,20 @@ fn Report.visit(self) -> Visit {
     arrival: @arrival,
     length: @length(),
     was_cut_elsewhere: @was_cut_elsewhere,
+    note: if @has_note { "Ears." } else { "" },
   }
 }
 
 // ## The model
 
 // The reports are in the order that they were entered.
-data Model { id: Text, reports: List<Report> = [], booked: Int? = none, is_archived: Bool = false }
+data Model {
+  id: Text,
+  reports: List<Report> = [],
+  booked: Int? = none,
+  is_archived: Bool = false,
+  mail_count: Int = 0,
+}
 
 fn Model.latest_before(self, day: Int) -> Report? {
   @reports.filter(report => report.day() < day).max_by(report => report.day())
@@ -113,6 +128,11 @@ fn Model.lateness(self) -> Lateness? {
 
 fn Model.has_visit_on(self, day: Int) -> Bool { @reports.any(report => report.day() == day) }
 
+// Its owner is mailed about a report that has just been saved if it's recent, and the latest.
+fn Model.tell_owner(edit self, report: Report) {
+  if report.weeks_ago <= 1 and @latest_before(1) == report { @mail_count += 1 }
+}
+
 // ## The comparison
 
 fn status_for(is_valid: Bool) -> Int {
@@ -125,7 +145,10 @@ fn Model.take_step(edit self, gail: TestClient, step: Step) {
       is_valid = not @is_archived and not @has_visit_on(report.day())
       reply = gail.post_call(Server.visits.record(@id, report.visit()))
       expect reply.status() == status_for(is_valid)
-      if is_valid { @reports.push(report) }
+      if is_valid {
+        @reports.push(report)
+        @tell_owner(report)
+      }
     }
     :correct(which, report) => if not @reports.is_empty() {
       at = Int(which) % @reports.size
@@ -133,7 +156,15 @@ fn Model.take_step(edit self, gail: TestClient, step: Step) {
       is_valid = @reports[at].day() == report.day() or not @has_visit_on(report.day())
       reply = gail.post_call(Server.visits.correct(@id, was.date, Edit.of(was, report.visit())))
       expect reply.status() == status_for(is_valid)
-      if is_valid { @reports[at] = report }
+      if is_valid {
+        is_news = Report { ..@reports[at], has_note: report.has_note } != report
+        @reports[at] = report
+        if is_news { @tell_owner(report) }
+      }
+    }
+    :reword(which) => if not @reports.is_empty() {
+      was = @reports[Int(which) % @reports.size]
+      @take_step(gail, :correct(which, Report { ..was, has_note: not was.has_note }))
     }
     :delete(which) => if not @reports.is_empty() {
       removed = @reports.remove(Int(which) % @reports.size)
@@ -183,16 +214,23 @@ fn first_steps() -> List<(Bool, Step)> {
   })
 }
 
-test "the estimates follow as visits are back-filled, corrected, moved and deleted" (steps: Steps)
-    with scenarios {
+test "the estimates and the mail follow as visits are back-filled, corrected, moved and deleted" (
+  steps: Steps,
+) with scenarios {
   set_time_limit(5m)
   play(() => {
     (gail, owners) = (signed_in("admin"), [joined("ann"), joined("bo")])
     var models = owners.map(owner => Model { id: add_dog(owner, "Biscuit") })
+    since = checkpoint()
     for (is_bos, step) in first_steps() { models[Int(is_bos)].take_step(gail, step) }
+    wait(20s)
 
     for (is_bos, step) in steps {
       models[Int(is_bos)].take_step(gail, step)
+      wait(20s)
+      expect ["ann", "bo"].map(name => since.outgoing_calls("MAIL {name}@example.com").size)
+        == models.map(model => model.mail_count)
+
       board = gail.send(Server.round.list())
       expect board.size == 2
       for i, model in models {

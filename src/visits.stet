@@ -2,6 +2,7 @@
 import calls { Edit, Seen }
 import time
 import server/backend { Tx, User }
+import server/jobs
 import server/private_rows { Private }
 import ./access { Dog }
 import ./as_saved
@@ -22,6 +23,10 @@ export mutation record(user: User, edit db: State, edit tx: Tx, id: Text, visit:
   claim if succeeds {
     as_saved.visit(db, id, visit.date) == visit
       and db.visits.differs_only_at(old db.visits, (id, visit.date))
+  }
+
+  claim if succeeds {
+    jobs.Queue.add.calls.size == if is_news(db, id, visit.date, old tx.now) { 1 } else { 0 }
   }
 
   dog = access.dog_for_groomer(db, user, id, "record a visit")
@@ -60,6 +65,14 @@ export mutation correct(
     }
   }
 
+  // The harm that must never happen: the latest report comes to say something else, and no mail
+  // is queued for its owner. Nor is there ever a second one, or one for anything else.
+  claim if succeeds and as_saved.visit(old db, id, date) is some(was) {
+    spec is_changed = Visit { ..was, note: result.note } != result
+    jobs.Queue.add.calls.size
+      == if is_changed and is_news(db, id, result.date, old tx.now) { 1 } else { 0 }
+  }
+
   dog = access.dog_for_groomer(db, user, id, "correct a visit")
   visit = change.over(visit_on(dog, date))
   if visit.date != date {
@@ -91,6 +104,12 @@ export mutation delete(user: User, edit db: State, id: Text, seen: Seen<Visit>) 
 spec fn is_open(db: State, id: Str, date: time.Date, now: Moment) -> Bool {
   today = db.business.today(now)
   db.visits.row((id, date)) is none and date <= today and today.year - date.year <= 20
+}
+
+// Whether the dog has no later visit than this day's, which is no more than a week old.
+spec fn is_news(db: State, id: Str, date: time.Date, now: Moment) -> Bool {
+  db.business.today(now).day_number() - date.day_number() <= 7
+    and every later: time.Date { if date < later { db.visits.row((id, later)) is none } }
 }
 
 fn visit_on(dog: Dog, date: time.Date) -> Visit {
