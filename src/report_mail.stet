@@ -1,4 +1,5 @@
-// The mail that tells an owner there's a report to read. It has a link, and none of the findings.
+// The mail that tells an owner there's a new or corrected report to read. It has a link, and none
+// of the findings.
 import error
 import json { Json }
 import smtp
@@ -11,7 +12,13 @@ import ./business { Business }
 import ./mail_settings
 import ./state { database }
 
-data Notice { owner_id: Text, dog_id: Text, dog_name: Text, business_name: Text }
+data Notice {
+  owner_id: Text,
+  dog_id: Text,
+  dog_name: Text,
+  business_name: Text,
+  is_correction: Bool = false,
+}
 
 Notice is Json { is_saved = true }
 
@@ -24,9 +31,16 @@ Notices is jobs.Queue {
 
 const max_days_late = 7
 
-// `dog` is as it was before the visit. Filling in its past sends nothing.
-pub fn announce(edit tx: Tx, business: Business, dog: Dog, date: time.Date) {
-  is_latest = dog.visits.all(visit => visit.date < date)
+// `dog` is as it was before the visit was saved on `date`. For a correction, `replaces` is the date
+// that the visit had. Filling in or correcting a dog's past sends nothing.
+pub fn announce(
+  edit tx: Tx,
+  business: Business,
+  dog: Dog,
+  date: time.Date,
+  replaces: time.Date? = none,
+) {
+  is_latest = dog.visits.all(visit => visit.date < date or visit.date == replaces)
   if not is_latest or time.days_between(date, business.today(tx.now)) > max_days_late { return }
 
   notice = Notice {
@@ -34,6 +48,7 @@ pub fn announce(edit tx: Tx, business: Business, dog: Dog, date: time.Date) {
     dog_id: dog.id,
     dog_name: dog.profile.name,
     business_name: business.name,
+    is_correction: replaces is not none,
   }
 
   Notices {}.add(edit tx, dog.owner_id, notice)
@@ -57,12 +72,28 @@ fn send(notice: Notice, key: Str) {
   address =
     smtp.Address.parse_international(owner.name) else fail jobs.give_up(error.other("bad address"))
   link: Href = "{site_url}/dogs/{notice.dog_id}"
+  (subject, lead) = notice.wording()
   message = smtp.Mail {
     sender: smtp.Mailbox { name: notice.business_name, address: mailer.sender },
     to: [smtp.Mailbox { name: "", address }],
-    subject: "{notice.dog_name}'s grooming report",
-    text: "See how {notice.dog_name}'s coat held up, and choose a length for next time:\n\n{link}\n",
+    subject,
+    text: "{lead}\n\n{link}\n",
   }
 
   with mail.Transport = mailer.relay { jobs.require_sent(mail.try_send(key, message)) }
+}
+
+// Returns the subject, and the line that leads to the link.
+fn Notice.wording(self) -> (Text, Text) {
+  if @is_correction {
+    (
+      "{@dog_name}'s grooming report was corrected",
+      "The groomer has corrected {@dog_name}'s latest report. Please read it again:",
+    )
+  } else {
+    (
+      "{@dog_name}'s grooming report",
+      "See how {@dog_name}'s coat held up, and choose a length for next time:",
+    )
+  }
 }

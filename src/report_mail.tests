@@ -21,7 +21,7 @@ test "an owner is mailed a link to a new report, but not to visits from the past
     }
 
     sent = last_as_reply(since.outgoing_calls("MAIL ann@example.com"))
-    expect sent.contains("https://app.example/dogs/{id}")
+    expect sent.contains("https://app.example/dogs/{id}") and not sent.contains("corrected")
   })
 }
 

@@ -74,7 +74,8 @@ export mutation correct(
   }
 
   dog = access.dog_for_groomer(db, user, id, "correct a visit")
-  visit = change.over(visit_on(dog, date))
+  mistaken = visit_on(dog, date)
+  visit = change.over(mistaken)
   if visit.date != date {
     check_day_is_free(dog, visit.date)
 
@@ -84,6 +85,10 @@ export mutation correct(
   }
 
   save(edit db, tx.now, dog, visit)
+  if Visit { ..mistaken, note: visit.note } != visit {
+    report_mail.announce(edit tx, db.business, dog, visit.date, replaces: date)
+  }
+
   visit
 }
 
@@ -108,8 +113,9 @@ spec fn is_open(db: State, id: Str, date: time.Date, now: Moment) -> Bool {
 
 // Whether the dog has no later visit than this day's, which is no more than a week old.
 spec fn is_news(db: State, id: Str, date: time.Date, now: Moment) -> Bool {
-  db.business.today(now).day_number() - date.day_number() <= 7
-    and every later: time.Date { if date < later { db.visits.row((id, later)) is none } }
+  db.business.today(now).day_number() - date.day_number() <= 7 and every later: time.Date {
+    if date < later { db.visits.row((id, later)) is none }
+  }
 }
 
 fn visit_on(dog: Dog, date: time.Date) -> Visit {
