@@ -3,9 +3,9 @@ import server/scenarios
 import ./bookings { book_in }
 import ./business { Business, Extras, set_business }
 import ./choices { seen_offer }
-import ./dog_page
+import ./dog_page { DogPage }
 import ./main { play }
-import ./sample_round { full_round }
+import ./sample_round { full_round, with_biscuit_at_80 }
 import ./visits { visit, visits_of, with_biscuit }
 
 with scenarios
@@ -65,5 +65,32 @@ test "an archived dog's owner can still read its reports, and is offered no choi
     gail.send(Server.terms.set_archived(id, true))
     home = ann.open_tab("/dogs/{id}")
     expect home.texts(css(".history .badge")) == ["Matted"] and home.count(css(".offer")) == 0
+  })
+}
+
+test "archiving asks before it cancels a booking, and restoring doesn't bring that back"
+    with test_tabs {
+  play(() => {
+    (gail, _, id) = with_biscuit_at_80([visit(10, :tangled, :teddy)])
+    book_in(gail, id, 20)
+    (was, van) = (gail.send(Server.dog_page.get(id)), gail.open_tab("/dogs/{id}"))
+    for step in ["More", "Archive"] { van.click(step) }
+    expect van.is_visible("This cancels the visit that's booked for Sunday, March 21, 2027.")
+    van.click("Keep the booking")
+    expect gail.send(Server.dog_page.get(id)) == was
+
+    for step in ["More", "Archive", "Archive and cancel it", "Restore"] { van.click(step) }
+    expect van.is_visible("No visit is booked.")
+    expect gail.send(Server.dog_page.get(id)) == DogPage { ..was, booking: none }
+  })
+}
+
+test "an archived dog has no booking, and nor has a restored one" {
+  play(() => {
+    (gail, ann, id) = with_biscuit([])
+    book_in(gail, id, 20)
+    gail.send(Server.terms.set_archived(id, true))
+    if each(true, false) { gail.send(Server.terms.set_archived(id, false)) }
+    expect ann.send(Server.dog_page.get(id)).booking is none
   })
 }
