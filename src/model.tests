@@ -178,6 +178,7 @@ fn Model.take_step(edit self, gail: TestClient, step: Step) {
     }
     :archive_or_restore => {
       @is_archived = not @is_archived
+      @booked = none
       gail.send(Server.terms.set_archived(@id, @is_archived))
     }
     :restart => {

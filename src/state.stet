@@ -142,6 +142,14 @@ pub State is saved_state.Stored {
     kept_booking = tx.keeps_rule("an archived dog gets no new booking", no_new_booking)
     proved require kept_booking
 
+    // An earlier release left an archived dog's booking in place, so this covers restoring too.
+    none_carried = terms.all_changes(before.terms, (id, _, new_terms) => {
+      before.is_archived(id) == after.is_archived(id) or terms_in(new_terms).booked is none
+    })
+
+    kept_canceled = tx.keeps_rule("no booking outlasts archiving or restoring", none_carried)
+    proved require kept_canceled
+
     no_new_choice = choices.all_changes(before.choices, (id, _, choice) => {
       not before.is_archived(id) or choice is none
     })

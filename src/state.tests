@@ -130,10 +130,17 @@ test "an archived dog gets no new visit, though its old ones can be corrected" {
 test "an archived dog gets no new booking, though it can be priced or restored" {
   rebooked = Private("ann", Terms { ..archived, booked: tomorrow })
   expect not is_allowed("gail", db => db.terms.put("gran", rebooked))
-  expect is_allowed("gail", db => db.terms.put("rex", rebooked))
+  expect is_allowed("gail", db => db.terms.put("rex", Private("ann", Terms { booked: tomorrow })))
 
-  fair = each(Terms { ..archived, price: 1 }, Terms { ..archived, is_archived: false })
+  fair = each(Terms { ..archived, price: 1 }, Terms {})
   expect is_allowed("gail", db => db.terms.put("gran", Private("ann", fair)))
+}
+
+test "no booking outlasts archiving or restoring" {
+  (id, is_archived) = each(("pup", true), ("gran", false))
+  expect is_allowed("gail", db => db.terms.put(id, Private("ann", Terms { is_archived })))
+  with_booking = Private("ann", Terms { booked: today, is_archived })
+  expect not is_allowed("gail", db => db.terms.put(id, with_booking))
 }
 
 test "an archived dog gets no new choice" {
