@@ -177,9 +177,14 @@ fn Model.take_step(edit self, gail: TestClient, step: Step) {
       if is_valid { @booked = day }
     }
     :archive_or_restore => {
+      if @is_archived {
+        gail.send(Server.terms.restore(@id))
+      } else {
+        gail.send(Server.terms.archive(@id, Seen.of(@booking().map(day => days_ago(-day)))))
+      }
+
       @is_archived = not @is_archived
       @booked = none
-      gail.send(Server.terms.set_archived(@id, @is_archived))
     }
     :restart => {
       kill()

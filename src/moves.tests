@@ -12,7 +12,7 @@ import ./main { play }
 import ./people { id_of }
 import ./round
 import ./sample_round { with_biscuit_at_80 }
-import ./terms
+import ./terms { archive_dog }
 import ./visits { days_ago, visit, visits_of }
 
 with scenarios
@@ -120,7 +120,7 @@ test "an edit or a choice from the former owner's open screen is refused" with t
 test "an archived dog can be moved, and stays archived" with test_tabs {
   play(() => {
     ((gail, _, id), bo) = (with_anns_biscuit(), joined("bo"))
-    gail.send(Server.terms.set_archived(id, true))
+    archive_dog(gail, id)
     van = gail.open_tab("/dogs/{id}")
     for step in ["More", "Move to another owner"] { van.click(step) }
     van.type("New owner", "bo (bo@example.com)")

@@ -149,7 +149,8 @@ pub type GroomersCall =
   | delete(Seen<Visit>)
   | book(Edit<time.Date?>)
   | set_price(Edit<Price?>)
-  | set_archived(Bool)
+  | archive(Seen<time.Date?>)
+  | restore
   | move_dog(owner_id: Text, Edit<Contact>)
   | remove
   | change_settings(Edit<Business>)
@@ -179,7 +180,8 @@ fn send(call: GroomersCall, user: User, now: Now, edit db: State, edit tx: Tx, i
     :delete(seen) => visits.delete(user, edit db, id, seen)
     :book(change) => _ = bookings.book(user, now, edit db, id, change)
     :set_price(change) => _ = terms.set_price(user, edit db, id, change)
-    :set_archived(is_archived) => terms.set_archived(user, edit db, id, is_archived)
+    :archive(seen) => terms.archive(user, now, edit db, id, seen)
+    :restore => terms.restore(user, edit db, id)
     :move_dog(owner_id, change) => _ = moves.move_dog(user, edit db, id, owner_id, change)
     :remove => dogs.remove(user, edit db, id)
     :change_settings(change) => _ = business.update(user, edit db, change)

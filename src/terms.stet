@@ -1,10 +1,12 @@
 // What the groomer has settled about a dog.
-import calls { Edit }
-import server/backend { User }
+import calls { Edit, Seen }
+import time
+import server/backend { Now, User }
 import server/private_rows { Private }
 import ../share/money { Price }
 import ./access { Dog }
 import ./as_saved
+import ./bookings
 import ./rows { Terms }
 import ./state { State }
 
@@ -22,16 +24,45 @@ export mutation set_price(user: User, edit db: State, id: Text, change: Edit<Pri
   price
 }
 
-// For a dog that's no longer groomed. It leaves the board, and its history stays.
-export mutation set_archived(user: User, edit db: State, id: Text, is_archived: Bool) {
+// For a dog that's no longer groomed. It leaves the board, its booking is canceled, and its history
+// stays. `seen` is the booking that the groomer was told of, so she can't cancel another unawares.
+export mutation archive(user: User, now: Now, edit db: State, id: Text, seen: Seen<time.Date?>) {
+  claim if succeeds {
+    as_saved.terms(db, id)
+        == Terms { ..as_saved.terms(old db, id), booked: none, is_archived: true }
+      and db.terms.differs_only_at(old db.terms, id)
+  }
+
+  claim if succeeds { access.may_groom(old db, user, id) }
+  claim if access.may_groom(old db, user, id) {
+    any saved: Dog {
+      saved.id == id
+        and as_saved.is_dog(old db, saved)
+        and succeeds
+          == (bookings.upcoming(saved, db.business, db.business.today(now))?.date == seen.value)
+    }
+  }
+
+  dog = access.dog_for_groomer(db, user, id, "archive or restore a dog")
+  seen.check_unchanged(bookings.upcoming(dog, db.business, db.business.today(now))?.date)
+  save(edit db, dog, Terms { ..dog.terms, booked: none, is_archived: true })
+}
+
+export mutation restore(user: User, edit db: State, id: Text) {
+  spec was = as_saved.terms(old db, id)
   claim succeeds == access.may_groom(old db, user, id)
   claim if succeeds {
-    as_saved.terms(db, id) == Terms { ..as_saved.terms(old db, id), is_archived }
+    as_saved.terms(db, id) == (if was.is_archived { Terms { price: was.price } } else { was })
       and db.terms.differs_only_at(old db.terms, id)
   }
 
   dog = access.dog_for_groomer(db, user, id, "archive or restore a dog")
-  save(edit db, dog, Terms { ..dog.terms, is_archived })
+
+  // A screen that's behind mustn't cancel a booking that was made since the dog was restored.
+  if not dog.terms.is_archived { return }
+
+  // An earlier release archived dogs without canceling their bookings.
+  save(edit db, dog, Terms { ..dog.terms, booked: none, is_archived: false })
 }
 
 pub fn check_not_archived(dog: Dog) {

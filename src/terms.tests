@@ -1,14 +1,19 @@
 import test_tabs { css }
-import server/scenarios
+import server/scenarios { TestClient, wait }
 import ./bookings { book_in }
 import ./business { Business, Extras, set_business }
 import ./choices { seen_offer }
 import ./dog_page { DogPage }
 import ./main { play }
 import ./sample_round { full_round, with_biscuit_at_80 }
-import ./visits { visit, visits_of, with_biscuit }
+import ./visits { days_ago, visit, visits_of, with_biscuit }
 
 with scenarios
+
+pub fn archive_dog(groomer: TestClient, id: Str) {
+  booked = groomer.send(Server.dog_page.get(id)).booking?.date
+  groomer.send(Server.terms.archive(id, Seen.of(booked)))
+}
 
 test "only the groomer sets a dog's price, and its owner is quoted that with each extra" {
   play(() => {
@@ -37,8 +42,9 @@ test "an archived dog leaves the board until it's restored" with test_tabs {
 test "only a groomer archives a dog, and nothing new is then planned or recorded for it" {
   play(() => {
     (gail, ann, id) = with_biscuit([])
-    expect ann.send(Server.terms.set_archived(id, true)) fails e and e.kind is :forbidden
-    gail.send(Server.terms.set_archived(id, true))
+    expect archive_dog(ann, id) fails e and e.kind is :forbidden
+    archive_dog(gail, id)
+    expect ann.send(Server.terms.restore(id)) fails e and e.kind is :forbidden
 
     refusal = "Biscuit is archived, and has to be restored first."
     expect book_in(gail, id, 7) fails e and e.message == refusal
@@ -53,7 +59,7 @@ test "an archived dog's report can still be corrected, even to another day" {
   play(() => {
     (was, now) = (visit(7, :tangled, :teddy), visit(8, :matted, :teddy))
     (gail, ann, id) = with_biscuit([was])
-    gail.send(Server.terms.set_archived(id, true))
+    archive_dog(gail, id)
     _ = gail.send(Server.visits.correct(id, was.date, Edit.of(was, now)))
     expect visits_of(ann, id) == [now]
   })
@@ -62,7 +68,7 @@ test "an archived dog's report can still be corrected, even to another day" {
 test "an archived dog's owner can still read its reports, and is offered no choice" with test_tabs {
   play(() => {
     (gail, ann, id) = with_biscuit([visit(7, :matted, :shaved)])
-    gail.send(Server.terms.set_archived(id, true))
+    archive_dog(gail, id)
     home = ann.open_tab("/dogs/{id}")
     expect home.texts(css(".history .badge")) == ["Matted"] and home.count(css(".offer")) == 0
   })
@@ -89,8 +95,53 @@ test "an archived dog has no booking, and nor has a restored one" {
   play(() => {
     (gail, ann, id) = with_biscuit([])
     book_in(gail, id, 20)
-    gail.send(Server.terms.set_archived(id, true))
-    if each(true, false) { gail.send(Server.terms.set_archived(id, false)) }
+    archive_dog(gail, id)
+    if each(true, false) { gail.send(Server.terms.restore(id)) }
     expect ann.send(Server.dog_page.get(id)).booking is none
+  })
+}
+
+test "a screen that's behind can't cancel a booking that it hasn't named" with test_tabs {
+  play(() => {
+    ((gail, _, id), was_booked) = (with_biscuit([]), each(false, true))
+    if was_booked { book_in(gail, id, 7) }
+    van = gail.open_tab("/dogs/{id}")
+    van.click("More")
+    if was_booked { van.click("Archive") }
+    van.set_network(:late_request(5s))
+    van.click(if was_booked { "Archive and cancel it" } else { "Archive" })
+    book_in(gail, id, 20)
+    wait(20s)
+    page = gail.send(Server.dog_page.get(id))
+    expect not page.is_archived and page.booking?.date == days_ago(-20)
+  })
+}
+
+test "a booking that changes while she's being asked isn't canceled" with test_tabs {
+  play(() => {
+    (gail, _, id) = with_biscuit([])
+    book_in(gail, id, 7)
+    van = gail.open_tab("/dogs/{id}")
+    for step in ["More", "Archive"] { van.click(step) }
+    book_in(gail, id, 20)
+    wait(20s)
+    van.click("Archive and cancel it")
+    expect gail.send(Server.dog_page.get(id)).booking?.date == days_ago(-20)
+
+    for step in ["More", "Archive"] { van.click(step) }
+    expect van.is_visible("This cancels the visit that's booked for Sunday, March 21, 2027.")
+    van.click("Archive and cancel it")
+    expect van.is_visible("Restore")
+  })
+}
+
+test "restoring a dog twice leaves the booking that was made in between" {
+  play(() => {
+    (gail, _, id) = with_biscuit([])
+    archive_dog(gail, id)
+    gail.send(Server.terms.restore(id))
+    book_in(gail, id, 20)
+    gail.send(Server.terms.restore(id))
+    expect gail.send(Server.dog_page.get(id)).booking?.date == days_ago(-20)
   })
 }

@@ -1,5 +1,7 @@
 // The top of a dog's page: who it is, and what this person can do about it.
+import calls { Seen }
 import icons { Icon }
+import locale
 import router
 import widgets/dialog
 import widgets/menus { Menu, MenuItem }
@@ -51,6 +53,26 @@ view Introduction(dog: DogPage) {
 }
 
 view GroomerButtons(dog: DogPage, on.open: HeaderForm) {
+  action archive() {
+    skip if running
+
+    booked = dog.booking?.date
+    if booked is some(date) {
+      is_confirmed = await dialog.confirm(
+        "Archive {dog.details.name}?",
+        detail: "This cancels the visit that's booked for {locale.date(date, :full)}.",
+        accept: "Archive and cancel it",
+        decline: "Keep the booking",
+        is_destructive: true,
+      )
+
+      if not is_confirmed { return }
+    }
+
+    // allow(unchecked-edit): This is the date that she was just asked about, if there's any.
+    await Server.terms.archive(dog.id, Seen.of(booked))
+  }
+
   action remove() {
     skip if running
 
@@ -66,9 +88,7 @@ view GroomerButtons(dog: DogPage, on.open: HeaderForm) {
   }
 
   if dog.is_archived {
-    <button class="primary" on.click={await Server.terms.set_archived(dog.id, false)}>
-      "Restore"
-    </button>
+    <button class="primary" on.click={await Server.terms.restore(dog.id)}>"Restore"</button>
   } else {
     <button class="primary" on.click={on.open(:visit)}>
       <Icon name={icons.scissors}/>"Record a visit"
@@ -81,7 +101,7 @@ view GroomerButtons(dog: DogPage, on.open: HeaderForm) {
     <MenuItem on.click={on.open(:price)}>"Change price"</MenuItem>
     <MenuItem on.click={on.open(:owner)}>"Move to another owner"</MenuItem>
     if not dog.is_archived {
-      <MenuItem on.click={Server.terms.set_archived(dog.id, true)}>"Archive"</MenuItem>
+      <MenuItem on.click={archive()}>"Archive"</MenuItem>
     }
     if dog.visits.is_empty() { <MenuItem on.click={remove()}>"Remove dog"</MenuItem> }
   </Menu>
