@@ -1,8 +1,12 @@
 // These measure the screens in a real browser, at a laptop's width and a phone's.
 import test_tabs { BrowserTab, css }
 import server/scenarios { TestClient }
+import ./account { joined, signed_in }
+import ./bookings { book_in }
 import ./coat { Visit }
+import ./dogs { Details }
 import ./main { play }
+import ./sample_round { full_round }
 import ./visits { visit, with_biscuit }
 
 with scenarios, test_tabs
@@ -31,5 +35,53 @@ test "a note's long word doesn't widen the history" {
     van = open_at(gail, "/dogs/{id}", each(1_280, 390))
     expect van.bounding_box(css(".history table")).width <= van.bounding_box(css(".history")).width
     expect not van.overflows_horizontally(css("html, .history :is(table, td)"))
+  })
+}
+
+// Adds a dog that has the longest wording there can be in each place, and returns its id. Whatever
+// people type is one word.
+fn add_wordiest_dog(gail: TestClient) -> Text {
+  (name, line) = ("W".repeat(40), "W".repeat(120))
+  owner = joined("wy", "W".repeat(100))
+  id = owner.send(Server.dogs.add(Details { name, breed: line, address: line, phone: line }))
+  for found in [
+    visit(7_300, :tangled, :fluffy), visit(1_000, :tangle_free, :fluffy),
+    visit(0, :matted, :fluffy),
+  ] {
+    wordy = Visit { ..found, was_cut_elsewhere: true, note: "W".repeat(1_000) }
+    gail.send(Server.visits.record(id, wordy))
+  }
+
+  book_in(gail, id, 1_000)
+  id
+}
+
+// What people type may be shortened there, since a dog's page has all of it.
+test "nothing that the board says about a coat or a booking is cut off" {
+  set_time_limit(2m)
+  play(() => {
+    gail = full_round().0
+    _ = add_wordiest_dog(gail)
+    van = gail.open_tab("/")
+    for width in [1_280, 800, 390] {
+      van.resize(width, 900)
+      expect not van.overflows_horizontally(
+        css(".board td:nth-child(n+2):nth-child(-n+6) .cell > *")
+      )
+    }
+  })
+}
+
+test "nothing that people type widens a dog's page" {
+  set_time_limit(2m)
+  play(() => {
+    gail = signed_in("admin")
+    van = gail.open_tab("/dogs/{add_wordiest_dog(gail)}")
+    for width in [1_280, 390] {
+      van.resize(width, 900)
+      expect van.bounding_box(css(".history table")).width
+        <= van.bounding_box(css(".history")).width
+      expect not van.overflows_horizontally(css("html, main, .history :is(table, td)"))
+    }
   })
 }
