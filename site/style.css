@@ -54,3 +54,7 @@ input[role=combobox] { width: 100% }
 .meter.danger { --mark: var(--destructive) }
 .dog-card > .button { margin-top: auto }
 .booking { margin-top: auto; padding-top: 0.9rem; border-top: 1px solid var(--border) }
+
+.history td.wrap { overflow-wrap: anywhere }
+/* On a phone the table expects one button in a row, and its margins would make two overlap. */
+.history td button.icon { margin-inline: 0 }

@@ -77,7 +77,7 @@ test "nothing that people type widens a dog's page" {
   play(() => {
     gail = signed_in("admin")
     van = gail.open_tab("/dogs/{add_wordiest_dog(gail)}")
-    for width in [1_280, 390] {
+    for width in [1_280, 1_024, 390] {
       van.resize(width, 900)
       expect van.bounding_box(css(".history table")).width
         <= van.bounding_box(css(".history")).width

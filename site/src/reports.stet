@@ -74,7 +74,7 @@ pub view History(dog: DogPage) {
 fn history_columns(has_buttons: Bool) -> List<data_table.Column> {
   var columns: List<data_table.Column> = [
     data_table.column("date", "Date"),
-    data_table.column("gap", "Gap", sortable: false),
+    data_table.column("gap", "Gap", sortable: false, cell_class: "wrap"),
     data_table.column("arrival", "Arrived", has_data: false),
     data_table.column("length", "Left at", has_data: false),
     data_table.column("note", "Note", cell_class: "wrap", has_data: false),
