@@ -10,6 +10,7 @@ import ./coat { Visit }
 import ./dog_page { DogPage }
 import ./dogs { add_dog }
 import ./main { play }
+import ./moves { move_to }
 import ./outlook { Standing }
 import ./round
 import ./terms
@@ -35,9 +36,12 @@ type Step =
   | delete(which: u8)
   | book(Ahead)
   | archive_or_restore
+  | move_to_the_other_owner
   | restart
 
-// The Bool says whether a step is for Bo's dog, and not Ann's.
+const names: [Str] = ["ann", "bo"]
+
+// The Bool says whether a step is for the dog that began as Bo's, and not as Ann's.
 type Steps = List<(Bool, Step)> where it.size <= 12
 
 fn Report.day(self) -> Int { -7 * @weeks_ago }
@@ -61,10 +65,11 @@ fn Report.visit(self) -> Visit {
 // The reports are in the order that they were entered.
 data Model {
   id: Text,
+  owner: Int,  // a position in `names`
   reports: List<Report> = [],
   booked: Int? = none,
   is_archived: Bool = false,
-  mail_count: Int = 0,
+  mailed_to: List<Int> = [],
 }
 
 fn Model.latest_before(self, day: Int) -> Report? {
@@ -130,7 +135,7 @@ fn Model.has_visit_on(self, day: Int) -> Bool { @reports.any(report => report.da
 
 // Its owner is mailed about a report that has just been saved if it's recent, and the latest.
 fn Model.tell_owner(edit self, report: Report) {
-  if report.weeks_ago <= 1 and @latest_before(1) == report { @mail_count += 1 }
+  if report.weeks_ago <= 1 and @latest_before(1) == report { @mailed_to.push(@owner) }
 }
 
 // ## The comparison
@@ -186,6 +191,10 @@ fn Model.take_step(edit self, gail: TestClient, step: Step) {
       @is_archived = not @is_archived
       @booked = none
     }
+    :move_to_the_other_owner => {
+      @owner = 1 - @owner
+      move_to(gail, @id, names[@owner])
+    }
     :restart => {
       kill()
       start([])
@@ -225,8 +234,8 @@ test "the estimates and the mail follow as visits are back-filled, corrected, mo
 ) with scenarios {
   set_time_limit(5m)
   play(() => {
-    (gail, owners) = (signed_in("admin"), [joined("ann"), joined("bo")])
-    var models = owners.map(owner => Model { id: add_dog(owner, "Biscuit") })
+    (gail, owners) = (signed_in("admin"), names.map(name => joined(name)))
+    var models = [0, 1].map(owner => Model { id: add_dog(owners[owner], "Biscuit"), owner })
     since = checkpoint()
     for (is_bos, step) in first_steps() { models[Int(is_bos)].take_step(gail, step) }
     wait(20s)
@@ -234,17 +243,22 @@ test "the estimates and the mail follow as visits are back-filled, corrected, mo
     for (is_bos, step) in steps {
       models[Int(is_bos)].take_step(gail, step)
       wait(20s)
-      expect ["ann", "bo"].map(name => since.outgoing_calls("MAIL {name}@example.com").size)
-        == models.map(model => model.mail_count)
-
       board = gail.send(Server.round.list())
       expect board.size == 2
-      for i, model in models {
-        page = owners[i].send(Server.dog_page.get(model.id))
+      for model in models {
+        page = owners[model.owner].send(Server.dog_page.get(model.id))
         model.check_page(page)
         row = board.first_where(it => it.id == model.id) else panic("it's not on the board")
         expect row.outlook == page.outlook and row.booking == page.booking
-        expect owners[i].send(Server.round.list()) == [copy row]
+        expect owners[1 - model.owner].send(Server.dog_page.get(model.id)) fails e
+          and e.kind is :not_found
+      }
+
+      for i, name in names {
+        theirs = board.filter(row => models.any(model => model.id == row.id and model.owner == i))
+        expect owners[i].send(Server.round.list()) == theirs
+        expect since.outgoing_calls("MAIL {name}@example.com").size
+          == models.sum(model => model.mailed_to.count(owner => owner == i))
       }
     }
   })
