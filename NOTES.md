@@ -44,7 +44,7 @@ What's saved:
 - "Today" is the date in the business's time zone, which is UTC until a groomer sets it.
 - An owner can have up to 20 dogs, counting archived ones, and an invited owner can't be deleted while they have any.
 - A dog can be moved, archived or not, to anyone else for whom the groomer could add one. Its visits, price and booking go with it, and the former owner's choice is dropped. She keeps or changes its address and phone in the same step.
-- A move sends no mail. The former owner is answered as if the dog didn't exist, and mail about it that was still waiting for them is dropped.
+- A move sends no mail. The former owner is answered as if the dog didn't exist, and mail about it that was still waiting for them is dropped, unless the relay is already taking it. So is mail about a dog that has been removed.
 - A visit whose year is over 20 before this one is refused as mistyped.
 - A dog with no safe gap at its length has no limit. If it has matted at that length, it's still flagged as it nears that gap.
 - A dog can have one booking, for today or any later day. It may be after the limit, and is then marked as late. It lapses when a visit is recorded on that day, or the day passes.
