@@ -79,6 +79,7 @@ export mutation move_dog(
 
 type Visits = store.Table<(Text, time.Date), Private<Findings>>
 
+// Each row is private to its owner, so a move saves each visit again, with the same findings.
 fn give_visits(edit visits: Visits, user: User, id: Str, owner_id: Str) {
   claim visits.count_in(:under(id)) == (old visits).count_in(:under(id))
   claim every key: (Text, time.Date) {
