@@ -1,7 +1,7 @@
 # Notes
 
 ## Open questions about the spec
-None.
+- Should removing a dog that has a booking mail its owner? Today it doesn't, since mail about a removed dog is dropped and its link would lead nowhere. To tell them, cancel the booking and let that mail go first.
 
 ## Rules that must always hold
 Who may see and do what:
@@ -10,7 +10,8 @@ Who may see and do what:
 - An owner can add their own dog and edit its name, breed, address and phone.
 - Only a dog's owner chooses its next length.
 - Only a groomer records, corrects or deletes a visit. An owner can't edit her findings.
-- Only a groomer sets prices, books a visit, archives or removes a dog, or changes the settings.
+- Only a dog's owner asks for a visit, or changes or withdraws that request. Asking tells them nothing about other dogs, or about which times are taken.
+- Only a groomer sets prices, makes, changes or cancels a booking, declines a request, opens the diary, archives or removes a dog, or changes the settings.
 - Only a groomer moves a dog to another owner. Afterwards only its new owner and the groomers can see anything about it, and no visit is lost or changed.
 - A server has one business. A groomer sees every dog, invites owners and adds dogs for them. An admin is a groomer who also gives out roles.
 
@@ -23,11 +24,14 @@ What the app says about a coat:
 - A dog's limit is its last visit plus the safe gap for the length that was left then.
 - A dog is never shown as fine once it has gone as long as it ever took to mat at its present length.
 - A booking on or after such a wait is never shown without its warning.
+- No screen shows a standing booking or a request without the warning that it's due. A request is due the one that a booking on its day would be.
 
 What's saved:
 - A dog has at most one visit a day, and no visit is recorded for a day that hasn't come.
 - Nothing but a move changes a dog's owner, and all that's saved about it belongs to its present owner.
-- Archiving a dog cancels its booking, and restoring one never brings a booking back.
+- No two bookings ever overlap, lapsed ones included. There's one van, however many groomers. One may start as another ends.
+- A request holds no time, and changes no booking.
+- Archiving a dog cancels its booking and drops its request, and restoring one never brings either back.
 - A dog that has visits can't be removed.
 
 ## Other rules that a user would notice
@@ -43,12 +47,37 @@ What's saved:
 - An owner may choose any length, even an untried one. The choice stands until they change it. They're asked to look at it again whenever the latest report isn't the one that they had: if there's a newer one, or it's deleted, or anything but its note is corrected.
 - "Today" is the date in the business's time zone, which is UTC until a groomer sets it.
 - An owner can have up to 20 dogs, counting archived ones, and an invited owner can't be deleted while they have any.
-- A dog can be moved, archived or not, to anyone else for whom the groomer could add one. Its visits, price and booking go with it, and the former owner's choice is dropped. She keeps or changes its address and phone in the same step.
+- A dog can be moved, archived or not, to anyone else for whom the groomer could add one. Its visits, price and booking go with it, and the former owner's choice and request are dropped. She keeps or changes its address and phone in the same step.
 - A move sends no mail. The former owner is answered as if the dog didn't exist, and mail about it that was still waiting for them is dropped, unless the relay is already taking it. So is mail about a dog that has been removed.
 - A visit whose year is over 20 before this one is refused as mistyped.
 - A dog with no safe gap at its length has no limit. If it has matted at that length, it's still flagged as it nears that gap.
-- A dog can have one booking, for today or any later day. It may be after the limit, and is then marked as late. It lapses when a visit is recorded on that day, or the day passes.
-- If a booking stands, the groomer is asked to confirm before archiving, and is told its date.
-- An archived dog leaves the board and keeps its reports. It gets no new visit, booking or choice until it's restored. Its old visits can still be corrected, moved or deleted, and its price changed.
+- If a booking stands, the groomer is asked to confirm before archiving, and is told its day, its start and any warning.
+- An archived dog leaves the board and keeps its reports. It gets no new visit, booking, request or choice until it's restored. Its old visits can still be corrected, moved or deleted, and its price changed.
 - An owner is mailed a link when their dog's latest visit is recorded, unless it was over a week ago or their account is disabled.
 - They're mailed again, on the same terms, for each correction that changes anything but the note, if that visit is then the latest. The mail says that the report was corrected. Deleting a visit sends none, and no mail has any findings.
+
+Bookings:
+- A dog can have one booking, from today to 365 days ahead. It may be after the limit, and is then marked as late. It lapses when a visit is recorded on that day, or the day passes.
+- A booking has a start and a duration, in 15-minute steps. It lasts up to 8 hours, 90 minutes by default, and ends by midnight. A start earlier today is allowed.
+- Times are by the business's clock, and are shown from 0:00 to 24:00. Changing the time zone keeps them, and a change of the clocks is ignored.
+- A booking that would overlap is refused, naming the earliest dog that's in its way, with its times and any warning.
+- A booking from before there were times is marked "No time set", and blocks nothing. It can be canceled as it is, but changing it needs a time.
+- A lapsed booking can't be canceled. It keeps its time until the dog is booked again, archived or removed.
+
+The diary:
+- It opens on today, and counts the stops on each day of that week, from Monday to Sunday.
+- A day's stops come in order of start, then those with no time, and then any other dog that had a visit that day, as done. Ties go by name.
+- A lapsed booking is marked "Done" if its day has a visit, and otherwise "No visit recorded". It has no warning.
+- A visit can be recorded from a stop whose day has come, and its form starts with that day.
+- A stop is "Tight" if it starts less than the travel time after the one before it ends, and that one is another owner's. That one may have lapsed, or be the last of the day before. The travel time is from 0 to 120 minutes, and 15 by default.
+
+Requests:
+- A dog has one request, for a day from tomorrow to 182 days ahead, with morning, afternoon or any time, and a note of up to 200 characters. A late day is allowed.
+- The groomer sees the number waiting from every screen. The diary lists them, earliest day first, and the board marks their dogs.
+- Giving the dog any new day or start closes its request, and so does declining it. Either is refused unless her screen showed the request that's waiting, or showed none when there's none.
+- Otherwise it waits, even after its day has passed, a visit is recorded, or the booking is canceled or given another duration.
+
+Mail about bookings:
+- An owner gets one mail when a booking is made, gets a new day or start, or is canceled while it stands, as by archiving, and when a request is declined. It says which, with the day, any start and a link.
+- If the booking has either warning, or had one when it was canceled, the mail says that this is late for the coat.
+- As with reports, none goes to a disabled account or a former owner.
