@@ -2,8 +2,9 @@ import calls { Edit, Seen }
 import server/access_test { Customer }
 import server/scenarios { TestClient, anonymous }
 import server/two_worlds
+import ../share/schedule { Plan }
 import ./account { joined, signed_in }
-import ./bookings { book_in }
+import ./bookings { book_in, plan_for }
 import ./business { Business }
 import ./choices { seen_offer }
 import ./dogs { Details }
@@ -44,9 +45,9 @@ test "another owner can't tell that Ann has a dog, or anything about it" with sc
   set_time_limit(5m)
   two_worlds.run(play, worlds => {
     (gail, ann, bo) = (signed_in("admin"), joined("ann"), joined("bo"))
-    set_up_dog("bo", bo, gail)
+    bos_dog = set_up_dog("bo", bo, gail)
     _ = worlds.secretly(owner: ann, outsiders: [bo, anonymous()], () => {
-      set_up_dog("ann", ann, gail)
+      _ = set_up_dog("ann", ann, gail)
       ann.post_call(Server.dogs.add(Details { name: "Biscuit", address: "4 Elm Road" }))
     })
 
@@ -55,6 +56,7 @@ test "another owner can't tell that Ann has a dog, or anything about it" with sc
     // The test makes up every other call by itself.
     for outsider in [bo, anonymous()] {
       expect outsider.send(Server.business.update(Edit.of(Business {}, Business {}))) fails _
+      expect outsider.send(Server.bookings.book(bos_dog, Edit.of(Plan {}, plan_for(7)))) fails _
       expect outsider.send(Server.reset.set_password("a-guess", "a-password")) fails _
     }
   })
@@ -73,7 +75,7 @@ fn set_up_users(name: Str) -> Customer {
   expect signed_out.post("/_calls/sign_out", "").status() == 204
   ((clerk, _), (leaver, leaver_id)) =
     (invited("clerk-{name}", :groomer), invited("left-{name}", :groomer))
-  set_up_dog(name, user, admin)
+  _ = set_up_dog(name, user, admin)
   Customer {
     people: [user],
     staff: [copy admin, copy clerk],  // They may see every user's data.
@@ -91,8 +93,8 @@ fn set_up_users(name: Str) -> Customer {
   }
 }
 
-// Makes the calls whose arguments have to agree, which the test can't guess.
-fn set_up_dog(name: Str, owner: TestClient, groomer: TestClient) {
+// Makes the calls whose arguments have to agree, which the test can't guess. Returns the dog's id.
+fn set_up_dog(name: Str, owner: TestClient, groomer: TestClient) -> Text {
   id = owner.send(Server.dogs.add(Details { name: "{name}'s dog" }, owner_id: id_of(groomer, name)))
   for next_owner in ["admin", name] { move_to(groomer, id, next_owner) }
   (mistaken, was, now) =
@@ -103,4 +105,5 @@ fn set_up_dog(name: Str, owner: TestClient, groomer: TestClient) {
   groomer.send(Server.visits.delete(id, Seen.of(mistaken)))
   owner.send(Server.choices.choose(id, seen_offer(owner, id, :teddy)))
   _ = groomer.send(Server.visits.correct(id, was.date, Edit.of(was, now)))
+  id
 }

@@ -1,7 +1,9 @@
-// The date that the groomer has agreed for a dog's next visit, and whether that's soon enough.
+// The day and time that the groomer has agreed for a dog's next visit, and whether that's soon
+// enough.
 import calls { Edit }
 import time
 import server/backend { Now, User }
+import ../share/schedule { Booking, Lateness, Plan, Slot }
 import ./access { Dog }
 import ./as_saved
 import ./business { Business }
@@ -10,15 +12,14 @@ import ./rows { Terms }
 import ./state { State }
 import ./terms
 
-pub type Lateness = after_limit | has_matted_by_then
-pub data Booking { date: time.Date, lateness: Lateness? }
-
 // A booking lapses once its day has passed, so that a missed one can't hide a dog that's waiting.
 pub fn upcoming(dog: Dog, business: Business, today: time.Date) -> Booking? {
   claim every date: time.Date {
     spec is_ahead = today <= date and every visit in dog.visits { visit.date < date }
     (result?.date == date) == (dog.terms.booked == date and is_ahead)
   }
+
+  claim if result is some(booking) { booking.slot == dog.terms.slot }
 
   // The harm that must never happen: a booking that's on or after a wait which once left the dog
   // matted at its present length is shown without that warning.
@@ -35,7 +36,7 @@ pub fn upcoming(dog: Dog, business: Business, today: time.Date) -> Booking? {
 
   date = try dog.terms.booked
   if date < today or dog.visits.any(visit => visit.date >= date) { return none }
-  Booking { date, lateness: lateness(dog, business, date) }
+  Booking { date, slot: dog.terms.slot, lateness: lateness(dog, business, date) }
 }
 
 fn lateness(dog: Dog, business: Business, date: time.Date) -> Lateness? {
@@ -47,41 +48,76 @@ fn lateness(dog: Dog, business: Business, date: time.Date) -> Lateness? {
   if by_then.standing is :past_limit { :after_limit } else { none }
 }
 
+const max_days_ahead = 365
+
 // Clearing the date cancels the booking.
-export mutation book(
-  user: User,
-  now: Now,
-  edit db: State,
-  id: Text,
-  change: Edit<time.Date?>,
-) -> time.Date? {
+export mutation book(user: User, now: Now, edit db: State, id: Text, change: Edit<Plan>) -> Plan {
+  spec was = as_saved.terms(old db, id)
   claim if succeeds {
-    as_saved.terms(db, id) == Terms { ..as_saved.terms(old db, id), booked: result }
+    spec saved = as_saved.terms(db, id)
+    saved == Terms { ..was, booked: saved.booked, slot: saved.slot }
       and db.terms.differs_only_at(old db.terms, id)
   }
 
-  // What she typed takes the place of the booking that stood.
+  // What she typed takes the place of the booking that stood. A lapsed one can't be canceled.
   claim if succeeds {
-    any saved: Dog {
-      saved.id == id
-        and as_saved.is_dog(old db, saved)
-        and change.over(upcoming(saved, db.business, db.business.today(now))?.date) == result
+    any before: Dog {
+      spec stood = upcoming(before, db.business, db.business.today(now))
+      before.id == id
+        and as_saved.is_dog(old db, before)
+        and change.over(Plan(stood)) returns typed
+        and if typed.date is none {
+          result == Plan {}
+            and as_saved.terms(db, id)
+              == if stood is none { was } else { Terms { price: was.price } }
+        } else {
+          result == typed
+        }
     }
   }
 
-  claim if succeeds and result is some(date) { db.business.today(now) <= date }
+  claim if succeeds and result.date is some(date) {
+    as_saved.terms(db, id).booked == date
+      and as_saved.terms(db, id).slot is some(slot)
+      and slot.start == result.start
+      and slot.minutes == result.minutes
+      and 0 <= date.day_number() - db.business.today(now).day_number() <= 365
+  }
 
   dog = access.dog_for_groomer(db, user, id, "book a visit")
   terms.check_not_archived(dog)
   today = db.business.today(now)
-  booked = change.over(upcoming(dog, db.business, today)?.date)
-  if booked is some(date) {
-    if date < today { fail calls.invalid("That day has already passed.") }
-    if dog.visits.any(visit => visit.date >= date) {
-      fail calls.invalid("{dog.profile.name} has already had a visit today.")
+  standing = upcoming(dog, db.business, today)
+  plan = change.over(Plan(standing))
+  date = plan.date else {
+    if standing is not none {
+      terms.save(edit db, dog, Terms { ..dog.terms, booked: none, slot: none })
     }
+
+    return Plan {}
   }
 
-  terms.save(edit db, dog, Terms { ..dog.terms, booked })
-  booked
+  check_day(dog, date, today)
+  terms.save(edit db, dog, Terms { ..dog.terms, booked: date, slot: slot_for(plan) })
+  plan
+}
+
+fn check_day(dog: Dog, date: time.Date, today: time.Date) {
+  if date < today { fail calls.invalid("That day has already passed.") }
+  if time.days_between(today, date) > max_days_ahead {
+    fail calls.invalid("A visit can be booked up to {max_days_ahead} days ahead.")
+  }
+
+  if dog.visits.any(visit => visit.date >= date) {
+    fail calls.invalid("{dog.profile.name} has already had a visit today.")
+  }
+}
+
+fn slot_for(plan: Plan) -> Slot {
+  start = plan.start else fail calls.invalid("Enter a start time.", field: "start")
+  if schedule.minute_of_day(start) + plan.minutes > schedule.minutes_a_day {
+    fail calls.invalid("A visit has to end by midnight.")
+  }
+
+  Slot { start, minutes: plan.minutes }
 }

@@ -1,19 +1,40 @@
 import test_tabs { css }
 import server/scenarios { TestClient, wait }
+import ./account { joined, signed_in }
+import ./business { set_business }
 import ./dog_page
-import ./main { play }
+import ./dogs { add_dog }
+import ./main { play, play_on_old_data }
+import ./round
 import ./sample_round { biscuits_year }
 import ./visits { days_ago, visit, with_biscuit }
 
 with scenarios
 
-pub fn book_in(groomer: TestClient, id: Str, days: Int) {
-  was = booking_of(groomer, id)?.date
-  _ = groomer.send(Server.bookings.book(id, Edit.of(was, days_ago(-days))))
+pub fn start_at(clock: Str) -> schedule.Start {
+  time.TimeOfDay.parse(clock.pad_start(5, fill: '0')) else panic("that's not a time")
 }
 
-fn booking_of(reader: TestClient, id: Str) -> Booking? {
+pub fn plan_for(days: Int, at: Str = "9:00", minutes: Int = 90) -> Plan {
+  Plan { date: days_ago(-days), start: start_at(at), minutes }
+}
+
+// Sends a plan from a screen that's up to date.
+pub fn send_plan(groomer: TestClient, id: Str, plan: Plan) {
+  _ = groomer.send(Server.bookings.book(id, Edit.of(Plan(booking_of(groomer, id)), plan)))
+}
+
+pub fn book_in(groomer: TestClient, id: Str, days: Int, at: Str = "9:00", minutes: Int = 90) {
+  send_plan(groomer, id, plan_for(days, at: at, minutes: minutes))
+}
+
+pub fn booking_of(reader: TestClient, id: Str) -> Booking? {
   reader.send(Server.dog_page.get(id)).booking
+}
+
+pub fn id_named(groomer: TestClient, name: Str) -> Text {
+  listed = groomer.send(Server.round.list())
+  copy (listed.first_where(dog => dog.details.name == name) else panic("it's not listed")).id
 }
 
 test "a booking that's too late is pointed out to the owner and on the board" with test_tabs {
@@ -23,11 +44,14 @@ test "a booking that's too late is pointed out to the owner and on the board" wi
     van = gail.open_tab("/dogs/{id}")
     van.click("Book a visit")
     van.type("Date of next visit", "2027-03-08")
+    van.type("Start", "14:15")
     van.click("Save booking")
     van.click("Dogs")
     expect van.texts(css(".booked")) == ["Mar 8, 2027", "After the limit"]
+    expect van.texts(css(".start")) == ["14:15"]
+    expect Plan(booking_of(gail, id)) == plan_for(7, at: "14:15", minutes: 90)
     expect ann.open_tab("/dogs/{id}").texts(css(".booking > *"))
-      == ["Next visit: Monday, March 8, 2027", "After the limit"]
+      == ["Next visit: Monday, March 8, 2027, at 14:15", "After the limit"]
 
     for step in ["Biscuit", "Change", "Clear the date", "Save booking"] { van.click(step) }
     expect van.is_visible("No visit is booked.")
@@ -52,8 +76,8 @@ test "a booking after a wait that once matted is pointed out, even if the dog ha
 test "a booking in the wrong year doesn't look on the board like one for next week" with test_tabs {
   play(() => {
     (gail, _, id) = with_biscuit([visit(35, :tangled, :teddy)])
-    book_in(gail, id, 366 + 7)
-    expect gail.open_tab("/").texts(css(".booked")) == ["Mar 8, 2028"]
+    book_in(gail, id, 365)
+    expect gail.open_tab("/").texts(css(".booked")) == ["Feb 29, 2028"]
   })
 }
 
@@ -64,9 +88,10 @@ test "a booking on the day of the limit is in time" {
     cases: [(Int, Lateness?)] = [
       (0, none), (5, none), (6, :after_limit), (14, :after_limit), (15, :has_matted_by_then),
     ]
+    slot = Slot { start: start_at("9:00"), minutes: 90 }
     for (days, expected) in cases {
       book_in(gail, id, days)
-      expect booking_of(gail, id) == Booking { date: days_ago(-days), lateness: expected }
+      expect booking_of(gail, id) == Booking { date: days_ago(-days), slot, lateness: expected }
     }
   })
 }
@@ -77,7 +102,7 @@ test "a booking ends when it's kept, canceled or missed" {
     book_in(gail, id, 0)
     match each("kept", "canceled", "missed") {
       "kept" => gail.send(Server.visits.record(id, visit(0, :tangled, :teddy)))
-      "canceled" => _ = gail.send(Server.bookings.book(id, Edit.of(some(days_ago(0)), none)))
+      "canceled" => send_plan(gail, id, Plan {})
       else => wait(24h)
     }
 
@@ -91,5 +116,68 @@ test "an owner can't book, and nobody can book a day that's over" {
     expect book_in(ann, id, 7) fails e and e.message == "Only a groomer can book a visit."
     expect book_in(gail, id, -1) fails e and e.message == "That day has already passed."
     expect book_in(gail, id, 0) fails e and e.message == "Biscuit has already had a visit today."
+  })
+}
+
+// ## Times
+
+test "a booking is in steps of 15 minutes, ends by midnight and is at most 365 days ahead"
+    with test_tabs {
+  play(() => {
+    (gail, _, id) = with_biscuit([])
+    van = gail.open_tab("/dogs/{id}")
+    van.click("Book a visit")
+    refusals: [(Str, Str, Str, Str)] = [
+      ("2027-03-11", "", "1 hour", "Enter a start time."),
+      ("2027-03-11", "13:10", "1 hour", "Start on the hour, or at 15, 30 or 45 minutes past."),
+      ("2027-03-11", "23:00", "1 hour 15 minutes", "A visit has to end by midnight."),
+      ("2028-03-01", "23:00", "1 hour", "A visit can be booked up to 365 days ahead."),
+    ]
+
+    for (date, start, duration, message) in refusals {
+      van.type("Date of next visit", date)
+      van.type("Start", start)
+      van.type("Duration", duration)
+      van.click("Save booking")
+      expect van.screen().contains(message) and booking_of(gail, id) is none
+    }
+
+    van.type("Date of next visit", "2027-03-11")
+    van.click("Save booking")
+    expect booking_of(gail, id)?.slot?.span_text() == "23:00 to 24:00"
+  })
+}
+
+test "a duration is from 15 minutes to 8 hours, and a start has no odd minutes or seconds" {
+  expect [0, 10, 15, 100, 480, 495].filter(n => schedule.Minutes.of(n) is not none) == [15, 480]
+  odd = time.TimeOfDay.parse(each("13:10", "13:15:30", "13:15:00.001")) else never
+  expect schedule.Start.of(odd) is none
+}
+
+test "changing the time zone keeps the clock times" {
+  play(() => {
+    (gail, ann, id) = with_biscuit([])
+    book_in(gail, id, 10, at: "23:00", minutes: 60)
+    set_business(gail, Business { time_zone: each("Pacific/Auckland", "America/Los_Angeles") })
+    expect Plan(booking_of(ann, id)) == plan_for(10, at: "23:00", minutes: 60)
+  })
+}
+
+test "a booking from before there were times stays, and needs a time to change but not to cancel"
+    with test_tabs {
+  play_on_old_data(() => {
+    gail = signed_in("admin")
+    (van, waffle, pip) = (gail.open_tab("/"), id_named(gail, "Waffle"), id_named(gail, "Pip"))
+    expect van.texts(css(".booked, .start"))
+      == ["Mar 11, 2027", "No time set", "Nov 25, 2029", "No time set"]
+    expect signed_in("bo").open_tab("/dogs/{waffle}").texts(css(".booking strong"))
+      == ["Thursday, March 11, 2027 (No time set)"]
+
+    book_in(gail, add_dog(joined("ann"), "Biscuit"), 10, at: "0:00", minutes: 480)
+    expect send_plan(gail, waffle, Plan { date: days_ago(-11) }) fails e
+      and e.message == "Enter a start time."
+    book_in(gail, waffle, 11)
+    send_plan(gail, pip, Plan {})
+    expect Plan(booking_of(gail, waffle)) == plan_for(11) and booking_of(gail, pip) is none
   })
 }

@@ -3,10 +3,11 @@ import time
 import server/backend { Now, User }
 import ../share/grooming { Length }
 import ../share/money { Currency, Price }
+import ../share/schedule { Booking }
 import ./access { Dog }
 import ./account
 import ./as_saved
-import ./bookings { Booking }
+import ./bookings
 import ./business { Business }
 import ./choices { Wanted }
 import ./coat { Gap, Visit }

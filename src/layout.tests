@@ -45,14 +45,14 @@ fn add_wordiest_dog(gail: TestClient) -> Text {
   owner = joined("wy", "W".repeat(100))
   id = owner.send(Server.dogs.add(Details { name, breed: line, address: line, phone: line }))
   for found in [
-    visit(7_300, :tangled, :fluffy), visit(1_000, :tangle_free, :fluffy),
-    visit(0, :matted, :fluffy),
+    visit(7_300, :tangled, :fluffy), visit(1_700, :tangle_free, :fluffy),
+    visit(700, :matted, :fluffy),
   ] {
     wordy = Visit { ..found, was_cut_elsewhere: true, note: "W".repeat(1_000) }
     gail.send(Server.visits.record(id, wordy))
   }
 
-  book_in(gail, id, 1_000)
+  book_in(gail, id, 365, at: "22:30")
   id
 }
 

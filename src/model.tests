@@ -4,8 +4,9 @@
 import calls { Edit, Seen }
 import server/scenarios { TestClient, checkpoint, kill, start, wait }
 import ../share/grooming { Arrival, Length }
+import ../share/schedule { Lateness, Plan }
 import ./account { joined, signed_in }
-import ./bookings { Lateness }
+import ./bookings { plan_for }
 import ./coat { Visit }
 import ./dog_page { DogPage }
 import ./dogs { add_dog }
@@ -13,7 +14,7 @@ import ./main { play }
 import ./moves { move_to }
 import ./outlook { Standing }
 import ./round
-import ./terms
+import ./terms { archive_dog }
 import ./visits { days_ago }
 
 // Days are counted from today. There are few of them, and two lengths, so that gaps often tie and
@@ -177,16 +178,12 @@ fn Model.take_step(edit self, gail: TestClient, step: Step) {
     }
     :book(day) => {
       is_valid = not @is_archived and not @has_visit_on(day)
-      change = Edit.of(@booking().map(was => days_ago(-was)), days_ago(-day))
+      change = Edit.of(@booking().map(was => plan_for(was)) else Plan {}, plan_for(day))
       expect gail.post_call(Server.bookings.book(@id, change)).status() == status_for(is_valid)
       if is_valid { @booked = day }
     }
     :archive_or_restore => {
-      if @is_archived {
-        gail.send(Server.terms.restore(@id))
-      } else {
-        gail.send(Server.terms.archive(@id, Seen.of(@booking().map(day => days_ago(-day)))))
-      }
+      if @is_archived { gail.send(Server.terms.restore(@id)) } else { archive_dog(gail, @id) }
 
       @is_archived = not @is_archived
       @booked = none

@@ -89,7 +89,7 @@ test "the groomer moves a dog and changes its address in one form" with test_tab
     bos.click("Read the report and choose a length")
     expect bos.texts(css(".history td:nth-child(1)")) == ["Feb 19, 2027", "Jan 8, 2027"]
     expect bos.texts(css(".offer-teddy strong")) == ["6 weeks", "$720 a year"]
-    expect bos.texts(css(".booking strong")) == ["Sunday, March 21, 2027"]
+    expect bos.texts(css(".booking strong")) == ["Sunday, March 21, 2027, at 9:00"]
     expect bos.count(css(".chosen")) == 0 and not bos.received_text().contains("1 Elm St")
     bos.click("Choose Short")
     expect bos.texts(css(".chosen h3")) == ["Short, 6 mm"]

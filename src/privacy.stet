@@ -6,6 +6,7 @@ import calls { Edit, Seen }
 import time
 import server/backend { Now, Tx, User }
 import ../share/money { Price }
+import ../share/schedule { Booking, Plan }
 import ./access { Dog }
 import ./account
 import ./as_saved
@@ -147,9 +148,9 @@ pub type GroomersCall =
   | record(Visit)
   | correct(time.Date, Edit<Visit>)
   | delete(Seen<Visit>)
-  | book(Edit<time.Date?>)
+  | book(Edit<Plan>)
   | set_price(Edit<Price?>)
-  | archive(Seen<time.Date?>)
+  | archive(Seen<Booking?>)
   | restore
   | move_dog(owner_id: Text, Edit<Contact>)
   | remove

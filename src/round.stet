@@ -1,10 +1,11 @@
 // The list of dogs: the groomer's whole round, or an owner's own.
 import time
 import server/backend { Now, User }
+import ../share/schedule { Booking }
 import ./access { Dog }
 import ./account
 import ./as_saved
-import ./bookings { Booking }
+import ./bookings
 import ./business { Business }
 import ./choices { Wanted }
 import ./dogs { Details }

@@ -3,6 +3,7 @@ import time
 import server/store
 import ../share/grooming { Arrival, Length }
 import ../share/money { Price }
+import ../share/schedule { Slot }
 import ./coat { Note }
 
 pub type Name = Text
@@ -22,7 +23,14 @@ pub data Findings {
 }
 
 // What the groomer has settled about a dog. `price` is for one visit, before the length's extra.
-pub data Terms { price: Price? = none, booked: time.Date? = none, is_archived: Bool = false }
+// A booking is its day and its slot, and stays here after it lapses. One that was made before there
+// were times has no slot.
+pub data Terms {
+  price: Price? = none,
+  booked: time.Date? = none,
+  slot: Slot? = none,
+  is_archived: Bool = false,
+} where slot is none or booked is not none
 
 // What a visit's report says, apart from its note.
 pub data Report { date: time.Date, arrival: Arrival, length: Length, was_cut_elsewhere: Bool }

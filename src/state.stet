@@ -135,8 +135,9 @@ pub State is saved_state.Stored {
     proved require kept_count
 
     no_new_booking = terms.all_changes(before.terms, (id, old_terms, new_terms) => {
-      booked = terms_in(new_terms).booked
-      not before.is_archived(id) or booked is none or booked == terms_in(old_terms).booked
+      not before.is_archived(id)
+        or terms_in(new_terms).booked is none
+        or have_same_booking(terms_in(old_terms), terms_in(new_terms))
     })
 
     kept_booking = tx.keeps_rule("an archived dog gets no new booking", no_new_booking)
@@ -191,6 +192,8 @@ pub State is saved_state.Stored {
 fn has_new_owner(before: State, after: State, id: Str) -> Bool {
   before.dogs.get(id) is some(was) and after.dogs.get(id) is some(now) and was.owner != now.owner
 }
+
+fn have_same_booking(a: Terms, b: Terms) -> Bool { a.booked == b.booked and a.slot == b.slot }
 
 fn State.matches_dog<T>(self, id: Str, row: Private<T>?) -> Bool {
   row is none or row?.owner == @dogs.get(id)?.owner

@@ -1,5 +1,7 @@
 // These tests break each rule on purpose. The mutations never do, so nothing else would notice if a
 // rule were weakened or removed.
+import ../share/schedule { Slot }
+import ./bookings { start_at }
 
 // Each change here is made on the first day of 1970.
 const yesterday = time.Date { year: 1969, month: 12, day: 31 }
@@ -28,6 +30,8 @@ fn sample_state() -> State {
 }
 
 fn dog_of(owner_id: Str, name: Str) -> Private<Profile> { Private(owner_id, Profile { name }) }
+
+fn slot_at(clock: Str, minutes: Int) -> Slot { Slot { start: start_at(clock), minutes } }
 
 fn remove_pup(edit db: State) {
   db.dogs.remove("pup")
@@ -130,6 +134,8 @@ test "an archived dog gets no new visit, though its old ones can be corrected" {
 test "an archived dog gets no new booking, though it can be priced or restored" {
   rebooked = Private("ann", Terms { ..archived, booked: tomorrow })
   expect not is_allowed("gail", db => db.terms.put("gran", rebooked))
+  timed = Private("ann", Terms { ..archived, slot: slot_at("9:00", 90) })
+  expect not is_allowed("gail", db => db.terms.put("gran", timed))
   expect is_allowed("gail", db => db.terms.put("rex", Private("ann", Terms { booked: tomorrow })))
 
   fair = each(Terms { ..archived, price: 1 }, Terms {})

@@ -1,9 +1,9 @@
 // What the groomer has settled about a dog.
 import calls { Edit, Seen }
-import time
 import server/backend { Now, User }
 import server/private_rows { Private }
 import ../share/money { Price }
+import ../share/schedule { Booking }
 import ./access { Dog }
 import ./as_saved
 import ./bookings
@@ -26,10 +26,10 @@ export mutation set_price(user: User, edit db: State, id: Text, change: Edit<Pri
 
 // For a dog that's no longer groomed. It leaves the board, its booking is canceled, and its history
 // stays. `seen` is the booking that the groomer was told of, so she can't cancel another unawares.
-export mutation archive(user: User, now: Now, edit db: State, id: Text, seen: Seen<time.Date?>) {
+export mutation archive(user: User, now: Now, edit db: State, id: Text, seen: Seen<Booking?>) {
   claim if succeeds {
     as_saved.terms(db, id)
-        == Terms { ..as_saved.terms(old db, id), booked: none, is_archived: true }
+        == Terms { ..as_saved.terms(old db, id), booked: none, slot: none, is_archived: true }
       and db.terms.differs_only_at(old db.terms, id)
   }
 
@@ -39,13 +39,13 @@ export mutation archive(user: User, now: Now, edit db: State, id: Text, seen: Se
       saved.id == id
         and as_saved.is_dog(old db, saved)
         and succeeds
-          == (bookings.upcoming(saved, db.business, db.business.today(now))?.date == seen.value)
+          == (bookings.upcoming(saved, db.business, db.business.today(now)) == seen.value)
     }
   }
 
   dog = access.dog_for_groomer(db, user, id, "archive or restore a dog")
-  seen.check_unchanged(bookings.upcoming(dog, db.business, db.business.today(now))?.date)
-  save(edit db, dog, Terms { ..dog.terms, booked: none, is_archived: true })
+  seen.check_unchanged(bookings.upcoming(dog, db.business, db.business.today(now)))
+  save(edit db, dog, Terms { ..dog.terms, booked: none, slot: none, is_archived: true })
 }
 
 export mutation restore(user: User, edit db: State, id: Text) {
@@ -62,7 +62,7 @@ export mutation restore(user: User, edit db: State, id: Text) {
   if not dog.terms.is_archived { return }
 
   // An earlier release archived dogs without canceling their bookings.
-  save(edit db, dog, Terms { ..dog.terms, booked: none, is_archived: false })
+  save(edit db, dog, Terms { ..dog.terms, booked: none, slot: none, is_archived: false })
 }
 
 pub fn check_not_archived(dog: Dog) {

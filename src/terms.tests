@@ -11,7 +11,7 @@ import ./visits { days_ago, visit, visits_of, with_biscuit }
 with scenarios
 
 pub fn archive_dog(groomer: TestClient, id: Str) {
-  booked = groomer.send(Server.dog_page.get(id)).booking?.date
+  booked = groomer.send(Server.dog_page.get(id)).booking
   groomer.send(Server.terms.archive(id, Seen.of(booked)))
 }
 
@@ -81,7 +81,9 @@ test "archiving asks before it cancels a booking, and restoring doesn't bring th
     book_in(gail, id, 20)
     (was, van) = (gail.send(Server.dog_page.get(id)), gail.open_tab("/dogs/{id}"))
     for step in ["More", "Archive"] { van.click(step) }
-    expect van.is_visible("This cancels the visit that's booked for Sunday, March 21, 2027.")
+    expect van.is_visible(
+      "This cancels the visit that's booked for Sunday, March 21, 2027, at 9:00."
+    )
     van.click("Keep the booking")
     expect gail.send(Server.dog_page.get(id)) == was
 
@@ -129,7 +131,9 @@ test "a booking that changes while she's being asked isn't canceled" with test_t
     expect gail.send(Server.dog_page.get(id)).booking?.date == days_ago(-20)
 
     for step in ["More", "Archive"] { van.click(step) }
-    expect van.is_visible("This cancels the visit that's booked for Sunday, March 21, 2027.")
+    expect van.is_visible(
+      "This cancels the visit that's booked for Sunday, March 21, 2027, at 9:00."
+    )
     van.click("Archive and cancel it")
     expect van.is_visible("Restore")
   })

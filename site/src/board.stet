@@ -5,7 +5,8 @@ import time
 import extra/data_table { DataTable, column }
 import ../../src/outlook { Standing }
 import ../../src/round { ListedDog }
-import ./coat_today { Meter, ago, headline, tone, warning }
+import ./coat_today { Meter, ago, headline, tone }
+import ./wording { start_of }
 
 table label(standing: Standing) -> Str {
   :past_limit    => "Past the limit"
@@ -109,8 +110,9 @@ view LimitCell(dog: ListedDog) {
 view BookedCell(dog: ListedDog) {
   if dog.booking is some(booking) {
     <span class="booked">{locale.date(booking.date)}</span>
+    <small class="start">{start_of(booking)}</small>
     if booking.lateness is some(lateness) {
-      <small class="booked danger">{warning(lateness)}</small>
+      <small class="booked danger">{lateness.label}</small>
     }
   } else {
     <span class="muted">"Not booked"</span>

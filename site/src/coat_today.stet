@@ -1,11 +1,10 @@
 // How near a dog is to its limit.
 import locale
-import ../../src/bookings { Lateness }
 import ../../src/business
 import ../../src/dog_page { DogPage }
 import ../../src/outlook { Outlook, Standing }
 import ./terms_forms { BookingDialog }
-import ./wording { weeks }
+import ./wording { day_and_start, weeks }
 
 pub view CoatToday(dog: DogPage) {
   <article class="card stack today">
@@ -21,9 +20,9 @@ view NextVisit(dog: DogPage) {
 
   <div class="row booking">
     if dog.booking is some(booking) {
-      <span>"Next visit: " <strong>{locale.date(booking.date, :full)}</strong></span>
+      <span>"Next visit: " <strong>{day_and_start(booking)}</strong></span>
       if booking.lateness is some(lateness) {
-        <span class="badge danger">{warning(lateness)}</span>
+        <span class="badge danger">{lateness.label}</span>
       }
     } else {
       <span class="muted">"No visit is booked."</span>
@@ -39,11 +38,6 @@ view NextVisit(dog: DogPage) {
   if @is_booking {
     <BookingDialog dog={dog} on.close={@is_booking = false}/>
   }
-}
-
-pub table warning(lateness: Lateness) -> Str {
-  :after_limit        => "After the limit"
-  :has_matted_by_then => "Has matted by then"
 }
 
 pub view Countdown(outlook: Outlook?) {

@@ -1,7 +1,6 @@
 // The top of a dog's page: who it is, and what this person can do about it.
 import calls { Seen }
 import icons { Icon }
-import locale
 import router
 import widgets/dialog
 import widgets/menus { Menu, MenuItem }
@@ -11,6 +10,7 @@ import ../../src/terms
 import ./dog_forms { EditDogDialog, MoveDogDialog }
 import ./terms_forms { PriceDialog }
 import ./visit_forms { NewVisitDialog }
+import ./wording { day_and_start }
 
 type HeaderForm = details | owner | price | visit
 
@@ -56,11 +56,11 @@ view GroomerButtons(dog: DogPage, on.open: HeaderForm) {
   action archive() {
     skip if running
 
-    booked = dog.booking?.date
-    if booked is some(date) {
+    booked = dog.booking
+    if booked is some(booking) {
       is_confirmed = await dialog.confirm(
         "Archive {dog.details.name}?",
-        detail: "This cancels the visit that's booked for {locale.date(date, :full)}.",
+        detail: "This cancels the visit that's booked for {day_and_start(booking)}.",
         accept: "Archive and cancel it",
         decline: "Keep the booking",
         is_destructive: true,
@@ -69,7 +69,7 @@ view GroomerButtons(dog: DogPage, on.open: HeaderForm) {
       if not is_confirmed { return }
     }
 
-    // allow(unchecked-edit): This is the date that she was just asked about, if there's any.
+    // allow(unchecked-edit): This is the booking that she was just asked about, if there's any.
     await Server.terms.archive(dog.id, Seen.of(booked))
   }
 

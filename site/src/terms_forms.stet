@@ -2,10 +2,12 @@
 import editing { Draft }
 import locale
 import widgets/dialog { Dialog }
+import ../../share/schedule { Plan, max_minutes, step_minutes }
 import ../../src/bookings
 import ../../src/dog_page { DogPage }
 import ../../src/terms
 import ./layout { Field, FormButtons }
+import ./wording { duration }
 
 pub view PriceDialog(dog: DogPage, on.close) {
   var draft = Draft.of(dog.price)
@@ -32,7 +34,7 @@ pub view PriceDialog(dog: DogPage, on.close) {
 }
 
 pub view BookingDialog(dog: DogPage, on.close) {
-  var draft = Draft.of(dog.booking?.date)
+  var draft = Draft.of(Plan(dog.booking))
 
   <Dialog aria-label="Booking" on.close={on.close()}>
     <form
@@ -47,9 +49,20 @@ pub view BookingDialog(dog: DogPage, on.close) {
       if dog.outlook?.limit is some(limit) {
         <p class="note">"The limit is {locale.date(limit, :full)}."</p>
       }
-      <Field label="Date of next visit" type="date" value={edit @draft}/>
+      <Field label="Date of next visit" type="date" value={edit @draft.date}/>
+      <div class="field-grid">
+        <Field label="Start" type="time" step="900" value={edit @draft.start}/>
+        <label>
+          "Duration"
+          <select value={edit @draft.minutes}>
+            for minutes in step_minutes..=max_minutes by step_minutes {
+              <option value="{minutes}">{duration(minutes)}</option>
+            }
+          </select>
+        </label>
+      </div>
       if dog.booking is not none {
-        <button type="button" class="link" on.click={@draft.set(none)}>"Clear the date"</button>
+        <button type="button" class="link" on.click={@draft.set(Plan {})}>"Clear the date"</button>
       }
       <FormButtons submit="Save booking" on.cancel={on.close()}/>
     </form>

@@ -1,6 +1,7 @@
 // How figures are put into words.
 import locale
 import ../../share/money { Currency, Money }
+import ../../share/schedule { Booking }
 
 // A gap is never rounded, since a rounded one may never have been tried.
 pub fn weeks(days: Int) -> Text {
@@ -14,3 +15,18 @@ expect [1, 6, 7, 8, 42, 44].map(weeks)
 pub fn amount(value: Money, currency: Currency) -> Text {
   locale.money(value, currency.code, decimals: if value.units % 100 == 0 { 0 } else { 2 })
 }
+
+pub fn start_of(booking: Booking) -> Text { booking.slot?.start_text() else "No time set" }
+
+// As in "Monday, March 8, 2027, at 9:00".
+pub fn day_and_start(booking: Booking) -> Text {
+  day = locale.date(booking.date, :full)
+  if booking.slot is some(slot) { "{day}, at {slot.start_text()}" } else { "{day} (No time set)" }
+}
+
+pub fn duration(minutes: Int) -> Text {
+  (whole, rest) = ((minutes / 60).with_noun("hour", "hours"), "{minutes % 60} minutes")
+  if minutes < 60 { rest } else if minutes % 60 == 0 { whole } else { "{whole} {rest}" }
+}
+
+expect [15, 60, 90, 480].map(duration) == ["15 minutes", "1 hour", "1 hour 30 minutes", "8 hours"]

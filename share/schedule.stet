@@ -1,0 +1,46 @@
+// When a visit is booked for. Every time is by the business's clock, and is saved with no zone.
+import time
+
+pub const step_minutes = 15
+pub const max_minutes = 8 * 60
+pub const minutes_a_day = 24 * 60
+
+pub type Start = time.TimeOfDay
+  where it.minute % step_minutes == 0 and it.second == 0 and it.ms == 0,
+    "Start on the hour, or at 15, 30 or 45 minutes past."
+
+pub type Minutes = Int
+  where step_minutes <= it <= max_minutes and it % step_minutes == 0,
+    "Choose up to 8 hours, in steps of 15 minutes."
+
+pub fn minute_of_day(at: time.TimeOfDay) -> Int { at.hour * 60 + at.minute }
+
+// The part of a day that a booking takes.
+pub data Slot { start: Start, minutes: Minutes }
+  where minute_of_day(start) + minutes <= minutes_a_day
+
+pub fn Slot.first_minute(self) -> Int { minute_of_day(@start) }
+pub fn Slot.end_minute(self) -> Int { @first_minute() + @minutes }
+
+pub fn Slot.start_text(self) -> Text { clock(@first_minute()) }
+pub fn Slot.span_text(self) -> Text { "{@start_text()} to {clock(@end_minute())}" }
+
+fn clock(minute: Int) -> Text { "{minute / 60}:{(minute % 60).zero_pad(2)}" }
+
+expect [0, 540, 855, 1_440].map(clock) == ["0:00", "9:00", "14:15", "24:00"]
+
+pub table Lateness   | label: Str {
+  after_limit        | "After the limit"
+  has_matted_by_then | "Has matted by then"
+}
+
+// A booking that stands. It has no slot if it was made before there were times.
+pub data Booking { date: time.Date, slot: Slot?, lateness: Lateness? }
+
+// A booking, as its form has it. With no date, there's no booking.
+pub data Plan { date: time.Date? = none, start: Start? = none, minutes: Minutes = 90 }
+
+pub fn Plan.new(booking: Booking?) -> Plan {
+  slot = booking?.slot else return Plan { date: booking?.date }
+  Plan { date: booking?.date, start: slot.start, minutes: slot.minutes }
+}
