@@ -22,6 +22,11 @@ pub data Slot { start: Start, minutes: Minutes }
 pub fn Slot.first_minute(self) -> Int { minute_of_day(@start) }
 pub fn Slot.end_minute(self) -> Int { @first_minute() + @minutes }
 
+// One may start as another ends.
+pub fn Slot.overlaps(self, other: Slot) -> Bool {
+  @first_minute() < other.end_minute() and other.first_minute() < @end_minute()
+}
+
 pub fn Slot.start_text(self) -> Text { clock(@first_minute()) }
 pub fn Slot.span_text(self) -> Text { "{@start_text()} to {clock(@end_minute())}" }
 

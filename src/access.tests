@@ -12,6 +12,7 @@ import ./main { play }
 import ./moves { move_to }
 import ./people { id_of, invited }
 import ./visits { visit }
+import ./round
 import ./terms
 import ./reset
 
@@ -38,6 +39,11 @@ test "only staff can tell what a member's email address is" with scenarios {
       () => admin.post_call(Server.people.invite("Ann", "ann@example.com", :owner)),
       () => admin.post_call(Server.people.invite("Ann", "amy@example.com", :owner)),
     )
+
+    // The test can't make up a valid time.
+    for outsider in [bo, anonymous()] {
+      expect outsider.send(Server.bookings.book("a-guess", Edit.of(Plan {}, plan_for(7)))) fails _
+    }
   })
 }
 
@@ -100,10 +106,10 @@ fn set_up_dog(name: Str, owner: TestClient, groomer: TestClient) -> Text {
   (mistaken, was, now) =
     (visit(9, :matted, :short), visit(7, :tangled, :teddy), visit(7, :matted, :teddy))
   _ = groomer.send(Server.terms.set_price(id, Edit.of(none, 60)))
-  book_in(groomer, id, 7)
   for found in [mistaken, was] { groomer.send(Server.visits.record(id, found)) }
   groomer.send(Server.visits.delete(id, Seen.of(mistaken)))
   owner.send(Server.choices.choose(id, seen_offer(owner, id, :teddy)))
   _ = groomer.send(Server.visits.correct(id, was.date, Edit.of(was, now)))
+  book_in(groomer, id, 7 + groomer.send(Server.round.list()).size)  // Each dog gets its own day.
   id
 }

@@ -50,3 +50,24 @@ pub spec fn is_dog(db: State, dog: Dog) -> Bool {
     and dog.choice == choice(db, dog.id)
     and is_history(db, dog.id, dog.visits)
 }
+
+// Whether this dog's booking, standing or lapsed, has the van for this minute of this day.
+pub spec fn has_the_van(db: State, id: Str, date: time.Date, minute: Int) -> Bool {
+  terms(db, id).booked == date
+    and terms(db, id).slot is some(slot)
+    and 0 <= minute - (slot.start.hour * 60 + slot.start.minute) < slot.minutes
+}
+
+pub spec fn is_never_double_booked(db: State) -> Bool {
+  every one: Text {
+    every other: Text {
+      every date: time.Date {
+        every minute: Int {
+          if has_the_van(db, one, date, minute) and has_the_van(db, other, date, minute) {
+            one == other
+          }
+        }
+      }
+    }
+  }
+}

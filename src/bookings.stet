@@ -98,7 +98,9 @@ export mutation book(user: User, now: Now, edit db: State, id: Text, change: Edi
   }
 
   check_day(dog, date, today)
-  terms.save(edit db, dog, Terms { ..dog.terms, booked: date, slot: slot_for(plan) })
+  slot = slot_for(plan)
+  check_van_is_free(db, user, today, id, date, slot)
+  terms.save(edit db, dog, Terms { ..dog.terms, booked: date, slot })
   plan
 }
 
@@ -120,4 +122,35 @@ fn slot_for(plan: Plan) -> Slot {
   }
 
   Slot { start, minutes: plan.minutes }
+}
+
+// A lapsed booking keeps its time, since it stands again if that day's visit is deleted.
+fn check_van_is_free(
+  db: State,
+  user: User,
+  today: time.Date,
+  id: Str,
+  date: time.Date,
+  slot: Slot,
+) {
+  in_the_way = db.terms.all().to_list().filter_map(((other_id, stored)) => {
+    other = access.open_part(user, stored)
+    if other_id != id
+        and other.booked == date
+        and other.slot is some(taken)
+        and taken.overlaps(slot) {
+      some((copy other_id, taken))
+    } else {
+      none
+    }
+  })
+
+  (first_id, times) = in_the_way.min_by(((_, taken)) => taken.first_minute()) else return
+  dog = access.dog(db, user, first_id)
+  var message: Text = "That overlaps {dog.profile.name}'s visit from {times.span_text()}"
+  if upcoming(dog, db.business, today)?.lateness is some(late) {
+    message.add(", which is marked “{late.label}”")
+  }
+
+  fail calls.invalid("{message}.")
 }

@@ -1,12 +1,16 @@
+import calls { Seen }
+import tasks
 import test_tabs { css }
-import server/scenarios { TestClient, wait }
+import server/scenarios { TestClient, kill, start, wait }
 import ./account { joined, signed_in }
 import ./business { set_business }
 import ./dog_page
 import ./dogs { add_dog }
 import ./main { play, play_on_old_data }
+import ./people { invited }
 import ./round
-import ./sample_round { biscuits_year }
+import ./sample_round { ThreeDogs, biscuits_year, three_dogs }
+import ./terms { archive_dog }
 import ./visits { days_ago, visit, with_biscuit }
 
 with scenarios
@@ -134,9 +138,9 @@ test "a booking is in steps of 15 minutes, ends by midnight and is at most 365 d
       ("2028-03-01", "23:00", "1 hour", "A visit can be booked up to 365 days ahead."),
     ]
 
-    for (date, start, duration, message) in refusals {
+    for (date, clock, duration, message) in refusals {
       van.type("Date of next visit", date)
-      van.type("Start", start)
+      van.type("Start", clock)
       van.type("Duration", duration)
       van.click("Save booking")
       expect van.screen().contains(message) and booking_of(gail, id) is none
@@ -179,5 +183,75 @@ test "a booking from before there were times stays, and needs a time to change b
     book_in(gail, waffle, 11)
     send_plan(gail, pip, Plan {})
     expect Plan(booking_of(gail, waffle)) == plan_for(11) and booking_of(gail, pip) is none
+  })
+}
+
+// ## One van
+
+const biscuit_is_there = "That overlaps Biscuit's visit from 9:00 to 10:30."
+
+test "a booking that overlaps another is refused, but one may start as another ends" {
+  play(() => {
+    ThreeDogs { gail, biscuit, nell, waffle, .. } = three_dogs()
+    book_in(gail, biscuit, 10)
+    for (at, minutes) in [("10:15", 60), ("8:00", 240), ("9:15", 15), ("8:45", 30)] {
+      expect book_in(gail, waffle, 10, at: at, minutes: minutes) fails e
+        and e.message == biscuit_is_there
+    }
+
+    book_in(gail, waffle, 10, at: "10:30")
+    book_in(gail, nell, 11)
+    expect book_in(gail, nell, 10, at: "8:00", minutes: 240) fails e
+      and e.message == biscuit_is_there
+    expect book_in(gail, biscuit, 10, minutes: 105) fails e
+      and e.message == "That overlaps Waffle's visit from 10:30 to 12:00."
+    book_in(gail, biscuit, 10, at: "8:45")
+  })
+}
+
+test "a refusal that names a late booking has its warning" {
+  play(() => {
+    (gail, ann, id) = biscuits_year()
+    book_in(gail, id, 6)
+    expect book_in(gail, add_dog(ann, "Nell"), 6) fails e
+      and e.message
+        == "That overlaps Biscuit's visit from 9:00 to 10:30, which is marked “After the limit”."
+  })
+}
+
+test "a lapsed booking keeps its time until the dog is booked again or archived" {
+  play(() => {
+    ThreeDogs { gail, biscuit, waffle, .. } = three_dogs()
+    groomed = visit(0, :tangle_free, :teddy)
+    book_in(gail, biscuit, 0)
+    gail.send(Server.visits.record(biscuit, groomed))
+    send_plan(gail, biscuit, Plan {})
+    expect book_in(gail, waffle, 0) fails e and e.message == biscuit_is_there
+
+    gail.send(Server.visits.delete(biscuit, Seen.of(groomed)))
+    expect Plan(booking_of(gail, biscuit)) == plan_for(0)
+    gail.send(Server.visits.record(biscuit, groomed))
+    if each(true, false) { book_in(gail, biscuit, 10) } else { archive_dog(gail, biscuit) }
+    book_in(gail, waffle, 0)
+  })
+}
+
+test "of two groomers who book the same time at once, just one is accepted" {
+  play(() => {
+    ThreeDogs { gail, biscuit, waffle, .. } = three_dogs()
+    racing = [(copy gail, copy biscuit), (invited("gus", :groomer).0, copy waffle)].map(
+      ((groomer, id)) => {
+        groomer.new_call(Server.bookings.book(id, Edit.of(Plan {}, plan_for(10))))
+      }
+    )
+
+    simulate(only: [], () => {
+      statuses = tasks.map_index(2, i => racing[i].send().status())
+      expect statuses.sorted() == [200, 400]
+      kill()
+      start([])
+      expect [biscuit, waffle].map(id => booking_of(gail, id) is not none)
+        == statuses.map(status => status == 200)
+    })
   })
 }

@@ -66,7 +66,8 @@ fn Report.visit(self) -> Visit {
 // The reports are in the order that they were entered.
 data Model {
   id: Text,
-  owner: Int,  // a position in `names`
+  owner: Int,   // a position in `names`
+  start: Text,  // when all of its bookings start
   reports: List<Report> = [],
   booked: Int? = none,
   is_archived: Bool = false,
@@ -178,7 +179,10 @@ fn Model.take_step(edit self, gail: TestClient, step: Step) {
     }
     :book(day) => {
       is_valid = not @is_archived and not @has_visit_on(day)
-      change = Edit.of(@booking().map(was => plan_for(was)) else Plan {}, plan_for(day))
+      change = Edit.of(
+        @booking().map(was => plan_for(was, at: @start)) else Plan {},
+        plan_for(day, at: @start),
+      )
       expect gail.post_call(Server.bookings.book(@id, change)).status() == status_for(is_valid)
       if is_valid { @booked = day }
     }
@@ -232,7 +236,12 @@ test "the estimates and the mail follow as visits are back-filled, corrected, mo
   set_time_limit(5m)
   play(() => {
     (gail, owners) = (signed_in("admin"), names.map(name => joined(name)))
-    var models = [0, 1].map(owner => Model { id: add_dog(owners[owner], "Biscuit"), owner })
+    var models = [0, 1].map(owner => Model {
+      id: add_dog(owners[owner], "Biscuit"),
+      owner,
+      start: "{9 + 2 * owner}:00",
+    })
+
     since = checkpoint()
     for (is_bos, step) in first_steps() { models[Int(is_bos)].take_step(gail, step) }
     wait(20s)

@@ -5,7 +5,7 @@ import ./account { joined }
 import ./business { Business, Extras, set_business }
 import ./choices { seen_offer }
 import ./coat { Visit }
-import ./dogs { Details }
+import ./dogs { Details, add_dog }
 import ./terms
 import ./visits { visit, with_biscuit }
 
@@ -14,6 +14,22 @@ pub fn with_biscuit_at_80(history: [Visit]) -> (TestClient, TestClient, Text) {
   (gail, ann, id) = with_biscuit(history)
   _ = gail.send(Server.terms.set_price(id, Edit.of(none, 80)))
   (gail, ann, id)
+}
+
+// Biscuit and Nell are Ann's, and Waffle is Bo's. None has had a visit.
+pub data ThreeDogs {
+  gail: TestClient,
+  ann: TestClient,
+  bo: TestClient,
+  biscuit: Text,
+  nell: Text,
+  waffle: Text,
+}
+
+pub fn three_dogs() -> ThreeDogs {
+  ((gail, ann, biscuit), bo) = (with_biscuit([]), joined("bo"))
+  (nell, waffle) = (add_dog(ann, "Nell"), add_dog(bo, "Waffle"))
+  ThreeDogs { gail, ann, bo, biscuit, nell, waffle }
 }
 
 // Biscuit costs $60, and has worn every length but Short. Each comment has the gap that ends there.

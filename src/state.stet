@@ -5,6 +5,7 @@ import server/members
 import server/private_rows { Private }
 import server/saved_state
 import server/store
+import ./as_saved
 import ./business { Business }
 import ./roles { Role }
 import ./rows { Choice, Findings, Profile, Terms }
@@ -143,6 +144,22 @@ pub State is saved_state.Stored {
     kept_booking = tx.keeps_rule("an archived dog gets no new booking", no_new_booking)
     proved require kept_booking
 
+    none_overlap = terms.all_changes(before.terms, (id, old_terms, new_terms) => {
+      terms_in(new_terms).slot is none
+        or have_same_booking(terms_in(old_terms), terms_in(new_terms))
+        or after.overlaps_no_other(id)
+    })
+
+    kept_apart = tx.keeps_rule("no two bookings overlap", none_overlap)
+    proved require kept_apart
+
+    // The harm that must never happen: the van is promised to two dogs for the same minute.
+    if not tx.skips_proof {
+      proved require if as_saved.is_never_double_booked(before) {
+        as_saved.is_never_double_booked(after)
+      }
+    }
+
     // An earlier release left an archived dog's booking in place, so this covers restoring too.
     none_carried = terms.all_changes(before.terms, (id, _, new_terms) => {
       before.is_archived(id) == after.is_archived(id) or terms_in(new_terms).booked is none
@@ -189,11 +206,31 @@ pub State is saved_state.Stored {
   }
 }
 
+// The rules let no overlap in, and there's none on a new server, or in data from before times.
+pub proof fn begins_without_overlaps(db: State) {
+  spec has_no_times = every id: Text { as_saved.terms(db, id).slot is none }
+  claim as_saved.is_never_double_booked(State {})
+  claim if has_no_times { as_saved.is_never_double_booked(db) }
+}
+
 fn has_new_owner(before: State, after: State, id: Str) -> Bool {
   before.dogs.get(id) is some(was) and after.dogs.get(id) is some(now) and was.owner != now.owner
 }
 
 fn have_same_booking(a: Terms, b: Terms) -> Bool { a.booked == b.booked and a.slot == b.slot }
+
+fn State.overlaps_no_other(self, id: Str) -> Bool {
+  claim result == every other: Text {
+    other == id or not overlap(terms_in(@terms.row(id)), terms_in(@terms.row(other)))
+  }
+
+  own = terms_in(@terms.get(id))
+  @terms.all().to_list().all(((other, row)) => other == id or not overlap(own, terms_in(some(row))))
+}
+
+fn overlap(a: Terms, b: Terms) -> Bool {
+  a.booked == b.booked and a.slot is some(one) and b.slot is some(other) and one.overlaps(other)
+}
 
 fn State.matches_dog<T>(self, id: Str, row: Private<T>?) -> Bool {
   row is none or row?.owner == @dogs.get(id)?.owner

@@ -153,3 +153,21 @@ test "an archived dog gets no new choice" {
   short = Private("ann", Choice { ..teddy, length: :short })
   expect not is_allowed("ann", db => db.choices.put("gran", short))
 }
+
+test "no two bookings overlap" {
+  (date, clock, is_apart) = each(
+    (today, "7:30", true),
+    (today, "7:45", false),
+    (today, "9:00", false),
+    (today, "10:15", false),
+    (today, "10:30", true),
+    (tomorrow, "9:00", true),
+  )
+
+  is_saved = is_allowed("gail", db => {
+    db.terms.put("rex", Private("ann", Terms { booked: today, slot: slot_at("9:00", 90) }))
+    db.terms.put("pup", Private("ann", Terms { booked: date, slot: slot_at(clock, 90) }))
+  })
+
+  expect is_saved == is_apart
+}
