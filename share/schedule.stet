@@ -39,6 +39,16 @@ pub table Lateness   | label: Str {
   has_matted_by_then | "Has matted by then"
 }
 
+// The day numbers of a dog's limit, and of the first day by which it has ever matted at its present
+// length. A form warns from these as a day is picked, with no call to wait for.
+pub data Deadlines { limit_day: Int?, matted_day: Int? }
+
+pub fn Deadlines.lateness(self, date: time.Date) -> Lateness? {
+  day = date.day_number()
+  if @matted_day is some(matted) and matted <= day { return :has_matted_by_then }
+  if @limit_day is some(limit) and limit < day { :after_limit } else { none }
+}
+
 // A booking that stands. It has no slot if it was made before there were times.
 pub data Booking { date: time.Date, slot: Slot?, lateness: Lateness? }
 

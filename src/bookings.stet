@@ -39,13 +39,10 @@ pub fn upcoming(dog: Dog, business: Business, today: time.Date) -> Booking? {
   Booking { date, slot: dog.terms.slot, lateness: lateness(dog, business, date) }
 }
 
-fn lateness(dog: Dog, business: Business, date: time.Date) -> Lateness? {
-  by_then = try outlook.on_day(dog.visits, date, business.warning_days)
-  if by_then.matted_after is some(days) and by_then.days_since >= days {
-    return :has_matted_by_then
-  }
+pub fn lateness(dog: Dog, business: Business, date: time.Date) -> Lateness? {
+  claim result == outlook.due_warning(dog.visits, date)
 
-  if by_then.standing is :past_limit { :after_limit } else { none }
+  (try outlook.on_day(dog.visits, date, business.warning_days)).deadlines.lateness(date)
 }
 
 const max_days_ahead = 365

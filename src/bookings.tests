@@ -100,6 +100,23 @@ test "a booking on the day of the limit is in time" {
   })
 }
 
+test "the booking form and the question before archiving have the warning too" with test_tabs {
+  play(() => {
+    (gail, _, id) = biscuits_year()
+    book_in(gail, id, 6)
+    van = gail.open_tab("/dogs/{id}")
+    van.click("Change")
+    expect van.texts(css("dialog .danger")) == ["After the limit"]
+    van.type("Date of next visit", "2027-03-16")
+    expect van.texts(css("dialog .danger")) == ["Has matted by then"]
+    van.type("Date of next visit", "2027-03-06")
+    expect van.texts(css(".limit-note > *")) == ["The limit is Saturday, March 6, 2027."]
+
+    for step in ["Cancel", "More", "Archive"] { van.click(step) }
+    expect van.screen().contains("Sunday, March 7, 2027, at 9:00. It's marked “After the limit”.")
+  })
+}
+
 test "a booking ends when it's kept, canceled or missed" {
   play(() => {
     (gail, _, id) = with_biscuit([])

@@ -2,6 +2,7 @@
 // left at.
 import time
 import ../share/grooming { Length }
+import ../share/schedule { Deadlines, Lateness }
 import ./business { WarningDays }
 import ./coat { Visit }
 
@@ -20,6 +21,7 @@ pub data Outlook {
   days_left: Int?,  // This is 0 on the day of the limit, and negative after it.
   limit: time.Date?,
   matted_after: Int?,
+  deadlines: Deadlines,
 }
 
 // The day number of a dog's limit, if it has one.
@@ -38,6 +40,12 @@ pub spec fn has_matted_by(visits: [Visit], day: Int) -> Bool {
       and visits[i].date.day_number() - visits[i - 1].date.day_number()
         <= day - last.date.day_number()
   }
+}
+
+// The warning that a booking or a request for this day is due.
+pub spec fn due_warning(visits: [Visit], date: time.Date) -> Lateness? {
+  if has_matted_by(visits, date.day_number()) { return :has_matted_by_then }
+  if limit_day(visits) is some(limit) and limit < date.day_number() { :after_limit } else { none }
 }
 
 // Returns none for a dog that hasn't had a visit.
@@ -72,6 +80,12 @@ pub fn on_day(visits: [Visit], today: time.Date, warning_days: WarningDays) -> O
       and (found.standing is :no_estimate) == (not is_near_a_mat)
   }
 
+  // The harm that must never happen: a day that's on or after a wait which once left the dog matted
+  // at its present length lacks that warning. Any other day is late just if it's after the limit.
+  claim every date: time.Date {
+    result?.deadlines.lateness(date) == due_warning(visits, date)
+  }
+
   last = try visits.last()
   history = coat.gaps(visits)
   safe_days = coat.longest_safe(history, last.length)
@@ -88,7 +102,12 @@ pub fn on_day(visits: [Visit], today: time.Date, warning_days: WarningDays) -> O
   }
 
   limit = if safe_days is some(days) { last.date.plus_days(days) } else { none }
-  Outlook { standing, length: last.length, days_since, days_left, limit, matted_after }
+  deadlines = Deadlines {
+    limit_day: safe_days.map(days => last.date.day_number() + days),
+    matted_day: matted_after.map(days => last.date.day_number() + days),
+  }
+
+  Outlook { standing, length: last.length, days_since, days_left, limit, matted_after, deadlines }
 }
 
 // The harm that must never happen: a dog waits as long as once left it matted at this length, and

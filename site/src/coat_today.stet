@@ -3,7 +3,7 @@ import locale
 import ../../src/business
 import ../../src/dog_page { DogPage }
 import ../../src/outlook { Outlook, Standing }
-import ./terms_forms { BookingDialog }
+import ./booking_forms { BookingDialog, Warning }
 import ./wording { day_and_start, weeks }
 
 pub view CoatToday(dog: DogPage) {
@@ -21,9 +21,7 @@ view NextVisit(dog: DogPage) {
   <div class="row booking">
     if dog.booking is some(booking) {
       <span>"Next visit: " <strong>{day_and_start(booking)}</strong></span>
-      if booking.lateness is some(lateness) {
-        <span class="badge danger">{lateness.label}</span>
-      }
+      <Warning lateness={booking.lateness}/>
     } else {
       <span class="muted">"No visit is booked."</span>
     }
@@ -36,7 +34,13 @@ view NextVisit(dog: DogPage) {
     }
   </div>
   if @is_booking {
-    <BookingDialog dog={dog} on.close={@is_booking = false}/>
+    <BookingDialog
+      id={dog.id}
+      name={dog.details.name}
+      outlook={dog.outlook}
+      booking={dog.booking}
+      on.close={@is_booking = false}
+    />
   }
 }
 

@@ -10,7 +10,7 @@ import ../../src/terms
 import ./dog_forms { EditDogDialog, MoveDogDialog }
 import ./terms_forms { PriceDialog }
 import ./visit_forms { NewVisitDialog }
-import ./wording { day_and_start }
+import ./wording { day_and_start, warning_sentence }
 
 type HeaderForm = details | owner | price | visit
 
@@ -60,7 +60,7 @@ view GroomerButtons(dog: DogPage, on.open: HeaderForm) {
     if booked is some(booking) {
       is_confirmed = await dialog.confirm(
         "Archive {dog.details.name}?",
-        detail: "This cancels the visit that's booked for {day_and_start(booking)}.",
+        detail: "This cancels the visit that's booked for {day_and_start(booking)}.{warning_sentence(booking.lateness)}",
         accept: "Archive and cancel it",
         decline: "Keep the booking",
         is_destructive: true,

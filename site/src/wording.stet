@@ -1,7 +1,7 @@
 // How figures are put into words.
 import locale
 import ../../share/money { Currency, Money }
-import ../../share/schedule { Booking }
+import ../../share/schedule { Booking, Lateness }
 
 // A gap is never rounded, since a rounded one may never have been tried.
 pub fn weeks(days: Int) -> Text {
@@ -22,6 +22,11 @@ pub fn start_of(booking: Booking) -> Text { booking.slot?.start_text() else "No 
 pub fn day_and_start(booking: Booking) -> Text {
   day = locale.date(booking.date, :full)
   if booking.slot is some(slot) { "{day}, at {slot.start_text()}" } else { "{day} (No time set)" }
+}
+
+// Follows a sentence that names a booking or a request, where there can be no badge.
+pub fn warning_sentence(lateness: Lateness?) -> Text {
+  if lateness is some(late) { " It's marked “{late.label}”." } else { "" }
 }
 
 pub fn duration(minutes: Int) -> Text {
