@@ -80,4 +80,5 @@ Requests:
 Mail about bookings:
 - An owner gets one mail when a booking is made, gets a new day or start, or is canceled while it stands, as by archiving, and when a request is declined. It says which, with the day, any start and a link.
 - If the booking has either warning, or had one when it was canceled, the mail says that this is late for the coat.
+- Mails that the relay couldn't take at first may arrive out of order, so each says that the dog's page has the latest.
 - As with reports, none goes to a disabled account or a former owner.

@@ -2,10 +2,12 @@
 // enough.
 import calls { Edit }
 import time
-import server/backend { Now, User }
+import server/backend { Tx, User }
+import server/jobs
 import ../share/schedule { Booking, Lateness, Plan, Slot }
 import ./access { Dog }
 import ./as_saved
+import ./booking_mail
 import ./business { Business }
 import ./outlook
 import ./rows { Terms }
@@ -48,7 +50,13 @@ pub fn lateness(dog: Dog, business: Business, date: time.Date) -> Lateness? {
 const max_days_ahead = 365
 
 // Clearing the date cancels the booking.
-export mutation book(user: User, now: Now, edit db: State, id: Text, change: Edit<Plan>) -> Plan {
+export mutation book(
+  user: User,
+  edit db: State,
+  edit tx: Tx,
+  id: Text,
+  change: Edit<Plan>,
+) -> Plan {
   spec was = as_saved.terms(old db, id)
   claim if succeeds {
     spec saved = as_saved.terms(db, id)
@@ -59,7 +67,7 @@ export mutation book(user: User, now: Now, edit db: State, id: Text, change: Edi
   // What she typed takes the place of the booking that stood. A lapsed one can't be canceled.
   claim if succeeds {
     any before: Dog {
-      spec stood = upcoming(before, db.business, db.business.today(now))
+      spec stood = upcoming(before, db.business, db.business.today(old tx.now))
       before.id == id
         and as_saved.is_dog(old db, before)
         and change.over(Plan(stood)) returns typed
@@ -78,17 +86,26 @@ export mutation book(user: User, now: Now, edit db: State, id: Text, change: Edi
       and as_saved.terms(db, id).slot is some(slot)
       and slot.start == result.start
       and slot.minutes == result.minutes
-      and 0 <= date.day_number() - db.business.today(now).day_number() <= 365
+      and 0 <= date.day_number() - db.business.today(old tx.now).day_number() <= 365
+  }
+
+  // The harm that must never happen: the van's day or start changes, and no mail is queued for the
+  // owner. Nor is there ever a second one, or one for anything else.
+  claim if succeeds {
+    spec saved = as_saved.terms(db, id)
+    jobs.Queue.add.calls.size
+      == if saved.booked == was.booked and saved.slot?.start == was.slot?.start { 0 } else { 1 }
   }
 
   dog = access.dog_for_groomer(db, user, id, "book a visit")
   terms.check_not_archived(dog)
-  today = db.business.today(now)
+  today = db.business.today(tx.now)
   standing = upcoming(dog, db.business, today)
   plan = change.over(Plan(standing))
   date = plan.date else {
-    if standing is not none {
+    if standing is some(canceled) {
       terms.save(edit db, dog, Terms { ..dog.terms, booked: none, slot: none })
+      booking_mail.announce(edit tx, db.business, dog, :canceled, canceled)
     }
 
     return Plan {}
@@ -98,6 +115,12 @@ export mutation book(user: User, now: Now, edit db: State, id: Text, change: Edi
   slot = slot_for(plan)
   check_van_is_free(db, user, today, id, date, slot)
   terms.save(edit db, dog, Terms { ..dog.terms, booked: date, slot })
+  if standing?.date != date or standing?.slot?.start != slot.start {
+    booking = Booking { date, slot, lateness: lateness(dog, db.business, date) }
+    event: booking_mail.Event = if standing is none { :booked } else { :changed }
+    booking_mail.announce(edit tx, db.business, dog, event, booking)
+  }
+
   plan
 }
 

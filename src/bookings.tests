@@ -1,7 +1,7 @@
 import calls { Seen }
 import tasks
 import test_tabs { css }
-import server/scenarios { TestClient, kill, start, wait }
+import server/scenarios { TestClient, checkpoint, kill, start, wait }
 import ./account { joined, signed_in }
 import ./business { set_business }
 import ./dog_page
@@ -263,8 +263,12 @@ test "of two groomers who book the same time at once, just one is accepted" {
     )
 
     simulate(only: [], () => {
+      since = checkpoint()
       statuses = tasks.map_index(2, i => racing[i].send().status())
       expect statuses.sorted() == [200, 400]
+      wait(20s)
+      expect ["ann", "bo"].map(name => since.outgoing_calls("MAIL {name}@example.com").size)
+        == statuses.map(status => Int(status == 200))
       kill()
       start([])
       expect [biscuit, waffle].map(id => booking_of(gail, id) is not none)

@@ -184,11 +184,14 @@ fn Model.take_step(edit self, gail: TestClient, step: Step) {
         plan_for(day, at: @start),
       )
       expect gail.post_call(Server.bookings.book(@id, change)).status() == status_for(is_valid)
-      if is_valid { @booked = day }
+      if is_valid {
+        if @booking() != day { @mailed_to.push(@owner) }
+        @booked = day
+      }
     }
     :archive_or_restore => {
       if @is_archived { gail.send(Server.terms.restore(@id)) } else { archive_dog(gail, @id) }
-
+      if @booking() is not none { @mailed_to.push(@owner) }
       @is_archived = not @is_archived
       @booked = none
     }

@@ -168,20 +168,19 @@ pub fn acting_as_a_groomer(
   proved require user.role == Role.owner.rank()
   claim result
 
-  now = tx.now
-  from_a = outcome(() => send(call, user, now, edit a, edit tx, id))
-  from_b = outcome(() => send(call, user, now, edit b, edit tx, id))
+  from_a = outcome(() => send(call, user, edit a, edit tx, id))
+  from_b = outcome(() => send(call, user, edit b, edit tx, id))
   proof_only(from_a is :refused(_) and identical(from_a, from_b))
 }
 
-fn send(call: GroomersCall, user: User, now: Now, edit db: State, edit tx: Tx, id: Text) {
+fn send(call: GroomersCall, user: User, edit db: State, edit tx: Tx, id: Text) {
   match call {
     :record(visit) => visits.record(user, edit db, edit tx, id, visit)
     :correct(date, change) => _ = visits.correct(user, edit db, edit tx, id, date, change)
     :delete(seen) => visits.delete(user, edit db, id, seen)
-    :book(change) => _ = bookings.book(user, now, edit db, id, change)
+    :book(change) => _ = bookings.book(user, edit db, edit tx, id, change)
     :set_price(change) => _ = terms.set_price(user, edit db, id, change)
-    :archive(seen) => terms.archive(user, now, edit db, id, seen)
+    :archive(seen) => terms.archive(user, edit db, edit tx, id, seen)
     :restore => terms.restore(user, edit db, id)
     :move_dog(owner_id, change) => _ = moves.move_dog(user, edit db, id, owner_id, change)
     :remove => dogs.remove(user, edit db, id)

@@ -1,15 +1,12 @@
 // The mail that tells an owner there's a new or corrected report to read. It has a link, and none
 // of the findings.
-import error
 import json { Json }
-import smtp
 import time
 import server/backend { Tx }
 import server/jobs
-import server/mail
 import ./access { Dog }
 import ./business { Business }
-import ./mail_settings
+import ./owner_mail
 import ./state { database }
 
 data Notice {
@@ -60,27 +57,9 @@ pub fn send_all() {
 }
 
 fn send(notice: Notice, key: Str) {
-  // A server that can't send mail says so when it starts. Its notices are dropped, since they'd be
-  // stale by the time that it could.
-  (mailer, site_url) = (mail_settings.mailer(), mail_settings.site_url()) catch _ { return }
-
-  // The dog may have been moved while this waited.
-  if database.state().dogs.get(notice.dog_id)?.owner != notice.owner_id { return }
-  owner = database.members().get(notice.owner_id) else return
-  if owner.disabled { return }
-
-  address =
-    smtp.Address.parse_international(owner.name) else fail jobs.give_up(error.other("bad address"))
-  link: Href = "{site_url}/dogs/{notice.dog_id}"
+  Notice { owner_id, dog_id, business_name, .. } = notice
   (subject, lead) = notice.wording()
-  message = smtp.Mail {
-    sender: smtp.Mailbox { name: notice.business_name, address: mailer.sender },
-    to: [smtp.Mailbox { name: "", address }],
-    subject,
-    text: "{lead}\n\n{link}\n",
-  }
-
-  with mail.Transport = mailer.relay { jobs.require_sent(mail.try_send(key, message)) }
+  owner_mail.send(owner_mail.Letter { owner_id, dog_id, business_name, subject, lead }, key)
 }
 
 // Returns the subject, and the line that leads to the link.

@@ -1,11 +1,13 @@
 // What the groomer has settled about a dog.
 import calls { Edit, Seen }
-import server/backend { Now, User }
+import server/backend { Tx, User }
+import server/jobs
 import server/private_rows { Private }
 import ../share/money { Price }
 import ../share/schedule { Booking }
 import ./access { Dog }
 import ./as_saved
+import ./booking_mail
 import ./bookings
 import ./rows { Terms }
 import ./state { State }
@@ -26,7 +28,7 @@ export mutation set_price(user: User, edit db: State, id: Text, change: Edit<Pri
 
 // For a dog that's no longer groomed. It leaves the board, its booking is canceled, and its history
 // stays. `seen` is the booking that the groomer was told of, so she can't cancel another unawares.
-export mutation archive(user: User, now: Now, edit db: State, id: Text, seen: Seen<Booking?>) {
+export mutation archive(user: User, edit db: State, edit tx: Tx, id: Text, seen: Seen<Booking?>) {
   claim if succeeds {
     as_saved.terms(db, id)
         == Terms { ..as_saved.terms(old db, id), booked: none, slot: none, is_archived: true }
@@ -39,13 +41,21 @@ export mutation archive(user: User, now: Now, edit db: State, id: Text, seen: Se
       saved.id == id
         and as_saved.is_dog(old db, saved)
         and succeeds
-          == (bookings.upcoming(saved, db.business, db.business.today(now)) == seen.value)
+          == (bookings.upcoming(saved, db.business, db.business.today(old tx.now)) == seen.value)
     }
   }
 
+  claim if succeeds {
+    jobs.Queue.add.calls.size == if seen.value is none { 0 } else { 1 }
+  }
+
   dog = access.dog_for_groomer(db, user, id, "archive or restore a dog")
-  seen.check_unchanged(bookings.upcoming(dog, db.business, db.business.today(now)))
+  standing = bookings.upcoming(dog, db.business, db.business.today(tx.now))
+  seen.check_unchanged(standing)
   save(edit db, dog, Terms { ..dog.terms, booked: none, slot: none, is_archived: true })
+  if standing is some(canceled) {
+    booking_mail.announce(edit tx, db.business, dog, :canceled, canceled)
+  }
 }
 
 export mutation restore(user: User, edit db: State, id: Text) {
