@@ -88,6 +88,7 @@ fn set_up_users(name: Str) -> Customer {
     staff_only: [
       "/_calls/people/*",
       "/_calls/bookings/*",
+      "/_calls/diary/*",
       "/_calls/dogs/remove",
       "/_calls/moves/*",
       "/_calls/terms/*",

@@ -4,6 +4,7 @@ import test_tabs { css }
 import server/scenarios { TestClient, checkpoint, kill, start, wait }
 import ./account { joined, signed_in }
 import ./business { set_business }
+import ./diary { stops_in }
 import ./dog_page
 import ./dogs { add_dog }
 import ./main { play, play_on_old_data }
@@ -273,6 +274,8 @@ test "of two groomers who book the same time at once, just one is accepted" {
       start([])
       expect [biscuit, waffle].map(id => booking_of(gail, id) is not none)
         == statuses.map(status => status == 200)
+      expect stops_in(gail, 10).map(stop => stop.0)
+        == [if statuses[0] == 200 { "Biscuit" } else { "Waffle" }]
     })
   })
 }

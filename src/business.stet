@@ -11,6 +11,7 @@ import ./rows { Line, Name }
 import ./state { State }
 
 pub type WarningDays = Int where 1 <= it <= 60, "Choose from 1 to 60 days."
+pub type TravelMinutes = Int where 0 <= it <= 120, "Choose from 0 to 120 minutes."
 
 pub data Business {
   name: Name = "Before the Coat Mats",
@@ -19,6 +20,7 @@ pub data Business {
   warning_days: WarningDays = 7,  // A dog is nearing its limit from this long before it.
   currency: Currency = :usd,
   extras: Extras = Extras {},
+  travel_minutes: TravelMinutes = 15,  // between two owners' stops
 }
 
 // What each length adds to a dog's own price.

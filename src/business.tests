@@ -26,12 +26,18 @@ test "a groomer sets up her business, and owners see its name" with test_tabs {
     tab.click("Save settings")
     expect tab.is_visible("Enter an amount from 0 to 9,999.")
     tab.type("Teddy, 19 mm", "12.50")
+    expect tab.value("Minutes of travel between stops") == "15"
+    tab.type("Minutes of travel between stops", "121")
+    tab.click("Save settings")
+    expect tab.is_visible("Choose from 0 to 120 minutes.")
+    tab.type("Minutes of travel between stops", "120")
     tab.click("Save settings")
 
     expect gail.send(Server.business.settings()) == Business {
       name: "Suds on Wheels",
       time_zone: "Europe/London",
       extras: Extras { teddy: 12.50 },
+      travel_minutes: 120,
     }
 
     expect joined("ann").open_tab("/").texts(css(".brand")) == ["Suds on Wheels"]

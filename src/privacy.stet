@@ -14,6 +14,7 @@ import ./bookings
 import ./business { Business }
 import ./choices { Grounds }
 import ./coat { Visit }
+import ./diary
 import ./dog_page
 import ./dogs { Details }
 import ./moves { Contact }
@@ -143,7 +144,7 @@ pub fn adding_a_dog(
   proof_only(identical(from_a, from_b))
 }
 
-// The mutations that an owner can send, but that are only for a groomer.
+// The calls that an owner can send, but that are only for a groomer.
 pub type GroomersCall =
   | record(Visit)
   | correct(time.Date, Edit<Visit>)
@@ -155,6 +156,7 @@ pub type GroomersCall =
   | move_dog(owner_id: Text, Edit<Contact>)
   | remove
   | change_settings(Edit<Business>)
+  | open_diary(Now, time.Date?)
 
 // An owner is refused in the same words, whatever the two servers hold.
 pub fn acting_as_a_groomer(
@@ -185,6 +187,7 @@ fn send(call: GroomersCall, user: User, edit db: State, edit tx: Tx, id: Text) {
     :move_dog(owner_id, change) => _ = moves.move_dog(user, edit db, id, owner_id, change)
     :remove => dogs.remove(user, edit db, id)
     :change_settings(change) => _ = business.update(user, edit db, change)
+    :open_diary(now, date) => _ = diary.open(user, now, db, date)
   }
 }
 

@@ -22,6 +22,18 @@ pub data ListedDog {
   wanted: Wanted?,
 }
 
+pub fn ListedDog.new(db: State, dog: Dog, today: time.Date) -> ListedDog {
+  ListedDog {
+    id: dog.id,
+    details: Details(dog.profile),
+    owner: account.name_of(db, dog.owner_id),
+    is_archived: dog.terms.is_archived,
+    outlook: outlook.on_day(dog.visits, today, db.business.warning_days),
+    booking: bookings.upcoming(dog, db.business, today),
+    wanted: choices.wanted(dog),
+  }
+}
+
 // The most pressing comes first.
 export query list(user: User, now: Now, db: State) -> List<ListedDog> {
   // It has just the dogs that the user may see, and each one's figures come from what's saved.
@@ -39,16 +51,7 @@ export query list(user: User, now: Now, db: State) -> List<ListedDog> {
     and every i in 1..result.size { rank(result[i - 1].outlook) <= rank(result[i].outlook) }
 
   today = db.business.today(now)
-  listed = access.dogs(db, user).map(dog => ListedDog {
-    id: dog.id,
-    details: Details(dog.profile),
-    owner: account.name_of(db, dog.owner_id),
-    is_archived: dog.terms.is_archived,
-    outlook: outlook.on_day(dog.visits, today, db.business.warning_days),
-    booking: bookings.upcoming(dog, db.business, today),
-    wanted: choices.wanted(dog),
-  })
-
+  listed = access.dogs(db, user).map(dog => ListedDog(db, dog, today))
   in_order = listed.sorted_by(dog => urgency(dog.outlook))
   prove every i in 1..in_order.size {
     urgency(in_order[i - 1].outlook).0 <= urgency(in_order[i].outlook).0
@@ -57,7 +60,7 @@ export query list(user: User, now: Now, db: State) -> List<ListedDog> {
   in_order
 }
 
-spec fn shows(row: ListedDog, dog: Dog, business: Business, today: time.Date) -> Bool {
+pub spec fn shows(row: ListedDog, dog: Dog, business: Business, today: time.Date) -> Bool {
   row.id == dog.id
     and row.is_archived == dog.terms.is_archived
     and row.outlook == outlook.on_day(dog.visits, today, business.warning_days)

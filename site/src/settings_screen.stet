@@ -58,6 +58,12 @@ view BusinessFields(edit business: Draft<Business>, zones: List<Text>) {
       value={edit @business.warning_days}
       required
     />
+    <Field
+      label="Minutes of travel between stops"
+      inputmode="numeric"
+      value={edit @business.travel_minutes}
+      required
+    />
   </div>
 }
 

@@ -1,0 +1,138 @@
+// The groomer's diary: where the van goes on one day, and how busy that week is.
+import time
+import server/backend { Now, User }
+import ../share/money { Currency, Money }
+import ../share/schedule { Lateness, Slot }
+import ./access { Dog }
+import ./as_saved
+import ./bookings
+import ./offers
+import ./outlook
+import ./round { ListedDog }
+import ./state { State }
+
+pub type Status =
+  | stands(Lateness?)
+  | done
+  | no_visit_recorded
+  | done_unbooked  // The dog had a visit that day, and its booking is for another, if it has one.
+
+// `price` is for the length that the owner has chosen.
+pub data Stop { dog: ListedDog, status: Status, slot: Slot?, is_tight: Bool, price: Money? }
+
+pub data DayCount { key date: time.Date, stops: Int }
+
+pub data Diary {
+  date: time.Date,
+  today: time.Date,
+  stops: List<Stop>,
+  week: List<DayCount>,
+  currency: Currency,
+}
+
+// With no date, it opens on today.
+export query open(user: User, now: Now, db: State, date: time.Date?) -> Diary {
+  spec day = date else db.business.today(now)
+  claim succeeds == access.is_groomer(user)
+
+  // The harm that must never happen: a dog is booked for a day, and isn't among its stops.
+  claim every id: Text {
+    spec saved = as_saved.terms(db, id)
+    if succeeds and db.dogs.row(id) is not none {
+      (any stop in result.stops { stop.dog.id == id })
+        == ((saved.booked == day and not saved.is_archived) or db.visits.row((id, day)) is not none)
+    }
+  }
+
+  claim if succeeds {
+    every stop in result.stops {
+      any saved: Dog {
+        as_saved.is_dog(db, saved) and shows(stop, saved, day, db.business.today(now))
+      }
+    }
+  }
+
+  access.check_groomer(user, "open the diary")
+  (dogs, today) = (access.dogs(db, user), db.business.today(now))
+  shown = date else today
+  stops = dogs.filter(dog => has_stop(dog, shown)).map(dog => Stop(db, dogs, dog, shown, today))
+  week = [0, 1, 2, 3, 4, 5, 6].filter_map(days => shown.monday().plus_days(days))
+  Diary {
+    date: shown,
+    today,
+    stops: stops.sorted_by(stop => (stop.place(), stop.dog.details.name[..])),
+    week: week.map(on => DayCount { date: on, stops: dogs.count(dog => has_stop(dog, on)) }),
+    currency: db.business.currency,
+  }
+}
+
+// A stop has its own dog's times, and a booking that stands has the warning that it's due.
+spec fn shows(stop: Stop, dog: Dog, date: time.Date, today: time.Date) -> Bool {
+  is_its_day = dog.terms.booked == date and not dog.terms.is_archived
+  stop.dog.id == dog.id
+    and stop.slot == (if is_its_day { dog.terms.slot } else { none })
+    and if is_its_day and today <= date and (every visit in dog.visits { visit.date < date }) {
+      stop.status == :stands(outlook.due_warning(dog.visits, date))
+    } else {
+      stop.status is not :stands(_)
+        and (stop.status is :no_visit_recorded)
+          == (every visit in dog.visits { visit.date != date })
+    }
+}
+
+// An earlier release archived dogs without canceling their bookings.
+fn is_booked(dog: Dog, date: time.Date) -> Bool {
+  dog.terms.booked == date and not dog.terms.is_archived
+}
+
+fn has_visit(dog: Dog, date: time.Date) -> Bool { dog.visits.any(visit => visit.date == date) }
+fn has_stop(dog: Dog, date: time.Date) -> Bool { is_booked(dog, date) or has_visit(dog, date) }
+
+fn Stop.new(db: State, dogs: [Dog], dog: Dog, date: time.Date, today: time.Date) -> Stop {
+  listed = ListedDog(db, dog, today)
+  price = if dog.choice is some(choice) {
+    offers.offer(dog.visits, choice.length, dog.terms.price, db.business.extras).price
+  } else {
+    none
+  }
+
+  if not is_booked(dog, date) {
+    return Stop { dog: listed, status: :done_unbooked, slot: none, is_tight: false, price }
+  }
+
+  status: Status = match listed.booking {
+    some(booking) => :stands(booking.lateness)
+    none if has_visit(dog, date) => :done
+    none => :no_visit_recorded
+  }
+
+  is_tight = follows_too_soon(dog, dogs, db.business.travel_minutes)
+  Stop { dog: listed, status, slot: dog.terms.slot, is_tight, price }
+}
+
+// Stops go by their start. Then come those with no time, and last those that weren't booked.
+fn Stop.place(self) -> Int {
+  @slot?.first_minute() else (schedule.minutes_a_day + Int(@status is :done_unbooked))
+}
+
+// The stop before this dog's may be the last of the day before.
+fn follows_too_soon(dog: Dog, dogs: [Dog], travel_minutes: Int) -> Bool {
+  (start, _) = span(dog) else return false
+  earlier = dogs.filter_map(other => {
+    if span(other) is some((_, end)) and end <= start {
+      some((start - end, other.owner_id == dog.owner_id))
+    } else {
+      none
+    }
+  })
+
+  (gap, is_same_owner) = earlier.min() else return false
+  gap < travel_minutes and not is_same_owner
+}
+
+// When a dog's booking starts and ends, in minutes since 1970 by the business's clock.
+fn span(dog: Dog) -> (Int, Int)? {
+  (date, slot) = (try dog.terms.booked, try dog.terms.slot)
+  midnight = date.day_number() * schedule.minutes_a_day
+  (midnight + slot.first_minute(), midnight + slot.end_minute())
+}
