@@ -4,7 +4,8 @@ import ../share/schedule { Plan }
 import ./account { joined, signed_in }
 import ./bookings { book_in, id_named, plan_for, send_plan }
 import ./dogs
-import ./main { play, play_on_old_data }
+import ./main { play }
+import ./old_data { play_on_old_data }
 import ./moves { move_to }
 import ./people { id_of }
 import ./sample_round { biscuits_year }

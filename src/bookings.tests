@@ -7,7 +7,8 @@ import ./business { set_business }
 import ./diary { stops_in }
 import ./dog_page
 import ./dogs { add_dog }
-import ./main { play, play_on_old_data }
+import ./main { play }
+import ./old_data { play_on_old_data }
 import ./people { invited }
 import ./round
 import ./sample_round { ThreeDogs, biscuits_year, three_dogs }
@@ -150,10 +151,10 @@ test "a booking is in steps of 15 minutes, ends by midnight and is at most 365 d
     van = gail.open_tab("/dogs/{id}")
     van.click("Book a visit")
     refusals: [(Str, Str, Str, Str)] = [
-      ("2027-03-11", "", "1 hour", "Enter a start time."),
-      ("2027-03-11", "13:10", "1 hour", "Start on the hour, or at 15, 30 or 45 minutes past."),
-      ("2027-03-11", "23:00", "1 hour 15 minutes", "A visit has to end by midnight."),
-      ("2028-03-01", "23:00", "1 hour", "A visit can be booked up to 365 days ahead."),
+      ("2027-03-11", "", "1h", "Enter a start time."),
+      ("2027-03-11", "13:10", "1h", "Start on the hour, or at 15, 30 or 45 minutes past."),
+      ("2027-03-11", "23:00", "1h 15m", "A visit has to end by midnight."),
+      ("2028-03-01", "23:00", "1h", "A visit can be booked up to 365 days ahead."),
     ]
 
     for (date, clock, duration, message) in refusals {

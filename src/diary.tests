@@ -1,13 +1,16 @@
-import calls { Seen }
+import calls { Edit, Seen }
+import test_tabs { BrowserTab, css }
 import server/scenarios { TestClient, wait }
 import ./account { joined, signed_in }
-import ./bookings { book_in, id_named }
-import ./business { Business, set_business }
-import ./dogs { add_dog }
-import ./main { play, play_on_old_data }
+import ./bookings { book_in, booking_of, id_named }
+import ./business { Business, Extras, set_business }
+import ./choices { seen_offer }
+import ./dogs { Details, add_dog }
+import ./main { play }
+import ./old_data { play_on_old_data }
 import ./sample_round { ThreeDogs, biscuits_year, three_dogs }
 import ./terms { archive_dog }
-import ./visits { days_ago, visit }
+import ./visits { days_ago, visit, visits_of }
 
 with scenarios
 
@@ -96,5 +99,109 @@ test "the diary opens on the business's today, goes to any day, and is closed to
 
     expect ann.send(Server.diary.open(none)) fails e
       and e.message == "Only a groomer can open the diary."
+  })
+}
+
+// ## The screen
+
+const stop_words = ".stop :is(.times, .badge, h3 > *, p)"
+
+// On the old data, this adds Ann's Biscuit at 14:00 on the day that Waffle is booked.
+pub fn with_two_stops() -> TestClient {
+  (gail, ann) = (signed_in("admin"), joined("ann", "Ann"))
+  id = ann.send(Server.dogs.add(Details {
+    name: "Biscuit",
+    address: "1 Elm St",
+    phone: "555-0101",
+  }))
+
+  _ = gail.send(Server.terms.set_price(id, Edit.of(none, 80)))
+  set_business(gail, Business { extras: Extras { teddy: 12.50 } })
+  ann.send(Server.choices.choose(id, seen_offer(ann, id, :teddy)))
+  book_in(gail, id, 10, at: "14:00")
+  gail
+}
+
+test "the diary shows each stop, and counts the week's" with test_tabs {
+  play_on_old_data(() => {
+    van = with_two_stops().open_tab("/")
+    van.click("Diary")
+    expect van.is_visible("Monday, March 1, 2027") and van.is_visible("No stops on this day.")
+    van.click("Week after")
+    expect van.texts(css(".week .count")) == ["0", "0", "0", "2", "0", "0", "0"]
+    van.click("Thursday, March 11, 2027: 2 stops")
+    expect van.texts(css(stop_words)) == [
+      "14:00 to 15:30", "Biscuit", "Ann", "1 Elm St", "555-0101", "Teddy · $92.50",
+      "No time set", "Waffle", "bo", "Not chosen",
+    ]
+    expect van.texts(css(".stop button")) == ["Change", "Change"]
+
+    van.type("Go to a day", "2029-11-25")
+    expect van.texts(css(".stop h3 a")) == ["Pip"]
+    van.click("Today")
+    expect van.is_visible("Monday, March 1, 2027")
+  })
+}
+
+test "a stop has its warnings, and is changed from the diary" with test_tabs {
+  play(() => {
+    (gail, _, biscuit) = biscuits_year()
+    book_in(gail, biscuit, 10)
+    book_in(gail, add_dog(joined("bo"), "Waffle"), 10, at: "10:30")
+    van = gail.open_tab("/diary?day=2027-03-11")
+    expect van.texts(css(".stop :is(.times, .badge)"))
+      == ["9:00 to 10:30", "After the limit", "10:30 to 12:00", "Tight"]
+
+    van.click("Change Biscuit's booking")
+    van.type("Start", "09:15")
+    van.click("Save booking")
+    expect van.is_visible("That overlaps Waffle's visit from 10:30 to 12:00.")
+    van.type("Start", "08:45")
+    van.click("Save booking")
+    expect van.texts(css(".stop :is(.times, .badge)"))
+      == ["8:45 to 10:15", "After the limit", "10:30 to 12:00"]
+  })
+}
+
+fn record_biscuits_visit(van: BrowserTab) {
+  for step in ["Record visit for Biscuit", "Tangle-free", "Teddy, 19 mm", "Save visit"] {
+    van.click(step)
+  }
+}
+
+test "a visit is recorded from its stop, which is then done" with test_tabs {
+  play(() => {
+    ThreeDogs { gail, biscuit, waffle, .. } = three_dogs()
+    book_in(gail, biscuit, 0)
+    van = gail.open_tab("/diary")
+    record_biscuits_visit(van)
+    expect van.texts(css(".stop :is(.times, .badge)")) == ["9:00 to 10:30", "Done"]
+    expect book_in(gail, waffle, 0) fails _
+
+    gail.send(Server.visits.delete(biscuit, Seen.of(visit(0, :tangle_free, :teddy))))
+    van.reload()
+    expect van.texts(css(".stop :is(.times, .badge)")) == ["9:00 to 10:30"]
+    record_biscuits_visit(van)
+    van.click("Book again for Biscuit")
+    van.type("Date of next visit", "2027-03-11")
+    van.type("Start", "09:00")
+    van.click("Save booking")
+    book_in(gail, waffle, 0)
+    van.reload()
+    expect van.texts(css(".stop :is(.times, .badge, h3 a)"))
+      == ["9:00 to 10:30", "Waffle", "Done", "Biscuit"]
+  })
+}
+
+test "a stop that was missed says so, and its visit is recorded for its own day" with test_tabs {
+  play(() => {
+    ThreeDogs { gail, biscuit, .. } = three_dogs()
+    book_in(gail, biscuit, 0)
+    wait(48h)
+    van = gail.open_tab("/diary?day=2027-03-01")
+    expect van.texts(css(".stop .badge")) == ["No visit recorded"]
+    record_biscuits_visit(van)
+    expect van.texts(css(".stop .badge")) == ["Done"]
+    expect visits_of(gail, biscuit) == [visit(0, :tangle_free, :teddy)]
   })
 }

@@ -4,8 +4,10 @@ import server/scenarios { TestClient }
 import ./account { joined, signed_in }
 import ./bookings { book_in }
 import ./coat { Visit }
+import ./diary { with_two_stops }
 import ./dogs { Details }
 import ./main { play }
+import ./old_data { play_on_old_data }
 import ./sample_round { full_round }
 import ./visits { visit, with_biscuit }
 
@@ -82,6 +84,20 @@ test "nothing that people type widens a dog's page" {
       expect van.bounding_box(css(".history table")).width
         <= van.bounding_box(css(".history")).width
       expect not van.overflows_horizontally(css("html, main, .history :is(table, td)"))
+    }
+  })
+}
+
+test "nothing in the diary is cut off" {
+  set_time_limit(2m)
+  play_on_old_data(() => {
+    gail = with_two_stops()
+    book_in(gail, add_wordiest_dog(gail), 10, at: "15:30")
+    van = gail.open_tab("/diary?day=2027-03-11")
+    expect van.count(css(".stop")) == 3
+    for width in [1_280, 390, 320] {
+      van.resize(width, 900)
+      expect not van.overflows_horizontally(css("html, main, nav, .week a, .stop, .stop-facts > *"))
     }
   })
 }

@@ -7,7 +7,6 @@ import ../../share/schedule { Booking, Lateness, Plan, max_minutes, step_minutes
 import ../../src/bookings
 import ../../src/outlook { Outlook }
 import ./layout { Field, FormButtons }
-import ./wording { duration }
 
 pub view Warning(lateness: Lateness?) {
   if lateness is some(late) { <span class="badge danger">{late.label}</span> }
@@ -56,7 +55,7 @@ view TimeFields(edit plan: Draft<Plan>) {
       "Duration"
       <select value={edit @plan.minutes}>
         for minutes in step_minutes..=max_minutes by step_minutes {
-          <option value="{minutes}">{duration(minutes)}</option>
+          <option value="{minutes}">{locale.duration(1m * minutes)}</option>
         }
       </select>
     </label>

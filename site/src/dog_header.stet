@@ -33,7 +33,14 @@ pub view DogHeader(dog: DogPage) {
     some(:details) => <EditDogDialog dog={dog} on.close={@open_form = none}/>
     some(:owner) => <MoveDogDialog dog={dog} on.close={@open_form = none}/>
     some(:price) => <PriceDialog dog={dog} on.close={@open_form = none}/>
-    some(:visit) => <NewVisitDialog dog={dog} on.close={@open_form = none}/>
+    some(:visit) => <NewVisitDialog
+      id={dog.id}
+      name={dog.details.name}
+      owner={dog.owner}
+      wanted={dog.wanted}
+      date={dog.today}
+      on.close={@open_form = none}
+    />
     none => {}
   }
 }

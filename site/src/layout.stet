@@ -52,6 +52,7 @@ view Sections(is_groomer: Bool) {
   <nav>
     <a href="/" aria-current={current("dogs")}><Icon name={icons.dog}/>"Dogs"</a>
     if is_groomer {
+      <a href="/diary" aria-current={current("diary")}><Icon name={icons.calendar_days}/>"Diary"</a>
       <a href="/people" aria-current={current("people")}><Icon name={icons.users}/>"People"</a>
       <a href="/settings" aria-current={current("settings")}>
         <Icon name={icons.settings}/>"Settings"

@@ -1,29 +1,37 @@
 // The groomer's forms for a visit, which she mostly fills in on a phone.
 import editing { Draft }
+import time
 import widgets/dialog { Dialog }
 import ../../share/grooming { Arrival, Length }
+import ../../src/choices { Wanted }
 import ../../src/coat { Visit }
-import ../../src/dog_page { DogPage }
 import ../../src/visits
 import ./layout { Field, FormButtons }
 
 // No finding is filled in for her, since one that was saved unread could prove a gap safe.
-pub view NewVisitDialog(dog: DogPage, on.close) {
-  var draft = Draft<Visit>.blank().preset((edit new) => new.date.set(dog.today))
+pub view NewVisitDialog(
+  id: Text,
+  name: Text,
+  owner: Text,
+  wanted: Wanted?,
+  date: time.Date,
+  on.close,
+) {
+  var draft = Draft<Visit>.blank().preset((edit new) => new.date.set(date))
 
   <Dialog aria-label="New visit" on.close={on.close()}>
     <form
       edits={edit @draft}
-      key={dog.id}
+      key={id}
       on.submit={
-        await Server.visits.record(dog.id, form)
+        await Server.visits.record(id, form)
         on.close()
       }
     >
-      <h2>"{dog.details.name}'s visit"</h2>
-      if dog.wanted is some(wanted) {
+      <h2>"{name}'s visit"</h2>
+      if wanted is some(choice) {
         <p class="note">
-          "{dog.owner} {if wanted.is_fresh { "asked" } else { "last asked" }} for {wanted.length.title()}."
+          "{owner} {if choice.is_fresh { "asked" } else { "last asked" }} for {choice.length.title()}."
         </p>
       }
       <VisitFields visit={edit @draft}/>

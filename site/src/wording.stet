@@ -28,10 +28,3 @@ pub fn day_and_start(booking: Booking) -> Text {
 pub fn warning_sentence(lateness: Lateness?) -> Text {
   if lateness is some(late) { " It's marked “{late.label}”." } else { "" }
 }
-
-pub fn duration(minutes: Int) -> Text {
-  (whole, rest) = ((minutes / 60).with_noun("hour", "hours"), "{minutes % 60} minutes")
-  if minutes < 60 { rest } else if minutes % 60 == 0 { whole } else { "{whole} {rest}" }
-}
-
-expect [15, 60, 90, 480].map(duration) == ["15 minutes", "1 hour", "1 hour 30 minutes", "8 hours"]

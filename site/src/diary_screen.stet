@@ -1,0 +1,148 @@
+// The groomer's diary, which she mostly reads on a phone.
+import icons { Icon }
+import locale
+import time
+import ../../share/money { Currency }
+import ../../src/diary { Diary, Stop }
+import ../../src/round { ListedDog }
+import ./booking_forms { BookingDialog, Warning }
+import ./layout { Shell }
+import ./visit_forms { NewVisitDialog }
+import ./wording { amount }
+
+view DiaryScreen(edit day: time.Date? = none) at "/diary" in Shell {
+  live diary = await Server.diary.open(@day)
+
+  <title>"Diary"</title>
+  <header>
+    <h1>"Diary"</h1>
+    <div class="row">
+      if @diary.date != @diary.today { <a class="button" href="/diary">"Today"</a> }
+      <input
+        type="date"
+        aria-label="Go to a day"
+        value={some(@day else @diary.date)}
+        on.change={if value is not none { @day = value }}
+      />
+    </div>
+  </header>
+  <Week diary={@diary}/>
+  <section>
+    <h2>{locale.date(@diary.date, :full)}</h2>
+    if @diary.stops.is_empty() {
+      <p class="muted">"No stops on this day."</p>
+    } else {
+      <ol class="stops" key={@diary.date}>
+        for stop in @diary.stops key stop.dog.id {
+          <li class="card stop">
+            <StopFacts stop={stop} currency={@diary.currency}/>
+            <StopButtons stop={stop} date={@diary.date} today={@diary.today}/>
+          </li>
+        }
+      </ol>
+    }
+  </section>
+}
+
+view Week(diary: Diary) {
+  <nav class="week" aria-label="This week">
+    if diary.date.plus_days(-7) is some(date) {
+      <a href="/diary?day={date}" aria-label="Week before"><Icon name={icons.chevron_left}/></a>
+    }
+    for day in diary.week {
+      <a
+        class="day"
+        class.is-today={day.date == diary.today}
+        href="/diary?day={day.date}"
+        aria-current={if day.date == diary.date { "date" }}
+        aria-label="{locale.date(day.date, :full)}: {day.stops.with_noun("stop", "stops")}"
+      >
+        <small>{locale.date(day.date, :short_weekday)}</small>
+        <strong>"{day.date.day}"</strong>
+        <span class="count" class.busy={day.stops > 0}>"{day.stops}"</span>
+      </a>
+    }
+    if diary.date.plus_days(7) is some(date) {
+      <a href="/diary?day={date}" aria-label="Week after"><Icon name={icons.chevron_right}/></a>
+    }
+  </nav>
+}
+
+view StopFacts(stop: Stop, currency: Currency) {
+  details = stop.dog.details
+
+  <div class="stop-facts">
+    <div class="row">
+      if stop.status is not :done_unbooked {
+        <strong class="times">{stop.slot?.span_text() else "No time set"}</strong>
+      }
+      match stop.status {
+        :stands(lateness) => <Warning lateness={lateness}/>
+        :done | :done_unbooked => <span class="badge success">"Done"</span>
+        :no_visit_recorded => <span class="badge warning">"No visit recorded"</span>
+      }
+      if stop.is_tight { <span class="badge warning">"Tight"</span> }
+    </div>
+    <Who dog={stop.dog}/>
+    if not details.address.is_blank() {
+      <p><Icon name={icons.map_pin}/><span>{details.address}</span></p>
+    }
+    if not details.phone.is_blank() {
+      <p><Icon name={icons.phone}/><a href="tel:{details.phone}">{details.phone}</a></p>
+    }
+    <p><Icon name={icons.scissors}/><span>{next_cut(stop, currency)}</span></p>
+  </div>
+}
+
+view Who(dog: ListedDog) {
+  <h3><a href="/dogs/{dog.id}">{dog.details.name}</a> " " <small>{dog.owner}</small></h3>
+}
+
+fn next_cut(stop: Stop, currency: Currency) -> Text {
+  wanted = stop.dog.wanted else return "Not chosen"
+  price = stop.price.map(price => amount(price, currency)) else "No price set yet"
+  "{wanted.length.label} · {price}{if wanted.is_fresh { "" } else { " · An earlier choice" }}"
+}
+
+type StopForm = booking | visit
+
+view StopButtons(stop: Stop, date: time.Date, today: time.Date) {
+  live dog = stop.dog
+  live name = stop.dog.details.name
+  var open_form: StopForm? = none
+
+  <div class="row">
+    if date <= today and stop.status is :stands(_) | :no_visit_recorded {
+      <button class="primary" aria-label="Record visit for {@name}" on.click={@open_form = :visit}>
+        "Record visit"
+      </button>
+    }
+    if stop.status is :stands(_) {
+      <button aria-label="Change {@name}'s booking" on.click={@open_form = :booking}>
+        "Change"
+      </button>
+    } else if @dog.booking is none and not @dog.is_archived {
+      <button aria-label="Book again for {@name}" on.click={@open_form = :booking}>
+        "Book again"
+      </button>
+    }
+  </div>
+  match @open_form {
+    some(:booking) => <BookingDialog
+      id={@dog.id}
+      name={@name}
+      outlook={@dog.outlook}
+      booking={@dog.booking}
+      on.close={@open_form = none}
+    />
+    some(:visit) => <NewVisitDialog
+      id={@dog.id}
+      name={@name}
+      owner={@dog.owner}
+      wanted={@dog.wanted}
+      date={date}
+      on.close={@open_form = none}
+    />
+    none => {}
+  }
+}
