@@ -1,4 +1,5 @@
 // When a visit is booked for. Every time is by the business's clock, and is saved with no zone.
+import json { Json }
 import time
 
 pub const step_minutes = 15
@@ -59,3 +60,19 @@ pub fn Plan.new(booking: Booking?) -> Plan {
   slot = booking?.slot else return Plan { date: booking?.date }
   Plan { date: booking?.date, start: slot.start, minutes: slot.minutes }
 }
+
+pub table PartOfDay | label: Str {
+  morning           | "Morning"
+  afternoon         | "Afternoon"
+  any_time          | "Any time"
+}
+
+pub type RequestNote = Text where it.char_count() <= 200, "Keep the note to 200 characters."
+
+// The day that an owner has asked for. It holds no time, and they may see and set all of it.
+pub data Request { date: time.Date, part: PartOfDay = :any_time, note: RequestNote = "" }
+
+pub Request is Json
+
+// A request, with the warning that a booking on its day would have.
+pub data Waiting { request: Request, lateness: Lateness? }

@@ -3,6 +3,7 @@
 import calls
 import server/backend { User }
 import server/private_rows { Private }
+import ../share/schedule { Request }
 import ./as_saved
 import ./coat { Visit }
 import ./roles { Role }
@@ -34,6 +35,7 @@ pub data Dog {
   profile: Profile,
   terms: Terms,
   choice: Choice?,
+  request: Request?,
   visits: List<Visit>,
 }
 
@@ -58,6 +60,7 @@ fn find_dog(db: State, user: User, id: Str) -> Dog? {
     profile,
     terms: db.terms.get(id).map(row => open_part(user, row)) else Terms {},
     choice: db.choices.get(id).map(row => open_part(user, row)),
+    request: db.requests.get(id).map(row => open_part(user, row)),
     visits: read_visits(db, user, id),
   }
 }

@@ -12,6 +12,7 @@ import ./main { play }
 import ./moves { move_to }
 import ./people { id_of, invited }
 import ./visits { visit }
+import ./requests { ask_for }
 import ./round
 import ./terms
 import ./reset
@@ -109,6 +110,7 @@ fn set_up_dog(name: Str, owner: TestClient, groomer: TestClient) -> Text {
   _ = groomer.send(Server.terms.set_price(id, Edit.of(none, 60)))
   for found in [mistaken, was] { groomer.send(Server.visits.record(id, found)) }
   groomer.send(Server.visits.delete(id, Seen.of(mistaken)))
+  ask_for(owner, id, 5, note: "{name}'s note")
   owner.send(Server.choices.choose(id, seen_offer(owner, id, :teddy)))
   _ = groomer.send(Server.visits.correct(id, was.date, Edit.of(was, now)))
   book_in(groomer, id, 7 + groomer.send(Server.round.list()).size)  // Each dog gets its own day.

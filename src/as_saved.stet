@@ -2,6 +2,7 @@
 // built, and it shares nothing with the code in access.stet that reads the tables.
 import time
 import server/private_rows { Private }
+import ../share/schedule { Request }
 import ./access { Dog }
 import ./coat { Visit }
 import ./rows { Choice, Findings, Profile, Terms }
@@ -15,6 +16,7 @@ pub spec fn inside<T: Copy + Owned>(stored: Private<T>?) -> T? {
 pub spec fn profile(db: State, id: Str) -> Profile? { inside(db.dogs.row(id)) }
 pub spec fn terms(db: State, id: Str) -> Terms { inside(db.terms.row(id)) else Terms {} }
 pub spec fn choice(db: State, id: Str) -> Choice? { inside(db.choices.row(id)) }
+pub spec fn request(db: State, id: Str) -> Request? { inside(db.requests.row(id)) }
 
 // The visit that's saved for this dog on this day.
 pub spec fn visit(db: State, id: Str, date: time.Date) -> Visit? {
@@ -48,6 +50,7 @@ pub spec fn is_dog(db: State, dog: Dog) -> Bool {
     and dog.profile == profile(db, dog.id)
     and dog.terms == terms(db, dog.id)
     and dog.choice == choice(db, dog.id)
+    and dog.request == request(db, dog.id)
     and is_history(db, dog.id, dog.visits)
 }
 

@@ -3,7 +3,7 @@ import time
 import server/backend { Now, User }
 import ../share/grooming { Length }
 import ../share/money { Currency, Price }
-import ../share/schedule { Booking }
+import ../share/schedule { Booking, Waiting }
 import ./access { Dog }
 import ./account
 import ./as_saved
@@ -14,6 +14,7 @@ import ./coat { Gap, Visit }
 import ./dogs { Details }
 import ./offers { Offer }
 import ./outlook { Outlook }
+import ./requests
 import ./state { State }
 
 pub data DogPage {
@@ -27,6 +28,7 @@ pub data DogPage {
   today: time.Date,
   outlook: Outlook?,
   booking: Booking?,
+  waiting: Waiting?,
   visits: List<Visit>,
   gaps: List<Gap>,
   price: Price?,
@@ -38,8 +40,8 @@ pub data DogPage {
 export query get(user: User, now: Now, db: State, id: Text) -> DogPage {
   claim succeeds == access.may_see(db, user, id)
 
-  // Every figure comes from all of this dog's saved visits, and from its own price, booking and
-  // choice.
+  // Every figure comes from all of this dog's saved visits, and from its own price, booking,
+  // request and choice.
   claim if succeeds {
     any saved: Dog {
       saved.id == id
@@ -61,6 +63,7 @@ export query get(user: User, now: Now, db: State, id: Text) -> DogPage {
     today,
     outlook: outlook.on_day(dog.visits, today, db.business.warning_days),
     booking: bookings.upcoming(dog, db.business, today),
+    waiting: requests.waiting(dog, db.business),
     visits: dog.visits,
     gaps: coat.gaps(dog.visits),
     price: dog.terms.price,
@@ -81,6 +84,7 @@ spec fn shows(page: DogPage, dog: Dog, business: Business, today: time.Date) -> 
     and page.gaps == coat.gaps(dog.visits)
     and page.outlook == outlook.on_day(dog.visits, today, business.warning_days)
     and page.booking == bookings.upcoming(dog, business, today)
+    and page.waiting == requests.waiting(dog, business)
     and page.wanted == choices.wanted(dog)
     and page.currency == business.currency
     and has_each_offer

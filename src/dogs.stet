@@ -70,4 +70,5 @@ export mutation remove(user: User, edit db: State, id: Text) {
   db.dogs.remove(id)
   db.terms.remove(id)
   db.choices.remove(id)
+  db.requests.remove(id)
 }

@@ -36,12 +36,14 @@ export mutation move_dog(
         == Profile { ..was, address: result.address, phone: result.phone }
       and as_saved.terms(db, id) == as_saved.terms(old db, id)
       and as_saved.choice(db, id) is none
+      and as_saved.request(db, id) is none
   }
 
   claim if succeeds {
     db.dogs.differs_only_at(old db.dogs, id)
       and db.terms.differs_only_at(old db.terms, id)
       and db.choices.differs_only_at(old db.choices, id)
+      and db.requests.differs_only_at(old db.requests, id)
   }
 
   claim every key: (Text, time.Date) {
@@ -73,6 +75,7 @@ export mutation move_dog(
   db.give_dog(id, Private(owner_id, profile))
   db.terms.put(id, Private(owner_id, dog.terms))
   db.choices.remove(id)
+  db.requests.remove(id)
   give_visits(edit db.visits, user, id, owner_id)
   contact
 }

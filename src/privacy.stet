@@ -6,7 +6,7 @@ import calls { Edit, Seen }
 import time
 import server/backend { Now, Tx, User }
 import ../share/money { Price }
-import ../share/schedule { Booking, Plan }
+import ../share/schedule { Booking, Plan, Request }
 import ./access { Dog }
 import ./account
 import ./as_saved
@@ -18,6 +18,7 @@ import ./diary
 import ./dog_page
 import ./dogs { Details }
 import ./moves { Contact }
+import ./requests
 import ./roles { Role }
 import ./round
 import ./state { State }
@@ -39,6 +40,7 @@ spec fn agree_on(a: State, b: State, id: Str) -> Bool {
   identical(a.dogs.row(id), b.dogs.row(id))
     and identical(a.terms.row(id), b.terms.row(id))
     and identical(a.choices.row(id), b.choices.row(id))
+    and identical(a.requests.row(id), b.requests.row(id))
     and every date: time.Date {
       identical(a.visits.row((id, date)), b.visits.row((id, date)))
     }
@@ -120,6 +122,40 @@ pub fn choosing_a_length(
   proof dogs_agree(a, b, user)
   from_a = outcome(() => choices.choose(user, edit a, id, seen))
   from_b = outcome(() => choices.choose(user, edit b, id, seen))
+  proof_only(identical(from_a, from_b))
+}
+
+// So the reply is the same whether that day is empty or full.
+pub fn asking_for_a_visit(
+  edit a: State,
+  edit b: State,
+  user: User,
+  now: Now,
+  id: Text,
+  change: Edit<Request?>,
+) -> ProofOnly<Bool> fails nothing {
+  proved require are_alike(a, b, user)
+  claim result and are_alike(a, b, user)
+
+  proof dogs_agree(a, b, user)
+  from_a = outcome(() => requests.ask(user, now, edit a, id, change))
+  from_b = outcome(() => requests.ask(user, now, edit b, id, change))
+  proof_only(identical(from_a, from_b))
+}
+
+pub fn withdrawing_a_request(
+  edit a: State,
+  edit b: State,
+  user: User,
+  id: Text,
+  seen: Seen<Request?>,
+) -> ProofOnly<Bool> fails nothing {
+  proved require are_alike(a, b, user)
+  claim result and are_alike(a, b, user)
+
+  proof dogs_agree(a, b, user)
+  from_a = outcome(() => requests.withdraw(user, edit a, id, seen))
+  from_b = outcome(() => requests.withdraw(user, edit b, id, seen))
   proof_only(identical(from_a, from_b))
 }
 

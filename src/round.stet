@@ -1,7 +1,7 @@
 // The list of dogs: the groomer's whole round, or an owner's own.
 import time
 import server/backend { Now, User }
-import ../share/schedule { Booking }
+import ../share/schedule { Booking, Waiting }
 import ./access { Dog }
 import ./account
 import ./as_saved
@@ -10,6 +10,7 @@ import ./business { Business }
 import ./choices { Wanted }
 import ./dogs { Details }
 import ./outlook { Outlook, Standing }
+import ./requests
 import ./state { State }
 
 pub data ListedDog {
@@ -19,6 +20,7 @@ pub data ListedDog {
   is_archived: Bool,
   outlook: Outlook?,
   booking: Booking?,
+  waiting: Waiting?,
   wanted: Wanted?,
 }
 
@@ -30,6 +32,7 @@ pub fn ListedDog.new(db: State, dog: Dog, today: time.Date) -> ListedDog {
     is_archived: dog.terms.is_archived,
     outlook: outlook.on_day(dog.visits, today, db.business.warning_days),
     booking: bookings.upcoming(dog, db.business, today),
+    waiting: requests.waiting(dog, db.business),
     wanted: choices.wanted(dog),
   }
 }
@@ -60,11 +63,12 @@ export query list(user: User, now: Now, db: State) -> List<ListedDog> {
   in_order
 }
 
-pub spec fn shows(row: ListedDog, dog: Dog, business: Business, today: time.Date) -> Bool {
+spec fn shows(row: ListedDog, dog: Dog, business: Business, today: time.Date) -> Bool {
   row.id == dog.id
     and row.is_archived == dog.terms.is_archived
     and row.outlook == outlook.on_day(dog.visits, today, business.warning_days)
     and row.booking == bookings.upcoming(dog, business, today)
+    and row.waiting == requests.waiting(dog, business)
     and row.wanted == choices.wanted(dog)
 }
 

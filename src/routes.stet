@@ -13,6 +13,7 @@ import ./dogs
 import ./moves
 import ./people
 import ./report_mail
+import ./requests
 import ./reset
 import ./round
 import ./state { database }
@@ -37,6 +38,7 @@ pub fn add(edit router: backend.Router) {
   dogs.add_routes(edit router)
   moves.add_routes(edit router)
   people.add_routes(edit router)
+  requests.add_routes(edit router)
   reset.add_routes(edit router)
   round.add_routes(edit router)
   terms.add_routes(edit router)

@@ -5,6 +5,7 @@ import server/members
 import server/private_rows { Private }
 import server/saved_state
 import server/store
+import ../share/schedule { Request }
 import ./as_saved
 import ./business { Business }
 import ./roles { Role }
@@ -31,6 +32,7 @@ pub type State {
   pub dogs: store.Table<Text, Private<Profile>, store.InMemory, DogIndexes> = store.Table(),
   pub terms: store.Table<Text, Private<Terms>> = store.Table(),
   pub choices: store.Table<Text, Private<Choice>> = store.Table(),
+  pub requests: store.Table<Text, Private<Request>> = store.Table(),
 
   // By dog id and date, so a dog has at most one visit a day.
   pub visits: store.Table<(Text, time.Date), Private<Findings>> = store.Table(),
@@ -74,7 +76,7 @@ pub State is saved_state.Stored {
   // This runs after every change, whichever mutation, job or sign-up made it. If a rule is broken,
   // nothing is saved. Each `proved require` says that no mutation can break that rule.
   fn rules(before: State, after: State, edit tx: saved_state.Tx) {
-    State { business, names, dogs, terms, choices, visits, move_counts } = after
+    State { business, names, dogs, terms, choices, requests, visits, move_counts } = after
     is_groomer = tx.role >= Role.groomer.rank()
 
     only_own_name = names.all_changes(before.names, (member_id, _, _) => member_id == tx.user_id)
@@ -114,6 +116,21 @@ pub State is saved_state.Stored {
 
     kept_choices = tx.keeps_rule("only a dog's owner chooses its next length", only_own_choices)
     proved require kept_choices
+
+    // A groomer can close a request, but can't make one or reword it.
+    only_own_requests = requests.all_changes(before.requests, (id, _, request) => {
+      (request is none and is_groomer) or dogs.get(id)?.owner == tx.user_id
+    })
+
+    kept_requests = tx.keeps_rule("only a dog's owner asks for a visit", only_own_requests)
+    proved require kept_requests
+
+    none_inherited = dogs.all_changes(before.dogs, (id, _, _) => {
+      not has_new_owner(before, after, id) or not requests.has(id)
+    })
+
+    kept_unasked = tx.keeps_rule("a move drops a dog's request", none_inherited)
+    proved require kept_unasked
 
     same_visits = visits.all_changes(before.visits, (_, _, _) => false)
     kept_findings =
@@ -174,17 +191,28 @@ pub State is saved_state.Stored {
 
     kept_choice = tx.keeps_rule("an archived dog gets no new choice", no_new_choice)
     proved require kept_choice
+
+    none_waiting = requests.all_changes(before.requests, (id, _, request) => {
+      request is none or not after.is_archived(id)
+    })
+      and terms.all_changes(before.terms, (id, _, _) => {
+        before.is_archived(id) or not after.is_archived(id) or not requests.has(id)
+      })
+
+    kept_dropped = tx.keeps_rule("an archived dog has no request", none_waiting)
+    proved require kept_dropped
   }
 
   fn invariants(before: State, after: State, edit checks: saved_state.Checks) {
-    State { dogs, terms, choices, visits, .. } = after
+    State { dogs, terms, choices, requests, visits, .. } = after
 
     owned = visits.all_changes(before.visits, (key, _, row) => after.matches_dog(key.0, row))
       and terms.all_changes(before.terms, (id, _, row) => after.matches_dog(id, row))
       and choices.all_changes(before.choices, (id, _, row) => after.matches_dog(id, row))
+      and requests.all_changes(before.requests, (id, _, row) => after.matches_dog(id, row))
       and dogs.all_changes(
         before.dogs,
-        (id, _, _) => dogs.has(id) or not (terms.has(id) or choices.has(id)),
+        (id, _, _) => dogs.has(id) or not (terms.has(id) or choices.has(id) or requests.has(id)),
       )
     kept_owned = checks.keeps_rule("all that's saved about a dog is its owner's", owned)
     proved require kept_owned
@@ -193,6 +221,7 @@ pub State is saved_state.Stored {
       not has_new_owner(before, after, id)
         or (after.matches_dog(id, terms.get(id))
           and after.matches_dog(id, choices.get(id))
+          and after.matches_dog(id, requests.get(id))
           and after.visits_match_dog(id))
     })
 

@@ -11,10 +11,12 @@ const tomorrow = time.Date { year: 1970, month: 1, day: 2 }
 const matted = Findings { arrival: :matted, length: :shaved }
 const teddy = Choice { length: :teddy }
 
+const asked = Request { date: tomorrow }
+
 const archived = Terms { booked: today, is_archived: true }
 
-// Ann has four dogs. Rex arrived matted yesterday, and Pup hasn't been groomed. Gran came
-// yesterday too, and was then archived. Stray has nothing but a name.
+// Ann has five dogs. Rex arrived matted yesterday, and Pup hasn't been groomed. Gran came
+// yesterday too, and was then archived. Stray has nothing but a name, and Kit has a request.
 fn sample_state() -> State {
   var sample = State {}
   sample.dogs.insert("rex", dog_of("ann", "Rex"))
@@ -26,6 +28,8 @@ fn sample_state() -> State {
   sample.choices.insert("gran", Private("ann", teddy))
   sample.visits.insert(("gran", yesterday), Private("ann", matted))
   sample.dogs.insert("stray", dog_of("ann", "Stray"))
+  sample.dogs.insert("kit", dog_of("ann", "Kit"))
+  sample.requests.insert("kit", Private("ann", asked))
   sample
 }
 
@@ -170,4 +174,31 @@ test "no two bookings overlap" {
   })
 
   expect is_saved == is_apart
+}
+
+test "only a dog's owner asks for a visit, though a groomer can close the request" {
+  (user_id, id) = (each("ann", "bo", "gail"), each("rex", "kit"))
+  reworded = Private("ann", Request { ..asked, note: "Please." })
+  expect is_allowed(user_id, db => db.requests.put(id, reworded)) == (user_id == "ann")
+  expect is_allowed(user_id, db => db.requests.remove("kit")) == (user_id != "bo")
+  expect not is_allowed("ann", db => db.requests.put(id, Private("bo", asked)))
+}
+
+test "no request outlasts archiving, moving or removing its dog" {
+  (deed, is_dropped) = (each("archive", "move", "remove"), each(false, true))
+  is_saved = is_allowed("gail", db => {
+    match deed {
+      "archive" => db.terms.put("kit", Private("ann", Terms { is_archived: true }))
+      "move" => {
+        db.give_dog("kit", dog_of("gail", "Kit"))
+        db.requests.put("kit", Private("gail", asked))
+      }
+      else => db.dogs.remove("kit")
+    }
+
+    if is_dropped { db.requests.remove("kit") }
+  })
+
+  expect is_saved == is_dropped
+  expect not is_allowed("ann", db => db.requests.put("gran", Private("ann", asked)))
 }

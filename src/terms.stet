@@ -26,8 +26,9 @@ export mutation set_price(user: User, edit db: State, id: Text, change: Edit<Pri
   price
 }
 
-// For a dog that's no longer groomed. It leaves the board, its booking is canceled, and its history
-// stays. `seen` is the booking that the groomer was told of, so she can't cancel another unawares.
+// For a dog that's no longer groomed. It leaves the board, its booking and its request go, and its
+// history stays. `seen` is the booking that the groomer was told of, so she can't cancel another
+// unawares.
 export mutation archive(user: User, edit db: State, edit tx: Tx, id: Text, seen: Seen<Booking?>) {
   claim if succeeds {
     as_saved.terms(db, id)
@@ -53,6 +54,7 @@ export mutation archive(user: User, edit db: State, edit tx: Tx, id: Text, seen:
   standing = bookings.upcoming(dog, db.business, db.business.today(tx.now))
   seen.check_unchanged(standing)
   save(edit db, dog, Terms { ..dog.terms, booked: none, slot: none, is_archived: true })
+  db.requests.remove(id)
   if standing is some(canceled) {
     booking_mail.announce(edit tx, db.business, dog, :canceled, canceled)
   }

@@ -1,0 +1,111 @@
+import server/scenarios { TestClient, wait }
+import ../share/schedule { Plan }
+import ./booking_mail { mail_to }
+import ./bookings { book_in, booking_of, plan_for }
+import ./diary { stops_in, tight_in }
+import ./dog_page
+import ./dogs
+import ./main { play }
+import ./moves { move_to }
+import ./sample_round { ThreeDogs, three_dogs }
+import ./terms { archive_dog }
+import ./visits { days_ago, visit, with_biscuit }
+
+with scenarios
+
+pub fn request_for(days: Int, note: Str = "") -> Request { Request { date: days_ago(-days), note } }
+
+pub fn request_of(reader: TestClient, id: Str) -> Request? {
+  reader.send(Server.dog_page.get(id)).waiting?.request
+}
+
+pub fn ask_for(owner: TestClient, id: Str, days: Int, note: Str = "") {
+  _ = owner.send(
+    Server.requests.ask(id, Edit.of(request_of(owner, id), request_for(days, note: note)))
+  )
+}
+
+test "an owner asks for a day from tomorrow to 182 days ahead, which books and mails nothing" {
+  play(() => {
+    (gail, ann, id) = with_biscuit([])
+    book_in(gail, id, 10)
+    for days in [-1, 0, 183] {
+      expect ask_for(ann, id, days) fails e
+        and e.message == "Choose a day from tomorrow to 182 days ahead."
+    }
+
+    for days in [1, 182] {
+      expect mail_to("ann", () => ask_for(ann, id, days, note: "é".repeat(200))).is_empty()
+      expect request_of(gail, id)?.date == days_ago(-days) and stops_in(gail, days).is_empty()
+    }
+
+    withdrawal = Server.requests.withdraw(id, Seen.of(request_of(ann, id)))
+    expect mail_to("ann", () => ann.send(withdrawal)).is_empty()
+    expect request_of(gail, id) is none and Plan(booking_of(ann, id)) == plan_for(10)
+    expect schedule.RequestNote.of("a".repeat(201)) is none
+  })
+}
+
+test "only its owner asks for a dog, and anyone else's gets the answer for no dog at all" {
+  play(() => {
+    ThreeDogs { gail, ann, bo, biscuit, .. } = three_dogs()
+    ask_for(ann, biscuit, 11)
+    expect ask_for(gail, biscuit, 12) fails e and e.message == "Only Biscuit's owner can do that."
+    expect gail.send(Server.requests.withdraw(biscuit, Seen.of(request_for(11)))) fails e
+      and e.kind is :forbidden
+    for id in [copy biscuit, "no-such-dog"] {
+      expect bo.send(Server.requests.ask(id, Edit.of(none, request_for(12)))) fails e
+        and e.message == "We couldn't find that dog."
+      expect bo.send(Server.requests.withdraw(id, Seen.of(request_for(11)))) fails e
+        and e.message == "We couldn't find that dog."
+    }
+
+    expect request_of(ann, biscuit) == request_for(11)
+  })
+}
+
+test "asking gets the same reply whether the day is empty or full" {
+  play(() => {
+    ThreeDogs { gail, ann, bo, biscuit, nell, waffle } = three_dogs()
+    asking = Server.requests.ask(biscuit, Edit.of(none, request_for(37)))
+    (reply, page) = (ann.send(asking), ann.send(Server.dog_page.get(biscuit)))
+    ann.send(Server.requests.withdraw(biscuit, Seen.of(reply)))
+    for (id, at) in [(nell, "0:00"), (waffle, "8:00"), (dogs.add_dog(bo, "Pip"), "16:00")] {
+      book_in(gail, id, 37, at: at, minutes: 480)
+    }
+
+    expect ann.send(asking) == reply and ann.send(Server.dog_page.get(biscuit)) == page
+  })
+}
+
+test "a moved dog's booking keeps its time, and its request is dropped, with no mail" {
+  play(() => {
+    ThreeDogs { gail, ann, bo, biscuit, nell, .. } = three_dogs()
+    book_in(gail, biscuit, 10)
+    book_in(gail, nell, 10, at: "10:30")
+    ask_for(ann, nell, 12, note: "The key is under the pot.")
+    expect tight_in(gail, 10).is_empty()
+
+    expect mail_to("ann", () => move_to(gail, nell, "bo")).is_empty()
+    expect Plan(booking_of(ann, biscuit)) == plan_for(10)
+    expect Plan(booking_of(bo, nell)) == plan_for(10, at: "10:30")
+    expect tight_in(gail, 10) == ["Nell"] and request_of(gail, nell) is none
+    expect not bo.post_call(Server.dog_page.get(nell)).contains("under the pot")
+  })
+}
+
+test "archiving frees a dog's time and drops its request, and restoring brings back neither" {
+  play(() => {
+    ThreeDogs { gail, ann, biscuit, waffle, .. } = three_dogs()
+    book_in(gail, biscuit, 10)
+    ask_for(ann, biscuit, 12)
+    expect mail_to("ann", () => archive_dog(gail, biscuit))
+      == ["Biscuit's visit is canceled. It was for Thursday, March 11, 2027, at 9:00."]
+    expect ask_for(ann, biscuit, 12) fails e
+      and e.message == "Biscuit is archived, and has to be restored first."
+
+    book_in(gail, waffle, 10)
+    gail.send(Server.terms.restore(biscuit))
+    expect booking_of(ann, biscuit) is none and request_of(ann, biscuit) is none
+  })
+}
