@@ -54,6 +54,8 @@ input[role=combobox] { width: 100% }
 .meter.danger { --mark: var(--destructive) }
 .dog-card > .button { margin-top: auto }
 .booking { margin-top: auto; padding-top: 0.9rem; border-top: 1px solid var(--border) }
+/* The dashes set a request apart from a booking. */
+.request { --gap: 0.5rem; padding: 0.9rem 1rem; border: 1px dashed var(--muted-foreground); border-radius: var(--radius); overflow-wrap: anywhere }
 
 .history td.wrap { overflow-wrap: anywhere }
 /* On a phone the table expects one button in a row, and its margins would make two overlap. */

@@ -1,3 +1,4 @@
+import test_tabs { css }
 import server/scenarios { TestClient, wait }
 import ../share/schedule { Plan }
 import ./booking_mail { mail_to }
@@ -107,5 +108,81 @@ test "archiving frees a dog's time and drops its request, and restoring brings b
     book_in(gail, waffle, 10)
     gail.send(Server.terms.restore(biscuit))
     expect booking_of(ann, biscuit) is none and request_of(ann, biscuit) is none
+  })
+}
+
+// ## The owner's screen
+
+// His limit is in 23 days, and in 37 he'll have gone as long as once left him matted.
+fn with_biscuit_who_matted() -> (TestClient, TestClient, Text) {
+  with_biscuit([
+    visit(117, :tangle_free, :teddy), visit(75, :tangle_free, :teddy), visit(19, :matted, :teddy),
+  ])
+}
+
+test "the owner's form warns of a late day as it's picked, and the request keeps that warning"
+    with test_tabs {
+  play(() => {
+    (gail, ann, id) = with_biscuit_who_matted()
+    home = ann.open_tab("/dogs/{id}")
+    home.click("Ask for a visit")
+    for days in [0, 183] {
+      home.type("Day", "{days_ago(-days)}")
+      home.click("Send request")
+      expect home.is_visible("Choose a day from tomorrow to 182 days ahead.")
+    }
+
+    warnings: [(Int, List<Text>)] = [
+      (23, []),
+      (24, ["After the limit"]),
+      (36, ["After the limit"]),
+      (37, ["Has matted by then"]),
+    ]
+    for (days, expected) in warnings {
+      home.type("Day", "{days_ago(-days)}")
+      expect home.texts(css("dialog .danger")) == expected
+    }
+
+    home.click("Send request")
+    for tab in [home, gail.open_tab("/dogs/{id}")] {
+      expect tab.texts(css(".asked > *"))
+        == ["Asked for Wednesday, April 7, 2027 (any time)", "Has matted by then"]
+      expect tab.is_visible("No visit is booked.")
+    }
+
+    van = gail.open_tab("/")
+    expect van.texts(css(".asked")) == ["Asked for Apr 7, 2027", "Has matted by then"]
+    expect van.is_visible("Not booked")
+  })
+}
+
+test "an owner asks for another day, and changes and withdraws that request" with test_tabs {
+  play(() => {
+    (gail, ann, id) = with_biscuit([])
+    book_in(gail, id, 10)
+    home = ann.open_tab("/dogs/{id}")
+    home.click("Ask for another day")
+    home.type("Day", "2027-03-12")
+    home.type("Note for the groomer (optional)", "We're away.")
+    for step in ["Send request", "Change request", "Morning", "Send request"] { home.click(step) }
+    expect home.texts(css(".booking strong, .asked > *, .request .note")) == [
+      "Thursday, March 11, 2027, at 9:00",
+      "Asked for Friday, March 12, 2027 (morning)",
+      "We're away.",
+    ]
+    expect not gail.open_tab("/dogs/{id}").is_visible("Change request")
+
+    home.click("Withdraw request")
+    expect home.count(css(".request")) == 0 and Plan(booking_of(ann, id)) == plan_for(10)
+  })
+}
+
+test "a request's warning follows the dog's history" {
+  play(() => {
+    (gail, ann, id) = with_biscuit_who_matted()
+    ask_for(ann, id, 37)
+    gail.send(Server.visits.record(id, visit(0, :tangle_free, :teddy)))
+    expect ann.send(Server.dog_page.get(id)).waiting
+      == Waiting { request: request_for(37), lateness: none }
   })
 }

@@ -6,7 +6,7 @@
 .cell { display: grid; justify-items: start; gap: 0.1rem; padding-block: 0.4rem }
 .cell > * { max-width: 14rem; overflow: hidden; text-overflow: ellipsis }
 .cell > .time-left { max-width: none; white-space: normal }
-.cell small:not(.danger) { color: var(--muted-foreground) }
+.cell small:not(.danger, .primary) { color: var(--muted-foreground) }
 .row-link { font-weight: 600 }
 .limit { display: grid; grid-template-columns: 6rem auto; align-items: center; gap: 0.5rem }
 

@@ -80,6 +80,7 @@ view Cell(dog: ListedDog, field: Str) {
       "name" => {
         <a class="row-link" href="/dogs/{dog.id}">{dog.details.name}</a>
         <small>{dog.details.breed}</small>
+        <RequestMark dog={dog}/>
       }
       "status" => <span class="badge {tone(standing_of(dog))}">{label(standing_of(dog))}</span>
       "limit" => <LimitCell dog={dog}/>
@@ -117,4 +118,12 @@ view BookedCell(dog: ListedDog) {
   } else {
     <span class="muted">"Not booked"</span>
   }
+}
+
+// This goes under the dog's name, since under "Booked" it would look like a booking.
+view RequestMark(dog: ListedDog) {
+  waiting = dog.waiting else return
+
+  <small class="asked primary">"Asked for {locale.date(waiting.request.date)}"</small>
+  if waiting.lateness is some(lateness) { <small class="asked danger">{lateness.label}</small> }
 }

@@ -3,7 +3,9 @@ import locale
 import ../../src/business
 import ../../src/dog_page { DogPage }
 import ../../src/outlook { Outlook, Standing }
+import ./asking { AskButtons }
 import ./booking_forms { BookingDialog, Warning }
+import ./request_card { RequestFacts }
 import ./wording { day_and_start, weeks }
 
 pub view CoatToday(dog: DogPage) {
@@ -11,6 +13,13 @@ pub view CoatToday(dog: DogPage) {
     <h2 class="eyebrow">"The coat today"</h2>
     <Countdown outlook={dog.outlook}/>
     <NextVisit dog={dog}/>
+    if dog.waiting is some(waiting) {
+      <div class="stack request">
+        <h3 class="eyebrow">"A request, not yet answered"</h3>
+        <RequestFacts waiting={waiting} today={dog.today}/>
+      </div>
+    }
+    if dog.is_for_owner { <AskButtons dog={dog}/> }
   </article>
 }
 
