@@ -7,7 +7,7 @@ import ./account { joined, signed_in }
 import ./bookings { book_in, plan_for }
 import ./business { Business }
 import ./choices { seen_offer }
-import ./dogs { Details }
+import ./dogs { Details, add_dog }
 import ./main { play }
 import ./moves { move_to }
 import ./people { id_of, invited }
@@ -43,7 +43,9 @@ test "only staff can tell what a member's email address is" with scenarios {
 
     // The test can't make up a valid time.
     for outsider in [bo, anonymous()] {
-      expect outsider.send(Server.bookings.book("a-guess", Edit.of(Plan {}, plan_for(7)))) fails _
+      expect outsider.send(
+        Server.bookings.book("a-guess", Seen.of(none), Edit.of(Plan {}, plan_for(7)))
+      ) fails _
     }
   })
 }
@@ -63,7 +65,9 @@ test "another owner can't tell that Ann has a dog, or anything about it" with sc
     // The test makes up every other call by itself.
     for outsider in [bo, anonymous()] {
       expect outsider.send(Server.business.update(Edit.of(Business {}, Business {}))) fails _
-      expect outsider.send(Server.bookings.book(bos_dog, Edit.of(Plan {}, plan_for(7)))) fails _
+      expect outsider.send(
+        Server.bookings.book(bos_dog, Seen.of(none), Edit.of(Plan {}, plan_for(7)))
+      ) fails _
       expect outsider.send(Server.reset.set_password("a-guess", "a-password")) fails _
     }
   })
@@ -92,6 +96,7 @@ fn set_up_users(name: Str) -> Customer {
       "/_calls/diary/*",
       "/_calls/dogs/remove",
       "/_calls/moves/*",
+      "/_calls/requests/decline",
       "/_calls/terms/*",
       "/_calls/visits/*",
       "/_calls/business/* except /_calls/business/settings",
@@ -105,14 +110,16 @@ fn set_up_users(name: Str) -> Customer {
 fn set_up_dog(name: Str, owner: TestClient, groomer: TestClient) -> Text {
   id = owner.send(Server.dogs.add(Details { name: "{name}'s dog" }, owner_id: id_of(groomer, name)))
   for next_owner in ["admin", name] { move_to(groomer, id, next_owner) }
-  (mistaken, was, now) =
-    (visit(9, :matted, :short), visit(7, :tangled, :teddy), visit(7, :matted, :teddy))
+  (mistaken, was) = (visit(9, :matted, :short), visit(7, :tangled, :teddy))
   _ = groomer.send(Server.terms.set_price(id, Edit.of(none, 60)))
   for found in [mistaken, was] { groomer.send(Server.visits.record(id, found)) }
   groomer.send(Server.visits.delete(id, Seen.of(mistaken)))
-  ask_for(owner, id, 5, note: "{name}'s note")
   owner.send(Server.choices.choose(id, seen_offer(owner, id, :teddy)))
-  _ = groomer.send(Server.visits.correct(id, was.date, Edit.of(was, now)))
-  book_in(groomer, id, 7 + groomer.send(Server.round.list()).size)  // Each dog gets its own day.
+  ask_for(owner, id, 6, note: "{name}'s note")
+
+  // The test tries a call that works just once only if it's the last, so this changes nothing.
+  _ = groomer.send(Server.visits.correct(id, was.date, Edit.of(was, was)))
+  other_id = add_dog(owner, "{name}'s other dog")
+  book_in(groomer, other_id, 7 + groomer.send(Server.round.list()).size)  // Each gets its own day.
   id
 }

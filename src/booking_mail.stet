@@ -10,7 +10,7 @@ import ./business { Business }
 import ./owner_mail { Letter }
 import ./state { database }
 
-pub type Event = booked | changed | canceled
+pub type Event = booked | changed | canceled | declined
 
 // It doesn't say which warning a late booking has, since one of them is a finding.
 data Notice {
@@ -36,17 +36,29 @@ Notices is jobs.Queue {
 
 pub fn announce(edit tx: Tx, business: Business, dog: Dog, event: Event, booking: Booking) {
   notice = Notice {
-    owner_id: dog.owner_id,
-    dog_id: dog.id,
-    dog_name: dog.profile.name,
-    business_name: business.name,
-    event,
-    date: booking.date,
+    ..Notice(business, dog, event, booking.date),
     start: booking.slot?.start_text(),
     is_late: booking.lateness is not none,
   }
 
   Notices {}.add(edit tx, dog.owner_id, notice)
+}
+
+pub fn announce_declined(edit tx: Tx, business: Business, dog: Dog, date: time.Date) {
+  Notices {}.add(edit tx, dog.owner_id, Notice(business, dog, :declined, date))
+}
+
+fn Notice.new(business: Business, dog: Dog, event: Event, date: time.Date) -> Notice {
+  Notice {
+    owner_id: dog.owner_id,
+    dog_id: dog.id,
+    dog_name: dog.profile.name,
+    business_name: business.name,
+    event,
+    date,
+    start: none,
+    is_late: false,
+  }
 }
 
 // Runs until the server stops. An owner's mails go one at a time, so that a later one doesn't
@@ -82,5 +94,9 @@ fn Notice.wording(self) -> (Text, Text) {
     :changed => ("{@dog_name}'s visit has changed", "{@dog_name}'s visit has changed to {day}.")
     :canceled =>
       ("{@dog_name}'s visit is canceled", "{@dog_name}'s visit is canceled. It was for {day}.")
+    :declined => (
+      "Your request for {@dog_name} was declined",
+      "The groomer has declined your request for {day}. That changes no booking.",
+    )
   }
 }

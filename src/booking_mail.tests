@@ -1,4 +1,4 @@
-import calls { Edit }
+import calls { Edit, Seen }
 import server/scenarios { checkpoint, set_peer, wait }
 import ../share/schedule { Plan }
 import ./account { joined, signed_in }
@@ -93,7 +93,7 @@ test "a booking isn't mailed to a disabled account or a former owner, or twice i
     set_peer("smtp", :down)
     same_call = gail.with_header("idempotency-key", "first")
     for _ in 0..2 {
-      _ = same_call.send(Server.bookings.book(id, Edit.of(Plan {}, plan_for(10))))
+      _ = same_call.send(Server.bookings.book(id, Seen.of(none), Edit.of(Plan {}, plan_for(10))))
     }
 
     wait(20s)

@@ -1,15 +1,16 @@
 // The day and time that the groomer has agreed for a dog's next visit, and whether that's soon
 // enough.
-import calls { Edit }
+import calls { Edit, Seen }
 import time
 import server/backend { Tx, User }
 import server/jobs
-import ../share/schedule { Booking, Lateness, Plan, Slot }
+import ../share/schedule { Booking, Lateness, Plan, Request, Slot }
 import ./access { Dog }
 import ./as_saved
 import ./booking_mail
 import ./business { Business }
 import ./outlook
+import ./requests
 import ./rows { Terms }
 import ./state { State }
 import ./terms
@@ -49,12 +50,15 @@ pub fn lateness(dog: Dog, business: Business, date: time.Date) -> Lateness? {
 
 const max_days_ahead = 365
 
-// Clearing the date cancels the booking.
+// Clearing the date cancels the booking. `seen` is the request that her screen showed, if any, and
+// a new day or start answers it.
+// allow(mass-assignment): `seen` is only compared.
 export mutation book(
   user: User,
   edit db: State,
   edit tx: Tx,
   id: Text,
+  seen: Seen<Request?>,
   change: Edit<Plan>,
 ) -> Plan {
   spec was = as_saved.terms(old db, id)
@@ -97,6 +101,18 @@ export mutation book(
       == if saved.booked == was.booked and saved.slot?.start == was.slot?.start { 0 } else { 1 }
   }
 
+  // Nor is a request ever closed unseen, or by anything but a new day or start.
+  claim if succeeds {
+    spec saved = as_saved.terms(db, id)
+    db.requests.differs_only_at(old db.requests, id)
+      and if saved.booked is none
+          or (saved.booked == was.booked and saved.slot?.start == was.slot?.start) {
+            as_saved.request(db, id) == as_saved.request(old db, id)
+          } else {
+            as_saved.request(db, id) is none and as_saved.request(old db, id) == seen.value
+          }
+  }
+
   dog = access.dog_for_groomer(db, user, id, "book a visit")
   terms.check_not_archived(dog)
   today = db.business.today(tx.now)
@@ -113,9 +129,11 @@ export mutation book(
 
   check_day(dog, date, today)
   slot = slot_for(plan)
+  is_new = standing?.date != date or standing?.slot?.start != slot.start
+  if is_new { requests.close(edit db, dog, seen) }
   check_van_is_free(db, user, today, id, date, slot)
   terms.save(edit db, dog, Terms { ..dog.terms, booked: date, slot })
-  if standing?.date != date or standing?.slot?.start != slot.start {
+  if is_new {
     booking = Booking { date, slot, lateness: lateness(dog, db.business, date) }
     event: booking_mail.Event = if standing is none { :booked } else { :changed }
     booking_mail.announce(edit tx, db.business, dog, event, booking)

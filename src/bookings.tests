@@ -1,4 +1,3 @@
-import calls { Seen }
 import tasks
 import test_tabs { css }
 import server/scenarios { TestClient, checkpoint, kill, start, wait }
@@ -27,7 +26,10 @@ pub fn plan_for(days: Int, at: Str = "9:00", minutes: Int = 90) -> Plan {
 
 // Sends a plan from a screen that's up to date.
 pub fn send_plan(groomer: TestClient, id: Str, plan: Plan) {
-  _ = groomer.send(Server.bookings.book(id, Edit.of(Plan(booking_of(groomer, id)), plan)))
+  page = groomer.send(Server.dog_page.get(id))
+  _ = groomer.send(
+    Server.bookings.book(id, Seen.of(page.waiting?.request), Edit.of(Plan(page.booking), plan))
+  )
 }
 
 pub fn book_in(groomer: TestClient, id: Str, days: Int, at: Str = "9:00", minutes: Int = 90) {
@@ -260,7 +262,7 @@ test "of two groomers who book the same time at once, just one is accepted" {
     ThreeDogs { gail, biscuit, waffle, .. } = three_dogs()
     racing = [(copy gail, copy biscuit), (invited("gus", :groomer).0, copy waffle)].map(
       ((groomer, id)) => {
-        groomer.new_call(Server.bookings.book(id, Edit.of(Plan {}, plan_for(10))))
+        groomer.new_call(Server.bookings.book(id, Seen.of(none), Edit.of(Plan {}, plan_for(10))))
       }
     )
 

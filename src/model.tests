@@ -183,7 +183,8 @@ fn Model.take_step(edit self, gail: TestClient, step: Step) {
         @booking().map(was => plan_for(was, at: @start)) else Plan {},
         plan_for(day, at: @start),
       )
-      expect gail.post_call(Server.bookings.book(@id, change)).status() == status_for(is_valid)
+      expect gail.post_call(Server.bookings.book(@id, Seen.of(none), change)).status()
+        == status_for(is_valid)
       if is_valid {
         if @booking() != day { @mailed_to.push(@owner) }
         @booked = day

@@ -185,7 +185,8 @@ pub type GroomersCall =
   | record(Visit)
   | correct(time.Date, Edit<Visit>)
   | delete(Seen<Visit>)
-  | book(Edit<Plan>)
+  | book(Seen<Request?>, Edit<Plan>)
+  | decline(Seen<Request?>)
   | set_price(Edit<Price?>)
   | archive(Seen<Booking?>)
   | restore
@@ -216,7 +217,8 @@ fn send(call: GroomersCall, user: User, edit db: State, edit tx: Tx, id: Text) {
     :record(visit) => visits.record(user, edit db, edit tx, id, visit)
     :correct(date, change) => _ = visits.correct(user, edit db, edit tx, id, date, change)
     :delete(seen) => visits.delete(user, edit db, id, seen)
-    :book(change) => _ = bookings.book(user, edit db, edit tx, id, change)
+    :book(seen, change) => _ = bookings.book(user, edit db, edit tx, id, seen, change)
+    :decline(seen) => requests.decline(user, edit db, edit tx, id, seen)
     :set_price(change) => _ = terms.set_price(user, edit db, id, change)
     :archive(seen) => terms.archive(user, edit db, edit tx, id, seen)
     :restore => terms.restore(user, edit db, id)

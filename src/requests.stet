@@ -1,12 +1,14 @@
-// The day that an owner has asked for. Nothing that an owner calls here looks at any other dog, so
+// The day that an owner has asked for. Neither `ask` nor `withdraw` looks at any other dog, so
 // asking can't tell them which times are taken.
 import calls { Edit, Seen }
 import time
-import server/backend { Now, User }
+import server/backend { Now, Tx, User }
+import server/jobs
 import server/private_rows { Private }
 import ../share/schedule { Request, Waiting }
 import ./access { Dog }
 import ./as_saved
+import ./booking_mail
 import ./bookings
 import ./business { Business }
 import ./outlook
@@ -67,6 +69,32 @@ export mutation withdraw(user: User, edit db: State, id: Text, seen: Seen<Reques
     db.requests.row(id) is none and db.requests.differs_only_at(old db.requests, id)
   }
 
-  seen.check_unchanged(access.own_dog(db, user, id).request)
-  db.requests.remove(id)
+  close(edit db, access.own_dog(db, user, id), seen)
+}
+
+// allow(mass-assignment): `seen` is only compared.
+export mutation decline(user: User, edit db: State, edit tx: Tx, id: Text, seen: Seen<Request?>) {
+  claim succeeds
+    == (access.may_groom(old db, user, id)
+      and seen.value is not none
+      and as_saved.request(old db, id) == seen.value)
+  claim if succeeds {
+    db.requests.row(id) is none and db.requests.differs_only_at(old db.requests, id)
+  }
+
+  claim if succeeds { jobs.Queue.add.calls.size == 1 }
+  claim identical(db.terms, old db.terms)
+
+  dog = access.dog_for_groomer(db, user, id, "decline a request")
+  close(edit db, dog, seen)
+  declined = dog.request else fail calls.invalid("{dog.profile.name} has no request.")
+  booking_mail.announce_declined(edit tx, db.business, dog, declined.date)
+}
+
+pub fn close(edit db: State, dog: Dog, seen: Seen<Request?>) {
+  seen.check_unchanged(
+    dog.request,
+    message: "{dog.profile.name}'s request has changed. Please look at it again.",
+  )
+  db.requests.remove(dog.id)
 }

@@ -1,8 +1,9 @@
+import tasks
 import test_tabs { css }
-import server/scenarios { TestClient, wait }
+import server/scenarios { TestClient, checkpoint, wait }
 import ../share/schedule { Plan }
 import ./booking_mail { mail_to }
-import ./bookings { book_in, booking_of, plan_for }
+import ./bookings { book_in, booking_of, plan_for, send_plan }
 import ./diary { stops_in, tight_in }
 import ./dog_page
 import ./dogs
@@ -184,5 +185,128 @@ test "a request's warning follows the dog's history" {
     gail.send(Server.visits.record(id, visit(0, :tangle_free, :teddy)))
     expect ann.send(Server.dog_page.get(id)).waiting
       == Waiting { request: request_for(37), lateness: none }
+  })
+}
+
+// ## The groomer's answer
+
+test "booking a request closes it and mails its owner once, and a new duration mails nothing"
+    with test_tabs {
+  play(() => {
+    (gail, ann, id) = with_biscuit_who_matted()
+    ask_for(ann, id, 37)
+    van = gail.open_tab("/dogs/{id}")
+    van.click("Book Biscuit")
+    expect van.value("Date of next visit") == "2027-04-07"
+    expect van.texts(css("dialog .danger")) == ["Has matted by then", "Has matted by then"]
+    van.type("Start", "09:00")
+    expect mail_to("ann", () => van.click("Save booking"))
+      == ["Biscuit is booked for Wednesday, April 7, 2027, at 9:00. That day is late for the coat."]
+    expect request_of(ann, id) is none and van.count(css(".request")) == 0
+    expect mail_to("ann", () => book_in(gail, id, 37, minutes: 60)).is_empty()
+  })
+}
+
+test "any new day or start closes a request, and otherwise it waits" {
+  (deed, is_closed) = each(
+    ("day", true),
+    ("start", true),
+    ("duration", false),
+    ("cancel", false),
+    ("overlap", false),
+    ("visit", false),
+    ("pass", false),
+  )
+
+  play(() => {
+    ThreeDogs { gail, ann, biscuit, waffle, .. } = three_dogs()
+    book_in(gail, biscuit, 10)
+    book_in(gail, waffle, 2)
+    ask_for(ann, biscuit, 2)
+    match deed {
+      "day" => book_in(gail, biscuit, 30)
+      "start" => book_in(gail, biscuit, 10, at: "9:15")
+      "duration" => book_in(gail, biscuit, 10, minutes: 60)
+      "cancel" => send_plan(gail, biscuit, Plan {})
+      "overlap" => { expect book_in(gail, biscuit, 2) fails _ }
+      "visit" => gail.send(Server.visits.record(biscuit, visit(0, :tangled, :teddy)))
+      else => wait(72h)
+    }
+
+    expect request_of(ann, biscuit) == if is_closed { none } else { some(request_for(2)) }
+  })
+}
+
+test "an answer is refused unless it's to the request that's waiting" {
+  // The days that her screen showed, and that Ann has now asked for.
+  (shown, asked) = each<(Int?, Int?)>((11, 12), (none, 12), (11, none))
+  play(() => {
+    (gail, ann, id) = with_biscuit([])
+    book_in(gail, id, 10)
+    if asked is some(days) { ask_for(ann, id, days) }
+    (was, seen) =
+      (gail.send(Server.dog_page.get(id)), Seen.of(shown.map(days => request_for(days))))
+    sent = mail_to("ann", () => {
+      expect gail.send(Server.bookings.book(id, seen, Edit.of(plan_for(10), plan_for(11)))) fails e
+        and e.message == "Biscuit's request has changed. Please look at it again."
+      expect gail.send(Server.requests.decline(id, seen)) fails e and e.code == "changed_elsewhere"
+    })
+
+    expect sent.is_empty() and gail.send(Server.dog_page.get(id)) == was
+    expect ann.send(Server.requests.decline(id, Seen.of(request_of(ann, id)))) fails e
+      and e.message == "Only a groomer can decline a request."
+  })
+}
+
+test "a request that changes while she's answering has to be seen first" with test_tabs {
+  (is_booking, has_arrived) = (each(true, false), each(true, false))
+  play(() => {
+    (gail, ann, id) = with_biscuit([])
+    book_in(gail, id, 10)
+    ask_for(ann, id, 11)
+    van = gail.open_tab("/dogs/{id}")
+    van.click(if is_booking { "Book Biscuit" } else { "Decline Biscuit's request" })
+    sent = mail_to("ann", () => {
+      if has_arrived {
+        ask_for(ann, id, 12)
+        wait(20s)
+      } else {
+        van.set_network(:late_request(1s))
+      }
+
+      van.click(if is_booking { "Save booking" } else { "Decline it" })
+      if not has_arrived { ask_for(ann, id, 12) }
+    })
+
+    expect sent.is_empty() and Plan(booking_of(ann, id)) == plan_for(10)
+    if is_booking { van.click("Cancel") }
+    expect van.texts(css(".asked")) == ["Asked for Saturday, March 13, 2027 (any time)"]
+    van.click("Decline Biscuit's request")
+    expect mail_to("ann", () => van.click("Decline it")) == [
+      "The groomer has declined your request for Saturday, March 13, 2027. That changes no booking.",
+    ]
+    expect request_of(ann, id) is none and Plan(booking_of(ann, id)) == plan_for(10)
+  })
+}
+
+test "of a booking, a decline and a change that race for one request, just one is accepted" {
+  play(() => {
+    (gail, ann, id) = with_biscuit([])
+    ask_for(ann, id, 11)
+    seen = Seen.of(request_of(gail, id))
+    racing = [
+      gail.new_call(Server.bookings.book(id, seen, Edit.of(Plan {}, plan_for(11)))),
+      gail.new_call(Server.requests.decline(id, seen)),
+      ann.new_call(Server.requests.ask(id, Edit.of(seen.value, request_for(12)))),
+    ]
+
+    simulate(only: [], () => {
+      since = checkpoint()
+      won = tasks.map_index(3, i => racing[i].send().status() == 200)
+      wait(20s)
+      expect won.count(it => it) == 1 and (booking_of(ann, id) is not none) == won[0]
+      expect request_of(ann, id) == if won[2] { some(request_for(12)) } else { none }
+      expect since.outgoing_calls("MAIL").size == Int(not won[2])
+    })
   })
 }

@@ -1,12 +1,16 @@
 // The groomer's form for a booking, and the warning that goes with a late day.
+import calls { Seen }
 import editing { Draft }
 import locale
 import time
 import widgets/dialog { Dialog }
-import ../../share/schedule { Booking, Lateness, Plan, max_minutes, step_minutes }
+import ../../share/schedule { Booking, Lateness, Plan, Request, Waiting, max_minutes, step_minutes }
 import ../../src/bookings
+import ../../src/dog_page { DogPage }
 import ../../src/outlook { Outlook }
+import ../../src/round { ListedDog }
 import ./layout { Field, FormButtons }
+import ./request_card { RequestFacts }
 
 pub view Warning(lateness: Lateness?) {
   if lateness is some(late) { <span class="badge danger">{late.label}</span> }
@@ -24,23 +28,50 @@ pub view LimitNote(outlook: Outlook?, date: time.Date?) {
   </div>
 }
 
-pub view BookingDialog(id: Text, name: Text, outlook: Outlook?, booking: Booking?, on.close) {
-  var draft = Draft.of(Plan(booking))
+// What the groomer needs to book a dog, or to answer its request.
+pub data Bookable { id: Text, name: Text, outlook: Outlook?, booking: Booking?, waiting: Waiting? }
+
+pub fn Bookable.from_page(dog: DogPage) -> Bookable {
+  DogPage { id, details, outlook, booking, waiting, .. } = dog
+  Bookable { id, name: details.name, outlook, booking, waiting }
+}
+
+pub fn Bookable.from_list(dog: ListedDog) -> Bookable {
+  ListedDog { id, details, outlook, booking, waiting, .. } = dog
+  Bookable { id, name: details.name, outlook, booking, waiting }
+}
+
+// `seen` comes from the view that opens this, so that it also covers a change to the request from
+// before then. If she `is_answering`, the form starts with the day that was asked for.
+pub view BookingDialog(dog: Bookable, seen: Seen<Request?>, is_answering: Bool = false, on.close) {
+  var draft = Draft.of(Plan(dog.booking))
+    .preset((edit new) => if is_answering { new.date.set(dog.waiting?.request.date) })
 
   <Dialog aria-label="Booking" on.close={on.close()}>
     <form
       edits={edit @draft}
-      key={id}
+      key={dog.id}
       on.submit={
-        await Server.bookings.book(id, form)
+        await Server.bookings.book(dog.id, seen, form)
         on.close()
       }
     >
-      <h2>"{name}'s next visit"</h2>
-      <Field label="Date of next visit" type="date" value={edit @draft.date}/>
-      <LimitNote outlook={outlook} date={@draft.date.value()}/>
+      <h2>"{dog.name}'s next visit"</h2>
+      if dog.waiting is some(waiting) {
+        <div class="stack request">
+          <RequestFacts waiting={waiting}/>
+          <small class="muted">"Any new day or start answers this request."</small>
+        </div>
+      }
+      <Field
+        label="Date of next visit"
+        type="date"
+        value={edit @draft.date}
+        required={dog.booking is none}
+      />
+      <LimitNote outlook={dog.outlook} date={@draft.date.value()}/>
       <TimeFields plan={edit @draft}/>
-      if booking is not none {
+      if dog.booking is not none {
         <button type="button" class="link" on.click={@draft.set(Plan {})}>"Clear the date"</button>
       }
       <FormButtons submit="Save booking" on.cancel={on.close()}/>

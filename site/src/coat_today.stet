@@ -1,10 +1,12 @@
 // How near a dog is to its limit.
+import calls
 import locale
 import ../../src/business
 import ../../src/dog_page { DogPage }
 import ../../src/outlook { Outlook, Standing }
+import ./answering { AnswerButtons }
 import ./asking { AskButtons }
-import ./booking_forms { BookingDialog, Warning }
+import ./booking_forms { Bookable, BookingDialog, Warning }
 import ./request_card { RequestFacts }
 import ./wording { day_and_start, weeks }
 
@@ -16,7 +18,8 @@ pub view CoatToday(dog: DogPage) {
     if dog.waiting is some(waiting) {
       <div class="stack request">
         <h3 class="eyebrow">"A request, not yet answered"</h3>
-        <RequestFacts waiting={waiting} today={dog.today}/>
+        <RequestFacts waiting={waiting}/>
+        if dog.is_for_groomer { <AnswerButtons dog={Bookable.from_page(dog)}/> }
       </div>
     }
     if dog.is_for_owner { <AskButtons dog={dog}/> }
@@ -25,6 +28,7 @@ pub view CoatToday(dog: DogPage) {
 
 view NextVisit(dog: DogPage) {
   live settings = Server.business.settings()
+  live decision = calls.deciding_on(dog.waiting?.request)
   var is_booking = false
 
   <div class="row booking">
@@ -44,10 +48,8 @@ view NextVisit(dog: DogPage) {
   </div>
   if @is_booking {
     <BookingDialog
-      id={dog.id}
-      name={dog.details.name}
-      outlook={dog.outlook}
-      booking={dog.booking}
+      dog={Bookable.from_page(dog)}
+      seen={@decision.seen}
       on.close={@is_booking = false}
     />
   }

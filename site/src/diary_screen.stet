@@ -1,11 +1,12 @@
 // The groomer's diary, which she mostly reads on a phone.
+import calls
 import icons { Icon }
 import locale
 import time
 import ../../share/money { Currency }
 import ../../src/diary { Diary, Stop }
 import ../../src/round { ListedDog }
-import ./booking_forms { BookingDialog, Warning }
+import ./booking_forms { Bookable, BookingDialog, Warning }
 import ./layout { Shell }
 import ./visit_forms { NewVisitDialog }
 import ./wording { amount }
@@ -109,6 +110,7 @@ type StopForm = booking | visit
 view StopButtons(stop: Stop, date: time.Date, today: time.Date) {
   live dog = stop.dog
   live name = stop.dog.details.name
+  live decision = calls.deciding_on(stop.dog.waiting?.request)
   var open_form: StopForm? = none
 
   <div class="row">
@@ -129,10 +131,8 @@ view StopButtons(stop: Stop, date: time.Date, today: time.Date) {
   </div>
   match @open_form {
     some(:booking) => <BookingDialog
-      id={@dog.id}
-      name={@name}
-      outlook={@dog.outlook}
-      booking={@dog.booking}
+      dog={Bookable.from_list(@dog)}
+      seen={@decision.seen}
       on.close={@open_form = none}
     />
     some(:visit) => <NewVisitDialog

@@ -1,6 +1,5 @@
 // A request as it's shown, which mustn't look like a booking.
 import locale
-import time
 import ../../share/schedule { Request, Waiting }
 import ./booking_forms { Warning }
 
@@ -9,13 +8,12 @@ pub fn day_and_part(request: Request) -> Text {
   "{locale.date(request.date, :full)} ({request.part.label.lower_ascii()})"
 }
 
-pub view RequestFacts(waiting: Waiting, today: time.Date) {
+pub view RequestFacts(waiting: Waiting) {
   request = waiting.request
 
   <div class="row asked">
     <span>"Asked for {day_and_part(request)}"</span>
     <Warning lateness={waiting.lateness}/>
-    if request.date < today { <span class="badge warning">"That day has passed"</span> }
   </div>
   if not request.note.is_blank() { <blockquote class="note">{request.note}</blockquote> }
 }
