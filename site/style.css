@@ -60,3 +60,10 @@ input[role=combobox] { width: 100% }
 .history td.wrap { overflow-wrap: anywhere }
 /* On a phone the table expects one button in a row, and its margins would make two overlap. */
 .history td button.icon { margin-inline: 0 }
+
+.diary-link { position: relative }
+.to-answer { min-width: 1.25rem; padding-inline: 0.3rem; border-radius: 1rem; background: var(--primary); color: var(--primary-foreground); font-size: 0.75rem; font-weight: 600; line-height: 1.25rem; text-align: center }
+
+@media (max-width: 40rem) {
+  .to-answer { position: absolute; top: 0; left: calc(50% + 0.4rem) }
+}

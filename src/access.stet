@@ -125,6 +125,12 @@ pub fn dogs(db: State, user: User) -> List<Dog> {
   ids.map(id => find_dog(db, user, id) else panic("the user may see each of these"))
 }
 
+// The dogs that have a request. Only a groomer may know of them all.
+pub fn asking_dogs(db: State, user: User) -> List<Dog> {
+  check_groomer(user, "open the diary")
+  db.requests.all().keys().filter_map(id => find_dog(db, user, id))
+}
+
 // Whether these are all of the dogs that the user may see and no others, in order of id.
 pub spec fn are_dogs_for(db: State, user: User, listed: [Dog]) -> Bool {
   are_theirs = every found in listed { may_see(db, user, found.id) and as_saved.is_dog(db, found) }

@@ -66,6 +66,35 @@ export query open(user: User, now: Now, db: State, date: time.Date?) -> Diary {
   }
 }
 
+// The dogs that have a request, earliest day first.
+export query requests(user: User, now: Now, db: State) -> List<ListedDog> {
+  claim succeeds == access.is_groomer(user)
+  claim every id: Text {
+    if succeeds and db.dogs.row(id) is not none {
+      (any row in result { row.id == id }) == (db.requests.row(id) is not none)
+    }
+  }
+
+  claim if succeeds {
+    every row in result {
+      any saved: Dog {
+        as_saved.is_dog(db, saved) and round.shows(row, saved, db.business, db.business.today(now))
+      }
+    }
+  }
+
+  access.asking_dogs(db, user)
+    .map(dog => ListedDog(db, dog, db.business.today(now)))
+    .sorted_by(
+      dog => ((dog.waiting else panic("each has a request")).request.date, dog.details.name[..])
+    )
+}
+
+export query request_count(user: User, db: State) -> Int {
+  access.check_groomer(user, "open the diary")
+  db.requests.size()
+}
+
 // A stop has its own dog's times, and a booking that stands has the warning that it's due.
 spec fn shows(stop: Stop, dog: Dog, date: time.Date, today: time.Date) -> Bool {
   is_its_day = dog.terms.booked == date and not dog.terms.is_archived

@@ -8,6 +8,7 @@ import ./diary { with_two_stops }
 import ./dogs { Details }
 import ./main { play }
 import ./old_data { play_on_old_data }
+import ./requests { ask_for }
 import ./sample_round { full_round }
 import ./visits { visit, with_biscuit }
 
@@ -55,6 +56,7 @@ fn add_wordiest_dog(gail: TestClient) -> Text {
   }
 
   book_in(gail, id, 365, at: "22:30")
+  ask_for(owner, id, 182, note: "W".repeat(200))
   id
 }
 
@@ -68,7 +70,7 @@ test "nothing that the board says about a coat or a booking is cut off" {
     for width in [1_280, 800, 390] {
       van.resize(width, 900)
       expect not van.overflows_horizontally(
-        css(".board td:nth-child(n+2):nth-child(-n+6) .cell > *")
+        css(".board td:nth-child(n+2):nth-child(-n+6) .cell > *, .asked")
       )
     }
   })
@@ -92,12 +94,16 @@ test "nothing in the diary is cut off" {
   set_time_limit(2m)
   play_on_old_data(() => {
     gail = with_two_stops()
-    book_in(gail, add_wordiest_dog(gail), 10, at: "15:30")
+    wordiest = add_wordiest_dog(gail)
+    book_in(gail, wordiest, 10, at: "15:30")
+    ask_for(signed_in("wy"), wordiest, 182, note: "W".repeat(200))
     van = gail.open_tab("/diary?day=2027-03-11")
-    expect van.count(css(".stop")) == 3
+    expect van.count(css(".stop")) == 3 and van.count(css(".request")) == 1
     for width in [1_280, 390, 320] {
       van.resize(width, 900)
-      expect not van.overflows_horizontally(css("html, main, nav, .week a, .stop, .stop-facts > *"))
+      expect not van.overflows_horizontally(
+        css("html, main, nav, .week a, .stop, .stop-facts > *, .request")
+      )
     }
   })
 }

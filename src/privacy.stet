@@ -194,6 +194,8 @@ pub type GroomersCall =
   | remove
   | change_settings(Edit<Business>)
   | open_diary(Now, time.Date?)
+  | list_requests(Now)
+  | count_requests
 
 // An owner is refused in the same words, whatever the two servers hold.
 pub fn acting_as_a_groomer(
@@ -226,6 +228,8 @@ fn send(call: GroomersCall, user: User, edit db: State, edit tx: Tx, id: Text) {
     :remove => dogs.remove(user, edit db, id)
     :change_settings(change) => _ = business.update(user, edit db, change)
     :open_diary(now, date) => _ = diary.open(user, now, db, date)
+    :list_requests(now) => _ = diary.requests(user, now, db)
+    :count_requests => _ = diary.request_count(user, db)
   }
 }
 

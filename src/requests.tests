@@ -207,6 +207,21 @@ test "booking a request closes it and mails its owner once, and a new duration m
   })
 }
 
+test "answering a request says which booking that replaces, with its warning" with test_tabs {
+  play(() => {
+    (gail, ann, id) = with_biscuit_who_matted()
+    book_in(gail, id, 24)
+    ask_for(ann, id, 20)
+    van = gail.open_tab("/diary")
+    van.click("Book Biscuit")
+    expect van.texts(css(".replaced")) == [
+      "This replaces the visit that's booked for Thursday, March 25, 2027, at 9:00. After the limit",
+    ]
+    van.click("Save booking")
+    expect Plan(booking_of(ann, id)) == plan_for(20) and request_of(ann, id) is none
+  })
+}
+
 test "any new day or start closes a request, and otherwise it waits" {
   (deed, is_closed) = each(
     ("day", true),
@@ -308,5 +323,46 @@ test "of a booking, a decline and a change that race for one request, just one i
       expect request_of(ann, id) == if won[2] { some(request_for(12)) } else { none }
       expect since.outgoing_calls("MAIL").size == Int(not won[2])
     })
+  })
+}
+
+test "the groomer sees the number waiting from every screen, and the diary lists the earliest first"
+    with test_tabs {
+  play(() => {
+    (gail, ann, biscuit) = with_biscuit_who_matted()
+    ask_for(ann, biscuit, 37)
+    (office, home) = (gail.open_tab("/"), ann.open_tab("/"))
+    for step in ["Biscuit", "People", "Settings", "Account", "Dogs"] {
+      office.click(step)
+      expect office.texts(css(".to-answer")) == ["1 request waiting"]
+    }
+
+    expect home.count(css(".diary-link, .to-answer")) == 0
+    home.visit("/diary")
+    expect home.is_visible("Only a groomer can open the diary.")
+    for tab in [office, home] { tab.close() }  // They'd poll all through the two days.
+
+    ask_for(ann, dogs.add_dog(ann, "Nell"), 1, note: "Any time will do.")
+    wait(48h)
+    van = gail.open_tab("/diary")
+    expect van.texts(css(".request :is(h3 a, .asked > *, .note, p)")) == [
+      "Nell",
+      "Asked for Tuesday, March 2, 2027 (any time)",
+      "Any time will do.",
+      "That day has passed.",
+      "Biscuit",
+      "Asked for Wednesday, April 7, 2027 (any time)",
+      "Has matted by then",
+    ]
+    expect van.texts(css(".to-answer")) == ["2 requests waiting"] and van.count(css(".stop")) == 0
+
+    for step in ["Decline Nell's request", "Decline it", "See that day's stops", "Book Biscuit"] {
+      van.click(step)
+    }
+
+    van.type("Start", "09:00")
+    van.click("Save booking")
+    expect van.texts(css(".stop :is(.times, .badge)")) == ["9:00 to 10:30", "Has matted by then"]
+    expect van.is_visible("None is waiting.") and van.count(css(".to-answer, #notices *")) == 0
   })
 }

@@ -63,7 +63,7 @@ export query list(user: User, now: Now, db: State) -> List<ListedDog> {
   in_order
 }
 
-spec fn shows(row: ListedDog, dog: Dog, business: Business, today: time.Date) -> Bool {
+pub spec fn shows(row: ListedDog, dog: Dog, business: Business, today: time.Date) -> Bool {
   row.id == dog.id
     and row.is_archived == dog.terms.is_archived
     and row.outlook == outlook.on_day(dog.visits, today, business.warning_days)

@@ -11,6 +11,7 @@ import ../../src/outlook { Outlook }
 import ../../src/round { ListedDog }
 import ./layout { Field, FormButtons }
 import ./request_card { RequestFacts }
+import ./wording { day_and_start }
 
 pub view Warning(lateness: Lateness?) {
   if lateness is some(late) { <span class="badge danger">{late.label}</span> }
@@ -62,6 +63,12 @@ pub view BookingDialog(dog: Bookable, seen: Seen<Request?>, is_answering: Bool =
           <RequestFacts waiting={waiting}/>
           <small class="muted">"Any new day or start answers this request."</small>
         </div>
+      }
+      if is_answering and dog.booking is some(booking) {
+        <p class="replaced">
+          "This replaces the visit that's booked for {day_and_start(booking)}. "
+          <Warning lateness={booking.lateness}/>
+        </p>
       }
       <Field
         label="Date of next visit"

@@ -7,6 +7,7 @@
 .count { min-width: 1.5rem; border-radius: 1rem; font-size: 0.8125rem; text-align: center; color: var(--muted-foreground) }
 .count.busy { background: var(--primary); color: var(--primary-foreground); font-weight: 600 }
 
+section { padding-top: 0; border-top: 0 }
 .stops { display: grid; gap: 0.75rem; margin: 0; padding: 0; list-style: none }
 .stop { display: flex; flex-wrap: wrap; align-items: end; justify-content: space-between; gap: 0.75rem; margin: 0; padding: 1rem }
 .stop-facts { display: grid; flex: 1 1 18rem; gap: 0.35rem; min-width: 0; overflow-wrap: anywhere }
@@ -16,3 +17,5 @@
 .times { font: 600 1.125rem var(--font-heading) }
 h3 { margin: 0 }
 h3 small { font-weight: 400; color: var(--muted-foreground) }
+.request { margin: 0 }
+.request p { margin: 0 }

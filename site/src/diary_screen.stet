@@ -6,13 +6,16 @@ import time
 import ../../share/money { Currency }
 import ../../src/diary { Diary, Stop }
 import ../../src/round { ListedDog }
+import ./answering { AnswerButtons }
 import ./booking_forms { Bookable, BookingDialog, Warning }
 import ./layout { Shell }
+import ./request_card { RequestFacts }
 import ./visit_forms { NewVisitDialog }
 import ./wording { amount }
 
 view DiaryScreen(edit day: time.Date? = none) at "/diary" in Shell {
   live diary = await Server.diary.open(@day)
+  live asking = await Server.diary.requests()
 
   <title>"Diary"</title>
   <header>
@@ -28,16 +31,50 @@ view DiaryScreen(edit day: time.Date? = none) at "/diary" in Shell {
     </div>
   </header>
   <Week diary={@diary}/>
-  <section>
-    <h2>{locale.date(@diary.date, :full)}</h2>
-    if @diary.stops.is_empty() {
+  if not @asking.is_empty() {
+    <p class="narrow-only">
+      <a href="#requests">"{@asking.size.with_noun("request", "requests")} waiting"</a>
+    </p>
+  }
+  <div class="columns">
+    <Stops diary={@diary}/>
+    <Requests dogs={@asking} today={@diary.today}/>
+  </div>
+}
+
+view Stops(diary: Diary) {
+  <section class="wide">
+    <h2>{locale.date(diary.date, :full)}</h2>
+    if diary.stops.is_empty() {
       <p class="muted">"No stops on this day."</p>
     } else {
-      <ol class="stops" key={@diary.date}>
-        for stop in @diary.stops key stop.dog.id {
+      <ol class="stops" key={diary.date}>
+        for stop in diary.stops key stop.dog.id {
           <li class="card stop">
-            <StopFacts stop={stop} currency={@diary.currency}/>
-            <StopButtons stop={stop} date={@diary.date} today={@diary.today}/>
+            <StopFacts stop={stop} currency={diary.currency}/>
+            <StopButtons stop={stop} date={diary.date} today={diary.today}/>
+          </li>
+        }
+      </ol>
+    }
+  </section>
+}
+
+view Requests(dogs: List<ListedDog>, today: time.Date) {
+  <section id="requests">
+    <h2>"Requests"</h2>
+    if dogs.is_empty() {
+      <p class="muted">"None is waiting."</p>
+    } else {
+      <ol class="stops">
+        for dog in dogs {
+          waiting = dog.waiting else continue
+          <li class="stack request">
+            <Who dog={dog}/>
+            <RequestFacts waiting={waiting}/>
+            if waiting.request.date < today { <p class="warning">"That day has passed."</p> }
+            <a href="/diary?day={waiting.request.date}">"See that day's stops"</a>
+            <AnswerButtons dog={Bookable.from_list(dog)}/>
           </li>
         }
       </ol>

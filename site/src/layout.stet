@@ -7,6 +7,7 @@ import widgets/toasts
 import widgets/tooltips
 import ../../src/account
 import ../../src/business
+import ../../src/diary
 import ./sign_in { SignInAgain }
 
 // Goes around every screen, including those that a visitor sees.
@@ -52,7 +53,7 @@ view Sections(is_groomer: Bool) {
   <nav>
     <a href="/" aria-current={current("dogs")}><Icon name={icons.dog}/>"Dogs"</a>
     if is_groomer {
-      <a href="/diary" aria-current={current("diary")}><Icon name={icons.calendar_days}/>"Diary"</a>
+      <DiaryLink/>
       <a href="/people" aria-current={current("people")}><Icon name={icons.users}/>"People"</a>
       <a href="/settings" aria-current={current("settings")}>
         <Icon name={icons.settings}/>"Settings"
@@ -60,6 +61,20 @@ view Sections(is_groomer: Bool) {
     }
     <a href="/account" aria-current={current("account")}><Icon name={icons.user}/>"Account"</a>
   </nav>
+}
+
+view DiaryLink() {
+  live waiting = Server.diary.request_count()
+
+  <a class="diary-link" href="/diary" aria-current={current("diary")}>
+    <Icon name={icons.calendar_days}/>"Diary"
+    if @waiting is some(count) and count > 0 {
+      <span class="to-answer">
+        "{count}"
+        <span class="sr-only">" {if count == 1 { "request" } else { "requests" }} waiting"</span>
+      </span>
+    }
+  </a>
 }
 
 fn current(section: Str) -> Literal? {
