@@ -4,7 +4,7 @@
 import calls { Edit, Seen }
 import server/scenarios { TestClient, checkpoint, kill, start, wait }
 import ../share/grooming { Arrival, Length }
-import ../share/schedule { Lateness, Plan }
+import ../share/schedule { Lateness, Plan, Request }
 import ./account { joined, signed_in }
 import ./bookings { plan_for }
 import ./coat { Visit }
@@ -13,6 +13,7 @@ import ./dogs { add_dog }
 import ./main { play }
 import ./moves { move_to }
 import ./outlook { Standing }
+import ./requests { request_for }
 import ./round
 import ./terms { archive_dog }
 import ./visits { days_ago }
@@ -36,6 +37,7 @@ type Step =
   | reword(which: u8)
   | delete(which: u8)
   | book(Ahead)
+  | ask(Ahead)
   | archive_or_restore
   | move_to_the_other_owner
   | restart
@@ -67,9 +69,10 @@ fn Report.visit(self) -> Visit {
 data Model {
   id: Text,
   owner: Int,   // a position in `names`
-  start: Text,  // when all of its bookings start
+  start: Text,  // when its bookings start. diary_model.tests has ones that overlap.
   reports: List<Report> = [],
   booked: Int? = none,
+  asked: Int? = none,
   is_archived: Bool = false,
   mailed_to: List<Int> = [],
 }
@@ -127,11 +130,13 @@ fn Model.booking(self) -> Int? {
   if @has_visit_on(day) { none } else { day }
 }
 
-fn Model.lateness(self) -> Lateness? {
-  day = try @booking()
+fn Model.lateness(self, planned: Int?) -> Lateness? {
+  day = try planned
   if @has_matted_by(day) { return :has_matted_by_then }
   if @limit() is some(limit) and limit < day { :after_limit } else { none }
 }
+
+fn Model.request(self) -> Request? { @asked.map(day => request_for(day)) }
 
 fn Model.has_visit_on(self, day: Int) -> Bool { @reports.any(report => report.day() == day) }
 
@@ -183,21 +188,33 @@ fn Model.take_step(edit self, gail: TestClient, step: Step) {
         @booking().map(was => plan_for(was, at: @start)) else Plan {},
         plan_for(day, at: @start),
       )
-      expect gail.post_call(Server.bookings.book(@id, Seen.of(none), change)).status()
+      expect gail.post_call(Server.bookings.book(@id, Seen.of(@request()), change)).status()
         == status_for(is_valid)
       if is_valid {
-        if @booking() != day { @mailed_to.push(@owner) }
+        if @booking() != day {
+          @mailed_to.push(@owner)
+          @asked = none
+        }
+
         @booked = day
       }
+    }
+    :ask(day) => {
+      is_valid = not @is_archived and day > 0
+      asking = Server.requests.ask(@id, Edit.of(@request(), request_for(day)))
+      expect signed_in(names[@owner]).post_call(asking).status() == status_for(is_valid)
+      if is_valid { @asked = day }
     }
     :archive_or_restore => {
       if @is_archived { gail.send(Server.terms.restore(@id)) } else { archive_dog(gail, @id) }
       if @booking() is not none { @mailed_to.push(@owner) }
       @is_archived = not @is_archived
       @booked = none
+      @asked = none
     }
     :move_to_the_other_owner => {
       @owner = 1 - @owner
+      @asked = none
       move_to(gail, @id, names[@owner])
     }
     :restart => {
@@ -212,7 +229,8 @@ fn Model.check_page(self, page: DogPage) {
   expect page.outlook?.standing == @standing()
   expect page.outlook?.limit == @limit().map(day => days_ago(-day))
   expect page.booking?.date == @booking().map(day => days_ago(-day))
-  expect page.booking?.lateness == @lateness()
+  expect page.booking?.lateness == @lateness(@booking())
+  expect page.waiting?.request == @request() and page.waiting?.lateness == @lateness(@asked)
   expect page.is_archived == @is_archived
   for length in Length.all {
     offer = page.offers[Int(length)]
@@ -260,6 +278,7 @@ test "the estimates and the mail follow as visits are back-filled, corrected, mo
         model.check_page(page)
         row = board.first_where(it => it.id == model.id) else panic("it's not on the board")
         expect row.outlook == page.outlook and row.booking == page.booking
+        expect row.waiting == page.waiting
         expect owners[1 - model.owner].send(Server.dog_page.get(model.id)) fails e
           and e.kind is :not_found
       }
