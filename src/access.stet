@@ -127,8 +127,19 @@ pub fn dogs(db: State, user: User) -> List<Dog> {
 
 // The dogs that have a request. Only a groomer may know of them all.
 pub fn asking_dogs(db: State, user: User) -> List<Dog> {
+  claim succeeds == is_groomer(user)
+  claim if succeeds {
+    every found in result { as_saved.is_dog(db, found) and found.request is not none }
+  }
+
+  claim every id: Text {
+    if succeeds and db.requests.row(id) is not none {
+      any found in result { found.id == id }
+    }
+  }
+
   check_groomer(user, "open the diary")
-  db.requests.all().keys().filter_map(id => find_dog(db, user, id))
+  db.requests.all().keys().map(id => find_dog(db, user, id) else panic("a request's dog exists"))
 }
 
 // Whether these are all of the dogs that the user may see and no others, in order of id.

@@ -70,19 +70,15 @@ export mutation book(
 
   // What she typed takes the place of the booking that stood. A lapsed one can't be canceled.
   claim if succeeds {
-    any before: Dog {
-      spec stood = upcoming(before, db.business, db.business.today(old tx.now))
-      before.id == id
-        and as_saved.is_dog(old db, before)
-        and change.over(Plan(stood)) returns typed
-        and if typed.date is none {
-          result == Plan {}
-            and as_saved.terms(db, id)
-              == if stood is none { was } else { Terms { price: was.price } }
-        } else {
-          result == typed
-        }
-    }
+    spec stood = standing_plan(old db, id, (old db).business.today(old tx.now))
+    change.over(stood) returns typed
+      and if typed.date is none {
+        result == Plan {}
+          and as_saved.terms(db, id)
+            == if stood.date is none { was } else { Terms { price: was.price } }
+      } else {
+        result == typed
+      }
   }
 
   claim if succeeds and result.date is some(date) {
@@ -90,7 +86,7 @@ export mutation book(
       and as_saved.terms(db, id).slot is some(slot)
       and slot.start == result.start
       and slot.minutes == result.minutes
-      and 0 <= date.day_number() - db.business.today(old tx.now).day_number() <= 365
+      and 0 <= date.day_number() - (old db).business.today(old tx.now).day_number() <= 365
   }
 
   // The harm that must never happen: the van's day or start changes, and no mail is queued for the
@@ -117,6 +113,7 @@ export mutation book(
   terms.check_not_archived(dog)
   today = db.business.today(tx.now)
   standing = upcoming(dog, db.business, today)
+  prove Plan(standing) == standing_plan(db, id, today)
   plan = change.over(Plan(standing))
   date = plan.date else {
     if standing is some(canceled) {
@@ -127,19 +124,70 @@ export mutation book(
     return Plan {}
   }
 
-  check_day(dog, date, today)
-  slot = slot_for(plan)
-  is_new = standing?.date != date or standing?.slot?.start != slot.start
+  slot = free_slot(db, user, dog, today, date, plan)
+  is_new = dog.terms.booked != date or dog.terms.slot?.start != slot.start
   if is_new { requests.close(edit db, dog, seen) }
-  check_van_is_free(db, user, today, id, date, slot)
   terms.save(edit db, dog, Terms { ..dog.terms, booked: date, slot })
   if is_new {
-    booking = Booking { date, slot, lateness: lateness(dog, db.business, date) }
     event: booking_mail.Event = if standing is none { :booked } else { :changed }
-    booking_mail.announce(edit tx, db.business, dog, event, booking)
+    booking_mail.announce(edit tx, db.business, dog, event, Booking {
+      date,
+      slot,
+      lateness: lateness(dog, db.business, date),
+    })
   }
 
+  prove as_saved.terms(db, id) == Terms { ..dog.terms, booked: date, slot }
   plan
+}
+
+// The booking that stands, as the tables have it.
+spec fn standing_plan(db: State, id: Str, today: time.Date) -> Plan {
+  saved = as_saved.terms(db, id)
+  date = saved.booked else return Plan {}
+  is_ahead = today <= date and every day: time.Date {
+    if db.visits.row((id, day)) is not none { day < date }
+  }
+
+  if is_ahead {
+    Plan { date, start: saved.slot?.start, minutes: saved.slot?.minutes else 90 }
+  } else {
+    Plan {}
+  }
+}
+
+// Returns the slot that's planned, or says why the dog can't have it.
+fn free_slot(
+  db: State,
+  user: User,
+  dog: Dog,
+  today: time.Date,
+  date: time.Date,
+  plan: Plan,
+) -> Slot {
+  claim if succeeds {
+    result.start == plan.start
+      and result.minutes == plan.minutes
+      and 0 <= date.day_number() - today.day_number() <= 365
+      and (every visit in dog.visits { visit.date < date })
+      and is_free(db, dog.id, date, result)
+  }
+
+  check_day(dog, date, today)
+  start = plan.start else fail calls.invalid("Enter a start time.", field: "start")
+  if schedule.minute_of_day(start) + plan.minutes > schedule.minutes_a_day {
+    fail calls.invalid("A visit has to end by midnight.")
+  }
+
+  slot = Slot { start, minutes: plan.minutes }
+  (other_id, taken) = first_in_the_way(db, user, dog.id, date, slot) else return slot
+  other = access.dog(db, user, other_id)
+  var message: Text = "That overlaps {other.profile.name}'s visit from {taken.span_text()}"
+  if upcoming(other, db.business, today)?.lateness is some(late) {
+    message.add(", which is marked “{late.label}”")
+  }
+
+  fail calls.invalid("{message}.")
 }
 
 fn check_day(dog: Dog, date: time.Date, today: time.Date) {
@@ -153,42 +201,24 @@ fn check_day(dog: Dog, date: time.Date, today: time.Date) {
   }
 }
 
-fn slot_for(plan: Plan) -> Slot {
-  start = plan.start else fail calls.invalid("Enter a start time.", field: "start")
-  if schedule.minute_of_day(start) + plan.minutes > schedule.minutes_a_day {
-    fail calls.invalid("A visit has to end by midnight.")
+spec fn is_free(db: State, id: Str, date: time.Date, slot: Slot) -> Bool {
+  every other: Text {
+    other == id or not clashes(as_saved.terms(db, other), date, slot)
   }
+}
 
-  Slot { start, minutes: plan.minutes }
+// Returns the id of the earliest other dog whose booking overlaps this slot, and its times.
+fn first_in_the_way(db: State, user: User, id: Str, date: time.Date, slot: Slot) -> (Text, Slot)? {
+  claim if result is none { is_free(db, id, date, slot) }
+
+  db.terms.all()
+    .to_list()
+    .filter(((other, row)) => other != id and clashes(access.open_part(user, row), date, slot))
+    .map(((other, row)) => (copy other, access.open_part(user, row).slot else panic("it clashes")))
+    .min_by(((_, taken)) => taken.first_minute())
 }
 
 // A lapsed booking keeps its time, since it stands again if that day's visit is deleted.
-fn check_van_is_free(
-  db: State,
-  user: User,
-  today: time.Date,
-  id: Str,
-  date: time.Date,
-  slot: Slot,
-) {
-  in_the_way = db.terms.all().to_list().filter_map(((other_id, stored)) => {
-    other = access.open_part(user, stored)
-    if other_id != id
-        and other.booked == date
-        and other.slot is some(taken)
-        and taken.overlaps(slot) {
-      some((copy other_id, taken))
-    } else {
-      none
-    }
-  })
-
-  (first_id, times) = in_the_way.min_by(((_, taken)) => taken.first_minute()) else return
-  dog = access.dog(db, user, first_id)
-  var message: Text = "That overlaps {dog.profile.name}'s visit from {times.span_text()}"
-  if upcoming(dog, db.business, today)?.lateness is some(late) {
-    message.add(", which is marked “{late.label}”")
-  }
-
-  fail calls.invalid("{message}.")
+fn clashes(other: Terms, date: time.Date, slot: Slot) -> Bool {
+  other.booked == date and other.slot is some(taken) and taken.overlaps(slot)
 }

@@ -55,12 +55,15 @@ export query open(user: User, now: Now, db: State, date: time.Date?) -> Diary {
   access.check_groomer(user, "open the diary")
   (dogs, today) = (access.dogs(db, user), db.business.today(now))
   shown = date else today
-  stops = dogs.filter(dog => has_stop(dog, shown)).map(dog => Stop(db, dogs, dog, shown, today))
+  prove every dog in dogs {
+    has_visit(dog, shown) == (db.visits.row((dog.id, shown)) is not none)
+  }
+
   week = [0, 1, 2, 3, 4, 5, 6].filter_map(days => shown.monday().plus_days(days))
   Diary {
     date: shown,
     today,
-    stops: stops.sorted_by(stop => (stop.place(), stop.dog.details.name[..])),
+    stops: stops_on(db, dogs, shown, today),
     week: week.map(on => DayCount { date: on, stops: dogs.count(dog => has_stop(dog, on)) }),
     currency: db.business.currency,
   }
@@ -117,7 +120,26 @@ fn is_booked(dog: Dog, date: time.Date) -> Bool {
 fn has_visit(dog: Dog, date: time.Date) -> Bool { dog.visits.any(visit => visit.date == date) }
 fn has_stop(dog: Dog, date: time.Date) -> Bool { is_booked(dog, date) or has_visit(dog, date) }
 
+fn stops_on(db: State, dogs: [Dog], date: time.Date, today: time.Date) -> List<Stop> {
+  claim every dog in dogs {
+    if has_stop(dog, date) {
+      any stop in result { stop.dog.id == dog.id }
+    }
+  }
+
+  claim every stop in result {
+    any dog in dogs { has_stop(dog, date) and shows(stop, dog, date, today) }
+  }
+
+  dogs
+    .filter(dog => has_stop(dog, date))
+    .map(dog => Stop(db, dogs, dog, date, today))
+    .sorted_by(stop => (stop.place(), stop.dog.details.name[..]))
+}
+
 fn Stop.new(db: State, dogs: [Dog], dog: Dog, date: time.Date, today: time.Date) -> Stop {
+  claim shows(result, dog, date, today) or not has_stop(dog, date)
+
   listed = ListedDog(db, dog, today)
   price = if dog.choice is some(choice) {
     offers.offer(dog.visits, choice.length, dog.terms.price, db.business.extras).price

@@ -254,7 +254,9 @@ fn State.overlaps_no_other(self, id: Str) -> Bool {
   }
 
   own = terms_in(@terms.get(id))
-  @terms.all().to_list().all(((other, row)) => other == id or not overlap(own, terms_in(some(row))))
+  rows = @terms.all().to_list()
+  prove every entry in rows { identical(@terms.row(entry.0), some(entry.1)) }
+  rows.all(((other, row)) => other == id or not overlap(own, terms_in(some(row))))
 }
 
 fn overlap(a: Terms, b: Terms) -> Bool {
