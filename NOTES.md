@@ -30,7 +30,7 @@ What's saved:
 - A dog has at most one visit a day, and no visit is recorded for a day that hasn't come.
 - Nothing but a move changes a dog's owner, and all that's saved about it belongs to its present owner.
 - No two bookings ever overlap, lapsed ones included. There's one van, however many groomers. One may start as another ends.
-- A request holds no time, and changes no booking.
+- A request holds no time, changes no booking, and never looks like one.
 - Archiving a dog cancels its booking and drops its request, and restoring one never brings either back.
 - A dog that has visits can't be removed.
 
