@@ -1,7 +1,7 @@
 # Notes
 
 ## Open questions about the spec
-- Should removing a dog that has a booking mail its owner? Today it doesn't, since mail about a removed dog is dropped and its link would lead nowhere. To tell them, cancel the booking and let that mail go first.
+None.
 
 ## Rules that must always hold
 Who may see and do what:
@@ -11,7 +11,7 @@ Who may see and do what:
 - Only a dog's owner chooses its next length.
 - Only a groomer records, corrects or deletes a visit. An owner can't edit her findings.
 - Only a dog's owner asks for a visit, or changes or withdraws that request. Asking tells them nothing about other dogs, or about which times are taken.
-- Only a groomer sets prices, makes, changes or cancels a booking, declines a request, opens the diary, archives or removes a dog, or changes the settings.
+- Only a groomer sets prices, makes, changes or cancels a booking, delays a stop, declines a request, opens the diary, archives or removes a dog, or changes the settings.
 - Only a groomer moves a dog to another owner. Afterwards only its new owner and the groomers can see anything about it, and no visit is lost or changed.
 - A server has one business. A groomer sees every dog, invites owners and adds dogs for them. An admin is a groomer who also gives out roles.
 
@@ -30,9 +30,10 @@ What's saved:
 - A dog has at most one visit a day, and no visit is recorded for a day that hasn't come.
 - Nothing but a move changes a dog's owner, and all that's saved about it belongs to its present owner.
 - No two bookings ever overlap, lapsed ones included. There's one van, however many groomers. One may start as another ends.
+- A delay moves every ticked stop exactly once, or moves none, and changes nothing but their starts.
 - A request holds no time, changes no booking, and never looks like one.
 - Archiving a dog cancels its booking and drops its request, and restoring one never brings either back.
-- A dog that has visits can't be removed.
+- A dog that has visits can't be removed, and nor can one whose booking stands.
 
 ## Other rules that a user would notice
 - There are five fixed lengths, from 3 mm to 25 mm, so that a length always means the same in a dog's history.
@@ -48,7 +49,9 @@ What's saved:
 - "Today" is the date in the business's time zone, which is UTC until a groomer sets it.
 - An owner can have up to 20 dogs, counting archived ones, and an invited owner can't be deleted while they have any.
 - A dog can be moved, archived or not, to anyone else for whom the groomer could add one. Its visits, price and booking go with it, and the former owner's choice and request are dropped. She keeps or changes its address and phone in the same step.
-- A move sends no mail. The former owner is answered as if the dog didn't exist, and mail about it that was still waiting for them is dropped, unless the relay is already taking it. So is mail about a dog that has been removed.
+- A move sends no mail. The former owner is answered as if the dog didn't exist, and mail about it that was still waiting for them is dropped, unless the relay is already taking it.
+- Removing a dog sends no mail, and drops any about it that was still waiting, except a cancellation. That still goes to its last owner, with no link.
+- If a dog's booking stands, removing it is refused, and the groomer is told to cancel that first. A lapsed booking doesn't stop it, and nor does one that an earlier release left on an archived dog.
 - A visit whose year is over 20 before this one is refused as mistyped.
 - A dog with no safe gap at its length has no limit. If it has matted at that length, it's still flagged as it nears that gap.
 - If a booking stands, the groomer is asked to confirm before archiving, and is told its day, its start and any warning.
@@ -71,14 +74,21 @@ The diary:
 - A visit can be recorded from a stop whose day has come, and its form starts with that day.
 - A stop is "Tight" if it starts less than the travel time after the one before it ends, and that one is another owner's. That one may have lapsed, or be the last of the day before. The travel time is from 0 to 120 minutes, and 15 by default.
 
+Running late:
+- Each of today's stops that stands and has a time offers "Running late". The delay is from 15 minutes to 3 hours, in 15-minute steps, and 15 by default.
+- The form lists that stop and today's later ones that stand and have a time, each with its present and new times and any warning. All are ticked. She can untick any, even the first, but with none ticked it's refused.
+- Saving starts each ticked stop that much later, with the same duration.
+- If a ticked stop would end after midnight, would overlap a booking that stays, or is no longer as her form showed it, nothing changes and she's told which dog. A change to an unticked stop matters only if it's then in the way.
+- The form keeps the times that it opened with. If the diary changes meanwhile, it says so, and she can have it show the latest, keeping her ticks.
+
 Requests:
 - A dog has one request, for a day from tomorrow to 182 days ahead, with morning, afternoon or any time, and a note of up to 200 characters. A late day is allowed.
 - The groomer sees the number waiting from every screen. The diary lists them, earliest day first, and the board marks their dogs.
-- Giving the dog any new day or start closes its request, and so does declining it. Either is refused unless her screen showed the request that's waiting, or showed none when there's none.
-- Otherwise it waits, even after its day has passed, a visit is recorded, or the booking is canceled or given another duration.
+- Giving the dog any new day or start, other than by a delay, closes its request, and so does declining it. Either is refused unless her screen showed the request that's waiting, or showed none when there's none.
+- Otherwise it waits, even after its day has passed, a visit is recorded, or the booking is canceled, delayed or given another duration.
 
 Mail about bookings:
-- An owner gets one mail when a booking is made, gets a new day or start, or is canceled while it stands, as by archiving, and when a request is declined. It says which, with the day, any start and a link.
+- An owner gets one mail when a booking is made, gets a new day or start, or is canceled while it stands, as by archiving, and when a request is declined. It says which, with the day, any start and a link. A delay sends the mail for a new start, one for each dog that it moves.
 - If the booking has either warning, or had one when it was canceled, the mail says that this is late for the coat.
 - Mails that the relay couldn't take at first may arrive out of order, so each says that the dog's page has the latest.
 - As with reports, none goes to a disabled account or a former owner.
