@@ -100,7 +100,10 @@ test "a booking isn't mailed to a disabled account or a former owner, or twice i
     match meanwhile {
       "disabled" => gail.send(Server.people.set_disabled(id_of(gail, "ann"), true))
       "moved" => move_to(gail, id, "bo")
-      "removed" => gail.send(Server.dogs.remove(id))
+      "removed" => {
+        send_plan(gail, id, Plan {})
+        gail.send(Server.dogs.remove(id))
+      }
       else => {}
     }
 

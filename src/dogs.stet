@@ -4,6 +4,7 @@ import server/backend { Tx, User }
 import server/private_rows { Private }
 import ./access
 import ./as_saved
+import ./bookings
 import ./rows { Line, Name, Profile }
 import ./state { State }
 
@@ -61,10 +62,16 @@ export mutation update(user: User, edit db: State, id: Text, change: Edit<Detail
 }
 
 // For a dog that was added by mistake.
-export mutation remove(user: User, edit db: State, id: Text) {
+export mutation remove(user: User, edit db: State, edit tx: Tx, id: Text) {
   dog = access.dog_for_groomer(db, user, id, "remove a dog")
   if db.visits.count_under(id) > 0 {
     fail calls.invalid("{dog.profile.name} has had visits, so can only be archived.")
+  }
+
+  // An earlier release archived dogs without canceling their bookings.
+  standing = bookings.upcoming(dog, db.business, db.business.today(tx.now))
+  if standing is not none and not dog.terms.is_archived {
+    fail calls.invalid("{dog.profile.name} is booked for a visit. Cancel the booking first.")
   }
 
   db.dogs.remove(id)

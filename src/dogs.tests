@@ -1,7 +1,11 @@
 import test_tabs { css, open_tab }
-import server/scenarios { TestClient, anonymous }
+import server/scenarios { TestClient, anonymous, wait }
+import ../share/schedule { Plan }
 import ./account { join_by_form, joined, signed_in }
+import ./booking_mail { mail_to }
+import ./bookings { book_in, booking_of, id_named, plan_for, send_plan }
 import ./main { play }
+import ./old_data { play_on_old_data }
 import ./people { id_of }
 import ./dog_page
 import ./round
@@ -101,5 +105,37 @@ test "a groomer can remove a dog that was added by mistake, but not one that has
     van = gail.open_tab("/dogs/{twin}")
     for step in ["More", "Remove dog", "Remove"] { van.click(step) }
     expect van.address() == "/" and van.texts(css(".board a")) == ["Biscuit"]
+  })
+}
+
+test "a dog can't be removed until its booking is canceled, and removing it sends no mail"
+    with test_tabs {
+  play(() => {
+    (gail, otis) = (signed_in("admin"), add_dog(joined("cy"), "Otis"))
+    book_in(gail, otis, 0, at: "12:00", minutes: 45)
+    van = gail.open_tab("/dogs/{otis}")
+    for step in ["More", "Remove dog", "Remove"] { van.click(step) }
+    expect van.is_visible("Otis is booked for a visit. Cancel the booking first.")
+    expect Plan(booking_of(gail, otis)) == plan_for(0, at: "12:00", minutes: 45)
+
+    expect mail_to("cy", () => send_plan(gail, otis, Plan {}))
+      == ["Otis's visit is canceled. It was for Monday, March 1, 2027, at 12:00."]
+    sent = mail_to("cy", () => {
+      for step in ["More", "Remove dog", "Remove"] { van.click(step) }
+    })
+
+    expect sent.is_empty() and gail.send(Server.round.list()).is_empty()
+  })
+}
+
+test "a booking with no time stops a removal too, until it has lapsed" {
+  play_on_old_data(() => {
+    gail = signed_in("admin")
+    waffle = id_named(gail, "Waffle")
+    wait(24h * 10)
+    expect gail.send(Server.dogs.remove(waffle)) fails e
+      and e.message == "Waffle is booked for a visit. Cancel the booking first."
+    wait(24h)
+    expect mail_to("bo", () => gail.send(Server.dogs.remove(waffle))).is_empty()
   })
 }

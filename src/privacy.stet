@@ -225,7 +225,7 @@ fn send(call: GroomersCall, user: User, edit db: State, edit tx: Tx, id: Text) {
     :archive(seen) => terms.archive(user, edit db, edit tx, id, seen)
     :restore => terms.restore(user, edit db, id)
     :move_dog(owner_id, change) => _ = moves.move_dog(user, edit db, id, owner_id, change)
-    :remove => dogs.remove(user, edit db, id)
+    :remove => dogs.remove(user, edit db, edit tx, id)
     :change_settings(change) => _ = business.update(user, edit db, change)
     :open_diary(now, date) => _ = diary.open(user, now, db, date)
     :list_requests(now) => _ = diary.requests(user, now, db)

@@ -185,6 +185,17 @@ pub State is saved_state.Stored {
     kept_canceled = tx.keeps_rule("no booking outlasts archiving or restoring", none_carried)
     proved require kept_canceled
 
+    // The harm that must never happen: an owner waits for a van that no longer has their dog.
+    none_stranded = dogs.all_changes(before.dogs, (id, _, dog) => {
+      dog is not none
+        or before.is_archived(id)
+        or terms_in(before.terms.get(id)).booked is not some(date)
+        or date < before.business.today(tx.now)
+    })
+
+    kept_booked = tx.keeps_rule("a dog whose booking stands isn't removed", none_stranded)
+    proved require kept_booked
+
     no_new_choice = choices.all_changes(before.choices, (id, _, choice) => {
       not before.is_archived(id) or choice is none
     })

@@ -44,8 +44,11 @@ fn remove_pup(edit db: State) {
 
 // Gail is the groomer, and everyone else is an owner.
 fn is_allowed(user_id: Str, make_edit: fn(edit State)) -> Bool {
+  is_allowed_from(sample_state(), user_id, make_edit)
+}
+
+fn is_allowed_from(before: State, user_id: Str, make_edit: fn(edit State)) -> Bool {
   role = if user_id == "gail" { Role.groomer } else { Role.owner }
-  before = sample_state()
   var after = copy before, tx = saved_state.fake_tx(user_id, Moment.epoch(), role.rank())
   make_edit(edit after)
   saved_state.run_rules(before, after, edit tx)
@@ -111,6 +114,19 @@ test "all that's saved about a dog is its owner's" {
 test "a dog that has visits isn't removed" {
   expect is_allowed("gail", db => remove_pup(edit db))
   expect not is_allowed("gail", db => db.dogs.remove("rex"))
+}
+
+test "a dog whose booking stands isn't removed" {
+  (pups, stands) = each(
+    (Terms { booked: yesterday }, false),
+    (Terms { booked: today }, true),
+    (Terms { booked: tomorrow }, true),
+    (archived, false),
+  )
+
+  var before = sample_state()
+  before.terms.put("pup", Private("ann", pups))
+  expect is_allowed_from(before, "gail", db => remove_pup(edit db)) == not stands
 }
 
 test "only a groomer can change a dog's terms" {
