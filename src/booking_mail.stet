@@ -81,6 +81,8 @@ fn Notice.letter(self) -> Letter {
     business_name: @business_name,
     subject,
     lead: "{news}{warning}\n\n{@dog_name}'s page always has the latest:",
+    // Without this, the owner would wait for a van that never comes.
+    if_removed: if @event is :canceled { "{news}{warning}" } else { none },
   }
 }
 

@@ -1,5 +1,5 @@
 import calls { Edit, Seen }
-import server/scenarios { checkpoint, set_peer, wait }
+import server/scenarios { checkpoint, kill, set_peer, start, wait }
 import ../share/schedule { Plan }
 import ./account { joined, signed_in }
 import ./bookings { book_in, id_named, plan_for, send_plan }
@@ -109,7 +109,12 @@ test "a booking isn't mailed to a disabled account or a former owner, or twice i
 
     set_peer("smtp", :ok)
     wait(30m)
-    expect since.outgoing_calls("MAIL").size == if meanwhile == "nothing" { 1 } else { 0 }
+    expect since.outgoing_calls("MAIL").map(mail => mail.body.contains("is canceled"))
+      == match meanwhile {
+        "nothing" => [false]
+        "removed" => [true]
+        else => []
+      }
   })
 }
 
@@ -127,5 +132,30 @@ test "each of several quick changes is mailed, and in order unless the relay was
       [11, 12, 13, 14].filter_map(day => sent.find_where(it => it.body.contains("March {day}")))
     expect sent.size == 4 and places.sorted() == [0, 1, 2, 3]
     expect was_down or places == [0, 1, 2, 3]
+  })
+}
+
+// She's told to cancel first, so she may well remove the dog before the relay has taken that mail.
+test "a cancellation still reaches a removed dog's last owner, with no link, and no earlier owner" {
+  play(() => {
+    ((gail, _, id), _, was_moved) = (with_biscuit([]), joined("bo"), each(false, true))
+    expect mail_to("ann", () => book_in(gail, id, 10)).size == 1
+    since = checkpoint()
+    set_peer("smtp", :down)
+    send_plan(gail, id, Plan {})
+    if was_moved { move_to(gail, id, "bo") }
+    gail.send(Server.dogs.remove(id))
+    kill()
+    start([])
+    set_peer("smtp", :ok)
+    wait(30m)
+
+    sent = since.outgoing_calls("MAIL ann@example.com").map(mail => copy mail.body.trim())
+    expect since.outgoing_calls("MAIL").size == sent.size
+    if was_moved {
+      expect sent.is_empty()
+    } else {
+      expect sent == ["Biscuit's visit is canceled. It was for Thursday, March 11, 2027, at 9:00."]
+    }
   })
 }

@@ -78,4 +78,5 @@ export mutation remove(user: User, edit db: State, edit tx: Tx, id: Text) {
   db.terms.remove(id)
   db.choices.remove(id)
   db.requests.remove(id)
+  db.last_owners.put(id, dog.owner_id)
 }

@@ -4,10 +4,18 @@ import smtp
 import server/jobs
 import server/mail
 import ./mail_settings
-import ./state { database }
+import ./state { State, database }
 
-// `owner_id` is whose the dog was when the mail was queued, and `lead` leads to the link.
-pub data Letter { owner_id: Text, dog_id: Text, business_name: Text, subject: Text, lead: Text }
+// `owner_id` is whose the dog was when the mail was queued, and `lead` leads to the link. If the
+// dog has been removed since, there's no page to link to, and the mail is `if_removed` or nothing.
+pub data Letter {
+  owner_id: Text,
+  dog_id: Text,
+  business_name: Text,
+  subject: Text,
+  lead: Text,
+  if_removed: Text? = none,
+}
 
 // Call this in a queue's handler.
 pub fn send(letter: Letter, key: Str) {
@@ -15,20 +23,25 @@ pub fn send(letter: Letter, key: Str) {
   // stale by the time that it could.
   (mailer, site_url) = (mail_settings.mailer(), mail_settings.site_url()) catch _ { return }
 
-  // The dog may have been moved while this waited.
-  if database.state().dogs.get(letter.dog_id)?.owner != letter.owner_id { return }
+  text = letter.text(database.state(), site_url) else return
   owner = database.members().get(letter.owner_id) else return
   if owner.disabled { return }
 
   address =
     smtp.Address.parse_international(owner.name) else fail jobs.give_up(error.other("bad address"))
-  link: Href = "{site_url}/dogs/{letter.dog_id}"
   message = smtp.Mail {
     sender: smtp.Mailbox { name: letter.business_name, address: mailer.sender },
     to: [smtp.Mailbox { name: "", address }],
     subject: letter.subject,
-    text: "{letter.lead}\n\n{link}\n",
+    text,
   }
 
   with mail.Transport = mailer.relay { jobs.require_sent(mail.try_send(key, message)) }
+}
+
+// The dog may have been moved or removed while this waited. Returns none if the mail is dropped.
+fn Letter.text(self, db: State, site_url: Href) -> Text? {
+  link: Href = "{site_url}/dogs/{@dog_id}"
+  if db.dogs.get(@dog_id)?.owner == @owner_id { return "{@lead}\n\n{link}\n" }
+  if db.last_owners.get(@dog_id) == @owner_id { "{try @if_removed}\n" } else { none }
 }

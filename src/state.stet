@@ -37,6 +37,9 @@ pub type State {
   // By dog id and date, so a dog has at most one visit a day.
   pub visits: store.Table<(Text, time.Date), Private<Findings>> = store.Table(),
 
+  // Whose each removed dog was, by its id, for a cancellation that's still waiting to be mailed.
+  pub last_owners: store.Table<Text, Text> = store.Table(),
+
   // By dog id. Only `give_dog` adds to these, so the rules can tell a move from any other change.
   move_counts: store.Table<Text, Int, store.Unsaved> = store.Table(),
 }
@@ -76,7 +79,7 @@ pub State is saved_state.Stored {
   // This runs after every change, whichever mutation, job or sign-up made it. If a rule is broken,
   // nothing is saved. Each `proved require` says that no mutation can break that rule.
   fn rules(before: State, after: State, edit tx: saved_state.Tx) {
-    State { business, names, dogs, terms, choices, requests, visits, move_counts } = after
+    State { business, names, dogs, terms, choices, requests, visits, move_counts, last_owners: _ } = after
     is_groomer = tx.role >= Role.groomer.rank()
 
     only_own_name = names.all_changes(before.names, (member_id, _, _) => member_id == tx.user_id)
