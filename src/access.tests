@@ -116,10 +116,12 @@ fn set_up_dog(name: Str, owner: TestClient, groomer: TestClient) -> Text {
   groomer.send(Server.visits.delete(id, Seen.of(mistaken)))
   owner.send(Server.choices.choose(id, seen_offer(owner, id, :teddy)))
   ask_for(owner, id, 6, note: "{name}'s note")
-
-  // The test tries a call that works just once only if it's the last, so this changes nothing.
-  _ = groomer.send(Server.visits.correct(id, was.date, Edit.of(was, was)))
   other_id = add_dog(owner, "{name}'s other dog")
-  book_in(groomer, other_id, 7 + groomer.send(Server.round.list()).size)  // Each gets its own day.
+  plan = plan_for(7 + groomer.send(Server.round.list()).size)  // Each gets its own day.
+
+  // Each of these works just once. The test only has the others try such a call if they have
+  // nothing left to do in the set-up, so keep these last, and send nothing as the owner after them.
+  _ = groomer.send(Server.visits.correct(id, was.date, Edit.of(was, visit(7, :matted, :teddy))))
+  _ = groomer.send(Server.bookings.book(other_id, Seen.of(none), Edit.of(Plan {}, plan)))
   id
 }
