@@ -4,6 +4,7 @@ import time
 
 pub const step_minutes = 15
 pub const max_minutes = 8 * 60
+pub const max_delay = 3 * 60
 pub const minutes_a_day = 24 * 60
 
 pub type Start = time.TimeOfDay
@@ -13,6 +14,10 @@ pub type Start = time.TimeOfDay
 pub type Minutes = Int
   where step_minutes <= it <= max_minutes and it % step_minutes == 0,
     "Choose up to 8 hours, in steps of 15 minutes."
+
+pub type Delay = Int
+  where step_minutes <= it <= max_delay and it % step_minutes == 0,
+    "Choose from 15 minutes to 3 hours, in steps of 15 minutes."
 
 pub fn minute_of_day(at: time.TimeOfDay) -> Int { at.hour * 60 + at.minute }
 
@@ -26,6 +31,14 @@ pub fn Slot.end_minute(self) -> Int { @first_minute() + @minutes }
 // One may start as another ends.
 pub fn Slot.overlaps(self, other: Slot) -> Bool {
   @first_minute() < other.end_minute() and other.first_minute() < @end_minute()
+}
+
+// Returns none if it would then end after midnight.
+pub fn Slot.delayed(self, delay: Delay) -> Slot? {
+  if @end_minute() + delay > minutes_a_day { return none }
+  first = @first_minute() + delay
+  start = time.TimeOfDay { hour: first / 60, minute: first % 60, second: 0, ms: 0 }
+  Slot { start, minutes: @minutes }
 }
 
 pub fn Slot.start_text(self) -> Text { clock(@first_minute()) }

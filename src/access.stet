@@ -48,7 +48,7 @@ pub spec fn may_groom(db: State, user: User, id: Str) -> Bool {
   db.dogs.row(id) is not none and user.role > Role.owner.rank()
 }
 
-fn find_dog(db: State, user: User, id: Str) -> Dog? {
+pub fn find_dog(db: State, user: User, id: Str) -> Dog? {
   claim (result is not none) == may_see(db, user, id)
   claim if result is some(found) { found.id == id and as_saved.is_dog(db, found) }
 

@@ -2,16 +2,18 @@ import calls { Edit, Seen }
 import server/access_test { Customer }
 import server/scenarios { TestClient, anonymous }
 import server/two_worlds
-import ../share/schedule { Plan }
+import ../share/schedule { Booking, Plan, Request, Slot }
 import ./account { joined, signed_in }
-import ./bookings { book_in, plan_for }
+import ./bookings { plan_for, start_at }
 import ./business { Business }
 import ./choices { seen_offer }
+import ./delays { ShownStop }
+import ./diary { stops_in }
 import ./dogs { Details, add_dog }
 import ./main { play }
 import ./moves { move_to }
 import ./people { id_of, invited }
-import ./visits { visit }
+import ./visits { days_ago, visit }
 import ./requests { ask_for }
 import ./round
 import ./terms
@@ -46,6 +48,7 @@ test "only staff can tell what a member's email address is" with scenarios {
       expect outsider.send(
         Server.bookings.book("a-guess", Seen.of(none), Edit.of(Plan {}, plan_for(7)))
       ) fails _
+      expect outsider.send(Server.delays.push_back([], 15)) fails _
     }
   })
 }
@@ -93,6 +96,7 @@ fn set_up_users(name: Str) -> Customer {
     staff_only: [
       "/_calls/people/*",
       "/_calls/bookings/*",
+      "/_calls/delays/*",
       "/_calls/diary/*",
       "/_calls/dogs/remove",
       "/_calls/moves/*",
@@ -115,13 +119,18 @@ fn set_up_dog(name: Str, owner: TestClient, groomer: TestClient) -> Text {
   for found in [mistaken, was] { groomer.send(Server.visits.record(id, found)) }
   groomer.send(Server.visits.delete(id, Seen.of(mistaken)))
   owner.send(Server.choices.choose(id, seen_offer(owner, id, :teddy)))
+  asked = Request { date: days_ago(-6), part: :afternoon }
+  _ = owner.send(Server.requests.ask(id, Edit.of(none, asked)))
   ask_for(owner, id, 6, note: "{name}'s note")
   other_id = add_dog(owner, "{name}'s other dog")
-  plan = plan_for(7 + groomer.send(Server.round.list()).size)  // Each gets its own day.
+  at: Text = "{stops_in(groomer, 0).size}:00"  // Each of today's stops gets its own hour.
+  slot = Slot { start: start_at(at), minutes: 30 }
+  booking = Booking { date: days_ago(0), slot, lateness: none }
 
-  // Each of these works just once. The test only has the others try such a call if they have
-  // nothing left to do in the set-up, so keep these last, and send nothing as the owner after them.
+  // Each of these works just once. The test only has the others try such calls if they end the
+  // set-up, with no other request among them or after them, not even a read.
   _ = groomer.send(Server.visits.correct(id, was.date, Edit.of(was, visit(7, :matted, :teddy))))
-  _ = groomer.send(Server.bookings.book(other_id, Seen.of(none), Edit.of(Plan {}, plan)))
+  _ = groomer.send(Server.bookings.book(other_id, Seen.of(none), Edit.of(Plan {}, Plan(booking))))
+  groomer.send(Server.delays.push_back([ShownStop { id: other_id, name: "Pip", booking }], 15))
   id
 }

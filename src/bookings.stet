@@ -180,9 +180,23 @@ fn free_slot(
   }
 
   slot = Slot { start, minutes: plan.minutes }
-  (other_id, taken) = first_in_the_way(db, user, dog.id, date, slot) else return slot
+  check_free(db, user, dog.id, date, slot, today, "That")
+  slot
+}
+
+// Fails if another dog's booking is in the way. `subject` begins the sentence that names it.
+pub fn check_free(
+  db: State,
+  user: User,
+  id: Str,
+  date: time.Date,
+  slot: Slot,
+  today: time.Date,
+  subject: Str,
+) {
+  (other_id, taken) = first_in_the_way(db, user, id, date, slot) else return
   other = access.dog(db, user, other_id)
-  var message: Text = "That overlaps {other.profile.name}'s visit from {taken.span_text()}"
+  var message: Text = "{subject} overlaps {other.profile.name}'s visit from {taken.span_text()}"
   if upcoming(other, db.business, today)?.lateness is some(late) {
     message.add(", which is marked “{late.label}”")
   }

@@ -6,7 +6,7 @@ import calls { Edit, Seen }
 import time
 import server/backend { Now, Tx, User }
 import ../share/money { Price }
-import ../share/schedule { Booking, Plan, Request }
+import ../share/schedule { Booking, Delay, Plan, Request }
 import ./access { Dog }
 import ./account
 import ./as_saved
@@ -14,6 +14,7 @@ import ./bookings
 import ./business { Business }
 import ./choices { Grounds }
 import ./coat { Visit }
+import ./delays { ShownStop }
 import ./diary
 import ./dog_page
 import ./dogs { Details }
@@ -186,6 +187,7 @@ pub type GroomersCall =
   | correct(time.Date, Edit<Visit>)
   | delete(Seen<Visit>)
   | book(Seen<Request?>, Edit<Plan>)
+  | push_back(List<ShownStop>, Delay)
   | decline(Seen<Request?>)
   | set_price(Edit<Price?>)
   | archive(Seen<Booking?>)
@@ -220,6 +222,7 @@ fn send(call: GroomersCall, user: User, edit db: State, edit tx: Tx, id: Text) {
     :correct(date, change) => _ = visits.correct(user, edit db, edit tx, id, date, change)
     :delete(seen) => visits.delete(user, edit db, id, seen)
     :book(seen, change) => _ = bookings.book(user, edit db, edit tx, id, seen, change)
+    :push_back(ticked, delay) => delays.push_back(user, edit db, edit tx, ticked, delay)
     :decline(seen) => requests.decline(user, edit db, edit tx, id, seen)
     :set_price(change) => _ = terms.set_price(user, edit db, id, change)
     :archive(seen) => terms.archive(user, edit db, edit tx, id, seen)

@@ -7,6 +7,7 @@ import ./booking_mail
 import ./bookings
 import ./business
 import ./choices
+import ./delays
 import ./diary
 import ./dog_page
 import ./dogs
@@ -33,6 +34,7 @@ pub fn add(edit router: backend.Router) {
   bookings.add_routes(edit router)
   business.add_routes(edit router)
   choices.add_routes(edit router)
+  delays.add_routes(edit router)
   diary.add_routes(edit router)
   dog_page.add_routes(edit router)
   dogs.add_routes(edit router)

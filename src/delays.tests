@@ -1,0 +1,233 @@
+import tasks
+import server/scenarios { TestClient, checkpoint, kill, start, wait }
+import ../share/schedule { Plan }
+import ./account { joined, signed_in }
+import ./booking_mail { mail_to }
+import ./bookings { book_in, booking_of, id_named, send_plan }
+import ./business { Business, set_business }
+import ./diary { stops_in }
+import ./dog_page
+import ./dogs { add_dog }
+import ./main { play }
+import ./old_data { play_on_old_data }
+import ./people { invited }
+import ./round
+import ./sample_round { ThreeDogs, biscuits_year, three_dogs }
+import ./terms { archive_dog }
+import ./visits { days_ago, visit }
+
+with scenarios
+
+// Adds Cy's Otis to the three dogs, and books all four for today.
+pub fn a_full_day() -> ThreeDogs {
+  cast = three_dogs()
+  book_in(cast.gail, cast.biscuit, 0, at: "9:00", minutes: 90)
+  book_in(cast.gail, cast.waffle, 0, at: "10:45", minutes: 60)
+  book_in(cast.gail, add_dog(joined("cy"), "Otis"), 0, at: "12:00", minutes: 45)
+  book_in(cast.gail, cast.nell, 0, at: "15:00", minutes: 90)
+  cast
+}
+
+const as_booked: List<Text> = ["Biscuit 9:00", "Waffle 10:45", "Otis 12:00", "Nell 15:00"]
+const from_waffle: [Str] = ["Waffle", "Otis", "Nell"]
+
+fn starts_today(groomer: TestClient) -> List<Text> {
+  groomer.send(Server.diary.open(none)).stops
+    .map(stop => "{stop.dog.details.name} {stop.slot?.start_text() else "no time"}")
+}
+
+// These dogs' bookings, as a form that's up to date would have them.
+pub fn as_shown(groomer: TestClient, names: [Str]) -> List<ShownStop> {
+  names.map(name => {
+    id = id_named(groomer, name)
+    ShownStop { id, name, booking: booking_of(groomer, id) else panic("it isn't booked") }
+  })
+}
+
+pub fn delay_by(groomer: TestClient, names: [Str], delay: Delay) {
+  groomer.send(Server.delays.push_back(as_shown(groomer, names), delay))
+}
+
+// Returns who gets each mail that `deed` sends, and its first line, in order of name.
+fn mail_from(deed: fn()) -> List<Text> {
+  wait(20s)
+  since = checkpoint()
+  deed()
+  wait(20s)
+  sent = ["ann", "bo", "cy"].flat_map(name => {
+    since.outgoing_calls("MAIL {name}@example.com").map(mail => "{name}: {mail.body.lines()[0]}")
+  })
+
+  expect since.outgoing_calls("MAIL").size == sent.size
+  sent
+}
+
+fn new_start(owner: Str, dog: Str, at: Str) -> Text {
+  "{owner}: {dog}'s visit has changed to Monday, March 1, 2027, at {at}."
+}
+
+// Returns why a delay is refused, and checks that it moves nothing and mails nobody.
+fn refusal(groomer: TestClient, ticked: List<ShownStop>, delay: Delay) -> Text {
+  before = groomer.send(Server.round.list())
+  var message: Text = ""
+  sent = mail_from(() => {
+    groomer.send(Server.delays.push_back(ticked, delay)) catch e { message = e.message }
+  })
+
+  expect sent.is_empty() and groomer.send(Server.round.list()) == before
+  message
+}
+
+test "a stop may take the time that the next one leaves, and an owner gets a mail for each dog" {
+  play(() => {
+    gail = a_full_day().gail
+    sent = mail_from(() => delay_by(gail, ["Biscuit", "Otis", "Waffle", "Nell"], 180))
+    expect starts_today(gail) == ["Biscuit 12:00", "Waffle 13:45", "Otis 15:00", "Nell 18:00"]
+    expect sent == [
+      new_start("ann", "Biscuit", "12:00"), new_start("ann", "Nell", "18:00"),
+      new_start("bo", "Waffle", "13:45"), new_start("cy", "Otis", "15:00"),
+    ]
+  })
+}
+
+test "a stop can't move onto one that stays, even if that one is done" {
+  play(() => {
+    gail = a_full_day().gail
+    if each(false, true) {
+      gail.send(Server.visits.record(id_named(gail, "Otis"), visit(0, :tangled, :teddy)))
+    }
+
+    expect refusal(gail, as_shown(gail, ["Biscuit", "Waffle", "Nell"]), 30)
+      == "Waffle's new time overlaps Otis's visit from 12:00 to 12:45."
+    delay_by(gail, ["Waffle"], 15)
+    delay_by(gail, ["Waffle"], 105)
+    expect starts_today(gail) == ["Biscuit 9:00", "Otis 12:00", "Waffle 12:45", "Nell 15:00"]
+  })
+}
+
+test "a stop that's done or is tomorrow's can't be delayed, and stays as the others are" {
+  play(() => {
+    ThreeDogs { gail, bo, biscuit, .. } = a_full_day()
+    biscuits_stop = as_shown(gail, ["Biscuit"])
+    gail.send(Server.visits.record(biscuit, visit(0, :tangled, :teddy)))
+    moss = add_dog(bo, "Moss")
+    book_in(gail, moss, 1)
+    expect refusal(gail, biscuits_stop, 15) == "Biscuit's stop has changed, so nothing was moved."
+    expect refusal(gail, as_shown(gail, ["Nell", "Moss"]), 15) == "Moss's stop isn't today."
+
+    delay_by(gail, from_waffle, 15)
+    expect starts_today(gail) == ["Biscuit 9:00", "Waffle 11:00", "Otis 12:15", "Nell 15:15"]
+    expect stops_in(gail, 0)[0] == ("Biscuit", :done)
+    expect Plan(booking_of(gail, moss)) == bookings.plan_for(1, at: "9:00")
+  })
+}
+
+test "a delay is 15 minutes to 3 hours in steps of 15, and no stop may end after midnight" {
+  play(() => {
+    ThreeDogs { gail, nell, .. } = a_full_day()
+    book_in(gail, nell, 0, at: "22:00", minutes: 90)
+    for delay in [45, 120, 180] {
+      expect refusal(gail, as_shown(gail, from_waffle), delay) == "Nell would end after midnight."
+    }
+
+    // The page can't send these, so they're written into a call that would work.
+    call = gail.new_call(Server.delays.push_back(as_shown(gail, ["Otis"]), 30))
+    for minutes in [-15, 0, 20, 195] {
+      reply = gail.post(call.path, call.body.replace(`"delay":30`, "\"delay\":{minutes}"))
+      expect reply.status() == 400 and reply.contains("from 15 minutes to 3 hours")
+    }
+
+    delay_by(gail, from_waffle, 30)
+    expect starts_today(gail) == ["Biscuit 9:00", "Waffle 11:15", "Otis 12:30", "Nell 22:30"]
+    expect booking_of(gail, nell)?.slot?.span_text() == "22:30 to 24:00"
+  })
+}
+
+test "a delay is refused, naming the dog, if a ticked stop is no longer as it was shown" {
+  play(() => {
+    gail = a_full_day().gail
+    (shown, otis) = (as_shown(gail, from_waffle), id_named(gail, "Otis"))
+    match each("start", "duration", "day", "archived", "removed") {
+      "start" => book_in(gail, otis, 0, at: "13:00", minutes: 45)
+      "duration" => book_in(gail, otis, 0, at: "12:00", minutes: 60)
+      "day" => book_in(gail, otis, 1, at: "12:00", minutes: 45)
+      "archived" => archive_dog(gail, otis)
+      else => {
+        send_plan(gail, otis, Plan {})
+        gail.send(Server.dogs.remove(otis))
+      }
+    }
+
+    expect refusal(gail, shown, 15) == "Otis's stop has changed, so nothing was moved."
+    gail.send(Server.delays.push_back(shown.filter(stop => stop.id != otis), 15))
+  })
+}
+
+test "a stop that's listed twice isn't moved, and nor is one whose day is over for the business" {
+  play(() => {
+    gail = a_full_day().gail
+    shown = as_shown(gail, ["Nell"])
+    expect refusal(gail, shown + shown, 15) == "Nell is listed twice."
+    set_business(gail, Business { time_zone: "Pacific/Auckland" })
+    wait(2h)
+    expect refusal(gail, shown, 15) == "Nell's stop has changed, so nothing was moved."
+  })
+}
+
+test "a late stop's mail says so, and all but its start is kept" {
+  play(() => {
+    (gail, _, id) = biscuits_year()
+    book_in(gail, id, 6)
+    wait(24h * 6)
+    before = gail.send(Server.dog_page.get(id))
+    expect mail_to("ann", () => delay_by(gail, ["Biscuit"], 45)) == [
+      "Biscuit's visit has changed to Sunday, March 7, 2027, at 9:45. That day is late for the coat.",
+    ]
+
+    slot = Slot { start: bookings.start_at("9:45"), minutes: 90 }
+    booking = Booking { date: days_ago(-6), slot, lateness: :after_limit }
+    expect gail.send(Server.dog_page.get(id)) == dog_page.DogPage { ..before, booking }
+  })
+}
+
+test "a stop with no time can't be delayed" {
+  play_on_old_data(() => {
+    wait(24h * 10)
+    gail = signed_in("admin")
+    expect refusal(gail, as_shown(gail, ["Waffle"]), 15) == "Waffle's stop has no time set."
+  })
+}
+
+test "of two groomers who delay the same stops at once, just one is accepted" {
+  play(() => {
+    gail = a_full_day().gail
+    book_in(gail, id_named(gail, "Otis"), 0, at: "13:00", minutes: 45)
+    racing = [copy gail, invited("gus", :groomer).0].map(
+      groomer => groomer.new_call(Server.delays.push_back(as_shown(groomer, from_waffle), 15))
+    )
+
+    wait(20s)
+    simulate(only: [], () => {
+      since = checkpoint()
+      expect tasks.map_index(2, i => racing[i].send().status()).sorted() == [200, 400]
+      wait(20s)
+      expect ["ann", "bo", "cy"].map(name => since.outgoing_calls("MAIL {name}@example.com").size)
+        == [1, 1, 1]
+      expect starts_today(gail) == ["Biscuit 9:00", "Waffle 11:00", "Otis 13:15", "Nell 15:15"]
+    })
+  })
+}
+
+test "an owner's delay is refused in the same words, whichever dog it's for" {
+  play(() => {
+    ThreeDogs { gail, ann, .. } = a_full_day()
+    real = as_shown(gail, ["Biscuit", "Waffle"])
+    for stop in real + [ShownStop { ..real[0], id: "no-such-dog" }] {
+      expect ann.send(Server.delays.push_back([stop], 15)) fails e
+        and e.kind is :forbidden
+        and e.message == "Only a groomer can delay a stop."
+    }
+
+    expect starts_today(gail) == as_booked
+  })
+}
