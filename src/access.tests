@@ -15,7 +15,6 @@ import ./moves { move_to }
 import ./people { id_of, invited }
 import ./visits { days_ago, visit }
 import ./requests { ask_for }
-import ./round
 import ./terms
 import ./reset
 

@@ -1,4 +1,5 @@
 import tasks
+import test_tabs { BrowserTab, css }
 import server/scenarios { TestClient, checkpoint, kill, start, wait }
 import ../share/schedule { Plan }
 import ./account { joined, signed_in }
@@ -11,6 +12,7 @@ import ./dogs { add_dog }
 import ./main { play }
 import ./old_data { play_on_old_data }
 import ./people { invited }
+import ./requests { ask_for, request_for, request_of }
 import ./round
 import ./sample_round { ThreeDogs, biscuits_year, three_dogs }
 import ./terms { archive_dog }
@@ -105,7 +107,8 @@ test "a stop can't move onto one that stays, even if that one is done" {
   })
 }
 
-test "a stop that's done or is tomorrow's can't be delayed, and stays as the others are" {
+test "a stop that's done or is tomorrow's can't be delayed, and stays as the others are"
+    with test_tabs {
   play(() => {
     ThreeDogs { gail, bo, biscuit, .. } = a_full_day()
     biscuits_stop = as_shown(gail, ["Biscuit"])
@@ -114,8 +117,12 @@ test "a stop that's done or is tomorrow's can't be delayed, and stays as the oth
     book_in(gail, moss, 1)
     expect refusal(gail, biscuits_stop, 15) == "Biscuit's stop has changed, so nothing was moved."
     expect refusal(gail, as_shown(gail, ["Nell", "Moss"]), 15) == "Moss's stop isn't today."
+    van = gail.open_tab("/diary?day=2027-03-02")
+    expect van.texts(css(".stop button")) == ["Change"]
+    van.click("Today")
+    expect van.texts(css(".stop:first-child button")) == ["Book again"]
 
-    delay_by(gail, from_waffle, 15)
+    for step in ["Running late for Waffle", "Save delay"] { van.click(step) }
     expect starts_today(gail) == ["Biscuit 9:00", "Waffle 11:00", "Otis 12:15", "Nell 15:15"]
     expect stops_in(gail, 0)[0] == ("Biscuit", :done)
     expect Plan(booking_of(gail, moss)) == bookings.plan_for(1, at: "9:00")
@@ -190,11 +197,12 @@ test "a late stop's mail says so, and all but its start is kept" {
   })
 }
 
-test "a stop with no time can't be delayed" {
+test "a stop with no time can't be delayed" with test_tabs {
   play_on_old_data(() => {
     wait(24h * 10)
     gail = signed_in("admin")
     expect refusal(gail, as_shown(gail, ["Waffle"]), 15) == "Waffle's stop has no time set."
+    expect gail.open_tab("/diary").texts(css(".stop button")) == ["Record visit", "Change"]
   })
 }
 
@@ -229,5 +237,145 @@ test "an owner's delay is refused in the same words, whichever dog it's for" {
     }
 
     expect starts_today(gail) == as_booked
+  })
+}
+
+// ## The form
+
+fn open_form(groomer: TestClient, name: Str) -> BrowserTab {
+  van = groomer.open_tab("/diary")
+  van.click("Running late for {name}")
+  van
+}
+
+fn listed_in(van: BrowserTab) -> List<Text> { van.texts(css(".stop-times > *")) }
+
+test "the form lists a stop and the later ones, and saving it moves them and mails their owners"
+    with test_tabs {
+  play(() => {
+    gail = a_full_day().gail
+    van = open_form(gail, "Waffle")
+    expect van.value("Delay") == "15"
+    expect van.texts(css("dialog option")).join(",")
+      == "15m,30m,45m,1h,1h 15m,1h 30m,1h 45m,2h,2h 15m,2h 30m,2h 45m,3h"
+    van.type("Delay", "30m")
+    expect listed_in(van) == [
+      "Waffle", "Now 10:45 to 11:45", "Moves to 11:15 to 12:15",
+      "Otis", "Now 12:00 to 12:45", "Moves to 12:30 to 13:15",
+      "Nell", "Now 15:00 to 16:30", "Moves to 15:30 to 17:00",
+    ]
+
+    expect mail_from(() => van.click("Save delay")) == [
+      new_start("ann", "Nell", "15:30"), new_start("bo", "Waffle", "11:15"),
+      new_start("cy", "Otis", "12:30"),
+    ]
+
+    times: List<Text> = ["9:00 to 10:30", "11:15 to 12:15", "12:30 to 13:15", "15:30 to 17:00"]
+    expect van.texts(css(".times")) == times and listed_in(van).is_empty()
+    kill()
+    start([])
+    van.reload()
+    expect van.texts(css(".times")) == times
+  })
+}
+
+test "a stop that's unticked stays, and with none ticked it's refused" with test_tabs {
+  play(() => {
+    gail = a_full_day().gail
+    van = open_form(gail, "Biscuit")
+    van.type("Delay", "45m")
+    for name in ["Biscuit", "Waffle", "Otis", "Nell"] { van.click("Delay {name}") }
+    expect mail_from(() => van.click("Save delay")).is_empty()
+    expect van.is_visible("Tick at least one stop.") and starts_today(gail) == as_booked
+
+    for name in ["Biscuit", "Waffle", "Otis"] { van.click("Delay {name}") }
+    expect listed_in(van).last() == "Stays as it is"
+    expect mail_from(() => van.click("Save delay")) == [
+      new_start("ann", "Biscuit", "9:45"), new_start("bo", "Waffle", "11:30"),
+      new_start("cy", "Otis", "12:45"),
+    ]
+    expect starts_today(gail) == ["Biscuit 9:45", "Waffle 11:30", "Otis 12:45", "Nell 15:00"]
+
+    van.click("Running late for Otis")
+    expect van.value("Delay") == "15" and van.is_checked("Delay Nell")
+  })
+}
+
+test "the form leaves out a later stop that's done, and says which would end after midnight"
+    with test_tabs {
+  play(() => {
+    ThreeDogs { gail, nell, .. } = a_full_day()
+    book_in(gail, nell, 0, at: "22:00", minutes: 90)
+    gail.send(Server.visits.record(id_named(gail, "Otis"), visit(0, :tangled, :teddy)))
+    van = open_form(gail, "Waffle")
+    van.type("Delay", "45m")
+    expect listed_in(van) == [
+      "Waffle", "Now 10:45 to 11:45", "Moves to 11:30 to 12:30",
+      "Nell", "Now 22:00 to 23:30", "Would end after midnight",
+    ]
+    van.click("Save delay")
+    expect van.is_visible("Nell would end after midnight.")
+    van.type("Delay", "30m")
+    expect listed_in(van).last() == "Moves to 22:30 to 24:00"
+  })
+}
+
+test "the form keeps the times that she saw, until she asks for the latest" with test_tabs {
+  play(() => {
+    (gail, (gus, _)) = (a_full_day().gail, invited("gus", :groomer))
+    van = open_form(gail, "Waffle")
+    van.click("Delay Nell")
+    book_in(gus, id_named(gus, "Otis"), 0, at: "13:00", minutes: 45)
+    wait(20s)
+    for _ in 0..2 {
+      van.click("Save delay")
+      expect van.is_visible("Otis's stop has changed, so nothing was moved.")
+    }
+
+    expect starts_today(gail) == ["Biscuit 9:00", "Waffle 10:45", "Otis 13:00", "Nell 15:00"]
+    van.click("Show the latest times")
+    expect listed_in(van).has("Moves to 13:15 to 14:00")
+    van.click("Save delay")
+    expect starts_today(gail) == ["Biscuit 9:00", "Waffle 11:00", "Otis 13:15", "Nell 15:00"]
+  })
+}
+
+test "the form stays open if another groomer delays its first stop, or cancels it" with test_tabs {
+  play(() => {
+    (ThreeDogs { gail, waffle, .. }, (gus, _)) = (a_full_day(), invited("gus", :groomer))
+    (van, is_canceled) = (open_form(gail, "Waffle"), each(false, true))
+    if is_canceled { send_plan(gus, waffle, Plan {}) } else { delay_by(gus, from_waffle, 15) }
+    wait(20s)
+    van.click("Save delay")
+    expect van.is_visible("Waffle's stop has changed, so nothing was moved.")
+    van.click("Show the latest times")
+    expect listed_in(van).first() == if is_canceled { "Otis" } else { "Waffle" }
+  })
+}
+
+test "the form has each stop's warning, even one that comes while it's open" with test_tabs {
+  play(() => {
+    ThreeDogs { gail, nell, .. } = a_full_day()
+    gail.send(Server.visits.record(nell, visit(70, :tangled, :teddy)))
+    van = open_form(gail, "Otis")
+    expect van.texts(css("dialog .badge")).is_empty()
+    gail.send(Server.visits.record(nell, visit(35, :matted, :teddy)))
+    wait(20s)
+    expect van.texts(css("dialog .badge")) == ["Has matted by then"]
+  })
+}
+
+test "a delay that's sent again moves each stop once, and answers no request" with test_tabs {
+  play(() => {
+    ThreeDogs { gail, bo, waffle, .. } = a_full_day()
+    ask_for(bo, waffle, 8)
+    van = open_form(gail, "Waffle")
+    van.set_network(each(:lost_reply(1), :lost_request(1), :repeat(5s)))
+    expect mail_from(() => van.click("Save delay")) == [
+      new_start("ann", "Nell", "15:15"), new_start("bo", "Waffle", "11:00"),
+      new_start("cy", "Otis", "12:15"),
+    ]
+    expect starts_today(gail) == ["Biscuit 9:00", "Waffle 11:00", "Otis 12:15", "Nell 15:15"]
+    expect listed_in(van).is_empty() and request_of(bo, waffle) == request_for(8)
   })
 }

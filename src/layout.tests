@@ -4,12 +4,13 @@ import server/scenarios { TestClient }
 import ./account { joined, signed_in }
 import ./bookings { book_in }
 import ./coat { Visit }
+import ./delays { a_full_day }
 import ./diary { with_two_stops }
 import ./dogs { Details }
 import ./main { play }
 import ./old_data { play_on_old_data }
 import ./requests { ask_for }
-import ./sample_round { full_round }
+import ./sample_round { ThreeDogs, full_round }
 import ./visits { visit, with_biscuit }
 
 with scenarios, test_tabs
@@ -103,6 +104,29 @@ test "nothing in the diary is cut off" {
       van.resize(width, 900)
       expect not van.overflows_horizontally(
         css("html, main, nav, .week a, .stop, .stop-facts > *, .request")
+      )
+    }
+  })
+}
+
+test "nothing in the form for running late is cut off" {
+  set_time_limit(2m)
+  play(() => {
+    ThreeDogs { gail, nell, .. } = a_full_day()
+    for age in [70, 35] {
+      gail.send(Server.visits.record(nell, visit(age, :matted, :teddy)))
+    }
+
+    book_in(gail, add_wordiest_dog(gail), 0, at: "22:30")
+    van = gail.open_tab("/diary")
+    van.click("Running late for Waffle")
+    van.type("Delay", "30m")
+    expect van.count(css(".stop-times")) == 4 and van.count(css("dialog .badge")) == 1
+    for width in [1_280, 390, 320] {
+      van.resize(width, 900)
+      expect van.bounding_box(css("dialog")).width <= F64(width)
+      expect not van.overflows_horizontally(
+        css("html, .stop, dialog, dialog :is(fieldset, label), .stop-times > *")
       )
     }
   })

@@ -8,6 +8,7 @@ import ../../src/diary { Diary, Stop }
 import ../../src/round { ListedDog }
 import ./answering { AnswerButtons }
 import ./booking_forms { Bookable, BookingDialog, Warning }
+import ./delay_form { DelayDialog, can_be_delayed }
 import ./layout { Shell }
 import ./request_card { RequestFacts }
 import ./visit_forms { NewVisitDialog }
@@ -43,6 +44,9 @@ view DiaryScreen(edit day: time.Date? = none) at "/diary" in Shell {
 }
 
 view Stops(diary: Diary) {
+  // The form is drawn from here, so that it stays open if its stop leaves the diary.
+  var late_for: Stop? = none
+
   <section class="wide">
     <h2>{locale.date(diary.date, :full)}</h2>
     if diary.stops.is_empty() {
@@ -52,12 +56,15 @@ view Stops(diary: Diary) {
         for stop in diary.stops key stop.dog.id {
           <li class="card stop">
             <StopFacts stop={stop} currency={diary.currency}/>
-            <StopButtons stop={stop} date={diary.date} today={diary.today}/>
+            <StopButtons stop={stop} diary={diary} on.late={@late_for = stop}/>
           </li>
         }
       </ol>
     }
   </section>
+  if @late_for is some(stop) {
+    <DelayDialog picked={stop} diary={diary} on.close={@late_for = none}/>
+  }
 }
 
 view Requests(dogs: List<ListedDog>, today: time.Date) {
@@ -144,17 +151,20 @@ fn next_cut(stop: Stop, currency: Currency) -> Text {
 
 type StopForm = booking | visit
 
-view StopButtons(stop: Stop, date: time.Date, today: time.Date) {
+view StopButtons(stop: Stop, diary: Diary, on.late) {
   live dog = stop.dog
   live name = stop.dog.details.name
   live decision = calls.deciding_on(stop.dog.waiting?.request)
   var open_form: StopForm? = none
 
   <div class="row">
-    if date <= today and stop.status is :stands(_) | :no_visit_recorded {
+    if diary.date <= diary.today and stop.status is :stands(_) | :no_visit_recorded {
       <button class="primary" aria-label="Record visit for {@name}" on.click={@open_form = :visit}>
         "Record visit"
       </button>
+    }
+    if can_be_delayed(stop, diary) {
+      <button aria-label="Running late for {@name}" on.click={on.late()}>"Running late"</button>
     }
     if stop.status is :stands(_) {
       <button aria-label="Change {@name}'s booking" on.click={@open_form = :booking}>
@@ -177,7 +187,7 @@ view StopButtons(stop: Stop, date: time.Date, today: time.Date) {
       name={@name}
       owner={@dog.owner}
       wanted={@dog.wanted}
-      date={date}
+      date={diary.date}
       on.close={@open_form = none}
     />
     none => {}
