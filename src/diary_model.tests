@@ -3,9 +3,10 @@
 // NOTES.md, and calls none of the server's code.
 import calls { Edit, Seen }
 import server/scenarios { TestClient, checkpoint, kill, start, wait }
-import ../share/schedule { Plan, Request }
+import ../share/schedule { Booking, Plan, Request, Slot }
 import ./bookings { plan_for }
 import ./business { Business, set_business }
+import ./delays { ShownStop }
 import ./diary { Status }
 import ./main { play }
 import ./moves { move_to }
@@ -20,12 +21,13 @@ type Quarter = Int where 36 <= it <= 43
 type Quarters = Int where 1 <= it <= 4
 type Which = Int where 0 <= it <= 2
 
-data Stay { day: Day, first: Quarter, count: Quarters }
+data Stay { day: Day, first: Int, count: Quarters }
 
 type Step =
-  | book(Stay)
+  | book(day: Day, first: Quarter, count: Quarters)
   | change_duration(Quarters)
   | cancel
+  | delay(Quarters, has_next: Bool, has_third: Bool)  // The others are ticked too, or not.
   | ask(Day)
   | withdraw
   | decline
@@ -116,6 +118,7 @@ fn Model.book(edit self, gail: TestClient, which: Int, wanted: Stay?) {
   var is_valid = not pet.is_archived
   if wanted is some(stay) {
     if stay.day < @today or pet.visit_days.has(stay.day) { is_valid = false }
+    if stay.first + stay.count > 96 { is_valid = false }
     for quarter in stay.first..stay.first + stay.count {
       if @in_the_van(stay.day, quarter) is some(other) and other.id != pet.id { is_valid = false }
     }
@@ -133,12 +136,48 @@ fn Model.book(edit self, gail: TestClient, which: Int, wanted: Stay?) {
   }
 }
 
+// Her form shows each ticked dog's booking, even one that it shouldn't have offered.
+fn Model.delay(edit self, gail: TestClient, ticked: [Int], quarters: Int) {
+  var after = copy @pets, shown = List<ShownStop>(), is_valid = true
+  for which in ticked {
+    pet = @pets[which]
+    stay = pet.stay else continue
+    if pet.standing(@today)?.day != @today or stay.first + stay.count + quarters > 96 {
+      is_valid = false
+    }
+
+    slot = Slot { start: stay.plan().start else never, minutes: stay.count * 15 }
+    booking = Booking { date: days_ago(-stay.day), slot, lateness: none }
+    shown.push(ShownStop { id: pet.id, name: "A dog", booking })
+    after[which].stay = Stay { ..stay, first: stay.first + quarters }
+  }
+
+  for quarter in 0..96 {
+    if after.count(pet => pet.stay?.covers(@today, quarter) == true) > 1 { is_valid = false }
+  }
+
+  if shown.is_empty() { is_valid = false }
+  reply = gail.post_call(Server.delays.push_back(shown, quarters * 15))
+  expect reply.status() == if is_valid { 200 } else { 400 }
+  if not is_valid { return }
+
+  for i, pet in after {
+    if pet != @pets[i] { @mailed_to.push(pet.owner) }
+  }
+
+  @pets = after
+}
+
 fn Model.take_step(edit self, gail: TestClient, owners: [TestClient], which: Int, step: Step) {
   pet = copy @pets[which]
   match step {
-    :book(stay) => @book(gail, which, stay)
+    :book(day, first, count) => @book(gail, which, Stay { day, first, count })
     :change_duration(count) => @book(gail, which, pet.stay.map(stay => Stay { ..stay, count }))
     :cancel => @book(gail, which, none)
+    :delay(quarters, has_next, has_third) => {
+      ticked = [0, 1, 2].filter(i => [true, has_next, has_third][i]).map(i => (which + i) % 3)
+      @delay(gail, ticked, quarters)
+    }
     :ask(day) => {
       is_valid = day > @today and not pet.is_archived
       asking = Server.requests.ask(pet.id, Edit.of(pet.request(), request_for(day)))
@@ -195,6 +234,12 @@ fn Model.check_diary(self, gail: TestClient) {
   for day in 0..=2 {
     shown = gail.send(Server.diary.open(days_ago(-day)))
     expect shown.stops.map(stop => (copy stop.dog.id, stop.status, stop.is_tight)) == @stops(day)
+    for stop in shown.stops {
+      stay = @pets.first_where(pet => pet.id == stop.dog.id and pet.stay?.day == day)?.stay
+      expect stop.slot.map(slot => (slot.first_minute(), Int(slot.minutes)))
+        == stay.map(it => (it.first * 15, it.count * 15))
+    }
+
     expect shown.week.map(it => it.stops) == List.filled_by(7, other => @stops(other).size)
   }
 
@@ -206,15 +251,16 @@ fn Model.check_diary(self, gail: TestClient) {
 
 // Tomorrow begins with three stops and two requests, since a few steps would seldom build that.
 const first_steps: [(Which, Step)] = [
-  (0, :book(Stay { day: 1, first: 36, count: 2 })),
-  (1, :book(Stay { day: 1, first: 38, count: 2 })),
-  (2, :book(Stay { day: 1, first: 41, count: 2 })),
+  (0, :book(1, 36, 2)),
+  (1, :book(1, 38, 2)),
+  (2, :book(1, 41, 2)),
   (0, :ask(2)),
   (2, :ask(1)),
 ]
 
-test "the diary, the requests and the mail follow as dogs are booked and asked for, and days pass" (
+test "the diary, the requests and the mail follow as dogs are booked, delayed and asked for" (
   steps: Steps,
+  begins_on_that_day: Bool,
 ) with scenarios {
   set_time_limit(5m)
   play(() => {
@@ -230,7 +276,8 @@ test "the diary, the requests and the mail follow as dogs are booked and asked f
     }
 
     since = checkpoint()
-    for (which, step) in first_steps + steps {
+    waiting: List<(Which, Step)> = if begins_on_that_day { [(0, :next_day)] } else { [] }
+    for (which, step) in first_steps + waiting + steps {
       model.take_step(gail, owners, which, step)
       wait(20s)
       model.check_diary(gail)
