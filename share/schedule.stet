@@ -35,6 +35,11 @@ pub fn Slot.overlaps(self, other: Slot) -> Bool {
 
 // Returns none if it would then end after midnight.
 pub fn Slot.delayed(self, delay: Delay) -> Slot? {
+  claim (result is none) == (@end_minute() + delay > minutes_a_day)
+  claim if result is some(later) {
+    later.first_minute() == @first_minute() + delay and later.minutes == @minutes
+  }
+
   if @end_minute() + delay > minutes_a_day { return none }
   first = @first_minute() + delay
   start = time.TimeOfDay { hour: first / 60, minute: first % 60, second: 0, ms: 0 }

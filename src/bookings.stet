@@ -194,6 +194,8 @@ pub fn check_free(
   today: time.Date,
   subject: Str,
 ) {
+  claim if succeeds { is_free(db, id, date, slot) }
+
   (other_id, taken) = first_in_the_way(db, user, id, date, slot) else return
   other = access.dog(db, user, other_id)
   var message: Text = "{subject} overlaps {other.profile.name}'s visit from {taken.span_text()}"
@@ -215,7 +217,7 @@ fn check_day(dog: Dog, date: time.Date, today: time.Date) {
   }
 }
 
-spec fn is_free(db: State, id: Str, date: time.Date, slot: Slot) -> Bool {
+pub spec fn is_free(db: State, id: Str, date: time.Date, slot: Slot) -> Bool {
   every other: Text {
     other == id or not clashes(as_saved.terms(db, other), date, slot)
   }

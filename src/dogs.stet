@@ -1,6 +1,7 @@
 // Adding dogs, and editing their profiles.
 import calls { Edit }
 import server/backend { Tx, User }
+import server/jobs
 import server/private_rows { Private }
 import ./access
 import ./as_saved
@@ -63,6 +64,15 @@ export mutation update(user: User, edit db: State, id: Text, change: Edit<Detail
 
 // For a dog that was added by mistake.
 export mutation remove(user: User, edit db: State, edit tx: Tx, id: Text) {
+  spec was = as_saved.terms(old db, id)
+  spec is_booked =
+    was.booked is some(date) and (old db).business.today(old tx.now) <= date and not was.is_archived
+  claim succeeds
+    == (access.may_groom(old db, user, id)
+      and (old db).visits.count_under(id) == 0
+      and not is_booked)
+  claim jobs.Queue.add never called
+
   dog = access.dog_for_groomer(db, user, id, "remove a dog")
   if db.visits.count_under(id) > 0 {
     fail calls.invalid("{dog.profile.name} has had visits, so can only be archived.")

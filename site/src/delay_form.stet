@@ -63,7 +63,11 @@ pub view DelayDialog(picked: Stop, diary: Diary, on.close) {
                 if checked { _ = @unticked.swap_remove(stop.id) } else { @unticked.add(stop.id) }
               }
             />
-            <StopTimes stop={stop} lateness={present.booking.lateness} delay={if is_ticked { some(@delay) } else { none }}/>
+            <StopTimes
+              stop={stop}
+              lateness={present.booking.lateness}
+              delay={if is_ticked { some(@delay) } else { none }}
+            />
           </label>
         }
       </fieldset>
