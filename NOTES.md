@@ -78,7 +78,7 @@ Running late:
 - Each of today's stops that stands and has a time offers "Running late". The delay is from 15 minutes to 3 hours, in 15-minute steps, and 15 by default.
 - The form lists that stop and today's later ones that stand and have a time, each with its present and new times and any warning. All are ticked. She can untick any, even the first, but with none ticked it's refused.
 - Saving starts each ticked stop that much later, with the same duration.
-- If a ticked stop would end after midnight, would overlap a booking that stays, or is no longer as her form showed it, nothing changes and she's told which dog. A change to an unticked stop matters only if it's then in the way.
+- If a ticked stop would end after midnight, would overlap a booking that stays, or no longer has the day, times and warning that her form opened with, nothing changes and she's told which dog. A change to an unticked stop matters only if it's then in the way.
 - The form keeps the times that it opened with. If the diary changes meanwhile, it says so, and she can have it show the latest, keeping her ticks.
 
 Requests:
