@@ -1,5 +1,5 @@
 import tasks
-import test_tabs { css }
+import test_tabs { BrowserTab, css }
 import server/scenarios { TestClient, checkpoint, kill, start, wait }
 import ./account { joined, signed_in }
 import ./business { set_business }
@@ -9,6 +9,7 @@ import ./dogs { add_dog }
 import ./main { play }
 import ./old_data { play_on_old_data }
 import ./people { invited }
+import ./requests { ask_for }
 import ./round
 import ./sample_round { ThreeDogs, biscuits_year, three_dogs }
 import ./terms { archive_dog }
@@ -280,5 +281,51 @@ test "of two groomers who book the same time at once, just one is accepted" {
       expect stops_in(gail, 10).map(stop => stop.0)
         == [if statuses[0] == 200 { "Biscuit" } else { "Waffle" }]
     })
+  })
+}
+
+// ## A stop with no visit recorded
+
+// Biscuit's safe gap at Teddy is 6 weeks, and he's booked for March 1, when that's up.
+fn with_biscuit_due() -> (TestClient, TestClient, Text) {
+  (gail, ann, id) = with_biscuit([visit(84, :tangle_free, :teddy), visit(42, :tangle_free, :teddy)])
+  book_in(gail, id, 0)
+  (gail, ann, id)
+}
+
+const first_stop = "/diary?day=2027-03-01"
+const question = "Biscuit's stop on Monday, March 1, 2027 has no visit recorded. If that visit happened, record it first."
+
+fn save_booking(van: BrowserTab, date: Str) {
+  van.type("Date of next visit", date)
+  van.type("Start", "09:00")
+  van.click("Save booking")
+}
+
+test "wherever she books from, she's told of a stop with no visit recorded, and can back out"
+    with test_tabs {
+  play(() => {
+    (gail, ann, id) = with_biscuit_due()
+    wait(24h)
+    ask_for(ann, id, 42)
+    since = checkpoint()
+    (address, button) = each(
+      (Text(first_stop), "Book again for Biscuit"),
+      (Text(first_stop), "Book Biscuit"),
+      ("/dogs/{id}", "Book a visit"),
+      ("/dogs/{id}", "Book Biscuit"),
+    )
+
+    van = gail.open_tab(address)
+    van.click(button)
+    save_booking(van, "2027-04-12")
+    expect stops_in(gail, 0) == [("Biscuit", :no_visit_recorded)]
+    expect van.is_visible(question)
+
+    van.click("Cancel")
+    wait(1m)
+    expect stops_in(gail, 0) == [("Biscuit", :no_visit_recorded)] and booking_of(gail, id) is none
+    expect gail.send(Server.diary.request_count()) == 1
+    expect since.outgoing_calls("MAIL ann@example.com").is_empty()
   })
 }
