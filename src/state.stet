@@ -42,6 +42,10 @@ pub type State {
 
   // By dog id. Only `give_dog` adds to these, so the rules can tell a move from any other change.
   move_counts: store.Table<Text, Int, store.Unsaved> = store.Table(),
+
+  // By dog id, the last day on which a groomer said that its visit didn't happen. Only
+  // `mark_missed` sets these, so the rules can tell that she has answered.
+  missed_days: store.Table<Text, time.Date, store.Unsaved> = store.Table(),
 }
 
 pub State is store.Tables
@@ -57,6 +61,9 @@ pub fn State.give_dog(edit self, id: Str, dog: Private<Profile>) {
   @dogs.put(id, dog)
   @move_counts.put(id, (@move_counts.get(id) else 0) + 1)
 }
+
+// Lets a new booking replace this day's stop, though it has no visit recorded.
+pub fn State.mark_missed(edit self, id: Str, date: time.Date) { @missed_days.put(id, date) }
 
 pub const database = saved_state.Database<State>.new()
 
@@ -79,8 +86,19 @@ pub State is saved_state.Stored {
   // This runs after every change, whichever mutation, job or sign-up made it. If a rule is broken,
   // nothing is saved. Each `proved require` says that no mutation can break that rule.
   fn rules(before: State, after: State, edit tx: saved_state.Tx) {
-    State { business, names, dogs, terms, choices, requests, visits, move_counts, last_owners: _ } =
-      after
+    State {
+      business,
+      names,
+      dogs,
+      terms,
+      choices,
+      requests,
+      visits,
+      move_counts,
+      missed_days,
+      last_owners: _,
+    } = after
+
     is_groomer = tx.role >= Role.groomer.rank()
 
     only_own_name = names.all_changes(before.names, (member_id, _, _) => member_id == tx.user_id)
@@ -199,6 +217,22 @@ pub State is saved_state.Stored {
 
     kept_booked = tx.keeps_rule("a dog whose booking stands isn't removed", none_stranded)
     proved require kept_booked
+
+    // The harm that must never happen: the only sign of a forgotten visit goes, and the gaps on
+    // each side of that visit are called safe as one.
+    none_hidden = terms.all_changes(before.terms, (id, old_terms, new_terms) => {
+      terms_in(old_terms).booked is not some(date)
+        or terms_in(new_terms).booked == date
+        or date >= before.business.today(tx.now)
+        or visits.has((id, date))
+        or missed_days.get(id) == date
+        or before.is_archived(id)
+        or after.is_archived(id)
+        or not dogs.has(id)
+    })
+
+    kept_unrecorded = tx.keeps_rule("no booking hides a stop with no visit recorded", none_hidden)
+    proved require kept_unrecorded
 
     no_new_choice = choices.all_changes(before.choices, (id, _, choice) => {
       not before.is_archived(id) or choice is none

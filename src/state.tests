@@ -129,6 +129,26 @@ test "a dog whose booking stands isn't removed" {
   expect is_allowed_from(before, "gail", db => remove_pup(edit db)) == not stands
 }
 
+test "no booking hides a stop with no visit recorded" {
+  var before = sample_state()
+  for id in ["rex", "pup"] {
+    before.terms.put(id, Private("ann", Terms { booked: yesterday }))
+  }
+
+  next = Private("ann", each(Terms { booked: tomorrow }, Terms {}))
+  expect is_allowed_from(before, "gail", db => db.terms.put("rex", next))
+  expect not is_allowed_from(before, "gail", db => db.terms.put("pup", next))
+  expect not is_allowed_from(before, "gail", db => db.terms.remove("pup"))
+
+  (answered_for, date) = (each("pup", "rex"), each(yesterday, today))
+  is_saved = is_allowed_from(before, "gail", db => {
+    db.mark_missed(answered_for, date)
+    db.terms.put("pup", next)
+  })
+
+  expect is_saved == (answered_for == "pup" and date == yesterday)
+}
+
 test "only a groomer can change a dog's terms" {
   cheap = Private("ann", Terms { price: 1 })
   expect is_allowed("gail", db => db.terms.put("rex", cheap))
