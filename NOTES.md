@@ -30,6 +30,7 @@ What's saved:
 - A dog has at most one visit a day, and no visit is recorded for a day that hasn't come.
 - Nothing but a move changes a dog's owner, and all that's saved about it belongs to its present owner.
 - No two bookings ever overlap, lapsed ones included. There's one van, however many groomers. One may start as another ends.
+- No booking replaces a stop marked "No visit recorded" unless the groomer has said that this visit didn't happen.
 - A delay moves every ticked stop exactly once, or moves none, and changes nothing but their starts.
 - A request holds no time, changes no booking, and never looks like one.
 - Archiving a dog cancels its booking and drops its request, and restoring one never brings either back.
@@ -66,6 +67,7 @@ Bookings:
 - A booking that would overlap is refused, naming the earliest dog that's in its way, with its times and any warning.
 - A booking from before there were times is marked "No time set", and blocks nothing. It can be canceled as it is, but changing it needs a time.
 - A lapsed booking can't be canceled. It keeps its time until the dog is booked again, archived or removed.
+- If a dog has a stop marked "No visit recorded", every booking form for it gives that day, and says to record the visit first if it happened. Saving is refused until she has done so, or has ticked "That visit didn't happen". The tick counts only for that day, and only if the booking is saved.
 
 The diary:
 - It opens on today, and counts the stops on each day of that week, from Monday to Sunday.

@@ -2,6 +2,7 @@
 // enough.
 import calls { Edit, Seen }
 import time
+import zone
 import server/backend { Tx, User }
 import server/jobs
 import ../share/schedule { Booking, Lateness, Plan, Request, Slot }
@@ -42,6 +43,14 @@ pub fn upcoming(dog: Dog, business: Business, today: time.Date) -> Booking? {
   Booking { date, slot: dog.terms.slot, lateness: lateness(dog, business, date) }
 }
 
+// The day of the dog's stop that's marked "No visit recorded", if it has one.
+pub fn unrecorded_day(dog: Dog, business: Business, today: time.Date) -> time.Date? {
+  date = try dog.terms.booked
+  is_done = dog.visits.any(visit => visit.date == date)
+  if is_done or dog.terms.is_archived or upcoming(dog, business, today) is not none { return none }
+  date
+}
+
 pub fn lateness(dog: Dog, business: Business, date: time.Date) -> Lateness? {
   claim result == outlook.due_warning(dog.visits, date)
 
@@ -51,7 +60,8 @@ pub fn lateness(dog: Dog, business: Business, date: time.Date) -> Lateness? {
 const max_days_ahead = 365
 
 // Clearing the date cancels the booking. `seen` is the request that her screen showed, if any, and
-// a new day or start answers it.
+// a new day or start answers it. `missed` is the day whose visit she has said didn't happen, if
+// any.
 // allow(mass-assignment): `seen` is only compared.
 export mutation book(
   user: User,
@@ -60,6 +70,7 @@ export mutation book(
   id: Text,
   seen: Seen<Request?>,
   change: Edit<Plan>,
+  missed: time.Date? = none,
 ) -> Plan {
   spec was = as_saved.terms(old db, id)
   claim if succeeds {
@@ -109,6 +120,13 @@ export mutation book(
           }
   }
 
+  // Nor does a stop with no visit recorded go, unless she has said that its visit didn't happen.
+  claim if succeeds and was.booked is some(day) and as_saved.terms(db, id).booked != day {
+    standing_plan(old db, id, (old db).business.today(old tx.now)).date == day
+      or db.visits.row((id, day)) is not none
+      or missed == day
+  }
+
   dog = access.dog_for_groomer(db, user, id, "book a visit")
   terms.check_not_archived(dog)
   today = db.business.today(tx.now)
@@ -122,6 +140,11 @@ export mutation book(
     }
 
     return Plan {}
+  }
+
+  if unrecorded_day(dog, db.business, today) is some(day) {
+    if missed != day { fail calls.invalid(unrecorded_message(dog, day)) }
+    db.mark_missed(id, day)
   }
 
   slot = free_slot(db, user, dog, today, date, plan)
@@ -139,6 +162,11 @@ export mutation book(
 
   prove as_saved.terms(db, id) == Terms { ..dog.terms, booked: date, slot }
   plan
+}
+
+fn unrecorded_message(dog: Dog, date: time.Date) -> Text {
+  day = zone.format("%A, %B %-d, %Y", date.start_of_day())
+  "Record {dog.profile.name}'s visit on {day} first, or say that it didn't happen."
 }
 
 // The booking that stands, as the tables have it.

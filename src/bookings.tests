@@ -2,18 +2,20 @@ import tasks
 import test_tabs { BrowserTab, css }
 import server/scenarios { TestClient, checkpoint, kill, start, wait }
 import ./account { joined, signed_in }
+import ./booking_mail { mail_to }
 import ./business { set_business }
-import ./diary { stops_in }
+import ./diary { record_biscuits_visit, stops_in }
 import ./dog_page
 import ./dogs { add_dog }
 import ./main { play }
+import ./moves { move_to }
 import ./old_data { play_on_old_data }
 import ./people { invited }
 import ./requests { ask_for }
 import ./round
 import ./sample_round { ThreeDogs, biscuits_year, three_dogs }
 import ./terms { archive_dog }
-import ./visits { days_ago, visit, with_biscuit }
+import ./visits { days_ago, visit, visits_of, with_biscuit }
 
 with scenarios
 
@@ -26,10 +28,15 @@ pub fn plan_for(days: Int, at: Str = "9:00", minutes: Int = 90) -> Plan {
 }
 
 // Sends a plan from a screen that's up to date.
-pub fn send_plan(groomer: TestClient, id: Str, plan: Plan) {
+pub fn send_plan(groomer: TestClient, id: Str, plan: Plan, missed: time.Date? = none) {
   page = groomer.send(Server.dog_page.get(id))
   _ = groomer.send(
-    Server.bookings.book(id, Seen.of(page.waiting?.request), Edit.of(Plan(page.booking), plan))
+    Server.bookings.book(
+      id,
+      Seen.of(page.waiting?.request),
+      Edit.of(Plan(page.booking), plan),
+      missed: missed,
+    )
   )
 }
 
@@ -294,7 +301,11 @@ fn with_biscuit_due() -> (TestClient, TestClient, Text) {
 }
 
 const first_stop = "/diary?day=2027-03-01"
+const didnt_happen = "That visit didn't happen"
 const question = "Biscuit's stop on Monday, March 1, 2027 has no visit recorded. If that visit happened, record it first."
+
+const refusal =
+  "Record Biscuit's visit on Monday, March 1, 2027 first, or say that it didn't happen."
 
 fn save_booking(van: BrowserTab, date: Str) {
   van.type("Date of next visit", date)
@@ -320,12 +331,88 @@ test "wherever she books from, she's told of a stop with no visit recorded, and 
     van.click(button)
     save_booking(van, "2027-04-12")
     expect stops_in(gail, 0) == [("Biscuit", :no_visit_recorded)]
-    expect van.is_visible(question)
+    expect van.is_visible(question) and van.is_visible(refusal)
 
+    for step in [didnt_happen, "Cancel", button] { van.click(step) }
+    expect not van.is_checked(didnt_happen)
     van.click("Cancel")
     wait(1m)
     expect stops_in(gail, 0) == [("Biscuit", :no_visit_recorded)] and booking_of(gail, id) is none
     expect gail.send(Server.diary.request_count()) == 1
     expect since.outgoing_calls("MAIL ann@example.com").is_empty()
+  })
+}
+
+test "once the visit is recorded she isn't asked, and the safe gap stays as it was" with test_tabs {
+  play(() => {
+    (gail, _, id) = with_biscuit_due()
+    wait(24h)
+    van = gail.open_tab(first_stop)
+    record_biscuits_visit(van)
+    van.click("Book again for Biscuit")
+    expect not van.is_visible(question)
+    save_booking(van, "2027-04-12")
+    expect stops_in(gail, 42) == [("Biscuit", :stands(none))]
+
+    van.close()
+    scenarios.move_clock(24h * 41)
+    later = signed_in("admin")
+    later.send(Server.visits.record(id, visit(-42, :tangle_free, :teddy)))
+    expect later.open_tab("/dogs/{id}").screen().contains("Teddy, 19 mm Last cut 6 weeks")
+  })
+}
+
+test "once she says that the visit didn't happen, the new booking replaces its stop"
+    with test_tabs {
+  play(() => {
+    (gail, _, id) = with_biscuit_due()
+    wait(24h)
+    van = gail.open_tab(first_stop)
+    for step in ["Book again for Biscuit", didnt_happen] { van.click(step) }
+    expect mail_to("ann", () => save_booking(van, "2027-03-03")).size == 1
+    expect stops_in(gail, 2) == [("Biscuit", :stands(:after_limit))]
+    expect van.is_visible("No stops on this day.") and visits_of(gail, id).size == 2
+  })
+}
+
+test "a form that was opened while the booking stood needs that answer the next day"
+    with test_tabs {
+  play(() => {
+    (gail, _, id) = with_biscuit_due()
+    (address, button) =
+      each((Text(first_stop), "Change Biscuit's booking"), ("/dogs/{id}", "Change"))
+    van = gail.open_tab(address)
+    van.click(button)
+    van.type("Date of next visit", "2027-03-03")
+    expect not van.is_visible(question)
+
+    // Either the page has heard of the new day by the time that she saves, or it hasn't.
+    if each(true, false) { wait(24h) } else { scenarios.move_clock(24h) }
+    for step in ["Save booking", "Keep mine"] { van.click(step) }
+    save_booking(van, "2027-03-03")
+    expect van.is_visible(question) and van.is_visible(refusal)
+    expect stops_in(gail, 0) == [("Biscuit", :no_visit_recorded)]
+
+    for step in [didnt_happen, "Save booking"] { van.click(step) }
+    expect Plan(booking_of(gail, id)) == plan_for(2)
+  })
+}
+
+test "a later visit, a move or an answer about another day doesn't settle such a stop" {
+  play(() => {
+    (gail, _, id) = with_biscuit_due()
+    wait(48h)
+    gail.send(Server.visits.record(id, visit(-1, :tangle_free, :teddy)))
+    _ = joined("bo")
+    move_to(gail, id, "bo")
+    send_plan(gail, id, Plan {}, missed: days_ago(0))
+    for missed in [none, some(days_ago(1)), some(days_ago(-1))] {
+      expect send_plan(gail, id, plan_for(9), missed: missed) fails e and e.message == refusal
+    }
+
+    // An answer goes with the booking that it came with, if that's refused.
+    expect send_plan(gail, id, plan_for(1), missed: days_ago(0)) fails _
+    expect book_in(gail, id, 9) fails e and e.message == refusal
+    expect stops_in(gail, 0) == [("Biscuit", :no_visit_recorded)]
   })
 }

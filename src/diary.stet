@@ -98,10 +98,12 @@ export query request_count(user: User, db: State) -> Int {
   db.requests.size()
 }
 
-// A stop has its own dog's times, and a booking that stands has the warning that it's due.
+// A stop has its own dog's times, and a booking that stands has the warning that it's due. A new
+// booking asks about just the stops that say "No visit recorded".
 spec fn shows(stop: Stop, dog: Dog, date: time.Date, today: time.Date) -> Bool {
   is_its_day = dog.terms.booked == date and not dog.terms.is_archived
   stop.dog.id == dog.id
+    and (stop.status is :no_visit_recorded) == (stop.dog.unrecorded_day == date)
     and stop.slot == (if is_its_day { dog.terms.slot } else { none })
     and if is_its_day and today <= date and (every visit in dog.visits { visit.date < date }) {
       stop.status == :stands(outlook.due_warning(dog.visits, date))

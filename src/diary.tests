@@ -2,7 +2,7 @@ import calls { Edit, Seen }
 import test_tabs { BrowserTab, css }
 import server/scenarios { TestClient, wait }
 import ./account { joined, signed_in }
-import ./bookings { book_in, booking_of, id_named }
+import ./bookings { book_in, booking_of, id_named, plan_for, send_plan }
 import ./business { Business, Extras, set_business }
 import ./choices { seen_offer }
 import ./dogs { Details, add_dog }
@@ -51,7 +51,7 @@ test "stops go by their start, then those with no time, and then other dogs that
       ("Biscuit", :done_unbooked),
     ]
 
-    book_in(gail, nell, 13)
+    send_plan(gail, nell, plan_for(13), missed: days_ago(-10))
     expect diary_in(gail, 13).week.map(day => (day.date.day, day.stops))
       == [(8, 0), (9, 0), (10, 0), (11, 3), (12, 0), (13, 0), (14, 1)]
   })
@@ -163,7 +163,7 @@ test "a stop has its warnings, and is changed from the diary" with test_tabs {
   })
 }
 
-fn record_biscuits_visit(van: BrowserTab) {
+pub fn record_biscuits_visit(van: BrowserTab) {
   for step in ["Record visit for Biscuit", "Tangle-free", "Teddy, 19 mm", "Save visit"] {
     van.click(step)
   }

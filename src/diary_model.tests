@@ -14,6 +14,7 @@ import ./requests { request_for }
 import ./sample_round { three_dogs }
 import ./terms { archive_dog }
 import ./visits { days_ago, visit }
+import ./dog_page
 
 // There are few days and times, so that bookings often meet. Times are in quarters of an hour.
 type Day = Int where 0 <= it <= 2
@@ -24,7 +25,8 @@ type Which = Int where 0 <= it <= 2
 data Stay { day: Day, first: Int, count: Quarters }
 
 type Step =
-  | book(day: Day, first: Quarter, count: Quarters)
+  // a visit that she says didn't happen
+  | book(day: Day, first: Quarter, count: Quarters, missed: Day?)
   | change_duration(Quarters)
   | cancel
   | delay(Quarters, has_next: Bool, has_third: Bool)  // The others are ticked too, or not.
@@ -64,6 +66,11 @@ data Pet {
 fn Pet.standing(self, today: Int) -> Stay? {
   stay = try @stay
   if stay.day < today or @visit_days.has(stay.day) { none } else { stay }
+}
+
+fn Pet.unrecorded_day(self, today: Int) -> Int? {
+  stay = try @stay
+  if stay.day < today and not @visit_days.has(stay.day) { stay.day } else { none }
 }
 
 fn Pet.request(self) -> Request? { @asked.map(day => request_for(day)) }
@@ -112,20 +119,23 @@ fn Model.stops(self, day: Int) -> List<(Text, Status, Bool)> {
 
 // ## The comparison
 
-fn Model.book(edit self, gail: TestClient, which: Int, wanted: Stay?) {
+fn Model.book(edit self, gail: TestClient, which: Int, wanted: Stay?, missed: Int? = none) {
   pet = copy @pets[which]
   was = pet.standing(@today)
   var is_valid = not pet.is_archived
   if wanted is some(stay) {
     if stay.day < @today or pet.visit_days.has(stay.day) { is_valid = false }
     if stay.first + stay.count > 96 { is_valid = false }
+    if pet.unrecorded_day(@today) is some(day) and missed != day { is_valid = false }
     for quarter in stay.first..stay.first + stay.count {
       if @in_the_van(stay.day, quarter) is some(other) and other.id != pet.id { is_valid = false }
     }
   }
 
   change = Edit.of(was?.plan() else Plan {}, wanted?.plan() else Plan {})
-  reply = gail.post_call(Server.bookings.book(pet.id, Seen.of(pet.request()), change))
+  answer = missed.map(day => days_ago(-day))
+  reply =
+    gail.post_call(Server.bookings.book(pet.id, Seen.of(pet.request()), change, missed: answer))
   expect reply.status() == if is_valid { 200 } else { 400 }
   if not is_valid or was == wanted { return }
 
@@ -171,7 +181,8 @@ fn Model.delay(edit self, gail: TestClient, ticked: [Int], quarters: Int) {
 fn Model.take_step(edit self, gail: TestClient, owners: [TestClient], which: Int, step: Step) {
   pet = copy @pets[which]
   match step {
-    :book(day, first, count) => @book(gail, which, Stay { day, first, count })
+    :book(day, first, count, missed) =>
+      @book(gail, which, Stay { day, first, count }, missed: missed)
     :change_duration(count) => @book(gail, which, pet.stay.map(stay => Stay { ..stay, count }))
     :cancel => @book(gail, which, none)
     :delay(quarters, has_next, has_third) => {
@@ -243,6 +254,11 @@ fn Model.check_diary(self, gail: TestClient) {
     expect shown.week.map(it => it.stops) == List.filled_by(7, other => @stops(other).size)
   }
 
+  for pet in @pets {
+    expect gail.send(Server.dog_page.get(pet.id)).unrecorded_day
+      == pet.unrecorded_day(@today).map(day => days_ago(-day))
+  }
+
   asking = @pets.filter(pet => pet.asked is not none).sorted_by(pet => pet.asked else never)
   expect gail.send(Server.diary.requests()).map(dog => (copy dog.id, dog.waiting?.request))
     == asking.map(pet => (copy pet.id, pet.request()))
@@ -251,16 +267,16 @@ fn Model.check_diary(self, gail: TestClient) {
 
 // Tomorrow begins with three stops and two requests, since a few steps would seldom build that.
 const first_steps: [(Which, Step)] = [
-  (0, :book(1, 36, 2)),
-  (1, :book(1, 38, 2)),
-  (2, :book(1, 41, 2)),
+  (0, :book(1, 36, 2, none)),
+  (1, :book(1, 38, 2, none)),
+  (2, :book(1, 41, 2, none)),
   (0, :ask(2)),
   (2, :ask(1)),
 ]
 
 test "the diary, the requests and the mail follow as dogs are booked, delayed and asked for" (
   steps: Steps,
-  begins_on_that_day: Bool,
+  days_waited: Day,
 ) with scenarios {
   set_time_limit(5m)
   play(() => {
@@ -276,7 +292,7 @@ test "the diary, the requests and the mail follow as dogs are booked, delayed an
     }
 
     since = checkpoint()
-    waiting: List<(Which, Step)> = if begins_on_that_day { [(0, :next_day)] } else { [] }
+    waiting: List<(Which, Step)> = List.filled(days_waited, (0, :next_day))
     for (which, step) in first_steps + waiting + steps {
       model.take_step(gail, owners, which, step)
       wait(20s)

@@ -13,6 +13,7 @@ import server/http
 import server/private_rows
 import server/saved_state
 import ./access
+import ./bookings
 import ./moves
 import ./people
 import ./privacy
@@ -25,6 +26,9 @@ claim never uses private_rows.read_as except [access.open, state.State.rules]
 
 // With the store's rules, this means that no other call can change a dog's owner.
 claim never uses state.State.give_dog except [moves.move_dog]
+
+// Nor can any but the booking form's say that a visit didn't happen.
+claim never uses state.State.mark_missed except [bookings.book]
 
 fn main() {
   system.private_file_modes()  // so that this machine's other users can't read what it saves

@@ -186,7 +186,7 @@ pub type GroomersCall =
   | record(Visit)
   | correct(time.Date, Edit<Visit>)
   | delete(Seen<Visit>)
-  | book(Seen<Request?>, Edit<Plan>)
+  | book(Seen<Request?>, Edit<Plan>, missed: time.Date?)
   | push_back(List<ShownStop>, Delay)
   | decline(Seen<Request?>)
   | set_price(Edit<Price?>)
@@ -221,7 +221,8 @@ fn send(call: GroomersCall, user: User, edit db: State, edit tx: Tx, id: Text) {
     :record(visit) => visits.record(user, edit db, edit tx, id, visit)
     :correct(date, change) => _ = visits.correct(user, edit db, edit tx, id, date, change)
     :delete(seen) => visits.delete(user, edit db, id, seen)
-    :book(seen, change) => _ = bookings.book(user, edit db, edit tx, id, seen, change)
+    :book(seen, change, missed) =>
+      _ = bookings.book(user, edit db, edit tx, id, seen, change, missed: missed)
     :push_back(ticked, delay) => delays.push_back(user, edit db, edit tx, ticked, delay)
     :decline(seen) => requests.decline(user, edit db, edit tx, id, seen)
     :set_price(change) => _ = terms.set_price(user, edit db, id, change)

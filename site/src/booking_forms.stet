@@ -30,16 +30,23 @@ pub view LimitNote(outlook: Outlook?, date: time.Date?) {
 }
 
 // What the groomer needs to book a dog, or to answer its request.
-pub data Bookable { id: Text, name: Text, outlook: Outlook?, booking: Booking?, waiting: Waiting? }
+pub data Bookable {
+  id: Text,
+  name: Text,
+  outlook: Outlook?,
+  booking: Booking?,
+  unrecorded_day: time.Date?,
+  waiting: Waiting?,
+}
 
 pub fn Bookable.from_page(dog: DogPage) -> Bookable {
-  DogPage { id, details, outlook, booking, waiting, .. } = dog
-  Bookable { id, name: details.name, outlook, booking, waiting }
+  DogPage { id, details, outlook, booking, unrecorded_day, waiting, .. } = dog
+  Bookable { id, name: details.name, outlook, booking, unrecorded_day, waiting }
 }
 
 pub fn Bookable.from_list(dog: ListedDog) -> Bookable {
-  ListedDog { id, details, outlook, booking, waiting, .. } = dog
-  Bookable { id, name: details.name, outlook, booking, waiting }
+  ListedDog { id, details, outlook, booking, unrecorded_day, waiting, .. } = dog
+  Bookable { id, name: details.name, outlook, booking, unrecorded_day, waiting }
 }
 
 // `seen` comes from the view that opens this, so that it also covers a change to the request from
@@ -47,17 +54,21 @@ pub fn Bookable.from_list(dog: ListedDog) -> Bookable {
 pub view BookingDialog(dog: Bookable, seen: Seen<Request?>, is_answering: Bool = false, on.close) {
   var draft = Draft.of(Plan(dog.booking))
     .preset((edit new) => if is_answering { new.date.set(dog.waiting?.request.date) })
+  var missed: time.Date? = none
 
   <Dialog aria-label="Booking" on.close={on.close()}>
     <form
       edits={edit @draft}
       key={dog.id}
       on.submit={
-        await Server.bookings.book(dog.id, seen, form)
+        await Server.bookings.book(dog.id, seen, form, missed: @missed)
         on.close()
       }
     >
       <h2>"{dog.name}'s next visit"</h2>
+      if dog.unrecorded_day is some(day) {
+        <UnrecordedStop name={dog.name} day={day} missed={edit @missed}/>
+      }
       if dog.waiting is some(waiting) {
         <div class="stack request">
           <RequestFacts waiting={waiting}/>
@@ -84,6 +95,24 @@ pub view BookingDialog(dog: Bookable, seen: Seen<Request?>, is_answering: Bool =
       <FormButtons submit="Save booking" on.cancel={on.close()}/>
     </form>
   </Dialog>
+}
+
+// Her answer holds the day that she was asked about, so it can't count for another stop.
+view UnrecordedStop(name: Text, day: time.Date, edit missed: time.Date?) {
+  <div class="alert warning stack" role="status">
+    <p>
+      "{name}'s stop on {locale.date(day, :full)} has no visit recorded. If that visit happened, record it first."
+    </p>
+    <label>
+      <input
+        type="checkbox"
+        data-never-store=""
+        checked={@missed == day}
+        on.change={@missed = if checked { day } else { none }}
+      />
+      "That visit didn't happen"
+    </label>
+  </div>
 }
 
 view TimeFields(edit plan: Draft<Plan>) {
