@@ -205,3 +205,39 @@ test "a stop that was missed says so, and its visit is recorded for its own day"
     expect visits_of(gail, biscuit) == [visit(0, :tangle_free, :teddy)]
   })
 }
+
+test "a stop that's done shows the length that was left, with a price only if it's today's"
+    with test_tabs {
+  play(() => {
+    (gail, ann) = (signed_in("admin"), joined("ann"))
+    otis = add_dog(ann, "Otis")
+    _ = gail.send(Server.terms.set_price(otis, Edit.of(none, 60)))
+    set_business(gail, Business { extras: Extras { fluffy: 20 } })
+    gail.send(Server.visits.record(otis, visit(3, :matted, :shaved)))
+    ann.send(Server.choices.choose(otis, seen_offer(ann, otis, :fluffy)))
+    van = gail.open_tab("/diary?day=2027-02-26")
+    facts = css(".stop :is(.badge, p)")
+    expect van.texts(facts) == ["Done", "Left at Shaved"]
+
+    book_in(gail, otis, 0)
+    van.click("Today")
+    expect van.texts(facts) == ["Fluffy · $80"]
+    for step in ["Record visit for Otis", "Tangled", "Short, 6 mm", "Save visit"] {
+      van.click(step)
+    }
+
+    expect van.texts(facts) == ["Done", "Left at Short · $60"]
+
+    was = visit(0, :tangled, :short)
+    _ = gail.send(Server.visits.correct(otis, was.date, Edit.of(was, visit(0, :tangled, :fluffy))))
+    van.reload()
+    expect van.texts(facts) == ["Done", "Left at Fluffy · $80"]
+    _ = gail.send(Server.terms.set_price(otis, Edit.of(60, none)))
+    van.reload()
+    expect van.texts(facts) == ["Done", "Left at Fluffy · No price set yet"]
+
+    wait(24h)
+    van.visit("/diary?day=2027-03-01")
+    expect van.texts(facts) == ["Done", "Left at Fluffy"]
+  })
+}
