@@ -1,11 +1,14 @@
 // The groomer's diary: where the van goes on one day, and how busy that week is.
 import time
 import server/backend { Now, User }
+import ../share/grooming { Length }
 import ../share/money { Currency, Money }
 import ../share/schedule { Lateness, Slot }
 import ./access { Dog }
 import ./as_saved
 import ./bookings
+import ./business { Extras }
+import ./choices { Wanted }
 import ./offers
 import ./outlook
 import ./round { ListedDog }
@@ -17,8 +20,14 @@ pub type Status =
   | no_visit_recorded
   | done_unbooked  // The dog had a visit that day, and its booking is for another, if it has one.
 
-// `price` is for the length that the owner has chosen.
-pub data Stop { dog: ListedDog, status: Status, slot: Slot?, is_tight: Bool, price: Money? }
+// The length that a stop shows. There's no price until the dog has one.
+pub type Cut =
+  | not_chosen
+  | chosen(Wanted, price: Money?)
+  | left_today(Length, price: Money?)
+  | left_that_day(Length)  // What was charged then isn't kept.
+
+pub data Stop { dog: ListedDog, status: Status, slot: Slot?, is_tight: Bool, cut: Cut }
 
 pub data DayCount { key date: time.Date, stops: Int }
 
@@ -47,7 +56,9 @@ export query open(user: User, now: Now, db: State, date: time.Date?) -> Diary {
   claim if succeeds {
     every stop in result.stops {
       any saved: Dog {
-        as_saved.is_dog(db, saved) and shows(stop, saved, day, db.business.today(now))
+        as_saved.is_dog(db, saved)
+          and shows(stop, saved, day, db.business.today(now))
+          and is_its_cut(stop.cut, saved, day, db.business.today(now), db.business.extras)
       }
     }
   }
@@ -114,6 +125,26 @@ spec fn shows(stop: Stop, dog: Dog, date: time.Date, today: time.Date) -> Bool {
     }
 }
 
+// The harm that must never happen: a stop that's done shows a length that wasn't left that day, or
+// a price that may not have been charged. Any other has the owner's choice.
+spec fn is_its_cut(cut: Cut, dog: Dog, date: time.Date, today: time.Date, extras: Extras) -> Bool {
+  is_to_do = every visit in dog.visits { visit.date != date }
+  match cut {
+    :not_chosen => is_to_do and dog.choice is none
+    :chosen(wanted, price) => is_to_do
+      and wanted == choices.wanted(dog)
+      and price == offers.offer(dog.visits, wanted.length, dog.terms.price, extras).price
+    :left_today(length, price) => date == today
+      and was_left_at(dog, date, length)
+      and price == offers.offer(dog.visits, length, dog.terms.price, extras).price
+    :left_that_day(length) => date != today and was_left_at(dog, date, length)
+  }
+}
+
+spec fn was_left_at(dog: Dog, date: time.Date, length: Length) -> Bool {
+  any visit in dog.visits { visit.date == date and visit.length == length }
+}
+
 // An earlier release archived dogs without canceling their bookings.
 fn is_booked(dog: Dog, date: time.Date) -> Bool {
   dog.terms.booked == date and not dog.terms.is_archived
@@ -130,7 +161,11 @@ fn stops_on(db: State, dogs: [Dog], date: time.Date, today: time.Date) -> List<S
   }
 
   claim every stop in result {
-    any dog in dogs { has_stop(dog, date) and shows(stop, dog, date, today) }
+    any dog in dogs {
+      has_stop(dog, date)
+        and shows(stop, dog, date, today)
+        and is_its_cut(stop.cut, dog, date, today, db.business.extras)
+    }
   }
 
   dogs
@@ -141,16 +176,20 @@ fn stops_on(db: State, dogs: [Dog], date: time.Date, today: time.Date) -> List<S
 
 fn Stop.new(db: State, dogs: [Dog], dog: Dog, date: time.Date, today: time.Date) -> Stop {
   claim shows(result, dog, date, today) or not has_stop(dog, date)
+  claim is_its_cut(result.cut, dog, date, today, db.business.extras)
 
   listed = ListedDog(db, dog, today)
-  price = if dog.choice is some(choice) {
-    offers.offer(dog.visits, choice.length, dog.terms.price, db.business.extras).price
+  cut: Cut = if listed.wanted is some(wanted) {
+    :chosen(
+      wanted,
+      offers.offer(dog.visits, wanted.length, dog.terms.price, db.business.extras).price,
+    )
   } else {
-    none
+    :not_chosen
   }
 
   if not is_booked(dog, date) {
-    return Stop { dog: listed, status: :done_unbooked, slot: none, is_tight: false, price }
+    return Stop { dog: listed, status: :done_unbooked, slot: none, is_tight: false, cut }
   }
 
   status: Status = match listed.booking {
@@ -160,7 +199,7 @@ fn Stop.new(db: State, dogs: [Dog], dog: Dog, date: time.Date, today: time.Date)
   }
 
   is_tight = follows_too_soon(dog, dogs, db.business.travel_minutes)
-  Stop { dog: listed, status, slot: dog.terms.slot, is_tight, price }
+  Stop { dog: listed, status, slot: dog.terms.slot, is_tight, cut }
 }
 
 // Stops go by their start. Then come those with no time, and last those that weren't booked.

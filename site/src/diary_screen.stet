@@ -3,8 +3,8 @@ import calls
 import icons { Icon }
 import locale
 import time
-import ../../share/money { Currency }
-import ../../src/diary { Diary, Stop }
+import ../../share/money { Currency, Money }
+import ../../src/diary { Cut, Diary, Stop }
 import ../../src/round { ListedDog }
 import ./answering { AnswerButtons }
 import ./booking_forms { Bookable, BookingDialog, Warning }
@@ -135,7 +135,7 @@ view StopFacts(stop: Stop, currency: Currency) {
     if not details.phone.is_blank() {
       <p><Icon name={icons.phone}/><a href="tel:{details.phone}">{details.phone}</a></p>
     }
-    <p><Icon name={icons.scissors}/><span>{next_cut(stop, currency)}</span></p>
+    <p><Icon name={icons.scissors}/><span>{cut_text(stop.cut, currency)}</span></p>
   </div>
 }
 
@@ -143,10 +143,20 @@ view Who(dog: ListedDog) {
   <h3><a href="/dogs/{dog.id}">{dog.details.name}</a> " " <small>{dog.owner}</small></h3>
 }
 
-fn next_cut(stop: Stop, currency: Currency) -> Text {
-  wanted = stop.dog.wanted else return "Not chosen"
-  price = stop.price.map(price => amount(price, currency)) else "No price set yet"
-  "{wanted.length.label} · {price}{if wanted.is_fresh { "" } else { " · An earlier choice" }}"
+fn cut_text(cut: Cut, currency: Currency) -> Text {
+  match cut {
+    :not_chosen => "Not chosen"
+    :chosen(wanted, price) => {
+      age = if wanted.is_fresh { "" } else { " · An earlier choice" }
+      "{wanted.length.label} · {price_text(price, currency)}{age}"
+    }
+    :left_today(length, price) => "Left at {length.label} · {price_text(price, currency)}"
+    :left_that_day(length) => "Left at {length.label}"
+  }
+}
+
+fn price_text(price: Money?, currency: Currency) -> Text {
+  price.map(value => amount(value, currency)) else "No price set yet"
 }
 
 type StopForm = booking | visit
