@@ -20,6 +20,7 @@ What the app says about a coat:
 - A gap is called safe only if the dog once arrived tangle-free after it, and never matted after one as short, at that length. The longest such gap is the one shown.
 - No gap of over 26 weeks (182 days) is ever called safe, and no mat is ever left out because its gap was long.
 - A mat never expires. A tangle neither proves a gap nor rules it out.
+- A stop that's done shows only the length that was really left.
 - An untried length shows no gap and no yearly cost. Nothing is borrowed from another length or another dog.
 - A dog's limit is its last visit plus the safe gap for the length that was left then.
 - A dog is never shown as fine once it has gone as long as it ever took to mat at its present length.
@@ -73,6 +74,7 @@ The diary:
 - It opens on today, and counts the stops on each day of that week, from Monday to Sunday.
 - A day's stops come in order of start, then those with no time, and then any other dog that had a visit that day, as done. Ties go by name.
 - A lapsed booking is marked "Done" if its day has a visit, and otherwise "No visit recorded". It has no warning.
+- A stop that's done, booked or not, shows the length left that day, as in "Left at Shaved". Today's also shows that length's price, or "No price set yet". An earlier day's has no price, since what was charged isn't kept. Any other stop shows the owner's choice and its price.
 - A visit can be recorded from a stop whose day has come, and its form starts with that day.
 - A stop is "Tight" if it starts less than the travel time after the one before it ends, and that one is another owner's. That one may have lapsed, or be the last of the day before. The travel time is from 0 to 120 minutes, and 15 by default.
 

@@ -179,15 +179,7 @@ fn Stop.new(db: State, dogs: [Dog], dog: Dog, date: time.Date, today: time.Date)
   claim is_its_cut(result.cut, dog, date, today, db.business.extras)
 
   listed = ListedDog(db, dog, today)
-  cut: Cut = if listed.wanted is some(wanted) {
-    :chosen(
-      wanted,
-      offers.offer(dog.visits, wanted.length, dog.terms.price, db.business.extras).price,
-    )
-  } else {
-    :not_chosen
-  }
-
+  cut = cut_on(dog, date, today, db.business.extras)
   if not is_booked(dog, date) {
     return Stop { dog: listed, status: :done_unbooked, slot: none, is_tight: false, cut }
   }
@@ -200,6 +192,16 @@ fn Stop.new(db: State, dogs: [Dog], dog: Dog, date: time.Date, today: time.Date)
 
   is_tight = follows_too_soon(dog, dogs, db.business.travel_minutes)
   Stop { dog: listed, status, slot: dog.terms.slot, is_tight, cut }
+}
+
+fn cut_on(dog: Dog, date: time.Date, today: time.Date, extras: Extras) -> Cut {
+  if dog.visits.first_where(visit => visit.date == date)?.length is some(length) {
+    if date != today { return :left_that_day(length) }
+    return :left_today(length, offers.offer(dog.visits, length, dog.terms.price, extras).price)
+  }
+
+  wanted = choices.wanted(dog) else return :not_chosen
+  :chosen(wanted, offers.offer(dog.visits, wanted.length, dog.terms.price, extras).price)
 }
 
 // Stops go by their start. Then come those with no time, and last those that weren't booked.
