@@ -131,3 +131,46 @@ test "nothing in the form for running late is cut off" {
     }
   })
 }
+
+// Biscuit is at his limit today and Waffle may mat, and each is booked for after he has matted.
+fn with_two_late_dogs() -> TestClient {
+  (gail, ann, alexandra) =
+    (signed_in("admin"), joined("ann", "Ann"), joined("alex", "Alexandra Richardson-Smith"))
+  biscuit = ann.send(Server.dogs.add(Details { name: "Biscuit", breed: "Cockapoo" }))
+  waffle = alexandra.send(Server.dogs.add(Details {
+    name: "Waffle",
+    breed: "Cavalier King Charles Spaniel",
+  }))
+
+  for (id, found) in [
+    (biscuit, visit(200, :tangled, :teddy)),
+    (biscuit, visit(150, :matted, :teddy)),
+    (biscuit, visit(80, :tangled, :teddy)),
+    (biscuit, visit(40, :tangle_free, :teddy)),
+    (waffle, visit(94, :tangled, :puppy)),
+    (waffle, visit(45, :matted, :puppy)),
+  ] {
+    gail.send(Server.visits.record(id, found))
+  }
+
+  book_in(gail, biscuit, 20)
+  book_in(gail, waffle, 10)
+  gail
+}
+
+test "the board's statuses, warnings, dates and gaps are whole on a tablet" {
+  set_time_limit(2m)
+  play(() => {
+    van = with_two_late_dogs().open_tab("/")
+    for width in [780, 800, 820, 900, 1_024, 1_280] {
+      van.resize(width, 900)
+      expect van.texts(css(".board :is(.badge, .time-left, .limit, .booked.danger)")) == [
+        "May mat", "Has matted after 7 weeks", "Has matted by then",
+        "Nearing the limit", "At the limit today", "Mar 1", "Has matted by then",
+      ]
+      expect not van.overflows_horizontally(
+        css(".board, .board td, .board :is(.badge, .time-left, .limit, .booked)")
+      )
+    }
+  })
+}
