@@ -2,7 +2,7 @@
 import test_tabs { BrowserTab, css }
 import server/scenarios { TestClient }
 import ./account { joined, signed_in }
-import ./bookings { book_in }
+import ./bookings { book_in, id_named }
 import ./coat { Visit }
 import ./delays { a_full_day }
 import ./diary { with_two_stops }
@@ -172,5 +172,59 @@ test "the board's statuses, warnings, dates and gaps are whole on a tablet" {
         css(".board, .board td, .board :is(.badge, .time-left, .limit, .booked)")
       )
     }
+  })
+}
+
+// ## Every screen, at every width
+
+// Gail's round has every status and warning, and the longest of all that people type. Returns
+// the ids of Biscuit, who has worn most lengths, and of the wordiest dog.
+fn with_everything_to_show() -> (Text, Text) {
+  (gail, ann, biscuit) = full_round()
+  wordiest = add_wordiest_dog(gail)
+  book_in(gail, id_named(gail, "Waffle"), 0)
+  book_in(gail, id_named(gail, "Moss"), 0, at: "10:30")
+  book_in(gail, biscuit, 10)
+  ask_for(ann, biscuit, 20)
+  ask_for(signed_in("tom"), id_named(gail, "Juno"), 20)
+  (biscuit, wordiest)
+}
+
+// A layout is tightest just after it takes over from a narrower one, so this has each such width.
+fn widths() -> List<Int> {
+  List.filled_by(25, i => 320 + i * 40) + [641, 769, 961, 1_440, 1_920]
+}
+
+// These are wider inside on purpose. `.typed` ends in "…", a field scrolls, and the chart's marks
+// and a table's rows reach into the margins. What holds a menu may have no box to measure.
+const may_overflow = ".typed, .sr-only, input, select, option, textarea, .lane, .track, :has(table), div:has([aria-haspopup], [popovertarget])"
+
+// Any box may be the one that cuts off what's in it, so this measures them all.
+fn is_whole(tab: BrowserTab) -> Bool {
+  if tab.overflows_horizontally(css("main, main :not({may_overflow})")) { return false }
+  tab.count(css("table")) == 0
+    or tab.bounding_box(css("table")).width <= tab.bounding_box(css("main > :has(table)")).width
+}
+
+test "no screen cuts off anything but what people type, at any width" {
+  set_time_limit(5m)
+  play(() => {
+    (biscuit, wordiest) = with_everything_to_show()
+    (name, address, button): (Str, Text, Str?) = each(
+      ("admin", "/", none),
+      ("admin", "/diary", none),
+      ("admin", "/dogs/{biscuit}", none),
+      ("admin", "/dogs/{wordiest}", "Change"),
+      ("admin", "/dogs/{wordiest}", "Record a visit"),
+      ("wy", "/", none),
+      ("wy", "/dogs/{wordiest}", "Change request"),
+    )
+
+    tab = signed_in(name).open_tab(address)
+    if button is some(label) { tab.click(label) }
+    expect widths().filter(width => {
+      tab.resize(width, 900)
+      not is_whole(tab)
+    }) == []
   })
 }
