@@ -10,10 +10,11 @@
 
 h1 { font-size: 2.125rem }
 h2 { font: 600 1.375rem/1.25 var(--font-heading) }
-hgroup { overflow-wrap: anywhere }
+hgroup, dialog { overflow-wrap: anywhere }
 hgroup p { max-width: none }
 .flow > section { border-top: 0 }
 .card :is(p, header) { margin: 0 }
+.typed { overflow: hidden; text-overflow: ellipsis }
 .portrait { width: 7rem; height: auto; flex: none }
 
 .sign-in { width: 100%; max-width: 24rem; margin-inline: auto }

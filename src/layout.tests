@@ -162,15 +162,18 @@ test "the board's statuses, warnings, dates and gaps are whole on a tablet" {
   set_time_limit(2m)
   play(() => {
     van = with_two_late_dogs().open_tab("/")
+    expect van.texts(css(".board .typed")).filter(text => text != "") == [
+      "Waffle", "Cavalier King Charles Spaniel", "Alexandra Richardson-Smith",
+      "Biscuit", "Cockapoo", "Ann",
+    ]
+
     for width in [780, 800, 820, 900, 1_024, 1_280] {
       van.resize(width, 900)
       expect van.texts(css(".board :is(.badge, .time-left, .limit, .booked.danger)")) == [
         "May mat", "Has matted after 7 weeks", "Has matted by then",
         "Nearing the limit", "At the limit today", "Mar 1", "Has matted by then",
       ]
-      expect not van.overflows_horizontally(
-        css(".board, .board td, .board :is(.badge, .time-left, .limit, .booked)")
-      )
+      expect is_whole(van)
     }
   })
 }
@@ -201,7 +204,10 @@ const may_overflow = ".typed, .sr-only, input, select, option, textarea, .lane, 
 
 // Any box may be the one that cuts off what's in it, so this measures them all.
 fn is_whole(tab: BrowserTab) -> Bool {
-  if tab.overflows_horizontally(css("main, main :not({may_overflow})")) { return false }
+  if tab.overflows_horizontally(css("main, dialog, :is(main, dialog) :not({may_overflow})")) {
+    return false
+  }
+
   tab.count(css("table")) == 0
     or tab.bounding_box(css("table")).width <= tab.bounding_box(css("main > :has(table)")).width
 }
@@ -210,12 +216,13 @@ test "no screen cuts off anything but what people type, at any width" {
   set_time_limit(5m)
   play(() => {
     (biscuit, wordiest) = with_everything_to_show()
-    (name, address, button): (Str, Text, Str?) = each(
+    (name, address, button): (Str, Text, Text?) = each(
       ("admin", "/", none),
       ("admin", "/diary", none),
       ("admin", "/dogs/{biscuit}", none),
       ("admin", "/dogs/{wordiest}", "Change"),
       ("admin", "/dogs/{wordiest}", "Record a visit"),
+      ("admin", "/dogs/{wordiest}", "Decline {"W".repeat(40)}'s request"),
       ("wy", "/", none),
       ("wy", "/dogs/{wordiest}", "Change request"),
     )

@@ -3,12 +3,14 @@
 .counts dt { font-size: 0.875rem; font-weight: 400; color: var(--muted-foreground) }
 .counts dd { margin: 0; font: 600 2rem/1.2 var(--font-heading) }
 
-.cell { display: grid; justify-items: start; gap: 0.1rem; padding-block: 0.4rem }
-.cell > * { max-width: 14rem; overflow: hidden; text-overflow: ellipsis }
-.cell > .time-left { max-width: none; white-space: normal }
+/* The app's own words wrap, and their columns keep room for them. What people type gives way. */
+.cell { display: grid; gap: 0.1rem; padding-block: 0.4rem; white-space: normal }
+.cell > .badge { justify-self: start }
+.typed { max-width: 14rem }
 .cell small:not(.danger, .primary) { color: var(--muted-foreground) }
 .row-link { font-weight: 600 }
-.limit { display: grid; grid-template-columns: 6rem auto; align-items: center; gap: 0.5rem }
+.limit { display: flex; flex-wrap: wrap; align-items: center; gap: 0.2rem 0.5rem }
+.limit :global(.meter) { width: 100%; max-width: 6rem }
 
 @media (max-width: 40rem) {
   .counts { gap: 0.3rem }

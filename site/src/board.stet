@@ -78,8 +78,8 @@ view Cell(dog: ListedDog, field: Str) {
   <div class="cell">
     match field {
       "name" => {
-        <a class="row-link" href="/dogs/{dog.id}">{dog.details.name}</a>
-        <small>{dog.details.breed}</small>
+        <a class="row-link typed" href="/dogs/{dog.id}">{dog.details.name}</a>
+        <small class="typed">{dog.details.breed}</small>
         <RequestMark dog={dog}/>
       }
       "status" => <span class="badge {tone(standing_of(dog))}">{label(standing_of(dog))}</span>
@@ -94,8 +94,8 @@ view Cell(dog: ListedDog, field: Str) {
         if dog.wanted?.is_fresh == false { <small>"An earlier choice"</small> }
       }
       else => {
-        <span>{dog.owner}</span>
-        <small>{dog.details.phone}</small>
+        <span class="typed">{dog.owner}</span>
+        <small class="typed">{dog.details.phone}</small>
       }
     }
   </div>

@@ -9,7 +9,7 @@
 .gap strong { font: 600 1.3rem/1.3 var(--font-heading); color: var(--primary-text) }
 .gap.unknown strong { font-weight: 400; color: var(--muted-foreground) }
 .difference, .caution { font-size: 0.8125rem }
-.offer > button { width: 100%; margin: 0 }
+.offer > button { width: 100%; margin: 0; padding-inline: 0 }
 .chosen { border-color: var(--primary); box-shadow: 0 0 0 1px var(--primary); background: var(--selected) }
 .choice { display: flex; align-items: center; justify-content: center; gap: 0.35rem; min-height: 2rem; font-weight: 600; color: var(--primary-text) }
 
