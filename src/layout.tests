@@ -1,4 +1,5 @@
 // These measure the screens in a real browser, at a laptop's width and a phone's.
+import calls { Edit }
 import test_tabs { BrowserTab, css }
 import server/scenarios { TestClient }
 import ./account { joined, signed_in }
@@ -9,9 +10,10 @@ import ./diary { with_two_stops }
 import ./dogs { Details }
 import ./main { play }
 import ./old_data { play_on_old_data }
+import ./people { invited }
 import ./requests { ask_for }
 import ./sample_round { ThreeDogs, full_round }
-import ./visits { visit, with_biscuit }
+import ./visits { visit, visits_of, with_biscuit }
 
 with scenarios, test_tabs
 
@@ -233,5 +235,44 @@ test "no screen cuts off anything but what people type, at any width" {
       tab.resize(width, 900)
       not is_whole(tab)
     }) == []
+  })
+}
+
+// ## Correcting a visit
+
+const their_note =
+  "Matted behind both ears. There is a sore under the left one, so please see a vet."
+
+// Returns the tab in which Gail has just tried to save "Mine", after Gus changed the note to
+// `note`.
+fn with_clash_over(note: Str) -> (BrowserTab, Text) {
+  was = visit(7, :matted, :shaved)
+  (gail, _, id) = with_biscuit([was])
+  van = gail.open_tab("/dogs/{id}")
+  van.click("Correct the visit on Feb 22, 2027")
+  van.type("Note for the owner", "Mine")
+  theirs = Edit.of(was, Visit { ..was, note })
+  _ = invited("gus", :groomer).0.send(Server.visits.correct(id, was.date, theirs))
+  van.click("Save visit")
+  (van, id)
+}
+
+test "after a clash, the other groomer's note and both buttons are within the form" {
+  set_time_limit(2m)
+  play(() => {
+    note = each(Text(their_note), "W".repeat(1_000))
+    (van, id) = with_clash_over(note)
+    for width in [390, 820, 1_280, 1_920] {
+      van.resize(width, 900)
+      expect van.has_text(css("dialog"), note) and is_whole(van)
+      form = van.bounding_box(css("dialog form"))
+      for button in ["Keep mine", "Use theirs"] {
+        box = van.bounding_box(button)
+        expect form.x <= box.x and box.x + box.width <= form.x + form.width
+      }
+    }
+
+    for step in ["Keep mine", "Save visit"] { van.click(step) }
+    expect visits_of(signed_in("admin"), id).map(found => copy found.note) == ["Mine"]
   })
 }
