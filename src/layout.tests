@@ -1,6 +1,6 @@
 // These measure the screens in a real browser, at a laptop's width and a phone's.
 import calls { Edit }
-import test_tabs { BrowserTab, css }
+import test_tabs { BoundingBox, BrowserTab, css }
 import server/scenarios { TestClient }
 import ./account { joined, signed_in }
 import ./bookings { book_in, id_named }
@@ -262,7 +262,7 @@ test "after a clash, the other groomer's note and both buttons are within the fo
   play(() => {
     note = each(Text(their_note), "W".repeat(1_000))
     (van, id) = with_clash_over(note)
-    for width in [390, 820, 1_280, 1_920] {
+    for width in [390, 820] + widths() {
       van.resize(width, 900)
       expect van.has_text(css("dialog"), note) and is_whole(van)
       form = van.bounding_box(css("dialog form"))
@@ -274,5 +274,35 @@ test "after a clash, the other groomer's note and both buttons are within the fo
 
     for step in ["Keep mine", "Save visit"] { van.click(step) }
     expect visits_of(signed_in("admin"), id).map(found => copy found.note) == ["Mine"]
+  })
+}
+
+// Where each part of the open form is, from the form's own corner.
+fn form_layout(tab: BrowserTab) -> List<BoundingBox> {
+  form = tab.bounding_box(css("dialog form"))
+  tab.bounding_boxes(css("dialog :is(h2, legend, label, input, textarea, button)"))
+    .map(box => BoundingBox { ..box, x: box.x - form.x, y: (box.y - form.y).round() })
+}
+
+// A form takes its alignment and its wrapping from whatever it's drawn in, and a table's cells set
+// both. No box moves when words are aligned within it, so this also checks where the form is.
+test "a visit is corrected in a form that's laid out like a new visit's, at any width" {
+  set_time_limit(3m)
+  play(() => {
+    (gail, _, id) = with_biscuit([visit(7, :matted, :shaved)])
+    van = gail.open_tab("/dogs/{id}")
+    layouts = ["Record a visit", "Correct the visit on Feb 22, 2027"].map(button => {
+      van.click(button)
+      expect van.count(css("table dialog")) == 0
+      found = widths().map(width => {
+        van.resize(width, 900)
+        form_layout(van)
+      })
+
+      van.click("Cancel")
+      found
+    })
+
+    expect layouts[0] == layouts[1]
   })
 }
