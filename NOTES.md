@@ -45,6 +45,7 @@ What's saved:
 - The owner is told of a tangle that fell within the safe gap.
 - Gaps are compared in days, and shown as weeks and days with no rounding.
 - Correcting, deleting or back-filling a visit changes the estimates at once. A deleted visit never happened, so the gaps on each side of it become one, and its "Cut by someone else" goes with it.
+- If another groomer changes a visit's note while she's changing it too, her form shows all of their note, and she has to pick one before saving.
 - A year costs the whole visits that it takes to cover 52 weeks, at today's price.
 - A dog is nearing its limit from 7 days before it, unless the groomer sets another number.
 - A visit's price is the dog's own price plus the business's extra for that length. Until the dog has a price, no cost is shown. Changing the currency converts no amounts.

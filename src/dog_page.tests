@@ -1,4 +1,5 @@
 // These read back what a dog's page shows. Each answer was worked out by hand.
+import calls { Seen }
 import test_tabs { BrowserTab, css }
 import server/scenarios { becomes_true, wait }
 import ../share/grooming { Arrival }
@@ -50,6 +51,27 @@ test "the groomer corrects one visit and deletes another, and the history follow
       == ["10 weeks at Shaved, with a cut elsewhere", "First visit"]
     expect van.texts(css(".history td:nth-child(3)")) == ["Tangle-free", "Matted"]
     expect van.texts(css(".history td:nth-child(4)")) == ["Puppy, 13 mm", "Shaved, 3 mm"]
+  })
+}
+
+test "a correction's form closes when its visit is moved or deleted, and stays closed" {
+  play(() => {
+    found = visit(28, :tangled, :teddy)
+    (gail, _, id) = with_biscuit([visit(70, :matted, :shaved), found])
+    van = gail.open_tab("/dogs/{id}")
+    van.click("Correct the visit on Feb 1, 2027")
+    if each(true, false) {
+      van.type("Date of visit", "2027-02-02")
+      van.click("Save visit")
+    } else {
+      gail.send(Server.visits.delete(id, Seen.of(found)))
+    }
+
+    wait(10s)
+    expect not van.is_visible("Correct a visit")
+    gail.send(Server.visits.record(id, found))
+    wait(10s)
+    expect van.is_visible("Feb 1, 2027") and not van.is_visible("Correct a visit")
   })
 }
 

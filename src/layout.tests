@@ -264,7 +264,7 @@ test "after a clash, the other groomer's note and both buttons are within the fo
     (van, id) = with_clash_over(note)
     for width in [390, 820] + widths() {
       van.resize(width, 900)
-      expect van.has_text(css("dialog"), note) and is_whole(van)
+      expect van.texts(css("dialog .note")) == [note] and is_whole(van)
       form = van.bounding_box(css("dialog form"))
       for button in ["Keep mine", "Use theirs"] {
         box = van.bounding_box(button)

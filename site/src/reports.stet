@@ -51,6 +51,17 @@ pub view History(dog: DogPage) {
   live columns = history_columns(dog.is_for_groomer)
   live table = data_table.table(@rows, row => "{row.date}", @columns, default_sort: "-date")
 
+  // The form is drawn from here, since in a cell it would be aligned like one and wouldn't wrap.
+  var correcting: time.Date? = none
+  live mistaken = dog.visits.first_where(visit => visit.date == @correcting)
+
+  // The form goes with its visit, and mustn't come back if that day gets another.
+  task forget_day {
+    run while @mistaken is none
+
+    @correcting = none
+  }
+
   <section class="history">
     <h2>"Every visit"</h2>
     <data_table.Table table={@table} label="Visits">
@@ -62,13 +73,16 @@ pub view History(dog: DogPage) {
           </span>
           "length" => "{row.visit.length.title()}"
           "note" => "{row.visit.note}"
-          "actions" => <VisitButtons dog_id={dog.id} visit={row.visit} key={row.date}/>
+          "actions" => <VisitButtons dog_id={dog.id} visit={row.visit} key={row.date} on.correct={@correcting = row.date}/>
           else => "{@table.cell_text(row, field)}"
         }
       }
     </data_table.Table>
     if @table.page_count > 1 { <data_table.Footer table={@table}/> }
   </section>
+  if @mistaken is some(visit) {
+    <CorrectVisitDialog dog_id={dog.id} visit={visit} on.close={@correcting = none}/>
+  }
 }
 
 fn history_columns(has_buttons: Bool) -> List<data_table.Column> {
@@ -84,12 +98,11 @@ fn history_columns(has_buttons: Bool) -> List<data_table.Column> {
   columns
 }
 
-view VisitButtons(dog_id: Text, visit: Visit) {
+view VisitButtons(dog_id: Text, visit: Visit, on.correct) {
   live decision = calls.deciding_on(visit)
   live name = "the visit on {locale.date(visit.date)}"
-  var is_correcting = false
 
-  <button class="ghost icon" aria-label="Correct {@name}" on.click={@is_correcting = true}>
+  <button class="ghost icon" aria-label="Correct {@name}" on.click={on.correct()}>
     <Icon name={icons.pencil}/>
   </button>
   <button
@@ -110,7 +123,4 @@ view VisitButtons(dog_id: Text, visit: Visit) {
   >
     <Icon name={icons.trash_2}/>
   </button>
-  if @is_correcting {
-    <CorrectVisitDialog dog_id={dog_id} visit={visit} on.close={@is_correcting = false}/>
-  }
 }

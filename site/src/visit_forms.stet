@@ -42,6 +42,7 @@ pub view NewVisitDialog(
 
 pub view CorrectVisitDialog(dog_id: Text, visit: Visit, on.close) {
   var draft = Draft.of(visit)
+  var first_note = visit.note
 
   <Dialog aria-label="Correct a visit" on.close={on.close()}>
     <form
@@ -53,13 +54,15 @@ pub view CorrectVisitDialog(dog_id: Text, visit: Visit, on.close) {
       }
     >
       <h2>"Correct a visit"</h2>
-      <VisitFields visit={edit @draft}/>
+      <VisitFields visit={edit @draft} their_note={if visit.note == @first_note { "" } else { visit.note }}/>
       <FormButtons submit="Save visit" on.cancel={on.close()}/>
     </form>
   </Dialog>
 }
 
-view VisitFields(edit visit: Draft<Visit>) {
+// `their_note` is one that someone else has saved since the form opened. It's shown in full, since
+// Stet's question about a clash shortens a long one.
+view VisitFields(edit visit: Draft<Visit>, their_note: Text = "") {
   <Field label="Date of visit" type="date" value={edit @visit.date} required/>
   <fieldset class="tiles" name="arrival">
     <legend>"How did the coat arrive?"</legend>
@@ -80,6 +83,9 @@ view VisitFields(edit visit: Draft<Visit>) {
     }
   </fieldset>
   <div><label>"Note for the owner" <textarea value={edit @visit.note}></textarea></label></div>
+  if not their_note.is_blank() and their_note != @visit.note.text() {
+    <div>"The other groomer's note, in full" <blockquote class="note">{their_note}</blockquote></div>
+  }
   <label>
     <input type="checkbox" checked={edit @visit.was_cut_elsewhere}/>
     "Cut by someone else since the last visit"
