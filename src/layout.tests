@@ -4,6 +4,7 @@ import test_tabs { BoundingBox, BrowserTab, css }
 import server/scenarios { TestClient }
 import ./account { joined, signed_in }
 import ./bookings { book_in, id_named }
+import ./business { Business, set_business }
 import ./coat { Visit }
 import ./delays { a_full_day }
 import ./diary { with_two_stops }
@@ -195,6 +196,13 @@ fn with_everything_to_show() -> (Text, Text) {
   (biscuit, wordiest)
 }
 
+fn holds(outer: BoundingBox, inner: BoundingBox) -> Bool {
+  outer.x <= inner.x
+    and inner.x + inner.width <= outer.x + outer.width
+    and outer.y <= inner.y
+    and inner.y + inner.height <= outer.y + outer.height
+}
+
 // A layout is tightest just after it takes over from a narrower one, so this has each such width.
 fn widths() -> List<Int> {
   List.filled_by(25, i => 320 + i * 40) + [641, 769, 961, 1_440, 1_920]
@@ -266,10 +274,7 @@ test "after a clash, the other groomer's note and both buttons are within the fo
       van.resize(width, 900)
       expect van.texts(css("dialog .note")) == [note] and is_whole(van)
       form = van.bounding_box(css("dialog form"))
-      for button in ["Keep mine", "Use theirs"] {
-        box = van.bounding_box(button)
-        expect form.x <= box.x and box.x + box.width <= form.x + form.width
-      }
+      expect ["Keep mine", "Use theirs"].all(button => holds(form, van.bounding_box(button)))
     }
 
     for step in ["Keep mine", "Save visit"] { van.click(step) }
@@ -304,5 +309,16 @@ test "a visit is corrected in a form that's laid out like a new visit's, at any 
     })
 
     expect layouts[0] == layouts[1]
+  })
+}
+
+// ## The header
+
+test "the business's name stays within the header on a tablet" {
+  play(() => {
+    gail = signed_in("admin")
+    set_business(gail, Business { name: "Pampered Paws Mobile Dog Grooming" })
+    van = open_at(gail, "/diary", 820)
+    expect holds(van.bounding_box(css(".shell > header")), van.bounding_box(css(".brand")))
   })
 }
