@@ -322,3 +322,32 @@ test "the business's name stays within the header on a tablet" {
     expect holds(van.bounding_box(css(".shell > header")), van.bounding_box(css(".brand")))
   })
 }
+
+// The name has room to be read, and nothing in the header is off the screen or on top of another.
+fn header_fits(tab: BrowserTab, width: Int) -> Bool {
+  window = BoundingBox { x: 0.0, y: 0.0, width: F64(width), height: 900.0 }
+  controls = tab.bounding_boxes(css(".shell > header :is(a, button)"))
+  brand = tab.bounding_box(css(".brand"))
+  holds(tab.bounding_box(css(".shell > header")), brand)
+    and brand.width >= 120.0
+    and controls.all(
+      box => holds(window, box) and controls.count(other => other.overlaps(box)) == 1
+    )
+    and not tab.overflows_horizontally(css("html, .shell > header, .shell > header :is(nav, a)"))
+}
+
+test "any name fits the header or is marked as shortened, and leaves every link in reach" {
+  set_time_limit(5m)
+  play(() => {
+    (gail, ann, id) = with_biscuit([])
+    ask_for(ann, id, 7)
+    name = each(Business {}.name, "Pampered Paws Mobile Dog Grooming", "W".repeat(40))
+    set_business(gail, Business { name })
+    tab = each(gail, ann).open_tab("/")
+    expect tab.texts(css(".brand")) == [name]
+    expect ([390, 780, 820, 870] + widths()).filter(width => {
+      tab.resize(width, 900)
+      not header_fits(tab, width)
+    }) == []
+  })
+}
