@@ -50,7 +50,7 @@ What's saved:
 - A dog is nearing its limit from 7 days before it, unless the groomer sets another number.
 - A visit's price is the dog's own price plus the business's extra for that length. Until the dog has a price, no cost is shown. Changing the currency converts no amounts.
 - An owner may choose any length, even an untried one. The choice stands until they change it. They're asked to look at it again whenever the latest report isn't the one that they had: if there's a newer one, or it's deleted, or anything but its note is corrected.
-- Every status, warning, date and gap on the board is whole from 320 to 1,920 pixels wide. What people type may be shortened there, and then ends in "…".
+- Every status, warning, date and gap on the board is whole from 320 to 1,920 pixels wide. What people type may be shortened there, and then ends in "…". So does the business's name, if the header hasn't room for it.
 - "Today" is the date in the business's time zone, which is UTC until a groomer sets it.
 - An owner can have up to 20 dogs, counting archived ones, and an invited owner can't be deleted while they have any.
 - A dog can be moved, archived or not, to anyone else for whom the groomer could add one. Its visits, price and booking go with it, and the former owner's choice and request are dropped. She keeps or changes its address and phone in the same step.

@@ -62,9 +62,15 @@ input[role=combobox] { width: 100% }
 /* On a phone the table expects one button in a row, and its margins would make two overlap. */
 .history td button.icon { margin-inline: 0 }
 
+.brand { min-width: 0; white-space: nowrap }
+/* A tablet's header hasn't room for both these icons and the business's name. */
+@media (48rem < width <= 60rem) {
+  .shell > header nav svg { display: none }
+}
+
 .diary-link { position: relative }
 .to-answer { min-width: 1.25rem; padding-inline: 0.3rem; border-radius: 1rem; background: var(--primary); color: var(--primary-foreground); font-size: 0.75rem; font-weight: 600; line-height: 1.25rem; text-align: center }
 
-@media (max-width: 40rem) {
+@media (max-width: 48rem) {
   .to-answer { position: absolute; top: 0; left: calc(50% + 0.4rem) }
 }

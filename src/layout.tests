@@ -330,6 +330,7 @@ fn header_fits(tab: BrowserTab, width: Int) -> Bool {
   brand = tab.bounding_box(css(".brand"))
   holds(tab.bounding_box(css(".shell > header")), brand)
     and brand.width >= 120.0
+    and tab.bounding_boxes(css(".brand, .to-answer")).all(box => holds(window, box))
     and controls.all(
       box => holds(window, box) and controls.count(other => other.overlaps(box)) == 1
     )

@@ -35,7 +35,9 @@ pub view Shell(children: view()) in Layout {
 
   <div class="shell">
     <header>
-      <a class="brand" href="/"><Icon name={icons.paw_print}/>{@settings.name}</a>
+      <a class="brand" href="/">
+        <Icon name={icons.paw_print}/><span class="typed">{@settings.name}</span>
+      </a>
       <Sections is_groomer={@is_groomer}/>
       <div class="row">
         <Avatar name={@name} class="wide-only"/>
