@@ -1,7 +1,7 @@
-// These measure the screens in a real browser, at a laptop's width and a phone's.
+// These measure the screens in a real browser, at widths from a phone's to a desktop's.
 import calls { Edit }
 import test_tabs { BoundingBox, BrowserTab, css }
-import server/scenarios { TestClient }
+import server/scenarios { TestClient, wait }
 import ./account { joined, signed_in }
 import ./bookings { book_in, id_named }
 import ./business { Business, set_business }
@@ -222,6 +222,13 @@ fn is_whole(tab: BrowserTab) -> Bool {
     or tab.bounding_box(css("table")).width <= tab.bounding_box(css("main > :has(table)")).width
 }
 
+fn widths_that_cut_off(tab: BrowserTab) -> List<Int> {
+  widths().filter(width => {
+    tab.resize(width, 900)
+    not is_whole(tab)
+  })
+}
+
 test "no screen cuts off anything but what people type, at any width" {
   set_time_limit(5m)
   play(() => {
@@ -239,10 +246,23 @@ test "no screen cuts off anything but what people type, at any width" {
 
     tab = signed_in(name).open_tab(address)
     if button is some(label) { tab.click(label) }
-    expect widths().filter(width => {
-      tab.resize(width, 900)
-      not is_whole(tab)
-    }) == []
+    expect widths_that_cut_off(tab) == []
+  })
+}
+
+test "a stop with no visit recorded is whole, and so is the question about it, at any width" {
+  set_time_limit(2m)
+  play(() => {
+    gail = signed_in("admin")
+    wordiest = add_wordiest_dog(gail)
+    book_in(gail, wordiest, 0)
+    wait(24h)
+    van = gail.open_tab("/diary?day=2027-03-01")
+    van.click("Book again for {"W".repeat(40)}")
+    van.type("Date of next visit", "2027-03-03")
+    van.click("Save booking")
+    expect van.count(css(".stop .badge.warning, dialog .alert, dialog .form-error")) == 3
+    expect widths_that_cut_off(van) == []
   })
 }
 
