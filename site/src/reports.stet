@@ -73,7 +73,12 @@ pub view History(dog: DogPage) {
           </span>
           "length" => "{row.visit.length.title()}"
           "note" => "{row.visit.note}"
-          "actions" => <VisitButtons dog_id={dog.id} visit={row.visit} key={row.date} on.correct={@correcting = row.date}/>
+          "actions" => <VisitButtons
+            dog_id={dog.id}
+            visit={row.visit}
+            key={row.date}
+            on.correct={@correcting = row.date}
+          />
           else => "{@table.cell_text(row, field)}"
         }
       }

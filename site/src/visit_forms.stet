@@ -54,7 +54,10 @@ pub view CorrectVisitDialog(dog_id: Text, visit: Visit, on.close) {
       }
     >
       <h2>"Correct a visit"</h2>
-      <VisitFields visit={edit @draft} their_note={if visit.note == @first_note { "" } else { visit.note }}/>
+      <VisitFields
+        visit={edit @draft}
+        their_note={if visit.note == @first_note { "" } else { visit.note }}
+      />
       <FormButtons submit="Save visit" on.cancel={on.close()}/>
     </form>
   </Dialog>
@@ -84,7 +87,9 @@ view VisitFields(edit visit: Draft<Visit>, their_note: Text = "") {
   </fieldset>
   <div><label>"Note for the owner" <textarea value={edit @visit.note}></textarea></label></div>
   if not their_note.is_blank() and their_note != @visit.note.text() {
-    <div>"The other groomer's note, in full" <blockquote class="note">{their_note}</blockquote></div>
+    <div>
+      "The other groomer's note, in full" <blockquote class="note">{their_note}</blockquote>
+    </div>
   }
   <label>
     <input type="checkbox" checked={edit @visit.was_cut_elsewhere}/>
