@@ -44,11 +44,18 @@ pub fn upcoming(dog: Dog, business: Business, today: time.Date) -> Booking? {
 }
 
 // The day of the dog's stop that's marked "No visit recorded", if it has one.
-pub fn unrecorded_day(dog: Dog, business: Business, today: time.Date) -> time.Date? {
+pub fn unrecorded_day(dog: Dog, today: time.Date) -> time.Date? {
+  // She's never asked about a stop that's done, a booking that stands or a day with no stop.
+  claim if result is some(day) {
+    dog.terms.booked == day
+      and not dog.terms.is_archived
+      and (every visit in dog.visits { visit.date != day })
+      and every business: Business { upcoming(dog, business, today) is none }
+  }
+
   date = try dog.terms.booked
-  is_done = dog.visits.any(visit => visit.date == date)
-  if is_done or dog.terms.is_archived or upcoming(dog, business, today) is not none { return none }
-  date
+  if dog.terms.is_archived or dog.visits.any(visit => visit.date == date) { return none }
+  if date < today or dog.visits.any(visit => visit.date > date) { date } else { none }
 }
 
 pub fn lateness(dog: Dog, business: Business, date: time.Date) -> Lateness? {
@@ -142,9 +149,13 @@ export mutation book(
     return Plan {}
   }
 
-  if unrecorded_day(dog, db.business, today) is some(day) {
+  if unrecorded_day(dog, today) is some(day) {
     if missed != day { fail calls.invalid(unrecorded_message(dog, day)) }
     db.mark_missed(id, day)
+  }
+
+  prove if dog.terms.booked is some(day) {
+    standing?.date == day or db.visits.row((id, day)) is not none or missed == day
   }
 
   slot = free_slot(db, user, dog, today, date, plan)

@@ -64,7 +64,7 @@ export query get(user: User, now: Now, db: State, id: Text) -> DogPage {
     today,
     outlook: outlook.on_day(dog.visits, today, db.business.warning_days),
     booking: bookings.upcoming(dog, db.business, today),
-    unrecorded_day: bookings.unrecorded_day(dog, db.business, today),
+    unrecorded_day: bookings.unrecorded_day(dog, today),
     waiting: requests.waiting(dog, db.business),
     visits: dog.visits,
     gaps: coat.gaps(dog.visits),
@@ -86,7 +86,7 @@ spec fn shows(page: DogPage, dog: Dog, business: Business, today: time.Date) -> 
     and page.gaps == coat.gaps(dog.visits)
     and page.outlook == outlook.on_day(dog.visits, today, business.warning_days)
     and page.booking == bookings.upcoming(dog, business, today)
-    and page.unrecorded_day == bookings.unrecorded_day(dog, business, today)
+    and page.unrecorded_day == bookings.unrecorded_day(dog, today)
     and page.waiting == requests.waiting(dog, business)
     and page.wanted == choices.wanted(dog)
     and page.currency == business.currency

@@ -33,7 +33,7 @@ pub fn ListedDog.new(db: State, dog: Dog, today: time.Date) -> ListedDog {
     is_archived: dog.terms.is_archived,
     outlook: outlook.on_day(dog.visits, today, db.business.warning_days),
     booking: bookings.upcoming(dog, db.business, today),
-    unrecorded_day: bookings.unrecorded_day(dog, db.business, today),
+    unrecorded_day: bookings.unrecorded_day(dog, today),
     waiting: requests.waiting(dog, db.business),
     wanted: choices.wanted(dog),
   }
@@ -70,7 +70,7 @@ pub spec fn shows(row: ListedDog, dog: Dog, business: Business, today: time.Date
     and row.is_archived == dog.terms.is_archived
     and row.outlook == outlook.on_day(dog.visits, today, business.warning_days)
     and row.booking == bookings.upcoming(dog, business, today)
-    and row.unrecorded_day == bookings.unrecorded_day(dog, business, today)
+    and row.unrecorded_day == bookings.unrecorded_day(dog, today)
     and row.waiting == requests.waiting(dog, business)
     and row.wanted == choices.wanted(dog)
 }
