@@ -85,6 +85,11 @@ export mutation correct(
   }
 
   save(edit db, tx.now, dog, visit)
+  prove dog.visits.all(other => other.date < visit.date or other.date == date)
+    == every later: time.Date {
+      if visit.date < later { db.visits.row((id, later)) is none }
+    }
+
   if Visit { ..mistaken, note: visit.note } != visit {
     report_mail.announce(edit tx, db.business, dog, visit.date, replaces: date)
   }
