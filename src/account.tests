@@ -6,7 +6,7 @@ import server/scenarios {
 import server/members
 import server/rules
 import server/saved_state
-import ./main { play }
+import ./main { play, scene_settings }
 import ./people { invited }
 import ./reset
 import ./round
@@ -102,6 +102,24 @@ test "a visitor can't join, is mailed no code, and is told to ask the groomer"
     tab = open_tab("/")
     expect tab.is_visible("New here? Ask your groomer for an invitation.")
     expect not tab.is_visible("Create an account")
+  })
+}
+
+test "a server that can't send mail says so, and lets only the groomer in" with scenarios {
+  settings = scene_settings().filter(setting => not setting.starts_with("MAIL_FROM="))
+  scenarios.run(main.main, autostart: false, settings: settings, () => {
+    since = checkpoint()
+    scenarios.start([])
+    expect becomes_true(5s, () => since.was_logged("mail can't be sent"))
+
+    (gail, no_mail) = (signed_in("admin"), "This site can't send email yet.")
+    expect gail.send(Server.people.invite("Ann", "ann@example.com", :owner)) fails e
+      and e.message == no_mail
+    expect anonymous().send(Server.reset.send_link("admin@example.com")) fails e
+      and e.message == no_mail
+    expect anonymous().send(Server.account.join("Bo", "bo@example.com", "a-password", none)) fails e
+      and e.message == "You need an invitation to join."
+    expect gail.send(Server.people.list()).size == 1
   })
 }
 

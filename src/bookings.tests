@@ -13,7 +13,7 @@ import ./old_data { play_on_old_data }
 import ./people { invited }
 import ./requests { ask_for }
 import ./round
-import ./sample_round { ThreeDogs, biscuits_year, three_dogs }
+import ./sample_round { ThreeDogs, biscuits_year, three_dogs, with_two_safe_lengths }
 import ./terms { archive_dog }
 import ./visits { days_ago, visit, visits_of, with_biscuit }
 
@@ -109,6 +109,18 @@ test "a booking on the day of the limit is in time" {
       book_in(gail, id, days)
       expect booking_of(gail, id) == Booking { date: days_ago(-days), slot, lateness: expected }
     }
+  })
+}
+
+test "the days of warning change a dog's status, and not a booking's warning" with test_tabs {
+  (warning_days, status) = each((60, "Nearing the limit"), (1, "Within the limit"))
+  play(() => {
+    (gail, _, id) = with_two_safe_lengths()
+    set_business(gail, Business { warning_days })
+    book_in(gail, id, 42)
+    expect gail.open_tab("/").texts(css(".board .badge, .booked")) == [status, "Apr 12, 2027"]
+    book_in(gail, id, 43)
+    expect gail.open_tab("/").texts(css(".booked")) == ["Apr 13, 2027", "After the limit"]
   })
 }
 
@@ -414,5 +426,28 @@ test "a later visit, a move or an answer about another day doesn't settle such a
     expect send_plan(gail, id, plan_for(1), missed: days_ago(0)) fails _
     expect book_in(gail, id, 9) fails e and e.message == refusal
     expect stops_in(gail, 0) == [("Biscuit", :no_visit_recorded)]
+  })
+}
+
+test "she's told of such a stop first, then of an overlap, and then of a request that's new" {
+  play(() => {
+    ThreeDogs { gail, ann, biscuit, waffle, .. } = three_dogs()
+    book_in(gail, biscuit, 0)
+    book_in(gail, waffle, 3)
+    wait(24h)
+    ask_for(ann, biscuit, 3)
+    before = gail.send(Server.round.list())
+    attempts: [(Str, time.Date?, Str)] = [
+      ("9:00", none, refusal),
+      ("9:00", days_ago(0), "That overlaps Waffle's visit from 9:00 to 10:30."),
+      ("11:00", days_ago(0), "Biscuit's request has changed. Please look at it again."),
+    ]
+
+    for (at, missed, message) in attempts {
+      change = Edit.of(Plan {}, plan_for(3, at: at))
+      booking = Server.bookings.book(biscuit, Seen.of(none), change, missed: missed)
+      sent = mail_to("ann", () => { expect gail.send(booking) fails e and e.message == message })
+      expect sent.is_empty() and gail.send(Server.round.list()) == before
+    }
   })
 }

@@ -8,7 +8,7 @@ import ./choices { seen_offer }
 import ./dogs { Details, add_dog }
 import ./main { play }
 import ./old_data { play_on_old_data }
-import ./sample_round { ThreeDogs, biscuits_year, three_dogs }
+import ./sample_round { ThreeDogs, biscuits_year, three_dogs, with_biscuit_at_80 }
 import ./terms { archive_dog }
 import ./visits { days_ago, visit, visits_of }
 
@@ -239,5 +239,45 @@ test "a stop that's done shows the length that was left, with a price only if it
     wait(24h)
     van.visit("/diary?day=2027-03-01")
     expect van.texts(facts) == ["Done", "Left at Fluffy"]
+  })
+}
+
+test "a stop and the form for its visit say when the choice is from before the latest report"
+    with test_tabs {
+  play(() => {
+    (gail, ann, id) = with_biscuit_at_80([visit(45, :tangle_free, :teddy)])
+    ann.send(Server.choices.choose(id, seen_offer(ann, id, :puppy)))
+    gail.send(Server.visits.record(id, visit(3, :tangle_free, :teddy)))
+    book_in(gail, id, 0)
+    van = gail.open_tab("/diary")
+    expect van.texts(css(".stop p")) == ["Puppy · $80 · An earlier choice"]
+    van.click("Record visit for Biscuit")
+    expect van.is_visible("ann last asked for Puppy, 13 mm.")
+  })
+}
+
+test "yesterday's stop that's done follows when its visit is deleted or its dog is archived"
+    with test_tabs {
+  play(() => {
+    ((gail, _, id), groomed) = (with_biscuit_at_80([]), visit(0, :tangle_free, :teddy))
+    book_in(gail, id, 0)
+    gail.send(Server.visits.record(id, groomed))
+    wait(24h)
+    (van, facts) =
+      (gail.open_tab("/diary?day=2027-03-01"), css(".stop :is(.times, .badge, p, button)"))
+    expect van.texts(facts) == ["9:00 to 10:30", "Done", "Left at Teddy", "Book again"]
+
+    if each(true, false) {
+      gail.send(Server.visits.delete(id, Seen.of(groomed)))
+      van.reload()
+      expect van.texts(facts)
+        == ["9:00 to 10:30", "No visit recorded", "Not chosen", "Record visit", "Book again"]
+      van.click("Book again for Biscuit")
+      expect van.screen().contains("Biscuit's stop on Monday, March 1, 2027 has no visit recorded.")
+    } else {
+      archive_dog(gail, id)
+      van.reload()
+      expect van.texts(facts) == ["Done", "Left at Teddy"]
+    }
   })
 }

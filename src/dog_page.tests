@@ -1,11 +1,15 @@
 // These read back what a dog's page shows. Each answer was worked out by hand.
 import calls { Seen }
+import json
 import test_tabs { BrowserTab, css }
 import server/scenarios { becomes_true, wait }
 import ../share/grooming { Arrival }
+import ./bookings { book_in }
 import ./business { Business, set_business }
+import ./choices { seen_offer }
 import ./main { play }
-import ./sample_round { biscuits_year, with_biscuit_at_80 }
+import ./requests { ask_for }
+import ./sample_round { biscuits_year, with_biscuit_at_80, with_two_safe_lengths }
 import ./visits { visit, visits_of, with_biscuit }
 
 with scenarios, test_tabs
@@ -140,6 +144,21 @@ test "a dearer length says how much more it costs, in the business's currency" {
       "11 visits at £60",
       "£360 more than the last cut",
     ]
+  })
+}
+
+test "a length that costs as much as the last cut says so, and the last cut itself doesn't" {
+  play(() => {
+    (_, ann, id) = with_two_safe_lengths()
+    home = ann.open_tab("/dogs/{id}")
+    figures: List<Text> = ["6 weeks", "between visits", "$720 a year", "9 visits at $80"]
+    expect card(home, :short) == figures + ["The same as the last cut"]
+    expect card(home, :teddy) == figures
+    for length in [Length.shaved, :puppy, :fluffy] {
+      expect card(home, length) == ["No estimate", "Not tried yet", "$80 a visit"]
+    }
+
+    expect home.texts(css(".today dd")) == ["Today", "Apr 12, 2027"]
   })
 }
 
@@ -287,5 +306,26 @@ test "26 weeks can prove safe and a day more can't, though a mat or a tangle sti
     home = ann.open_tab("/dogs/{id}")
     expect card(home, :teddy) == figures
     expect home.texts(css(".history td:nth-child(2)")) == [gap, "First visit"]
+  })
+}
+
+// ## The reply
+
+// A page that was opened before a deploy still reads the reply by these names.
+test "a dog's page is sent as one flat object, with the coat's status under `standing`" {
+  play(() => {
+    (gail, ann, id) = with_two_safe_lengths()
+    book_in(gail, id, 10)
+    ask_for(ann, id, 12)
+    ann.send(Server.choices.choose(id, seen_offer(ann, id, :teddy)))
+    reply = ann.post_call(Server.dog_page.get(id))
+    var names = List<Text>()
+    for member in json.parse(reply.body).root().entries() { names.push(member.name) }
+    expect names.sorted() == [
+      "booking", "currency", "details", "gaps", "id", "is_archived", "is_for_groomer",
+      "is_for_owner", "offers", "outlook", "owner", "owner_id", "price", "today", "visits",
+      "waiting", "wanted",
+    ]
+    expect reply.text_at("outlook.standing") == "within_limit"
   })
 }

@@ -16,6 +16,14 @@ pub fn with_biscuit_at_80(history: [Visit]) -> (TestClient, TestClient, Text) {
   (gail, ann, id)
 }
 
+// Biscuit costs $80, and has lasted 6 weeks at both Short and Teddy. He was left at Teddy today.
+pub fn with_two_safe_lengths() -> (TestClient, TestClient, Text) {
+  with_biscuit_at_80([
+    visit(84, :tangle_free, :short), visit(42, :tangle_free, :teddy),
+    visit(0, :tangle_free, :teddy),
+  ])
+}
+
 // Biscuit and Nell are Ann's, and Waffle is Bo's. None has had a visit.
 pub data ThreeDogs {
   gail: TestClient,

@@ -1,12 +1,18 @@
 import test_tabs { css }
 import server/scenarios { TestClient, wait }
-import ./bookings { book_in }
+import ./account { signed_in }
+import ./booking_mail { mail_to }
+import ./bookings { book_in, booking_of, id_named }
 import ./business { Business, Extras, set_business }
 import ./choices { seen_offer }
+import ./diary
 import ./dog_page { DogPage }
+import ./dogs
 import ./main { play }
+import ./old_data { play_on_archived_bookings }
 import ./sample_round { full_round, with_biscuit_at_80 }
 import ./visits { days_ago, visit, visits_of, with_biscuit }
+import ./round
 
 with scenarios
 
@@ -147,5 +153,38 @@ test "restoring a dog twice leaves the booking that was made in between" {
     book_in(gail, id, 20)
     gail.send(Server.terms.restore(id))
     expect gail.send(Server.dog_page.get(id)).booking?.date == days_ago(-20)
+  })
+}
+
+// ## A booking that an earlier release left on an archived dog
+
+test "such a booking is no stop, and goes with no mail when its dog is removed or restored" {
+  play_on_archived_bookings(() => {
+    gail = signed_in("admin")
+    (abe, nell) = (id_named(gail, "Abe"), id_named(gail, "Nell"))
+    if each(false, true) { wait(24h * 11) }
+    shown = gail.send(Server.diary.open(days_ago(-10)))
+    expect shown.stops.is_empty() and shown.week.all(day => day.stops == 0)
+    expect gail.send(Server.dog_page.get(nell)).unrecorded_day is none
+
+    sent = mail_to("ann", () => {
+      gail.send(Server.dogs.remove(abe))
+      gail.send(Server.terms.restore(nell))
+    })
+
+    expect sent.is_empty()
+    expect gail.send(Server.round.list()).map(dog => (copy dog.id, dog.booking)) == [(nell, none)]
+  })
+}
+
+test "such a booking is still sent with its dog, and archiving that again cancels it" {
+  play_on_archived_bookings(() => {
+    gail = signed_in("admin")
+    (abe, nell) = (id_named(gail, "Abe"), id_named(gail, "Nell"))
+    expect booking_of(gail, abe) == Booking { date: days_ago(-10), slot: none, lateness: none }
+    expect mail_to("ann", () => archive_dog(gail, abe))
+      == ["Abe's visit is canceled. It was for Thursday, March 11, 2027."]
+    wait(24h * 11)
+    expect booking_of(gail, nell) is none
   })
 }
