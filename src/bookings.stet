@@ -5,11 +5,10 @@ import time
 import zone
 import server/backend { Tx, User }
 import server/jobs
-import ../share/schedule { Booking, Lateness, Plan, Request, Slot }
+import ../share/schedule { Booking, Plan, Request, Slot }
 import ./access { Dog }
 import ./as_saved
 import ./booking_mail
-import ./business { Business }
 import ./outlook
 import ./requests
 import ./rows { Terms }
@@ -17,7 +16,7 @@ import ./state { State }
 import ./terms
 
 // A booking lapses once its day has passed, so that a missed one can't hide a dog that's waiting.
-pub fn upcoming(dog: Dog, business: Business, today: time.Date) -> Booking? {
+pub fn upcoming(dog: Dog, today: time.Date) -> Booking? {
   claim every date: time.Date {
     spec is_ahead = today <= date and every visit in dog.visits { visit.date < date }
     (result?.date == date) == (dog.terms.booked == date and is_ahead)
@@ -40,7 +39,7 @@ pub fn upcoming(dog: Dog, business: Business, today: time.Date) -> Booking? {
 
   date = try dog.terms.booked
   if date < today or dog.visits.any(visit => visit.date >= date) { return none }
-  Booking { date, slot: dog.terms.slot, lateness: lateness(dog, business, date) }
+  Booking { date, slot: dog.terms.slot, lateness: outlook.lateness(dog.visits, date) }
 }
 
 // The day of the dog's stop that's marked "No visit recorded", if it has one.
@@ -50,18 +49,12 @@ pub fn unrecorded_day(dog: Dog, today: time.Date) -> time.Date? {
     dog.terms.booked == day
       and not dog.terms.is_archived
       and (every visit in dog.visits { visit.date != day })
-      and every business: Business { upcoming(dog, business, today) is none }
+      and upcoming(dog, today) is none
   }
 
   date = try dog.terms.booked
   if dog.terms.is_archived or dog.visits.any(visit => visit.date == date) { return none }
   if date < today or dog.visits.any(visit => visit.date > date) { date } else { none }
-}
-
-pub fn lateness(dog: Dog, business: Business, date: time.Date) -> Lateness? {
-  claim result == outlook.due_warning(dog.visits, date)
-
-  (try outlook.on_day(dog.visits, date, business.warning_days)).deadlines.lateness(date)
 }
 
 const max_days_ahead = 365
@@ -137,7 +130,7 @@ export mutation book(
   dog = access.dog_for_groomer(db, user, id, "book a visit")
   terms.check_not_archived(dog)
   today = db.business.today(tx.now)
-  standing = upcoming(dog, db.business, today)
+  standing = upcoming(dog, today)
   prove Plan(standing) == standing_plan(db, id, today)
   plan = change.over(Plan(standing))
   date = plan.date else {
@@ -167,7 +160,7 @@ export mutation book(
     booking_mail.announce(edit tx, db.business, dog, event, Booking {
       date,
       slot,
-      lateness: lateness(dog, db.business, date),
+      lateness: outlook.lateness(dog.visits, date),
     })
   }
 
@@ -238,7 +231,7 @@ pub fn check_free(
   (other_id, taken) = first_in_the_way(db, user, id, date, slot) else return
   other = access.dog(db, user, other_id)
   var message: Text = "{subject} overlaps {other.profile.name}'s visit from {taken.span_text()}"
-  if upcoming(other, db.business, today)?.lateness is some(late) {
+  if upcoming(other, today)?.lateness is some(late) {
     message.add(", which is marked “{late.label}”")
   }
 

@@ -1,9 +1,10 @@
 import tasks
 import test_tabs { BrowserTab, css }
 import server/scenarios { TestClient, checkpoint, kill, start, wait }
+import ../share/schedule { Lateness }
 import ./account { joined, signed_in }
 import ./booking_mail { mail_to }
-import ./business { set_business }
+import ./business { Business, set_business }
 import ./diary { record_biscuits_visit, stops_in }
 import ./dog_page
 import ./dogs { add_dog }

@@ -10,6 +10,7 @@ import ./access { Dog }
 import ./as_saved
 import ./booking_mail
 import ./bookings
+import ./outlook
 import ./roles { Role }
 import ./rows { Terms }
 import ./state { State }
@@ -81,7 +82,7 @@ export mutation push_back(
   for done, Move { dog, slot } in moves {
     invariant jobs.Queue.add.calls.size == done
 
-    booking = Booking { date: today, slot, lateness: bookings.lateness(dog, db.business, today) }
+    booking = Booking { date: today, slot, lateness: outlook.lateness(dog.visits, today) }
     booking_mail.announce(edit tx, db.business, dog, :changed, booking)
   }
 }
@@ -156,7 +157,7 @@ fn plan_move(db: State, user: User, today: time.Date, stop: ShownStop, delay: De
 
   changed = calls.invalid("{stop.name}'s stop has changed, so nothing was moved.")
   dog = access.find_dog(db, user, stop.id) else fail changed
-  if bookings.upcoming(dog, db.business, today) != stop.booking { fail changed }
+  if bookings.upcoming(dog, today) != stop.booking { fail changed }
 
   terms.check_not_archived(dog)
   if stop.booking.date != today { fail calls.invalid("{stop.name}'s stop isn't today.") }

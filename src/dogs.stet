@@ -79,7 +79,7 @@ export mutation remove(user: User, edit db: State, edit tx: Tx, id: Text) {
   }
 
   // An earlier release archived dogs without canceling their bookings.
-  standing = bookings.upcoming(dog, db.business, db.business.today(tx.now))
+  standing = bookings.upcoming(dog, db.business.today(tx.now))
   if standing is not none and not dog.terms.is_archived {
     fail calls.invalid("{dog.profile.name} is booked for a visit. Cancel the booking first.")
   }

@@ -87,9 +87,7 @@ pub fn on_day(visits: [Visit], today: time.Date, warning_days: WarningDays) -> O
   }
 
   last = try visits.last()
-  history = coat.gaps(visits)
-  safe_days = coat.longest_safe(history, last.length)
-  matted_after = coat.shortest(history, last.length, :matted)
+  (safe_days, matted_after) = safe_and_matted_gaps(visits, last.length)
   days_since = today.day_number() - last.date.day_number()
   days_left = safe_days.map(days => days - days_since)
 
@@ -102,12 +100,30 @@ pub fn on_day(visits: [Visit], today: time.Date, warning_days: WarningDays) -> O
   }
 
   limit = if safe_days is some(days) { last.date.plus_days(days) } else { none }
-  deadlines = Deadlines {
+  deadlines = deadlines_after(last, safe_days, matted_after)
+  Outlook { standing, length: last.length, days_since, days_left, limit, matted_after, deadlines }
+}
+
+// The warning for a booking or a request on this day, if it's late.
+pub fn lateness(visits: [Visit], date: time.Date) -> Lateness? {
+  claim result == due_warning(visits, date)
+
+  last = try visits.last()
+  (safe_days, matted_after) = safe_and_matted_gaps(visits, last.length)
+  deadlines_after(last, safe_days, matted_after).lateness(date)
+}
+
+// Returns the longest safe gap at this length, and the shortest that ended in a mat, in days.
+fn safe_and_matted_gaps(visits: [Visit], length: Length) -> (Int?, Int?) {
+  history = coat.gaps(visits)
+  (coat.longest_safe(history, length), coat.shortest(history, length, :matted))
+}
+
+fn deadlines_after(last: Visit, safe_days: Int?, matted_after: Int?) -> Deadlines {
+  Deadlines {
     limit_day: safe_days.map(days => last.date.day_number() + days),
     matted_day: matted_after.map(days => last.date.day_number() + days),
   }
-
-  Outlook { standing, length: last.length, days_since, days_left, limit, matted_after, deadlines }
 }
 
 // The harm that must never happen: a dog waits as long as once left it matted at this length, and

@@ -9,21 +9,19 @@ import ../share/schedule { Request, Waiting }
 import ./access { Dog }
 import ./as_saved
 import ./booking_mail
-import ./bookings
-import ./business { Business }
 import ./outlook
 import ./state { State }
 import ./terms
 
 // A request waits until it's answered, even after its day has passed.
-pub fn waiting(dog: Dog, business: Business) -> Waiting? {
+pub fn waiting(dog: Dog) -> Waiting? {
   claim result?.request == dog.request
   claim if result is some(found) {
     found.lateness == outlook.due_warning(dog.visits, found.request.date)
   }
 
   request = try dog.request
-  Waiting { request, lateness: bookings.lateness(dog, business, request.date) }
+  Waiting { request, lateness: outlook.lateness(dog.visits, request.date) }
 }
 
 const max_days_ahead = 182
