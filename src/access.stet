@@ -1,6 +1,7 @@
 // Who may see and do what. Queries and mutations get their rows from these functions, and don't
 // test the user themselves.
 import calls
+import time
 import server/backend { User }
 import server/private_rows { Private }
 import ../share/schedule { Request }
@@ -38,6 +39,8 @@ pub data Dog {
   request: Request?,
   visits: List<Visit>,
 }
+
+pub fn Dog.has_visit_on(self, date: time.Date) -> Bool { @visits.any(visit => visit.date == date) }
 
 // Whether there's such a dog, and the user is its owner or a groomer.
 pub spec fn may_see(db: State, user: User, id: Str) -> Bool {

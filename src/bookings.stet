@@ -15,8 +15,28 @@ import ./rows { Terms }
 import ./state { State }
 import ./terms
 
+// What has become of the booking that's saved for a dog.
+pub type Fate =
+  | not_booked
+  | stands
+  | done
+  | no_visit_recorded
+  // An earlier release archived dogs without canceling their bookings. Such a booking is no stop in
+  // the diary, and doesn't keep its dog from being removed.
+  | left_on_archived(would_stand: Bool)
+
 // A booking lapses once its day has passed, so that a missed one can't hide a dog that's waiting.
-pub fn upcoming(dog: Dog, today: time.Date) -> Booking? {
+pub fn fate(dog: Dog, today: time.Date) -> Fate {
+  date = dog.terms.booked else return :not_booked
+  is_ahead = today <= date and dog.visits.all(visit => visit.date < date)
+  if dog.terms.is_archived { return :left_on_archived(is_ahead) }
+  if is_ahead { return :stands }
+  if dog.has_visit_on(date) { :done } else { :no_visit_recorded }
+}
+
+// The booking that's sent with a dog, with its warning. That includes one that was left on an
+// archived dog, which archiving it again cancels.
+pub fn standing_booking(dog: Dog, today: time.Date) -> Booking? {
   claim every date: time.Date {
     spec is_ahead = today <= date and every visit in dog.visits { visit.date < date }
     (result?.date == date) == (dog.terms.booked == date and is_ahead)
@@ -38,7 +58,7 @@ pub fn upcoming(dog: Dog, today: time.Date) -> Booking? {
   }
 
   date = try dog.terms.booked
-  if date < today or dog.visits.any(visit => visit.date >= date) { return none }
+  if fate(dog, today) is not :stands | :left_on_archived(true) { return none }
   Booking { date, slot: dog.terms.slot, lateness: outlook.lateness(dog.visits, date) }
 }
 
@@ -49,12 +69,10 @@ pub fn unrecorded_day(dog: Dog, today: time.Date) -> time.Date? {
     dog.terms.booked == day
       and not dog.terms.is_archived
       and (every visit in dog.visits { visit.date != day })
-      and upcoming(dog, today) is none
+      and standing_booking(dog, today) is none
   }
 
-  date = try dog.terms.booked
-  if dog.terms.is_archived or dog.visits.any(visit => visit.date == date) { return none }
-  if date < today or dog.visits.any(visit => visit.date > date) { date } else { none }
+  if fate(dog, today) is :no_visit_recorded { dog.terms.booked } else { none }
 }
 
 const max_days_ahead = 365
@@ -130,7 +148,7 @@ export mutation book(
   dog = access.dog_for_groomer(db, user, id, "book a visit")
   terms.check_not_archived(dog)
   today = db.business.today(tx.now)
-  standing = upcoming(dog, today)
+  standing = standing_booking(dog, today)
   prove Plan(standing) == standing_plan(db, id, today)
   plan = change.over(Plan(standing))
   date = plan.date else {
@@ -231,7 +249,7 @@ pub fn check_free(
   (other_id, taken) = first_in_the_way(db, user, id, date, slot) else return
   other = access.dog(db, user, other_id)
   var message: Text = "{subject} overlaps {other.profile.name}'s visit from {taken.span_text()}"
-  if upcoming(other, today)?.lateness is some(late) {
+  if standing_booking(other, today)?.lateness is some(late) {
     message.add(", which is marked “{late.label}”")
   }
 

@@ -157,7 +157,7 @@ fn plan_move(db: State, user: User, today: time.Date, stop: ShownStop, delay: De
 
   changed = calls.invalid("{stop.name}'s stop has changed, so nothing was moved.")
   dog = access.find_dog(db, user, stop.id) else fail changed
-  if bookings.upcoming(dog, today) != stop.booking { fail changed }
+  if bookings.standing_booking(dog, today) != stop.booking { fail changed }
 
   terms.check_not_archived(dog)
   if stop.booking.date != today { fail calls.invalid("{stop.name}'s stop isn't today.") }

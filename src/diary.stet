@@ -6,7 +6,7 @@ import ../share/money { Currency, Money }
 import ../share/schedule { Lateness, Slot }
 import ./access { Dog }
 import ./as_saved
-import ./bookings
+import ./bookings { Fate }
 import ./business { Extras }
 import ./choices { Wanted }
 import ./offers
@@ -67,7 +67,7 @@ export query open(user: User, now: Now, db: State, date: time.Date?) -> Diary {
   (dogs, today) = (access.dogs(db, user), db.business.today(now))
   shown = date else today
   prove every dog in dogs {
-    has_visit(dog, shown) == (db.visits.row((dog.id, shown)) is not none)
+    dog.has_visit_on(shown) == (db.visits.row((dog.id, shown)) is not none)
   }
 
   week = [0, 1, 2, 3, 4, 5, 6].filter_map(days => shown.monday().plus_days(days))
@@ -75,7 +75,7 @@ export query open(user: User, now: Now, db: State, date: time.Date?) -> Diary {
     date: shown,
     today,
     stops: stops_on(db, dogs, shown, today),
-    week: week.map(on => DayCount { date: on, stops: dogs.count(dog => has_stop(dog, on)) }),
+    week: week.map(on => DayCount { date: on, stops: dogs.count(dog => has_stop(dog, on, today)) }),
     currency: db.business.currency,
   }
 }
@@ -145,49 +145,53 @@ spec fn was_left_at(dog: Dog, date: time.Date, length: Length) -> Bool {
   any visit in dog.visits { visit.date == date and visit.length == length }
 }
 
-// An earlier release archived dogs without canceling their bookings.
-fn is_booked(dog: Dog, date: time.Date) -> Bool {
-  dog.terms.booked == date and not dog.terms.is_archived
+// What has become of the dog's booking for this day.
+fn fate_on(dog: Dog, date: time.Date, today: time.Date) -> Fate {
+  if dog.terms.booked == date { bookings.fate(dog, today) } else { :not_booked }
 }
 
-fn has_visit(dog: Dog, date: time.Date) -> Bool { dog.visits.any(visit => visit.date == date) }
-fn has_stop(dog: Dog, date: time.Date) -> Bool { is_booked(dog, date) or has_visit(dog, date) }
+fn has_stop(dog: Dog, date: time.Date, today: time.Date) -> Bool {
+  fate_on(dog, date, today) is :stands | :done | :no_visit_recorded or dog.has_visit_on(date)
+}
 
 fn stops_on(db: State, dogs: [Dog], date: time.Date, today: time.Date) -> List<Stop> {
   claim every dog in dogs {
-    if has_stop(dog, date) {
+    if has_stop(dog, date, today) {
       any stop in result { stop.dog.id == dog.id }
     }
   }
 
   claim every stop in result {
     any dog in dogs {
-      has_stop(dog, date)
+      has_stop(dog, date, today)
         and shows(stop, dog, date, today)
         and is_its_cut(stop.cut, dog, date, today, db.business.extras)
     }
   }
 
   dogs
-    .filter(dog => has_stop(dog, date))
+    .filter(dog => has_stop(dog, date, today))
     .map(dog => Stop(db, dogs, dog, date, today))
     .sorted_by(stop => (stop.place(), stop.dog.details.name[..]))
 }
 
 fn Stop.new(db: State, dogs: [Dog], dog: Dog, date: time.Date, today: time.Date) -> Stop {
-  claim shows(result, dog, date, today) or not has_stop(dog, date)
+  claim shows(result, dog, date, today) or not has_stop(dog, date, today)
   claim is_its_cut(result.cut, dog, date, today, db.business.extras)
 
   listed = ListedDog(db, dog, today)
   cut = cut_on(dog, date, today, db.business.extras)
-  if not is_booked(dog, date) {
-    return Stop { dog: listed, status: :done_unbooked, slot: none, is_tight: false, cut }
-  }
-
-  status: Status = match listed.booking {
-    some(booking) => :stands(booking.lateness)
-    none if has_visit(dog, date) => :done
-    none => :no_visit_recorded
+  status: Status = match fate_on(dog, date, today) {
+    :stands => :stands(listed.booking?.lateness)
+    :done => :done
+    :no_visit_recorded => :no_visit_recorded
+    :not_booked | :left_on_archived(_) => return Stop {
+      dog: listed,
+      status: :done_unbooked,
+      slot: none,
+      is_tight: false,
+      cut,
+    }
   }
 
   is_tight = follows_too_soon(dog, dogs, db.business.travel_minutes)

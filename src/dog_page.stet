@@ -63,7 +63,7 @@ export query get(user: User, now: Now, db: State, id: Text) -> DogPage {
     is_for_groomer: access.is_groomer(user),
     today,
     outlook: outlook.on_day(dog.visits, today, db.business.warning_days),
-    booking: bookings.upcoming(dog, today),
+    booking: bookings.standing_booking(dog, today),
     unrecorded_day: bookings.unrecorded_day(dog, today),
     waiting: requests.waiting(dog),
     visits: dog.visits,
@@ -85,7 +85,7 @@ spec fn shows(page: DogPage, dog: Dog, business: Business, today: time.Date) -> 
   page.visits == dog.visits
     and page.gaps == coat.gaps(dog.visits)
     and page.outlook == outlook.on_day(dog.visits, today, business.warning_days)
-    and page.booking == bookings.upcoming(dog, today)
+    and page.booking == bookings.standing_booking(dog, today)
     and page.unrecorded_day == bookings.unrecorded_day(dog, today)
     and page.waiting == requests.waiting(dog)
     and page.wanted == choices.wanted(dog)

@@ -78,9 +78,7 @@ export mutation remove(user: User, edit db: State, edit tx: Tx, id: Text) {
     fail calls.invalid("{dog.profile.name} has had visits, so can only be archived.")
   }
 
-  // An earlier release archived dogs without canceling their bookings.
-  standing = bookings.upcoming(dog, db.business.today(tx.now))
-  if standing is not none and not dog.terms.is_archived {
+  if bookings.fate(dog, db.business.today(tx.now)) is :stands {
     fail calls.invalid("{dog.profile.name} is booked for a visit. Cancel the booking first.")
   }
 

@@ -32,7 +32,7 @@ pub fn ListedDog.new(db: State, dog: Dog, today: time.Date) -> ListedDog {
     owner: account.name_of(db, dog.owner_id),
     is_archived: dog.terms.is_archived,
     outlook: outlook.on_day(dog.visits, today, db.business.warning_days),
-    booking: bookings.upcoming(dog, today),
+    booking: bookings.standing_booking(dog, today),
     unrecorded_day: bookings.unrecorded_day(dog, today),
     waiting: requests.waiting(dog),
     wanted: choices.wanted(dog),
@@ -69,7 +69,7 @@ pub spec fn shows(row: ListedDog, dog: Dog, business: Business, today: time.Date
   row.id == dog.id
     and row.is_archived == dog.terms.is_archived
     and row.outlook == outlook.on_day(dog.visits, today, business.warning_days)
-    and row.booking == bookings.upcoming(dog, today)
+    and row.booking == bookings.standing_booking(dog, today)
     and row.unrecorded_day == bookings.unrecorded_day(dog, today)
     and row.waiting == requests.waiting(dog)
     and row.wanted == choices.wanted(dog)

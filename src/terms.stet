@@ -41,7 +41,8 @@ export mutation archive(user: User, edit db: State, edit tx: Tx, id: Text, seen:
     any saved: Dog {
       saved.id == id
         and as_saved.is_dog(old db, saved)
-        and succeeds == (bookings.upcoming(saved, db.business.today(old tx.now)) == seen.value)
+        and succeeds
+          == (bookings.standing_booking(saved, db.business.today(old tx.now)) == seen.value)
     }
   }
 
@@ -50,7 +51,7 @@ export mutation archive(user: User, edit db: State, edit tx: Tx, id: Text, seen:
   }
 
   dog = access.dog_for_groomer(db, user, id, "archive or restore a dog")
-  standing = bookings.upcoming(dog, db.business.today(tx.now))
+  standing = bookings.standing_booking(dog, db.business.today(tx.now))
   seen.check_unchanged(standing)
   save(edit db, dog, Terms { ..dog.terms, booked: none, slot: none, is_archived: true })
   db.requests.remove(id)

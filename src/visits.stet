@@ -139,7 +139,7 @@ fn check_day_is_possible(date: time.Date, today: time.Date) {
 }
 
 fn check_day_is_free(dog: Dog, date: time.Date) {
-  if dog.visits.any(visit => visit.date == date) {
+  if dog.has_visit_on(date) {
     fail calls.invalid("{dog.profile.name} already has a visit on that day.", field: "date")
   }
 }
