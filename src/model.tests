@@ -12,7 +12,7 @@ import ./dog_page { DogPage }
 import ./dogs { add_dog }
 import ./main { play }
 import ./moves { move_to }
-import ./outlook { Standing }
+import ./outlook { CoatStatus }
 import ./requests { request_for }
 import ./round
 import ./terms { archive_dog }
@@ -119,7 +119,7 @@ fn Model.has_matted_by(self, day: Int) -> Bool {
   @first_wait(last.length(), :matted) is some(days) and last.day() + days <= day
 }
 
-fn Model.standing(self) -> Standing? {
+fn Model.status(self) -> CoatStatus? {
   if @reports.is_empty() { return none }
   limit = @limit() else return if @has_matted_by(7) { :may_mat } else { :no_estimate }
   if limit < 0 { :past_limit } else if limit <= 7 { :nearing_limit } else { :within_limit }
@@ -226,7 +226,7 @@ fn Model.take_step(edit self, gail: TestClient, step: Step) {
 
 fn Model.check_page(self, page: DogPage) {
   expect page.visits == @reports.sorted_by(report => report.day()).map(report => report.visit())
-  expect page.outlook?.standing == @standing()
+  expect page.outlook?.status == @status()
   expect page.outlook?.limit == @limit().map(day => days_ago(-day))
   expect page.booking?.date == @booking().map(day => days_ago(-day))
   expect page.booking?.lateness == @lateness(@booking())

@@ -1,5 +1,6 @@
 // How near a dog is to its limit, which is its last visit plus the safe gap for the length it was
 // left at.
+import json { Json }
 import time
 import ../share/grooming { Length }
 import ../share/schedule { Deadlines, Lateness }
@@ -7,7 +8,7 @@ import ./business { WarningDays }
 import ./coat { Visit }
 
 // The most pressing comes first.
-pub type Standing =
+pub type CoatStatus =
   | past_limit
   | may_mat  // No gap is safe at this length, and the dog is near or past one that left it matted.
   | nearing_limit
@@ -15,7 +16,7 @@ pub type Standing =
   | within_limit
 
 pub data Outlook {
-  standing: Standing,
+  status: CoatStatus,
   length: Length,
   days_since: Int,
   days_left: Int?,  // This is 0 on the day of the limit, and negative after it.
@@ -23,6 +24,9 @@ pub data Outlook {
   matted_after: Int?,
   deadlines: Deadlines,
 }
+
+// Pages that are already open read the status by this name.
+pub Outlook is Json { status as "standing" }
 
 // The day number of a dog's limit, if it has one.
 pub spec fn limit_day(visits: [Visit]) -> Int? {
@@ -62,9 +66,9 @@ pub fn on_day(visits: [Visit], today: time.Date, warning_days: WarningDays) -> O
   claim if limit_day(visits) is some(limit) and result is some(found) {
     spec day = today.day_number()
     found.days_left == limit - day
-      and (found.standing is :within_limit) == (day < limit - warning_days)
-      and (found.standing is :nearing_limit) == (limit - warning_days <= day <= limit)
-      and (found.standing is :past_limit) == (limit < day)
+      and (found.status is :within_limit) == (day < limit - warning_days)
+      and (found.status is :nearing_limit) == (limit - warning_days <= day <= limit)
+      and (found.status is :past_limit) == (limit < day)
   }
 
   // The date that's shown is the limit's, if the calendar has such a day.
@@ -76,8 +80,8 @@ pub fn on_day(visits: [Visit], today: time.Date, warning_days: WarningDays) -> O
   claim if limit_day(visits) is none and result is some(found) {
     spec is_near_a_mat = has_matted_by(visits, today.day_number() + warning_days)
     found.days_left is none
-      and (found.standing is :may_mat) == is_near_a_mat
-      and (found.standing is :no_estimate) == (not is_near_a_mat)
+      and (found.status is :may_mat) == is_near_a_mat
+      and (found.status is :no_estimate) == (not is_near_a_mat)
   }
 
   // The harm that must never happen: a day that's on or after a wait which once left the dog matted
@@ -91,7 +95,7 @@ pub fn on_day(visits: [Visit], today: time.Date, warning_days: WarningDays) -> O
   days_since = today.day_number() - last.date.day_number()
   days_left = safe_days.map(days => days - days_since)
 
-  standing: Standing = match days_left {
+  status: CoatStatus = match days_left {
     some(left) if left < 0 => :past_limit
     some(left) if left <= warning_days => :nearing_limit
     some(_) => :within_limit
@@ -101,7 +105,7 @@ pub fn on_day(visits: [Visit], today: time.Date, warning_days: WarningDays) -> O
 
   limit = if safe_days is some(days) { last.date.plus_days(days) } else { none }
   deadlines = deadlines_after(last, safe_days, matted_after)
-  Outlook { standing, length: last.length, days_since, days_left, limit, matted_after, deadlines }
+  Outlook { status, length: last.length, days_since, days_left, limit, matted_after, deadlines }
 }
 
 // The warning for a booking or a request on this day, if it's late.
@@ -127,13 +131,13 @@ fn deadlines_after(last: Visit, safe_days: Int?, matted_after: Int?) -> Deadline
 }
 
 // The harm that must never happen: a dog waits as long as once left it matted at this length, and
-// isn't given one of the two standings that the screens show in red.
+// isn't given one of the two statuses that the screens show in red.
 pub proof fn flags_a_wait_that_matted(
   visits: [Visit],
   today: time.Date,
   warning_days: WarningDays,
 ) {
   claim if has_matted_by(visits, today.day_number()) {
-    on_day(visits, today, warning_days)?.standing is some(:past_limit | :may_mat)
+    on_day(visits, today, warning_days)?.status is some(:past_limit | :may_mat)
   }
 }

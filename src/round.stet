@@ -9,7 +9,7 @@ import ./bookings
 import ./business { Business }
 import ./choices { Wanted }
 import ./dogs { Details }
-import ./outlook { Outlook, Standing }
+import ./outlook { Outlook, CoatStatus }
 import ./requests
 import ./state { State }
 
@@ -75,11 +75,11 @@ pub spec fn shows(row: ListedDog, dog: Dog, business: Business, today: time.Date
     and row.wanted == choices.wanted(dog)
 }
 
-// The claim has the order for itself, so that it would notice if Standing's cases were moved.
+// The claim has the order for itself, so that it would notice if CoatStatus's cases were moved.
 spec fn rank(found: Outlook?) -> Int {
   opaque
 
-  match found?.standing {
+  match found?.status {
     some(:past_limit) => 0
     some(:may_mat) => 1
     some(:nearing_limit) => 2
@@ -88,10 +88,10 @@ spec fn rank(found: Outlook?) -> Int {
   }
 }
 
-// Within a standing, dogs go by the time that's left, or else by how long they've waited.
+// Within a status, dogs go by the time that's left, or else by how long they've waited.
 fn urgency(found: Outlook?) -> (Int, Int) {
   claim result.0 == rank(found)
 
-  coat = found else return (Int(Standing.no_estimate), 1)
-  (Int(coat.standing), coat.days_left else -coat.days_since)
+  coat = found else return (Int(CoatStatus.no_estimate), 1)
+  (Int(coat.status), coat.days_left else -coat.days_since)
 }

@@ -9,7 +9,7 @@ import ./visits { visit }
 
 with scenarios, test_tabs
 
-test "the board lists the most pressing dogs first, and counts each standing" {
+test "the board lists the most pressing dogs first, and counts each status" {
   play(() => {
     van = full_round().0.open_tab("/")
     expect van.texts(css(".board a"))

@@ -67,7 +67,7 @@ pub fn biscuits_year() -> (TestClient, TestClient, Text) {
   (gail, ann, id)
 }
 
-// Biscuit and six more dogs, who between them have every standing.
+// Biscuit and six more dogs, who between them have every status.
 pub fn full_round() -> (TestClient, TestClient, Text) {
   (gail, ann, biscuit) = biscuits_year()
   (priya, tom) = (joined("priya", "Priya Nair"), joined("tom", "Tom Okafor"))

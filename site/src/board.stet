@@ -3,12 +3,12 @@ import fields
 import locale
 import time
 import extra/data_table { DataTable, column }
-import ../../src/outlook { Standing }
+import ../../src/outlook { CoatStatus }
 import ../../src/round { ListedDog }
 import ./coat_today { Meter, ago, headline, tone }
 import ./wording { start_of }
 
-table label(standing: Standing) -> Str {
+table label(status: CoatStatus) -> Str {
   :past_limit    => "Past the limit"
   :may_mat       => "May mat"
   :nearing_limit => "Nearing the limit"
@@ -16,7 +16,7 @@ table label(standing: Standing) -> Str {
   :within_limit  => "Within the limit"
 }
 
-fn standing_of(dog: ListedDog) -> Standing { dog.outlook?.standing else :no_estimate }
+fn status_of(dog: ListedDog) -> CoatStatus { dog.outlook?.status else :no_estimate }
 
 // The fields before `dog` are what the table sorts, filters and searches by.
 data BoardRow {
@@ -35,7 +35,7 @@ fn BoardRow.new(dog: ListedDog) -> BoardRow {
     name: dog.details.name,
     breed: dog.details.breed,
     owner: dog.owner,
-    status: label(standing_of(dog)),
+    status: label(status_of(dog)),
     limit: dog.outlook?.limit,
     dog,
   }
@@ -62,11 +62,11 @@ pub view Board(dogs: List<ListedDog>) {
 
 view Counts(dogs: List<ListedDog>) {
   <dl class="counts">
-    for standing in Standing.all {
-      count = dogs.count(dog => standing_of(dog) == standing)
+    for status in CoatStatus.all {
+      count = dogs.count(dog => status_of(dog) == status)
       <div class="card">
-        <dt>{label(standing)}</dt>
-        <dd class={if count > 0 { tone(standing) } else { "muted" }}>
+        <dt>{label(status)}</dt>
+        <dd class={if count > 0 { tone(status) } else { "muted" }}>
           "{count}"
         </dd>
       </div>
@@ -82,7 +82,7 @@ view Cell(dog: ListedDog, field: Str) {
         <small class="typed">{dog.details.breed}</small>
         <RequestMark dog={dog}/>
       }
-      "status" => <span class="badge {tone(standing_of(dog))}">{label(standing_of(dog))}</span>
+      "status" => <span class="badge {tone(status_of(dog))}">{label(status_of(dog))}</span>
       "limit" => <LimitCell dog={dog}/>
       "last" => {
         <span>{dog.outlook?.length.label else "No visits yet"}</span>

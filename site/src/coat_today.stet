@@ -3,7 +3,7 @@ import calls
 import locale
 import ../../src/business
 import ../../src/dog_page { DogPage }
-import ../../src/outlook { Outlook, Standing }
+import ../../src/outlook { Outlook, CoatStatus }
 import ./answering { AnswerButtons }
 import ./asking { AskButtons }
 import ./booking_forms { Bookable, BookingDialog, Warning }
@@ -57,7 +57,7 @@ view NextVisit(dog: DogPage) {
 
 pub view Countdown(outlook: Outlook?) {
   if outlook is some(coat) {
-    <p class="headline {tone(coat.standing)}">{headline(coat)}</p>
+    <p class="headline {tone(coat.status)}">{headline(coat)}</p>
     <Meter coat={coat}/>
     <dl class="facts">
       <div><dt>"Groomed"</dt><dd>{ago(coat.days_since)}</dd></div>
@@ -77,7 +77,7 @@ pub view Meter(coat: Outlook) {
   left = coat.days_left else return
 
   <progress
-    class="meter {tone(coat.standing)}"
+    class="meter {tone(coat.status)}"
     aria-label="Safe gap used"
     value="{coat.days_since}"
     max="{coat.days_since + left}"
@@ -98,7 +98,7 @@ pub fn ago(days: Int) -> Text {
   if days <= 0 { "Today" } else { "{weeks(days)} ago" }
 }
 
-pub table tone(standing: Standing) -> Literal {
+pub table tone(status: CoatStatus) -> Literal {
   :past_limit or :may_mat => "danger"
   :nearing_limit          => "warning"
   :no_estimate            => "muted"
