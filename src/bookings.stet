@@ -14,6 +14,7 @@ import ./requests
 import ./rows { Terms }
 import ./state { State }
 import ./terms
+import ./van
 
 // What has become of the booking that's saved for a dog.
 pub type Fate =
@@ -220,7 +221,7 @@ fn free_slot(
       and result.minutes == plan.minutes
       and 0 <= date.day_number() - today.day_number() <= 365
       and (every visit in dog.visits { visit.date < date })
-      and is_free(db, dog.id, date, result)
+      and van.is_free(db, dog.id, date, result)
   }
 
   check_day(dog, date, today)
@@ -230,30 +231,11 @@ fn free_slot(
   }
 
   slot = Slot { start, minutes: plan.minutes }
-  check_free(db, user, dog.id, date, slot, today, "That")
-  slot
-}
-
-// Fails if another dog's booking is in the way. `subject` begins the sentence that names it.
-pub fn check_free(
-  db: State,
-  user: User,
-  id: Str,
-  date: time.Date,
-  slot: Slot,
-  today: time.Date,
-  subject: Str,
-) {
-  claim if succeeds { is_free(db, id, date, slot) }
-
-  (other_id, taken) = first_in_the_way(db, user, id, date, slot) else return
-  other = access.dog(db, user, other_id)
-  var message: Text = "{subject} overlaps {other.profile.name}'s visit from {taken.span_text()}"
-  if standing_booking(other, today)?.lateness is some(late) {
-    message.add(", which is marked “{late.label}”")
+  if van.obstacle(db, user, dog.id, date, slot) is some(other) {
+    fail calls.invalid("That overlaps {other.describe(today)}.")
   }
 
-  fail calls.invalid("{message}.")
+  slot
 }
 
 fn check_day(dog: Dog, date: time.Date, today: time.Date) {
@@ -265,26 +247,4 @@ fn check_day(dog: Dog, date: time.Date, today: time.Date) {
   if dog.visits.any(visit => visit.date >= date) {
     fail calls.invalid("{dog.profile.name} has already had a visit today.")
   }
-}
-
-pub spec fn is_free(db: State, id: Str, date: time.Date, slot: Slot) -> Bool {
-  every other: Text {
-    other == id or not clashes(as_saved.terms(db, other), date, slot)
-  }
-}
-
-// Returns the id of the earliest other dog whose booking overlaps this slot, and its times.
-fn first_in_the_way(db: State, user: User, id: Str, date: time.Date, slot: Slot) -> (Text, Slot)? {
-  claim if result is none { is_free(db, id, date, slot) }
-
-  db.terms.all()
-    .to_list()
-    .filter(((other, row)) => other != id and clashes(access.open_part(user, row), date, slot))
-    .map(((other, row)) => (copy other, access.open_part(user, row).slot else panic("it clashes")))
-    .min_by(((_, taken)) => taken.first_minute())
-}
-
-// A lapsed booking keeps its time, since it stands again if that day's visit is deleted.
-fn clashes(other: Terms, date: time.Date, slot: Slot) -> Bool {
-  other.booked == date and other.slot is some(taken) and taken.overlaps(slot)
 }

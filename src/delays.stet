@@ -15,6 +15,7 @@ import ./roles { Role }
 import ./rows { Terms }
 import ./state { State }
 import ./terms
+import ./van
 
 // A stop, as her form showed it. It has the name so that a dog that's been removed can be named.
 pub data ShownStop { key id: Text, name: Text, booking: Booking }
@@ -74,9 +75,11 @@ export mutation push_back(
   // A stop may take time that the next one leaves, so this waits until they've all moved. If it
   // refuses, the store saves none of them.
   for done, Move { dog, slot } in moves {
-    invariant every i in 0..done { bookings.is_free(db, moves[i].dog.id, today, moves[i].slot) }
+    invariant every i in 0..done { van.is_free(db, moves[i].dog.id, today, moves[i].slot) }
 
-    bookings.check_free(db, user, dog.id, today, slot, today, "{dog.profile.name}'s new time")
+    if van.obstacle(db, user, dog.id, today, slot) is some(other) {
+      fail calls.invalid("{dog.profile.name}'s new time overlaps {other.describe(today)}.")
+    }
   }
 
   for done, Move { dog, slot } in moves {
