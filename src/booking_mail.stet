@@ -12,6 +12,11 @@ import ./state { database }
 
 pub type Event = booked | changed | canceled | declined
 
+// What a new day or start is called, given the booking that stood before it, if any did.
+pub fn Event.replacing(standing: Booking?) -> Event {
+  if standing is none { :booked } else { :changed }
+}
+
 // It doesn't say which warning a late booking has, since one of them is a finding.
 data Notice {
   owner_id: Text,

@@ -8,7 +8,7 @@ import server/jobs
 import ../share/schedule { Booking, Plan, Request, Slot }
 import ./access { Dog }
 import ./as_saved
-import ./booking_mail
+import ./booking_mail { Event }
 import ./outlook
 import ./requests
 import ./rows { Terms }
@@ -60,7 +60,12 @@ pub fn standing_booking(dog: Dog, today: time.Date) -> Booking? {
 
   date = try dog.terms.booked
   if fate(dog, today) is not :stands | :left_on_archived(true) { return none }
-  Booking { date, slot: dog.terms.slot, lateness: outlook.lateness(dog.visits, date) }
+  booking_on(dog, date, dog.terms.slot)
+}
+
+// A booking for this dog on this day, with the warning that it's due.
+pub fn booking_on(dog: Dog, date: time.Date, slot: Slot?) -> Booking {
+  Booking { date, slot, lateness: outlook.lateness(dog.visits, date) }
 }
 
 // The day of the dog's stop that's marked "No visit recorded", if it has one.
@@ -150,46 +155,56 @@ export mutation book(
   terms.check_not_archived(dog)
   today = db.business.today(tx.now)
   standing = standing_booking(dog, today)
+
+  // This ties what her form is compared with to the tables, which the claims are about.
   prove Plan(standing) == standing_plan(db, id, today)
   plan = change.over(Plan(standing))
   date = plan.date else {
-    if standing is some(canceled) {
-      terms.save(edit db, dog, Terms { ..dog.terms, booked: none, slot: none })
-      booking_mail.announce(edit tx, db.business, dog, :canceled, canceled)
-    }
-
+    if standing is some(booking) { cancel(edit db, edit tx, dog, booking) }
     return Plan {}
   }
 
-  if unrecorded_day(dog, today) is some(day) {
-    if missed != day { fail calls.invalid(unrecorded_message(dog, day)) }
-    db.mark_missed(id, day)
-  }
+  settle_unrecorded_stop(edit db, dog, today, missed)
 
+  // The last claim needs this: any booking that's about to go stood, was done or has been settled.
   prove if dog.terms.booked is some(day) {
     standing?.date == day or db.visits.row((id, day)) is not none or missed == day
   }
 
   slot = free_slot(db, user, dog, today, date, plan)
-  is_new = dog.terms.booked != date or dog.terms.slot?.start != slot.start
-  if is_new { requests.close(edit db, dog, seen) }
   terms.save(edit db, dog, Terms { ..dog.terms, booked: date, slot })
-  if is_new {
-    event: booking_mail.Event = if standing is none { :booked } else { :changed }
-    booking_mail.announce(edit tx, db.business, dog, event, Booking {
-      date,
-      slot,
-      lateness: outlook.lateness(dog.visits, date),
-    })
+  if is_new_day_or_start(dog.terms, date, slot) {
+    requests.close(edit db, dog, seen)
+    booking = booking_on(dog, date, slot)
+    booking_mail.announce(edit tx, db.business, dog, Event.replacing(standing), booking)
   }
 
+  // Each claim reads the saved terms back, so this works them out once for all of them.
   prove as_saved.terms(db, id) == Terms { ..dog.terms, booked: date, slot }
   plan
 }
 
-fn unrecorded_message(dog: Dog, date: time.Date) -> Text {
-  day = zone.format("%A, %B %-d, %Y", date.start_of_day())
-  "Record {dog.profile.name}'s visit on {day} first, or say that it didn't happen."
+fn cancel(edit db: State, edit tx: Tx, dog: Dog, booking: Booking) {
+  terms.save(edit db, dog, dog.terms.without_booking())
+  booking_mail.announce(edit tx, db.business, dog, :canceled, booking)
+}
+
+// A new booking replaces a stop with no visit recorded, so this fails unless she has said that
+// the visit on that day didn't happen.
+fn settle_unrecorded_stop(edit db: State, dog: Dog, today: time.Date, missed: time.Date?) {
+  date = unrecorded_day(dog, today) else return
+  if missed != date {
+    day = zone.format("%A, %B %-d, %Y", date.start_of_day())
+    name = dog.profile.name
+    fail calls.invalid("Record {name}'s visit on {day} first, or say that it didn't happen.")
+  }
+
+  db.mark_missed(dog.id, date)
+}
+
+// A new duration alone answers no request, and isn't mailed.
+fn is_new_day_or_start(was: Terms, date: time.Date, slot: Slot) -> Bool {
+  was.booked != date or was.slot?.start != slot.start
 }
 
 // The booking that stands, as the tables have it.

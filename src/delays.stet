@@ -10,7 +10,6 @@ import ./access { Dog }
 import ./as_saved
 import ./booking_mail
 import ./bookings
-import ./outlook
 import ./roles { Role }
 import ./rows { Terms }
 import ./state { State }
@@ -85,7 +84,7 @@ export mutation push_back(
   for done, Move { dog, slot } in moves {
     invariant jobs.Queue.add.calls.size == done
 
-    booking = Booking { date: today, slot, lateness: outlook.lateness(dog.visits, today) }
+    booking = bookings.booking_on(dog, today, slot)
     booking_mail.announce(edit tx, db.business, dog, :changed, booking)
   }
 }

@@ -32,6 +32,8 @@ pub data Terms {
   is_archived: Bool = false,
 } where slot is none or booked is not none
 
+pub fn Terms.without_booking(self) -> Terms { Terms { ..self, booked: none, slot: none } }
+
 // What a visit's report says, apart from its note.
 pub data Report { date: time.Date, arrival: Arrival, length: Length, was_cut_elsewhere: Bool }
 

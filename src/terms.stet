@@ -53,7 +53,7 @@ export mutation archive(user: User, edit db: State, edit tx: Tx, id: Text, seen:
   dog = access.dog_for_groomer(db, user, id, "archive or restore a dog")
   standing = bookings.standing_booking(dog, db.business.today(tx.now))
   seen.check_unchanged(standing)
-  save(edit db, dog, Terms { ..dog.terms, booked: none, slot: none, is_archived: true })
+  set_archived(edit db, dog, true)
   db.requests.remove(id)
   if standing is some(canceled) {
     booking_mail.announce(edit tx, db.business, dog, :canceled, canceled)
@@ -72,9 +72,12 @@ export mutation restore(user: User, edit db: State, id: Text) {
 
   // A screen that's behind mustn't cancel a booking that was made since the dog was restored.
   if not dog.terms.is_archived { return }
+  set_archived(edit db, dog, false)
+}
 
-  // An earlier release archived dogs without canceling their bookings.
-  save(edit db, dog, Terms { ..dog.terms, booked: none, slot: none, is_archived: false })
+// Restoring drops the booking too, since an earlier release may have left one.
+fn set_archived(edit db: State, dog: Dog, is_archived: Bool) {
+  save(edit db, dog, Terms { ..dog.terms.without_booking(), is_archived })
 }
 
 pub fn check_not_archived(dog: Dog) {

@@ -85,6 +85,9 @@ export mutation correct(
   }
 
   save(edit db, tx.now, dog, visit)
+
+  // The mail goes by the visits that were read before the change, and its claim goes by the table
+  // after it. This shows that they agree on whether the visit is the latest.
   prove dog.visits.all(other => other.date < visit.date or other.date == date)
     == every later: time.Date {
       if visit.date < later { db.visits.row((id, later)) is none }
