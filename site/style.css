@@ -24,7 +24,6 @@ hgroup p { max-width: none }
 .sign-in-again[open] { display: grid; gap: 1rem }
 .sign-in-again > .row { order: -1 }
 .sign-in-again::backdrop { background: var(--background) }
-fieldset[name=code] { display: contents }
 
 .wide-form { max-width: none }
 .short-form { max-width: 28rem }

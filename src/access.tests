@@ -3,7 +3,7 @@ import server/access_test { Customer }
 import server/scenarios { TestClient, anonymous }
 import server/two_worlds
 import ../share/schedule { Booking, Plan, Request, Slot }
-import ./account { joined, signed_in }
+import ./account { new_owner, signed_in }
 import ./bookings { plan_for, start_at }
 import ./business { Business }
 import ./choices { seen_offer }
@@ -55,7 +55,7 @@ test "only staff can tell what a member's email address is" with scenarios {
 test "another owner can't tell that Ann has a dog, or anything about it" with scenarios {
   set_time_limit(5m)
   two_worlds.run(play, worlds => {
-    (gail, ann, bo) = (signed_in("admin"), joined("ann"), joined("bo"))
+    (gail, ann, bo) = (signed_in("admin"), new_owner("ann"), new_owner("bo"))
     bos_dog = set_up_dog("bo", bo, gail)
     _ = worlds.secretly(owner: ann, outsiders: [bo, anonymous()], () => {
       _ = set_up_dog("ann", ann, gail)
@@ -84,7 +84,7 @@ const only_for_admins = """
 // This is called for each of two users, on one server. If the test can't make an export work, it
 // prints a line to add here, and a release waits for that.
 fn set_up_users(name: Str) -> Customer {
-  (user, signed_out, admin) = (joined(name), joined("old-{name}"), signed_in("admin"))
+  (user, signed_out, admin) = (new_owner(name), new_owner("old-{name}"), signed_in("admin"))
   expect signed_out.post("/_calls/sign_out", "").status() == 204
   ((clerk, _), (leaver, leaver_id)) =
     (invited("clerk-{name}", :groomer), invited("left-{name}", :groomer))

@@ -1,7 +1,7 @@
 import calls { Edit, Seen }
 import server/scenarios { checkpoint, kill, set_peer, start, wait }
 import ../share/schedule { Plan }
-import ./account { joined, signed_in }
+import ./account { new_owner, signed_in }
 import ./bookings { book_in, id_named, plan_for, send_plan }
 import ./dogs
 import ./main { play }
@@ -88,7 +88,7 @@ test "a booking with no time is mailed when it gets one, or is canceled" {
 
 test "a booking isn't mailed to a disabled account or a former owner, or twice if it's sent twice" {
   play(() => {
-    ((gail, _, id), _) = (with_biscuit([]), joined("bo"))
+    ((gail, _, id), _) = (with_biscuit([]), new_owner("bo"))
     (since, meanwhile) = (checkpoint(), each("nothing", "disabled", "moved", "removed"))
     set_peer("smtp", :down)
     same_call = gail.with_header("idempotency-key", "first")
@@ -138,7 +138,7 @@ test "each of several quick changes is mailed, and in order unless the relay was
 // She's told to cancel first, so she may well remove the dog before the relay has taken that mail.
 test "a cancellation still reaches a removed dog's last owner, with no link, and no earlier owner" {
   play(() => {
-    ((gail, _, id), _, was_moved) = (with_biscuit([]), joined("bo"), each(false, true))
+    ((gail, _, id), _, was_moved) = (with_biscuit([]), new_owner("bo"), each(false, true))
     expect mail_to("ann", () => book_in(gail, id, 10)).size == 1
     since = checkpoint()
     set_peer("smtp", :down)

@@ -2,7 +2,7 @@ import tasks
 import test_tabs { BrowserTab, css }
 import server/scenarios { TestClient, checkpoint, kill, start, wait }
 import ../share/schedule { Lateness }
-import ./account { joined, signed_in }
+import ./account { new_owner, signed_in }
 import ./booking_mail { mail_to }
 import ./business { Business, set_business }
 import ./diary { record_biscuits_visit, stops_in }
@@ -219,7 +219,7 @@ test "a booking from before there were times stays, and needs a time to change b
     expect signed_in("bo").open_tab("/dogs/{waffle}").texts(css(".booking strong"))
       == ["Thursday, March 11, 2027 (No time set)"]
 
-    book_in(gail, add_dog(joined("ann"), "Biscuit"), 10, at: "0:00", minutes: 480)
+    book_in(gail, add_dog(new_owner("ann"), "Biscuit"), 10, at: "0:00", minutes: 480)
     expect send_plan(gail, waffle, Plan { date: days_ago(-11) }) fails e
       and e.message == "Enter a start time."
     book_in(gail, waffle, 11)
@@ -416,7 +416,7 @@ test "a later visit, a move or an answer about another day doesn't settle such a
     (gail, _, id) = with_biscuit_due()
     wait(48h)
     gail.send(Server.visits.record(id, visit(-1, :tangle_free, :teddy)))
-    _ = joined("bo")
+    _ = new_owner("bo")
     move_to(gail, id, "bo")
     send_plan(gail, id, Plan {}, missed: days_ago(0))
     for missed in [none, some(days_ago(1)), some(days_ago(-1))] {

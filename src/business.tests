@@ -1,6 +1,6 @@
 import test_tabs { css, open_blank_tab }
 import server/scenarios { TestClient }
-import ./account { joined, sign_in_by_form, signed_in }
+import ./account { new_owner, sign_in_by_form, signed_in }
 import ./main { play }
 
 with scenarios
@@ -40,13 +40,13 @@ test "a groomer sets up her business, and owners see its name" with test_tabs {
       travel_minutes: 120,
     }
 
-    expect joined("ann").open_tab("/").texts(css(".brand")) == ["Suds on Wheels"]
+    expect new_owner("ann").open_tab("/").texts(css(".brand")) == ["Suds on Wheels"]
   })
 }
 
 test "an owner can't change the settings, and nobody can save a time zone that doesn't exist" {
   play(() => {
-    expect set_business(joined("ann"), Business { name: "Mine" }) fails e
+    expect set_business(new_owner("ann"), Business { name: "Mine" }) fails e
       and e.message == "Only a groomer can change the settings."
     expect set_business(signed_in("admin"), Business { time_zone: "Mars/Olympus" }) fails e
       and e.message == "Choose a time zone from the list."
@@ -63,6 +63,8 @@ test "the settings suggest the groomer's own time zone, and are closed to owners
     tab.click("set your time zone")
     tab.click("Save settings")
     expect gail.send(Server.business.settings()).time_zone == "America/New_York"
-    expect joined("ann").open_tab("/settings").is_visible("Only a groomer can change the settings.")
+    expect new_owner("ann")
+      .open_tab("/settings")
+      .is_visible("Only a groomer can change the settings.")
   })
 }

@@ -3,7 +3,7 @@ import test_tabs { css }
 import server/scenarios { TestClient, becomes_true, wait }
 import ../share/grooming { Arrival }
 import ../share/money { Price }
-import ./account { joined }
+import ./account { new_owner }
 import ./bookings { book_in }
 import ./business { Business, Extras, set_business }
 import ./dog_page { DogPage }
@@ -97,7 +97,7 @@ test "only the owner chooses, and not the groomer or a stranger" {
     (gail, ann, id) = with_biscuit([])
     choosing = Server.choices.choose(id, seen_offer(ann, id, :shaved))
     expect gail.send(choosing) fails e and e.message == "Only Biscuit's owner can do that."
-    expect joined("mal").send(choosing) fails e and e.kind is :not_found
+    expect new_owner("mal").send(choosing) fails e and e.kind is :not_found
     expect ann.send(Server.dog_page.get(id)).wanted is none
   })
 }

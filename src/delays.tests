@@ -2,7 +2,7 @@ import tasks
 import test_tabs { BrowserTab, css }
 import server/scenarios { TestClient, checkpoint, kill, start, wait }
 import ../share/schedule { Plan }
-import ./account { joined, signed_in }
+import ./account { new_owner, signed_in }
 import ./booking_mail { mail_to }
 import ./bookings { book_in, booking_of, id_named, send_plan }
 import ./business { Business, set_business }
@@ -25,7 +25,7 @@ pub fn a_full_day() -> ThreeDogs {
   cast = three_dogs()
   book_in(cast.gail, cast.biscuit, 0, at: "9:00", minutes: 90)
   book_in(cast.gail, cast.waffle, 0, at: "10:45", minutes: 60)
-  book_in(cast.gail, add_dog(joined("cy"), "Otis"), 0, at: "12:00", minutes: 45)
+  book_in(cast.gail, add_dog(new_owner("cy"), "Otis"), 0, at: "12:00", minutes: 45)
   book_in(cast.gail, cast.nell, 0, at: "15:00", minutes: 90)
   cast
 }

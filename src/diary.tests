@@ -1,7 +1,7 @@
 import calls { Edit, Seen }
 import test_tabs { BrowserTab, css }
 import server/scenarios { TestClient, wait }
-import ./account { joined, signed_in }
+import ./account { new_owner, signed_in }
 import ./bookings { book_in, booking_of, id_named, plan_for, send_plan }
 import ./business { Business, Extras, set_business }
 import ./choices { seen_offer }
@@ -30,7 +30,7 @@ pub fn tight_in(groomer: TestClient, days: Int) -> List<Text> {
 
 test "stops go by their start, then those with no time, and then other dogs that had a visit" {
   play_on_old_data(() => {
-    (gail, ann) = (signed_in("admin"), joined("ann"))
+    (gail, ann) = (signed_in("admin"), new_owner("ann"))
     (abe, biscuit, nell) = (add_dog(ann, "Abe"), add_dog(ann, "Biscuit"), add_dog(ann, "Nell"))
     book_in(gail, biscuit, 10, at: "14:00")
     book_in(gail, nell, 10, at: "9:45")
@@ -108,7 +108,7 @@ const stop_words = ".stop :is(.times, .badge, h3 > *, p)"
 
 // On the old data, this adds Ann's Biscuit at 14:00 on the day that Waffle is booked.
 pub fn with_two_stops() -> TestClient {
-  (gail, ann) = (signed_in("admin"), joined("ann", "Ann"))
+  (gail, ann) = (signed_in("admin"), new_owner("ann", "Ann"))
   id = ann.send(Server.dogs.add(Details {
     name: "Biscuit",
     address: "1 Elm St",
@@ -147,7 +147,7 @@ test "a stop has its warnings, and is changed from the diary" with test_tabs {
   play(() => {
     (gail, _, biscuit) = biscuits_year()
     book_in(gail, biscuit, 10)
-    book_in(gail, add_dog(joined("bo"), "Waffle"), 10, at: "10:30")
+    book_in(gail, add_dog(new_owner("bo"), "Waffle"), 10, at: "10:30")
     van = gail.open_tab("/diary?day=2027-03-11")
     expect van.texts(css(".stop :is(.times, .badge)"))
       == ["9:00 to 10:30", "After the limit", "10:30 to 12:00", "Tight"]
@@ -209,7 +209,7 @@ test "a stop that was missed says so, and its visit is recorded for its own day"
 test "a stop that's done shows the length that was left, with a price only if it's today's"
     with test_tabs {
   play(() => {
-    (gail, ann) = (signed_in("admin"), joined("ann"))
+    (gail, ann) = (signed_in("admin"), new_owner("ann"))
     otis = add_dog(ann, "Otis")
     _ = gail.send(Server.terms.set_price(otis, Edit.of(none, 60)))
     set_business(gail, Business { extras: Extras { fluffy: 20 } })

@@ -1,7 +1,7 @@
 import test_tabs { css, open_tab }
 import server/scenarios { TestClient, anonymous, wait }
 import ../share/schedule { Plan }
-import ./account { join_by_form, joined, signed_in }
+import ./account { new_owner, sign_in_by_form, signed_in }
 import ./booking_mail { mail_to }
 import ./bookings { book_in, booking_of, id_named, plan_for, send_plan }
 import ./main { play }
@@ -20,8 +20,8 @@ pub fn add_dog(owner: TestClient, name: Str) -> Text {
 test "an invited owner sets a password, signs in and adds a dog, which another owner doesn't see"
     with test_tabs {
   play(() => {
-    tab = open_tab("/")
-    join_by_form(tab, "ann")
+    (_, tab) = (new_owner("ann"), open_tab("/"))
+    sign_in_by_form(tab, "ann", "a-password")
     expect tab.is_visible("No dogs yet")
     tab.click("Add a dog")
     tab.type("Dog's name", " ")
@@ -32,14 +32,14 @@ test "an invited owner sets a password, signs in and adds a dog, which another o
     tab.visit("/")
     expect tab.texts(css(".dog-card h2")) == ["Biscuit"]
 
-    expect joined("bo").send(Server.round.list()).is_empty()
+    expect new_owner("bo").send(Server.round.list()).is_empty()
     expect signed_in("admin").send(Server.round.list()).size == 1
   })
 }
 
 test "a groomer adds a dog for an owner, who can then edit it" with test_tabs {
   play(() => {
-    (ann, van) = (joined("ann"), signed_in("admin").open_tab("/"))
+    (ann, van) = (new_owner("ann"), signed_in("admin").open_tab("/"))
     van.click("Add a dog")
     van.type("Owner", "ann (ann@example.com)")
     van.type("Dog's name", "Biscuit")
@@ -56,7 +56,7 @@ test "a groomer adds a dog for an owner, who can then edit it" with test_tabs {
 
 test "a stranger can't open or edit someone's dog, or give them one" {
   play(() => {
-    (id, mal) = (add_dog(joined("ann"), "Biscuit"), joined("mal"))
+    (id, mal) = (add_dog(new_owner("ann"), "Biscuit"), new_owner("mal"))
     (was, renamed) = (Details { name: "Biscuit" }, Details { name: "Mine" })
     expect anonymous().send(Server.dog_page.get(id)) fails e and e.kind is :signed_out
     expect mal.send(Server.dog_page.get(id)) fails e and e.message == "We couldn't find that dog."
@@ -68,7 +68,7 @@ test "a stranger can't open or edit someone's dog, or give them one" {
 
 test "an owner can have 20 dogs, and no more" {
   play(() => {
-    ann = joined("ann")
+    ann = new_owner("ann")
     for number in 1..=20 { _ = add_dog(ann, "Dog {number}") }
     expect add_dog(ann, "Dog 21") fails e and e.message == "An owner can have up to 20 dogs."
   })
@@ -111,7 +111,7 @@ test "a groomer can remove a dog that was added by mistake, but not one that has
 test "a dog can't be removed until its booking is canceled, and removing it sends no mail"
     with test_tabs {
   play(() => {
-    (gail, otis) = (signed_in("admin"), add_dog(joined("cy"), "Otis"))
+    (gail, otis) = (signed_in("admin"), add_dog(new_owner("cy"), "Otis"))
     book_in(gail, otis, 0, at: "12:00", minutes: 45)
     van = gail.open_tab("/dogs/{otis}")
     for step in ["More", "Remove dog", "Remove"] { van.click(step) }

@@ -2,7 +2,7 @@
 import calls { Edit }
 import test_tabs { BoundingBox, BrowserTab, css }
 import server/scenarios { TestClient, wait }
-import ./account { joined, signed_in }
+import ./account { new_owner, signed_in }
 import ./bookings { book_in, id_named }
 import ./business { Business, set_business }
 import ./coat { Visit }
@@ -49,7 +49,7 @@ test "a note's long word doesn't widen the history" {
 // people type is one word.
 fn add_wordiest_dog(gail: TestClient) -> Text {
   (name, line) = ("W".repeat(40), "W".repeat(120))
-  owner = joined("wy", "W".repeat(100))
+  owner = new_owner("wy", "W".repeat(100))
   id = owner.send(Server.dogs.add(Details { name, breed: line, address: line, phone: line }))
   for found in [
     visit(7_300, :tangled, :fluffy), visit(1_700, :tangle_free, :fluffy),
@@ -138,7 +138,7 @@ test "nothing in the form for running late is cut off" {
 // Biscuit is at his limit today and Waffle may mat, and each is booked for after he has matted.
 fn with_two_late_dogs() -> TestClient {
   (gail, ann, alexandra) =
-    (signed_in("admin"), joined("ann", "Ann"), joined("alex", "Alexandra Richardson-Smith"))
+    (signed_in("admin"), new_owner("ann", "Ann"), new_owner("alex", "Alexandra Richardson-Smith"))
   biscuit = ann.send(Server.dogs.add(Details { name: "Biscuit", breed: "Cockapoo" }))
   waffle = alexandra.send(Server.dogs.add(Details {
     name: "Waffle",

@@ -5,7 +5,7 @@ import calls { Edit, Seen }
 import server/scenarios { TestClient, checkpoint, kill, start, wait }
 import ../share/grooming { Arrival, Length }
 import ../share/schedule { Lateness, Plan, Request }
-import ./account { joined, signed_in }
+import ./account { new_owner, signed_in }
 import ./bookings { plan_for }
 import ./coat { Visit }
 import ./dog_page { DogPage }
@@ -257,7 +257,7 @@ test "the estimates and the mail follow as visits are back-filled, corrected, mo
 ) with scenarios {
   set_time_limit(5m)
   play(() => {
-    (gail, owners) = (signed_in("admin"), names.map(name => joined(name)))
+    (gail, owners) = (signed_in("admin"), names.map(name => new_owner(name)))
     var models = [0, 1].map(owner => Model {
       id: add_dog(owners[owner], "Biscuit"),
       owner,

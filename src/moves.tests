@@ -2,7 +2,7 @@ import tasks
 import test_tabs { css, role }
 import server/scenarios { TestClient, becomes_true, kill, start, wait }
 import ../share/grooming { Length }
-import ./account { joined }
+import ./account { new_owner }
 import ./bookings { book_in }
 import ./choices { seen_offer }
 import ./coat { Visit }
@@ -43,7 +43,7 @@ fn with_anns_biscuit() -> (TestClient, TestClient, Text) {
 
 test "a moved dog takes all but its choice along, and is gone for its former owner" {
   play(() => {
-    ((gail, ann, id), bo) = (with_anns_biscuit(), joined("bo"))
+    ((gail, ann, id), bo) = (with_anns_biscuit(), new_owner("bo"))
     reports = visits_of(ann, id)
     late_choice = Server.choices.choose(id, seen_offer(ann, id, :teddy))
     late_edit = Server.dogs.update(id, Edit.of(at_anns, Details { name: "Mine" }))
@@ -72,7 +72,7 @@ test "a moved dog takes all but its choice along, and is gone for its former own
 
 test "the groomer moves a dog and changes its address in one form" with test_tabs {
   play(() => {
-    ((gail, ann, id), bo) = (with_anns_biscuit(), joined("bo"))
+    ((gail, ann, id), bo) = (with_anns_biscuit(), new_owner("bo"))
     (van, anns, bos) = (gail.open_tab("/dogs/{id}"), ann.open_tab("/dogs/{id}"), bo.open_tab("/"))
     expect not anns.is_visible("More")
     for step in ["More", "Move to another owner"] { van.click(step) }
@@ -98,7 +98,7 @@ test "the groomer moves a dog and changes its address in one form" with test_tab
 
 test "an edit or a choice from the former owner's open screen is refused" with test_tabs {
   play(() => {
-    ((gail, ann, id), _) = (with_anns_biscuit(), joined("bo"))
+    ((gail, ann, id), _) = (with_anns_biscuit(), new_owner("bo"))
     home = ann.open_tab("/dogs/{id}")
     home.set_network(:late_request(5s))
     if each(true, false) {
@@ -119,7 +119,7 @@ test "an edit or a choice from the former owner's open screen is refused" with t
 
 test "an archived dog can be moved, and stays archived" with test_tabs {
   play(() => {
-    ((gail, _, id), bo) = (with_anns_biscuit(), joined("bo"))
+    ((gail, _, id), bo) = (with_anns_biscuit(), new_owner("bo"))
     archive_dog(gail, id)
     van = gail.open_tab("/dogs/{id}")
     for step in ["More", "Move to another owner"] { van.click(step) }
@@ -132,7 +132,7 @@ test "an archived dog can be moved, and stays archived" with test_tabs {
 
 test "no owner can move a dog, or learn by trying whether it exists" {
   play(() => {
-    ((gail, ann, id), bo) = (with_anns_biscuit(), joined("bo"))
+    ((gail, ann, id), bo) = (with_anns_biscuit(), new_owner("bo"))
     (was, bo_id) = (gail.send(Server.dog_page.get(id)), id_of(gail, "bo"))
     for (owner, dog_id) in [(ann, id), (copy bo, id), (bo, "no-such-dog")] {
       expect owner.send(
@@ -148,7 +148,7 @@ test "no owner can move a dog, or learn by trying whether it exists" {
 
 test "a dog isn't moved to its own owner, to nobody, or to someone who has 20" {
   play(() => {
-    ((gail, _, id), cy) = (with_anns_biscuit(), joined("cy"))
+    ((gail, _, id), cy) = (with_anns_biscuit(), new_owner("cy"))
     for number in 1..=20 { _ = add_dog(cy, "Dog {number}") }
     was = gail.send(Server.dog_page.get(id))
     refusals: [(Text, Str)] = [
@@ -182,7 +182,7 @@ test "a dog can be moved to someone who's only invited, and a wrong invitation t
 
 test "of two moves and a new dog that race for an owner's last place, just one gets it" {
   play(() => {
-    ((gail, ann, id), cy) = (with_anns_biscuit(), joined("cy"))
+    ((gail, ann, id), cy) = (with_anns_biscuit(), new_owner("cy"))
     for number in 1..=19 { _ = add_dog(cy, "Dog {number}") }
     (cy_id, blank) = (id_of(gail, "cy"), Contact { address: "", phone: "" })
     racing = [
@@ -200,7 +200,7 @@ test "of two moves and a new dog that race for an owner's last place, just one g
 
 test "a visit and a choice that race with a move leave every report and no choice" {
   play(() => {
-    ((gail, ann, id), bo) = (with_anns_biscuit(), joined("bo"))
+    ((gail, ann, id), bo) = (with_anns_biscuit(), new_owner("bo"))
     racing = [
       gail.new_call(
         Server.moves.move_dog(id, id_of(gail, "bo"), Edit.of(anns_contact, bos_contact))

@@ -1,6 +1,6 @@
 import calls { Edit, Seen }
 import server/scenarios { TestClient, checkpoint, last_as_reply, set_peer, wait }
-import ./account { joined }
+import ./account { new_owner }
 import ./coat { Visit }
 import ./dogs { add_dog }
 import ./main { play }
@@ -27,7 +27,7 @@ test "an owner is mailed a link to a new report, but not to visits from the past
 
 test "a report is mailed to its dog's owner alone, unless they're disabled" with scenarios {
   play(() => {
-    ((gail, _, anns_dog), bo) = (with_biscuit([]), joined("bo"))
+    ((gail, _, anns_dog), bo) = (with_biscuit([]), new_owner("bo"))
     (bos_dog, since) = (add_dog(bo, "Waffle"), checkpoint())
     gail.send(Server.people.set_disabled(id_of(gail, "ann"), true))
     for id in [anns_dog, bos_dog] {
@@ -54,7 +54,7 @@ test "a dog's name can't add a recipient to its mail" with scenarios {
 
 test "a move sends nothing, and later reports go to the new owner alone" with scenarios {
   play(() => {
-    ((gail, _, id), _) = (with_biscuit([visit(1, :tangled, :teddy)]), joined("bo"))
+    ((gail, _, id), _) = (with_biscuit([visit(1, :tangled, :teddy)]), new_owner("bo"))
     wait(20s)
     since = checkpoint()
     move_to(gail, id, "bo")
@@ -69,7 +69,7 @@ test "a move sends nothing, and later reports go to the new owner alone" with sc
 
 test "mail that's held up isn't sent once its dog has been moved" with scenarios {
   play(() => {
-    ((gail, _, id), _) = (with_biscuit([]), joined("bo"))
+    ((gail, _, id), _) = (with_biscuit([]), new_owner("bo"))
     (since, is_moved) = (checkpoint(), each(false, true))
     set_peer("smtp", :down)
     gail.send(Server.visits.record(id, visit(0, :matted, :shaved)))

@@ -46,7 +46,6 @@ pub fn add(edit router: backend.Router) {
   terms.add_routes(edit router)
   visits.add_routes(edit router)
   backend.add_sign_out(edit router, database)
-  router.background(() => account_mail.send_codes(database))
   router.background(() => account_mail.send_links(database))
   router.background(() => booking_mail.send_all())
   router.background(() => report_mail.send_all())

@@ -1,7 +1,7 @@
 // A groomer's round with some history in it, for the tests that read screens back.
 import calls { Edit }
 import server/scenarios { TestClient }
-import ./account { joined }
+import ./account { new_owner }
 import ./business { Business, Extras, set_business }
 import ./choices { seen_offer }
 import ./coat { Visit }
@@ -35,7 +35,7 @@ pub data ThreeDogs {
 }
 
 pub fn three_dogs() -> ThreeDogs {
-  ((gail, ann, biscuit), bo) = (with_biscuit([]), joined("bo"))
+  ((gail, ann, biscuit), bo) = (with_biscuit([]), new_owner("bo"))
   (nell, waffle) = (add_dog(ann, "Nell"), add_dog(bo, "Waffle"))
   ThreeDogs { gail, ann, bo, biscuit, nell, waffle }
 }
@@ -70,7 +70,7 @@ pub fn biscuits_year() -> (TestClient, TestClient, Text) {
 // Biscuit and six more dogs, who between them have every status.
 pub fn full_round() -> (TestClient, TestClient, Text) {
   (gail, ann, biscuit) = biscuits_year()
-  (priya, tom) = (joined("priya", "Priya Nair"), joined("tom", "Tom Okafor"))
+  (priya, tom) = (new_owner("priya", "Priya Nair"), new_owner("tom", "Tom Okafor"))
 
   waffle = add(
     gail,

@@ -1,7 +1,7 @@
 import tasks
 import server/scenarios { TestClient, kill, start }
 import ../share/grooming { Arrival, Length }
-import ./account { joined, signed_in }
+import ./account { new_owner, signed_in }
 import ./business { Business, set_business }
 import ./dog_page
 import ./dogs { add_dog }
@@ -20,7 +20,7 @@ pub fn visit(age_in_days: Int, arrival: Arrival, length: Length) -> Visit {
 
 // Returns the groomer, Ann, and the id of Ann's dog Biscuit, who has had these visits.
 pub fn with_biscuit(history: [Visit]) -> (TestClient, TestClient, Text) {
-  (gail, ann) = (signed_in("admin"), joined("ann"))
+  (gail, ann) = (signed_in("admin"), new_owner("ann"))
   id = add_dog(ann, "Biscuit")
   for past in history { gail.send(Server.visits.record(id, past)) }
   (gail, ann, id)
