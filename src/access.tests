@@ -75,7 +75,7 @@ test "another owner can't tell that Ann has a dog, or anything about it" with sc
   })
 }
 
-// List what a lower role may use after `except`, so that a route that's added later is refused too.
+// What a groomer may use comes after `except`, so that a route that's added later is refused too.
 const only_for_admins = """
   /_calls/people/* except /_calls/people/list /_calls/people/invite /_calls/people/withdraw
   /_calls/people/set_disabled

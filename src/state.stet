@@ -27,7 +27,7 @@ pub DogIndexes is store.Indexes<Text, Private<Profile>> {
 pub type State {
   pub business: Business = Business {},
 
-  // By user id. Show these to others, and not email addresses.
+  // By user id.
   pub names: store.Table<Text, UserName> = store.Table(),
 
   // By dog id.
@@ -74,8 +74,7 @@ pub const store_options: saved_state.Options = saved_state.Options {
   members: members.Options {
     token_transport: :cookie,
     names: :confirmed_emails,
-    // So that an admin who leaves can be removed by another. Any admin can then demote or disable
-    // the rest, so say that in your README.
+    // Any admin can demote or disable the rest, so that one who leaves can be removed.
     top_role: Role.admin.rank(),
   },
 }
