@@ -2,7 +2,7 @@
 import calls
 import widgets/dialog
 import ../../src/requests
-import ./booking_forms { Bookable, BookingDialog }
+import ./booking_form { Bookable, BookingDialog }
 import ./request_card { day_and_part }
 import ./wording { warning_sentence }
 

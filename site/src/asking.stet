@@ -5,8 +5,8 @@ import widgets/dialog { Dialog }
 import ../../share/schedule { PartOfDay }
 import ../../src/dog_page { DogPage }
 import ../../src/requests
-import ./booking_forms { LimitNote }
 import ./layout { Field, FormButtons }
+import ./warnings { LimitNote }
 
 pub view AskButtons(dog: DogPage) {
   live decision = calls.deciding_on(dog.waiting?.request)

@@ -6,8 +6,9 @@ import ../../src/dog_page { DogPage }
 import ../../src/outlook { Outlook, CoatStatus }
 import ./answering { AnswerButtons }
 import ./asking { AskButtons }
-import ./booking_forms { Bookable, BookingDialog, Warning }
+import ./booking_form { Bookable, BookingDialog }
 import ./request_card { RequestFacts }
+import ./warnings { Warning }
 import ./wording { day_and_start, weeks }
 
 pub view CoatToday(dog: DogPage) {

@@ -4,8 +4,8 @@ import widgets/dialog { Dialog }
 import ../../share/schedule { Delay, Lateness, max_delay, step_minutes }
 import ../../src/delays { ShownStop }
 import ../../src/diary { Diary, Stop }
-import ./booking_forms { Warning }
 import ./layout { FormButtons }
+import ./warnings { Warning }
 
 pub fn can_be_delayed(stop: Stop, diary: Diary) -> Bool {
   diary.date == diary.today and stop.status is :stands(_) and stop.slot is not none

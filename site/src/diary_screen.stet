@@ -7,11 +7,12 @@ import ../../share/money { Currency, Money }
 import ../../src/diary { Cut, Diary, Stop }
 import ../../src/round { ListedDog }
 import ./answering { AnswerButtons }
-import ./booking_forms { Bookable, BookingDialog, Warning }
+import ./booking_form { Bookable, BookingDialog }
 import ./delay_form { DelayDialog, can_be_delayed }
 import ./layout { Shell }
 import ./request_card { RequestFacts }
 import ./visit_forms { NewVisitDialog }
+import ./warnings { Warning }
 import ./wording { amount }
 
 view DiaryScreen(edit day: time.Date? = none) at "/diary" in Shell {

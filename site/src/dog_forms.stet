@@ -1,4 +1,4 @@
-// The forms for a dog's profile and its owner.
+// The forms for a dog's profile, its owner and its price.
 import editing { Draft }
 import router
 import text_search
@@ -8,6 +8,7 @@ import ../../src/dog_page { DogPage }
 import ../../src/dogs { Details }
 import ../../src/moves { Contact }
 import ../../src/people
+import ../../src/terms
 import ./layout { Field, FormButtons }
 
 pub view NewDogDialog(asks_for_owner: Bool, on.close) {
@@ -103,4 +104,28 @@ view ProfileFields(edit profile: Draft<Details>) {
   <Field label="Breed" value={edit @profile.breed} autocomplete="off"/>
   <Field label="Address for visits" value={edit @profile.address}/>
   <Field label="Phone" type="tel" value={edit @profile.phone}/>
+}
+
+pub view PriceDialog(dog: DogPage, on.close) {
+  var draft = Draft.of(dog.price)
+
+  <Dialog aria-label="Price" on.close={on.close()}>
+    <form
+      edits={edit @draft}
+      key={dog.id}
+      on.submit={
+        await Server.terms.set_price(dog.id, form)
+        on.close()
+      }
+    >
+      <h2>"{dog.details.name}'s price"</h2>
+      <Field
+        label="Price of a visit, in {dog.currency.code}"
+        inputmode="decimal"
+        value={edit @draft}
+      />
+      <p class="muted">"The extra for each length, from Settings, is added to this."</p>
+      <FormButtons submit="Save price" on.cancel={on.close()}/>
+    </form>
+  </Dialog>
 }

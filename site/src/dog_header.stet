@@ -7,8 +7,7 @@ import widgets/menus { Menu, MenuItem }
 import ../../src/dog_page { DogPage }
 import ../../src/dogs
 import ../../src/terms
-import ./dog_forms { EditDogDialog, MoveDogDialog }
-import ./terms_forms { PriceDialog }
+import ./dog_forms { EditDogDialog, MoveDogDialog, PriceDialog }
 import ./visit_forms { NewVisitDialog }
 import ./wording { day_and_start, warning_sentence }
 

@@ -1,7 +1,7 @@
 // A request as it's shown, which mustn't look like a booking.
 import locale
 import ../../share/schedule { Request, Waiting }
-import ./booking_forms { Warning }
+import ./warnings { Warning }
 
 // As in "Monday, March 8, 2027 (morning)".
 pub fn day_and_part(request: Request) -> Text {

@@ -1,33 +1,18 @@
-// The groomer's form for a booking, and the warning that goes with a late day.
+// The groomer's form for a booking.
 import calls { Seen }
 import editing { Draft }
 import locale
 import time
 import widgets/dialog { Dialog }
-import ../../share/schedule { Booking, Lateness, Plan, Request, Waiting, max_minutes, step_minutes }
+import ../../share/schedule { Booking, Plan, Request, Waiting, max_minutes, step_minutes }
 import ../../src/bookings
 import ../../src/dog_page { DogPage }
 import ../../src/outlook { Outlook }
 import ../../src/round { ListedDog }
 import ./layout { Field, FormButtons }
 import ./request_card { RequestFacts }
+import ./warnings { LimitNote, Warning }
 import ./wording { day_and_start }
-
-pub view Warning(lateness: Lateness?) {
-  if lateness is some(late) { <span class="badge danger">{late.label}</span> }
-}
-
-// Goes under a form's date, and follows what's typed there.
-pub view LimitNote(outlook: Outlook?, date: time.Date?) {
-  coat = outlook else return
-
-  <div class="row limit-note" role="status">
-    if date is some(day) { <Warning lateness={coat.deadlines.lateness(day)}/> }
-    if coat.limit is some(limit) {
-      <span class="muted">"The limit is {locale.date(limit, :full)}."</span>
-    }
-  </div>
-}
 
 // What the groomer needs to book a dog, or to answer its request.
 pub data Bookable {
