@@ -9,9 +9,9 @@ import ./as_saved
 import ./bookings { Fate }
 import ./business { Extras }
 import ./choices { Wanted }
+import ./dog_summary { DogSummary }
 import ./offers
 import ./outlook
-import ./round { ListedDog }
 import ./state { State }
 
 pub type Status =
@@ -27,7 +27,7 @@ pub type Cut =
   | left_today(Length, price: Money?)
   | left_that_day(Length)  // What was charged then isn't kept.
 
-pub data Stop { dog: ListedDog, status: Status, slot: Slot?, is_tight: Bool, cut: Cut }
+pub data Stop { dog: DogSummary, status: Status, slot: Slot?, is_tight: Bool, cut: Cut }
 
 pub data DayCount { key date: time.Date, stops: Int }
 
@@ -81,7 +81,7 @@ export query open(user: User, now: Now, db: State, date: time.Date?) -> Diary {
 }
 
 // The dogs that have a request, earliest day first.
-export query requests(user: User, now: Now, db: State) -> List<ListedDog> {
+export query requests(user: User, now: Now, db: State) -> List<DogSummary> {
   claim succeeds == access.is_groomer(user)
   claim every id: Text {
     if succeeds and db.dogs.row(id) is not none {
@@ -92,13 +92,14 @@ export query requests(user: User, now: Now, db: State) -> List<ListedDog> {
   claim if succeeds {
     every row in result {
       any saved: Dog {
-        as_saved.is_dog(db, saved) and round.shows(row, saved, db.business, db.business.today(now))
+        as_saved.is_dog(db, saved)
+          and dog_summary.shows(row, saved, db.business, db.business.today(now))
       }
     }
   }
 
   access.asking_dogs(db, user)
-    .map(dog => ListedDog(db, dog, db.business.today(now)))
+    .map(dog => DogSummary(db, dog, db.business.today(now)))
     .sorted_by(
       dog => ((dog.waiting else panic("each has a request")).request.date, dog.details.name[..])
     )
@@ -179,7 +180,7 @@ fn Stop.new(db: State, dogs: [Dog], dog: Dog, date: time.Date, today: time.Date)
   claim shows(result, dog, date, today) or not has_stop(dog, date, today)
   claim is_its_cut(result.cut, dog, date, today, db.business.extras)
 
-  listed = ListedDog(db, dog, today)
+  listed = DogSummary(db, dog, today)
   cut = cut_on(dog, date, today, db.business.extras)
   status: Status = match fate_on(dog, date, today) {
     :stands => :stands(listed.booking?.lateness)

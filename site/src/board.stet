@@ -3,8 +3,8 @@ import fields
 import locale
 import time
 import extra/data_table { DataTable, column }
+import ../../src/dog_summary { DogSummary }
 import ../../src/outlook { CoatStatus }
-import ../../src/round { ListedDog }
 import ./coat_today { Meter, ago, headline, tone }
 import ./wording { start_of }
 
@@ -16,7 +16,7 @@ table label(status: CoatStatus) -> Str {
   :within_limit  => "Within the limit"
 }
 
-fn status_of(dog: ListedDog) -> CoatStatus { dog.outlook?.status else :no_estimate }
+fn status_of(dog: DogSummary) -> CoatStatus { dog.outlook?.status else :no_estimate }
 
 // The fields before `dog` are what the table sorts, filters and searches by.
 data BoardRow {
@@ -25,12 +25,12 @@ data BoardRow {
   owner: Text,
   status: Text,
   limit: time.Date?,
-  dog: ListedDog,
+  dog: DogSummary,
 }
 
 BoardRow is fields.Fields
 
-fn BoardRow.new(dog: ListedDog) -> BoardRow {
+fn BoardRow.new(dog: DogSummary) -> BoardRow {
   BoardRow {
     name: dog.details.name,
     breed: dog.details.breed,
@@ -41,7 +41,7 @@ fn BoardRow.new(dog: ListedDog) -> BoardRow {
   }
 }
 
-pub view Board(dogs: List<ListedDog>) {
+pub view Board(dogs: List<DogSummary>) {
   live rows = dogs.map(dog => BoardRow(dog))
   live columns = [
     column("name", "Dog", also_shows: ["breed"]),
@@ -60,7 +60,7 @@ pub view Board(dogs: List<ListedDog>) {
   </DataTable>
 }
 
-view Counts(dogs: List<ListedDog>) {
+view Counts(dogs: List<DogSummary>) {
   <dl class="counts">
     for status in CoatStatus.all {
       count = dogs.count(dog => status_of(dog) == status)
@@ -74,7 +74,7 @@ view Counts(dogs: List<ListedDog>) {
   </dl>
 }
 
-view Cell(dog: ListedDog, field: Str) {
+view Cell(dog: DogSummary, field: Str) {
   <div class="cell">
     match field {
       "name" => {
@@ -101,14 +101,14 @@ view Cell(dog: ListedDog, field: Str) {
   </div>
 }
 
-view LimitCell(dog: ListedDog) {
+view LimitCell(dog: DogSummary) {
   <span class="time-left">{dog.outlook.map(coat => headline(coat)) else "No estimate"}</span>
   if dog.outlook is some(coat) and coat.limit is some(limit) {
     <small class="limit"><Meter coat={coat}/>{locale.date(limit, :month_and_day)}</small>
   }
 }
 
-view BookedCell(dog: ListedDog) {
+view BookedCell(dog: DogSummary) {
   if dog.booking is some(booking) {
     <span class="booked">{locale.date(booking.date)}</span>
     <small class="start">{start_of(booking)}</small>
@@ -121,7 +121,7 @@ view BookedCell(dog: ListedDog) {
 }
 
 // This goes under the dog's name, since under "Booked" it would look like a booking.
-view RequestMark(dog: ListedDog) {
+view RequestMark(dog: DogSummary) {
   waiting = dog.waiting else return
 
   <small class="asked primary">"Asked for {locale.date(waiting.request.date)}"</small>

@@ -7,8 +7,8 @@ import widgets/dialog { Dialog }
 import ../../share/schedule { Booking, Plan, Request, Waiting, max_minutes, step_minutes }
 import ../../src/bookings
 import ../../src/dog_page { DogPage }
+import ../../src/dog_summary { DogSummary }
 import ../../src/outlook { Outlook }
-import ../../src/round { ListedDog }
 import ./layout { Field, FormButtons }
 import ./request_card { RequestFacts }
 import ./warnings { LimitNote, Warning }
@@ -29,8 +29,8 @@ pub fn Bookable.from_page(dog: DogPage) -> Bookable {
   Bookable { id, name: details.name, outlook, booking, unrecorded_day, waiting }
 }
 
-pub fn Bookable.from_list(dog: ListedDog) -> Bookable {
-  ListedDog { id, details, outlook, booking, unrecorded_day, waiting, .. } = dog
+pub fn Bookable.from_list(dog: DogSummary) -> Bookable {
+  DogSummary { id, details, outlook, booking, unrecorded_day, waiting, .. } = dog
   Bookable { id, name: details.name, outlook, booking, unrecorded_day, waiting }
 }
 

@@ -5,7 +5,7 @@ import locale
 import time
 import ../../share/money { Currency, Money }
 import ../../src/diary { Cut, Diary, Stop }
-import ../../src/round { ListedDog }
+import ../../src/dog_summary { DogSummary }
 import ./answering { AnswerButtons }
 import ./booking_form { Bookable, BookingDialog }
 import ./delay_form { DelayDialog, can_be_delayed }
@@ -68,7 +68,7 @@ view Stops(diary: Diary) {
   }
 }
 
-view Requests(dogs: List<ListedDog>, today: time.Date) {
+view Requests(dogs: List<DogSummary>, today: time.Date) {
   <section id="requests">
     <h2>"Requests"</h2>
     if dogs.is_empty() {
@@ -140,7 +140,7 @@ view StopFacts(stop: Stop, currency: Currency) {
   </div>
 }
 
-view Who(dog: ListedDog) {
+view Who(dog: DogSummary) {
   <h3><a href="/dogs/{dog.id}">{dog.details.name}</a> " " <small>{dog.owner}</small></h3>
 }
 

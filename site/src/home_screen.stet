@@ -2,7 +2,8 @@
 import icons { Icon }
 import ../../src/account
 import ../../src/business
-import ../../src/round { ListedDog }
+import ../../src/dog_summary { DogSummary }
+import ../../src/round
 import ./board { Board }
 import ./coat_today { Countdown }
 import ./dog_forms { NewDogDialog }
@@ -61,7 +62,7 @@ view NoDogs(is_groomer: Bool) {
   </div>
 }
 
-view DogCard(dog: ListedDog) {
+view DogCard(dog: DogSummary) {
   <article class="card stack dog-card">
     <div class="row">
       <Portrait length={dog.outlook?.length else :fluffy}/>
@@ -84,7 +85,7 @@ view DogCard(dog: ListedDog) {
   </article>
 }
 
-view Archived(dogs: List<ListedDog>) {
+view Archived(dogs: List<DogSummary>) {
   if dogs.is_empty() { return }
 
   <details>
