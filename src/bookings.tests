@@ -6,8 +6,7 @@ import ./account { new_owner, signed_in }
 import ./booking_mail { mail_to }
 import ./business { Business, set_business }
 import ./diary { record_biscuits_visit, stops_in }
-import ./dog_page
-import ./dogs { add_dog }
+import ./dogs { add_dog, summary_of }
 import ./main { play }
 import ./moves { move_to }
 import ./old_data { play_on_old_data }
@@ -30,12 +29,12 @@ pub fn plan_for(days: Int, at: Str = "9:00", minutes: Int = 90) -> Plan {
 
 // Sends a plan from a screen that's up to date.
 pub fn send_plan(groomer: TestClient, id: Str, plan: Plan, missed: time.Date? = none) {
-  page = groomer.send(Server.dog_page.get(id))
+  dog = summary_of(groomer, id)
   _ = groomer.send(
     Server.bookings.book(
       id,
-      Seen.of(page.waiting?.request),
-      Edit.of(Plan(page.booking), plan),
+      Seen.of(dog.waiting?.request),
+      Edit.of(Plan(dog.booking), plan),
       missed: missed,
     )
   )
@@ -45,9 +44,7 @@ pub fn book_in(groomer: TestClient, id: Str, days: Int, at: Str = "9:00", minute
   send_plan(groomer, id, plan_for(days, at: at, minutes: minutes))
 }
 
-pub fn booking_of(reader: TestClient, id: Str) -> Booking? {
-  reader.send(Server.dog_page.get(id)).booking
-}
+pub fn booking_of(reader: TestClient, id: Str) -> Booking? { summary_of(reader, id).booking }
 
 pub fn id_named(groomer: TestClient, name: Str) -> Text {
   listed = groomer.send(Server.round.list())

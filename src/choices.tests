@@ -7,6 +7,7 @@ import ./account { new_owner }
 import ./bookings { book_in }
 import ./business { Business, Extras, set_business }
 import ./dog_page { DogPage }
+import ./dogs { summary_of }
 import ./main { play }
 import ./sample_round { biscuits_year }
 import ./terms
@@ -36,7 +37,7 @@ test "the groomer sees the owner's choice, and a new report asks for it again" w
 
     // Filling in an old visit isn't a new report.
     gail.send(Server.visits.record(id, visit(500, :tangled, :short)))
-    expect ann.send(Server.dog_page.get(id)).wanted == Wanted { length: :puppy, is_fresh: true }
+    expect summary_of(ann, id).wanted == Wanted { length: :puppy, is_fresh: true }
 
     van.click("Record a visit")
     expect van.is_visible("ann asked for Puppy, 13 mm.")
@@ -88,7 +89,7 @@ test "rewording a report's note doesn't ask for the choice again" {
     (gail, ann, id) = with_biscuit([was])
     ann.send(Server.choices.choose(id, seen_offer(ann, id, :puppy)))
     _ = gail.send(Server.visits.correct(id, was.date, Edit.of(was, Visit { ..was, note: "Ears." })))
-    expect ann.send(Server.dog_page.get(id)).wanted == Wanted { length: :puppy, is_fresh: true }
+    expect summary_of(ann, id).wanted == Wanted { length: :puppy, is_fresh: true }
   })
 }
 
@@ -98,7 +99,7 @@ test "only the owner chooses, and not the groomer or a stranger" {
     choosing = Server.choices.choose(id, seen_offer(ann, id, :shaved))
     expect gail.send(choosing) fails e and e.message == "Only Biscuit's owner can do that."
     expect new_owner("mal").send(choosing) fails e and e.kind is :not_found
-    expect ann.send(Server.dog_page.get(id)).wanted is none
+    expect summary_of(ann, id).wanted is none
   })
 }
 
@@ -145,7 +146,7 @@ type Meanwhile =
 type Age = Int where 0 <= it <= 29 or 31 <= it <= 64
 
 fn Meanwhile.happen(self, gail: TestClient, page: DogPage) {
-  (id, latest) = (page.id, page.visits.last() else never)
+  (id, latest) = (page.dog.value.id, page.visits.last() else never)
   settings = gail.send(Server.business.settings())
   match self {
     :record(age, arrival, length) =>
@@ -179,6 +180,7 @@ test "a late choice is saved just if the report and that length's figures are st
     is_same = now.visits.last() == shown.visits.last()
       and now.offers[Int(length)] == shown.offers[Int(length)]
       and now.currency == shown.currency
-    expect now.wanted == if is_same { some(Wanted { length, is_fresh: true }) } else { none }
+    expect now.dog.value.wanted
+      == if is_same { some(Wanted { length, is_fresh: true }) } else { none }
   })
 }

@@ -1,3 +1,4 @@
+import format { Flat }
 import tasks
 import test_tabs { BrowserTab, css }
 import server/scenarios { TestClient, checkpoint, kill, start, wait }
@@ -7,7 +8,8 @@ import ./booking_mail { mail_to }
 import ./bookings { book_in, booking_of, id_named, send_plan }
 import ./business { Business, set_business }
 import ./diary { stops_in }
-import ./dog_page
+import ./dog_page { DogPage }
+import ./dog_summary { DogSummary }
 import ./dogs { add_dog }
 import ./main { play }
 import ./old_data { play_on_old_data }
@@ -193,7 +195,8 @@ test "a late stop's mail says so, and all but its start is kept" {
 
     slot = Slot { start: bookings.start_at("9:45"), minutes: 90 }
     booking = Booking { date: days_ago(-6), slot, lateness: :after_limit }
-    expect gail.send(Server.dog_page.get(id)) == dog_page.DogPage { ..before, booking }
+    dog = Flat(DogSummary { ..before.dog.value, booking })
+    expect gail.send(Server.dog_page.get(id)) == DogPage { ..before, dog }
   })
 }
 

@@ -8,13 +8,13 @@ import ./bookings { plan_for }
 import ./business { Business, set_business }
 import ./delays { ShownStop }
 import ./diary { Status }
+import ./dogs { summary_of }
 import ./main { play }
 import ./moves { move_to }
 import ./requests { request_for }
 import ./sample_round { three_dogs }
 import ./terms { archive_dog }
 import ./visits { days_ago, visit }
-import ./dog_page
 
 // There are few days and times, so that bookings often meet. Times are in quarters of an hour.
 type Day = Int where 0 <= it <= 2
@@ -255,7 +255,7 @@ fn Model.check_diary(self, gail: TestClient) {
   }
 
   for pet in @pets {
-    expect gail.send(Server.dog_page.get(pet.id)).unrecorded_day
+    expect summary_of(gail, pet.id).unrecorded_day
       == pet.unrecorded_day(@today).map(day => days_ago(-day))
   }
 

@@ -8,6 +8,7 @@ import ./main { play }
 import ./old_data { play_on_old_data }
 import ./people { id_of }
 import ./dog_page
+import ./dog_summary { DogSummary }
 import ./round
 import ./visits { visit, with_biscuit }
 
@@ -15,6 +16,10 @@ with scenarios
 
 pub fn add_dog(owner: TestClient, name: Str) -> Text {
   owner.send(Server.dogs.add(Details { name }))
+}
+
+pub fn summary_of(reader: TestClient, id: Str) -> DogSummary {
+  reader.send(Server.dog_page.get(id)).dog.value
 }
 
 test "an invited owner sets a password, signs in and adds a dog, which another owner doesn't see"

@@ -225,13 +225,14 @@ fn Model.take_step(edit self, gail: TestClient, step: Step) {
 }
 
 fn Model.check_page(self, page: DogPage) {
+  dog = page.dog.value
   expect page.visits == @reports.sorted_by(report => report.day()).map(report => report.visit())
-  expect page.outlook?.status == @status()
-  expect page.outlook?.limit == @limit().map(day => days_ago(-day))
-  expect page.booking?.date == @booking().map(day => days_ago(-day))
-  expect page.booking?.lateness == @lateness(@booking())
-  expect page.waiting?.request == @request() and page.waiting?.lateness == @lateness(@asked)
-  expect page.is_archived == @is_archived
+  expect dog.outlook?.status == @status()
+  expect dog.outlook?.limit == @limit().map(day => days_ago(-day))
+  expect dog.booking?.date == @booking().map(day => days_ago(-day))
+  expect dog.booking?.lateness == @lateness(@booking())
+  expect dog.waiting?.request == @request() and dog.waiting?.lateness == @lateness(@asked)
+  expect dog.is_archived == @is_archived
   for length in Length.all {
     offer = page.offers[Int(length)]
     expect offer.estimate?.days == @safe_gap(length)
@@ -277,8 +278,7 @@ test "the estimates and the mail follow as visits are back-filled, corrected, mo
         page = owners[model.owner].send(Server.dog_page.get(model.id))
         model.check_page(page)
         row = board.first_where(it => it.id == model.id) else panic("it's not on the board")
-        expect row.outlook == page.outlook and row.booking == page.booking
-        expect row.waiting == page.waiting
+        expect row == page.dog.value
         expect owners[1 - model.owner].send(Server.dog_page.get(model.id)) fails e
           and e.kind is :not_found
       }

@@ -7,7 +7,7 @@ import ./bookings { book_in }
 import ./choices { seen_offer }
 import ./coat { Visit }
 import ./dog_page
-import ./dogs { Details, add_dog }
+import ./dogs { Details, add_dog, summary_of }
 import ./main { play }
 import ./people { id_of }
 import ./round
@@ -19,7 +19,7 @@ with scenarios
 
 // Sends the call that moves a dog to this owner, and keeps its address and phone.
 pub fn move_to(groomer: TestClient, id: Str, name: Str) {
-  details = groomer.send(Server.dog_page.get(id)).details
+  details = summary_of(groomer, id).details
   contact = Contact { address: details.address, phone: details.phone }
   _ = groomer.send(Server.moves.move_dog(id, id_of(groomer, name), Edit.of(contact, contact)))
 }
@@ -61,12 +61,12 @@ test "a moved dog takes all but its choice along, and is gone for its former own
 
     page = bo.send(Server.dog_page.get(id))
     estimate = page.offers[Int(Length.teddy)].estimate
-    expect page.visits == reports and page.wanted is none
+    expect page.visits == reports and page.dog.value.wanted is none
     expect estimate?.days == 42 and estimate?.yearly_cost == 720
-    expect page.booking?.date == days_ago(-20)
-    expect page.details == Details { ..at_anns, address: "9 Oak Rd", phone: "555-09" }
+    expect page.dog.value.booking?.date == days_ago(-20)
+    expect page.dog.value.details == Details { ..at_anns, address: "9 Oak Rd", phone: "555-09" }
     bo.send(Server.choices.choose(id, seen_offer(bo, id, :short)))
-    expect gail.send(Server.dog_page.get(id)).wanted?.length == :short
+    expect summary_of(gail, id).wanted?.length == :short
   })
 }
 
@@ -111,9 +111,9 @@ test "an edit or a choice from the former owner's open screen is refused" with t
 
     move_to(gail, id, "bo")
     wait(20s)
-    page = gail.send(Server.dog_page.get(id))
+    dog = summary_of(gail, id)
     expect home.screen().contains("We couldn't find that dog.")
-    expect page.details == at_anns and page.wanted is none
+    expect dog.details == at_anns and dog.wanted is none
   })
 }
 
@@ -126,7 +126,9 @@ test "an archived dog can be moved, and stays archived" with test_tabs {
     van.type("New owner", "bo (bo@example.com)")
     van.click("Move dog")
     page = bo.send(Server.dog_page.get(id))
-    expect page.is_archived and page.visits.size == 2 and page.details == at_anns
+    expect page.dog.value.is_archived
+      and page.visits.size == 2
+      and page.dog.value.details == at_anns
   })
 }
 
@@ -212,7 +214,7 @@ test "a visit and a choice that race with a move leave every report and no choic
     simulate(only: [], () => {
       _ = tasks.map_index(3, i => racing[i].send())
       page = bo.send(Server.dog_page.get(id))
-      expect page.visits.size == 3 and page.wanted is none
+      expect page.visits.size == 3 and page.dog.value.wanted is none
     })
   })
 }

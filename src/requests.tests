@@ -6,7 +6,7 @@ import ./booking_mail { mail_to }
 import ./bookings { book_in, booking_of, plan_for, send_plan }
 import ./diary { stops_in, tight_in }
 import ./dog_page
-import ./dogs
+import ./dogs { summary_of }
 import ./main { play }
 import ./moves { move_to }
 import ./sample_round { ThreeDogs, three_dogs }
@@ -18,7 +18,7 @@ with scenarios
 pub fn request_for(days: Int, note: Str = "") -> Request { Request { date: days_ago(-days), note } }
 
 pub fn request_of(reader: TestClient, id: Str) -> Request? {
-  reader.send(Server.dog_page.get(id)).waiting?.request
+  summary_of(reader, id).waiting?.request
 }
 
 pub fn ask_for(owner: TestClient, id: Str, days: Int, note: Str = "") {
@@ -183,8 +183,7 @@ test "a request's warning follows the dog's history" {
     (gail, ann, id) = with_biscuit_who_matted()
     ask_for(ann, id, 37)
     gail.send(Server.visits.record(id, visit(0, :tangle_free, :teddy)))
-    expect ann.send(Server.dog_page.get(id)).waiting
-      == Waiting { request: request_for(37), lateness: none }
+    expect summary_of(ann, id).waiting == Waiting { request: request_for(37), lateness: none }
   })
 }
 

@@ -1,3 +1,4 @@
+import format { Flat }
 import test_tabs { css }
 import server/scenarios { TestClient, wait }
 import ./account { signed_in }
@@ -7,7 +8,8 @@ import ./business { Business, Extras, set_business }
 import ./choices { seen_offer }
 import ./diary
 import ./dog_page { DogPage }
-import ./dogs
+import ./dog_summary { DogSummary }
+import ./dogs { summary_of }
 import ./main { play }
 import ./old_data { play_on_archived_bookings }
 import ./sample_round { full_round, with_biscuit_at_80 }
@@ -17,7 +19,7 @@ import ./round
 with scenarios
 
 pub fn archive_dog(groomer: TestClient, id: Str) {
-  booked = groomer.send(Server.dog_page.get(id)).booking
+  booked = summary_of(groomer, id).booking
   groomer.send(Server.terms.archive(id, Seen.of(booked)))
 }
 
@@ -95,7 +97,8 @@ test "archiving asks before it cancels a booking, and restoring doesn't bring th
 
     for step in ["More", "Archive", "Archive and cancel it", "Restore"] { van.click(step) }
     expect van.is_visible("No visit is booked.")
-    expect gail.send(Server.dog_page.get(id)) == DogPage { ..was, booking: none }
+    dog = Flat(DogSummary { ..was.dog.value, booking: none })
+    expect gail.send(Server.dog_page.get(id)) == DogPage { ..was, dog }
   })
 }
 
@@ -105,7 +108,7 @@ test "an archived dog has no booking, and nor has a restored one" {
     book_in(gail, id, 20)
     archive_dog(gail, id)
     if each(true, false) { gail.send(Server.terms.restore(id)) }
-    expect ann.send(Server.dog_page.get(id)).booking is none
+    expect summary_of(ann, id).booking is none
   })
 }
 
@@ -120,8 +123,8 @@ test "a screen that's behind can't cancel a booking that it hasn't named" with t
     van.click(if was_booked { "Archive and cancel it" } else { "Archive" })
     book_in(gail, id, 20)
     wait(20s)
-    page = gail.send(Server.dog_page.get(id))
-    expect not page.is_archived and page.booking?.date == days_ago(-20)
+    dog = summary_of(gail, id)
+    expect not dog.is_archived and dog.booking?.date == days_ago(-20)
   })
 }
 
@@ -134,7 +137,7 @@ test "a booking that changes while she's being asked isn't canceled" with test_t
     book_in(gail, id, 20)
     wait(20s)
     van.click("Archive and cancel it")
-    expect gail.send(Server.dog_page.get(id)).booking?.date == days_ago(-20)
+    expect summary_of(gail, id).booking?.date == days_ago(-20)
 
     for step in ["More", "Archive"] { van.click(step) }
     expect van.is_visible(
@@ -152,7 +155,7 @@ test "restoring a dog twice leaves the booking that was made in between" {
     gail.send(Server.terms.restore(id))
     book_in(gail, id, 20)
     gail.send(Server.terms.restore(id))
-    expect gail.send(Server.dog_page.get(id)).booking?.date == days_ago(-20)
+    expect summary_of(gail, id).booking?.date == days_ago(-20)
   })
 }
 
@@ -165,7 +168,7 @@ test "such a booking is no stop, and goes with no mail when its dog is removed o
     if each(false, true) { wait(24h * 11) }
     shown = gail.send(Server.diary.open(days_ago(-10)))
     expect shown.stops.is_empty() and shown.week.all(day => day.stops == 0)
-    expect gail.send(Server.dog_page.get(nell)).unrecorded_day is none
+    expect summary_of(gail, nell).unrecorded_day is none
 
     sent = mail_to("ann", () => {
       gail.send(Server.dogs.remove(abe))

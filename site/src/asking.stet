@@ -3,12 +3,12 @@ import calls
 import editing { Draft }
 import widgets/dialog { Dialog }
 import ../../share/schedule { PartOfDay }
-import ../../src/dog_page { DogPage }
+import ../../src/dog_summary { DogSummary }
 import ../../src/requests
 import ./layout { Field, FormButtons }
 import ./warnings { LimitNote }
 
-pub view AskButtons(dog: DogPage) {
+pub view AskButtons(dog: DogSummary) {
   live decision = calls.deciding_on(dog.waiting?.request)
   var is_asking = false
 
@@ -27,7 +27,7 @@ pub view AskButtons(dog: DogPage) {
   if @is_asking { <AskDialog dog={dog} on.close={@is_asking = false}/> }
 }
 
-view AskDialog(dog: DogPage, on.close) {
+view AskDialog(dog: DogSummary, on.close) {
   var draft = Draft.of(dog.waiting?.request)
     .preset((edit new) => if dog.waiting is none { new.part.set(:any_time) })
 

@@ -4,39 +4,22 @@ import editing { Draft }
 import locale
 import time
 import widgets/dialog { Dialog }
-import ../../share/schedule { Booking, Plan, Request, Waiting, max_minutes, step_minutes }
+import ../../share/schedule { Plan, Request, max_minutes, step_minutes }
 import ../../src/bookings
-import ../../src/dog_page { DogPage }
 import ../../src/dog_summary { DogSummary }
-import ../../src/outlook { Outlook }
 import ./layout { Field, FormButtons }
 import ./request_card { RequestFacts }
 import ./warnings { LimitNote, Warning }
 import ./wording { day_and_start }
 
-// What the groomer needs to book a dog, or to answer its request.
-pub data Bookable {
-  id: Text,
-  name: Text,
-  outlook: Outlook?,
-  booking: Booking?,
-  unrecorded_day: time.Date?,
-  waiting: Waiting?,
-}
-
-pub fn Bookable.from_page(dog: DogPage) -> Bookable {
-  DogPage { id, details, outlook, booking, unrecorded_day, waiting, .. } = dog
-  Bookable { id, name: details.name, outlook, booking, unrecorded_day, waiting }
-}
-
-pub fn Bookable.from_list(dog: DogSummary) -> Bookable {
-  DogSummary { id, details, outlook, booking, unrecorded_day, waiting, .. } = dog
-  Bookable { id, name: details.name, outlook, booking, unrecorded_day, waiting }
-}
-
 // `seen` comes from the view that opens this, so that it also covers a change to the request from
 // before then. If she `is_answering`, the form starts with the day that was asked for.
-pub view BookingDialog(dog: Bookable, seen: Seen<Request?>, is_answering: Bool = false, on.close) {
+pub view BookingDialog(
+  dog: DogSummary,
+  seen: Seen<Request?>,
+  is_answering: Bool = false,
+  on.close,
+) {
   var draft = Draft.of(Plan(dog.booking))
     .preset((edit new) => if is_answering { new.date.set(dog.waiting?.request.date) })
   var missed: time.Date? = none
@@ -50,9 +33,9 @@ pub view BookingDialog(dog: Bookable, seen: Seen<Request?>, is_answering: Bool =
         on.close()
       }
     >
-      <h2>"{dog.name}'s next visit"</h2>
+      <h2>"{dog.details.name}'s next visit"</h2>
       if dog.unrecorded_day is some(day) {
-        <UnrecordedStop name={dog.name} day={day} missed={edit @missed}/>
+        <UnrecordedStop name={dog.details.name} day={day} missed={edit @missed}/>
       }
       if dog.waiting is some(waiting) {
         <div class="stack request">

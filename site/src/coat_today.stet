@@ -6,53 +6,52 @@ import ../../src/dog_page { DogPage }
 import ../../src/outlook { Outlook, CoatStatus }
 import ./answering { AnswerButtons }
 import ./asking { AskButtons }
-import ./booking_form { Bookable, BookingDialog }
+import ./booking_form { BookingDialog }
 import ./request_card { RequestFacts }
 import ./warnings { Warning }
 import ./wording { day_and_start, weeks }
 
-pub view CoatToday(dog: DogPage) {
+pub view CoatToday(page: DogPage) {
+  live dog = page.dog.value
+
   <article class="card stack today">
     <h2 class="eyebrow">"The coat today"</h2>
-    <Countdown outlook={dog.outlook}/>
-    <NextVisit dog={dog}/>
-    if dog.waiting is some(waiting) {
+    <Countdown outlook={@dog.outlook}/>
+    <NextVisit page={page}/>
+    if @dog.waiting is some(waiting) {
       <div class="stack request">
         <h3 class="eyebrow">"A request, not yet answered"</h3>
         <RequestFacts waiting={waiting}/>
-        if dog.is_for_groomer { <AnswerButtons dog={Bookable.from_page(dog)}/> }
+        if page.is_for_groomer { <AnswerButtons dog={@dog}/> }
       </div>
     }
-    if dog.is_for_owner { <AskButtons dog={dog}/> }
+    if page.is_for_owner { <AskButtons dog={@dog}/> }
   </article>
 }
 
-view NextVisit(dog: DogPage) {
+view NextVisit(page: DogPage) {
+  live dog = page.dog.value
   live settings = Server.business.settings()
-  live decision = calls.deciding_on(dog.waiting?.request)
+  live decision = calls.deciding_on(@dog.waiting?.request)
   var is_booking = false
 
   <div class="row booking">
-    if dog.booking is some(booking) {
+    if @dog.booking is some(booking) {
       <span>"Next visit: " <strong>{day_and_start(booking)}</strong></span>
       <Warning lateness={booking.lateness}/>
     } else {
       <span class="muted">"No visit is booked."</span>
     }
-    if dog.is_for_groomer {
+    if page.is_for_groomer {
       <button class="small end" on.click={@is_booking = true}>
-        if dog.booking is none { "Book a visit" } else { "Change" }
+        if @dog.booking is none { "Book a visit" } else { "Change" }
       </button>
-    } else if dog.booking is none and @settings?.phone is some(phone) and not phone.is_blank() {
+    } else if @dog.booking is none and @settings?.phone is some(phone) and not phone.is_blank() {
       <a class="end" href="tel:{phone}">"Call {phone} to book"</a>
     }
   </div>
   if @is_booking {
-    <BookingDialog
-      dog={Bookable.from_page(dog)}
-      seen={@decision.seen}
-      on.close={@is_booking = false}
-    />
+    <BookingDialog dog={@dog} seen={@decision.seen} on.close={@is_booking = false}/>
   }
 }
 

@@ -7,7 +7,7 @@ import ../../share/money { Currency, Money }
 import ../../src/diary { Cut, Diary, Stop }
 import ../../src/dog_summary { DogSummary }
 import ./answering { AnswerButtons }
-import ./booking_form { Bookable, BookingDialog }
+import ./booking_form { BookingDialog }
 import ./delay_form { DelayDialog, can_be_delayed }
 import ./layout { Shell }
 import ./request_card { RequestFacts }
@@ -82,7 +82,7 @@ view Requests(dogs: List<DogSummary>, today: time.Date) {
             <RequestFacts waiting={waiting}/>
             if waiting.request.date < today { <p class="warning">"That day has passed."</p> }
             <a href="/diary?day={waiting.request.date}">"See that day's stops"</a>
-            <AnswerButtons dog={Bookable.from_list(dog)}/>
+            <AnswerButtons dog={dog}/>
           </li>
         }
       </ol>
@@ -188,19 +188,8 @@ view StopButtons(stop: Stop, diary: Diary, on.late) {
     }
   </div>
   match @open_form {
-    some(:booking) => <BookingDialog
-      dog={Bookable.from_list(@dog)}
-      seen={@decision.seen}
-      on.close={@open_form = none}
-    />
-    some(:visit) => <NewVisitDialog
-      id={@dog.id}
-      name={@name}
-      owner={@dog.owner}
-      wanted={@dog.wanted}
-      date={diary.date}
-      on.close={@open_form = none}
-    />
+    some(:booking) => <BookingDialog dog={@dog} seen={@decision.seen} on.close={@open_form = none}/>
+    some(:visit) => <NewVisitDialog dog={@dog} date={diary.date} on.close={@open_form = none}/>
     none => {}
   }
 }

@@ -5,6 +5,7 @@ import text_search
 import widgets/combobox { Option, SearchableSelect }
 import widgets/dialog { Dialog }
 import ../../src/dog_page { DogPage }
+import ../../src/dog_summary { DogSummary }
 import ../../src/dogs { Details }
 import ../../src/moves { Contact }
 import ../../src/people
@@ -56,7 +57,7 @@ view OwnerField(label: Str, left_out: Text? = none) {
   </div>
 }
 
-pub view EditDogDialog(dog: DogPage, on.close) {
+pub view EditDogDialog(dog: DogSummary, on.close) {
   var draft = Draft.of(dog.details)
 
   <Dialog aria-label="Details" on.close={on.close()}>
@@ -75,23 +76,24 @@ pub view EditDogDialog(dog: DogPage, on.close) {
   </Dialog>
 }
 
-pub view MoveDogDialog(dog: DogPage, on.close) {
-  var draft = Draft.of(Contact { address: dog.details.address, phone: dog.details.phone })
+pub view MoveDogDialog(page: DogPage, on.close) {
+  live dog = page.dog.value
+  var draft = Draft.of(Contact { address: @dog.details.address, phone: @dog.details.phone })
 
   <Dialog aria-label="Move" on.close={on.close()}>
     <form
       edits={edit @draft}
-      key={dog.id}
+      key={@dog.id}
       on.submit={
-        await Server.moves.move_dog(dog.id, form)
+        await Server.moves.move_dog(@dog.id, form)
         on.close()
       }
     >
-      <h2>"Move {dog.details.name} to another owner"</h2>
+      <h2>"Move {@dog.details.name} to another owner"</h2>
       <p class="note">
-        "{dog.owner} will no longer be {dog.details.name}'s owner, and their choice of length is dropped. The new owner will see every report, the price, any booking, and the address and phone below."
+        "{@dog.owner} will no longer be {@dog.details.name}'s owner, and their choice of length is dropped. The new owner will see every report, the price, any booking, and the address and phone below."
       </p>
-      <OwnerField label="New owner" left_out={dog.owner_id}/>
+      <OwnerField label="New owner" left_out={page.owner_id}/>
       <Field label="Address for visits" value={edit @draft.address}/>
       <Field label="Phone" type="tel" value={edit @draft.phone}/>
       <FormButtons submit="Move dog" on.cancel={on.close()}/>
@@ -106,21 +108,22 @@ view ProfileFields(edit profile: Draft<Details>) {
   <Field label="Phone" type="tel" value={edit @profile.phone}/>
 }
 
-pub view PriceDialog(dog: DogPage, on.close) {
-  var draft = Draft.of(dog.price)
+pub view PriceDialog(page: DogPage, on.close) {
+  live dog = page.dog.value
+  var draft = Draft.of(page.price)
 
   <Dialog aria-label="Price" on.close={on.close()}>
     <form
       edits={edit @draft}
-      key={dog.id}
+      key={@dog.id}
       on.submit={
-        await Server.terms.set_price(dog.id, form)
+        await Server.terms.set_price(@dog.id, form)
         on.close()
       }
     >
-      <h2>"{dog.details.name}'s price"</h2>
+      <h2>"{@dog.details.name}'s price"</h2>
       <Field
-        label="Price of a visit, in {dog.currency.code}"
+        label="Price of a visit, in {page.currency.code}"
         inputmode="decimal"
         value={edit @draft}
       />

@@ -8,19 +8,20 @@ import ./length_cards { LengthCards }
 import ./reports { History, LatestReport }
 
 view DogScreen(id: Text) at "/dogs/{id}" in Shell {
-  live dog = await Server.dog_page.get(id)
+  live page = await Server.dog_page.get(id)
+  live dog = @page.dog.value
 
   <title>{@dog.details.name}</title>
-  <DogHeader dog={@dog}/>
+  <DogHeader page={@page}/>
   if @dog.is_archived {
     <p class="alert">"{@dog.details.name} is archived. The reports are kept here."</p>
   } else {
     <div class="card-grid">
-      <CoatToday dog={@dog}/>
-      <LatestReport dog={@dog}/>
+      <CoatToday page={@page}/>
+      <LatestReport page={@page}/>
     </div>
-    <LengthCards dog={@dog}/>
+    <LengthCards page={@page}/>
   }
-  <GapChart dog={@dog}/>
-  if not @dog.visits.is_empty() { <History dog={@dog}/> }
+  <GapChart page={@page}/>
+  if not @page.visits.is_empty() { <History page={@page}/> }
 }

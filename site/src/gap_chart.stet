@@ -8,19 +8,19 @@ import ../../src/offers { Offer }
 import ./reports { tone }
 import ./wording { weeks }
 
-pub view GapChart(dog: DogPage) {
-  longest = dog.offers.flat_map(offer => offer.gaps.map(gap => gap.days)).max() else return
+pub view GapChart(page: DogPage) {
+  longest = page.offers.flat_map(offer => offer.gaps.map(gap => gap.days)).max() else return
   axis = Axis(longest)
 
   <section>
     <hgroup>
       <h2>"How we know"</h2>
       <p>
-        "A gap is called safe only if {dog.details.name} once arrived tangle-free after it, and never matted after one as short at that length."
+        "A gap is called safe only if {page.dog.value.details.name} once arrived tangle-free after it, and never matted after one as short at that length."
       </p>
     </hgroup>
     <figure class="card chart">
-      for offer in dog.offers { <Lane offer={offer} axis={axis}/> }
+      for offer in page.offers { <Lane offer={offer} axis={axis}/> }
       <div class="lane axis" aria-hidden="true">
         <span>"Weeks"</span>
         <div class="track">

@@ -8,27 +8,27 @@ import ../../src/offers { Estimate, Offer }
 import ./portrait { Portrait }
 import ./wording { amount, weeks }
 
-pub view LengthCards(dog: DogPage) {
+pub view LengthCards(page: DogPage) {
   <section>
     <hgroup>
       <h2>"A shorter cut, or an earlier visit?"</h2>
       <p>
-        "The longest gap that has proved safe for {dog.details.name} at each length, and what a year of keeping to it costs."
+        "The longest gap that has proved safe for {page.dog.value.details.name} at each length, and what a year of keeping to it costs."
       </p>
     </hgroup>
     <div class="offers">
-      for offer in dog.offers { <LengthCard dog={dog} offer={offer}/> }
+      for offer in page.offers { <LengthCard page={page} offer={offer}/> }
     </div>
   </section>
 }
 
-view LengthCard(dog: DogPage, offer: Offer) {
-  live worn = dog.offers.first_where(it => it.length == dog.visits.last()?.length)
+view LengthCard(page: DogPage, offer: Offer) {
+  live worn = page.offers.first_where(it => it.length == page.visits.last()?.length)
   live is_worn = @worn?.length == offer.length
 
   <article
     class="card offer offer-{offer.length.name}"
-    class.chosen={dog.wanted?.length == offer.length}
+    class.chosen={page.dog.value.wanted?.length == offer.length}
     tabindex="-1"
   >
     <header>
@@ -43,30 +43,31 @@ view LengthCard(dog: DogPage, offer: Offer) {
           offer={offer}
           estimate={estimate}
           present_cost={present_cost}
-          currency={dog.currency}
+          currency={page.currency}
         />
       } else {
-        <NoEstimate offer={offer} is_worn={@is_worn} currency={dog.currency}/>
+        <NoEstimate offer={offer} is_worn={@is_worn} currency={page.currency}/>
       }
     </div>
-    <ChoiceButton dog={dog} offer={offer}/>
+    <ChoiceButton page={page} offer={offer}/>
   </article>
 }
 
-view ChoiceButton(dog: DogPage, offer: Offer) {
+view ChoiceButton(page: DogPage, offer: Offer) {
+  live dog = page.dog.value
   live decision =
-    calls.deciding_on(Grounds { offer, currency: dog.currency, latest_visit: dog.visits.last() })
-  live is_chosen = dog.wanted?.length == offer.length
-  live is_fresh = dog.wanted?.is_fresh == true
+    calls.deciding_on(Grounds { offer, currency: page.currency, latest_visit: page.visits.last() })
+  live is_chosen = @dog.wanted?.length == offer.length
+  live is_fresh = @dog.wanted?.is_fresh == true
 
   if @is_chosen and @is_fresh {
     <p class="choice">
-      <Icon name={icons.check}/>if dog.is_for_owner { "Your choice" } else { "Owner's choice" }
+      <Icon name={icons.check}/>if page.is_for_owner { "Your choice" } else { "Owner's choice" }
     </p>
-  } else if dog.is_for_owner {
+  } else if page.is_for_owner {
     <button
       class.primary={@is_chosen}
-      on.click={await Server.choices.choose(dog.id, @decision.seen)}
+      on.click={await Server.choices.choose(@dog.id, @decision.seen)}
     >
       "{if @is_chosen { "Keep" } else { "Choose" }} {offer.length.label}"
     </button>

@@ -13,14 +13,14 @@ import ../../src/visits
 import ./visit_forms { CorrectVisitDialog }
 import ./wording { weeks }
 
-pub view LatestReport(dog: DogPage) {
-  visit = dog.visits.last() else return
+pub view LatestReport(page: DogPage) {
+  visit = page.visits.last() else return
 
   <article class="card stack report">
     <h2 class="eyebrow">"Latest report · {locale.date(visit.date)}"</h2>
     <p class="headline {tone(visit.arrival)}">"Arrived {visit.arrival.label.lower_ascii()}"</p>
     <dl class="facts">
-      <div><dt>"Gap"</dt><dd>{gap_before(dog, visit)}</dd></div>
+      <div><dt>"Gap"</dt><dd>{gap_before(page, visit)}</dd></div>
       <div><dt>"Left at"</dt><dd>{visit.length.title()}</dd></div>
     </dl>
     if not visit.note.is_blank() { <blockquote class="note">{visit.note}</blockquote> }
@@ -33,8 +33,8 @@ pub table tone(arrival: Arrival) -> Literal {
   :matted      => "danger"
 }
 
-fn gap_before(dog: DogPage, visit: Visit) -> Text {
-  gap = dog.gaps.first_where(it => it.end == visit.date) else return "First visit"
+fn gap_before(page: DogPage, visit: Visit) -> Text {
+  gap = page.gaps.first_where(it => it.end == visit.date) else return "First visit"
   var span: Text = "{weeks(gap.days)} at {gap.length.label}"
   if gap.was_cut_elsewhere { span.add(", with a cut elsewhere") }
   if is_too_long_to_count(gap.days, gap.arrival) { span.add(", too long to count") }
@@ -45,15 +45,16 @@ data HistoryRow { date: time.Date, gap: Text, visit: Visit }
 
 HistoryRow is fields.Fields
 
-pub view History(dog: DogPage) {
+pub view History(page: DogPage) {
+  live dog = page.dog.value
   live rows =
-    dog.visits.map(visit => HistoryRow { date: visit.date, gap: gap_before(dog, visit), visit })
-  live columns = history_columns(dog.is_for_groomer)
+    page.visits.map(visit => HistoryRow { date: visit.date, gap: gap_before(page, visit), visit })
+  live columns = history_columns(page.is_for_groomer)
   live table = data_table.table(@rows, row => "{row.date}", @columns, default_sort: "-date")
 
   // The form is drawn from here, since in a cell it would be aligned like one and wouldn't wrap.
   var correcting: time.Date? = none
-  live mistaken = dog.visits.first_where(visit => visit.date == @correcting)
+  live mistaken = page.visits.first_where(visit => visit.date == @correcting)
 
   // The form goes with its visit, and mustn't come back if that day gets another.
   task forget_day {
@@ -74,7 +75,7 @@ pub view History(dog: DogPage) {
           "length" => "{row.visit.length.title()}"
           "note" => "{row.visit.note}"
           "actions" => <VisitButtons
-            dog_id={dog.id}
+            dog_id={@dog.id}
             visit={row.visit}
             key={row.date}
             on.correct={@correcting = row.date}
@@ -86,7 +87,7 @@ pub view History(dog: DogPage) {
     if @table.page_count > 1 { <data_table.Footer table={@table}/> }
   </section>
   if @mistaken is some(visit) {
-    <CorrectVisitDialog dog_id={dog.id} visit={visit} on.close={@correcting = none}/>
+    <CorrectVisitDialog dog_id={@dog.id} visit={visit} on.close={@correcting = none}/>
   }
 }
 

@@ -3,35 +3,28 @@ import editing { Draft }
 import time
 import widgets/dialog { Dialog }
 import ../../share/grooming { Arrival, Length }
-import ../../src/choices { Wanted }
 import ../../src/coat { Visit }
+import ../../src/dog_summary { DogSummary }
 import ../../src/visits
 import ./layout { Field, FormButtons }
 
 // No finding is filled in for her, since one that was saved unread could prove a gap safe.
-pub view NewVisitDialog(
-  id: Text,
-  name: Text,
-  owner: Text,
-  wanted: Wanted?,
-  date: time.Date,
-  on.close,
-) {
+pub view NewVisitDialog(dog: DogSummary, date: time.Date, on.close) {
   var draft = Draft<Visit>.blank().preset((edit new) => new.date.set(date))
 
   <Dialog aria-label="New visit" on.close={on.close()}>
     <form
       edits={edit @draft}
-      key={id}
+      key={dog.id}
       on.submit={
-        await Server.visits.record(id, form)
+        await Server.visits.record(dog.id, form)
         on.close()
       }
     >
-      <h2>"{name}'s visit"</h2>
-      if wanted is some(choice) {
+      <h2>"{dog.details.name}'s visit"</h2>
+      if dog.wanted is some(choice) {
         <p class="note">
-          "{owner} {if choice.is_fresh { "asked" } else { "last asked" }} for {choice.length.title()}."
+          "{dog.owner} {if choice.is_fresh { "asked" } else { "last asked" }} for {choice.length.title()}."
         </p>
       }
       <VisitFields visit={edit @draft}/>
