@@ -1,5 +1,6 @@
 // All that's shown on one dog's page.
 import format { Flat }
+import json { Json }
 import time
 import server/backend { Now, User }
 import ../share/grooming { Length }
@@ -24,6 +25,10 @@ pub data DogPage {
   currency: Currency,
   offers: List<Offer>,
 }
+
+// Stet compares a page's names for a reply with the server's, and counts a flattened field's name
+// too. With one, a tab from before the summary was flattened would be refused as out of date.
+pub DogPage is Json { dog as "" }
 
 export query get(user: User, now: Now, db: State, id: Text) -> DogPage {
   claim succeeds == access.may_see(db, user, id)

@@ -329,3 +329,14 @@ test "a dog's page is sent as one flat object, with the coat's status under `sta
     expect reply.text_at("outlook.standing") == "within_limit"
   })
 }
+
+// Stet made this from the names in the call, in the last release whose DogPage had no DogSummary.
+const earlier_names = "095145.09ca4f.0a3bec.0dacd5.1b128e.2459d8.2e661c.412acf.43c610.526d16.5a227d.5dc8d4.62d7bc.669323.6b2483.7962ed.7b3c11.875371.92cd4c.95164e.a3cb0d.abf58a.bc2b11.c5343f.d24b91.db97e1.dbdf4b"
+
+test "a tab from an earlier release isn't told that it's out of date" {
+  play(() => {
+    (_, ann, id) = with_biscuit([])
+    call = ann.new_call(Server.dog_page.get(id))
+    expect ann.post("{call.path}?stet-names={earlier_names}", call.body).status() == 200
+  })
+}
