@@ -3,20 +3,21 @@ import server/access_test { Customer }
 import server/scenarios { TestClient, anonymous }
 import server/two_worlds
 import ../share/schedule { Booking, Plan, Request, Slot }
-import ./account { new_owner, signed_in }
-import ./bookings { plan_for, start_at }
+import ./bookings
 import ./business { Business }
-import ./choices { seen_offer }
+import ./choices
 import ./delays { ShownStop }
-import ./diary { stops_in }
-import ./dogs { Details, add_dog }
+import ./dogs { Details }
+import ./helpers {
+  add_dog, ask_for, days_ago, id_of, invited, move_to, new_owner, plan_for, seen_offer, signed_in,
+  start_at, stops_in, visit,
+}
 import ./main { play }
-import ./moves { move_to }
-import ./people { id_of, invited }
-import ./visits { days_ago, visit }
-import ./requests { ask_for }
-import ./terms
+import ./people
+import ./requests
 import ./reset
+import ./terms
+import ./visits
 
 // This fails if a user can see or change what's another's, or use what's only for staff. It finds
 // each export by itself.

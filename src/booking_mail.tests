@@ -1,28 +1,19 @@
 import calls { Edit, Seen }
 import server/scenarios { checkpoint, kill, set_peer, start, wait }
 import ../share/schedule { Plan }
-import ./account { new_owner, signed_in }
-import ./bookings { book_in, id_named, plan_for, send_plan }
+import ./bookings
 import ./dogs
+import ./helpers {
+  archive_dog, book_in, id_named, id_of, mail_to, move_to, new_owner, plan_for, send_plan,
+  signed_in, visit,
+}
 import ./main { play }
-import ./old_data { play_on_old_data }
-import ./moves { move_to }
-import ./people { id_of }
-import ./sample_round { biscuits_year }
-import ./terms { archive_dog }
-import ./visits { visit, with_biscuit }
+import ./people
+import ./samples { biscuits_year, play_on_old_data, with_biscuit }
+import ./terms
+import ./visits
 
 with scenarios
-
-// Returns the first line of each mail that `deed` sends. They all have to go to this person.
-pub fn mail_to(name: Str, deed: fn()) -> List<Text> {
-  wait(20s)
-  since = checkpoint()
-  deed()
-  wait(20s)
-  expect since.outgoing_calls("MAIL").size == since.outgoing_calls("MAIL {name}@example.com").size
-  since.outgoing_calls("MAIL").map(mail => copy mail.body.lines()[0])
-}
 
 test "an owner is mailed when a booking is made, gets a new day or start, or is canceled" {
   play(() => {

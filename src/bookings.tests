@@ -2,54 +2,21 @@ import tasks
 import test_tabs { BrowserTab, css }
 import server/scenarios { TestClient, checkpoint, kill, start, wait }
 import ../share/schedule { Lateness }
-import ./account { new_owner, signed_in }
-import ./booking_mail { mail_to }
-import ./business { Business, set_business }
-import ./diary { record_biscuits_visit, stops_in }
-import ./dogs { add_dog, summary_of }
+import ./business { Business }
+import ./diary
+import ./helpers {
+  add_dog, archive_dog, ask_for, book_in, booking_of, days_ago, id_named, invited, mail_to, move_to,
+  new_owner, plan_for, record_biscuits_visit, send_plan, set_business, signed_in, start_at,
+  stops_in, visit, visits_of,
+}
 import ./main { play }
-import ./moves { move_to }
-import ./old_data { play_on_old_data }
-import ./people { invited }
-import ./requests { ask_for }
 import ./round
-import ./sample_round { ThreeDogs, biscuits_year, three_dogs, with_two_safe_lengths }
-import ./terms { archive_dog }
-import ./visits { days_ago, visit, visits_of, with_biscuit }
+import ./samples {
+  ThreeDogs, biscuits_year, play_on_old_data, three_dogs, with_biscuit, with_two_safe_lengths,
+}
+import ./visits
 
 with scenarios
-
-pub fn start_at(clock: Str) -> schedule.Start {
-  time.TimeOfDay.parse(clock.pad_start(5, fill: '0')) else panic("that's not a time")
-}
-
-pub fn plan_for(days: Int, at: Str = "9:00", minutes: Int = 90) -> Plan {
-  Plan { date: days_ago(-days), start: start_at(at), minutes }
-}
-
-// Sends a plan from a screen that's up to date.
-pub fn send_plan(groomer: TestClient, id: Str, plan: Plan, missed: time.Date? = none) {
-  dog = summary_of(groomer, id)
-  _ = groomer.send(
-    Server.bookings.book(
-      id,
-      Seen.of(dog.waiting?.request),
-      Edit.of(Plan(dog.booking), plan),
-      missed: missed,
-    )
-  )
-}
-
-pub fn book_in(groomer: TestClient, id: Str, days: Int, at: Str = "9:00", minutes: Int = 90) {
-  send_plan(groomer, id, plan_for(days, at: at, minutes: minutes))
-}
-
-pub fn booking_of(reader: TestClient, id: Str) -> Booking? { summary_of(reader, id).booking }
-
-pub fn id_named(groomer: TestClient, name: Str) -> Text {
-  listed = groomer.send(Server.round.list())
-  copy (listed.first_where(dog => dog.details.name == name) else panic("it's not listed")).id
-}
 
 test "a booking that's too late is pointed out to the owner and on the board" with test_tabs {
   play(() => {

@@ -1,14 +1,9 @@
 import test_tabs { css, open_blank_tab }
-import server/scenarios { TestClient }
-import ./account { new_owner, sign_in_by_form, signed_in }
+import server/scenarios
+import ./helpers { new_owner, set_business, sign_in_by_form, signed_in }
 import ./main { play }
 
 with scenarios
-
-pub fn set_business(groomer: TestClient, business: Business) {
-  saved = groomer.send(Server.business.settings())
-  _ = groomer.send(Server.business.update(Edit.of(saved, business)))
-}
 
 test "today is the date in the business's time zone" {
   evening = time.parse("2027-03-01T20:00:00Z") else never

@@ -3,26 +3,15 @@ import test_tabs { css }
 import server/scenarios { TestClient, becomes_true, wait }
 import ../share/grooming { Arrival }
 import ../share/money { Price }
-import ./account { new_owner }
-import ./bookings { book_in }
-import ./business { Business, Extras, set_business }
+import ./business { Business, Extras }
 import ./dog_page { DogPage }
-import ./dogs { summary_of }
+import ./helpers { book_in, new_owner, seen_offer, set_business, summary_of, visit }
 import ./main { play }
-import ./sample_round { biscuits_year }
+import ./samples { biscuits_year, with_biscuit }
 import ./terms
-import ./visits { visit, with_biscuit }
+import ./visits
 
 with scenarios
-
-pub fn seen_offer(reader: TestClient, id: Str, length: Length) -> Seen<Grounds> {
-  page = reader.send(Server.dog_page.get(id))
-  Seen.of(Grounds {
-    offer: page.offers[Int(length)],
-    currency: page.currency,
-    latest_visit: page.visits.last(),
-  })
-}
 
 test "the groomer sees the owner's choice, and a new report asks for it again" with test_tabs {
   play(() => {

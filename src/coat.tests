@@ -1,16 +1,4 @@
-pub const first_day = time.Date { year: 2026, month: 1, day: 5 }
-
-// Each step is the days since the visit before, how the dog arrived, and the length that was left.
-pub fn visits_from(first_length: Length, steps: [(Int, Arrival, Length)]) -> List<Visit> {
-  var date = first_day
-  var visits: List<Visit> = [Visit { date, arrival: :matted, length: first_length }]
-  for (days, arrival, length) in steps {
-    date = date.plus_days(days) else never
-    visits.push(Visit { date, arrival, length })
-  }
-
-  visits
-}
+import ./helpers { visits_from }
 
 // The safe gap of a dog that's always left at the same length.
 fn safe_after(arrivals: [(Int, Arrival)]) -> Int? {

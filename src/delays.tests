@@ -3,34 +3,21 @@ import tasks
 import test_tabs { BrowserTab, css }
 import server/scenarios { TestClient, checkpoint, kill, start, wait }
 import ../share/schedule { Plan }
-import ./account { new_owner, signed_in }
-import ./booking_mail { mail_to }
-import ./bookings { book_in, booking_of, id_named, send_plan }
-import ./business { Business, set_business }
-import ./diary { stops_in }
+import ./business { Business }
+import ./diary
 import ./dog_page { DogPage }
 import ./dog_summary { DogSummary }
-import ./dogs { add_dog }
+import ./dogs
+import ./helpers {
+  add_dog, archive_dog, ask_for, book_in, booking_of, days_ago, id_named, invited, mail_to,
+  plan_for, request_for, request_of, send_plan, set_business, signed_in, start_at, stops_in, visit,
+}
 import ./main { play }
-import ./old_data { play_on_old_data }
-import ./people { invited }
-import ./requests { ask_for, request_for, request_of }
 import ./round
-import ./sample_round { ThreeDogs, biscuits_year, three_dogs }
-import ./terms { archive_dog }
-import ./visits { days_ago, visit }
+import ./samples { ThreeDogs, a_full_day, biscuits_year, play_on_old_data }
+import ./visits
 
 with scenarios
-
-// Adds Cy's Otis to the three dogs, and books all four for today.
-pub fn a_full_day() -> ThreeDogs {
-  cast = three_dogs()
-  book_in(cast.gail, cast.biscuit, 0, at: "9:00", minutes: 90)
-  book_in(cast.gail, cast.waffle, 0, at: "10:45", minutes: 60)
-  book_in(cast.gail, add_dog(new_owner("cy"), "Otis"), 0, at: "12:00", minutes: 45)
-  book_in(cast.gail, cast.nell, 0, at: "15:00", minutes: 90)
-  cast
-}
 
 const as_booked: List<Text> = ["Biscuit 9:00", "Waffle 10:45", "Otis 12:00", "Nell 15:00"]
 const from_waffle: [Str] = ["Waffle", "Otis", "Nell"]
@@ -41,14 +28,14 @@ fn starts_today(groomer: TestClient) -> List<Text> {
 }
 
 // These dogs' bookings, as a form that's up to date would have them.
-pub fn as_shown(groomer: TestClient, names: [Str]) -> List<ShownStop> {
+fn as_shown(groomer: TestClient, names: [Str]) -> List<ShownStop> {
   names.map(name => {
     id = id_named(groomer, name)
     ShownStop { id, name, booking: booking_of(groomer, id) else panic("it isn't booked") }
   })
 }
 
-pub fn delay_by(groomer: TestClient, names: [Str], delay: Delay) {
+fn delay_by(groomer: TestClient, names: [Str], delay: Delay) {
   groomer.send(Server.delays.push_back(as_shown(groomer, names), delay))
 }
 
@@ -127,7 +114,7 @@ test "a stop that's done or is tomorrow's can't be delayed, and stays as the oth
     for step in ["Running late for Waffle", "Save delay"] { van.click(step) }
     expect starts_today(gail) == ["Biscuit 9:00", "Waffle 11:00", "Otis 12:15", "Nell 15:15"]
     expect stops_in(gail, 0)[0] == ("Biscuit", :done)
-    expect Plan(booking_of(gail, moss)) == bookings.plan_for(1, at: "9:00")
+    expect Plan(booking_of(gail, moss)) == plan_for(1, at: "9:00")
   })
 }
 
@@ -193,7 +180,7 @@ test "a late stop's mail says so, and all but its start is kept" {
       "Biscuit's visit has changed to Sunday, March 7, 2027, at 9:45. That day is late for the coat.",
     ]
 
-    slot = Slot { start: bookings.start_at("9:45"), minutes: 90 }
+    slot = Slot { start: start_at("9:45"), minutes: 90 }
     booking = Booking { date: days_ago(-6), slot, lateness: :after_limit }
     dog = Flat(DogSummary { ..before.dog.value, booking })
     expect gail.send(Server.dog_page.get(id)) == DogPage { ..before, dog }

@@ -1,32 +1,20 @@
 import calls { Edit, Seen }
-import test_tabs { BrowserTab, css }
-import server/scenarios { TestClient, wait }
-import ./account { new_owner, signed_in }
-import ./bookings { book_in, booking_of, id_named, plan_for, send_plan }
-import ./business { Business, Extras, set_business }
-import ./choices { seen_offer }
-import ./dogs { Details, add_dog }
+import test_tabs { css }
+import server/scenarios { wait }
+import ./business { Business, Extras }
+import ./choices
+import ./helpers {
+  add_dog, archive_dog, book_in, days_ago, diary_in, new_owner, plan_for, record_biscuits_visit,
+  seen_offer, send_plan, set_business, signed_in, stops_in, tight_in, visit, visits_of,
+}
 import ./main { play }
-import ./old_data { play_on_old_data }
-import ./sample_round { ThreeDogs, biscuits_year, three_dogs, with_biscuit_at_80 }
-import ./terms { archive_dog }
-import ./visits { days_ago, visit, visits_of }
+import ./samples {
+  ThreeDogs, biscuits_year, play_on_old_data, three_dogs, with_biscuit_at_80, with_two_stops,
+}
+import ./terms
+import ./visits
 
 with scenarios
-
-fn diary_in(groomer: TestClient, days: Int) -> Diary {
-  groomer.send(Server.diary.open(days_ago(-days)))
-}
-
-pub fn stops_in(groomer: TestClient, days: Int) -> List<(Text, Status)> {
-  diary_in(groomer, days).stops.map(stop => (copy stop.dog.details.name, stop.status))
-}
-
-pub fn tight_in(groomer: TestClient, days: Int) -> List<Text> {
-  diary_in(groomer, days).stops
-    .filter(stop => stop.is_tight)
-    .map(stop => copy stop.dog.details.name)
-}
 
 test "stops go by their start, then those with no time, and then other dogs that had a visit" {
   play_on_old_data(() => {
@@ -106,22 +94,6 @@ test "the diary opens on the business's today, goes to any day, and is closed to
 
 const stop_words = ".stop :is(.times, .badge, h3 > *, p)"
 
-// On the old data, this adds Ann's Biscuit at 14:00 on the day that Waffle is booked.
-pub fn with_two_stops() -> TestClient {
-  (gail, ann) = (signed_in("admin"), new_owner("ann", "Ann"))
-  id = ann.send(Server.dogs.add(Details {
-    name: "Biscuit",
-    address: "1 Elm St",
-    phone: "555-0101",
-  }))
-
-  _ = gail.send(Server.terms.set_price(id, Edit.of(none, 80)))
-  set_business(gail, Business { extras: Extras { teddy: 12.50 } })
-  ann.send(Server.choices.choose(id, seen_offer(ann, id, :teddy)))
-  book_in(gail, id, 10, at: "14:00")
-  gail
-}
-
 test "the diary shows each stop, and counts the week's" with test_tabs {
   play_on_old_data(() => {
     van = with_two_stops().open_tab("/")
@@ -161,12 +133,6 @@ test "a stop has its warnings, and is changed from the diary" with test_tabs {
     expect van.texts(css(".stop :is(.times, .badge)"))
       == ["8:45 to 10:15", "After the limit", "10:30 to 12:00"]
   })
-}
-
-pub fn record_biscuits_visit(van: BrowserTab) {
-  for step in ["Record visit for Biscuit", "Tangle-free", "Teddy, 19 mm", "Save visit"] {
-    van.click(step)
-  }
 }
 
 test "a visit is recorded from its stop, which is then done" with test_tabs {

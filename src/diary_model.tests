@@ -4,17 +4,18 @@
 import calls { Edit, Seen }
 import server/scenarios { TestClient, checkpoint, kill, start, wait }
 import ../share/schedule { Booking, Plan, Request, Slot }
-import ./bookings { plan_for }
-import ./business { Business, set_business }
+import ./bookings
+import ./business { Business }
 import ./delays { ShownStop }
 import ./diary { Status }
-import ./dogs { summary_of }
+import ./helpers {
+  archive_dog, days_ago, move_to, plan_for, request_for, set_business, summary_of, visit,
+}
 import ./main { play }
-import ./moves { move_to }
-import ./requests { request_for }
-import ./sample_round { three_dogs }
-import ./terms { archive_dog }
-import ./visits { days_ago, visit }
+import ./requests
+import ./samples { three_dogs }
+import ./terms
+import ./visits
 
 // There are few days and times, so that bookings often meet. Times are in quarters of an hour.
 type Day = Int where 0 <= it <= 2

@@ -4,13 +4,12 @@ import json
 import test_tabs { BrowserTab, css }
 import server/scenarios { becomes_true, wait }
 import ../share/grooming { Arrival }
-import ./bookings { book_in }
-import ./business { Business, set_business }
-import ./choices { seen_offer }
+import ./business { Business }
+import ./choices
+import ./helpers { ask_for, book_in, seen_offer, set_business, visit, visits_of }
 import ./main { play }
-import ./requests { ask_for }
-import ./sample_round { biscuits_year, with_biscuit_at_80, with_two_safe_lengths }
-import ./visits { visit, visits_of, with_biscuit }
+import ./samples { biscuits_year, with_biscuit, with_biscuit_at_80, with_two_safe_lengths }
+import ./visits
 
 with scenarios, test_tabs
 

@@ -1,26 +1,17 @@
 import test_tabs { css, open_tab }
-import server/scenarios { TestClient, anonymous, wait }
+import server/scenarios { anonymous, wait }
 import ../share/schedule { Plan }
-import ./account { new_owner, sign_in_by_form, signed_in }
-import ./booking_mail { mail_to }
-import ./bookings { book_in, booking_of, id_named, plan_for, send_plan }
-import ./main { play }
-import ./old_data { play_on_old_data }
-import ./people { id_of }
 import ./dog_page
-import ./dog_summary { DogSummary }
+import ./helpers {
+  add_dog, book_in, booking_of, id_named, id_of, mail_to, new_owner, plan_for, send_plan,
+  sign_in_by_form, signed_in, visit,
+}
+import ./main { play }
+import ./people
 import ./round
-import ./visits { visit, with_biscuit }
+import ./samples { play_on_old_data, with_biscuit }
 
 with scenarios
-
-pub fn add_dog(owner: TestClient, name: Str) -> Text {
-  owner.send(Server.dogs.add(Details { name }))
-}
-
-pub fn summary_of(reader: TestClient, id: Str) -> DogSummary {
-  reader.send(Server.dog_page.get(id)).dog.value
-}
 
 test "an invited owner sets a password, signs in and adds a dog, which another owner doesn't see"
     with test_tabs {

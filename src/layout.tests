@@ -2,19 +2,17 @@
 import calls { Edit }
 import test_tabs { BoundingBox, BrowserTab, css }
 import server/scenarios { TestClient, wait }
-import ./account { new_owner, signed_in }
-import ./bookings { book_in, id_named }
-import ./business { Business, set_business }
+import ./business { Business }
 import ./coat { Visit }
-import ./delays { a_full_day }
-import ./diary { with_two_stops }
 import ./dogs { Details }
+import ./helpers {
+  ask_for, book_in, id_named, invited, new_owner, set_business, signed_in, visit, visits_of,
+}
 import ./main { play }
-import ./old_data { play_on_old_data }
-import ./people { invited }
-import ./requests { ask_for }
-import ./sample_round { ThreeDogs, full_round }
-import ./visits { visit, visits_of, with_biscuit }
+import ./samples {
+  ThreeDogs, a_full_day, full_round, play_on_old_data, with_biscuit, with_two_stops,
+}
+import ./visits
 
 with scenarios, test_tabs
 

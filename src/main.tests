@@ -1,6 +1,6 @@
 // Scenes run the real main on a simulated network, disk and clock.
 import server/scenarios
-import ./sample_round  // so that stet eval has it
+import ./samples  // so that stet eval has it
 
 pub fn scene_settings() -> List<Text> {
   [
@@ -12,5 +12,6 @@ pub fn scene_settings() -> List<Text> {
   ]
 }
 
-// Starts the server and runs a scene.
+// Starts the server and runs a scene. `stet eval` only finds this here, so it isn't in
+// helpers.tests.
 pub fn play(scene: fn()) { scenarios.run(main, settings: scene_settings(), scene) }

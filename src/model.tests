@@ -5,18 +5,18 @@ import calls { Edit, Seen }
 import server/scenarios { TestClient, checkpoint, kill, start, wait }
 import ../share/grooming { Arrival, Length }
 import ../share/schedule { Lateness, Plan, Request }
-import ./account { new_owner, signed_in }
-import ./bookings { plan_for }
+import ./bookings
 import ./coat { Visit }
 import ./dog_page { DogPage }
-import ./dogs { add_dog }
+import ./helpers {
+  add_dog, archive_dog, days_ago, move_to, new_owner, plan_for, request_for, signed_in,
+}
 import ./main { play }
-import ./moves { move_to }
 import ./outlook { CoatStatus }
-import ./requests { request_for }
+import ./requests
 import ./round
-import ./terms { archive_dog }
-import ./visits { days_ago }
+import ./terms
+import ./visits
 
 // Days are counted from today. There are few of them, and two lengths, so that gaps often tie and
 // days are often taken. The gaps from the older weeks to the newer fall on both sides of 26 weeks.

@@ -2,27 +2,21 @@ import tasks
 import test_tabs { css, role }
 import server/scenarios { TestClient, becomes_true, kill, start, wait }
 import ../share/grooming { Length }
-import ./account { new_owner }
-import ./bookings { book_in }
-import ./choices { seen_offer }
+import ./choices
 import ./coat { Visit }
 import ./dog_page
-import ./dogs { Details, add_dog, summary_of }
+import ./dogs { Details }
+import ./helpers {
+  add_dog, archive_dog, book_in, days_ago, id_of, move_to, new_owner, seen_offer, summary_of, visit,
+  visits_of,
+}
 import ./main { play }
-import ./people { id_of }
+import ./people
 import ./round
-import ./sample_round { with_biscuit_at_80 }
-import ./terms { archive_dog }
-import ./visits { days_ago, visit, visits_of }
+import ./samples { with_biscuit_at_80 }
+import ./visits
 
 with scenarios
-
-// Sends the call that moves a dog to this owner, and keeps its address and phone.
-pub fn move_to(groomer: TestClient, id: Str, name: Str) {
-  details = summary_of(groomer, id).details
-  contact = Contact { address: details.address, phone: details.phone }
-  _ = groomer.send(Server.moves.move_dog(id, id_of(groomer, name), Edit.of(contact, contact)))
-}
 
 const at_anns = Details { name: "Biscuit", breed: "Cockapoo", address: "1 Elm St", phone: "555-01" }
 const anns_contact = Contact { address: "1 Elm St", phone: "555-01" }

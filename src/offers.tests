@@ -1,4 +1,4 @@
-import ./coat { visits_from }
+import ./helpers { visits_from }
 
 fn estimate_for(days: Int, own_price: Price?) -> Estimate? {
   visits = visits_from(:teddy, [(days, :tangle_free, :short)])

@@ -1,4 +1,4 @@
-import ./coat { visits_from }
+import ./helpers { visits_from }
 
 fn status_after(visits: [Visit], days: Int) -> CoatStatus {
   today = visits[visits.size - 1].date.plus_days(days) else never

@@ -1,12 +1,11 @@
 import calls { Edit, Seen }
 import server/scenarios { TestClient, checkpoint, last_as_reply, set_peer, wait }
-import ./account { new_owner }
 import ./coat { Visit }
-import ./dogs { add_dog }
+import ./helpers { add_dog, days_ago, id_of, move_to, new_owner, visit }
 import ./main { play }
-import ./moves { move_to }
-import ./people { id_of }
-import ./visits { days_ago, visit, with_biscuit }
+import ./people
+import ./samples { with_biscuit }
+import ./visits
 
 test "an owner is mailed a link to a new report, but not to visits from the past" with scenarios {
   play(() => {

@@ -2,30 +2,18 @@ import tasks
 import test_tabs { css }
 import server/scenarios { TestClient, checkpoint, wait }
 import ../share/schedule { Plan }
-import ./booking_mail { mail_to }
-import ./bookings { book_in, booking_of, plan_for, send_plan }
-import ./diary { stops_in, tight_in }
+import ./bookings
 import ./dog_page
-import ./dogs { summary_of }
+import ./helpers {
+  add_dog, archive_dog, ask_for, book_in, booking_of, days_ago, mail_to, move_to, plan_for,
+  request_for, request_of, send_plan, stops_in, summary_of, tight_in, visit,
+}
 import ./main { play }
-import ./moves { move_to }
-import ./sample_round { ThreeDogs, three_dogs }
-import ./terms { archive_dog }
-import ./visits { days_ago, visit, with_biscuit }
+import ./samples { ThreeDogs, three_dogs, with_biscuit }
+import ./terms
+import ./visits
 
 with scenarios
-
-pub fn request_for(days: Int, note: Str = "") -> Request { Request { date: days_ago(-days), note } }
-
-pub fn request_of(reader: TestClient, id: Str) -> Request? {
-  summary_of(reader, id).waiting?.request
-}
-
-pub fn ask_for(owner: TestClient, id: Str, days: Int, note: Str = "") {
-  _ = owner.send(
-    Server.requests.ask(id, Edit.of(request_of(owner, id), request_for(days, note: note)))
-  )
-}
 
 test "an owner asks for a day from tomorrow to 182 days ahead, which books and mails nothing" {
   play(() => {
@@ -72,7 +60,7 @@ test "asking gets the same reply whether the day is empty or full" {
     asking = Server.requests.ask(biscuit, Edit.of(none, request_for(37)))
     (reply, page) = (ann.send(asking), ann.send(Server.dog_page.get(biscuit)))
     ann.send(Server.requests.withdraw(biscuit, Seen.of(reply)))
-    for (id, at) in [(nell, "0:00"), (waffle, "8:00"), (dogs.add_dog(bo, "Pip"), "16:00")] {
+    for (id, at) in [(nell, "0:00"), (waffle, "8:00"), (add_dog(bo, "Pip"), "16:00")] {
       book_in(gail, id, 37, at: at, minutes: 480)
     }
 
@@ -341,7 +329,7 @@ test "the groomer sees the number waiting from every screen, and the diary lists
     expect home.is_visible("Only a groomer can open the diary.")
     for tab in [office, home] { tab.close() }  // They'd poll all through the two days.
 
-    ask_for(ann, dogs.add_dog(ann, "Nell"), 1, note: "Any time will do.")
+    ask_for(ann, add_dog(ann, "Nell"), 1, note: "Any time will do.")
     wait(48h)
     van = gail.open_tab("/diary")
     expect van.texts(css(".request :is(h3 a, .asked > *, .note, p)")) == [

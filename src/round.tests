@@ -1,11 +1,11 @@
-// These read back the first screen. Each answer was worked out by hand from sample_round.tests.
+// These read back the first screen. Each answer was worked out by hand from samples.tests.
 import test_tabs { css }
 import server/scenarios { becomes_true }
-import ./account { signed_in }
-import ./business { Business, set_business }
+import ./business { Business }
+import ./helpers { set_business, signed_in, visit }
 import ./main { play }
-import ./sample_round { full_round }
-import ./visits { visit }
+import ./samples { full_round }
+import ./visits
 
 with scenarios, test_tabs
 

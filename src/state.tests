@@ -1,7 +1,7 @@
 // These tests break each rule on purpose. The mutations never do, so nothing else would notice if a
 // rule were weakened or removed.
 import ../share/schedule { Slot }
-import ./bookings { start_at }
+import ./helpers { start_at }
 
 // Each change here is made on the first day of 1970.
 const yesterday = time.Date { year: 1969, month: 12, day: 31 }

@@ -1,27 +1,22 @@
 import format { Flat }
 import test_tabs { css }
-import server/scenarios { TestClient, wait }
-import ./account { signed_in }
-import ./booking_mail { mail_to }
-import ./bookings { book_in, booking_of, id_named }
-import ./business { Business, Extras, set_business }
-import ./choices { seen_offer }
+import server/scenarios { wait }
+import ./business { Business, Extras }
+import ./choices
 import ./diary
 import ./dog_page { DogPage }
 import ./dog_summary { DogSummary }
-import ./dogs { summary_of }
+import ./dogs
+import ./helpers {
+  archive_dog, book_in, booking_of, days_ago, id_named, mail_to, seen_offer, set_business,
+  signed_in, summary_of, visit, visits_of,
+}
 import ./main { play }
-import ./old_data { play_on_archived_bookings }
-import ./sample_round { full_round, with_biscuit_at_80 }
-import ./visits { days_ago, visit, visits_of, with_biscuit }
 import ./round
+import ./samples { full_round, play_on_archived_bookings, with_biscuit, with_biscuit_at_80 }
+import ./visits
 
 with scenarios
-
-pub fn archive_dog(groomer: TestClient, id: Str) {
-  booked = summary_of(groomer, id).booking
-  groomer.send(Server.terms.archive(id, Seen.of(booked)))
-}
 
 test "only the groomer sets a dog's price, and its owner is quoted that with each extra" {
   play(() => {

@@ -1,34 +1,12 @@
 import tasks
-import server/scenarios { TestClient, kill, start }
-import ../share/grooming { Arrival, Length }
-import ./account { new_owner, signed_in }
-import ./business { Business, set_business }
-import ./dog_page
-import ./dogs { add_dog }
+import server/scenarios { kill, start }
+import ../share/grooming { Arrival }
+import ./business { Business }
+import ./helpers { add_dog, days_ago, set_business, visit, visits_of }
 import ./main { play }
+import ./samples { with_biscuit }
 
 with scenarios
-
-// Every scene starts on 1 March 2027.
-pub fn days_ago(days: Int) -> time.Date {
-  time.Date { year: 2027, month: 3, day: 1 }.plus_days(-days) else never
-}
-
-pub fn visit(age_in_days: Int, arrival: Arrival, length: Length) -> Visit {
-  Visit { date: days_ago(age_in_days), arrival, length }
-}
-
-// Returns the groomer, Ann, and the id of Ann's dog Biscuit, who has had these visits.
-pub fn with_biscuit(history: [Visit]) -> (TestClient, TestClient, Text) {
-  (gail, ann) = (signed_in("admin"), new_owner("ann"))
-  id = add_dog(ann, "Biscuit")
-  for past in history { gail.send(Server.visits.record(id, past)) }
-  (gail, ann, id)
-}
-
-pub fn visits_of(reader: TestClient, id: Str) -> List<Visit> {
-  reader.send(Server.dog_page.get(id)).visits
-}
 
 test "visits are kept in order of date, however they were entered or moved" {
   play(() => {
