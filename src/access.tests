@@ -9,8 +9,8 @@ import ./choices
 import ./delays { ShownStop }
 import ./dogs { Details }
 import ./helpers {
-  add_dog, ask_for, days_ago, id_of, invited, move_to, new_owner, plan_for, seen_offer, signed_in,
-  start_at, stops_in, visit,
+  add_dog, ask_for, days_ago, days_ahead, id_of, invited, move_to, new_owner, plan_for, seen_offer,
+  signed_in, start_at, stops_in, visit,
 }
 import ./main { play }
 import ./people
@@ -119,7 +119,7 @@ fn set_up_dog(name: Str, owner: TestClient, groomer: TestClient) -> Text {
   for found in [mistaken, was] { groomer.send(Server.visits.record(id, found)) }
   groomer.send(Server.visits.delete(id, Seen.of(mistaken)))
   owner.send(Server.choices.choose(id, seen_offer(owner, id, :teddy)))
-  asked = Request { date: days_ago(-6), part: :afternoon }
+  asked = Request { date: days_ahead(6), part: :afternoon }
   _ = owner.send(Server.requests.ask(id, Edit.of(none, asked)))
   ask_for(owner, id, 6, note: "{name}'s note")
   other_id = add_dog(owner, "{name}'s other dog")

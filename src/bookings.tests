@@ -5,9 +5,9 @@ import ../share/schedule { Lateness }
 import ./business { Business }
 import ./diary
 import ./helpers {
-  add_dog, archive_dog, ask_for, book_in, booking_of, days_ago, id_named, invited, mail_to, move_to,
-  new_owner, plan_for, record_biscuits_visit, send_plan, set_business, signed_in, start_at,
-  stops_in, visit, visits_of,
+  add_dog, archive_dog, ask_for, book_in, booking_of, days_ago, days_ahead, id_named, invited,
+  mail_to, move_to, new_owner, plan_for, record_biscuits_visit, send_plan, set_business, signed_in,
+  start_at, stops_in, visit, visit_after, visits_of,
 }
 import ./main { play }
 import ./round
@@ -72,7 +72,7 @@ test "a booking on the day of the limit is in time" {
     slot = Slot { start: start_at("9:00"), minutes: 90 }
     for (days, expected) in cases {
       book_in(gail, id, days)
-      expect booking_of(gail, id) == Booking { date: days_ago(-days), slot, lateness: expected }
+      expect booking_of(gail, id) == Booking { date: days_ahead(days), slot, lateness: expected }
     }
   })
 }
@@ -184,7 +184,7 @@ test "a booking from before there were times stays, and needs a time to change b
       == ["Thursday, March 11, 2027 (No time set)"]
 
     book_in(gail, add_dog(new_owner("ann"), "Biscuit"), 10, at: "0:00", minutes: 480)
-    expect send_plan(gail, waffle, Plan { date: days_ago(-11) }) fails e
+    expect send_plan(gail, waffle, Plan { date: days_ahead(11) }) fails e
       and e.message == "Enter a start time."
     book_in(gail, waffle, 11)
     send_plan(gail, pip, Plan {})
@@ -334,7 +334,7 @@ test "once the visit is recorded she isn't asked, and the safe gap stays as it w
     van.close()
     scenarios.move_clock(24h * 41)
     later = signed_in("admin")
-    later.send(Server.visits.record(id, visit(-42, :tangle_free, :teddy)))
+    later.send(Server.visits.record(id, visit_after(42, :tangle_free, :teddy)))
     expect later.open_tab("/dogs/{id}").screen().contains("Teddy, 19 mm Last cut 6 weeks")
   })
 }
@@ -379,11 +379,11 @@ test "a later visit, a move or an answer about another day doesn't settle such a
   play(() => {
     (gail, _, id) = with_biscuit_due()
     wait(48h)
-    gail.send(Server.visits.record(id, visit(-1, :tangle_free, :teddy)))
+    gail.send(Server.visits.record(id, visit_after(1, :tangle_free, :teddy)))
     _ = new_owner("bo")
     move_to(gail, id, "bo")
     send_plan(gail, id, Plan {}, missed: days_ago(0))
-    for missed in [none, some(days_ago(1)), some(days_ago(-1))] {
+    for missed in [none, some(days_ago(1)), some(days_ahead(1))] {
       expect send_plan(gail, id, plan_for(9), missed: missed) fails e and e.message == refusal
     }
 

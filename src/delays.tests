@@ -9,7 +9,7 @@ import ./dog_page { DogPage }
 import ./dog_summary { DogSummary }
 import ./dogs
 import ./helpers {
-  add_dog, archive_dog, ask_for, book_in, booking_of, days_ago, id_named, invited, mail_to,
+  add_dog, archive_dog, ask_for, book_in, booking_of, days_ahead, id_named, invited, mail_to,
   plan_for, request_for, request_of, send_plan, set_business, signed_in, start_at, stops_in, visit,
 }
 import ./main { play }
@@ -181,7 +181,7 @@ test "a late stop's mail says so, and all but its start is kept" {
     ]
 
     slot = Slot { start: start_at("9:45"), minutes: 90 }
-    booking = Booking { date: days_ago(-6), slot, lateness: :after_limit }
+    booking = Booking { date: days_ahead(6), slot, lateness: :after_limit }
     dog = Flat(DogSummary { ..before.dog.value, booking })
     expect gail.send(Server.dog_page.get(id)) == DogPage { ..before, dog }
   })

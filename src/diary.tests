@@ -4,8 +4,9 @@ import server/scenarios { wait }
 import ./business { Business, Extras }
 import ./choices
 import ./helpers {
-  add_dog, archive_dog, book_in, days_ago, diary_in, new_owner, plan_for, record_biscuits_visit,
-  seen_offer, send_plan, set_business, signed_in, stops_in, tight_in, visit, visits_of,
+  add_dog, archive_dog, book_in, days_ago, days_ahead, diary_in, new_owner, plan_for,
+  record_biscuits_visit, seen_offer, send_plan, set_business, signed_in, stops_in, tight_in, visit,
+  visit_after, visits_of,
 }
 import ./main { play }
 import ./samples {
@@ -24,7 +25,7 @@ test "stops go by their start, then those with no time, and then other dogs that
     book_in(gail, nell, 10, at: "9:45")
     wait(24h * 10)
     for id in [abe, biscuit] {
-      gail.send(Server.visits.record(id, visit(-10, :tangled, :teddy)))
+      gail.send(Server.visits.record(id, visit_after(10, :tangled, :teddy)))
     }
 
     expect stops_in(gail, 10) == [
@@ -39,7 +40,7 @@ test "stops go by their start, then those with no time, and then other dogs that
       ("Biscuit", :done_unbooked),
     ]
 
-    send_plan(gail, nell, plan_for(13), missed: days_ago(-10))
+    send_plan(gail, nell, plan_for(13), missed: days_ahead(10))
     expect diary_in(gail, 13).week.map(day => (day.date.day, day.stops))
       == [(8, 0), (9, 0), (10, 0), (11, 3), (12, 0), (13, 0), (14, 1)]
   })

@@ -9,7 +9,7 @@ import ./business { Business }
 import ./delays { ShownStop }
 import ./diary { Status }
 import ./helpers {
-  archive_dog, days_ago, move_to, plan_for, request_for, set_business, summary_of, visit,
+  archive_dog, days_ahead, move_to, plan_for, request_for, set_business, summary_of, visit_after,
 }
 import ./main { play }
 import ./requests
@@ -134,7 +134,7 @@ fn Model.book(edit self, gail: TestClient, which: Int, wanted: Stay?, missed: In
   }
 
   change = Edit.of(was?.plan() else Plan {}, wanted?.plan() else Plan {})
-  answer = missed.map(day => days_ago(-day))
+  answer = missed.map(day => days_ahead(day))
   reply =
     gail.post_call(Server.bookings.book(pet.id, Seen.of(pet.request()), change, missed: answer))
   expect reply.status() == if is_valid { 200 } else { 400 }
@@ -158,7 +158,7 @@ fn Model.delay(edit self, gail: TestClient, ticked: [Int], quarters: Int) {
     }
 
     slot = Slot { start: stay.plan().start else never, minutes: stay.count * 15 }
-    booking = Booking { date: days_ago(-stay.day), slot, lateness: none }
+    booking = Booking { date: days_ahead(stay.day), slot, lateness: none }
     shown.push(ShownStop { id: pet.id, name: "A dog", booking })
     after[which].stay = Stay { ..stay, first: stay.first + quarters }
   }
@@ -207,7 +207,7 @@ fn Model.take_step(edit self, gail: TestClient, owners: [TestClient], which: Int
       @pets[which].asked = none
     }
     :record_or_delete => {
-      todays = visit(-@today, :tangled, :teddy)
+      todays = visit_after(@today, :tangled, :teddy)
       if pet.visit_days.has(@today) {
         gail.send(Server.visits.delete(pet.id, Seen.of(todays)))
         _ = @pets[which].visit_days.pop()
@@ -244,7 +244,7 @@ fn Model.take_step(edit self, gail: TestClient, owners: [TestClient], which: Int
 
 fn Model.check_diary(self, gail: TestClient) {
   for day in 0..=2 {
-    shown = gail.send(Server.diary.open(days_ago(-day)))
+    shown = gail.send(Server.diary.open(days_ahead(day)))
     expect shown.stops.map(stop => (copy stop.dog.id, stop.status, stop.is_tight)) == @stops(day)
     for stop in shown.stops {
       stay = @pets.first_where(pet => pet.id == stop.dog.id and pet.stay?.day == day)?.stay
@@ -257,7 +257,7 @@ fn Model.check_diary(self, gail: TestClient) {
 
   for pet in @pets {
     expect summary_of(gail, pet.id).unrecorded_day
-      == pet.unrecorded_day(@today).map(day => days_ago(-day))
+      == pet.unrecorded_day(@today).map(day => days_ahead(day))
   }
 
   asking = @pets.filter(pet => pet.asked is not none).sorted_by(pet => pet.asked else never)

@@ -30,20 +30,24 @@ import ./terms
 
 // ## Days and visits
 
-// Every scene starts on 1 March 2027.
-pub fn days_ago(days: Int) -> time.Date {
-  time.Date { year: 2027, month: 3, day: 1 }.plus_days(-days) else never
-}
+// Every scene starts on this day. The helpers count days from it, however much time has passed.
+const first_day = time.Date { year: 2027, month: 3, day: 1 }
+
+pub fn days_ahead(days: Int) -> time.Date { first_day.plus_days(days) else never }
+pub fn days_ago(days: Int) -> time.Date { days_ahead(-days) }
 
 pub fn visit(age_in_days: Int, arrival: Arrival, length: Length) -> Visit {
   Visit { date: days_ago(age_in_days), arrival, length }
 }
 
-const first_day = time.Date { year: 2026, month: 1, day: 5 }
+// For a scene in which this many days have passed.
+pub fn visit_after(days: Int, arrival: Arrival, length: Length) -> Visit {
+  Visit { date: days_ahead(days), arrival, length }
+}
 
 // Each step is the days since the visit before, how the dog arrived, and the length that was left.
 pub fn visits_from(first_length: Length, steps: [(Int, Arrival, Length)]) -> List<Visit> {
-  var date = first_day
+  var date = time.Date { year: 2026, month: 1, day: 5 }
   var visits: List<Visit> = [Visit { date, arrival: :matted, length: first_length }]
   for (days, arrival, length) in steps {
     date = date.plus_days(days) else never
@@ -136,7 +140,7 @@ pub fn start_at(clock: Str) -> schedule.Start {
 }
 
 pub fn plan_for(days: Int, at: Str = "9:00", minutes: Int = 90) -> Plan {
-  Plan { date: days_ago(-days), start: start_at(at), minutes }
+  Plan { date: days_ahead(days), start: start_at(at), minutes }
 }
 
 // Sends a plan from a screen that's up to date.
@@ -158,7 +162,9 @@ pub fn book_in(groomer: TestClient, id: Str, days: Int, at: Str = "9:00", minute
 
 pub fn booking_of(reader: TestClient, id: Str) -> Booking? { summary_of(reader, id).booking }
 
-pub fn request_for(days: Int, note: Str = "") -> Request { Request { date: days_ago(-days), note } }
+pub fn request_for(days: Int, note: Str = "") -> Request {
+  Request { date: days_ahead(days), note }
+}
 
 pub fn request_of(reader: TestClient, id: Str) -> Request? {
   summary_of(reader, id).waiting?.request
@@ -173,7 +179,7 @@ pub fn ask_for(owner: TestClient, id: Str, days: Int, note: Str = "") {
 // ## The diary
 
 pub fn diary_in(groomer: TestClient, days: Int) -> Diary {
-  groomer.send(Server.diary.open(days_ago(-days)))
+  groomer.send(Server.diary.open(days_ahead(days)))
 }
 
 pub fn stops_in(groomer: TestClient, days: Int) -> List<(Text, Status)> {

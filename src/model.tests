@@ -9,7 +9,7 @@ import ./bookings
 import ./coat { Visit }
 import ./dog_page { DogPage }
 import ./helpers {
-  add_dog, archive_dog, days_ago, move_to, new_owner, plan_for, request_for, signed_in,
+  add_dog, archive_dog, days_ahead, move_to, new_owner, plan_for, request_for, signed_in,
 }
 import ./main { play }
 import ./outlook { CoatStatus }
@@ -55,7 +55,7 @@ fn Report.length(self) -> Length {
 
 fn Report.visit(self) -> Visit {
   Visit {
-    date: days_ago(-@day()),
+    date: days_ahead(@day()),
     arrival: @arrival,
     length: @length(),
     was_cut_elsewhere: @was_cut_elsewhere,
@@ -228,8 +228,8 @@ fn Model.check_page(self, page: DogPage) {
   dog = page.dog.value
   expect page.visits == @reports.sorted_by(report => report.day()).map(report => report.visit())
   expect dog.outlook?.status == @status()
-  expect dog.outlook?.limit == @limit().map(day => days_ago(-day))
-  expect dog.booking?.date == @booking().map(day => days_ago(-day))
+  expect dog.outlook?.limit == @limit().map(day => days_ahead(day))
+  expect dog.booking?.date == @booking().map(day => days_ahead(day))
   expect dog.booking?.lateness == @lateness(@booking())
   expect dog.waiting?.request == @request() and dog.waiting?.lateness == @lateness(@asked)
   expect dog.is_archived == @is_archived

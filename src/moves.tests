@@ -7,8 +7,8 @@ import ./coat { Visit }
 import ./dog_page
 import ./dogs { Details }
 import ./helpers {
-  add_dog, archive_dog, book_in, days_ago, id_of, move_to, new_owner, seen_offer, summary_of, visit,
-  visits_of,
+  add_dog, archive_dog, book_in, days_ahead, id_of, move_to, new_owner, seen_offer, summary_of,
+  visit, visits_of,
 }
 import ./main { play }
 import ./people
@@ -57,7 +57,7 @@ test "a moved dog takes all but its choice along, and is gone for its former own
     estimate = page.offers[Int(Length.teddy)].estimate
     expect page.visits == reports and page.dog.value.wanted is none
     expect estimate?.days == 42 and estimate?.yearly_cost == 720
-    expect page.dog.value.booking?.date == days_ago(-20)
+    expect page.dog.value.booking?.date == days_ahead(20)
     expect page.dog.value.details == Details { ..at_anns, address: "9 Oak Rd", phone: "555-09" }
     bo.send(Server.choices.choose(id, seen_offer(bo, id, :short)))
     expect summary_of(gail, id).wanted?.length == :short

@@ -5,7 +5,7 @@ import ../share/schedule { Plan }
 import ./bookings
 import ./dog_page
 import ./helpers {
-  add_dog, archive_dog, ask_for, book_in, booking_of, days_ago, mail_to, move_to, plan_for,
+  add_dog, archive_dog, ask_for, book_in, booking_of, days_ahead, mail_to, move_to, plan_for,
   request_for, request_of, send_plan, stops_in, summary_of, tight_in, visit,
 }
 import ./main { play }
@@ -26,7 +26,7 @@ test "an owner asks for a day from tomorrow to 182 days ahead, which books and m
 
     for days in [1, 182] {
       expect mail_to("ann", () => ask_for(ann, id, days, note: "é".repeat(200))).is_empty()
-      expect request_of(gail, id)?.date == days_ago(-days) and stops_in(gail, days).is_empty()
+      expect request_of(gail, id)?.date == days_ahead(days) and stops_in(gail, days).is_empty()
     }
 
     withdrawal = Server.requests.withdraw(id, Seen.of(request_of(ann, id)))
@@ -116,7 +116,7 @@ test "the owner's form warns of a late day as it's picked, and the request keeps
     home = ann.open_tab("/dogs/{id}")
     home.click("Ask for a visit")
     for days in [0, 183] {
-      home.type("Day", "{days_ago(-days)}")
+      home.type("Day", "{days_ahead(days)}")
       home.click("Send request")
       expect home.is_visible("Choose a day from tomorrow to 182 days ahead.")
     }
@@ -128,7 +128,7 @@ test "the owner's form warns of a late day as it's picked, and the request keeps
       (37, ["Has matted by then"]),
     ]
     for (days, expected) in warnings {
-      home.type("Day", "{days_ago(-days)}")
+      home.type("Day", "{days_ahead(days)}")
       expect home.texts(css("dialog .danger")) == expected
     }
 

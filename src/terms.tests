@@ -8,7 +8,7 @@ import ./dog_page { DogPage }
 import ./dog_summary { DogSummary }
 import ./dogs
 import ./helpers {
-  archive_dog, book_in, booking_of, days_ago, id_named, mail_to, seen_offer, set_business,
+  archive_dog, book_in, booking_of, days_ahead, id_named, mail_to, seen_offer, set_business,
   signed_in, summary_of, visit, visits_of,
 }
 import ./main { play }
@@ -119,7 +119,7 @@ test "a screen that's behind can't cancel a booking that it hasn't named" with t
     book_in(gail, id, 20)
     wait(20s)
     dog = summary_of(gail, id)
-    expect not dog.is_archived and dog.booking?.date == days_ago(-20)
+    expect not dog.is_archived and dog.booking?.date == days_ahead(20)
   })
 }
 
@@ -132,7 +132,7 @@ test "a booking that changes while she's being asked isn't canceled" with test_t
     book_in(gail, id, 20)
     wait(20s)
     van.click("Archive and cancel it")
-    expect summary_of(gail, id).booking?.date == days_ago(-20)
+    expect summary_of(gail, id).booking?.date == days_ahead(20)
 
     for step in ["More", "Archive"] { van.click(step) }
     expect van.is_visible(
@@ -150,7 +150,7 @@ test "restoring a dog twice leaves the booking that was made in between" {
     gail.send(Server.terms.restore(id))
     book_in(gail, id, 20)
     gail.send(Server.terms.restore(id))
-    expect summary_of(gail, id).booking?.date == days_ago(-20)
+    expect summary_of(gail, id).booking?.date == days_ahead(20)
   })
 }
 
@@ -161,7 +161,7 @@ test "such a booking is no stop, and goes with no mail when its dog is removed o
     gail = signed_in("admin")
     (abe, nell) = (id_named(gail, "Abe"), id_named(gail, "Nell"))
     if each(false, true) { wait(24h * 11) }
-    shown = gail.send(Server.diary.open(days_ago(-10)))
+    shown = gail.send(Server.diary.open(days_ahead(10)))
     expect shown.stops.is_empty() and shown.week.all(day => day.stops == 0)
     expect summary_of(gail, nell).unrecorded_day is none
 
@@ -179,7 +179,7 @@ test "such a booking is still sent with its dog, and archiving that again cancel
   play_on_archived_bookings(() => {
     gail = signed_in("admin")
     (abe, nell) = (id_named(gail, "Abe"), id_named(gail, "Nell"))
-    expect booking_of(gail, abe) == Booking { date: days_ago(-10), slot: none, lateness: none }
+    expect booking_of(gail, abe) == Booking { date: days_ahead(10), slot: none, lateness: none }
     expect mail_to("ann", () => archive_dog(gail, abe))
       == ["Abe's visit is canceled. It was for Thursday, March 11, 2027."]
     wait(24h * 11)

@@ -2,7 +2,7 @@ import tasks
 import server/scenarios { kill, start }
 import ../share/grooming { Arrival }
 import ./business { Business }
-import ./helpers { add_dog, days_ago, set_business, visit, visits_of }
+import ./helpers { add_dog, days_ago, days_ahead, set_business, visit, visit_after, visits_of }
 import ./main { play }
 import ./samples { with_biscuit }
 
@@ -41,14 +41,14 @@ test "a visit can't be put in the future, in the distant past, or on a day that 
   play(() => {
     latest = visit(0, :tangled, :teddy)
     (gail, _, id) = with_biscuit([visit(7, :matted, :shaved), latest])
-    refusals: [(Int, Str)] = [
-      (-1, "That day hasn't come yet."),
-      (9_000, "That's over 20 years ago. Check the year."),
-      (7, "Biscuit already has a visit on that day."),
+    refusals: [(time.Date, Str)] = [
+      (days_ahead(1), "That day hasn't come yet."),
+      (days_ago(9_000), "That's over 20 years ago. Check the year."),
+      (days_ago(7), "Biscuit already has a visit on that day."),
     ]
 
-    for (age, message) in refusals {
-      wrong = visit(age, :tangled, :teddy)
+    for (date, message) in refusals {
+      wrong = Visit { ..latest, date }
       expect gail.send(Server.visits.record(id, wrong)) fails e and e.message == message
       expect gail.send(Server.visits.correct(id, latest.date, Edit.of(latest, wrong))) fails e
         and e.message == message
@@ -61,7 +61,7 @@ test "a groomer in Auckland can record today's visit while it's still yesterday 
     (gail, _, id) = with_biscuit([])
     set_business(gail, Business { time_zone: "Pacific/Auckland" })
     scenarios.wait(11h)
-    gail.send(Server.visits.record(id, visit(-1, :tangled, :teddy)))
+    gail.send(Server.visits.record(id, visit_after(1, :tangled, :teddy)))
   })
 }
 
