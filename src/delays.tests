@@ -9,8 +9,9 @@ import ./dog_page { DogPage }
 import ./dog_summary { DogSummary }
 import ./dogs
 import ./helpers {
-  add_dog, archive_dog, ask_for, book_in, booking_of, days_ahead, id_named, invited, mail_to,
-  plan_for, request_for, request_of, send_plan, set_business, signed_in, start_at, stops_in, visit,
+  add_dog, archive_dog, ask_for, book_in, booking_of, days_ahead, id_named, invited, mail_sent,
+  mail_to, plan_for, request_for, request_of, send_plan, set_business, signed_in, start_at,
+  stops_in, visit,
 }
 import ./main { play }
 import ./round
@@ -39,18 +40,8 @@ fn delay_by(groomer: TestClient, names: [Str], delay: Delay) {
   groomer.send(Server.delays.push_back(as_shown(groomer, names), delay))
 }
 
-// Returns who gets each mail that `deed` sends, and its first line, in order of name.
-fn mail_from(deed: fn()) -> List<Text> {
-  wait(20s)
-  since = checkpoint()
-  deed()
-  wait(20s)
-  sent = ["ann", "bo", "cy"].flat_map(name => {
-    since.outgoing_calls("MAIL {name}@example.com").map(mail => "{name}: {mail.body.lines()[0]}")
-  })
-
-  expect since.outgoing_calls("MAIL").size == sent.size
-  sent
+fn mail_to_owners(deed: fn()) -> List<Text> {
+  mail_sent(["ann", "bo", "cy"], deed).map(mail => "{mail.to}: {mail.first_line}")
 }
 
 fn new_start(owner: Str, dog: Str, at: Str) -> Text {
@@ -61,7 +52,7 @@ fn new_start(owner: Str, dog: Str, at: Str) -> Text {
 fn refusal(groomer: TestClient, ticked: List<ShownStop>, delay: Delay) -> Text {
   before = groomer.send(Server.round.list())
   var message: Text = ""
-  sent = mail_from(() => {
+  sent = mail_to_owners(() => {
     groomer.send(Server.delays.push_back(ticked, delay)) catch e { message = e.message }
   })
 
@@ -72,7 +63,7 @@ fn refusal(groomer: TestClient, ticked: List<ShownStop>, delay: Delay) -> Text {
 test "a stop may take the time that the next one leaves, and an owner gets a mail for each dog" {
   play(() => {
     gail = a_full_day().gail
-    sent = mail_from(() => delay_by(gail, ["Biscuit", "Otis", "Waffle", "Nell"], 180))
+    sent = mail_to_owners(() => delay_by(gail, ["Biscuit", "Otis", "Waffle", "Nell"], 180))
     expect starts_today(gail) == ["Biscuit 12:00", "Waffle 13:45", "Otis 15:00", "Nell 18:00"]
     expect sent == [
       new_start("ann", "Biscuit", "12:00"), new_start("ann", "Nell", "18:00"),
@@ -255,7 +246,7 @@ test "the form lists a stop and the later ones, and saving it moves them and mai
       "Nell", "Now 15:00 to 16:30", "Moves to 15:30 to 17:00",
     ]
 
-    expect mail_from(() => van.click("Save delay")) == [
+    expect mail_to_owners(() => van.click("Save delay")) == [
       new_start("ann", "Nell", "15:30"), new_start("bo", "Waffle", "11:15"),
       new_start("cy", "Otis", "12:30"),
     ]
@@ -275,12 +266,12 @@ test "a stop that's unticked stays, and with none ticked it's refused" with test
     van = open_form(gail, "Biscuit")
     van.type("Delay", "45m")
     for name in ["Biscuit", "Waffle", "Otis", "Nell"] { van.click("Delay {name}") }
-    expect mail_from(() => van.click("Save delay")).is_empty()
+    expect mail_to_owners(() => van.click("Save delay")).is_empty()
     expect van.is_visible("Tick at least one stop.") and starts_today(gail) == as_booked
 
     for name in ["Biscuit", "Waffle", "Otis"] { van.click("Delay {name}") }
     expect listed_in(van).last() == "Stays as it is"
-    expect mail_from(() => van.click("Save delay")) == [
+    expect mail_to_owners(() => van.click("Save delay")) == [
       new_start("ann", "Biscuit", "9:45"), new_start("bo", "Waffle", "11:30"),
       new_start("cy", "Otis", "12:45"),
     ]
@@ -361,7 +352,7 @@ test "a delay that's sent again moves each stop once, and answers no request" wi
     ask_for(bo, waffle, 8)
     van = open_form(gail, "Waffle")
     van.set_network(each(:lost_reply(1), :lost_request(1), :repeat(5s)))
-    expect mail_from(() => van.click("Save delay")) == [
+    expect mail_to_owners(() => van.click("Save delay")) == [
       new_start("ann", "Nell", "15:15"), new_start("bo", "Waffle", "11:00"),
       new_start("cy", "Otis", "12:15"),
     ]

@@ -200,14 +200,31 @@ pub fn record_biscuits_visit(van: BrowserTab) {
 
 // ## Mail
 
-// Returns the first line of each mail that `deed` sends. They all have to go to this person.
-pub fn mail_to(name: Str, deed: fn()) -> List<Text> {
+// `whole` is all that the relay was sent.
+pub data SentMail { to: Text, first_line: Text, whole: Text }
+
+// Returns each mail that `deed` sends, in the order of these names. It may send none to anyone
+// else.
+pub fn mail_sent(names: [Str], deed: fn()) -> List<SentMail> {
   wait(20s)
   since = checkpoint()
   deed()
   wait(20s)
-  expect since.outgoing_calls("MAIL").size == since.outgoing_calls("MAIL {name}@example.com").size
-  since.outgoing_calls("MAIL").map(mail => copy mail.body.lines()[0])
+  sent = names.flat_map(name => {
+    since.outgoing_calls("MAIL {name}@example.com").map(mail => SentMail {
+      to: name,
+      first_line: mail.body.lines()[0],
+      whole: "{mail.text}\n{mail.body}",
+    })
+  })
+
+  expect since.outgoing_calls("MAIL").size == sent.size
+  sent
+}
+
+// Returns just the first lines, for mail that all goes to one person.
+pub fn mail_to(name: Str, deed: fn()) -> List<Text> {
+  mail_sent([name], deed).map(mail => copy mail.first_line)
 }
 
 // Returns the code at the end of the link that begins the newest mail to them.

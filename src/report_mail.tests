@@ -1,7 +1,7 @@
 import calls { Edit, Seen }
 import server/scenarios { TestClient, checkpoint, last_as_reply, set_peer, wait }
 import ./coat { Visit }
-import ./helpers { add_dog, days_ago, id_of, move_to, new_owner, visit }
+import ./helpers { add_dog, days_ago, id_of, mail_sent, mail_to, move_to, new_owner, visit }
 import ./main { play }
 import ./people
 import ./samples { with_biscuit }
@@ -54,15 +54,9 @@ test "a dog's name can't add a recipient to its mail" with scenarios {
 test "a move sends nothing, and later reports go to the new owner alone" with scenarios {
   play(() => {
     ((gail, _, id), _) = (with_biscuit([visit(1, :tangled, :teddy)]), new_owner("bo"))
-    wait(20s)
-    since = checkpoint()
-    move_to(gail, id, "bo")
-    wait(20s)
-    expect since.outgoing_calls("MAIL").is_empty()
-
-    gail.send(Server.visits.record(id, visit(0, :matted, :shaved)))
-    wait(20s)
-    expect ["ann", "bo"].map(name => since.outgoing_calls("MAIL {name}@example.com").size) == [0, 1]
+    expect mail_to("ann", () => move_to(gail, id, "bo")).is_empty()
+    recording = Server.visits.record(id, visit(0, :matted, :shaved))
+    expect mail_to("bo", () => gail.send(recording)).size == 1
   })
 }
 
@@ -82,14 +76,8 @@ test "mail that's held up isn't sent once its dog has been moved" with scenarios
 
 // ## Corrections
 
-// Returns the text of each mail that the correction sends.
-fn mail_for_correction(groomer: TestClient, id: Str, was: Visit, now: Visit) -> List<Text> {
-  wait(20s)
-  since = checkpoint()
+fn correct(groomer: TestClient, id: Str, was: Visit, now: Visit) {
   _ = groomer.send(Server.visits.correct(id, was.date, Edit.of(was, now)))
-  wait(20s)
-  expect since.outgoing_calls("MAIL").size == since.outgoing_calls("MAIL ann@example.com").size
-  since.outgoing_calls("MAIL").map(mail => "{mail.text}\n{mail.body}")
 }
 
 test "an owner is mailed a link when the latest report is corrected, but not its findings"
@@ -97,7 +85,8 @@ test "an owner is mailed a link when the latest report is corrected, but not its
   play(() => {
     was = visit(7, :tangle_free, :teddy)
     (gail, _, id) = with_biscuit([visit(49, :tangle_free, :teddy), was])
-    sent = mail_for_correction(gail, id, was, Visit { ..was, arrival: :matted, note: "Ears." })
+    now = Visit { ..was, arrival: :matted, note: "Ears." }
+    sent = mail_sent(["ann"], () => correct(gail, id, was, now)).map(mail => copy mail.whole)
     expect sent.size == 1
     expect sent[0].contains("corrected") and sent[0].contains("https://app.example/dogs/{id}")
     expect not sent[0].lower_ascii().contains(each("matted", "tangle", "teddy", "ears"))
@@ -121,7 +110,7 @@ test "a correction is mailed just if it's to more than the note of what's then a
   (was, now, expected) = cases[each(0..8)]
   play(() => {
     (gail, _, id) = with_biscuit([earlier, latest])
-    expect mail_for_correction(gail, id, was, now).size == expected
+    expect mail_to("ann", () => correct(gail, id, was, now)).size == expected
   })
 }
 
@@ -130,8 +119,8 @@ test "a corrected visit's age goes by its corrected date" with scenarios {
   play(() => {
     was = visit(age, :tangle_free, :teddy)
     (gail, _, id) = with_biscuit([was])
-    expect mail_for_correction(gail, id, was, visit(corrected_age, :matted, :teddy)).size
-      == expected
+    now = visit(corrected_age, :matted, :teddy)
+    expect mail_to("ann", () => correct(gail, id, was, now)).size == expected
   })
 }
 
@@ -144,16 +133,12 @@ test "a correction is mailed once even if it's sent twice, and not to a disabled
       gail.send(Server.people.set_disabled(id_of(gail, "ann"), true))
     }
 
-    wait(20s)
-    (since, same_call) = (checkpoint(), gail.with_header("idempotency-key", "first"))
-    for _ in 0..2 {
-      _ = same_call.send(
-        Server.visits.correct(id, was.date, Edit.of(was, visit(0, :matted, :teddy)))
-      )
-    }
+    same_call = gail.with_header("idempotency-key", "first")
+    sent = mail_to("ann", () => {
+      for _ in 0..2 { correct(same_call, id, was, visit(0, :matted, :teddy)) }
+    })
 
-    wait(20s)
-    expect since.outgoing_calls("MAIL").size == if is_disabled { 0 } else { 1 }
+    expect sent.size == if is_disabled { 0 } else { 1 }
   })
 }
 
@@ -161,10 +146,6 @@ test "deleting a visit sends no mail" with scenarios {
   play(() => {
     latest = visit(0, :tangle_free, :teddy)
     (gail, _, id) = with_biscuit([visit(3, :matted, :teddy), latest])
-    wait(20s)
-    since = checkpoint()
-    gail.send(Server.visits.delete(id, Seen.of(latest)))
-    wait(20s)
-    expect since.outgoing_calls("MAIL").is_empty()
+    expect mail_to("ann", () => gail.send(Server.visits.delete(id, Seen.of(latest)))).is_empty()
   })
 }
