@@ -16,32 +16,49 @@ import ./visits
 
 with scenarios, test_tabs
 
-fn open_at(reader: TestClient, address: Str, width: Int) -> BrowserTab {
-  tab = reader.open_tab(address)
-  tab.resize(width, 900)
-  tab
+// ## Measuring
+
+fn holds(outer: BoundingBox, inner: BoundingBox) -> Bool {
+  outer.x <= inner.x
+    and inner.x + inner.width <= outer.x + outer.width
+    and outer.y <= inner.y
+    and inner.y + inner.height <= outer.y + outer.height
 }
 
-fn with_matted_biscuit(note: Str) -> (TestClient, TestClient, Text) {
-  with_biscuit([visit(145, :tangled, :teddy), Visit { ..visit(70, :matted, :teddy), note }])
+fn widths() -> List<Int> {
+  // A layout is tightest just after it takes over from a narrower one.
+  after_breakpoints: List<Int> = [641, 769, 961]
+  devices_and_past_faults: List<Int> = [390, 780, 820, 870, 900, 1_024]
+  List.filled_by(25, i => 320 + i * 40)
+    + after_breakpoints
+    + devices_and_past_faults
+    + [1_440, 1_920]
 }
 
-test "the board shows all of a warning" {
-  play(() => {
-    van = open_at(with_matted_biscuit("").0, "/", each(1_280, 390))
-    expect van.texts(css(".time-left")) == ["Has matted after 10 weeks 5 days"]
-    expect not van.overflows_horizontally(css(".time-left"))
+// These are wider inside on purpose. `.typed` ends in "…", a field scrolls, and the chart's marks
+// and a table's rows reach into the margins. What holds a menu may have no box to measure.
+const may_overflow = ".typed, .sr-only, input, select, option, textarea, .lane, .track, :has(table), div:has([aria-haspopup], [popovertarget])"
+
+// Any box may be the one that cuts off what's in it, so this measures them all.
+fn is_whole(tab: BrowserTab) -> Bool {
+  boxes = css("html, nav, main, dialog, :is(main, dialog) :not({may_overflow})")
+  if tab.overflows_horizontally(boxes) { return false }
+
+  tab.count(css("table")) == 0
+    or tab.bounding_box(css("table")).width <= tab.bounding_box(css("main > :has(table)")).width
+}
+
+// Resizes the tab to each width, and returns those at which `is_right` is false.
+fn widths_that_fail(tab: BrowserTab, is_right: fn(Int) -> Bool) -> List<Int> {
+  widths().filter(width => {
+    tab.resize(width, 900)
+    not is_right(width)
   })
 }
 
-test "a note's long word doesn't widen the history" {
-  play(() => {
-    (gail, _, id) = with_matted_biscuit("w".repeat(200))
-    van = open_at(gail, "/dogs/{id}", each(1_280, 390))
-    expect van.bounding_box(css(".history table")).width <= van.bounding_box(css(".history")).width
-    expect not van.overflows_horizontally(css("html, .history :is(table, td)"))
-  })
-}
+fn widths_that_cut_off(tab: BrowserTab) -> List<Int> { widths_that_fail(tab, _ => is_whole(tab)) }
+
+// ## Every screen, at every width
 
 // Adds a dog that has the longest wording there can be in each place, and returns its id. Whatever
 // people type is one word.
@@ -62,37 +79,42 @@ fn add_wordiest_dog(gail: TestClient) -> Text {
   id
 }
 
-// What people type may be shortened there, since a dog's page has all of it.
-test "nothing that the board says about a coat or a booking is cut off" {
-  set_time_limit(2m)
+// Gail's round has every status and warning, and the longest of all that people type. Returns
+// the ids of Biscuit, who has worn most lengths, and of the wordiest dog.
+fn with_everything_to_show() -> (Text, Text) {
+  (gail, ann, biscuit) = full_round()
+  wordiest = add_wordiest_dog(gail)
+  book_in(gail, id_named(gail, "Waffle"), 0)
+  book_in(gail, id_named(gail, "Moss"), 0, at: "10:30")
+  book_in(gail, biscuit, 10)
+  ask_for(ann, biscuit, 20)
+  ask_for(signed_in("tom"), id_named(gail, "Juno"), 20)
+  (biscuit, wordiest)
+}
+
+test "no screen cuts off anything but what people type, at any width" {
+  set_time_limit(5m)
   play(() => {
-    gail = full_round().0
-    _ = add_wordiest_dog(gail)
-    van = gail.open_tab("/")
-    for width in [1_280, 800, 390] {
-      van.resize(width, 900)
-      expect not van.overflows_horizontally(
-        css(".board td:nth-child(n+2):nth-child(-n+6) .cell > *, .asked")
-      )
-    }
+    (biscuit, wordiest) = with_everything_to_show()
+    (name, address, button): (Str, Text, Text?) = each(
+      ("admin", "/", none),
+      ("admin", "/diary", none),
+      ("admin", "/dogs/{biscuit}", none),
+      ("admin", "/dogs/{wordiest}", none),
+      ("admin", "/dogs/{wordiest}", "Change"),
+      ("admin", "/dogs/{wordiest}", "Record a visit"),
+      ("admin", "/dogs/{wordiest}", "Decline {"W".repeat(40)}'s request"),
+      ("wy", "/", none),
+      ("wy", "/dogs/{wordiest}", "Change request"),
+    )
+
+    tab = signed_in(name).open_tab(address)
+    if button is some(label) { tab.click(label) }
+    expect widths_that_cut_off(tab) == []
   })
 }
 
-test "nothing that people type widens a dog's page" {
-  set_time_limit(2m)
-  play(() => {
-    gail = signed_in("admin")
-    van = gail.open_tab("/dogs/{add_wordiest_dog(gail)}")
-    for width in [1_280, 1_024, 390] {
-      van.resize(width, 900)
-      expect van.bounding_box(css(".history table")).width
-        <= van.bounding_box(css(".history")).width
-      expect not van.overflows_horizontally(css("html, main, .history :is(table, td)"))
-    }
-  })
-}
-
-test "nothing in the diary is cut off" {
+test "the wordiest stop and one with no time are whole, at any width" {
   set_time_limit(2m)
   play_on_old_data(() => {
     gail = with_two_stops()
@@ -101,16 +123,11 @@ test "nothing in the diary is cut off" {
     ask_for(signed_in("wy"), wordiest, 182, note: "W".repeat(200))
     van = gail.open_tab("/diary?day=2027-03-11")
     expect van.count(css(".stop")) == 3 and van.count(css(".request")) == 1
-    for width in [1_280, 390, 320] {
-      van.resize(width, 900)
-      expect not van.overflows_horizontally(
-        css("html, main, nav, .week a, .stop, .stop-facts > *, .request")
-      )
-    }
+    expect widths_that_cut_off(van) == []
   })
 }
 
-test "nothing in the form for running late is cut off" {
+test "the form for running late is whole, at any width" {
   set_time_limit(2m)
   play(() => {
     ThreeDogs { gail, nell, .. } = a_full_day()
@@ -123,13 +140,9 @@ test "nothing in the form for running late is cut off" {
     van.click("Running late for Waffle")
     van.type("Delay", "30m")
     expect van.count(css(".stop-times")) == 4 and van.count(css("dialog .badge")) == 1
-    for width in [1_280, 390, 320] {
-      van.resize(width, 900)
-      expect van.bounding_box(css("dialog")).width <= F64(width)
-      expect not van.overflows_horizontally(
-        css("html, .stop, dialog, dialog :is(fieldset, label), .stop-times > *")
-      )
-    }
+    expect widths_that_fail(van, width => {
+      is_whole(van) and van.bounding_box(css("dialog")).width <= F64(width)
+    }) == []
   })
 }
 
@@ -159,7 +172,7 @@ fn with_two_late_dogs() -> TestClient {
   gail
 }
 
-test "the board's statuses, warnings, dates and gaps are whole on a tablet" {
+test "the board's statuses, warnings, dates and gaps are whole, at any width" {
   set_time_limit(2m)
   play(() => {
     van = with_two_late_dogs().open_tab("/")
@@ -168,7 +181,7 @@ test "the board's statuses, warnings, dates and gaps are whole on a tablet" {
       "Biscuit", "Cockapoo", "Ann",
     ]
 
-    for width in [780, 800, 820, 900, 1_024, 1_280] {
+    for width in widths() {
       van.resize(width, 900)
       expect van.texts(css(".board :is(.badge, .time-left, .limit, .booked.danger)")) == [
         "May mat", "Has matted after 7 weeks", "Has matted by then",
@@ -176,75 +189,6 @@ test "the board's statuses, warnings, dates and gaps are whole on a tablet" {
       ]
       expect is_whole(van)
     }
-  })
-}
-
-// ## Every screen, at every width
-
-// Gail's round has every status and warning, and the longest of all that people type. Returns
-// the ids of Biscuit, who has worn most lengths, and of the wordiest dog.
-fn with_everything_to_show() -> (Text, Text) {
-  (gail, ann, biscuit) = full_round()
-  wordiest = add_wordiest_dog(gail)
-  book_in(gail, id_named(gail, "Waffle"), 0)
-  book_in(gail, id_named(gail, "Moss"), 0, at: "10:30")
-  book_in(gail, biscuit, 10)
-  ask_for(ann, biscuit, 20)
-  ask_for(signed_in("tom"), id_named(gail, "Juno"), 20)
-  (biscuit, wordiest)
-}
-
-fn holds(outer: BoundingBox, inner: BoundingBox) -> Bool {
-  outer.x <= inner.x
-    and inner.x + inner.width <= outer.x + outer.width
-    and outer.y <= inner.y
-    and inner.y + inner.height <= outer.y + outer.height
-}
-
-// A layout is tightest just after it takes over from a narrower one, so this has each such width.
-fn widths() -> List<Int> {
-  List.filled_by(25, i => 320 + i * 40) + [641, 769, 961, 1_440, 1_920]
-}
-
-// These are wider inside on purpose. `.typed` ends in "…", a field scrolls, and the chart's marks
-// and a table's rows reach into the margins. What holds a menu may have no box to measure.
-const may_overflow = ".typed, .sr-only, input, select, option, textarea, .lane, .track, :has(table), div:has([aria-haspopup], [popovertarget])"
-
-// Any box may be the one that cuts off what's in it, so this measures them all.
-fn is_whole(tab: BrowserTab) -> Bool {
-  if tab.overflows_horizontally(css("main, dialog, :is(main, dialog) :not({may_overflow})")) {
-    return false
-  }
-
-  tab.count(css("table")) == 0
-    or tab.bounding_box(css("table")).width <= tab.bounding_box(css("main > :has(table)")).width
-}
-
-fn widths_that_cut_off(tab: BrowserTab) -> List<Int> {
-  widths().filter(width => {
-    tab.resize(width, 900)
-    not is_whole(tab)
-  })
-}
-
-test "no screen cuts off anything but what people type, at any width" {
-  set_time_limit(5m)
-  play(() => {
-    (biscuit, wordiest) = with_everything_to_show()
-    (name, address, button): (Str, Text, Text?) = each(
-      ("admin", "/", none),
-      ("admin", "/diary", none),
-      ("admin", "/dogs/{biscuit}", none),
-      ("admin", "/dogs/{wordiest}", "Change"),
-      ("admin", "/dogs/{wordiest}", "Record a visit"),
-      ("admin", "/dogs/{wordiest}", "Decline {"W".repeat(40)}'s request"),
-      ("wy", "/", none),
-      ("wy", "/dogs/{wordiest}", "Change request"),
-    )
-
-    tab = signed_in(name).open_tab(address)
-    if button is some(label) { tab.click(label) }
-    expect widths_that_cut_off(tab) == []
   })
 }
 
@@ -288,7 +232,7 @@ test "after a clash, the other groomer's note and both buttons are within the fo
   play(() => {
     note = each(Text(their_note), "W".repeat(1_000))
     (van, id) = with_clash_over(note)
-    for width in [390, 820] + widths() {
+    for width in widths() {
       van.resize(width, 900)
       expect van.texts(css("dialog .note")) == [note] and is_whole(van)
       form = van.bounding_box(css("dialog form"))
@@ -332,15 +276,6 @@ test "a visit is corrected in a form that's laid out like a new visit's, at any 
 
 // ## The header
 
-test "the business's name stays within the header on a tablet" {
-  play(() => {
-    gail = signed_in("admin")
-    set_business(gail, Business { name: "Pampered Paws Mobile Dog Grooming" })
-    van = open_at(gail, "/diary", 820)
-    expect holds(van.bounding_box(css(".shell > header")), van.bounding_box(css(".brand")))
-  })
-}
-
 // The name has room to be read, and nothing in the header is off the screen or on top of another.
 fn header_fits(tab: BrowserTab, width: Int) -> Bool {
   window = BoundingBox { x: 0.0, y: 0.0, width: F64(width), height: 900.0 }
@@ -362,11 +297,9 @@ test "any name fits the header or is marked as shortened, and leaves every link 
     ask_for(ann, id, 7)
     name = each(Business {}.name, "Pampered Paws Mobile Dog Grooming", "W".repeat(40))
     set_business(gail, Business { name })
-    tab = each(gail, ann).open_tab("/")
+    (reader, address) = each((gail, "/"), (gail, "/diary"), (ann, "/"))
+    tab = reader.open_tab(address)
     expect tab.texts(css(".brand")) == [name]
-    expect ([390, 780, 820, 870] + widths()).filter(width => {
-      tab.resize(width, 900)
-      not header_fits(tab, width)
-    }) == []
+    expect widths_that_fail(tab, width => header_fits(tab, width)) == []
   })
 }
