@@ -1,6 +1,6 @@
 // Takes generated steps on both the real server and a plain model, and compares what each owner and
 // the groomer are sent, and how much mail there is, after every one. The model is written from
-// NOTES.md, and calls none of the server's code.
+// NOTES.md and README.md, and calls none of the server's code.
 import calls { Edit, Seen }
 import server/scenarios { TestClient, checkpoint, kill, start, wait }
 import ../share/grooming { Arrival, Length }
