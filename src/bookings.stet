@@ -164,13 +164,15 @@ export mutation book(
     return Plan {}
   }
 
-  settle_unrecorded_stop(edit db, dog, today, missed)
-
-  // The last claim needs this: any booking that's about to go stood, was done or has been settled.
+  // The last claim and the store's rule both need this: the booking that's about to go either
+  // stood, or was done, or is the one that she's asked about.
   prove if dog.terms.booked is some(day) {
-    standing?.date == day or db.visits.row((id, day)) is not none or missed == day
+    (standing?.date == day and today <= day)
+      or db.visits.row((id, day)) is not none
+      or unrecorded_day(dog, today) == day
   }
 
+  settle_unrecorded_stop(edit db, dog, today, missed)
   slot = free_slot(db, user, dog, today, date, plan)
   terms.save(edit db, dog, Terms { ..dog.terms, booked: date, slot })
   if is_new_day_or_start(dog.terms, date, slot) {
@@ -180,7 +182,8 @@ export mutation book(
   }
 
   // Each claim reads the saved terms back, so this works them out once for all of them.
-  prove as_saved.terms(db, id) == Terms { ..dog.terms, booked: date, slot }
+  prove as_saved.terms(db, id) == Terms { ..was, booked: date, slot }
+    and db.terms.differs_only_at(old db.terms, id)
   plan
 }
 

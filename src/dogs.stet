@@ -78,6 +78,8 @@ export mutation remove(user: User, edit db: State, edit tx: Tx, id: Text) {
     fail calls.invalid("{dog.profile.name} has had visits, so can only be archived.")
   }
 
+  // With no visits, whether its booking stands depends only on the day, as the claim has it.
+  prove dog.visits.is_empty()
   if bookings.fate(dog, db.business.today(tx.now)) is :stands {
     fail calls.invalid("{dog.profile.name} is booked for a visit. Cancel the booking first.")
   }
