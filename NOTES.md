@@ -48,7 +48,7 @@ Dogs and owners:
 - An owner can have up to 20 dogs, counting archived ones, and an invited owner can't be deleted while they have any.
 - A dog can be moved, archived or not, to anyone else for whom the groomer could add one. She keeps or changes its address and phone in the same step, and is refused if they've changed since she saw them. The former owner is then answered as if the dog didn't exist.
 - If a booking stands, the groomer is asked to confirm before archiving, and is told its day, its start and any warning.
-- An archived dog leaves the board. Its old visits can still be corrected, redated or deleted, and its price changed.
+- An archived dog leaves the board and keeps its reports. Its old visits can still be corrected, redated or deleted, and its price changed.
 
 Bookings:
 - A dog can have one booking, from today to 365 days ahead. A late day is allowed.
@@ -75,7 +75,7 @@ Running late:
 Requests:
 - A dog has one request, for a day from tomorrow to 182 days ahead, with morning, afternoon or any time, and a note of up to 200 characters. A late day is allowed. An owner's change never replaces a request that they haven't seen.
 - The groomer sees the number waiting from every screen. The diary lists them, earliest day first, and the board marks their dogs.
-- A request waits until it's answered, withdrawn or dropped, even after its day has passed or a visit is recorded.
+- A request waits until it's booked, declined, withdrawn or dropped, even after its day has passed or a visit is recorded.
 
 Mail:
 - An owner is mailed a link when their dog's latest visit is recorded, unless it was over a week ago. They're mailed again, on the same terms, for each correction to anything but the note, if that visit is then the latest. That mail says that the report was corrected. Deleting a visit sends none, and no mail has any findings.
